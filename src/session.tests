@@ -1,0 +1,75 @@
+// Things that a console may write, which between them use the whole screen.
+table Command    | text: Str {
+  word           | "word"
+  wide_text      | "山山山山山山山山山山山山山"
+  new_line       | "\r\n"
+  clear          | "\u{1b}[2J\u{1b}[3J"
+  clear_above    | "\u{1b}[1J"
+  home           | "\u{1b}[H"
+  far_up         | "\u{1b}[99A"
+  far_corner     | "\u{1b}[999;999H"
+  reverse_index  | "\u{1b}M"
+  scroll_up      | "\u{1b}[9S"
+  scroll_down    | "\u{1b}[9T"
+  insert_lines   | "\u{1b}[9L"
+  delete_lines   | "\u{1b}[9M"
+  whole_region   | "\u{1b}[r"
+  large_region   | "\u{1b}[1;999r"
+  origin_mode    | "\u{1b}[?6h"
+  other_screen   | "\u{1b}[?1049h"
+  main_screen    | "\u{1b}[?1049l"
+  red_background | "\u{1b}[41m"
+  line_drawing   | "\u{1b}(0"
+  fill_with_e    | "\u{1b}#8"
+  reset          | "\u{1b}c"
+  unfinished     | "\u{1b}]0;"
+}
+
+// Returns what the terminal shows once it has been brought up to date.
+fn drawn(session: Session, edit display: tui.Display, edit real: tui.Pane) -> List<List<tui.Run>> {
+  _ = real.push(display.draw(session.frame()).bytes)
+  real.frame(0).runs()
+}
+
+test "nothing that the console writes touches the gauges" (writes: List<(Command, List<u8>)>) {
+  var session = Session.new(24, 10), display = tui.Display.new(tui.Modes {})
+  var real = tui.Pane.new(24, 10, 0), alone = tui.Pane.new(24, session.layout.console_rows, 0)
+  top = session.layout.gauge_rows
+  before = drawn(session, edit display, edit real)
+  for (command, noise) in writes {
+    output = concat([command.text, noise])
+    _ = session.show_output(output)
+    _ = alone.push(output)
+    after = drawn(session, edit display, edit real)
+    expect after[..top] == before[..top]
+    expect session.frame().runs()[top..] == alone.frame(0).runs()[..]
+  }
+}
+
+fn typed(edit session: Session, bytes: [u8]) -> List<u8> {
+  var keys = tui.InputParser.new(4096), sent = List<u8>()
+  keys.push(bytes)
+  keys.flush()
+  while keys.next() is some(event) { sent.extend(session.handle_input(event)) }
+  sent
+}
+
+test "every ASCII key reaches the console as it was typed" {
+  var session = Session.new(80, 24)
+  key = u8(each(0..128))
+  expect typed(edit session, [key]) == [key]
+}
+
+test "arrows and pastes follow the modes that the console has set" {
+  var session = Session.new(80, 24)
+  input = "é\u{1b}[A\u{1b}[200~hv on\u{1b}[201~"
+  expect typed(edit session, input) == "é\u{1b}[Ahv on".bytes
+  _ = session.show_output("\u{1b}[?1h\u{1b}[?2004h")
+  expect typed(edit session, input) == "é\u{1b}OA\u{1b}[200~hv on\u{1b}[201~".bytes
+}
+
+test "the cursor is the console's, moved down past the gauges" {
+  var session = Session.new(80, 24)
+  _ = session.show_output("one\r\ndaq> ")
+  expect session.frame().cursor == (5, session.layout.gauge_rows + 1)
+}

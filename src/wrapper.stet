@@ -1,0 +1,149 @@
+// The event loop, which connects the real terminal and the console's pseudo-terminal to a Session.
+import children { Children }
+import exec
+import io
+import system
+import tasks
+import terminal
+import extra/tui
+import ./session { Session }
+
+// However fast the console writes, the screen is drawn at most once in this time.
+const frame_time = 16ms
+const idle_redraw_time = 250ms
+const input_chunk_bytes = 4096
+
+// How long the console has to exit after it's told that its terminal is gone.
+pub const hang_up_grace = 2s
+
+// The key of the only child.
+const console = 0
+
+// How the console ended, and what it left in its window.
+pub data Ending { status: exec.ExitStatus, last_screen: Text }
+
+type Wrapper {
+  session: Session,
+  child: Children<Int>,
+  display: tui.Display,
+  keys: tui.InputParser,
+  // When to stop waiting for the rest of an escape sequence, and take it for the Esc key.
+  keys_due: MonotonicTime? = none,
+  drawn_at: MonotonicTime = MonotonicTime.distant_past(),
+  has_changed: Bool = true,
+}
+
+// Runs the console until it exits. If the terminal closes or the task is canceled first, it hangs
+// up on the console, and the status is `:canceled`.
+pub fn run(screen: terminal.Screen, command: Command) -> Ending {
+  (columns, rows) = screen.size()
+  var wrapper = Wrapper {
+    session: Session.new(columns, rows),
+    child: Children<Int>.new(system.no_limit),
+    display: tui.Display.new(tui.Modes {
+      palette: terminal.palette(:output),
+      narrow_box_chars: true,
+    }),
+    keys: tui.InputParser.new(input_chunk_bytes),
+  }
+
+  wrapper.start(command)
+  status = wrapper.relay(screen) catch io.Error(_) { exec.ExitStatus.canceled }
+  wrapper.child.stop_all()
+  Stdout.write(wrapper.display.restore().bytes)
+  Ending { status, last_screen: wrapper.session.console_text() }
+}
+
+fn Wrapper.start(edit self, command: Command) {
+  options = exec.Start {
+    input: :terminal,
+    output: :terminal,
+    error: :terminal,
+    rows: @session.layout.console_rows,
+    columns: @session.layout.columns,
+    // The user's own values describe the real terminal, and not the emulated one.
+    settings: [
+      exec.EnvVar { name: "TERM", value: "xterm-256color" },
+      exec.unset("LINES"),
+      exec.unset("COLUMNS"),
+    ],
+  }
+
+  stop = exec.StopOptions { signal: :hup, grace: hang_up_grace }
+  _ = @child.add(console, exec.start(command, options), stop: stop)
+}
+
+// Fails if the real terminal can't be written to.
+fn Wrapper.relay(edit self, screen: terminal.Screen) -> exec.ExitStatus {
+  while not tasks.is_canceled() {
+    if Clock.monotonic() >= @draw_due() { @draw() }
+
+    due = min(@draw_due(), @keys_due else MonotonicTime.distant_future())
+    (_, input, was_resized, _) = tasks.race(
+      () => @child.wait(),
+      () => Stdin.read(input_chunk_bytes),
+      () => screen.wait_for_resize(),
+      () => tasks.sleep(due - Clock.monotonic()),
+    )
+
+    if was_resized { @resize(screen.size()) }
+    if @take_output() is some(status) { return status }
+
+    match input {
+      :ok(bytes) => {
+        @keys.push(bytes)
+        @pass_keys()
+      }
+      :timed_out | :canceled => if @keys_due is some(at) and Clock.monotonic() >= at {
+        @keys.flush()
+        @pass_keys()
+      }
+      :closed | :failed(_) | :malformed => break
+    }
+  }
+
+  :canceled
+}
+
+fn Wrapper.draw_due(self) -> MonotonicTime {
+  @drawn_at + if @has_changed { frame_time } else { idle_redraw_time }
+}
+
+fn Wrapper.draw(edit self) {
+  update = @display.draw(@session.frame())
+  if not update.is_empty() { io.write_stdout(update) }
+  @drawn_at = Clock.monotonic()
+  @has_changed = false
+}
+
+fn Wrapper.resize(edit self, size: (tui.Dimension, tui.Dimension)) {
+  @session.resize(size.0, size.1)
+  _ = @child.resize(console, @session.layout.console_rows, @session.layout.columns)
+  @display.invalidate()
+  @has_changed = true
+}
+
+// Returns the console's status if it has ended.
+fn Wrapper.take_output(edit self) -> exec.ExitStatus? {
+  while @child.next() is some(event) {
+    match event {
+      :output(_, bytes) | :error(_, bytes) => @send(@session.show_output(bytes))
+      :exited(_, result) => return result.status
+      :writable(_) => {}
+    }
+
+    @has_changed = true
+  }
+
+  none
+}
+
+fn Wrapper.pass_keys(edit self) {
+  while @keys.next() is some(event) { @send(@session.handle_input(event)) }
+  @keys_due = @keys.next_timeout().map(wait => Clock.monotonic() + wait)
+}
+
+// The queue has no limit, so this can only be refused by a console that has gone.
+fn Wrapper.send(edit self, bytes: [u8]) {
+  if not bytes.is_empty() { _ = @child.send(console, bytes) }
+}

@@ -1,0 +1,131 @@
+// Turns the totals that are printed for one panel into counts.
+//
+// A total that's out of line may be a restart, or it may be old output that's being printed again,
+// and the number alone doesn't say which. So it's doubted. Old output is soon followed by the
+// current total, which ends the doubt, but a restarted counter carries on from where it is.
+import ./pattern { Total }
+
+// The number at which a counter goes back to 0, such as 65,536.
+pub type Rollover = Int where it >= 2
+
+pub const usual_rollovers: List<Rollover> = [1 << 16, 1 << 24, 1 << 32]
+
+// How long a panel has to keep to doubted totals before they're believed.
+const settling_time = 5s
+const remembered_totals = 4096
+
+// What a printed total turned out to mean.
+pub type Step =
+  | repeated            // It's the same as the current total.
+  | counted(Total)      // The counter has gone up by this much.
+  | rolled_over(Total)  // The same, by way of 0.
+  | doubted             // It's ignored, at least for now.
+  | restarted           // Counting starts again from here.
+  | skipped             // It's believed, but some of its counts may have been taken already.
+
+// A series of doubted totals, none of them lower than the one before.
+data Doubt { since: Duration, first: Total, latest: Total }
+
+pub type Counter {
+  pub readonly total: Total,
+  rollovers: List<Rollover>,
+  // The latest totals that were believed, from this run of the counter and earlier ones.
+  seen: Deque<Total>,
+  doubt: Doubt? = none,
+  // Where runs ended that this one hasn't passed yet. If a restart was really old output, the
+  // counter will pick up again from one of these, whose counts have been taken.
+  run_ends: List<Total> = [],
+}
+
+pub fn Counter.new(total: Total, rollovers: [Rollover]) -> Counter {
+  Counter { total, rollovers: copy rollovers, seen: Deque.of([total]) }
+}
+
+// `expected` is how many counts the panel's recent rate would give since its total last changed.
+pub fn Counter.read(edit self, total: Total, now: Duration, expected: F64?) -> Step {
+  step = @judge(total, now, expected)
+  match step {
+    :repeated => @doubt = none
+    :doubted => @doubt = match @doubt {
+      some(doubt) if total >= doubt.latest => Doubt { ..doubt, latest: total }
+      else => Doubt { since: now, first: total, latest: total }
+    }
+    :restarted if total < @total => {
+      @run_ends.push(@total)
+      @believe(total)
+    }
+    :counted(_) | :rolled_over(_) | :restarted | :skipped => {
+      // A counter that's going over old ground would have every total doubted.
+      if @seen.has(total) { @seen.clear() }
+      @believe(total)
+    }
+  }
+
+  step
+}
+
+fn Counter.judge(self, total: Total, now: Duration, expected: F64?) -> Step {
+  if total == @total { return :repeated }
+
+  (is_settled, is_rising) = match @doubt {
+    some(doubt) if total >= doubt.latest and now - doubt.since >= settling_time =>
+      (true, total > doubt.first)
+    else => (false, false)
+  }
+
+  is_new = not @seen.has(total)
+  if total > @total {
+    counts = total - @total
+    is_believed = if is_new {
+      is_rising or not is_leap(counts, expected)
+    } else {
+      is_rising and is_on_pace(counts, expected)
+    }
+
+    if is_believed {
+      return if @run_ends.any(end => @total < end <= total) { :skipped } else { :counted(counts) }
+    }
+  } else if (is_new or is_rising) and @counts_by_rollover(total, expected) is some(counts) {
+    return :rolled_over(counts)
+  }
+
+  if is_settled { :restarted } else { :doubted }
+}
+
+// A lower total is a rollover if that gives about as many counts as the panel should have had.
+// Before there's a rate to go by, it has to be close to the rollover.
+fn Counter.counts_by_rollover(self, total: Total, expected: F64?) -> Total? {
+  require total < @total
+
+  for rollover in @rollovers {
+    if rollover <= @total { continue }
+    counts = rollover - @total + total
+    is_likely = if expected is none {
+      counts <= rollover / 16
+    } else {
+      is_on_pace(counts, expected)
+    }
+
+    if is_likely { return counts }
+  }
+
+  none
+}
+
+// Allows for counting noise, and for a console whose timing is off by a quarter.
+fn is_on_pace(counts: Total, expected: F64?) -> Bool {
+  expected is some(mean) and (F64(counts) - mean).abs() <= 5.0 * mean.sqrt() + 10.0 + mean / 4.0
+}
+
+// Whether a rise is so large that it may be a garbled line, or output from before this session.
+fn is_leap(counts: Total, expected: F64?) -> Bool {
+  expected is some(mean) and F64(counts) > 10.0 * mean + 100.0
+}
+
+fn Counter.believe(edit self, total: Total) {
+  @total = total
+  @doubt = none
+  @run_ends.retain(end => end > total)
+  @seen.push_back(total)
+  if @seen.size > remembered_totals { @seen.pop_front() }
+}

@@ -23,7 +23,8 @@ pub fn Tally.add(edit self, other: Tally) {
   @seconds += other.seconds
 }
 
-pub type History { slot_time: Duration, slots: Map<Int, Tally> = Map() } where slot_time > 0s
+pub type History { pub readonly slot_time: Duration, slots: Map<Int, Tally> = Map() }
+  where slot_time > 0s
 
 pub fn History.new(window: Duration) -> History { History { slot_time: window / slots_per_window } }
 

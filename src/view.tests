@@ -1,0 +1,46 @@
+import ./history { Rate }
+
+fn live(name: Str, value: Amount) -> Gauge {
+  Gauge { name, state: :live(Rate { value, noise: 0.8 }), trend: [none, value, value] }
+}
+
+test "each state has its row" {
+  gauges = [
+    live("top", 41.8),
+    Gauge { ..live("bottom", 7.25), restart_age: 12s },
+    live("dead", 0.0),
+    Gauge { name: "east", state: :stale(95s), trend: [40.0, none, none] },
+    Gauge { name: "west", state: :measuring },
+  ]
+
+  expect draw(gauges, 52, 7, "").text().trim_end() == """
+     PANEL  COUNTS/S        STATUS               TREND
+     top       41.80 ±0.80  ok                   ·▄▄
+     bottom    7.250 ±0.80  restarted 12s ago    ·▄▄
+     dead      0.000 ±0.80  no counts            ·__
+     east          -        STALE for 1m35s      ▄··
+     west          -        measuring
+    ────────────────────────────────────────────────────
+    """
+}
+
+test "panels in trouble come first if there isn't room for all" {
+  stale = Gauge { name: "C", state: :stale(1m) }
+  rows = draw([live("A", 1.0), live("B", 1.0), stale, stale], 60, 3, "").text()
+  expect rows.lines()[1].starts_with(" C ")
+  expect rows.lines()[2].starts_with("─ 3 more, 1 in trouble ─")
+}
+
+expect chart([40.0, 41.0, 39.0, 40.0]).join("") == "▄▄▄▄"
+expect chart([10.0, 10.0, 0.0, none, 80.0]).join("") == "▂▂_·█"
+
+expect [0.0417, 5.0, 123.44, 9876.0, 54_321.0, 2.5e9].map(format_rate).join(" ")
+  == "0.042 5.000 123.4 9876 54.32k 2500M"
+
+expect [0.026, 1.26, 45.0, 2600.0].map(format_noise).join(" ") == "0.03 1.3 45 2.6k"
+expect [59.9s, 1m, 1h + 5m, 50h].map(format_age).join(" ") == "59s 1m00s 1h05m 2d02h"
+
+test "any gauges can be drawn at any size" (gauges: List<Gauge>, columns: u8, rows: u8) {
+  frame = draw(gauges, columns, rows, "waiting")
+  expect frame.columns == Int(columns) and frame.rows == Int(rows)
+}

@@ -11,7 +11,7 @@ pub type Rollover = Int where it >= 2
 pub const usual_rollovers: List<Rollover> = [1 << 16, 1 << 24, 1 << 32]
 
 // How long a panel has to keep to doubted totals before they're believed.
-const settling_time = 5s
+pub const settling_time = 5s
 const remembered_totals = 4096
 
 // What a printed total turned out to mean.

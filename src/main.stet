@@ -3,15 +3,38 @@ import cli
 import exec
 import io
 import terminal
+import ./counter { Rollover }
+import ./panel { Period }
+import ./pattern { Pattern }
+import ./session { PanelRows }
 import ./wrapper
 
 // Runs a detector's console below live gauges of the counters that it prints.
 data Options {
-  console: cli.Setting,  // the console's program
-  arguments: cli.Rest,   // its arguments
+  patterns: List<Pattern>,  // how a total is printed, if not as "panel {panel}: {count}"
+  window: Period = 60s,     // the time that a rate is averaged over
+  stale: Period = 30s,      // how long a panel may be silent before it's stale
+  rollover: Rollover?,      // where the counters go back to 0, if not at 16, 24 or 32 bits
+  rows: PanelRows?,         // keep this many rows for panels, instead of growing as they appear
+  console: cli.Setting,     // the console's program
+  arguments: cli.Rest,      // its arguments
 }
 
-Options is cli.Cli { console as "CONSOLE", arguments as "ARGUMENT" }
+Options is cli.Cli {
+  patterns as "-p --pattern PATTERN", console as "CONSOLE", arguments as "ARGUMENT"
+}
+
+fn Options.settings(self) -> session.Settings {
+  session.Settings {
+    patterns: if @patterns.is_empty() { [pattern.usual_pattern()] } else { @patterns },
+    panel_rows: @rows,
+    panels: panel.Settings {
+      window: @window,
+      stale_after: @stale,
+      rollovers: if @rollover is some(only) { [only] } else { counter.usual_rollovers },
+    },
+  }
+}
 
 // Returns the code that a shell would give for the console, and says why if it didn't start.
 fn exit_code(status: exec.ExitStatus, console: Str) -> u8 {
@@ -32,7 +55,7 @@ fn main() -> u8 {
 
   var ending = wrapper.Ending { status: :canceled, last_screen: "" }
   (_, signal) = terminal.full_screen(wrapper.hang_up_grace + 1s, screen => {
-    ending = wrapper.run(screen, command)
+    ending = wrapper.run(screen, command, options.settings())
   }) catch _ {
     return io.report(2, "gauges: standard input and output have to be a terminal")
   }

@@ -1,11 +1,15 @@
 // These tests run the real main on a simulated machine, with a scripted console.
 import exec { Script, ScriptStep }
+import sim
 import extra/tui
-import server/scenarios { CommandResult, HostProcess, becomes_true, run_command, start_command }
+import server/scenarios {
+  CommandResult, HostProcess, becomes_true, run_command, start_command, wait,
+}
 
 with scenarios
 
 fn with_console(steps: [ScriptStep], arguments: Str, scene: fn(HostProcess)) {
+  sim.set_max_delay(0ms)  // A total that's read 2 ms late changes the last digit of a rate.
   scenarios.run(main, autostart: false, () => {
     Exec.register("daq", Script { steps: copy steps, code: 7 })
     scene(start_command("{arguments} daq", has_terminal: true))
@@ -65,5 +69,70 @@ test "it says why it can't start" {
     app = start_command("daq", has_terminal: true)
     expect app.wait_for_exit(1s) == 127
     expect screen(app).trim() == "gauges: daq wasn't found"
+  })
+}
+
+// The script of a console that prints `report(second)` every second, and then falls silent.
+fn reporting(seconds: Int, report: fn(Int) -> Text) -> List<ScriptStep> {
+  var steps = List<ScriptStep>()
+  for second in 0..seconds {
+    steps.push(:stdout("{report(second)}\r\n"))
+    steps.push(:sleep(1s))
+  }
+
+  steps + [ScriptStep.sleep(1h)]
+}
+
+// The words in one row of the screen.
+fn row(app: HostProcess, number: Int) -> Text {
+  screen(app).lines()[number].words().list().join(" ")
+}
+
+test "counters that scroll past become gauges, and go stale when they stop" {
+  steps = reporting(21, second => "\u{1b}[2Jpanel A: {20 * second}  panel B: {65_500 + 5 * second}")
+  with_console(steps, "", app => {
+    wait(21s)
+    expect row(app, 1).starts_with("A 20.00 ±1.0 ok")
+    expect row(app, 2).starts_with("B 5.000 ±0.50 ok")
+    expect Exec.resize.calls.map(call => call.args.rows) == [20]
+
+    wait(44.5s)
+    expect row(app, 1).starts_with("A - STALE for 45s")
+  })
+}
+
+test "the options change what's read, and how" {
+  steps = reporting(21, second => "a={100 * second % 1500} panel B: 1 {7 * second}@c")
+  with_console(
+    steps,
+    "-p \{panel}=\{count} -p \{count}@\{panel} --rollover 1500 --window 12s --stale 3s --rows 5",
+    app => {
+      wait(20.9s)
+      expect row(app, 1).starts_with("a 100.0 ±2.9 ok")
+      expect row(app, 2).starts_with("c 7.000")
+      expect row(app, 6).starts_with("─")
+      expect Exec.resize never called
+
+      wait(3s)
+      expect row(app, 1).starts_with("a - STALE for 3s")
+    },
+  )
+}
+
+test "the console is told when the terminal is resized" {
+  with_console([:sleep(1h)], "", app => {
+    expect comes_to_show(app, `Waiting for a line like "panel {panel}: {count}"`)
+    app.resize(100, 40)
+    wait(1s)
+    expect Exec.resize.calls.map(call => (call.args.columns, call.args.rows)) == [(100, 37)]
+  })
+}
+
+test "options that make no sense are refused" {
+  scenarios.run(main, autostart: false, () => {
+    for option in ["--pattern=x", "--window=0s", "--stale=0s", "--rollover=1", "--rows=0"] {
+      result = run_command("{option} daq")
+      expect result.exit_code == 2 and result.stderr.contains(option.cut('=').0)
+    }
   })
 }

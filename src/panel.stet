@@ -27,6 +27,7 @@ pub type Panel {
   stale_after: Duration,
   counter: Counter,
   burst: Burst?,
+  believed_at: Duration,
   changed_at: Duration,
   // How long the total has to stand still to mean that there were no counts. Until then, it may
   // only be that the console hasn't read the panel again.
@@ -45,6 +46,7 @@ pub fn Panel.new(total: Total, at: Duration, settings: Settings) -> Panel {
     stale_after: settings.stale_after,
     counter: Counter.new(total, settings.rollovers),
     burst: Burst { began: at, latest: at, is_measured: false },
+    believed_at: at,
     changed_at: at,
     patience: settings.stale_after,
   }
@@ -64,7 +66,14 @@ pub fn Panel.read(edit self, total: Total, at: Duration) {
   @catch_up(at)
   was_stale = @stale_age(at) is not none
   match @counter.read(total, at, @expected_counts(at)) {
-    :doubted => return
+    // The panel isn't silent while its totals are being checked, but that can't go on forever.
+    :doubted => {
+      if not was_stale and at - @believed_at < @stale_after + counter.settling_time {
+        @heard_at = at
+      }
+
+      return
+    }
     :repeated => {
       if was_stale and not @is_repeating(at) { return }
       if @burst is none and at - @changed_at >= @patience { @measure(at, 0.0) }
@@ -83,6 +92,7 @@ pub fn Panel.read(edit self, total: Total, at: Duration) {
   }
 
   @heard_at = at
+  @believed_at = at
 }
 
 // Measures the last totals, if no more can join them. Call it before looking at the rate.

@@ -83,6 +83,20 @@ test "a silent panel is stale until it reports again" {
   expect shown_rate(edit panel, 101s) == "10.00"
 }
 
+test "a panel isn't stale while its restart is being checked" {
+  var panel = steady(60s, stale_after: 3s)
+  for second in 61..=70 {
+    expect panel.stale_age(1s * second) is none
+    panel.read(10 * (second - 61) + 3, 1s * second)
+  }
+}
+
+test "a panel whose totals never make sense goes stale" {
+  var panel = steady(60s)
+  for second in 61..=130 { panel.read(600 - second, 1s * second) }
+  expect panel.stale_age(130s) is not none
+}
+
 test "old output doesn't revive a stale panel, but steady reports of the same total do" {
   var panel = steady(60s)
   for total in [590, 600, 600] { panel.read(total, 100s) }

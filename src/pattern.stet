@@ -12,7 +12,7 @@ type Part =
 
 pub type Pattern { source: Text, parts: List<Part> }
 
-pub const usual = `panel {panel}: {count}`
+const usual = `panel {panel}: {count}`
 
 const name_bytes = ascii_set_where(c => c.is_letter() or c.is_digit() or c is '_' | '-' | '.' | '/')
 const digits = ascii_set("0123456789")
@@ -31,6 +31,8 @@ pub Pattern is Shown, FromText {
     Pattern { source: text, parts }
   }
 }
+
+pub fn usual_pattern() -> Pattern { Pattern.read(usual) else panic("the usual pattern is valid") }
 
 fn is_field(part: Part) -> Bool { part is :word | :panel | :count }
 

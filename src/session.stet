@@ -3,26 +3,69 @@
 // The console's bytes never reach the real terminal. They go to an emulated one, whose cells are
 // then copied below the gauges, so there's no escape sequence that could reach the gauges.
 import extra/tui { Dimension }
+import ./detector { Detector, Gauge }
 import ./layout { Layout }
+import ./lines
+import ./panel
+import ./pattern { Pattern }
+import ./view
 
-const gauge_rows = 2
 const scrollback_lines = 10_000
 
-pub type Session { pub readonly layout: Layout, pane: tui.Pane }
+pub type PanelRows = Int where 1 <= it <= 0xffff
 
-pub fn Session.new(columns: Dimension, rows: Dimension) -> Session {
-  parts = layout.divide(columns, rows, gauge_rows)
-  Session { layout: parts, pane: tui.Pane.new(columns, parts.console_rows, scrollback_lines) }
+pub data Settings {
+  patterns: List<Pattern> = [pattern.usual_pattern()],
+  // If it's none, the gauges grow as panels appear, up to half of the terminal.
+  panel_rows: PanelRows? = none,
+  panels: panel.Settings = panel.Settings {},
+}
+
+pub type Session {
+  pub readonly layout: Layout,
+  settings: Settings,
+  pane: tui.Pane,
+  scanner: lines.Scanner = lines.Scanner.new(),
+  detector: Detector,
+  gauges: List<Gauge> = [],
+}
+
+pub fn Session.new(columns: Dimension, rows: Dimension, settings: Settings) -> Session {
+  parts = layout.divide(columns, rows, wanted_rows(settings, 0, rows))
+  Session {
+    layout: parts,
+    settings,
+    pane: tui.Pane.new(columns, parts.console_rows, scrollback_lines),
+    detector: Detector.new(settings.panels),
+  }
+}
+
+fn wanted_rows(settings: Settings, panels: Size, rows: Dimension) -> Size {
+  view.border_rows + (settings.panel_rows else max(min(panels, rows / 2 - view.border_rows), 1))
 }
 
 pub fn Session.resize(edit self, columns: Dimension, rows: Dimension) {
-  @layout = layout.divide(columns, rows, gauge_rows)
+  @layout = layout.divide(columns, rows, wanted_rows(@settings, @gauges.size, rows))
   @pane.resize(columns, @layout.console_rows)
 }
 
+// Brings the gauges up to date, which may change the layout.
+pub fn Session.review(edit self, now: Duration) {
+  @gauges = @detector.review(now)
+  @resize(@layout.columns, @layout.gauge_rows + @layout.console_rows)
+}
+
 // Takes what the console wrote, and returns the answers to any questions that it asked its
-// terminal.
-pub fn Session.show_output(edit self, output: [u8]) -> Text { @pane.push(output) }
+// terminal. Times count from the start of the session.
+pub fn Session.show_output(edit self, output: [u8], now: Duration) -> Text {
+  for line in @scanner.push(output, now) {
+    for each_pattern in @settings.patterns {
+      for reading in each_pattern.readings(line.text) { @detector.read(reading, line.at) }
+    }
+  }
+
+  @pane.push(output)
+}
 
 // Returns what to send to the console for a key or a paste.
 pub fn Session.handle_input(self, event: tui.Event) -> List<u8> {
@@ -32,10 +75,9 @@ pub fn Session.handle_input(self, event: tui.Event) -> List<u8> {
 pub fn Session.frame(self) -> tui.Frame {
   top = @layout.gauge_rows
   var frame = tui.Frame.new((@layout.columns, top + @layout.console_rows))
-  var gauges = tui.Frame.new((@layout.columns, top))
-  gauges.put(0, 0, "Waiting for counters", tui.Style {})
-  gauges.put(0, top - 1, "─".repeat(@layout.columns), tui.Style { dim: true })
-  frame.put_frame(0, 0, gauges)
+  waiting_text =
+    "Waiting for a line like {@settings.patterns.map(wanted => "\"{wanted}\"").join(" or ")}"
+  frame.put_frame(0, 0, view.draw(@gauges, @layout.columns, top, waiting_text))
 
   console = @pane.frame(0)
   frame.put_frame(0, top, console)

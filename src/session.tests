@@ -32,14 +32,18 @@ fn drawn(session: Session, edit display: tui.Display, edit real: tui.Pane) -> Li
 }
 
 test "nothing that the console writes touches the gauges" (writes: List<(Command, List<u8>)>) {
-  var session = Session.new(24, 10), display = tui.Display.new(tui.Modes {})
+  var session = Session.new(24, 10, Settings {}), display = tui.Display.new(tui.Modes {})
   var real = tui.Pane.new(24, 10, 0), alone = tui.Pane.new(24, session.layout.console_rows, 0)
+  _ = session.show_output("panel A: 1\r\n", 0s)
+  _ = alone.push("panel A: 1\r\n")
+  session.review(0s)
   top = session.layout.gauge_rows
   before = drawn(session, edit display, edit real)
   for (command, noise) in writes {
     output = concat([command.text, noise])
-    _ = session.show_output(output)
+    _ = session.show_output(output, 0s)
     _ = alone.push(output)
+    session.review(0s)
     after = drawn(session, edit display, edit real)
     expect after[..top] == before[..top]
     expect session.frame().runs()[top..] == alone.frame(0).runs()[..]
@@ -55,21 +59,30 @@ fn typed(edit session: Session, bytes: [u8]) -> List<u8> {
 }
 
 test "every ASCII key reaches the console as it was typed" {
-  var session = Session.new(80, 24)
+  var session = Session.new(80, 24, Settings {})
   key = u8(each(0..128))
   expect typed(edit session, [key]) == [key]
 }
 
 test "arrows and pastes follow the modes that the console has set" {
-  var session = Session.new(80, 24)
+  var session = Session.new(80, 24, Settings {})
   input = "é\u{1b}[A\u{1b}[200~hv on\u{1b}[201~"
   expect typed(edit session, input) == "é\u{1b}[Ahv on".bytes
-  _ = session.show_output("\u{1b}[?1h\u{1b}[?2004h")
+  _ = session.show_output("\u{1b}[?1h\u{1b}[?2004h", 0s)
   expect typed(edit session, input) == "é\u{1b}OA\u{1b}[200~hv on\u{1b}[201~".bytes
 }
 
 test "the cursor is the console's, moved down past the gauges" {
-  var session = Session.new(80, 24)
-  _ = session.show_output("one\r\ndaq> ")
+  var session = Session.new(80, 24, Settings {})
+  _ = session.show_output("one\r\ndaq> ", 0s)
   expect session.frame().cursor == (5, session.layout.gauge_rows + 1)
+}
+
+test "the gauges grow with the panels, up to half of the terminal or the rows that were asked for" {
+  (panels, panel_rows, gauge_rows): (Int, PanelRows?, Int) =
+    each((0, none, 3), (4, none, 6), (50, none, 12), (0, 6, 8), (50, 15, 17), (1, 99, 23))
+  var session = Session.new(80, 24, Settings { panel_rows })
+  for n in 0..panels { _ = session.show_output("panel {n}: 0\r\n", 0s) }
+  session.review(0s)
+  expect session.layout == Layout { columns: 80, gauge_rows, console_rows: 24 - gauge_rows }
 }

@@ -10,7 +10,7 @@ import ./session { Session }
 
 // However fast the console writes, the screen is drawn at most once in this time.
 const frame_time = 16ms
-const idle_redraw_time = 250ms
+const review_time = 250ms
 const input_chunk_bytes = 4096
 
 // How long the console has to exit after it's told that its terminal is gone.
@@ -29,16 +29,19 @@ type Wrapper {
   keys: tui.InputParser,
   // When to stop waiting for the rest of an escape sequence, and take it for the Esc key.
   keys_due: MonotonicTime? = none,
+  started_at: MonotonicTime,
+  reviewed_at: MonotonicTime = MonotonicTime.distant_past(),
   drawn_at: MonotonicTime = MonotonicTime.distant_past(),
   has_changed: Bool = true,
 }
 
 // Runs the console until it exits. If the terminal closes or the task is canceled first, it hangs
 // up on the console, and the status is `:canceled`.
-pub fn run(screen: terminal.Screen, command: Command) -> Ending {
+pub fn run(screen: terminal.Screen, command: Command, settings: session.Settings) -> Ending {
   (columns, rows) = screen.size()
   var wrapper = Wrapper {
-    session: Session.new(columns, rows),
+    session: Session.new(columns, rows, settings),
+    started_at: Clock.monotonic(),
     child: Children<Int>.new(system.no_limit),
     display: tui.Display.new(tui.Modes {
       palette: terminal.palette(:output),
@@ -106,10 +109,19 @@ fn Wrapper.relay(edit self, screen: terminal.Screen) -> exec.ExitStatus {
 }
 
 fn Wrapper.draw_due(self) -> MonotonicTime {
-  @drawn_at + if @has_changed { frame_time } else { idle_redraw_time }
+  if @has_changed { @drawn_at + frame_time } else { @reviewed_at + review_time }
 }
 
+fn Wrapper.elapsed(self) -> Duration { Clock.monotonic() - @started_at }
+
 fn Wrapper.draw(edit self) {
+  if Clock.monotonic() >= @reviewed_at + review_time {
+    console_rows = @session.layout.console_rows
+    @session.review(@elapsed())
+    @reviewed_at = Clock.monotonic()
+    if @session.layout.console_rows != console_rows { @resize_console() }
+  }
+
   update = @display.draw(@session.frame())
   if not update.is_empty() { io.write_stdout(update) }
   @drawn_at = Clock.monotonic()
@@ -118,16 +130,20 @@ fn Wrapper.draw(edit self) {
 
 fn Wrapper.resize(edit self, size: (tui.Dimension, tui.Dimension)) {
   @session.resize(size.0, size.1)
-  _ = @child.resize(console, @session.layout.console_rows, @session.layout.columns)
+  @resize_console()
   @display.invalidate()
   @has_changed = true
+}
+
+fn Wrapper.resize_console(edit self) {
+  _ = @child.resize(console, @session.layout.console_rows, @session.layout.columns)
 }
 
 // Returns the console's status if it has ended.
 fn Wrapper.take_output(edit self) -> exec.ExitStatus? {
   while @child.next() is some(event) {
     match event {
-      :output(_, bytes) | :error(_, bytes) => @send(@session.show_output(bytes))
+      :output(_, bytes) | :error(_, bytes) => @send(@session.show_output(bytes, @elapsed()))
       :exited(_, result) => return result.status
       :writable(_) => {}
     }

@@ -1,0 +1,147 @@
+// Decides which panels have departed from their usual share of the counts.
+//
+// The weather moves every panel's rate together, so a panel is only ever compared with the others,
+// and only over the slots in which they were measured too.
+import ./history { Amount, Tally, slots_per_window }
+
+// Half a count is added to what's been learned, so that no panel's weight is 0.
+const prior_counts = 0.5
+
+// What has been learned of a panel. `exposure` is its measured time, scaled by how bright the sky
+// was, so that panels can be compared even if they were learned at different times.
+pub data Usual { counts: Amount = 0.0, exposure: Amount = 0.0, seconds: Amount = 0.0 }
+
+fn Usual.weight(self) -> F64 { (@counts + prior_counts) / @exposure }
+
+// Adds one slot to what's usual. `tallies` has each panel's part, or an empty one to leave it out.
+pub fn learn(edit usuals: [Usual], tallies: [Tally]) {
+  require usuals.size == tallies.size
+
+  // A panel on its own says nothing about its share.
+  if tallies.count(tally => tally.seconds > 0.0) < 2 { return }
+
+  var counted = prior_counts, expected = prior_counts
+  for index, tally in tallies {
+    if usuals[index].exposure == 0.0 { continue }
+    counted += tally.counts
+    expected += usuals[index].weight() * tally.seconds
+  }
+
+  for index, tally in tallies {
+    edit usual = usuals[index]
+    usual.counts += tally.counts
+    usual.exposure += tally.seconds * counted / expected
+    usual.seconds += tally.seconds
+  }
+}
+
+// A panel's part in a comparison. Something has to have been learned of it.
+pub data Sample { usual: Usual, window: [Tally; slots_per_window] } where usual.exposure > 0.0
+
+// The shares are fractions of all the panels that were compared. `sigmas` is how far the panel is
+// above its usual share, in standard deviations of counting noise.
+pub data Verdict { share: F64, usual_share: F64, sigmas: F64, is_flagged: Bool }
+
+// Returns a verdict for each sample, or none if there was nothing to compare it with.
+//
+// One bad panel moves the others' shares too. So the worst is flagged and set aside, and the rest
+// are compared again without it. If the last two disagree, either may be at fault.
+pub fn compare(samples: [Sample], limit: F64) -> List<Verdict?> {
+  var sigmas: List<F64?> = List.filled(samples.size, none)
+  var remaining = List.filled_by(samples.size, index => index)
+  while remaining.size >= 2 {
+    sums = Sums.new(samples, remaining)
+    for index in remaining { sigmas[index] = departure(samples[index], sums) }
+
+    worst =
+      remaining.find_max_by(index => (sigmas[index] else 0.0).abs()) else panic("there are two")
+    if remaining.size == 2 or not is_beyond(sigmas[remaining[worst]] else 0.0, limit) { break }
+    _ = remaining.remove(worst)
+  }
+
+  all_rates = samples.sum(rate_of)
+  all_weights = samples.sum(sample => sample.usual.weight())
+  List.filled_by(samples.size, index => sigmas[index].map(distance => Verdict {
+    share: rate_of(samples[index]) / all_rates,
+    usual_share: samples[index].usual.weight() / all_weights,
+    sigmas: distance,
+    is_flagged: is_beyond(distance, limit),
+  }))
+}
+
+fn is_beyond(sigmas: F64, limit: F64) -> Bool { sigmas.abs() > limit }
+
+fn rate_of(sample: Sample) -> F64 {
+  var total = Tally {}
+  for tally in sample.window { total.add(tally) }
+  total.rate()?.value else 0.0
+}
+
+// Totals over the panels that are being compared: in each slot, and of what has been learned.
+data Sums {
+  counts: [F64; slots_per_window] = [0.0; slots_per_window],
+  weights: [F64; slots_per_window] = [0.0; slots_per_window],
+  learned: F64 = 0.0,
+}
+
+fn Sums.new(samples: [Sample], included: [Int]) -> Sums {
+  var sums = Sums {}
+  for index in included {
+    sample = samples[index]
+    sums.learned += sample.usual.counts + prior_counts
+    for slot, tally in sample.window {
+      sums.counts[slot] += tally.counts
+      sums.weights[slot] += sample.usual.weight() * tally.seconds
+    }
+  }
+
+  sums
+}
+
+// Some counts, divided between one panel and the rest.
+data Split { own: F64 = 0.0, others: F64 = 0.0 }
+
+fn Split.total(self) -> F64 { @own + @others }
+
+// Returns none if there were no counts while both this panel and another were measured.
+fn departure(sample: Sample, sums: Sums) -> F64? {
+  var observed = Split {}, expected = Split {}
+  for slot, tally in sample.window {
+    own = sample.usual.weight() * tally.seconds
+    others = sums.weights[slot] - own
+    if own == 0.0 or others <= 0.0 { continue }
+
+    observed.own += tally.counts
+    observed.others += sums.counts[slot] - tally.counts
+    expected.own += sums.counts[slot] * own / sums.weights[slot]
+    expected.others += sums.counts[slot] * others / sums.weights[slot]
+  }
+
+  if expected.own == 0.0 or expected.others == 0.0 { return none }
+
+  // The usual share has counting noise of its own. It stands in the test as a sample in the
+  // expected proportion, of the size that's as noisy as the counts that it was learned from.
+  learned = sample.usual.counts + prior_counts
+  variance = 1.0 / learned + 1.0 / max(sums.learned - learned, prior_counts)
+  scale = (1.0 / expected.own + 1.0 / expected.others) / variance
+  g_test(observed, Split { own: expected.own * scale, others: expected.others * scale })
+}
+
+// The likelihood-ratio test of whether two samples are split alike, as standard deviations. Unlike
+// a difference divided by its error, it holds up when there are only a few counts.
+fn g_test(recent: Split, usual: Split) -> F64 {
+  both = Split { own: recent.own + usual.own, others: recent.others + usual.others }
+  var deviance = 0.0
+  for sample in [recent, usual] {
+    part = sample.total() / both.total()
+    deviance += surprise(sample.own, both.own * part) + surprise(sample.others, both.others * part)
+  }
+
+  // Rounding can leave it just below 0.
+  sigmas = max(deviance, 0.0).sqrt()
+  if recent.own * usual.others < usual.own * recent.others { -sigmas } else { sigmas }
+}
+
+fn surprise(observed: F64, expected: F64) -> F64 {
+  if observed > 0.0 { 2.0 * observed * (observed / expected).ln() } else { 0.0 }
+}

@@ -1,14 +1,22 @@
 // All the panels that the console has reported, and what each one's gauge should say.
-import ./history { Amount, Rate }
+import ./history { Amount, Rate, Tally, slots_per_window }
 import ./panel { Panel, Settings }
 import ./pattern { Reading }
+import ./shares { Sample, Usual, Verdict }
 
 pub const trend_slots = 60
+
+pub type Sigmas = F64 where it > 0.0, "must be above 0"
 
 pub type State =
   | stale(Duration)  // with the age of the last reading
   | measuring        // There's no rate yet.
-  | live(Rate)
+  | live(Rate, Share)
+
+pub type Share =
+  | learning  // The usual share isn't known yet.
+  | alone     // There's no other panel to compare it with.
+  | compared(Verdict)
 
 pub data Gauge {
   name: Text,
@@ -19,37 +27,119 @@ pub data Gauge {
   restart_age: Duration? = none,
 }
 
-pub type Detector { settings: Settings, panels: Map<Text, Panel> = Map() }
+type Member {
+  name: Text,
+  panel: Panel,
+  usual: Usual = Usual {},
+  // The last slot of the latest window in which it was flagged. Nothing up to there is learned, so
+  // a fault doesn't become usual however long it lasts.
+  flagged_through: Int = -1,
+}
 
-pub fn Detector.new(take settings: Settings) -> Detector { Detector { settings } }
+pub type Detector {
+  settings: Settings,
+  flag_limit: Sigmas,
+  members: List<Member> = [],
+  positions: Map<Text, Size> = Map(),
+  // The first slot of the window that the panels are compared over.
+  window_start: Int = 0,
+}
+
+pub fn Detector.new(take settings: Settings, flag_limit: Sigmas) -> Detector {
+  Detector { settings, flag_limit }
+}
 
 pub fn Detector.read(edit self, reading: Reading, at: Duration) {
-  if edit @panels.get(reading.panel) is some(known) {
-    known.read(reading.total, at)
+  if @positions.get(reading.panel) is some(position) {
+    @members[position].panel.read(reading.total, at)
   } else {
-    @panels[reading.panel] = Panel.new(reading.total, at, @settings)
+    @positions[reading.panel] = @members.size
+    @members.push(Member { name: reading.panel, panel: Panel.new(reading.total, at, @settings) })
   }
 }
 
 // Returns a gauge for each panel, in the order that they first reported.
 pub fn Detector.review(edit self, now: Duration) -> List<Gauge> {
-  for _, edit each_panel in @panels { each_panel.catch_up(now) }
+  for edit member in @members { member.panel.catch_up(now) }
+  @move_window(now)
+  verdicts = @compare(now)
 
-  @panels.map((name, each_panel) => Gauge {
-    name,
-    state: state_of(each_panel, now),
-    trend: trend_of(each_panel, now),
-    restart_age: if each_panel.restarted_at is some(at) and now - at < @settings.window {
-      now - at
-    } else {
-      none
-    },
-  })
+  var gauges = List<Gauge>()
+  for position, member in @members {
+    share: Share = match verdicts[position] {
+      some(verdict) => :compared(verdict)
+      none => if @members.size > 1 and not @is_learned(member) { :learning } else { :alone }
+    }
+
+    gauges.push(gauge_of(member.name, member.panel, share, now, @settings.window))
+  }
+
+  gauges
 }
 
-fn state_of(source: Panel, now: Duration) -> State {
-  if source.stale_age(now) is some(age) { return :stale(age) }
-  if source.rate() is some(rate) { :live(rate) } else { :measuring }
+// Moves the window up to where most of the live panels have been measured, so that neither an early
+// panel nor a late one decides it. The slots that it leaves have been judged, and can be learned.
+fn Detector.move_window(edit self, now: Duration) {
+  live = @members.filter_map(member => {
+    if member.panel.stale_age(now) is none { member.panel.last_slot() } else { none }
+  })
+
+  if live.is_empty() { return }
+  start = live.sorted()[(live.size - 1) / 2] - slots_per_window + 1
+  if start <= @window_start { return }
+
+  var usuals = @members.map(member => member.usual)
+  for slot in @window_start..min(start, @window_start + slots_per_window) {
+    shares.learn(edit usuals, @members.map(member => {
+      if slot <= member.flagged_through { Tally {} } else { member.panel.history.get(slot) }
+    }))
+  }
+
+  for position, usual in usuals { @members[position].usual = usual }
+  @window_start = start
+}
+
+fn Detector.is_learned(self, member: Member) -> Bool {
+  member.usual.seconds * 2.0 >= @settings.window.float_seconds()
+}
+
+// Returns each member's verdict, and notes which are flagged.
+fn Detector.compare(edit self, now: Duration) -> List<Verdict?> {
+  var positions = List<Int>(), samples = List<Sample>()
+  for position, member in @members {
+    if member.panel.stale_age(now) is not none or not @is_learned(member) { continue }
+
+    var window = [Tally {}; slots_per_window]
+    for slot in 0..slots_per_window {
+      window[slot] = member.panel.history.get(@window_start + slot)
+    }
+
+    if window.all(tally => tally.seconds == 0.0) { continue }
+
+    positions.push(position)
+    samples.push(Sample { usual: member.usual, window })
+  }
+
+  var verdicts: List<Verdict?> = List.filled(@members.size, none)
+  for index, verdict in shares.compare(samples, @flag_limit) {
+    verdicts[positions[index]] = verdict
+    if verdict?.is_flagged == true {
+      @members[positions[index]].flagged_through = @window_start + slots_per_window - 1
+    }
+  }
+
+  verdicts
+}
+
+fn gauge_of(name: Str, source: Panel, share: Share, now: Duration, window: Duration) -> Gauge {
+  state: State = match (source.stale_age(now), source.rate()) {
+    (some(age), _) => :stale(age)
+    (none, some(rate)) => :live(rate, share)
+    (none, none) => :measuring
+  }
+
+  restart_age = if source.restarted_at is some(at) and now - at < window { now - at } else { none }
+  Gauge { name, state, trend: trend_of(source, now), restart_age }
 }
 
 // Leaves out the slot that's still filling, and any that was measured too briefly to mean much.

@@ -1,5 +1,7 @@
+import random
+
 test "each panel has its own gauge, in the order that they first reported" {
-  var detector = Detector.new(Settings {})
+  var detector = Detector.new(Settings {}, 5.0)
   for second in 0..=50 {
     if second <= 10 {
       detector.read(Reading { panel: "west", total: 4 * second }, 1s * second)
@@ -12,16 +14,127 @@ test "each panel has its own gauge, in the order that they first reported" {
   gauges = detector.review(51s)
   expect gauges.map(gauge => gauge.name).join(" ") == "west east top"
   expect gauges.map(gauge => gauge.state)
-    == [:stale(41s), :live(Rate { value: 8.0, noise: 0.4 }), :measuring]
+    == [:stale(41s), :live(Rate { value: 8.0, noise: 0.4 }, :learning), :measuring]
   expect gauges[0].trend.last_items(11).first_items(4) == [none, 4.0, 4.0, none]
 }
 
 test "a restart is mentioned for one window" {
-  var detector = Detector.new(Settings {})
+  var detector = Detector.new(Settings {}, 5.0)
   detector.read(Reading { panel: "A", total: 5000 }, 0s)
   for second in 1..=70 {
     detector.read(Reading { panel: "A", total: second }, 1s * second)
     expect detector.review(1s * second)[0].restart_age
       == if 6 <= second < 66 { 1s * (second - 6) } else { none }
   }
+}
+
+// A number of counts with this mean, made by waiting for one random muon after another.
+fn poisson(edit rng: random.Rng, mean: F64) -> Int {
+  var counts = 0, time = -(1.0 - rng.float()).ln()
+  while time < mean {
+    counts += 1
+    time -= (1.0 - rng.float()).ln()
+  }
+
+  counts
+}
+
+// Simulates four panels with 16-bit counters that are printed every `period` seconds, and calls
+// `look` after each report. `rate(panel, second)` is none while that panel is unplugged, and it
+// restarts when it comes back.
+fn observe(
+  seed: u64,
+  period: Int,
+  duration: Duration,
+  rate: fn(Int, Int) -> F64?,
+  look: fn(Int, List<Gauge>),
+) {
+  var rng = random.new(seed), totals = [0; 4]
+  var detector = Detector.new(Settings { stale_after: max(30s, 3s * period) }, 5.0)
+  for second in 0..duration.seconds() by period {
+    for number in 0..4 {
+      mean = rate(number, second) else {
+        totals[number] = 0
+        continue
+      }
+
+      totals[number] = (totals[number] + poisson(edit rng, mean * F64(period))) % 65_536
+      at = 1s * second + 10ms * number
+      detector.read(Reading { panel: "{number}", total: totals[number] }, at)
+    }
+
+    look(second, detector.review(1s * second + 500ms))
+  }
+}
+
+// A letter for each gauge: o for ok, L or H if it's flagged, S if it's stale, and otherwise a dash.
+fn letters(gauges: [Gauge]) -> Text {
+  gauges
+    .map(gauge => match gauge.state {
+      :live(_, :compared(verdict)) if not verdict.is_flagged => "o"
+      :live(_, :compared(verdict)) => if verdict.sigmas < 0.0 { "L" } else { "H" }
+      :stale(_) => "S"
+      else => "-"
+    })
+    .join("")
+}
+
+// Unequal panels, under a sky that swings by far more than a real one does.
+fn sky(number: Int, second: Int) -> F64 {
+  F64(10 + 10 * number) * (1.0 + 0.3 * (F64(second) / 200.0).sin())
+}
+
+test "noise and weather flag nothing, and the noise is the size that it's taken to be" {
+  (period, brightness) = each((1, 1.0), (1, 0.02), (10, 1.0), (60, 1.0))
+  var squares = 0.0, verdicts = 0.0
+  observe(
+    1,
+    period,
+    3h,
+    (number, second) => brightness * sky(number, second),
+    (second, gauges) => {
+      if second < 240 { return }
+      expect letters(gauges) == "oooo"
+      for gauge in gauges {
+        if gauge.state is :live(_, :compared(verdict)) { squares += verdict.sigmas.powi(2) }
+        verdicts += 1.0
+      }
+    },
+  )
+
+  expect 0.85 < (squares / verdicts).sqrt() < 1.15
+}
+
+test "a fault is flagged within a window, for as long as it lasts, and no longer" {
+  (factor, expected) = each((0.0, "ooLo"), (0.7, "ooLo"), (1.4, "ooHo"), (30.0, "ooHo"))
+  observe(
+    2,
+    1,
+    40m,
+    (number, second) => sky(number, second)
+      * if number == 2 and 300 <= second < 2000 { factor } else { 1.0 },
+    (second, gauges) => {
+      if 100 <= second < 300 or second >= 2070 { expect letters(gauges) == "oooo" }
+      if 360 <= second < 2000 { expect letters(gauges) == expected }
+    },
+  )
+}
+
+test "a panel that's unplugged and restarts gets nobody flagged" {
+  away = each(1, 20, 600)
+  observe(
+    3,
+    1,
+    20m,
+    (number, second) => if number == 1 and 300 <= second < 300 + away {
+      none
+    } else {
+      sky(number, second)
+    },
+    (second, gauges) => {
+      if second >= 100 { expect ["oooo", "oSoo", "o-oo"].has(letters(gauges)) }
+      if 330 <= second < 300 + away { expect letters(gauges) == "oSoo" }
+      if second >= 310 + away { expect letters(gauges) == "oooo" }
+    },
+  )
 }

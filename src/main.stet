@@ -4,6 +4,7 @@ import exec
 import io
 import terminal
 import ./counter { Rollover }
+import ./detector { Sigmas }
 import ./panel { Period }
 import ./pattern { Pattern }
 import ./session { PanelRows }
@@ -14,6 +15,7 @@ data Options {
   patterns: List<Pattern>,  // how a total is printed, if not as "panel {panel}: {count}"
   window: Period = 60s,     // the time that a rate is averaged over
   stale: Period = 30s,      // how long a panel may be silent before it's stale
+  sigma: Sigmas = 5.0,      // how many standard deviations a share may be off before it's flagged
   rollover: Rollover?,      // where the counters go back to 0, if not at 16, 24 or 32 bits
   rows: PanelRows?,         // keep this many rows for panels, instead of growing as they appear
   console: cli.Setting,     // the console's program
@@ -28,6 +30,7 @@ fn Options.settings(self) -> session.Settings {
   session.Settings {
     patterns: if @patterns.is_empty() { [pattern.usual_pattern()] } else { @patterns },
     panel_rows: @rows,
+    flag_limit: @sigma,
     panels: panel.Settings {
       window: @window,
       stale_after: @stale,

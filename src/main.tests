@@ -92,12 +92,25 @@ test "counters that scroll past become gauges, and go stale when they stop" {
   steps = reporting(21, second => "\u{1b}[2Jpanel A: {20 * second}  panel B: {65_500 + 5 * second}")
   with_console(steps, "", app => {
     wait(21s)
-    expect row(app, 1).starts_with("A 20.00 ±1.0 ok")
-    expect row(app, 2).starts_with("B 5.000 ±0.50 ok")
+    expect row(app, 1).starts_with("A 20.00 ±1.0 learning")
+    expect row(app, 2).starts_with("B 5.000 ±0.50 learning")
     expect Exec.resize.calls.map(call => call.args.rows) == [20]
 
     wait(44.5s)
     expect row(app, 1).starts_with("A - STALE for 45s")
+  })
+}
+
+test "a panel that loses a third of its counts is flagged, unless the limit is wider" {
+  (arguments, status) = each(("", "LOW by 10σ"), ("--sigma 12", "ok"))
+  steps = reporting(200, second => {
+    "panel A: {30 * second} panel B: {30 * second} panel C: {30 * second - 10 * max(second - 130, 0)}"
+  })
+
+  with_console(steps, arguments, app => {
+    wait(190.9s)
+    expect row(app, 1).starts_with("A 30.00 ±0.71 ok 37.5% 33.3%")
+    expect row(app, 3).starts_with("C 20.00 ±0.58 {status} 25.0% 33.3%")
   })
 }
 
@@ -108,7 +121,7 @@ test "the options change what's read, and how" {
     "-p \{panel}=\{count} -p \{count}@\{panel} --rollover 1500 --window 12s --stale 3s --rows 5",
     app => {
       wait(20.9s)
-      expect row(app, 1).starts_with("a 100.0 ±2.9 ok")
+      expect row(app, 1).starts_with("a 100.0 ±2.9 ok 93.5%")
       expect row(app, 2).starts_with("c 7.000")
       expect row(app, 6).starts_with("─")
       expect Exec.resize never called
@@ -130,7 +143,10 @@ test "the console is told when the terminal is resized" {
 
 test "options that make no sense are refused" {
   scenarios.run(main, autostart: false, () => {
-    for option in ["--pattern=x", "--window=0s", "--stale=0s", "--rollover=1", "--rows=0"] {
+    for option in [
+      "--pattern=x", "--window=0s", "--stale=0s", "--sigma=0", "--sigma=nan", "--rollover=1",
+      "--rows=0",
+    ] {
       result = run_command("{option} daq")
       expect result.exit_code == 2 and result.stderr.contains(option.cut('=').0)
     }

@@ -21,7 +21,7 @@ data Burst { began: Duration, latest: Duration, counts: Amount = 0.0, is_measure
 
 pub type Panel {
   pub readonly history: History,
-  pub readonly measured_to: Duration,
+  measured_to: Duration,
   pub readonly heard_at: Duration,
   pub readonly restarted_at: Duration? = none,
   stale_after: Duration,
@@ -58,8 +58,10 @@ pub fn Panel.stale_age(self, now: Duration) -> Duration? {
   if age >= @stale_after { age } else { none }
 }
 
+pub fn Panel.last_slot(self) -> Int { @history.slot_at(@measured_to) }
+
 // The average over the window that ends with the last measurement.
-pub fn Panel.rate(self) -> Rate? { @history.window(@history.slot_at(@measured_to)).rate() }
+pub fn Panel.rate(self) -> Rate? { @history.window(@last_slot()).rate() }
 
 // Takes a total that was printed at this time. Totals have to be passed in the order of printing.
 pub fn Panel.read(edit self, total: Total, at: Duration) {

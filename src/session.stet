@@ -18,6 +18,7 @@ pub data Settings {
   patterns: List<Pattern> = [pattern.usual_pattern()],
   // If it's none, the gauges grow as panels appear, up to half of the terminal.
   panel_rows: PanelRows? = none,
+  flag_limit: detector.Sigmas = 5.0,
   panels: panel.Settings = panel.Settings {},
 }
 
@@ -36,7 +37,7 @@ pub fn Session.new(columns: Dimension, rows: Dimension, settings: Settings) -> S
     layout: parts,
     settings,
     pane: tui.Pane.new(columns, parts.console_rows, scrollback_lines),
-    detector: Detector.new(settings.panels),
+    detector: Detector.new(settings.panels, settings.flag_limit),
   }
 }
 

@@ -2,24 +2,26 @@
 import extra/tui { Frame, Style }
 import ./detector { Gauge }
 import ./history { Amount }
+import ./shares { Verdict }
 
 // The heading and the rule.
 pub const border_rows = 2
 
 const max_name_columns = 20
-const status_columns = 20
+const status_columns = 17
 const bars = ["▁", "▂", "▃", "▄", "▅", "▆", "▇", "█"]
 
 const faint = Style { dim: true }
 
 // Where each column begins. The trend is last, so it's the first to go in a narrow terminal.
-data Columns { name_width: Size, rate: Int, status: Int, trend: Int }
+data Columns { name_width: Size, rate: Int, status: Int, share: Int, trend: Int }
 
 fn Columns.new(gauges: [Gauge]) -> Columns {
   widest = gauges.map(gauge => tui.display_width(gauge.name)).max() else 0
   name_width = widest.clamp("PANEL".size, max_name_columns)
   status = name_width + 18
-  Columns { name_width, rate: name_width + 2, status, trend: status + status_columns + 1 }
+  share = status + status_columns
+  Columns { name_width, rate: name_width + 2, status, share, trend: share + 15 }
 }
 
 // `waiting_text` is shown until there's a panel.
@@ -31,6 +33,7 @@ pub fn draw(gauges: [Gauge], columns: Size, rows: Size, waiting_text: Str) -> Fr
   frame.put(1, 0, "PANEL", faint)
   frame.put(places.rate, 0, "COUNTS/S", faint)
   frame.put(places.status, 0, "STATUS", faint)
+  frame.put(places.share, 0, " SHARE  USUAL", faint)
   frame.put(places.trend, 0, "TREND", faint)
   if gauges.is_empty() { frame.put(1, 1, waiting_text, Style {}) }
 
@@ -47,7 +50,13 @@ pub fn draw(gauges: [Gauge], columns: Size, rows: Size, waiting_text: Str) -> Fr
   frame
 }
 
-fn needs_attention(gauge: Gauge) -> Bool { gauge.state is :stale(_) }
+fn verdict_of(gauge: Gauge) -> Verdict? {
+  if gauge.state is :live(_, :compared(verdict)) { verdict } else { none }
+}
+
+fn is_flagged(gauge: Gauge) -> Bool { verdict_of(gauge)?.is_flagged == true }
+
+fn needs_attention(gauge: Gauge) -> Bool { gauge.state is :stale(_) or is_flagged(gauge) }
 
 // If there isn't room for all the gauges, those that need attention move to the top.
 fn most_urgent(gauges: [Gauge], room: Size) -> List<Gauge> {
@@ -60,26 +69,42 @@ fn most_urgent(gauges: [Gauge], room: Size) -> List<Gauge> {
 fn draw_gauge(edit frame: Frame, row: Int, gauge: Gauge, places: Columns) {
   (status, color) = status_of(gauge)
   frame.put(1, row, tui.truncate(gauge.name, places.name_width), Style { bold: true })
-  if gauge.state is :live(rate) {
+  if gauge.state is :live(rate, _) {
     frame.put(places.rate, row, format_rate(rate.value).pad_start(8), Style { bold: true })
     frame.put(places.rate + 9, row, "±{format_noise(rate.noise)}", faint)
   } else {
     frame.put(places.rate, row, "-".pad_start(8), faint)
   }
 
-  frame.put(places.status, row, status, Style { color, bold: needs_attention(gauge) })
+  if verdict_of(gauge) is some(verdict) {
+    frame.put(places.share, row, format_share(verdict.share), Style {})
+    frame.put(places.share + 7, row, format_share(verdict.usual_share), faint)
+  }
+
+  frame.put(places.status, row, status, Style {
+    color,
+    bold: needs_attention(gauge),
+    reverse: is_flagged(gauge),
+  })
+
   for index, mark in chart(gauge.trend.last_items(max(frame.columns - places.trend - 1, 0))) {
     frame.put(places.trend + index, row, mark, if mark == "·" { faint } else { Style { color } })
   }
 }
 
 fn status_of(gauge: Gauge) -> (Text, tui.Color) {
-  if gauge.state is :stale(age) { return ("STALE for {format_age(age)}", :yellow) }
-  if gauge.restart_age is some(age) { return ("restarted {format_age(age)} ago", :cyan) }
-  match gauge.state {
-    :live(rate) if rate.value == 0.0 => ("no counts", :yellow)
-    :live(_) => ("ok", :green)
-    else => ("measuring", :cyan)
+  match (gauge.state, gauge.restart_age) {
+    (:stale(age), _) => ("STALE for {format_age(age)}", :yellow)
+    (:live(_, :compared(verdict)), _) if verdict.is_flagged => {
+      direction = if verdict.sigmas < 0.0 { "LOW" } else { "HIGH" }
+      ("{direction} by {abbreviate(verdict.sigmas.abs(), 2)}σ", :red)
+    }
+    (_, some(age)) => ("restarted {format_age(age)}", :cyan)
+    (:measuring, none) => ("measuring", :cyan)
+    (:live(rate, _), none) if rate.value == 0.0 => ("no counts", :yellow)
+    (:live(_, :learning), none) => ("learning", :cyan)
+    (:live(_, :alone), none) => ("no peers", :cyan)
+    (:live(_, :compared(_)), none) => ("ok", :green)
   }
 }
 
@@ -95,6 +120,7 @@ fn chart(rates: [Amount?]) -> List<Str> {
   })
 }
 
+fn format_share(share: F64) -> Text { "{(100.0 * share).to_fixed(1)}%".pad_start(6) }
 fn format_rate(rate: F64) -> Text { abbreviate(rate, 4) }
 fn format_noise(noise: F64) -> Text { abbreviate(noise, 2) }
 

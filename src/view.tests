@@ -1,32 +1,46 @@
+import ./detector { Share }
 import ./history { Rate }
 
-fn live(name: Str, value: Amount) -> Gauge {
-  Gauge { name, state: :live(Rate { value, noise: 0.8 }), trend: [none, value, value] }
+fn live(name: Str, value: Amount, share: Share = :learning) -> Gauge {
+  Gauge { name, state: :live(Rate { value, noise: 0.8 }, share), trend: [none, value, value] }
+}
+
+fn off_by(sigmas: F64, share: F64) -> Share {
+  :compared(Verdict { share, usual_share: 0.25, sigmas, is_flagged: sigmas.abs() > 5.0 })
 }
 
 test "each state has its row" {
   gauges = [
-    live("top", 41.8),
+    live("top", 41.8, off_by(0.3, 0.251)),
+    Gauge { ..live("north", 20.0, off_by(-7.31, 0.09)), restart_age: 12s },
+    live("south", 900.0, off_by(61.0, 1.0)),
     Gauge { ..live("bottom", 7.25), restart_age: 12s },
+    live("new", 3.0),
+    live("only", 3.0, :alone),
     live("dead", 0.0),
     Gauge { name: "east", state: :stale(95s), trend: [40.0, none, none] },
     Gauge { name: "west", state: :measuring },
   ]
 
-  expect draw(gauges, 52, 7, "").text().trim_end() == """
-     PANEL  COUNTS/S        STATUS               TREND
-     top       41.80 ±0.80  ok                   ·▄▄
-     bottom    7.250 ±0.80  restarted 12s ago    ·▄▄
-     dead      0.000 ±0.80  no counts            ·__
-     east          -        STALE for 1m35s      ▄··
+  expect draw(gauges, 62, 11, "").text().trim_end() == """
+     PANEL  COUNTS/S        STATUS            SHARE  USUAL  TREND
+     top       41.80 ±0.80  ok                25.1%  25.0%  ·▄▄
+     north     20.00 ±0.80  LOW by 7.3σ        9.0%  25.0%  ·▄▄
+     south     900.0 ±0.80  HIGH by 61σ      100.0%  25.0%  ·▄▄
+     bottom    7.250 ±0.80  restarted 12s                   ·▄▄
+     new       3.000 ±0.80  learning                        ·▄▄
+     only      3.000 ±0.80  no peers                        ·▄▄
+     dead      0.000 ±0.80  no counts                       ·__
+     east          -        STALE for 1m35s                 ▄··
      west          -        measuring
-    ────────────────────────────────────────────────────
+    ──────────────────────────────────────────────────────────────
     """
 }
 
 test "panels in trouble come first if there isn't room for all" {
   stale = Gauge { name: "C", state: :stale(1m) }
-  rows = draw([live("A", 1.0), live("B", 1.0), stale, stale], 60, 3, "").text()
+  rows = draw([live("A", 1.0), live("B", 1.0), stale, live("D", 1.0, off_by(6.0, 0.5))], 60, 3, "")
+    .text()
   expect rows.lines()[1].starts_with(" C ")
   expect rows.lines()[2].starts_with("─ 3 more, 1 in trouble ─")
 }

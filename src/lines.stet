@@ -30,6 +30,7 @@ pub type Scanner {
   parameters: List<u8> = [],
   // The row and column that the cursor was last sent to in this line.
   position: (Int, Int)? = none,
+  has_rung: Bool = false,
 }
 
 pub fn Scanner.new() -> Scanner { Scanner {} }
@@ -48,6 +49,9 @@ pub fn Scanner.push(edit self, output: [u8], now: Duration) -> List<Line> {
   lines
 }
 
+// Returns whether the console has rung the bell since this was last called.
+pub fn Scanner.take_bell(edit self) -> Bool { replace(edit @has_rung, false) }
+
 // Returns whether the byte ends the line.
 fn Scanner.read(edit self, byte: u8, now: Duration) -> Bool {
   match (@state, byte) {
@@ -58,6 +62,7 @@ fn Scanner.read(edit self, byte: u8, now: Duration) -> Bool {
       @position = none
       return true
     }
+    (_, lines.bell) => @has_rung = true
     (_, '\t') => @add(' ')
     (_, lines.backspace) => { _ = @line.pop() }
     (_, 0..=0x1f | 0x7f) => {}

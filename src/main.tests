@@ -48,6 +48,35 @@ test "the console is told where its cursor is in its own window" {
   with_console(steps, "", app => { expect app.wait_for_exit(1s) == 7 })
 }
 
+test "the bell is passed on, but not the one that ends a title" {
+  with_console(
+    [:stdout("\u{1b}]0;daq\u{7}"), :sleep(2s), :stdout("\u{7}"), :sleep(1h)],
+    "",
+    app => {
+      wait(1s)
+      expect app.terminal_output().count("\u{7}") == 0
+      wait(2s)
+      expect app.terminal_output().count("\u{7}") == 1
+    },
+  )
+}
+
+test "a console that asks for the mouse gets clicks in its own window's rows" {
+  steps: List<ScriptStep> = [
+    :sleep(2s),
+    :stdout("\u{1b}[?1000h\u{1b}[?1006h"),
+    :read_until("\u{1b}[<0;9;2M"),
+  ]
+  with_console(steps, "", app => {
+    wait(1s)
+    expect not app.terminal_output().contains("1006h")
+    wait(2s)
+    expect app.terminal_output().contains("1006h")
+    app.type_text("\u{1b}[<0;9;5M")
+    expect app.wait_for_exit(1s) == 7
+  })
+}
+
 test "a signal hangs up on the console" {
   with_console([:stdout("daq> "), :sleep(1h)], "", app => {
     expect comes_to_show(app, "daq>")

@@ -68,7 +68,16 @@ pub fn Session.show_output(edit self, output: [u8], now: Duration) -> Text {
   @pane.push(output)
 }
 
-// Returns what to send to the console for a key or a paste.
+// The emulated terminal has no bell, and a detector's alarm shouldn't be lost.
+pub fn Session.take_bell(edit self) -> Bool { @scanner.take_bell() }
+
+// Whether the console has asked for the mouse, which shows in whether it would be told of a click.
+pub fn Session.wants_mouse(self) -> Bool {
+  click = tui.MouseEvent { act: :press(:left), column: 0, row: 0, mods: :plain }
+  not @pane.encode_event(:mouse(click), 0, 0).is_empty()
+}
+
+// Returns what to send to the console for a key, a click or a paste.
 pub fn Session.handle_input(self, event: tui.Event) -> List<u8> {
   @pane.encode_event(event, 0, @layout.gauge_rows)
 }

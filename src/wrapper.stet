@@ -26,6 +26,7 @@ type Wrapper {
   session: Session,
   child: Children<Int>,
   display: tui.Display,
+  reports_mouse: Bool = false,
   keys: tui.InputParser,
   // When to stop waiting for the rest of an escape sequence, and take it for the Esc key.
   keys_due: MonotonicTime? = none,
@@ -43,10 +44,7 @@ pub fn run(screen: terminal.Screen, command: Command, settings: session.Settings
     session: Session.new(columns, rows, settings),
     started_at: Clock.monotonic(),
     child: Children<Int>.new(system.no_limit),
-    display: tui.Display.new(tui.Modes {
-      palette: terminal.palette(:output),
-      narrow_box_chars: true,
-    }),
+    display: new_display(mouse: false),
     keys: tui.InputParser.new(input_chunk_bytes),
   }
 
@@ -55,6 +53,10 @@ pub fn run(screen: terminal.Screen, command: Command, settings: session.Settings
   wrapper.child.stop_all()
   Stdout.write(wrapper.display.restore().bytes)
   Ending { status, last_screen: wrapper.session.console_text() }
+}
+
+fn new_display(mouse: Bool) -> tui.Display {
+  tui.Display.new(tui.Modes { mouse, palette: terminal.palette(:output), narrow_box_chars: true })
 }
 
 fn Wrapper.start(edit self, command: Command) {
@@ -122,7 +124,17 @@ fn Wrapper.draw(edit self) {
     if @session.layout.console_rows != console_rows { @resize_console() }
   }
 
-  update = @display.draw(@session.frame())
+  var update = ""
+
+  // Reporting the mouse stops the user from selecting text, so it's only on when it's wanted.
+  if @session.wants_mouse() != @reports_mouse {
+    @reports_mouse = not @reports_mouse
+    update.add(@display.restore())
+    @display = new_display(@reports_mouse)
+  }
+
+  update.add(@display.draw(@session.frame()))
+  if @session.take_bell() { update.add("\u{7}") }
   if not update.is_empty() { io.write_stdout(update) }
   @drawn_at = Clock.monotonic()
   @has_changed = false

@@ -31,9 +31,9 @@ type Member {
   name: Text,
   panel: Panel,
   usual: Usual = Usual {},
-  // The last slot of the latest window in which it was flagged. Nothing up to there is learned, so
-  // a fault doesn't become usual however long it lasts.
-  flagged_through: Int = -1,
+  // Nothing up to this slot is learned. It covers each window in which the panel was flagged, so a
+  // fault doesn't become usual however long it lasts.
+  suspect_through: Int = -1,
 }
 
 pub type Detector {
@@ -55,6 +55,14 @@ pub fn Detector.read(edit self, reading: Reading, at: Duration) {
   } else {
     @positions[reading.panel] = @members.size
     @members.push(Member { name: reading.panel, panel: Panel.new(reading.total, at, @settings) })
+  }
+}
+
+// Forgets the usual shares and learns them from now on, as after a deliberate change to a panel.
+pub fn Detector.relearn(edit self, now: Duration) {
+  for edit member in @members {
+    member.usual = Usual {}
+    member.suspect_through = member.panel.history.slot_at(now)
   }
 }
 
@@ -91,7 +99,7 @@ fn Detector.move_window(edit self, now: Duration) {
   var usuals = @members.map(member => member.usual)
   for slot in @window_start..min(start, @window_start + slots_per_window) {
     shares.learn(edit usuals, @members.map(member => {
-      if slot <= member.flagged_through { Tally {} } else { member.panel.history.get(slot) }
+      if slot <= member.suspect_through { Tally {} } else { member.panel.history.get(slot) }
     }))
   }
 
@@ -124,7 +132,7 @@ fn Detector.compare(edit self, now: Duration) -> List<Verdict?> {
   for index, verdict in shares.compare(samples, @flag_limit) {
     verdicts[positions[index]] = verdict
     if verdict?.is_flagged == true {
-      @members[positions[index]].flagged_through = @window_start + slots_per_window - 1
+      @members[positions[index]].suspect_through = @window_start + slots_per_window - 1
     }
   }
 

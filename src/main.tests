@@ -143,6 +143,23 @@ test "a panel that loses a third of its counts is flagged, unless the limit is w
   })
 }
 
+test "the menu's r makes the present shares the usual ones" {
+  steps = reporting(
+    300,
+    second => "panel A: {30 * second} panel B: {30 * second - 20 * max(second - 100, 0)}",
+  )
+  with_console(steps, "", app => {
+    wait(150s)
+    expect row(app, 2).contains("LOW")
+    app.type_text("\u{1d}r")
+    wait(1s)
+    expect row(app, 2).contains("learning")
+    wait(120s)
+    expect row(app, 2).contains("ok 25.0% 25.0%")
+    expect Exec.stdin_of(0) == ""
+  })
+}
+
 test "the options change what's read, and how" {
   steps = reporting(21, second => "a={100 * second % 1500} panel B: 1 {7 * second}@c")
   with_console(

@@ -11,6 +11,8 @@ import ./pattern { Pattern }
 import ./view
 
 const scrollback_lines = 10_000
+const closed_menu_hint = " Ctrl-] menu "
+const open_menu_hint = " ↑ ↓ PgUp PgDn scroll · r relearn shares · Esc back "
 
 pub type PanelRows = Int where 1 <= it <= 0xffff
 
@@ -29,6 +31,8 @@ pub type Session {
   scanner: lines.Scanner = lines.Scanner.new(),
   detector: Detector,
   gauges: List<Gauge> = [],
+  // While the menu is open, how many lines the console's window is scrolled back.
+  menu_scroll: Size? = none,
 }
 
 pub fn Session.new(columns: Dimension, rows: Dimension, settings: Settings) -> Session {
@@ -65,7 +69,12 @@ pub fn Session.show_output(edit self, output: [u8], now: Duration) -> Text {
     }
   }
 
-  @pane.push(output)
+  top_line = @pane.lines_scrolled
+  answers = @pane.push(output)
+
+  // What the user has scrolled back to stays in view.
+  if @menu_scroll is some(back) and back > 0 { @scroll(@pane.lines_scrolled - top_line) }
+  answers
 }
 
 // The emulated terminal has no bell, and a detector's alarm shouldn't be lost.
@@ -78,8 +87,38 @@ pub fn Session.wants_mouse(self) -> Bool {
 }
 
 // Returns what to send to the console for a key, a click or a paste.
-pub fn Session.handle_input(self, event: tui.Event) -> List<u8> {
-  @pane.encode_event(event, 0, @layout.gauge_rows)
+pub fn Session.handle_input(edit self, event: tui.Event, now: Duration) -> List<u8> {
+  if @menu_scroll is none {
+    if event is not :key(:char(']'), :ctrl) {
+      return @pane.encode_event(event, 0, @layout.gauge_rows)
+    }
+
+    @menu_scroll = 0
+    return []
+  }
+
+  match event {
+    :key(:up, _) => @scroll(1)
+    :key(:down, _) => @scroll(-1)
+    :key(:page_up, _) => @scroll(@layout.console_rows)
+    :key(:page_down, _) => @scroll(-@layout.console_rows)
+    :key(:char('r'), :plain) => {
+      @detector.relearn(now)
+      @menu_scroll = none
+    }
+    :key(:escape, _) => @menu_scroll = none
+    // Anything else is for the console, which is how to send it a Ctrl-].
+    else => {
+      @menu_scroll = none
+      return @pane.encode_event(event, 0, @layout.gauge_rows)
+    }
+  }
+
+  []
+}
+
+fn Session.scroll(edit self, lines_back: Int) {
+  @menu_scroll = @menu_scroll.map(back => (back + lines_back).clamp(0, @pane.scrollback_size()))
 }
 
 pub fn Session.frame(self) -> tui.Frame {
@@ -89,7 +128,11 @@ pub fn Session.frame(self) -> tui.Frame {
     "Waiting for a line like {@settings.patterns.map(wanted => "\"{wanted}\"").join(" or ")}"
   frame.put_frame(0, 0, view.draw(@gauges, @layout.columns, top, waiting_text))
 
-  console = @pane.frame(0)
+  hint = if @menu_scroll is none { closed_menu_hint } else { open_menu_hint }
+  hint_style = tui.Style { dim: @menu_scroll is none, reverse: @menu_scroll is not none }
+  frame.put(@layout.columns - tui.display_width(hint) - 1, top - 1, hint, hint_style)
+
+  console = @pane.frame(@menu_scroll else 0)
   frame.put_frame(0, top, console)
   frame.cursor = console.cursor.map(((column, row)) => (column, top + row))
   frame

@@ -54,13 +54,16 @@ fn typed(edit session: Session, bytes: [u8]) -> List<u8> {
   var keys = tui.InputParser.new(4096), sent = List<u8>()
   keys.push(bytes)
   keys.flush()
-  while keys.next() is some(event) { sent.extend(session.handle_input(event)) }
+  while keys.next() is some(event) { sent.extend(session.handle_input(event, 0s)) }
   sent
 }
 
-test "every ASCII key reaches the console as it was typed" {
+const menu_key = "\u{1d}"
+
+test "every ASCII key reaches the console as it was typed, though the menu's takes two presses" {
   var session = Session.new(80, 24, Settings {})
   key = u8(each(0..128))
+  if key == menu_key[0] { expect typed(edit session, menu_key).is_empty() }
   expect typed(edit session, [key]) == [key]
 }
 
@@ -85,4 +88,24 @@ test "the gauges grow with the panels, up to half of the terminal or the rows th
   for n in 0..panels { _ = session.show_output("panel {n}: 0\r\n", 0s) }
   session.review(0s)
   expect session.layout == Layout { columns: 80, gauge_rows, console_rows: 24 - gauge_rows }
+}
+
+fn top_console_line(session: Session) -> Text {
+  session.frame().text().lines()[session.layout.gauge_rows]
+}
+
+test "the menu scrolls back, and holds its place while the console goes on" {
+  var session = Session.new(80, 13, Settings {})
+  for n in 1..=50 { _ = session.show_output("\r\nline {n}", 0s) }
+  expect top_console_line(session) == "line 41"
+  expect typed(edit session, "{menu_key}\u{1b}[5~\u{1b}[A").is_empty()
+  expect top_console_line(session) == "line 30"
+
+  _ = session.show_output("\r\nline 51", 0s)
+  expect top_console_line(session) == "line 30"
+  expect typed(edit session, "\u{1b}[5~".repeat(9) + "\u{1b}[B").is_empty()
+  expect top_console_line(session) == "line 1"
+
+  expect typed(edit session, "x") == "x".bytes
+  expect top_console_line(session) == "line 42"
 }

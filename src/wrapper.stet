@@ -167,7 +167,8 @@ fn Wrapper.take_output(edit self) -> exec.ExitStatus? {
 }
 
 fn Wrapper.pass_keys(edit self) {
-  while @keys.next() is some(event) { @send(@session.handle_input(event)) }
+  while @keys.next() is some(event) { @send(@session.handle_input(event, @elapsed())) }
+  @has_changed = true
   @keys_due = @keys.next_timeout().map(wait => Clock.monotonic() + wait)
 }
 

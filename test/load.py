@@ -1,0 +1,92 @@
+#!/usr/bin/env python3
+"""Runs the built program, $PROGRAM, under a flood, and when its terminal goes away."""
+import fcntl
+import os
+import pty
+import re
+import signal
+import struct
+import termios
+import time
+
+signal.alarm(50)
+
+
+def start(script, *options):
+    """Starts the program on a terminal of 200 by 50, with a shell script as its console."""
+    pid, terminal = pty.fork()
+    if pid == 0:
+        fcntl.ioctl(0, termios.TIOCSWINSZ, struct.pack("HHHH", 50, 200, 0, 0))
+        os.execv(os.environ["PROGRAM"], ["gauges", *options, "sh", "-c", script])
+    return pid, terminal
+
+
+def read_until(terminal, *patterns):
+    output = b""
+    while not all(re.search(pattern, output) for pattern in patterns):
+        output += os.read(terminal, 65536)
+    return output
+
+
+def finish(pid, terminal):
+    """Reads the rest of the output, and returns the exit code."""
+    try:
+        while os.read(terminal, 65536):
+            pass
+    except OSError:  # Linux reports the end of a terminal's output as an error.
+        pass
+    os.close(terminal)
+    return os.waitstatus_to_exitcode(os.waitpid(pid, 0)[1])
+
+
+def flood_of_readings():
+    lines = """awk 'BEGIN { for (n = 0; n < 500000; n++) print "panel p" n % 1000 ": " n }'"""
+    pid, terminal = start(f"{lines}; echo DONE; read answer; exit $answer", "--window", "1s")
+    # Only changed cells are sent, so a space may be a move, and DONE shares no letter with a line.
+    read_until(terminal, rb"977( |\x1b\[[0-9;]*[A-Za-z])+more", b"DONE")
+    os.write(terminal, b"5\r")
+    assert finish(pid, terminal) == 5
+
+
+def flood_of_noise():
+    noise = "import random, sys; sys.stdout.buffer.write(random.Random(1).randbytes(5_000_000))"
+    assert finish(*start(f"python3 -c '{noise}'; exit 6")) == 6
+
+
+def keys_get_through_a_flood():
+    pid, terminal = start("exec yes flooding")
+    read_until(terminal, b"flooding")
+    os.write(terminal, b"\x03")
+    assert finish(pid, terminal) == 128 + signal.SIGINT
+
+
+def a_large_paste_arrives_whole():
+    pid, terminal = start("stty raw -echo; echo ready; sleep 1; head -c 300000 > pasted")
+    read_until(terminal, b"ready")
+    text = b"0123456789" * 30_000
+    rest = b"\x1b[200~" + text + b"\x1b[201~"
+    while rest:
+        rest = rest[os.write(terminal, rest):]
+    assert finish(pid, terminal) == 0
+    assert open("pasted", "rb").read() == text
+
+
+def a_closed_terminal_hangs_up_on_the_console():
+    script = "trap 'echo > hung-up; exit' HUP; echo ready; for n in $(seq 600); do sleep 0.1; done"
+    pid, terminal = start(script)
+    read_until(terminal, b"ready")
+    os.close(terminal)
+    assert os.waitstatus_to_exitcode(os.waitpid(pid, 0)[1]) == -signal.SIGHUP
+    assert os.path.exists("hung-up")
+
+
+for case in [
+    flood_of_readings,
+    flood_of_noise,
+    keys_get_through_a_flood,
+    a_large_paste_arrives_whole,
+    a_closed_terminal_hangs_up_on_the_console,
+]:
+    began = time.monotonic()
+    case()
+    print(f"{case.__name__}: {time.monotonic() - began:.1f}s", flush=True)

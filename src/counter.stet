@@ -43,6 +43,41 @@ pub fn Counter.new(total: Total, rollovers: [Rollover]) -> Counter {
 
 // `expected` is how many counts the panel's recent rate would give since its total last changed.
 pub fn Counter.read(edit self, total: Total, now: Duration, expected: F64?) -> Step {
+  // The current total adds nothing. Nor does one that's remembered, until the panel has printed
+  // only doubted totals for five seconds.
+  claim (result is :repeated) == (total == old @total)
+  claim if (old @seen).has(total) and not has_doubted_for(old @doubt, now, 5s) {
+    result is :repeated | :doubted
+  }
+
+  // A doubt begins with a doubted total, and any other ends it.
+  claim (@doubt is not none) == (result is :doubted)
+  claim if @doubt is some(doubt) {
+    doubt.since == now or (old @doubt is some(before) and doubt.since == before.since)
+  }
+
+  // A doubted total changes nothing else, and any new one that's believed is remembered.
+  claim if result is :doubted {
+    @total == old @total and @seen == old @seen
+  } else {
+    @total == total
+  }
+
+  claim result is :repeated | :doubted or @seen.has(total)
+
+  // The counts are exactly how far the counter has moved. A lower total adds some only by rollover.
+  claim if result is :counted(counts) { counts > 0 and counts == total - old @total }
+  claim if result is :rolled_over(counts) {
+    total < old @total and any rollover in @rollovers { counts == rollover - old @total + total }
+  }
+
+  // An ordinary rise is counted at once.
+  claim if total > old @total
+      and not (old @seen).has(total)
+      and (old @run_ends).all(end => end > total) {
+    is_leap(total - old @total, expected) or result is :counted(_)
+  }
+
   step = @judge(total, now, expected)
   match step {
     :repeated => @doubt = none
@@ -62,6 +97,25 @@ pub fn Counter.read(edit self, total: Total, now: Duration, expected: F64?) -> S
   }
 
   step
+}
+
+spec fn has_doubted_for(doubt: Doubt?, now: Duration, time: Duration) -> Bool {
+  doubt is some(found) and now - found.since >= time
+}
+
+// Whatever state the counter is in, a line that's printed twice isn't counted twice.
+pub fn adds_counts_twice(
+  counter: Counter,
+  total: Total,
+  times: (Duration, Duration),
+  expected: (F64?, F64?),
+) -> Bool {
+  claim not result
+
+  var state = counter
+  first = state.read(total, times.0, expected.0)
+  second = state.read(total, times.1, expected.1)
+  first is :counted(_) | :rolled_over(_) and second is :counted(_) | :rolled_over(_)
 }
 
 fn Counter.judge(self, total: Total, now: Duration, expected: F64?) -> Step {

@@ -97,3 +97,9 @@ test "whatever is printed again, the counts are those that the panel had" (
     }
   }
 }
+
+test "the last 4,096 totals are remembered" {
+  var counter = Counter.new(0, usual_rollovers)
+  for total in 1..=5000 { _ = counter.read(total, 1s * total, 1.0) }
+  expect counter.seen.into_list() == List.filled_by(4096, n => Total(905 + n))
+}

@@ -140,6 +140,10 @@ fn Detector.compare(edit self, now: Duration) -> List<Verdict?> {
 }
 
 fn gauge_of(name: Str, source: Panel, share: Share, now: Duration, window: Duration) -> Gauge {
+  // A panel that's been silent for too long shows how long, in place of a rate or a flag.
+  claim (result.state is :stale(_)) == (now - source.heard_at >= source.stale_after)
+  claim if result.state is :stale(age) { age == now - source.heard_at }
+
   state: State = match (source.stale_age(now), source.rate()) {
     (some(age), _) => :stale(age)
     (none, some(rate)) => :live(rate, share)

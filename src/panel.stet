@@ -24,7 +24,7 @@ pub type Panel {
   measured_to: Duration,
   pub readonly heard_at: Duration,
   pub readonly restarted_at: Duration? = none,
-  stale_after: Duration,
+  pub readonly stale_after: Duration,
   counter: Counter,
   burst: Burst?,
   believed_at: Duration,

@@ -14,6 +14,9 @@ pub const usual_rollovers: List<Rollover> = [1 << 16, 1 << 24, 1 << 32]
 pub const settling_time = 5s
 const remembered_totals = 4096
 
+// Totals that arrive this close together were printed as one piece of output, or held up together.
+pub const burst_time = 250ms
+
 // What a printed total turned out to mean.
 pub type Step =
   | repeated            // It's the same as the current total.
@@ -24,7 +27,7 @@ pub type Step =
   | skipped             // It's believed, but some of its counts may have been taken already.
 
 // A series of doubted totals, none of them lower than the one before.
-data Doubt { since: Duration, first: Total, latest: Total }
+data Doubt { since: Duration, first: Total, latest: Total, latest_at: Duration }
 
 pub type Counter {
   pub readonly total: Total,
@@ -73,6 +76,7 @@ pub fn Counter.read(edit self, total: Total, now: Duration, expected: F64?) -> S
 
   // An ordinary rise is counted at once.
   claim if total > old @total
+      and old @doubt is none
       and not (old @seen).has(total)
       and (old @run_ends).all(end => end > total) {
     is_leap(total - old @total, expected) or result is :counted(_)
@@ -82,8 +86,8 @@ pub fn Counter.read(edit self, total: Total, now: Duration, expected: F64?) -> S
   match step {
     :repeated => @doubt = none
     :doubted => @doubt = match @doubt {
-      some(doubt) if total >= doubt.latest => Doubt { ..doubt, latest: total }
-      else => Doubt { since: now, first: total, latest: total }
+      some(doubt) if total >= doubt.latest => Doubt { ..doubt, latest: total, latest_at: now }
+      else => Doubt { since: now, first: total, latest: total, latest_at: now }
     }
     :restarted if total < @total => {
       @run_ends.push(@total)
@@ -121,13 +125,19 @@ pub fn adds_counts_twice(
 fn Counter.judge(self, total: Total, now: Duration, expected: F64?) -> Step {
   if total == @total { return :repeated }
 
-  (is_settled, is_rising) = match @doubt {
-    some(doubt) if total >= doubt.latest and now - doubt.since >= settling_time =>
-      (true, total > doubt.first)
-    else => (false, false)
+  is_new = not @seen.has(total)
+  var is_settled = false, is_rising = false
+  if @doubt is some(doubt) {
+    // A long history can take a while to print, but it climbs faster than the panel counts.
+    is_settled = total >= doubt.latest
+      and now - doubt.since >= settling_time
+      and (is_new or not outruns(total - doubt.first, expected))
+    is_rising = is_settled and total > doubt.first
+
+    // Old output may pass just above the current total, where it would look like progress.
+    if not is_settled and now - doubt.latest_at < burst_time { return :doubted }
   }
 
-  is_new = not @seen.has(total)
   if total > @total {
     counts = total - @total
     is_believed = if is_new {
@@ -167,8 +177,14 @@ fn Counter.counts_by_rollover(self, total: Total, expected: F64?) -> Total? {
 }
 
 // Allows for counting noise, and for a console whose timing is off by a quarter.
+fn tolerance(mean: F64) -> F64 { 5.0 * mean.sqrt() + 10.0 + mean / 4.0 }
+
 fn is_on_pace(counts: Total, expected: F64?) -> Bool {
-  expected is some(mean) and (F64(counts) - mean).abs() <= 5.0 * mean.sqrt() + 10.0 + mean / 4.0
+  expected is some(mean) and (F64(counts) - mean).abs() <= tolerance(mean)
+}
+
+fn outruns(counts: Int, expected: F64?) -> Bool {
+  expected is some(mean) and F64(counts) > mean + tolerance(mean)
 }
 
 // Whether a rise is so large that it may be a garbled line, or output from before this session.

@@ -103,3 +103,31 @@ test "the last 4,096 totals are remembered" {
   for total in 1..=5000 { _ = counter.read(total, 1s * total, 1.0) }
   expect counter.seen.into_list() == List.filled_by(4096, n => Total(905 + n))
 }
+
+// Prints the totals this far apart, for a panel with 10 counts a second that was last measured at
+// 0s, and returns the counts that they add.
+fn replay(edit counter: Counter, totals: [Total], from: Duration, gap: Duration) -> Int {
+  var added = 0
+  for index, total in totals {
+    now = from + gap * index
+    if counter.read(total, now, 10.0 * now.float_seconds()) is :counted(n) | :rolled_over(n) {
+      added += n
+    }
+  }
+
+  added
+}
+
+test "a log from before this session adds nothing as it passes the current total" {
+  var counter = Counter.new(305, usual_rollovers)
+  expect replay(edit counter, List.filled_by(500, n => Total(10 * n)), 500ms, 1ms) == 0
+  expect counter.read(325, 2s, 20.0) == :counted(20)
+}
+
+test "a history that takes a minute to come down a slow line adds nothing" {
+  log = List.filled_by(600, n => Total(10 * n))
+  var counter = Counter.new(0, usual_rollovers)
+  for index, total in log { _ = counter.read(total, 1s * (index - 599), 10.0) }
+  expect replay(edit counter, log, 0s, each(100ms, 400ms)) == 0
+  expect counter.total == 5990
+}

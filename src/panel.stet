@@ -1,5 +1,5 @@
 // One detector panel: when its counts came, what its rate is, and whether it's still reporting.
-import ./counter { Counter, Rollover }
+import ./counter { Counter, Rollover, burst_time }
 import ./history { Amount, History, Rate }
 import ./pattern { Total }
 
@@ -11,12 +11,10 @@ pub data Settings {
   rollovers: List<Rollover> = counter.usual_rollovers,
 }
 
-// Totals that arrive this close together were held up on the way, so they're one measurement.
-const burst_time = 250ms
 const least_patience = 5s
 
-// The counts since `measured_to`, while more of them may be on the way. They aren't measured if the
-// time when they began isn't known.
+// The counts since `measured_to`, while more totals may arrive with them. They aren't measured if
+// the time when they began isn't known.
 data Burst { began: Duration, latest: Duration, counts: Amount = 0.0, is_measured: Bool }
 
 pub type Panel {

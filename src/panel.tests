@@ -114,3 +114,13 @@ test "no totals give a rate that's negative or not a number" (totals: List<(u16,
     if panel.rate() is some(rate) { expect 0.0 <= rate.value < F64.infinity() }
   }
 }
+
+test "a fast console gets over a garbled total, and over a restart" {
+  var panel = steady(60s, 100ms)
+  panel.read(7, 60.05s)
+  for tenth in 601..=700 { panel.read(tenth, 100ms * tenth) }
+  expect shown_rate(edit panel, 70.05s) == "10.00" and panel.restarted_at is none
+
+  for tenth in 701..=1400 { panel.read(tenth - 701, 100ms * tenth) }
+  expect shown_rate(edit panel, 141s) == "10.00" and panel.restarted_at is not none
+}

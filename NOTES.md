@@ -2,11 +2,20 @@
 
 ## Open questions
 - **What does the console print?** SPEC.md gives no format, so the operator describes it with a
-  pattern.
+  pattern. A panel's name and its whole total have to be printed on one line. A full-screen console
+  that rewrites only the digits that changed isn't read, and its panels go stale.
 - **How wide are the counters?** SPEC.md doesn't say, so the usual widths are recognized, and any
-  other is an option.
+  other is an option. A counter that goes all the way round between two readings reads low.
 - **What is a panel's "usual share"?** It's taken to be what the panel has shown earlier in this
-  session. Nothing is saved between sessions.
+  session, apart from the times when it was flagged. Nothing is saved between sessions, so a panel
+  that's already faulty at the start is learned as it is.
+- **Is an unchanged total a reading?** It's taken to be one. So if the console keeps printing the
+  last total of a panel that has gone, that panel falls to a rate of 0 and is flagged, and isn't
+  stale.
+- **Is it a restart, or old output?** The numbers alone can't always say. Old totals that keep rising
+  for five seconds, with no current one among them, are taken for a restart if they come at about the
+  panel's own pace, or if this session hasn't seen them. Counts after that may be false, which is the
+  exception to rule 3.
 
 ## What must always hold
 1. Whatever the console clears, scrolls or draws, my gauges stay as they are.
@@ -18,3 +27,29 @@
    rate as if it were live.
 6. A panel is flagged when its share is off by more than counting noise explains. Noise alone, or a
    change that all the panels share, flags nothing.
+
+## Other rules
+- A total is doubted if it's among the last 4,096 that were believed, if it's lower and no rollover
+  explains it, or if it has risen by over ten times what the rate predicts, plus 100. So is one that
+  follows a doubted total within 250 ms.
+- Doubted totals are believed after five seconds. A surge is then counted in full. After a restart,
+  those seconds are left out of the rate.
+- A drop is a rollover only if that gives about as many counts as the rate predicts. One that happens
+  while the panel is stale is left out of the rate, since it could be a restart.
+- The reading that takes a restarted counter past its old total is left out of the rate.
+- An unchanged total only lowers the rate once it has stood for three of the panel's usual intervals.
+  That wait is at least five seconds, unless `--stale` is shorter, and never longer than `--stale`.
+- A stale panel comes back with a new total that's believed, or with its old total on two separate
+  occasions. One redraw isn't enough.
+- A total is read when its line ends. A line of over 64 KB isn't read.
+- What the console echoes is read like the rest of its output.
+- A panel's name is made of letters, digits and `_ - . /`, and its case matters. A panel keeps its row
+  until the session ends.
+- If the last two panels that aren't flagged disagree, both are flagged.
+- If the panels don't all fit, the stale and flagged ones come first, and the rule says how many are
+  hidden.
+- The console's TERM is xterm-256color, and 10,000 lines of its scrollback are kept.
+- When the console exits, its last screen is printed. If the terminal closes or the wrapper is told
+  to stop, the console gets SIGHUP, and is killed two seconds later.
+- The exit code is 2 for a bad option or no terminal, 127 if the console isn't found, 126 if it can't
+  be started, and 128 plus the signal's number if it's killed.

@@ -1,0 +1,89 @@
+// What the gauges say while a console prints old totals among its live ones.
+import ./session { Session, Settings }
+
+// Panels A and B count 100 a second from 10,000, and so does C unless it's given another total.
+fn report(second: Int, total_of_c: Int?) -> Text {
+  total = 10_000 + 100 * second
+  end = if total_of_c is some(own) { "  panel C: {own}" } else { "" }
+  "panel A: {total}  panel B: {total}{end}\r\n"
+}
+
+fn unplugged(second: Int) -> Text {
+  report(second, if second <= 100 { 10_000 + 100 * second } else { none })
+}
+
+fn restarted(second: Int) -> Text {
+  report(second, if second <= 100 { 10_000 + 100 * second } else { 100 * (second - 100) })
+}
+
+// Prints `live` at each second up to 200, and `again` half a second later, which is given the lines
+// so far. `look` gets the words of each panel's row, a quarter of a second after that.
+fn watch(live: fn(Int) -> Text, again: fn(Int, [Text]) -> Text, look: fn(Int, [Text])) {
+  var session = Session.new(90, 12, Settings {}), lines = List<Text>()
+  for second in 0..=200 {
+    lines.push(live(second))
+    _ = session.show_output(lines[second], 1s * second)
+    _ = session.show_output(again(second, lines), 1s * second + 500ms)
+    session.review(1s * second + 750ms)
+    rows = session.frame().text().lines()[1..4].map(row => row.words().list().join(" "))
+    if second >= 2 { expect is_healthy(rows[0]) and is_healthy(rows[1]) }
+    look(second, rows)
+  }
+}
+
+fn history_at(seconds: [Int], second: Int, lines: [Text]) -> Text {
+  if seconds.has(second) { lines.join("") } else { "" }
+}
+
+fn is_flagged(row: Str) -> Bool { row.contains("LOW") or row.contains("HIGH") }
+fn is_healthy(row: Str) -> Bool { row[1..].starts_with(" 100.0 ±") and not is_flagged(row) }
+
+test "a history doesn't put off an unplugged panel's going stale" {
+  watch(
+    unplugged,
+    (second, lines) => history_at([120], second, lines),
+    (second, rows) => {
+      expect not is_flagged(rows[2])
+      if second == 135 { expect rows[2].starts_with("C - STALE for 35s") }
+      if second == 199 { expect rows[2].starts_with("C - STALE for 1m39s") }
+    },
+  )
+}
+
+test "two histories don't bring a stale panel back" {
+  watch(
+    unplugged,
+    (second, lines) => history_at([140, 150], second, lines),
+    (second, rows) => {
+      if second >= 130 { expect rows[2].starts_with("C - STALE") }
+      if second == 155 {
+        expect rows[2].starts_with("C - STALE for 55s")
+        expect rows[2].ends_with("▄{"·".repeat(11)}")
+      }
+    },
+  )
+}
+
+test "a history just after a restart leaves the rate as it was" {
+  (printings, due): (List<Int>, Int) = each(([105], 115), ([103, 107, 111], 121))
+  watch(
+    restarted,
+    (second, lines) => history_at(printings, second, lines),
+    (second, rows) => {
+      if second >= 2 { expect is_healthy(rows[2]) }
+      if second == due { expect rows[2].contains("restarted") }
+    },
+  )
+}
+
+test "a total that stands still is flagged and isn't stale, with a history or without" {
+  watch(
+    second => report(second, 10_000 + 100 * min(second, 100)),
+    (second, lines) => history_at([140], second, lines),
+    (second, rows) => {
+      expect not rows[2].contains("STALE")
+      if second >= 114 { expect rows[2].contains("LOW") }
+      if second >= 169 { expect rows[2].starts_with("C 0.000 ") }
+    },
+  )
+}

@@ -27,8 +27,17 @@
    rate as if it were live.
 6. A panel is flagged when its share is off by more than counting noise explains. Noise alone, or a
    change that all the panels share, flags nothing.
+7. A silent panel shows the true age of its last reading, however often I print the history.
+8. Printing the history never raises or lowers a rate, and never gets a healthy panel flagged.
+9. A panel that keeps reporting a total that stands still falls to 0 and is flagged, and isn't stale.
 
 ## Other rules
+- A piece of output ends when a panel has had no total for 250 ms, and its totals are read then.
+- Output that doesn't pause is read in parts: every 250 ms if it looks like a fast console's, and
+  otherwise within a minute or a million totals. That wait is at most five seconds for a console that
+  usually bunches its totals.
+- A live report in the same piece as a history counts if it takes the panel further. Where it can't be
+  told from the history's lines it's missed, and the next report brings its counts.
 - A total is doubted if it's among the last 4,096 that were believed, if it's lower and no rollover
   explains it, or if it has risen by over ten times what the rate predicts, plus 100. So is one that
   follows a doubted total within 250 ms.

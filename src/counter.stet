@@ -12,7 +12,7 @@ pub const usual_rollovers: List<Rollover> = [1 << 16, 1 << 24, 1 << 32]
 
 // How long a panel has to keep to doubted totals before they're believed.
 pub const settling_time = 5s
-const remembered_totals = 4096
+pub const remembered_totals = 4096
 
 // Totals that arrive this close together were printed as one piece of output, or held up together.
 pub const burst_time = 250ms
@@ -27,14 +27,14 @@ pub type Step =
   | skipped             // It's believed, but some of its counts may have been taken already.
 
 // A series of doubted totals, none of them lower than the one before.
-data Doubt { since: Duration, first: Total, latest: Total, latest_at: Duration }
+pub data Doubt { since: Duration, first: Total, latest: Total, latest_at: Duration }
 
 pub type Counter {
   pub readonly total: Total,
   rollovers: List<Rollover>,
   // The latest totals that were believed, from this run of the counter and earlier ones.
   seen: Deque<Total>,
-  doubt: Doubt? = none,
+  pub readonly doubt: Doubt? = none,
   // Where runs ended that this one hasn't passed yet. If a restart was really old output, the
   // counter will pick up again from one of these, whose counts have been taken.
   run_ends: List<Total> = [],
@@ -102,6 +102,8 @@ pub fn Counter.read(edit self, total: Total, now: Duration, expected: F64?) -> S
 
   step
 }
+
+pub fn Counter.remembers(self, total: Total) -> Bool { @seen.has(total) }
 
 spec fn has_doubted_for(doubt: Doubt?, now: Duration, time: Duration) -> Bool {
   doubt is some(found) and now - found.since >= time
@@ -183,7 +185,7 @@ fn is_on_pace(counts: Total, expected: F64?) -> Bool {
   expected is some(mean) and (F64(counts) - mean).abs() <= tolerance(mean)
 }
 
-fn outruns(counts: Int, expected: F64?) -> Bool {
+pub fn outruns(counts: Int, expected: F64?) -> Bool {
   expected is some(mean) and F64(counts) > mean + tolerance(mean)
 }
 

@@ -23,8 +23,8 @@ test "a restart is mentioned for one window" {
   detector.read(Reading { panel: "A", total: 5000 }, 0s)
   for second in 1..=70 {
     detector.read(Reading { panel: "A", total: second }, 1s * second)
-    expect detector.review(1s * second)[0].restart_age
-      == if 6 <= second < 66 { 1s * (second - 6) } else { none }
+    expect detector.review(1s * second + 250ms)[0].restart_age
+      == if 6 <= second < 66 { 1s * (second - 6) + 250ms } else { none }
   }
 }
 

@@ -1,7 +1,8 @@
 // One detector panel: when its counts came, what its rate is, and whether it's still reporting.
-import ./counter { Counter, Rollover, burst_time }
+import ./counter { Counter, Doubt, Rollover, burst_time, settling_time }
 import ./history { Amount, History, Rate }
 import ./pattern { Total }
+import ./piece { Piece, Printed }
 
 pub type Period = Duration where it >= 1s, "must be at least 1s"
 
@@ -13,20 +14,36 @@ pub data Settings {
 
 const least_patience = 5s
 
-// The counts since `measured_to`, while more totals may arrive with them. They aren't measured if
+// How much output with no pause in it may be held, in case it's a history.
+const longest_piece = 1m
+const most_held_totals = 1_000_000
+
+// The counts since `measured_to`, while the rest of their piece is read. They aren't measured if
 // the time when they began isn't known.
-data Burst { began: Duration, latest: Duration, counts: Amount = 0.0, is_measured: Bool }
+data Burst { latest: Duration, counts: Amount = 0.0, is_measured: Bool }
 
 pub type Panel {
   pub readonly history: History,
   measured_to: Duration,
+  // It's `read_at`, or the time of a lone total that came before the panel went stale and is being
+  // held. So the wait for the end of a piece doesn't make a punctual panel stale.
   pub readonly heard_at: Duration,
   pub readonly restarted_at: Duration? = none,
   pub readonly stale_after: Duration,
   counter: Counter,
+  piece: Piece?,
   burst: Burst?,
+  read_at: Duration,
+  // The time between reports, going by the last two.
+  interval: Duration,
   believed_at: Duration,
   changed_at: Duration,
+  // The last total that looked live, even if it was doubted.
+  latest: Total,
+  // Those that looked live but were doubted, which the counter doesn't remember.
+  unconfirmed: Deque<Total> = Deque(),
+  // Whether the last reading came with other totals, as on a fast or a buffered console.
+  is_bunched: Bool = true,
   // How long the total has to stand still to mean that there were no counts. Until then, it may
   // only be that the console hasn't read the panel again.
   patience: Duration,
@@ -43,9 +60,13 @@ pub fn Panel.new(total: Total, at: Duration, settings: Settings) -> Panel {
     heard_at: at,
     stale_after: settings.stale_after,
     counter: Counter.new(total, settings.rollovers),
-    burst: Burst { began: at, latest: at, is_measured: false },
+    piece: Piece.new(Printed { total, at }, true),
+    burst: Burst { latest: at, is_measured: false },
+    read_at: at,
+    interval: settings.stale_after,
     believed_at: at,
     changed_at: at,
+    latest: total,
     patience: settings.stale_after,
   }
 }
@@ -64,24 +85,113 @@ pub fn Panel.rate(self) -> Rate? { @history.window(@last_slot()).rate() }
 // Takes a total that was printed at this time. Totals have to be passed in the order of printing.
 pub fn Panel.read(edit self, total: Total, at: Duration) {
   @catch_up(at)
+
+  // Output that doesn't pause is read in parts.
+  var follows_mixed = false
+  if @piece is some(held) and at - held.first().at >= burst_time {
+    is_overdue = at - held.first().at >= @time_to_hold(held)
+    if is_overdue or (total < held.last().total and @is_whole_history(held)) {
+      follows_mixed = held.varies()
+      @end_piece()
+      if is_overdue { @is_bunched = true }
+    }
+  }
+
+  is_reached = @has_reached(total, at)
+  if edit @piece is some(held) {
+    held.add(Printed { total, at }, is_reached)
+    if held.is_mixed { @heard_at = @read_at }
+  } else {
+    @piece = Piece.new(Printed { total, at }, is_reached, follows_mixed)
+    if not follows_mixed and @stale_age(at) is none and not @is_earlier(total) { @heard_at = at }
+  }
+}
+
+// Reads the last totals, if no more can join them. Call it before looking at the panel.
+pub fn Panel.catch_up(edit self, now: Duration) {
+  if @piece is some(held) and now - held.last().at >= burst_time { @end_piece() }
+}
+
+// A fast console's output never pauses, so it has to be read in parts. The more that a piece looks
+// like one of those, the sooner it's read.
+fn Panel.time_to_hold(self, held: Piece) -> Duration {
+  if held.printed.size >= most_held_totals { return burst_time }
+
+  (first, last) = (held.first(), held.last())
+  if @is_bunched and first.at - @read_at < burst_time * 2 { return burst_time }
+
+  if held.has_fallen or counter.outruns(last.total - first.total, @counts_in(last.at - first.at)) {
+    return if @is_bunched { settling_time } else { longest_piece }
+  }
+
+  is_in_line = first.total >= @counter.total and not @is_earlier(first.total)
+  if @is_bunched or is_in_line { burst_time } else { settling_time }
+}
+
+// Whether old totals have come up to the present, and no further than the panel could have counted.
+// Histories that follow each other with no pause are parted here, so the live totals get through.
+fn Panel.is_whole_history(self, held: Piece) -> Bool {
+  lead = held.lead() else return false
+  expected = @counts_in(held.last().at - held.first().at + @interval)
+  held.varies() and lead >= 0 and not counter.outruns(lead, expected)
+}
+
+// Whether the panel had got to this total. During a doubt, there's more than one that it may be.
+fn Panel.has_reached(self, total: Total, at: Duration) -> Bool {
+  if total == @counter.total or total == @latest { return true }
+  @counter.doubt?.latest == total and (@fresh_doubt(at) is not none or @remembers(total))
+}
+
+fn Panel.remembers(self, total: Total) -> Bool {
+  @counter.remembers(total) or @unconfirmed.has(total)
+}
+
+// Whether the panel has had this total and has moved on from it.
+fn Panel.is_earlier(self, total: Total) -> Bool {
+  total != @counter.total and total != @latest and @remembers(total)
+}
+
+// The counter's doubt, unless a report has been missed since its last total.
+fn Panel.fresh_doubt(self, at: Duration) -> Doubt? {
+  doubt = try @counter.doubt
+  if at - doubt.latest_at <= max(@interval, 1s) * 3 / 2 { doubt } else { none }
+}
+
+fn Panel.end_piece(edit self) {
+  held = @piece.take() else return
+  @heard_at = @read_at
+  began = held.first().at
+  news = held.news(@counter.total, total => @has_reached(total, began) or @remembers(total))
+  for printed in news { @read_total(printed.total, printed.at, held.is_mixed) }
+  @end_burst()
+
+  if @heard_at > @read_at {
+    @is_bunched = held.is_mixed or began - @read_at < burst_time
+    @interval = @heard_at - @read_at
+    @read_at = @heard_at
+  }
+}
+
+fn Panel.read_total(edit self, total: Total, at: Duration, looks_old: Bool) {
   was_stale = @stale_age(at) is not none
   match @counter.read(total, at, @expected_counts(at)) {
     // The panel isn't silent while its totals are being checked, but that can't go on forever.
     :doubted => {
-      if not was_stale and at - @believed_at < @stale_after + counter.settling_time {
-        @heard_at = at
-      }
-
+      if looks_old { return }
+      if not @remembers(total) { @unconfirmed.push_back(total) }
+      if @unconfirmed.size > counter.remembered_totals { @unconfirmed.pop_front() }
+      @latest = total
+      if not was_stale and at - @believed_at < @stale_after + settling_time { @heard_at = at }
       return
     }
     :repeated => {
-      if was_stale and not @is_repeating(at) { return }
+      if looks_old or (was_stale and not @is_repeating(at)) { return }
       if @burst is none and at - @changed_at >= @patience { @measure(at, 0.0) }
     }
     // After a silence, a restart could pass for a rollover.
     :rolled_over(_) if was_stale => @start_again(at)
     :counted(counts) | :rolled_over(counts) => {
-      burst = @burst else Burst { began: at, latest: at, is_measured: true }
+      burst = @burst else Burst { latest: at, is_measured: true }
       @burst = Burst { ..burst, latest: at, counts: burst.counts + F64(counts) }
     }
     :restarted => {
@@ -91,15 +201,13 @@ pub fn Panel.read(edit self, total: Total, at: Duration) {
     :skipped => @start_again(at)
   }
 
+  @latest = total
   @heard_at = at
   @believed_at = at
 }
 
-// Measures the last totals, if no more can join them. Call it before looking at the rate.
-pub fn Panel.catch_up(edit self, now: Duration) {
-  burst = @burst else return
-  if now - burst.began < burst_time { return }
-
+fn Panel.end_burst(edit self) {
+  burst = @burst.take() else return
   if burst.is_measured {
     @measure(burst.latest, burst.counts)
     @patience = min(max((burst.latest - @changed_at) * 3, least_patience), @stale_after)
@@ -107,12 +215,12 @@ pub fn Panel.catch_up(edit self, now: Duration) {
 
   @measured_to = burst.latest
   @changed_at = burst.latest
-  @burst = none
 }
 
+fn Panel.counts_in(self, time: Duration) -> F64? { (try @pace) * time.float_seconds() }
+
 fn Panel.expected_counts(self, at: Duration) -> F64? {
-  in_all = (try @pace) * (at - @measured_to).float_seconds()
-  max(in_all - (@burst?.counts else 0.0), 0.0)
+  max((try @counts_in(at - @measured_to)) - (@burst?.counts else 0.0), 0.0)
 }
 
 // Notes that a stale panel's total was printed again, and returns whether that keeps happening. A
@@ -134,5 +242,5 @@ fn Panel.measure(edit self, to: Duration, counts: Amount) {
 
 fn Panel.start_again(edit self, at: Duration) {
   @measured_to = at
-  @burst = Burst { began: at, latest: at, is_measured: false }
+  @burst = Burst { latest: at, is_measured: false }
 }

@@ -79,6 +79,7 @@ test "a silent panel is stale until it reports again" {
   expect panel.stale_age(89.9s) is none
   expect panel.stale_age(90s) == 30s
   panel.read(1000, 100s)
+  panel.catch_up(100.25s)
   expect panel.stale_age(101s) is none
   expect shown_rate(edit panel, 101s) == "10.00"
 }
@@ -101,9 +102,11 @@ test "old output doesn't revive a stale panel, but steady reports of the same to
   var panel = steady(60s)
   for total in [590, 600, 600] { panel.read(total, 100s) }
   panel.read(600, 200s)
-  expect panel.stale_age(200s) == 140s
+  panel.catch_up(200.25s)
+  expect panel.stale_age(200.25s) == 140.25s
   panel.read(600, 201s)
-  expect panel.stale_age(201s) is none
+  panel.catch_up(201.25s)
+  expect panel.stale_age(201.25s) is none
 }
 
 test "no totals give a rate that's negative or not a number" (totals: List<(u16, Total)>) {
@@ -123,4 +126,103 @@ test "a fast console gets over a garbled total, and over a restart" {
 
   for tenth in 701..=1400 { panel.read(tenth - 701, 100ms * tenth) }
   expect shown_rate(edit panel, 141s) == "10.00" and panel.restarted_at is not none
+}
+
+// Prints the totals this far apart, and returns the time of the last.
+fn print_slowly(edit panel: Panel, totals: [Total], from: Duration, gap: Duration) -> Duration {
+  for index, total in totals { panel.read(total, from + gap * index) }
+  from + gap * (totals.size - 1)
+}
+
+fn tens(from: Int, to: Int) -> List<Total> {
+  List.filled_by(to - from + 1, n => Total(10 * (from + n)))
+}
+
+test "a history that comes down a slow line isn't a reading" {
+  // The longest goes back further than the totals that are remembered.
+  (silent_from, gap) = each((100s, 1ms), (100s, 100ms), (600s, 100ms), (5000s, 10ms))
+  var panel = steady(silent_from)
+  end = print_slowly(edit panel, tens(0, silent_from.seconds()), silent_from + 10s, gap)
+  expect shown_rate(edit panel, end + 1s) == "10.00"
+  expect panel.heard_at == silent_from and panel.restarted_at is none
+}
+
+test "live totals get through histories that are printed without a pause" {
+  var panel = steady(60s, stale_after: 3s)
+  for second in 61..=100 {
+    panel.read(10 * second, 1s * second)
+    for fifth in 0..5 {
+      at = 1s * second + 100ms + 200ms * fifth
+      _ = print_slowly(edit panel, tens(0, second), at, 0s)
+      expect shown_rate(edit panel, at) == "10.00" and panel.stale_age(at) is none
+    }
+  }
+}
+
+test "a counter that restarts and goes over the same totals is picked up" {
+  (period, batch) = each((1s, 1), (100ms, 1), (7s, 1), (1s, 4))
+  counts = period.ms() / 100
+  var panel = steady(140s, period)
+  for n in 1..=140s / period { panel.read(counts * n, 140s + period * n.round_up(batch)) }
+
+  expect shown_rate(edit panel, 281s) == "10.00"
+  expect panel.restarted_at is some(at) and at <= 156s
+  expect panel.counter.total == 1400 and panel.measured_to == 280s
+}
+
+test "a restart is picked up if it comes in batches, or fast, and at a new rate" {
+  (period, batch) = each((1s, 3), (100ms, 1))
+  var panel = Panel.new(50_000, 0s, Settings {})
+  for n in 1..=60s / period { panel.read(50_000 + n, period * n.round_up(batch)) }
+  for n in 1..=90s / period { panel.read(50 * n, 62s + period * n.round_up(batch)) }
+  expect panel.restarted_at is some(at) and at <= 75s
+  expect shown_rate(edit panel, 153s) == (50.0 / period.float_seconds()).to_fixed(2)
+}
+
+test "a console may begin to report fast, with a restart or without" {
+  start = each(0, 20_600)
+  var panel = steady(60s, start: 20_000)
+  for tenth in 1..=200 {
+    at = 60s + 100ms * tenth
+    panel.read(start + tenth, at + 1s)
+    expect panel.stale_age(at + 1s) is none
+  }
+
+  expect panel.measured_to > 80s and (panel.restarted_at is none) == (start > 0)
+}
+
+test "a fast console's total that stands still is a rate of 0, though a history is printed" {
+  var panel = steady(60s, 100ms, stale_after: 2s)
+  for tenth in 601..=1300 {
+    panel.read(600, 100ms * tenth)
+    if tenth % 50 == 0 {
+      for total in 0..=600 { panel.read(total, 100ms * tenth) }
+    }
+
+    expect panel.stale_age(100ms * tenth) is none
+  }
+
+  expect shown_rate(edit panel, 131s) == "0.00"
+}
+
+test "a console that redraws its last few totals with each report is read" {
+  is_newest_first = each(false, true)
+  var panel = steady(10s)
+  for second in 11..=80 {
+    totals = tens(second - 3, second)
+    _ = print_slowly(
+      edit panel,
+      if is_newest_first { totals.reversed() } else { totals },
+      1s * second,
+      0s,
+    )
+    expect shown_rate(edit panel, 1s * second + 500ms) == "10.00" and panel.heard_at == 1s * second
+  }
+}
+
+test "a report that comes just in time keeps a panel from going stale" {
+  var panel = steady(60s)
+  panel.read(each(600, 899), 89.9s)
+  panel.catch_up(90.1s)
+  expect panel.stale_age(90.1s) is none
 }

@@ -87,3 +87,13 @@ test "a total that stands still is flagged and isn't stale, with a history or wi
     },
   )
 }
+
+test "one old line doesn't make a silent panel's age younger" {
+  watch(
+    unplugged,
+    (second, lines) => if second == 120 { lines[50] } else { "" },
+    (second, rows) => {
+      if second == 135 { expect rows[2].starts_with("C - STALE for 35s") }
+    },
+  )
+}

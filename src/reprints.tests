@@ -55,7 +55,7 @@ test "a history changes nothing that the gauges say" (
   totals =
     totals_of(life, start, second => if is_dim { second % 3 } else { 80 + second * second % 41 })
 
-  // This may put off the restart, which is allowed.
+  // This may put off the restart, and the next test shows that it does no more.
   if form is :newest_first and is_dim and life.has(:restart) { return }
 
   var with_history = Detector.new(short_window, 5.0), without = Detector.new(short_window, 5.0)
@@ -77,4 +77,101 @@ test "a history changes nothing that the gauges say" (
 
     expect with_history.review(at + 900ms) == without.review(at + 900ms)
   }
+}
+
+type Fate = lives | dies | restarts | restarts_and_dies
+type Milliseconds = Int where 1 <= it <= 999
+type Printing = history(Form) | excerpt
+type Printings = List<(Seconds, Milliseconds, Printing)> where it.size <= 6
+
+// Three panels count 100 a second from `start`, and C meets its fate after 60 seconds. `again` is
+// given each second and C's totals so far, and returns old ones and when to print them.
+fn expect_truth(fate: Fate, start: Total, again: fn(Int, [Total]) -> (List<Total>, Milliseconds)) {
+  last_report = match fate {
+    :lives | :restarts => 120
+    :dies => 60
+    :restarts_and_dies => 80
+  }
+
+  var detector = Detector.new(Settings { window: 24s }, 5.0), so_far = List<Total>()
+  var disturbed_at = 61s
+  for second in 0..=120 {
+    at = 1s * second
+    for name in ["A", "B"] { print(edit detector, name, [start + 100 * second], at) }
+    has_restarted = fate is :restarts | :restarts_and_dies and second > 60
+    if second <= last_report {
+      so_far.push(if has_restarted { 100 * (second - 60) } else { start + 100 * second })
+      print(edit detector, "C", so_far.last_items(1), at)
+    }
+
+    (totals, delay) = again(second, so_far)
+    print(edit detector, "C", totals, at + 1ms * delay)
+    if not totals.is_empty() { disturbed_at = max(disturbed_at, at + 1ms * delay) }
+    if second < 5 { continue }
+
+    now = at + 999ms
+    gauges = detector.review(now)
+    for gauge in gauges {
+      expect gauge.trend.all(bar => bar is none or is_100(bar else 0.0))
+      age = now - 1s * last_report
+      if gauge.name == "C" and age >= 30s {
+        expect gauge.state == :stale(age)
+      } else {
+        expect gauge.state is :live(rate, share)
+          and is_100(rate.value)
+          and not (share is :compared(verdict) and verdict.is_flagged)
+      }
+    }
+
+    if fate is :restarts and disturbed_at + 10s <= now < 84s {
+      expect gauges[2].restart_age is not none
+    }
+  }
+}
+
+fn is_100(rate: F64) -> Bool { (rate - 100.0).abs() < 1e-6 }
+
+test "whenever histories are printed, the rates and the ages are the true ones" (
+  fate: Fate,
+  starts_at_0: Bool,
+  excerpt_from: Seconds,
+  is_even: Bool,
+  printings: Printings,
+) {
+  start = if is_even { 54 } else { 55 }
+  expect_truth(fate, if starts_at_0 { 0 } else { 10_000 }, (second, so_far) => {
+    // They're a second apart, since a report that's between two of them can't be timed exactly.
+    (_, drawn_delay, printing) =
+      printings.first_where(one => start + 2 * one.0 == second) else return ([], 1)
+
+    // Here a report at the very end of the old totals looks like one of them, and is missed. The
+    // next report makes up for that, so it mustn't be the panel's last.
+    is_ambiguous = starts_at_0 or printing is :history(:newest_first)
+    delay = if is_ambiguous and second == 79 { min(drawn_delay, 750) } else { drawn_delay }
+
+    match printing {
+      :history(form) => (history(form, so_far), delay)
+      :excerpt => {
+        // To be a history, it has to stop short of where the counter has got to.
+        lines = so_far[excerpt_from..].first_items(5)
+        (lines.filter(total => not starts_at_0 or total < so_far[so_far.size - 1]), delay)
+      }
+    }
+  })
+}
+
+// Old totals that stand still or rise like live ones may be taken for a restart. So these don't
+// rise, and they come at most every three seconds.
+test "whenever old lines are printed alone, the rates and the ages are the true ones" (
+  fate: Fate,
+  first_line: Seconds,
+  printings: List<(Seconds, Milliseconds, Bool)>,
+) {
+  var line = 20 + first_line - 1
+  expect_truth(fate, 10_000, (second, so_far) => {
+    (_, delay, goes_back) =
+      printings.first_items(6).first_where(one => 57 + 3 * one.0 == second) else return ([], 1)
+    if goes_back { line -= 1 }
+    ([so_far[line]], delay)
+  })
 }

@@ -43,6 +43,10 @@
   follows a doubted total within 250 ms.
 - Doubted totals are believed after five seconds. A surge is then counted in full. After a restart,
   those seconds are left out of the rate.
+- Remembered or bunched totals are believed only if they come as a live counter's would: within one
+  and a half of the panel's intervals of each other and no faster than its rate, or else at its rate
+  three times running. Until then they aren't readings, so with a short `--stale` the panel may show
+  as stale meanwhile. New totals that are doubted are readings.
 - A drop is a rollover only if that gives about as many counts as the rate predicts. One that happens
   while the panel is stale is left out of the rate, since it could be a restart.
 - The reading that takes a restarted counter past its old total is left out of the rate.

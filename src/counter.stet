@@ -29,6 +29,9 @@ pub type Step =
 // A series of doubted totals, none of them lower than the one before.
 pub data Doubt { since: Duration, first: Total, latest: Total, latest_at: Duration }
 
+// Whether it has been kept up by more than one piece of output, as a restart's is.
+pub fn Doubt.is_kept_up(self) -> Bool { @latest_at - @since >= burst_time }
+
 pub type Counter {
   pub readonly total: Total,
   rollovers: List<Rollover>,
@@ -104,6 +107,22 @@ pub fn Counter.read(edit self, total: Total, now: Duration, expected: F64?) -> S
 }
 
 pub fn Counter.remembers(self, total: Total) -> Bool { @seen.has(total) }
+
+// Doubts a total whatever it is, and counts the five seconds from now.
+pub fn Counter.set_aside(edit self, total: Total, now: Duration) {
+  claim @total == old @total and @seen == old @seen
+  claim @doubt is some(doubt) and doubt.since == now
+
+  @doubt = Doubt { since: now, first: total, latest: total, latest_at: now }
+}
+
+// Counts any doubt's five seconds from this total, which is about to be read.
+pub fn Counter.put_off(edit self, total: Total, now: Duration) {
+  claim @total == old @total and @seen == old @seen
+  claim if @doubt is some(doubt) { doubt.since == now }
+
+  @doubt = @doubt.map(doubt => Doubt { ..doubt, since: now, first: total })
+}
 
 spec fn has_doubted_for(doubt: Doubt?, now: Duration, time: Duration) -> Bool {
   doubt is some(found) and now - found.since >= time
@@ -181,7 +200,7 @@ fn Counter.counts_by_rollover(self, total: Total, expected: F64?) -> Total? {
 // Allows for counting noise, and for a console whose timing is off by a quarter.
 fn tolerance(mean: F64) -> F64 { 5.0 * mean.sqrt() + 10.0 + mean / 4.0 }
 
-fn is_on_pace(counts: Total, expected: F64?) -> Bool {
+pub fn is_on_pace(counts: Total, expected: F64?) -> Bool {
   expected is some(mean) and (F64(counts) - mean).abs() <= tolerance(mean)
 }
 

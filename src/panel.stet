@@ -22,6 +22,10 @@ const most_held_totals = 1_000_000
 // the time when they began isn't known.
 data Burst { latest: Duration, counts: Amount = 0.0, is_measured: Bool }
 
+// Whether totals follow on from the doubted ones, as a live counter's would. If they're `late`,
+// they have risen at the panel's pace, but only once, and after this long a gap.
+type Fit = in_step | late(Duration) | out_of_step
+
 pub type Panel {
   pub readonly history: History,
   measured_to: Duration,
@@ -148,7 +152,8 @@ fn Panel.remembers(self, total: Total) -> Bool {
 
 // Whether the panel has had this total and has moved on from it.
 fn Panel.is_earlier(self, total: Total) -> Bool {
-  total != @counter.total and total != @latest and @remembers(total)
+  if total == @counter.total { return @counter.doubt?.is_kept_up() == true }
+  total != @latest and @remembers(total)
 }
 
 // The counter's doubt, unless a report has been missed since its last total.
@@ -157,12 +162,32 @@ fn Panel.fresh_doubt(self, at: Duration) -> Doubt? {
   if at - doubt.latest_at <= max(@interval, 1s) * 3 / 2 { doubt } else { none }
 }
 
+fn Panel.fit(self, news: [Printed], is_mixed: Bool) -> Fit {
+  doubt = @counter.doubt else return :out_of_step
+  (first, last) = (news[0], news[news.size - 1])
+  is_further = last.total > doubt.latest
+  if first.total < doubt.latest or not piece.never_falls(news) or (is_mixed and not is_further) {
+    return :out_of_step
+  }
+
+  counts = last.total - doubt.first
+  expected = @counts_in(last.at - doubt.since)
+  if @fresh_doubt(first.at) is none {
+    if not is_further or not counter.is_on_pace(counts, expected) { return :out_of_step }
+    return if doubt.is_kept_up() { :in_step } else { :late(first.at - doubt.latest_at) }
+  }
+
+  // A console that always bunches its totals has no other way to show a restart at a higher rate.
+  may_be_faster = @is_bunched and not @remembers(last.total)
+  if may_be_faster or not counter.outruns(counts, expected) { :in_step } else { :out_of_step }
+}
+
 fn Panel.end_piece(edit self) {
   held = @piece.take() else return
   @heard_at = @read_at
   began = held.first().at
   news = held.news(@counter.total, total => @has_reached(total, began) or @remembers(total))
-  for printed in news { @read_total(printed.total, printed.at, held.is_mixed) }
+  if not news.is_empty() { @read_news(news, held.is_mixed) }
   @end_burst()
 
   if @heard_at > @read_at {
@@ -172,13 +197,46 @@ fn Panel.end_piece(edit self) {
   }
 }
 
-fn Panel.read_total(edit self, total: Total, at: Duration, looks_old: Bool) {
+fn Panel.read_news(edit self, news: [Printed], is_mixed: Bool) {
+  looks_old = is_mixed or @is_earlier(news[0].total)
+  fit = @fit(news, is_mixed)
+  is_suspect = looks_old and fit is not :in_step
+
+  // Old output doesn't interrupt a restart that's being checked.
+  if is_suspect and @fresh_doubt(news[0].at) is some(doubt) {
+    if doubt.is_kept_up() or doubt.latest == @latest { return }
+  }
+
+  // The console may have slowed down. If so, the next totals will be in step.
+  if fit is :late(gap) { @interval = gap }
+
+  // If a batch settles a doubt, counting has to start from the total that's true at that time.
+  from = if is_mixed and fit is :in_step { news.size - 1 } else { 0 }
+  for printed in news[from..] {
+    @read_total(printed.total, printed.at, looks_old, is_suspect)
+  }
+}
+
+// A suspect total is believed only if it's an ordinary step forward, and never ends a doubt's wait.
+fn Panel.read_total(edit self, total: Total, at: Duration, looks_old: Bool, is_suspect: Bool) {
   was_stale = @stale_age(at) is not none
+  resumed_at = if @counter.doubt is some(doubt) and doubt.is_kept_up() { doubt.since } else { at }
+  if is_suspect {
+    // After a long silence, any lower total would pass for a rollover at some point.
+    is_old = @is_earlier(total) or (was_stale and total < @counter.total)
+    if is_old and total != @counter.total {
+      @counter.set_aside(total, at)
+      return
+    }
+
+    @counter.put_off(total, at)
+  }
+
   match @counter.read(total, at, @expected_counts(at)) {
-    // The panel isn't silent while its totals are being checked, but that can't go on forever.
+    // The panel isn't silent while new totals are being checked, but that can't go on forever.
     :doubted => {
-      if looks_old { return }
-      if not @remembers(total) { @unconfirmed.push_back(total) }
+      if is_suspect or @is_earlier(total) { return }
+      if total != @latest { @unconfirmed.push_back(total) }
       if @unconfirmed.size > counter.remembered_totals { @unconfirmed.pop_front() }
       @latest = total
       if not was_stale and at - @believed_at < @stale_after + settling_time { @heard_at = at }
@@ -186,10 +244,10 @@ fn Panel.read_total(edit self, total: Total, at: Duration, looks_old: Bool) {
     }
     :repeated => {
       if looks_old or (was_stale and not @is_repeating(at)) { return }
-      if @burst is none and at - @changed_at >= @patience { @measure(at, 0.0) }
+      if @burst is none and total == @latest and at - @changed_at >= @patience { @measure(at, 0.0) }
     }
     // After a silence, a restart could pass for a rollover.
-    :rolled_over(_) if was_stale => @start_again(at)
+    :rolled_over(_) if @stale_age(resumed_at) is not none => @start_again(at)
     :counted(counts) | :rolled_over(counts) => {
       burst = @burst else Burst { latest: at, is_measured: true }
       @burst = Burst { ..burst, latest: at, counts: burst.counts + F64(counts) }

@@ -226,3 +226,47 @@ test "a report that comes just in time keeps a panel from going stale" {
   panel.catch_up(90.1s)
   expect panel.stale_age(90.1s) is none
 }
+
+test "a counter that restarts at a total that it's had, and stands still, falls to 0" {
+  var panel = steady(60s)
+  for second in 61..=140 {
+    panel.read(0, 1s * second)
+    expect panel.stale_age(1s * second) is none
+  }
+
+  expect shown_rate(edit panel, 141s) == "0.00"
+}
+
+test "old lines that rise faster than the panel counted aren't a restart" {
+  var panel = steady(100s)
+  end = print_slowly(edit panel, tens(0, 99), 200s, 400ms)
+  panel.catch_up(end + 1s)
+  expect panel.heard_at == 100s and panel.restarted_at is none
+}
+
+test "two pages of a history aren't a restart, even if they're printed at the panel's pace" {
+  var panel = steady(100s), size = each(1, 10)
+  _ = print_slowly(edit panel, tens(20 - size, 19), 140s, 0s)
+  _ = print_slowly(edit panel, tens(30 - size, 29), 150s, 0s)
+  panel.catch_up(151s)
+  expect panel.heard_at == 100s and panel.restarted_at is none
+}
+
+test "a restart is picked up if the console slows down or begins to buffer at the same time" {
+  (start, every_nth, batch) = each((0, 10, 1), (0, 1, 3), (40_000, 1, 3))
+  var panel = steady(200s, start: start)
+  for n in every_nth..=90 by every_nth { panel.read(10 * n, 200s + 1s * n.round_up(batch)) }
+  expect shown_rate(edit panel, 291s) == "10.00"
+  expect panel.restarted_at is some(at) and at <= 230s
+}
+
+test "a line from just before or after a restart isn't a reading" {
+  var panel = steady(60s, start: 40_000)
+  for second in 61..=70 {
+    panel.read(10 * (second - 60), 1s * second)
+    if second == 65 { panel.read(40_600, 65.5s) }
+  }
+
+  panel.read(each(20, 40_600), 80s)
+  expect shown_rate(edit panel, 81s) == "10.00" and panel.heard_at == 70s
+}

@@ -87,7 +87,7 @@ fn Piece.newest_at(self) -> Duration {
   @last().at
 }
 
-fn never_falls(printed: [Printed]) -> Bool { printed.map(one => one.total).is_sorted() }
+pub fn never_falls(printed: [Printed]) -> Bool { printed.map(one => one.total).is_sorted() }
 
 fn climbs(printed: [Printed]) -> Bool {
   never_falls(printed) and printed.first()?.total != printed.last()?.total

@@ -97,3 +97,16 @@ test "one old line doesn't make a silent panel's age younger" {
     },
   )
 }
+
+test "saved totals at the start aren't counts" {
+  saved = "last saved: panel A: 1000  panel B: 1000  panel C: 4000\r\n"
+  watch(
+    second => if second == 0 { saved } else { report(second, 10_000 + 100 * second) },
+    (_, _) => "",
+    (second, rows) => {
+      if second == 1 { expect rows.all(row => row.contains("measuring")) }
+      if second >= 2 { expect rows.all(is_healthy) }
+      if second == 120 { expect rows.all(row => row.contains(" ok ")) }
+    },
+  )
+}

@@ -270,3 +270,25 @@ test "a line from just before or after a restart isn't a reading" {
   panel.read(each(20, 40_600), 80s)
   expect shown_rate(edit panel, 81s) == "10.00" and panel.heard_at == 70s
 }
+
+type Gap = Int where 0 <= it <= 200
+
+test "whatever totals a panel starts with, they aren't counts" (
+  saved: List<(Total, Gap)>,
+  first: Total,
+  is_fast: Bool,
+) {
+  var panel = Panel.new(first % 1_000_000, 0s, Settings {}), now = 0s
+  for (total, gap) in saved.first_items(20) {
+    now += 1ms * gap
+    panel.read(total % 1_000_000, now)
+  }
+
+  for tenth in 0..200 by if is_fast { 1 } else { 10 } {
+    at = now + 1s + 100ms * tenth
+    panel.read(500_000 + tenth, at)
+    expect ["none", "10.00"].has(shown_rate(edit panel, at))
+  }
+
+  expect shown_rate(edit panel, now + 21s) == "10.00"
+}

@@ -13,8 +13,11 @@ test "each panel has its own gauge, in the order that they first reported" {
   detector.read(Reading { panel: "top", total: 9 }, 50s)
   gauges = detector.review(51s)
   expect gauges.map(gauge => gauge.name).join(" ") == "west east top"
-  expect gauges.map(gauge => gauge.state)
-    == [:stale(41s), :live(Rate { value: 8.0, noise: 0.4 }, :learning), :measuring]
+  expect gauges.map(gauge => gauge.state) == [
+    :stale(41s),
+    :live(Rate { value: 8.0, noise: (8.0 * 49.0).sqrt() / 49.0 }, :learning),
+    :measuring,
+  ]
   expect gauges[0].trend.last_items(11).first_items(4) == [none, 4.0, 4.0, none]
 }
 

@@ -28,6 +28,8 @@ pub type History { pub readonly slot_time: Duration, slots: Map<Int, Tally> = Ma
 
 pub fn History.new(window: Duration) -> History { History { slot_time: window / slots_per_window } }
 
+pub fn History.clear(edit self) { @slots.clear() }
+
 // The slot that a period ending at this time reaches into.
 pub fn History.slot_at(self, time: Duration) -> Int { (time - 1us) / @slot_time }
 

@@ -122,7 +122,7 @@ test "counters that scroll past become gauges, and go stale when they stop" {
   with_console(steps, "", app => {
     wait(21s)
     expect row(app, 1).starts_with("A 20.00 ±1.0 learning")
-    expect row(app, 2).starts_with("B 5.000 ±0.50 learning")
+    expect row(app, 2).starts_with("B 5.000 ±0.51 learning")
     expect Exec.resize.calls.map(call => call.args.rows) == [20]
 
     wait(44.5s)

@@ -48,6 +48,9 @@ pub type Panel {
   unconfirmed: Deque<Total> = Deque(),
   // Whether the last reading came with other totals, as on a fast or a buffered console.
   is_bunched: Bool = true,
+  // When the panel first appeared, until that output pauses.
+  appeared_at: Duration?,
+  has_risen: Bool = false,
   // How long the total has to stand still to mean that there were no counts. Until then, it may
   // only be that the console hasn't read the panel again.
   patience: Duration,
@@ -71,6 +74,7 @@ pub fn Panel.new(total: Total, at: Duration, settings: Settings) -> Panel {
     believed_at: at,
     changed_at: at,
     latest: total,
+    appeared_at: at,
     patience: settings.stale_after,
   }
 }
@@ -113,7 +117,18 @@ pub fn Panel.read(edit self, total: Total, at: Duration) {
 
 // Reads the last totals, if no more can join them. Call it before looking at the panel.
 pub fn Panel.catch_up(edit self, now: Duration) {
-  if @piece is some(held) and now - held.last().at >= burst_time { @end_piece() }
+  last_at = @piece?.last().at else return
+  if now - last_at < burst_time { return }
+
+  @end_piece()
+
+  // The first output may have been read in parts, in case it was a fast console's and had no end.
+  if @appeared_at.take() is some(at) and last_at - at < settling_time {
+    @history.clear()
+    @pace = none
+    @patience = @stale_after
+    @has_risen = false
+  }
 }
 
 // A fast console's output never pauses, so it has to be read in parts. The more that a piece looks
@@ -188,7 +203,7 @@ fn Panel.end_piece(edit self) {
   began = held.first().at
   news = held.news(@counter.total, total => @has_reached(total, began) or @remembers(total))
   if not news.is_empty() { @read_news(news, held.is_mixed) }
-  @end_burst()
+  @end_burst(began)
 
   if @heard_at > @read_at {
     @is_bunched = held.is_mixed or began - @read_at < burst_time
@@ -249,7 +264,8 @@ fn Panel.read_total(edit self, total: Total, at: Duration, looks_old: Bool, is_s
     // After a silence, a restart could pass for a rollover.
     :rolled_over(_) if @stale_age(resumed_at) is not none => @start_again(at)
     :counted(counts) | :rolled_over(counts) => {
-      burst = @burst else Burst { latest: at, is_measured: true }
+      // The first total may have been a saved one, from any time before.
+      burst = @burst else Burst { latest: at, is_measured: @has_risen }
       @burst = Burst { ..burst, latest: at, counts: burst.counts + F64(counts) }
     }
     :restarted => {
@@ -264,13 +280,14 @@ fn Panel.read_total(edit self, total: Total, at: Duration, looks_old: Bool, is_s
   @believed_at = at
 }
 
-fn Panel.end_burst(edit self) {
+fn Panel.end_burst(edit self, began: Duration) {
   burst = @burst.take() else return
   if burst.is_measured {
     @measure(burst.latest, burst.counts)
     @patience = min(max((burst.latest - @changed_at) * 3, least_patience), @stale_after)
   }
 
+  if burst.counts > 0.0 and @appeared_at != began { @has_risen = true }
   @measured_to = burst.latest
   @changed_at = burst.latest
 }

@@ -24,8 +24,8 @@ test "the rate doesn't depend on how often totals are printed, or on a rollover"
 }
 
 test "the noise is the square root of the counts" {
-  var panel = steady(40s)
-  panel.catch_up(41s)
+  var panel = steady(41s)
+  panel.catch_up(42s)
   expect panel.rate() == Rate { value: 10.0, noise: 0.5 }
 }
 
@@ -34,7 +34,9 @@ test "a history that's printed at the start isn't a rate" {
   for n in 2..=50 { panel.read(100 * n, 1ms * n) }
   expect shown_rate(edit panel, 1s) == "none"
   panel.read(5010, 1050ms)
-  expect shown_rate(edit panel, 2s) == "10.00"
+  expect shown_rate(edit panel, 2s) == "none"
+  panel.read(5020, 2050ms)
+  expect shown_rate(edit panel, 3s) == "10.00"
 }
 
 test "totals that were held up aren't a spike" {

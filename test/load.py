@@ -48,6 +48,25 @@ def flood_of_readings():
     assert finish(pid, terminal) == 5
 
 
+def a_long_history_leaves_the_age_as_it_was():
+    live = "for n in 7 8 9; do sleep 0.5; echo panel A: 49999$n; done; echo SILENT; sleep 2"
+    history = """awk 'BEGIN { for (n = 0; n < 500000; n++) print "panel A: " n }'"""
+    pid, terminal = start(f"{live}; {history}; sleep 3; echo 'END!'; read answer", "--stale", "3s")
+    read_until(terminal, b"SILENT")
+    silent_at = time.monotonic()
+    read_until(terminal, b"END!")
+
+    # A resize has the whole screen drawn again.
+    fcntl.ioctl(terminal, termios.TIOCSWINSZ, struct.pack("HHHH", 50, 199, 0, 0))
+    status = rb"STALE(?: |\x1b\[[0-9;]*[A-Za-z])+for(?: |\x1b\[[0-9;]*[A-Za-z])+([0-9]+)s"
+    age = int(re.search(status, read_until(terminal, status))[1])
+
+    # The age is rounded down, and is brought up to date four times a second.
+    assert age > time.monotonic() - silent_at - 2, age
+    os.write(terminal, b"\r")
+    assert finish(pid, terminal) == 0
+
+
 def flood_of_noise():
     noise = "import random, sys; sys.stdout.buffer.write(random.Random(1).randbytes(5_000_000))"
     assert finish(*start(f"python3 -c '{noise}'; exit 6")) == 6
@@ -82,6 +101,7 @@ def a_closed_terminal_hangs_up_on_the_console():
 
 for case in [
     flood_of_readings,
+    a_long_history_leaves_the_age_as_it_was,
     flood_of_noise,
     keys_get_through_a_flood,
     a_large_paste_arrives_whole,

@@ -53,9 +53,18 @@ type_line '[ "$modes" = "$(stty -g)" ] && echo modes are $((1 + 1)) of a kind'
 expect_rows 1,30 'modes are 2 of a kind'
 
 # The demo's panels are learned, and then one of them loses half of its counts.
-type_line 'clear; "$PROGRAM" --window 12s "$DEMO"; echo "code $?"'
+type_line 'clear; "$PROGRAM" --window 12s --stale 5s "$DEMO"; echo "code $?"'
 expect_rows 3 '^ north .* ok '
 type_line 'dim north'
 expect_rows 3 '^ north .* LOW by '
+
+# Printing the history leaves an unplugged panel stale. Its age goes on from 5 seconds to over 10.
+type_line 'unplug bottom'
+expect_rows 5 '^ bottom .* STALE for '
+for _ in 1 2 3 4 5 6; do
+  type_line 'history'
+  sleep 1
+done
+term capture-pane -p | sed -n 5p | grep -Eq '^ bottom +- +STALE for ([1-9][0-9]s|[0-9]+m)'
 type_line 'quit'
 expect_rows 1,30 '^code 0$'

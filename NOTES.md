@@ -1,23 +1,15 @@
 # Notes
 
 ## Open questions
-- **What does the console print?** SPEC.md gives no format, so the operator describes it with a
-  pattern. A panel's name and its whole total have to be printed on one line. A full-screen console
-  that rewrites only the digits that changed isn't read, and its panels go stale.
-- **How wide are the counters?** SPEC.md doesn't say, so the usual widths are recognized, and any
-  other is an option. A counter that goes all the way round between two readings reads low.
-- **What is a panel's "usual share"?** It's taken to be what the panel has shown earlier in this
-  session, apart from the times when it was flagged. Nothing is saved between sessions, so a panel
-  that's already faulty at the start is learned as it is.
-- **Is an unchanged total a reading?** It's taken to be one. So if the console keeps printing the
-  last total of a panel that has gone, that panel falls to a rate of 0 and is flagged, and isn't
-  stale.
-- **Is it a restart, or old output?** The numbers alone can't always say. Old totals that keep rising
-  for five seconds, with no current one among them, are taken for a restart if they come at about the
-  panel's own pace, or if this session hasn't seen them. Counts after that may be false, which is the
-  exception to rule 3.
+- **Is a standing total that comes with a history a reading?** If the two are within 250 ms, they
+  look like one history, so it isn't. A standing panel goes stale if that happens to every report
+  for as long as `--stale`, which is the exception to rule 9.
+- **Is one old line that's printed at every report a restart?** It looks like a counter that has
+  restarted and stands still, so after five seconds it's taken for one, as rule 9 asks.
 
 ## What must always hold
+README.md gives the limits of telling old totals from live ones.
+
 1. Whatever the console clears, scrolls or draws, my gauges stay as they are.
 2. The console works as it does without the gauges: it gets my keys, it knows its window's size,
    and I get its exit code and my terminal back.
@@ -36,8 +28,8 @@
 - Output that doesn't pause is read in parts: every 250 ms if it looks like a fast console's, and
   otherwise within a minute or a million totals. That wait is at most five seconds for a console that
   usually bunches its totals.
-- A live report in the same piece as a history counts if it takes the panel further. Where it can't be
-  told from the history's lines it's missed, and the next report brings its counts.
+- A live report in the same piece as a history counts if it takes the panel further. Where it can't
+  be told from the history's lines it's missed, and the next report brings its counts.
 - A total is doubted if it's among the last 4,096 that were believed, if it's lower and no rollover
   explains it, or if it has risen by over ten times what the rate predicts, plus 100. So is one that
   follows a doubted total within 250 ms.
@@ -49,6 +41,8 @@
   as stale meanwhile. New totals that are doubted are readings.
 - A drop is a rollover only if that gives about as many counts as the rate predicts. One that happens
   while the panel is stale is left out of the rate, since it could be a restart.
+- If the output in which a panel first appears goes on for over five seconds without a pause, it's
+  taken to be a fast console's live reports.
 - The reading that takes a restarted counter past its old total is left out of the rate.
 - An unchanged total only lowers the rate once it has stood for three of the panel's usual intervals.
   That wait is at least five seconds, unless `--stale` is shorter, and never longer than `--stale`.
@@ -56,8 +50,8 @@
   occasions. One redraw isn't enough.
 - A total is read when its line ends. A line of over 64 KB isn't read.
 - What the console echoes is read like the rest of its output.
-- A panel's name is made of letters, digits and `_ - . /`, and its case matters. A panel keeps its row
-  until the session ends.
+- A panel's name is made of letters, digits and `_ - . /`, and its case matters. A panel keeps its
+  row until the session ends.
 - If the last two panels that aren't flagged disagree, both are flagged.
 - If the panels don't all fit, the stale and flagged ones come first, and the rule says how many are
   hidden.

@@ -43,7 +43,7 @@ back, `r` learns the usual shares again, Esc leaves, and a second Ctrl-] is sent
 ## Reading the gauges
 | Status | Meaning |
 |-|-|
-| `measuring` | There's no rate yet. |
+| `measuring` | There's no rate yet. That takes three reports. |
 | `learning` | The usual share isn't known yet. That takes about a window and a half. |
 | `ok` | The share is within counting noise of the usual one. |
 | `LOW`, `HIGH` | It isn't. The other panels are then judged without this one, so they stay `ok` though their shares move. |
@@ -55,12 +55,35 @@ back, `r` learns the usual shares again, Esc leaves, and a second Ctrl-] is sent
 The ± is one standard deviation of counting noise. Each bar of a trend is a twelfth of the window,
 on a scale from 0, and a dot is a time with no measurement.
 
+## Old totals
+A history is one piece of output that gives several totals for a panel, not all the same, and takes
+it no further than it had got. It isn't a reading, and nor is an earlier total that's remembered and
+is printed again alone. Neither changes a panel's age, rate, trend or usual share, though they may
+put off the word `restarted`, by up to ten seconds on a console that reports each second.
+
+A panel's first total may be live or saved, so the first rise after the output in which it first
+appears is left out of its rate, trend and usual share.
+
+## Limits
+- The latest total printed alone can't be told from a live report of no counts, so it's a reading. If
+  the console keeps printing it, the panel falls to 0 and is flagged, and isn't stale.
+- Old totals that keep rising at the live pace for five seconds may be taken for a restart, and
+  counts after that may be false. So may one that's printed again at every report.
+- A panel's last 4,096 totals are remembered, and they're forgotten once a restarted counter goes
+  over them again. Any other old total may pass for live, unless its history goes on to the present.
+- A pause of 250 ms ends a piece of output, so lines that come more slowly are each printed alone.
+- A panel's name and its whole total have to be printed on one line. A full-screen console that
+  rewrites only the digits that changed isn't read, and its panels go stale.
+- A counter that goes all the way round between two readings reads low.
+- The usual shares are learned in each session, apart from the times when a panel is flagged. So a
+  panel that's already faulty at the start is learned as it is.
+
 ## What's proved, and what's tested
 Proved:
 - A panel's current total adds no counts when it's printed again, and the same total twice in a row
   is never counted twice.
-- An earlier total that's still remembered adds none either, unless the panel has printed only
-  out-of-line totals for five seconds. Which totals are remembered is only tested.
+- An earlier total that's still remembered adds none either, unless the panel's totals have been in
+  doubt for five seconds. Which totals are remembered, and which keep a doubt going, is only tested.
 - The counts that a total adds are exactly how far the counter has moved, and a lower total adds
   some only as a rollover. Telling a rollover from a restart is only tested.
 - A panel's gauge is stale, with the right age and no rate, exactly when the limit has passed since
@@ -75,6 +98,9 @@ Only tested:
 - Keys, pastes, the mouse, resizing, signals and exit codes, on a simulated machine, and all but the
   mouse on real pseudo-terminals.
 - Finding totals in the output, and the rates and trends that come from them.
+- Old output leaves ages, rates, trends and flags as they were, and saved totals aren't counts. This
+  is tried with generated histories and old lines, on panels that count, stand still, stop and
+  restart.
 - Flags. Hours of simulated muons under a changing sky raise none, and faults are flagged within a
   window.
 

@@ -95,6 +95,7 @@ pub fn Panel.read(edit self, total: Total, at: Duration) {
   @catch_up(at)
 
   // Output that doesn't pause is read in parts.
+  follows_on = @piece is not none
   var follows_mixed = false
   if @piece is some(held) and at - held.first().at >= burst_time {
     is_overdue = at - held.first().at >= @time_to_hold(held)
@@ -110,7 +111,7 @@ pub fn Panel.read(edit self, total: Total, at: Duration) {
     held.add(Printed { total, at }, is_reached)
     if held.is_mixed { @heard_at = @read_at }
   } else {
-    @piece = Piece.new(Printed { total, at }, is_reached, follows_mixed)
+    @piece = Piece.new(Printed { total, at }, is_reached, follows_on, follows_mixed)
     if not follows_mixed and @stale_age(at) is none and not @is_earlier(total) { @heard_at = at }
   }
 }
@@ -206,7 +207,7 @@ fn Panel.end_piece(edit self) {
   @end_burst(began)
 
   if @heard_at > @read_at {
-    @is_bunched = held.is_mixed or began - @read_at < burst_time
+    @is_bunched = held.is_mixed or held.follows_on
     @interval = @heard_at - @read_at
     @read_at = @heard_at
   }

@@ -294,3 +294,16 @@ test "whatever totals a panel starts with, they aren't counts" (
 
   expect shown_rate(edit panel, now + 21s) == "10.00"
 }
+
+test "an old line doesn't hold up a fast console's restart, if it paused on a standing total" {
+  var panel = steady(60s, 100ms, start: 30_000)
+  for tenth in 1..=each(1..=6) { panel.read(30_600, 60s + 100ms * tenth) }
+  for tenth in 0..400 {
+    at = 66s + 100ms * tenth
+    panel.read(tenth, at)
+    if tenth == 7 { panel.read(30_300, at + 50ms) }
+    expect panel.stale_age(at) is none
+  }
+
+  expect panel.restarted_at is some(at) and at <= 76s
+}

@@ -8,6 +8,8 @@ pub data Printed { total: Total, at: Duration }
 
 pub type Piece {
   pub readonly printed: List<Printed>,
+  // Whether it carries on from earlier output, with no pause.
+  pub readonly follows_on: Bool,
   // Whether its totals aren't all the same, or it carries on from output whose totals weren't.
   pub readonly is_mixed: Bool,
   pub readonly has_fallen: Bool = false,
@@ -16,9 +18,15 @@ pub type Piece {
 } where printed.size > 0
 
 // `is_reached` says whether the total is one that the panel had got to.
-pub fn Piece.new(first: Printed, is_reached: Bool, follows_mixed: Bool = false) -> Piece {
+pub fn Piece.new(
+  first: Printed,
+  is_reached: Bool,
+  follows_on: Bool = false,
+  follows_mixed: Bool = false,
+) -> Piece {
   Piece {
     printed: [first],
+    follows_on,
     is_mixed: follows_mixed,
     caught_up_at: if is_reached { 0 } else { none },
   }

@@ -27,7 +27,14 @@ pub type Step =
   | skipped             // It's believed, but some of its counts may have been taken already.
 
 // A series of doubted totals, none of them lower than the one before.
-pub data Doubt { since: Duration, first: Total, latest: Total, latest_at: Duration }
+pub data Doubt {
+  since: Duration,
+  first: Total,
+  latest: Total,
+  latest_at: Duration,
+  // Whether one of them was below the current total, and wasn't a remembered one.
+  has_new_low: Bool = false,
+}
 
 // Whether it has been kept up by more than one piece of output, as a restart's is.
 pub fn Doubt.is_kept_up(self) -> Bool { @latest_at - @since >= burst_time }
@@ -88,9 +95,14 @@ pub fn Counter.read(edit self, total: Total, now: Duration, expected: F64?) -> S
   step = @judge(total, now, expected)
   match step {
     :repeated => @doubt = none
-    :doubted => @doubt = match @doubt {
-      some(doubt) if total >= doubt.latest => Doubt { ..doubt, latest: total, latest_at: now }
-      else => Doubt { since: now, first: total, latest: total, latest_at: now }
+    :doubted => {
+      var doubt = match @doubt {
+        some(before) if total >= before.latest => Doubt { ..before, latest: total, latest_at: now }
+        else => Doubt { since: now, first: total, latest: total, latest_at: now }
+      }
+
+      if total < @total and not @seen.has(total) { doubt.has_new_low = true }
+      @doubt = doubt
     }
     :restarted if total < @total => {
       @run_ends.push(@total)
@@ -161,6 +173,10 @@ fn Counter.judge(self, total: Total, now: Duration, expected: F64?) -> Step {
 
   if total > @total {
     counts = total - @total
+
+    // A counter that restarts from a small total, as after a rollover, soon passes it.
+    if @doubt?.has_new_low == true and lags(counts, expected) { return :restarted }
+
     is_believed = if is_new {
       is_rising or not is_leap(counts, expected)
     } else {
@@ -206,6 +222,10 @@ pub fn is_on_pace(counts: Total, expected: F64?) -> Bool {
 
 pub fn outruns(counts: Int, expected: F64?) -> Bool {
   expected is some(mean) and F64(counts) > mean + tolerance(mean)
+}
+
+fn lags(counts: Total, expected: F64?) -> Bool {
+  expected is some(mean) and F64(counts) < mean - tolerance(mean)
 }
 
 // Whether a rise is so large that it may be a garbled line, or output from before this session.

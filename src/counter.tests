@@ -131,3 +131,11 @@ test "a history that takes a minute to come down a slow line adds nothing" {
   expect replay(edit counter, log, 0s, each(100ms, 400ms)) == 0
   expect counter.total == 5990
 }
+
+test "a restart from a small total isn't counted as a slow rise when it passes that total" {
+  expect steps(100.0, [250, 98, 203, 301, 399]) == "? ? restart 98"
+
+  // A garbled total is followed by all the counts, and a remembered one may be old output.
+  expect steps(100.0, [250, 35, 450]) == "? 200"
+  expect steps(100.0, [150, 250, 150, 260]) == "100 ? 10"
+}

@@ -307,3 +307,15 @@ test "an old line doesn't hold up a fast console's restart, if it paused on a st
 
   expect panel.restarted_at is some(at) and at <= 76s
 }
+
+test "a restart just after a rollover doesn't lower the rate" {
+  period = each(100ms, 1s, 2s)
+  var panel = Panel.new(8036, 0s, Settings {})
+  for n in 1..=80s / period {
+    ms = (period * n).ms()
+    panel.read(if ms <= 60_000 { (8036 + ms) % 65_536 } else { ms - 60_007 }, period * n)
+    if ms > 10_000 { expect shown_rate(edit panel, period * n) == "1000.00" }
+  }
+
+  expect panel.restarted_at is some(at) and at <= 66s
+}

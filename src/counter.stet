@@ -224,7 +224,7 @@ pub fn outruns(counts: Int, expected: F64?) -> Bool {
   expected is some(mean) and F64(counts) > mean + tolerance(mean)
 }
 
-fn lags(counts: Total, expected: F64?) -> Bool {
+pub fn lags(counts: Int, expected: F64?) -> Bool {
   expected is some(mean) and F64(counts) < mean - tolerance(mean)
 }
 

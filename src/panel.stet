@@ -193,6 +193,11 @@ fn Panel.fit(self, news: [Printed], is_mixed: Bool) -> Fit {
     return if doubt.is_kept_up() { :in_step } else { :late(first.at - doubt.latest_at) }
   }
 
+  // A restarted counter that has given new totals only meets an old one by chance, at its own pace.
+  if doubt.has_new_low and @is_earlier(last.total) and counter.lags(counts, expected) {
+    return :out_of_step
+  }
+
   // A console that always bunches its totals has no other way to show a restart at a higher rate.
   may_be_faster = @is_bunched and not @remembers(last.total)
   if may_be_faster or not counter.outruns(counts, expected) { :in_step } else { :out_of_step }

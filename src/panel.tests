@@ -319,3 +319,14 @@ test "a restart just after a rollover doesn't lower the rate" {
 
   expect panel.restarted_at is some(at) and at <= 66s
 }
+
+test "an old line that's far behind the pace doesn't settle a slow console's restart" {
+  var panel = Panel.new(2000, 0s, Settings {})
+  for n in 1..=20 {
+    panel.read(if n <= 10 { 2000 + 3500 * n } else { 3500 * (n - 11) + 1500 }, 7s * n)
+    if n == 11 { panel.read(2000, 83s) }
+    if n > 2 { expect shown_rate(edit panel, 7s * n + 6.5s) == "500.00" }
+  }
+
+  expect panel.restarted_at == 84s
+}

@@ -44,7 +44,7 @@ pub type Panel {
   changed_at: Duration,
   // The last total that looked live, even if it was doubted.
   latest: Total,
-  // Those that looked live but were doubted, which the counter doesn't remember.
+  // Those that looked live but were doubted or missed, which the counter doesn't remember.
   unconfirmed: Deque<Total> = Deque(),
   // Whether the last reading came with other totals, as on a fast or a buffered console.
   is_bunched: Bool = true,
@@ -166,6 +166,17 @@ fn Panel.remembers(self, total: Total) -> Bool {
   @counter.remembers(total) or @unconfirmed.has(total)
 }
 
+fn Panel.remember(edit self, total: Total) {
+  @unconfirmed.push_back(total)
+  if @unconfirmed.size > counter.remembered_totals { @unconfirmed.pop_front() }
+}
+
+// Whether the panel could have counted this far by then, from its current total or else from 0.
+fn Panel.could_be_live(self, one: Printed) -> Bool {
+  counts = if one.total > @counter.total { one.total - @counter.total } else { one.total }
+  @pace is not none and not counter.outruns(counts, @counts_in(one.at - @measured_to))
+}
+
 // Whether the panel has had this total and has moved on from it.
 fn Panel.is_earlier(self, total: Total) -> Bool {
   if total == @counter.total { return @counter.doubt?.is_kept_up() == true }
@@ -208,7 +219,15 @@ fn Panel.end_piece(edit self) {
   @heard_at = @read_at
   began = held.first().at
   news = held.news(@counter.total, total => @has_reached(total, began) or @remembers(total))
-  if not news.is_empty() { @read_news(news, held.is_mixed) }
+  if not news.is_empty() {
+    // A live report among old totals may be missed. It mustn't pass for new if it's printed again.
+    likely = held.printed.filter(one => @could_be_live(one))
+    @read_news(news, held.is_mixed)
+    for one in likely.last_items(counter.remembered_totals) {
+      if not @remembers(one.total) { @remember(one.total) }
+    }
+  }
+
   @end_burst(began)
 
   if @heard_at > @read_at {
@@ -257,8 +276,7 @@ fn Panel.read_total(edit self, total: Total, at: Duration, looks_old: Bool, is_s
     // The panel isn't silent while new totals are being checked, but that can't go on forever.
     :doubted => {
       if is_suspect or @is_earlier(total) { return }
-      if total != @latest { @unconfirmed.push_back(total) }
-      if @unconfirmed.size > counter.remembered_totals { @unconfirmed.pop_front() }
+      if total != @latest { @remember(total) }
       @latest = total
       if not was_stale and at - @believed_at < @stale_after + settling_time { @heard_at = at }
       return

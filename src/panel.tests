@@ -330,3 +330,22 @@ test "an old line that's far behind the pace doesn't settle a slow console's res
 
   expect panel.restarted_at == 84s
 }
+
+test "a report that was missed just after an old line isn't new when it's printed again" {
+  restarts = each(true, false)
+  var panel = steady(60s, 400ms, start: 1000)
+  panel.read(1300, 60.2s)
+  for n in 151..=225 {
+    panel.read(if restarts and n > 175 { 4 * (n - 175) } else { 1000 + 4 * n }, 400ms * n)
+  }
+
+  panel.read(1604, 110s)
+  expect shown_rate(edit panel, 111s) == "10.00" and panel.heard_at == 90s
+}
+
+test "no line from a fast console's restart is new when it's printed again" {
+  var panel = steady(20s, 100ms, start: 30_000)
+  for tenth in 1..=100 { panel.read(tenth, 20s + 100ms * tenth) }
+  panel.read(each(20..26), 40s)
+  expect shown_rate(edit panel, 41s) == "10.00" and panel.heard_at == 30s
+}

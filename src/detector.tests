@@ -1,4 +1,5 @@
 import random
+import ./pretend { poisson }
 
 test "each panel has its own gauge, in the order that they first reported" {
   var detector = Detector.new(Settings {}, 5.0)
@@ -29,17 +30,6 @@ test "a restart is mentioned for one window" {
     expect detector.review(1s * second + 250ms)[0].restart_age
       == if 6 <= second < 66 { 1s * (second - 6) + 250ms } else { none }
   }
-}
-
-// A number of counts with this mean, made by waiting for one random muon after another.
-fn poisson(edit rng: random.Rng, mean: F64) -> Int {
-  var counts = 0, time = -(1.0 - rng.float()).ln()
-  while time < mean {
-    counts += 1
-    time -= (1.0 - rng.float()).ln()
-  }
-
-  counts
 }
 
 // Simulates four panels with 16-bit counters that are printed every `period` seconds, and calls

@@ -28,7 +28,7 @@ type Fit = in_step | late(Duration) | out_of_step
 
 pub type Panel {
   pub readonly history: History,
-  measured_to: Duration,
+  pub readonly measured_to: Duration,
   // It's `read_at`, or the time of a lone total that came before the panel went stale and is being
   // held. So the wait for the end of a piece doesn't make a punctual panel stale.
   pub readonly heard_at: Duration,

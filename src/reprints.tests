@@ -2,6 +2,7 @@
 import ./detector { Detector, Gauge }
 import ./panel { Settings }
 import ./pattern { Reading, Total }
+import ./pretend { Form, history }
 
 type Seconds = Int where 1 <= it <= 40
 type Phase = counting(Seconds) | standing(Seconds) | silent(Seconds) | restart
@@ -28,19 +29,6 @@ fn totals_of(life: [Phase], start: u16, counts: fn(Int) -> Int) -> List<Total?> 
 
 fn print(edit detector: Detector, name: Str, totals: [Total], at: Duration) {
   for total in totals { detector.read(Reading { panel: name, total }, at) }
-}
-
-type Form = whole | newest_first | last_ten | with_earlier_session | twice
-
-fn history(form: Form, totals: [Total]) -> List<Total> {
-  match form {
-    :whole => copy totals
-    :newest_first => totals.reversed()
-    :last_ten => copy totals.last_items(10)
-    :with_earlier_session =>
-      List.filled_by(40, n => Total(totals.last() else 0) + 77 * (n + 1)) + totals
-    :twice => totals + totals
-  }
 }
 
 const short_window = Settings { window: 12s, stale_after: 8s }

@@ -1,0 +1,142 @@
+// Holds the gauges against a pretend panel's true counts and times.
+import random
+import ./detector { Detector }
+import ./history { Tally }
+import ./panel { Panel, Settings }
+import ./pattern { Reading }
+import ./pretend { Plan, Report, Run }
+
+data Measurement { from: Duration, to: Duration, counts: F64 }
+
+// Prints the run at a panel, and returns each addition to the history that its rates come from.
+fn measurements(edit panel: Panel, run: Run) -> List<Measurement> {
+  var found = List<Measurement>(), so_far = Tally {}
+  for output in run.outputs[1..] {
+    for total in output.totals {
+      measured_to = panel.measured_to
+      panel.read(total, output.at)
+      if panel.measured_to != measured_to { note_addition(panel, edit so_far, edit found) }
+    }
+  }
+
+  panel.catch_up(run.end() + 1h)
+  note_addition(panel, edit so_far, edit found)
+  found
+}
+
+fn note_addition(panel: Panel, edit so_far: Tally, edit found: List<Measurement>) {
+  var all = Tally {}
+  for slot in 0..=panel.last_slot() { all.add(panel.history.get(slot)) }
+  if all == so_far { return }
+
+  time = 1us * ((all.seconds - so_far.seconds) * 1e6).round().to_int_clamped(0, 1 << 40)
+  counts = all.counts - so_far.counts
+  found.push(Measurement { from: panel.measured_to - time, to: panel.measured_to, counts })
+  so_far = all
+}
+
+// A report that comes with old output may be timed up to 250 ms late.
+fn reports_timed_at(run: Run, at: Duration) -> [Report] {
+  from = run.reports.partition_point(report => report.at < at - 250ms)
+  run.reports[from..run.reports.partition_point(report => report.at <= at)]
+}
+
+// The time of the last report by `now` that nothing can be mistaken for. It's not near old output,
+// and a fast console's totals are judged together, so any that are close to it are new too.
+fn last_plain_report(run: Run, now: Duration) -> Duration {
+  old_at = run.outputs.filter(one => one.totals != [run.reports[one.live].total]).map(one => one.at)
+  for index, report in reverse run.reports {
+    if report.at > now or not report.is_new { continue }
+    if old_at.any(at => (report.at - at).abs() < 500ms) { continue }
+
+    close = run.reports[max(index - 3, 0)..].first_items(7)
+      .filter(one => (one.at - report.at).abs() < 250ms)
+    if close.all(one => not one.is_chance_repeat) { return report.at }
+  }
+
+  0s
+}
+
+test "every measurement has the true counts, and only a restart or a silence loses any" (
+  plan: Plan,
+) {
+  run = Run.new(plan)
+  var panel = Panel.new(run.reports[0].total, 0s, Settings { stale_after: plan.stale_after() })
+  found = measurements(edit panel, run)
+  resumed_at = run.after_break.at
+  for one in found {
+    if plan.restarts and one.from < resumed_at <= one.to {
+      // The totals have hidden the restart, but it's still no spike.
+      mean = plan.glow.rate * (one.to - one.from).float_seconds()
+      expect one.counts <= 1.3 * mean + 10.0 * mean.sqrt() + 10.0
+    } else {
+      expect reports_timed_at(run, one.from).any(first => {
+        reports_timed_at(run, one.to)
+          .any(last => F64(last.counted - first.counted) == one.counts.round())
+      })
+    }
+  }
+
+  // What's left out is the first rise, the break, and the reading that passes the old total.
+  period = plan.speed.period
+  at_first = run.counted_by(300ms)
+  first_rise = run.reports.first_where(report => report.counted > at_first)?.at else run.end()
+  expect found[0].from <= first_rise + max(period * 5, 6s)
+  for index in 1..found.size {
+    (from, to) = (found[index - 1].to, found[index].from)
+    expect from <= to
+    if from == to { continue }
+
+    is_long_silence = plan.silence is :long and from < resumed_at <= to
+    expect is_long_silence or plan.restarts or panel.restarted_at is not none
+    since = max(from, resumed_at)
+    expect to - since <= max(period * 5, 20s) or run.counted_by(to) - run.counted_by(since) <= 10
+  }
+
+  // On a fast console, a total that's remembered by chance puts the next five seconds in doubt.
+  in_doubt = if plan.speed is :fast { 6s } else { 0s }
+  expect panel.measured_to >= last_plain_report(run, run.end()) - in_doubt
+
+  // A rollover is only taken for a restart before there's a rate to go by.
+  if not plan.restarts { expect (panel.restarted_at else 0s) <= found[0].from }
+}
+
+test "a noisy panel has its true age when it stops, and isn't flagged before then" (plan: Plan) {
+  run = Run.new(plan)
+  (period, limit) = (plan.speed.period, plan.stale_after())
+
+  // At five standard deviations, a long search would find a flag that's just noise.
+  var detector = Detector.new(Settings { stale_after: limit }, 6.0)
+  var rng = random.stream(plan.seed, 1), peers = [0; 2], next = 0
+  for second in 0..(run.end() + limit + 10s).seconds() by 2 {
+    now = 1s * second
+    for number, edit total in peers {
+      total += pretend.muons(edit rng, 50.0, 2s)
+      detector.read(Reading { panel: "{number}", total }, now)
+    }
+
+    while run.outputs.get(next) is some(output) and output.at <= now {
+      for total in output.totals { detector.read(Reading { panel: "C", total }, output.at) }
+      next += 1
+    }
+
+    age = now - run.reports[run.outputs[next - 1].live].at
+    match detector.review(now)[2].state {
+      :stale(shown) => {
+        expect shown >= age - 250ms
+        is_returning =
+          plan.silence is :long and 0s <= now - run.after_break.at <= max(period * 5, 20s)
+        if not is_returning { expect shown <= now - last_plain_report(run, now - 500ms) }
+      }
+      :live(_, :compared(verdict)) if verdict.is_flagged => expect may_hide_restart(plan, run)
+      :live(_, _) | :measuring => expect age < limit + 250ms
+    }
+  }
+}
+
+// Whether the counter restarts so near the top or the bottom that it may seem to have counted on.
+fn may_hide_restart(plan: Plan, run: Run) -> Bool {
+  time = run.after_break.at - run.before_break.at + max(plan.speed.period * 2, 6s)
+  margin = min(run.before_break.total, 65_536 - run.before_break.total)
+  plan.restarts and F64(margin) <= 1.5 * plan.glow.rate * time.float_seconds() + 50.0
+}

@@ -195,7 +195,7 @@ fn Counter.judge(self, total: Total, now: Duration, expected: F64?) -> Step {
 
 // A lower total is a rollover if that gives about as many counts as the panel should have had.
 // Before there's a rate to go by, it has to be close to the rollover.
-fn Counter.counts_by_rollover(self, total: Total, expected: F64?) -> Total? {
+pub fn Counter.counts_by_rollover(self, total: Total, expected: F64?) -> Total? {
   require total < @total
 
   for rollover in @rollovers {

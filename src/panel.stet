@@ -251,10 +251,19 @@ fn Panel.read_news(edit self, news: [Printed], is_mixed: Bool) {
   if fit is :late(gap) { @interval = gap }
 
   // If a batch settles a doubt, counting has to start from the total that's true at that time.
-  from = if is_mixed and fit is :in_step { news.size - 1 } else { 0 }
+  // If it was held up, that's also the only one that can show a rollover to be on pace.
+  last = news.size - 1
+  from = if is_mixed and (fit is :in_step or @has_rolled_over(news[last])) { last } else { 0 }
   for printed in news[from..] {
     @read_total(printed.total, printed.at, looks_old, is_suspect)
   }
+}
+
+fn Panel.has_rolled_over(self, to: Printed) -> Bool {
+  to.total < @counter.total
+    and @counter.doubt is none
+    and not @remembers(to.total)
+    and @counter.counts_by_rollover(to.total, @expected_counts(to.at)) is not none
 }
 
 // A suspect total is believed only if it's an ordinary step forward, and never ends a doubt's wait.

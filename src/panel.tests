@@ -349,3 +349,15 @@ test "no line from a fast console's restart is new when it's printed again" {
   panel.read(each(20..26), 40s)
   expect shown_rate(edit panel, 41s) == "10.00" and panel.heard_at == 30s
 }
+
+test "a rollover among totals that were held up loses no counts" {
+  start = each(1000, 6000, 15_000)
+  var panel = Panel.new(start, 0s, Settings {})
+  for second in 1..=90 {
+    at = 1s * if 50 < second < 70 { 70 } else { second }
+    panel.read((start + 1000 * second) % 65_536, at)
+    if second >= 70 { expect shown_rate(edit panel, at + 500ms) == "1000.00" }
+  }
+
+  expect panel.restarted_at is none and panel.history.window(panel.last_slot()).seconds == 60.0
+}

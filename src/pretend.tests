@@ -125,6 +125,12 @@ pub fn Run.new(plan: Plan) -> Run {
       lines.map(line => line.total)
     }
 
+    // An earlier session's total may be, by chance, the one that's about to be reported.
+    if reports[live + 1..].any(next => next.at - at < 500ms and next.total == totals[0])
+        and totals[0] > reports[live].total {
+      continue
+    }
+
     // The latest total, printed alone, is a reading.
     if totals.any(total => total != reports[live].total) {
       run.outputs.push(Output { at, totals, live })
@@ -163,10 +169,11 @@ fn Run.may_pass_for_live(
   at: Duration,
   backward_at: [Duration],
 ) -> Bool {
-  if backward_at.any(time => (line.at - time).abs() < 1s) { return true }
+  same_piece = if plan.speed is :fast { 6s } else { 1s }
+  if backward_at.any(time => (line.at - time).abs() < same_piece) { return true }
   if not plan.restarts or at < @before_break.at { return false }
 
-  reach = @reports[@reports.size - 1].total
+  reach = @after_break.total + @counted_by(@end()) - @after_break.counted
   line.total == @before_break.total
     or @reports.any(report => report.at <= @before_break.at and report.total <= reach)
 }

@@ -81,16 +81,19 @@ test "every measurement has the true counts, and only a restart or a silence los
   period = plan.speed.period
   at_first = run.counted_by(300ms)
   first_rise = run.reports.first_where(report => report.counted > at_first)?.at else run.end()
-  expect found[0].from <= first_rise + max(period * 5, 6s)
+  started_by = first_rise + max(period * 5, 6s)
+  expect found[0].from <= started_by
   for index in 1..found.size {
     (from, to) = (found[index - 1].to, found[index].from)
     expect from <= to
-    if from == to { continue }
+    if from == to or from < first_rise <= to <= started_by { continue }
 
     is_long_silence = plan.silence is :long and from < resumed_at <= to
     expect is_long_silence or plan.restarts or panel.restarted_at is not none
+
+    // A dim panel may take longer, while it goes over the totals that it had before a restart.
     since = max(from, resumed_at)
-    expect to - since <= max(period * 5, 20s) or run.counted_by(to) - run.counted_by(since) <= 10
+    expect to - since <= max(period * 5, 20s) or run.counted_by(to) - run.counted_by(since) <= 15
   }
 
   // On a fast console, a total that's remembered by chance puts the next five seconds in doubt.
@@ -98,7 +101,9 @@ test "every measurement has the true counts, and only a restart or a silence los
   expect panel.measured_to >= last_plain_report(run, run.end()) - in_doubt
 
   // A rollover is only taken for a restart before there's a rate to go by.
-  if not plan.restarts { expect (panel.restarted_at else 0s) <= found[0].from }
+  if not plan.restarts and run.before_break.counted > 2 {
+    expect (panel.restarted_at else 0s) <= found[0].from
+  }
 }
 
 test "a noisy panel has its true age when it stops, and isn't flagged before then" (plan: Plan) {

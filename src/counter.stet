@@ -84,12 +84,38 @@ pub fn Counter.read(edit self, total: Total, now: Duration, expected: F64?) -> S
     total < old @total and any rollover in @rollovers { counts == rollover - old @total + total }
   }
 
+  // A drop is a rollover only if the counts fit the panel's rate, so a restart is never a spike.
+  claim if result is :rolled_over(counts) {
+    any rollover in @rollovers {
+      counts == rollover - old @total + total and explains(rollover, old @total, total, expected)
+    }
+  }
+
+  claim if result is :rolled_over(counts) { not is_spike(counts, expected) }
+
+  // A new total that a rollover explains is counted at once.
+  spec is_new_drop = total < old @total and not (old @seen).has(total)
+  spec is_explained = any rollover in (old @rollovers) {
+    explains(rollover, old @total, total, expected)
+  }
+
+  claim if is_new_drop and is_explained and old @doubt is none { result is :rolled_over(_) }
+
+  // One that none explains is a restart exactly when it carries on five seconds of doubted totals.
+  claim if is_new_drop and not is_explained {
+    if old @doubt is some(doubt) and total >= doubt.latest and now - doubt.since >= 5s {
+      result is :restarted
+    } else {
+      result is :doubted
+    }
+  }
+
   // An ordinary rise is counted at once.
   claim if total > old @total
       and old @doubt is none
       and not (old @seen).has(total)
       and (old @run_ends).all(end => end > total) {
-    is_leap(total - old @total, expected) or result is :counted(_)
+    not is_ordinary(total - old @total, expected) or result is :counted(_)
   }
 
   step = @judge(total, now, expected)
@@ -140,6 +166,25 @@ spec fn has_doubted_for(doubt: Doubt?, now: Duration, time: Duration) -> Bool {
   doubt is some(found) and now - found.since >= time
 }
 
+// Whether going by way of this rollover gives the expected counts, to within five standard
+// deviations, ten counts and a quarter. With no rate to go by, it has to be a short way round.
+pub spec fn explains(rollover: Int, from: Int, to: Int, expected: F64?) -> Bool {
+  counts = rollover - from + to
+  0 <= to < from < rollover <= Int.max_value() and match expected {
+    some(mean) => (F64(counts) - mean).abs() <= 5.0 * mean.sqrt() + 10.0 + mean / 4.0
+    none => counts * 16 <= rollover
+  }
+}
+
+// The limit on the mean is only there for the proof, which has to allow for rounding.
+pub spec fn is_spike(counts: Total, expected: F64?) -> Bool {
+  expected is some(mean) and 0.0 <= mean <= 1e12 and F64(counts) > 2.0 * mean + 20.0
+}
+
+pub spec fn is_ordinary(counts: Total, expected: F64?) -> Bool {
+  not (expected is some(mean) and F64(counts) > 10.0 * mean + 100.0)
+}
+
 // Whatever state the counter is in, a line that's printed twice isn't counted twice.
 pub fn adds_counts_twice(
   counter: Counter,
@@ -175,7 +220,7 @@ fn Counter.judge(self, total: Total, now: Duration, expected: F64?) -> Step {
     counts = total - @total
 
     // A counter that restarts from a small total, as after a rollover, soon passes it.
-    if @doubt?.has_new_low == true and lags(counts, expected) { return :restarted }
+    if is_new and @doubt?.has_new_low == true and lags(counts, expected) { return :restarted }
 
     is_believed = if is_new {
       is_rising or not is_leap(counts, expected)
@@ -198,6 +243,16 @@ fn Counter.judge(self, total: Total, now: Duration, expected: F64?) -> Step {
 pub fn Counter.counts_by_rollover(self, total: Total, expected: F64?) -> Total? {
   require total < @total
 
+  claim (result is not none)
+    == any rollover in @rollovers { explains(rollover, @total, total, expected) }
+  claim if result is some(counts) {
+    any rollover in @rollovers {
+      counts == rollover - @total + total and explains(rollover, @total, total, expected)
+    }
+  }
+
+  claim if result is some(counts) { not is_spike(counts, expected) }
+
   for rollover in @rollovers {
     if rollover <= @total { continue }
     counts = rollover - @total + total
@@ -217,7 +272,11 @@ pub fn Counter.counts_by_rollover(self, total: Total, expected: F64?) -> Total? 
 fn tolerance(mean: F64) -> F64 { 5.0 * mean.sqrt() + 10.0 + mean / 4.0 }
 
 pub fn is_on_pace(counts: Total, expected: F64?) -> Bool {
-  expected is some(mean) and (F64(counts) - mean).abs() <= tolerance(mean)
+  claim if result { not is_spike(counts, expected) }
+
+  mean = expected else return false
+  prove if 0.0 <= mean <= 1e12 { mean.sqrt() <= 0.14 * mean + 1.9 }
+  (F64(counts) - mean).abs() <= tolerance(mean)
 }
 
 pub fn outruns(counts: Int, expected: F64?) -> Bool {

@@ -138,4 +138,7 @@ test "a restart from a small total isn't counted as a slow rise when it passes t
   // A garbled total is followed by all the counts, and a remembered one may be old output.
   expect steps(100.0, [250, 35, 450]) == "? 200"
   expect steps(100.0, [150, 250, 150, 260]) == "100 ? 10"
+
+  // Nor is it settled early by a total from before an earlier restart.
+  expect steps(100.0, [610, 0, 100, 200, 300, 400, 500, 600, 5, 610]).ends_with("100 ? ?")
 }

@@ -63,6 +63,10 @@ pub fn Session.review(edit self, now: Duration) {
 // Takes what the console wrote, and returns the answers to any questions that it asked its
 // terminal. Times count from the start of the session.
 pub fn Session.show_output(edit self, output: [u8], now: Duration) -> Text {
+  // No output changes anything that the gauges' rows are drawn from. Its totals wait for `review`.
+  claim identical(@gauges, old @gauges) and @layout == old @layout
+  claim identical(@settings, old @settings) and (@menu_scroll is none) == (old @menu_scroll is none)
+
   for line in @scanner.push(output, now) {
     for each_pattern in @settings.patterns {
       for reading in each_pattern.readings(line.text) { @detector.read(reading, line.at) }
@@ -122,17 +126,40 @@ fn Session.scroll(edit self, lines_back: Int) {
 }
 
 pub fn Session.frame(self) -> tui.Frame {
-  top = @layout.gauge_rows
-  var frame = tui.Frame.new((@layout.columns, top + @layout.console_rows))
+  // The gauges' rows are drawn without looking at the console's window.
+  claim if result.runs() returns rows
+      and gauge_frame(@gauges, @layout, @settings, @menu_scroll is not none).runs() returns alone {
+    every row in 0..@layout.gauge_rows { identical(rows.get(row), alone.get(row)) }
+  }
+
+  frame = gauge_frame(@gauges, @layout, @settings, @menu_scroll is not none)
+  with_console(frame, @layout.gauge_rows, @pane.frame(@menu_scroll else 0))
+}
+
+// The whole screen, with the console's window left blank.
+fn gauge_frame(
+  gauges: [Gauge],
+  parts: Layout,
+  settings: Settings,
+  is_menu_open: Bool,
+) -> tui.Frame {
+  top = parts.gauge_rows
+  var frame = tui.Frame.new((parts.columns, top + parts.console_rows))
   waiting_text =
-    "Waiting for a line like {@settings.patterns.map(wanted => "\"{wanted}\"").join(" or ")}"
-  frame.put_frame(0, 0, view.draw(@gauges, @layout.columns, top, waiting_text))
+    "Waiting for a line like {settings.patterns.map(wanted => "\"{wanted}\"").join(" or ")}"
+  frame.put_frame(0, 0, view.draw(gauges, parts.columns, top, waiting_text))
 
-  hint = if @menu_scroll is none { closed_menu_hint } else { open_menu_hint }
-  hint_style = tui.Style { dim: @menu_scroll is none, reverse: @menu_scroll is not none }
-  frame.put(@layout.columns - tui.display_width(hint) - 1, top - 1, hint, hint_style)
+  hint = if is_menu_open { open_menu_hint } else { closed_menu_hint }
+  hint_style = tui.Style { dim: not is_menu_open, reverse: is_menu_open }
+  frame.put(parts.columns - tui.display_width(hint) - 1, top - 1, hint, hint_style)
+  frame
+}
 
-  console = @pane.frame(@menu_scroll else 0)
+fn with_console(take frame: tui.Frame, top: Size, console: tui.Frame) -> tui.Frame {
+  claim if result.runs() returns rows and (old frame).runs() returns before {
+    every row in 0..top { identical(rows.get(row), before.get(row)) }
+  }
+
   frame.put_frame(0, top, console)
   frame.cursor = console.cursor.map(((column, row)) => (column, top + row))
   frame

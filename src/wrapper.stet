@@ -80,6 +80,10 @@ fn Wrapper.start(edit self, command: Command) {
 
 // Fails if the real terminal can't be written to.
 fn Wrapper.relay(edit self, screen: terminal.Screen) -> exec.ExitStatus {
+  // While the console runs, only `draw` writes to the real terminal, apart from std's own modes.
+  claim never uses Stdout except [Wrapper.draw, terminal.Screen.wait_for_resize]
+  claim never uses Log
+
   while not tasks.is_canceled() {
     if Clock.monotonic() >= @draw_due() { @draw() }
 
@@ -117,6 +121,19 @@ fn Wrapper.draw_due(self) -> MonotonicTime {
 fn Wrapper.elapsed(self) -> Duration { Clock.monotonic() - @started_at }
 
 fn Wrapper.draw(edit self) {
+  // What it writes is the drawing of the session's frame, with at most a change of modes and a
+  // bell.
+  claim before tui.Display.draw(_, frame) {
+    last Session.frame returned made and identical(frame, made)
+  }
+
+  claim before io.write_stdout(bytes) {
+    last tui.Display.draw returned drawn
+      and (is_or_rings(bytes, drawn.bytes)
+        or (last tui.Display.restore returned modes
+          and is_or_rings(bytes, modes.bytes + drawn.bytes)))
+  }
+
   if Clock.monotonic() >= @reviewed_at + review_time {
     console_rows = @session.layout.console_rows
     @session.review(@elapsed())
@@ -138,6 +155,10 @@ fn Wrapper.draw(edit self) {
   if not update.is_empty() { io.write_stdout(update) }
   @drawn_at = Clock.monotonic()
   @has_changed = false
+}
+
+spec fn is_or_rings(written: [u8], drawn: [u8]) -> Bool {
+  written == drawn or written == drawn + [7]
 }
 
 fn Wrapper.resize(edit self, size: (tui.Dimension, tui.Dimension)) {

@@ -90,8 +90,13 @@ pub fn Panel.last_slot(self) -> Int { @history.slot_at(@measured_to) }
 // The average over the window that ends with the last measurement.
 pub fn Panel.rate(self) -> Rate? { @history.window(@last_slot()).rate() }
 
+// The time of the latest total that's being held or has been counted.
+fn Panel.clock(self) -> Duration { @piece?.last().at else @burst?.latest else @measured_to }
+
 // Takes a total that was printed at this time. Totals have to be passed in the order of printing.
 pub fn Panel.read(edit self, total: Total, at: Duration) {
+  require @clock() <= at
+
   @catch_up(at)
 
   // Output that doesn't pause is read in parts.

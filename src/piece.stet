@@ -14,8 +14,17 @@ pub type Piece {
   pub readonly is_mixed: Bool,
   pub readonly has_fallen: Bool = false,
   // Where it last gave a total that the panel had got to.
-  caught_up_at: Size?,
+  pub readonly caught_up_at: Size?,
 } where printed.size > 0
+  claim is_in_order(@printed)
+  claim @is_mixed or every one in @printed { one.total == @printed[0].total }
+  claim if @caught_up_at is some(position) { position < @printed.size }
+
+pub spec fn is_in_order(printed: [Printed]) -> Bool {
+  every later in 0..printed.size {
+    every earlier in 0..later { printed[earlier].at <= printed[later].at }
+  }
+}
 
 // `is_reached` says whether the total is one that the panel had got to.
 pub fn Piece.new(
@@ -37,6 +46,16 @@ pub fn Piece.last(self) -> Printed { @printed[@printed.size - 1] }
 pub fn Piece.varies(self) -> Bool { @has_fallen or @last().total != @first().total }
 
 pub fn Piece.add(edit self, next: Printed, is_reached: Bool) {
+  proved require @last().at <= next.at
+
+  claim @printed == old @printed + [next]
+  claim @is_mixed == (old @is_mixed or next.total != @first().total)
+  claim if is_reached {
+    @caught_up_at == @printed.size - 1
+  } else {
+    @caught_up_at == old @caught_up_at
+  }
+
   if next.total != @last().total { @is_mixed = true }
   if next.total < @last().total { @has_fallen = true }
   if is_reached { @caught_up_at = @printed.size }
@@ -48,6 +67,29 @@ pub fn Piece.lead(self) -> Int? { @last().total - @printed[try @caught_up_at].to
 
 // The totals that may take the panel further than `current`, which are none if this is a history.
 pub fn Piece.news(self, current: Total, is_known: fn(Total) -> Bool) -> List<Printed> {
+  // The news was printed in this piece, and is timed within it.
+  claim every one in result {
+    any source in @printed { one.total == source.total }
+  }
+
+  claim every one in result { @first().at <= one.at <= @last().at }
+  claim is_in_order(result)
+
+  // A history has none, whether it comes up to the present or runs back from it.
+  claim if @is_mixed and @caught_up_at == @printed.size - 1 and is_known(@last().total) {
+    if @first().total <= current or is_known(@first().total) { result.is_empty() }
+  }
+
+  claim if @is_mixed and @caught_up_at is not none and runs_backward(@printed) {
+    if every one in @printed { is_known(one.total) } { result.is_empty() }
+  }
+
+  // A total that's alone gets through, and so does the last of any that go on from the present.
+  claim if not @is_mixed { result == @printed }
+  claim if @caught_up_at is some(position) and @printed.get(position + 1) is some(next) {
+    is_known(next.total) or result.last()?.total == @last().total
+  }
+
   if not @is_mixed { return @printed }
 
   // What comes before the total that the panel had got to is old, whether or not it's known. So is
@@ -68,6 +110,12 @@ pub fn Piece.news(self, current: Total, is_known: fn(Total) -> Bool) -> List<Pri
   if @caught_up_at is none { @printed } else { [] }
 }
 
+pub spec fn runs_backward(printed: [Printed]) -> Bool {
+  every later in 0..printed.size {
+    every earlier in 0..later { printed[earlier].total >= printed[later].total }
+  }
+}
+
 // Whether the first total is a new rise that only known totals follow, up to any current one. If
 // they climb above it on the way there, it's just the last of a run that has been forgotten.
 fn begins_live(printed: [Printed], current: Total, is_known: fn(Total) -> Bool) -> Bool {
@@ -86,6 +134,8 @@ fn begins_live(printed: [Printed], current: Total, is_known: fn(Total) -> Bool) 
 
 // When the last total was live, since a history may repeat a report that came just before it.
 fn Piece.newest_at(self) -> Duration {
+  claim @first().at <= result <= @last().at
+
   for index in 0..@printed.size - 1 {
     one = @printed[index]
     history_follows = index == 0 or @printed[index + 1].total < one.total
@@ -98,5 +148,9 @@ fn Piece.newest_at(self) -> Duration {
 pub fn never_falls(printed: [Printed]) -> Bool { printed.map(one => one.total).is_sorted() }
 
 fn climbs(printed: [Printed]) -> Bool {
+  claim if result {
+    printed.size > 0 and printed[0].total < printed[printed.size - 1].total
+  }
+
   never_falls(printed) and printed.first()?.total != printed.last()?.total
 }

@@ -271,8 +271,8 @@ pub fn Counter.counts_by_rollover(self, total: Total, expected: F64?) -> Total? 
 // Allows for counting noise, and for a console whose timing is off by a quarter.
 fn tolerance(mean: F64) -> F64 { 5.0 * mean.sqrt() + 10.0 + mean / 4.0 }
 
-pub fn is_on_pace(counts: Total, expected: F64?) -> Bool {
-  claim if result { not is_spike(counts, expected) }
+pub fn is_on_pace(counts: Int, expected: F64?) -> Bool {
+  claim if result and counts >= 0 { not is_spike(counts, expected) }
 
   mean = expected else return false
   prove if 0.0 <= mean <= 1e12 { mean.sqrt() <= 0.14 * mean + 1.9 }

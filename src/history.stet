@@ -14,31 +14,59 @@ pub data Tally { counts: Amount = 0.0, seconds: Amount = 0.0 }
 pub data Rate { value: Amount, noise: Amount }
 
 pub fn Tally.rate(self) -> Rate? {
+  require @seconds <= 1e58
+
+  claim never panics
+  claim (result is none) == (@seconds == 0.0)
+  claim if result is some(rate) { rate.value == @counts / @seconds and rate.value >= 0.0 }
+
   if @seconds == 0.0 { return none }
   Rate { value: @counts / @seconds, noise: @counts.sqrt() / @seconds }
 }
 
 pub fn Tally.add(edit self, other: Tally) {
+  claim never panics
+  claim if old @seconds <= 1e40 and other.seconds <= 1e13 { @seconds <= 1e40 }
+  claim if old @seconds <= 1e58 and other.seconds <= 1e40 { @seconds <= 1e58 }
+
   @counts += other.counts
   @seconds += other.seconds
 }
 
 pub type History { pub readonly slot_time: Duration, slots: Map<Int, Tally> = Map() }
   where slot_time > 0s
+  // The time stays finite, so a rate is always a number. Adding a Duration to this much is lost in
+  // rounding.
+  claim every _, tally in @slots { tally.seconds <= 1e40 }
 
 pub fn History.new(window: Duration) -> History { History { slot_time: window / slots_per_window } }
 
 pub fn History.clear(edit self) { @slots.clear() }
 
 // The slot that a period ending at this time reaches into.
-pub fn History.slot_at(self, time: Duration) -> Int { (time - 1us) / @slot_time }
+pub fn History.slot_at(self, time: Duration) -> Int {
+  claim -(1 << 60) <= result <= 1 << 60
 
-pub fn History.get(self, slot: Int) -> Tally { @slots.get(slot) else Tally {} }
+  (time - 1us) / @slot_time
+}
+
+pub fn History.get(self, slot: Int) -> Tally {
+  claim result.seconds <= 1e40
+
+  @slots.get(slot) else Tally {}
+}
 
 // The total of a window's worth of slots, up to and including this one.
 pub fn History.window(self, last_slot: Int) -> Tally {
+  claim result.seconds <= 1e58
+
   var total = Tally {}
-  for slot in last_slot - slots_per_window + 1..=last_slot { total.add(@get(slot)) }
+  for slot in last_slot - slots_per_window + 1..=last_slot {
+    invariant total.seconds <= 1e58
+
+    total.add(@get(slot))
+  }
+
   total
 }
 
@@ -46,13 +74,21 @@ pub fn History.window(self, last_slot: Int) -> Tally {
 pub fn History.add(edit self, from: Duration, to: Duration, counts: Amount) {
   require 0s <= from <= to
 
+  claim never panics
+  claim @slot_time == old @slot_time
+
   last_slot = @slot_at(to)
   oldest_kept = last_slot - kept_slots + 1
   if from == to {
     @slots.get_or_insert(last_slot, Tally {}).counts += counts
   } else {
     for slot in max(from / @slot_time, oldest_kept)..=last_slot {
+      invariant every _, tally in @slots { tally.seconds <= 1e40 }
+
       seconds = (min(to, @slot_time * (slot + 1)) - max(from, @slot_time * slot)).float_seconds()
+      prove @slot_time * slot < to and from < @slot_time * (slot + 1)
+      prove 1e-7 <= seconds <= 1e13
+      prove 1e-7 <= (to - from).float_seconds() <= 1e13
       part = Tally { counts: counts * seconds / (to - from).float_seconds(), seconds }
       @slots.get_or_insert(slot, Tally {}).add(part)
     }

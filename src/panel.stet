@@ -59,8 +59,13 @@ pub type Panel {
   // The latest rate that was known, even from before a restart.
   pace: F64? = none,
 }
+  // No measurement can run backward in time.
+  claim 0s <= @measured_to <= (@burst?.latest else @measured_to)
+  claim if @piece is some(held) { (@burst?.latest else @measured_to) <= held.first().at }
 
 pub fn Panel.new(total: Total, at: Duration, settings: Settings) -> Panel {
+  require at >= 0s
+
   Panel {
     history: History.new(settings.window),
     measured_to: at,
@@ -88,7 +93,12 @@ pub fn Panel.stale_age(self, now: Duration) -> Duration? {
 pub fn Panel.last_slot(self) -> Int { @history.slot_at(@measured_to) }
 
 // The average over the window that ends with the last measurement.
-pub fn Panel.rate(self) -> Rate? { @history.window(@last_slot()).rate() }
+pub fn Panel.rate(self) -> Rate? {
+  claim never panics
+  claim if result is some(rate) { rate.value >= 0.0 }
+
+  @history.window(@last_slot()).rate()
+}
 
 // The time of the latest total that's being held or has been counted.
 fn Panel.clock(self) -> Duration { @piece?.last().at else @burst?.latest else @measured_to }
@@ -96,6 +106,10 @@ fn Panel.clock(self) -> Duration { @piece?.last().at else @burst?.latest else @m
 // Takes a total that was printed at this time. Totals have to be passed in the order of printing.
 pub fn Panel.read(edit self, total: Total, at: Duration) {
   require @clock() <= at
+
+  // Counts and times that were negative would panic, so no totals can give them.
+  claim never panics
+  claim @clock() == at
 
   @catch_up(at)
 
@@ -123,6 +137,9 @@ pub fn Panel.read(edit self, total: Total, at: Duration) {
 
 // Reads the last totals, if no more can join them. Call it before looking at the panel.
 pub fn Panel.catch_up(edit self, now: Duration) {
+  claim never panics
+  claim @clock() <= old @clock()
+
   last_at = @piece?.last().at else return
   if now - last_at < burst_time { return }
 
@@ -195,6 +212,10 @@ fn Panel.fresh_doubt(self, at: Duration) -> Doubt? {
 }
 
 fn Panel.fit(self, news: [Printed], is_mixed: Bool) -> Fit {
+  proved require news.size > 0
+
+  claim never panics
+
   doubt = @counter.doubt else return :out_of_step
   (first, last) = (news[0], news[news.size - 1])
   is_further = last.total > doubt.latest
@@ -220,6 +241,9 @@ fn Panel.fit(self, news: [Printed], is_mixed: Bool) -> Fit {
 }
 
 fn Panel.end_piece(edit self) {
+  claim never panics
+  claim @piece is none and @clock() <= old @clock()
+
   held = @piece.take() else return
   @heard_at = @read_at
   began = held.first().at
@@ -243,6 +267,12 @@ fn Panel.end_piece(edit self) {
 }
 
 fn Panel.read_news(edit self, news: [Printed], is_mixed: Bool) {
+  proved require @piece is none and news.size > 0 and @clock() <= news[0].at
+  proved require piece.is_in_order(news)
+
+  claim never panics
+  claim @piece is none and @clock() <= news[news.size - 1].at
+
   looks_old = is_mixed or @is_earlier(news[0].total)
   fit = @fit(news, is_mixed)
   is_suspect = looks_old and fit is not :in_step
@@ -259,8 +289,10 @@ fn Panel.read_news(edit self, news: [Printed], is_mixed: Bool) {
   // If it was held up, that's also the only one that can show a rollover to be on pace.
   last = news.size - 1
   from = if is_mixed and (fit is :in_step or @has_rolled_over(news[last])) { last } else { 0 }
-  for printed in news[from..] {
-    @read_total(printed.total, printed.at, looks_old, is_suspect)
+  for index in from..news.size {
+    invariant @piece is none and @clock() <= news[min(index, last)].at
+
+    @read_total(news[index].total, news[index].at, looks_old, is_suspect)
   }
 }
 
@@ -273,6 +305,11 @@ fn Panel.has_rolled_over(self, to: Printed) -> Bool {
 
 // A suspect total is believed only if it's an ordinary step forward, and never ends a doubt's wait.
 fn Panel.read_total(edit self, total: Total, at: Duration, looks_old: Bool, is_suspect: Bool) {
+  proved require @piece is none and @clock() <= at
+
+  claim never panics
+  claim @piece is none and @clock() <= at
+
   was_stale = @stale_age(at) is not none
   resumed_at = if @counter.doubt is some(doubt) and doubt.is_kept_up() { doubt.since } else { at }
   if is_suspect {
@@ -304,6 +341,7 @@ fn Panel.read_total(edit self, total: Total, at: Duration, looks_old: Bool, is_s
     :counted(counts) | :rolled_over(counts) => {
       // The first total may have been a saved one, from any time before.
       burst = @burst else Burst { latest: at, is_measured: @has_risen }
+      prove 0.0 <= F64(counts) <= 1e19 and burst.counts >= 0.0
       @burst = Burst { ..burst, latest: at, counts: burst.counts + F64(counts) }
     }
     :restarted => {
@@ -319,6 +357,8 @@ fn Panel.read_total(edit self, total: Total, at: Duration, looks_old: Bool, is_s
 }
 
 fn Panel.end_burst(edit self, began: Duration) {
+  proved require @piece is none
+
   burst = @burst.take() else return
   if burst.is_measured {
     @measure(burst.latest, burst.counts)
@@ -348,12 +388,16 @@ fn Panel.is_repeating(edit self, at: Duration) -> Bool {
 }
 
 fn Panel.measure(edit self, to: Duration, counts: Amount) {
+  proved require @piece is none and @burst is none and @measured_to <= to
+
   @history.add(@measured_to, to, counts)
   @measured_to = to
   if @rate() is some(rate) { @pace = rate.value }
 }
 
 fn Panel.start_again(edit self, at: Duration) {
+  proved require @piece is none and @measured_to <= at
+
   @measured_to = at
   @burst = Burst { latest: at, is_measured: false }
 }

@@ -114,7 +114,7 @@ pub fn Counter.read(edit self, total: Total, now: Duration, expected: F64?) -> S
   claim if total > old @total
       and old @doubt is none
       and not (old @seen).has(total)
-      and (old @run_ends).all(end => end > total) {
+      and (old self).passes_no_run_end(total) {
     not is_ordinary(total - old @total, expected) or result is :counted(_)
   }
 
@@ -160,6 +160,10 @@ pub fn Counter.put_off(edit self, total: Total, now: Duration) {
   claim if @doubt is some(doubt) { doubt.since == now }
 
   @doubt = @doubt.map(doubt => Doubt { ..doubt, since: now, first: total })
+}
+
+pub spec fn Counter.passes_no_run_end(self, total: Total) -> Bool {
+  every end in @run_ends { end > total }
 }
 
 spec fn has_doubted_for(doubt: Doubt?, now: Duration, time: Duration) -> Bool {

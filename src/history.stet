@@ -97,6 +97,15 @@ pub fn History.add(edit self, from: Duration, to: Duration, counts: Amount) {
   if @slots.size > kept_slots { @slots.retain((slot, _) => slot >= oldest_kept) }
 }
 
+// The same, for claims.
+pub fn History.plus(self, from: Duration, to: Duration, counts: Amount) -> History {
+  require 0s <= from <= to
+
+  var history = self
+  history.add(from, to, counts)
+  history
+}
+
 test "counts are spread over the slots that they span" {
   var history = History.new(60s)
   history.add(4s, 10s, 60.0)

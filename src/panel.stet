@@ -4,6 +4,8 @@ import ./history { Amount, History, Rate }
 import ./pattern { Total }
 import ./piece { Piece, Printed }
 
+part panel_rules
+
 pub type Period = Duration where it >= 1s, "must be at least 1s"
 
 pub data Settings {
@@ -62,6 +64,7 @@ pub type Panel {
   // No measurement can run backward in time.
   claim 0s <= @measured_to <= (@burst?.latest else @measured_to)
   claim if @piece is some(held) { (@burst?.latest else @measured_to) <= held.first().at }
+  claim @read_at <= @heard_at <= (@piece?.first().at else @heard_at)
 
 pub fn Panel.new(total: Total, at: Duration, settings: Settings) -> Panel {
   require at >= 0s
@@ -100,8 +103,10 @@ pub fn Panel.rate(self) -> Rate? {
   @history.window(@last_slot()).rate()
 }
 
-// The time of the latest total that's being held or has been counted.
-fn Panel.clock(self) -> Duration { @piece?.last().at else @burst?.latest else @measured_to }
+// The time of the latest total that's being held or has been a reading.
+fn Panel.clock(self) -> Duration {
+  @piece?.last().at else max(@heard_at, @burst?.latest else @measured_to)
+}
 
 // Takes a total that was printed at this time. Totals have to be passed in the order of printing.
 pub fn Panel.read(edit self, total: Total, at: Duration) {
@@ -139,6 +144,7 @@ pub fn Panel.read(edit self, total: Total, at: Duration) {
 pub fn Panel.catch_up(edit self, now: Duration) {
   claim never panics
   claim @clock() <= old @clock()
+  claim if old @piece is some(held) and now - held.last().at >= 250ms { @is_idle() }
 
   last_at = @piece?.last().at else return
   if now - last_at < burst_time { return }
@@ -193,6 +199,14 @@ fn Panel.remember(edit self, total: Total) {
   if @unconfirmed.size > counter.remembered_totals { @unconfirmed.pop_front() }
 }
 
+fn Panel.remember_missed(edit self, printed: [Printed]) {
+  claim identical(self, Panel { ..old self, unconfirmed: @unconfirmed })
+
+  for one in printed.last_items(counter.remembered_totals) {
+    if not @remembers(one.total) { @remember(one.total) }
+  }
+}
+
 // Whether the panel could have counted this far by then, from its current total or else from 0.
 fn Panel.could_be_live(self, one: Printed) -> Bool {
   counts = if one.total > @counter.total { one.total - @counter.total } else { one.total }
@@ -243,6 +257,19 @@ fn Panel.fit(self, news: [Printed], is_mixed: Bool) -> Fit {
 fn Panel.end_piece(edit self) {
   claim never panics
   claim @piece is none and @clock() <= old @clock()
+  claim if old @piece is not none { @burst is none and @heard_at == @read_at }
+
+  // The last reading stays as it was, or is at a time in this piece.
+  claim if old @piece is some(held) {
+    @heard_at == old @read_at or held.first().at <= @heard_at <= held.last().at
+  }
+
+  claim if old @burst is none
+      and old @piece is some(held)
+      and held.printed.size == 1
+      and not held.is_mixed {
+    keeps_line_rules(old @before_piece(), held.first(), @outcome())
+  }
 
   held = @piece.take() else return
   @heard_at = @read_at
@@ -252,9 +279,7 @@ fn Panel.end_piece(edit self) {
     // A live report among old totals may be missed. It mustn't pass for new if it's printed again.
     likely = held.printed.filter(one => @could_be_live(one))
     @read_news(news, held.is_mixed)
-    for one in likely.last_items(counter.remembered_totals) {
-      if not @remembers(one.total) { @remember(one.total) }
-    }
+    @remember_missed(likely)
   }
 
   @end_burst(began)
@@ -272,6 +297,10 @@ fn Panel.read_news(edit self, news: [Printed], is_mixed: Bool) {
 
   claim never panics
   claim @piece is none and @clock() <= news[news.size - 1].at
+  claim @heard_at == old @heard_at or @heard_at >= news[0].at
+  claim if old @burst is none and news.size == 1 and not is_mixed {
+    keeps_line_rules(old self, news[0], @outcome())
+  }
 
   looks_old = is_mixed or @is_earlier(news[0].total)
   fit = @fit(news, is_mixed)
@@ -289,8 +318,18 @@ fn Panel.read_news(edit self, news: [Printed], is_mixed: Bool) {
   // If it was held up, that's also the only one that can show a rollover to be on pace.
   last = news.size - 1
   from = if is_mixed and (fit is :in_step or @has_rolled_over(news[last])) { last } else { 0 }
+  spec before = self
   for index in from..news.size {
     invariant @piece is none and @clock() <= news[min(index, last)].at
+    invariant if old @burst is none and news.size == 1 and not is_mixed {
+      if index == 0 {
+        identical(self, before)
+      } else {
+        keeps_line_rules(old self, news[0], @outcome())
+      }
+    }
+
+    invariant @heard_at == old @heard_at or @heard_at >= news[0].at
 
     @read_total(news[index].total, news[index].at, looks_old, is_suspect)
   }
@@ -309,6 +348,37 @@ fn Panel.read_total(edit self, total: Total, at: Duration, looks_old: Bool, is_s
 
   claim never panics
   claim @piece is none and @clock() <= at
+  claim @read_at == old @read_at and (@heard_at == old @heard_at or @heard_at == at)
+
+  // Counts wait in the burst. It grows by just what the counter has moved, or isn't measured.
+  claim if not identical(@burst, old @burst) and @burst is some(burst) and burst.is_measured {
+    (old self).movement(Printed { total, at }) is some(counts)
+      and identical(
+        burst.counts,
+        if old @burst is some(had) { had.counts + F64(counts) } else { F64(counts) },
+      )
+      and burst.latest == at
+      and @measured_to == old @measured_to
+      and @counter.total == total
+  }
+
+  // All that's measured at once is a total that stands still, as no counts.
+  claim identical(@history, old @history)
+    or (total == old @counter.total
+      and identical(@history, (old @history).plus(old @measured_to, at, 0.0)))
+
+  // panel_rules.stet has the rules for a total that's printed alone.
+  spec line = Printed { total, at }
+  claim if old @burst is none { adds_only_movement(old self, line, @outcome()) }
+  claim if old @burst is none and not looks_old and not is_suspect {
+    takes_live_total(old self, line, @outcome())
+  }
+
+  claim if old @burst is none and not looks_old and not is_suspect {
+    takes_standing_total(old self, line, @outcome())
+  }
+
+  claim if is_suspect { ignores_earlier_total(old self, line, @outcome()) }
 
   was_stale = @stale_age(at) is not none
   resumed_at = if @counter.doubt is some(doubt) and doubt.is_kept_up() { doubt.since } else { at }
@@ -338,11 +408,13 @@ fn Panel.read_total(edit self, total: Total, at: Duration, looks_old: Bool, is_s
     }
     // After a silence, a restart could pass for a rollover.
     :rolled_over(_) if @stale_age(resumed_at) is not none => @start_again(at)
-    :counted(counts) | :rolled_over(counts) => {
+    :counted(counts) | :rolled_over(counts) => @burst = match @burst {
+      some(burst) => {
+        prove 0.0 <= F64(counts) <= 1e19 and burst.counts >= 0.0
+        Burst { ..burst, latest: at, counts: burst.counts + F64(counts) }
+      }
       // The first total may have been a saved one, from any time before.
-      burst = @burst else Burst { latest: at, is_measured: @has_risen }
-      prove 0.0 <= F64(counts) <= 1e19 and burst.counts >= 0.0
-      @burst = Burst { ..burst, latest: at, counts: burst.counts + F64(counts) }
+      none => Burst { latest: at, counts: F64(counts), is_measured: @has_risen }
     }
     :restarted => {
       @start_again(at)
@@ -358,6 +430,9 @@ fn Panel.read_total(edit self, total: Total, at: Duration, looks_old: Bool, is_s
 
 fn Panel.end_burst(edit self, began: Duration) {
   proved require @piece is none
+
+  // The counts are measured once, over the time since the last measurement.
+  claim @burst is none and identical(@outcome(), old @outcome())
 
   burst = @burst.take() else return
   if burst.is_measured {

@@ -1,0 +1,124 @@
+// What's proved of a panel from one pause in its output to the next. Nothing here runs in the
+// program: each function prints totals at a copy of any panel, and claims what comes of them.
+part of panel
+
+// All that a gauge is made from, and the total that counting goes on from.
+data Outcome {
+  history: History,
+  measured_to: Duration,
+  heard_at: Duration,
+  restarted_at: Duration?,
+  total: Total,
+}
+
+// The outcome once any burst has been measured.
+spec fn Panel.outcome(self) -> Outcome {
+  Outcome {
+    history: if @burst is some(burst) and burst.is_measured {
+      @history.plus(@measured_to, burst.latest, burst.counts)
+    } else {
+      @history
+    },
+    measured_to: @burst?.latest else @measured_to,
+    heard_at: @heard_at,
+    restarted_at: @restarted_at,
+    total: @counter.total,
+  }
+}
+
+// Whether its output has paused, and has all been read. `catch_up` leaves it so.
+spec fn Panel.is_idle(self) -> Bool {
+  @piece is none and @burst is none and @appeared_at is none and @heard_at == @read_at
+}
+
+// The panel as it was before the piece that it's holding.
+spec fn Panel.before_piece(self) -> Panel { Panel { ..self, piece: none, heard_at: @read_at } }
+
+// How far the counter has moved if it has risen to this total, or has rolled over to it on pace.
+spec fn Panel.movement(self, line: Printed) -> Total? {
+  if line.total >= @counter.total { return line.total - @counter.total }
+  @counter.counts_by_rollover(line.total, @expected_counts(line.at))
+}
+
+// The panel after a total has been printed alone.
+pub fn after_line(before: Panel, line: Printed, now: Duration) -> Panel {
+  proved require before.is_idle() and before.clock() <= line.at and now - line.at >= 250ms
+
+  claim result.is_idle() and keeps_line_rules(before, line, result.outcome())
+
+  var panel = before
+  panel.read(line.total, line.at)
+  prove identical(panel.before_piece(), before)
+  panel.catch_up(now)
+  panel
+}
+
+spec fn keeps_line_rules(before: Panel, line: Printed, after: Outcome) -> Bool {
+  opaque
+
+  adds_only_movement(before, line, after)
+    and takes_live_total(before, line, after)
+    and takes_standing_total(before, line, after)
+    and ignores_earlier_total(before, line, after)
+}
+
+// All that's ever measured is how far the counter has moved, and nothing is for a restart.
+spec fn adds_only_movement(before: Panel, line: Printed, after: Outcome) -> Bool {
+  identical(after.history, before.history) or has_measured(before, line, after)
+}
+
+// A new total is a reading if it's an ordinary rise or a rollover that's on pace. It's measured in
+// full, unless it's the first rise.
+spec fn takes_live_total(before: Panel, line: Printed, after: Outcome) -> Bool {
+  if not is_trusted(before, line.at) or before.remembers(line.total) { return true }
+
+  rise = line.total - before.counter.total
+  is_live = if rise > 0 {
+    before.counter.passes_no_run_end(line.total)
+      and counter.is_ordinary(rise, before.expected_counts(line.at))
+  } else {
+    rise < 0 and before.movement(line) is not none
+  }
+
+  if not is_live { return true }
+  after.heard_at == line.at
+    and if before.has_risen {
+      has_measured(before, line, after)
+    } else {
+      identical(after.history, before.history)
+    }
+}
+
+// A total that stands still is a reading, and once it has stood a while, it's one of no counts.
+spec fn takes_standing_total(before: Panel, line: Printed, after: Outcome) -> Bool {
+  if not is_trusted(before, line.at) or line.total != before.counter.total { return true }
+
+  has_stood = line.total == before.latest and line.at - before.changed_at >= before.patience
+  after.heard_at == line.at and (not has_stood or has_measured(before, line, after))
+}
+
+// An earlier total isn't a reading, unless it carries on from totals that were in doubt.
+spec fn ignores_earlier_total(before: Panel, line: Printed, after: Outcome) -> Bool {
+  if line.total == before.counter.total or line.total == before.latest { return true }
+  if before.counter.doubt is some(doubt) and doubt.latest <= line.total { return true }
+  not before.remembers(line.total) or identical(after, before.outcome())
+}
+
+// Whether the panel isn't stale, and has no totals in doubt.
+spec fn is_trusted(panel: Panel, at: Duration) -> Bool {
+  panel.counter.doubt is none and at - panel.heard_at < panel.stale_after
+}
+
+// Whether the counter's movement, and nothing else, has been added to the history, over the time
+// since the last measurement.
+spec fn has_measured(before: Panel, line: Printed, after: Outcome) -> Bool {
+  before.movement(line) is some(counts)
+    and before.measured_to <= line.at
+    and identical(after, Outcome {
+      history: before.history.plus(before.measured_to, line.at, F64(counts)),
+      measured_to: line.at,
+      heard_at: line.at,
+      restarted_at: before.restarted_at,
+      total: line.total,
+    })
+}

@@ -68,12 +68,18 @@ pub fn Detector.relearn(edit self, now: Duration) {
 
 // Returns a gauge for each panel, in the order that they first reported.
 pub fn Detector.review(edit self, now: Duration) -> List<Gauge> {
+  claim result.size == @members.size
+  claim every position, member in @members { describes(result[position], member, now) }
+
   for edit member in @members { member.panel.catch_up(now) }
   @move_window(now)
   verdicts = @compare(now)
 
   var gauges = List<Gauge>()
   for position, member in @members {
+    invariant gauges.size == position
+    invariant every done in 0..position { describes(gauges[done], @members[done], now) }
+
     share: Share = match verdicts[position] {
       some(verdict) => :compared(verdict)
       none => if @members.size > 1 and not @is_learned(member) { :learning } else { :alone }
@@ -83,6 +89,16 @@ pub fn Detector.review(edit self, now: Duration) -> List<Gauge> {
   }
 
   gauges
+}
+
+// Whether the gauge has this panel's name, and its age if it's stale, or else its own rate.
+spec fn describes(gauge: Gauge, member: Member, now: Duration) -> Bool {
+  age = now - member.panel.heard_at
+  gauge.name == member.name and match gauge.state {
+    :stale(shown) => age >= member.panel.stale_after and shown == age
+    :live(rate, _) => age < member.panel.stale_after and identical(member.panel.rate(), some(rate))
+    :measuring => age < member.panel.stale_after and member.panel.rate() is none
+  }
 }
 
 // Moves the window up to where most of the live panels have been measured, so that neither an early

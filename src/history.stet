@@ -77,13 +77,43 @@ pub fn History.add(edit self, from: Duration, to: Duration, counts: Amount) {
   claim never panics
   claim @slot_time == old @slot_time
 
+  // Each slot that's kept gets its part of the time, and the same part of the counts.
+  claim every slot: Int {
+    if from < to and slot > @slot_at(to) - kept_slots {
+      if from / @slot_time <= slot <= @slot_at(to) {
+        has_gained(
+          (old self).get(slot),
+          @get(slot),
+          counts,
+          overlap(@slot_time, slot, from, to),
+          to - from,
+        )
+      } else {
+        identical(@get(slot), (old self).get(slot))
+      }
+    }
+  }
+
   last_slot = @slot_at(to)
   oldest_kept = last_slot - kept_slots + 1
   if from == to {
     @slots.get_or_insert(last_slot, Tally {}).counts += counts
   } else {
-    for slot in max(from / @slot_time, oldest_kept)..=last_slot {
+    for slot in max(from / @slot_time, oldest_kept)..last_slot + 1 {
       invariant every _, tally in @slots { tally.seconds <= 1e40 }
+      invariant every other: Int {
+        if max(from / @slot_time, oldest_kept) <= other < slot {
+          has_gained(
+            (old self).get(other),
+            @get(other),
+            counts,
+            overlap(@slot_time, other, from, to),
+            to - from,
+          )
+        } else {
+          identical(@get(other), (old self).get(other))
+        }
+      }
 
       seconds = (min(to, @slot_time * (slot + 1)) - max(from, @slot_time * slot)).float_seconds()
       prove @slot_time * slot < to and from < @slot_time * (slot + 1)
@@ -97,7 +127,26 @@ pub fn History.add(edit self, from: Duration, to: Duration, counts: Amount) {
   if @slots.size > kept_slots { @slots.retain((slot, _) => slot >= oldest_kept) }
 }
 
-// The same, for claims.
+spec fn overlap(slot_time: Duration, slot: Int, from: Duration, to: Duration) -> Duration {
+  if slot.abs() > 1 << 61 { return 0s }
+  min(to, slot_time * (slot + 1)) - max(from, slot_time * slot)
+}
+
+spec fn has_gained(
+  before: Tally,
+  after: Tally,
+  counts: F64,
+  part: Duration,
+  whole: Duration,
+) -> Bool {
+  identical(after.seconds, before.seconds + part.float_seconds())
+    and identical(
+      after.counts,
+      before.counts + counts * part.float_seconds() / whole.float_seconds(),
+    )
+}
+
+// What `add` makes of it, for claims.
 pub fn History.plus(self, from: Duration, to: Duration, counts: Amount) -> History {
   require 0s <= from <= to
 

@@ -122,3 +122,39 @@ spec fn has_measured(before: Panel, line: Printed, after: Outcome) -> Bool {
       total: line.total,
     })
 }
+
+// The panel after remembered totals have been printed within 250 ms, either up to the current one
+// or backward through it.
+pub fn after_history(before: Panel, lines: [Printed], now: Duration) -> Panel {
+  proved require lines.size > 0 and piece.is_in_order(lines)
+  proved require before.is_idle() and before.clock() <= lines[0].at
+  proved require every line in lines {
+    before.remembers(line.total) and line.at - lines[0].at < 250ms and now - line.at >= 250ms
+  }
+
+  proved require any line in lines { line.total != lines[0].total }
+  proved require lines[lines.size - 1].total == before.counter.total
+    or (piece.runs_backward(lines) and any line in lines { line.total == before.counter.total })
+
+  // Nothing at all has changed.
+  claim identical(result, before)
+
+  var panel = before
+  for done, line in lines {
+    invariant identical(panel.before_piece(), before)
+    invariant if panel.piece is some(held) {
+      held.printed == lines[..done]
+        and (held.caught_up_at is not none
+          or every i in 0..done { lines[i].total != before.counter.total })
+        and (held.caught_up_at == done - 1 or held.last().total != before.counter.total)
+    } else {
+      done == 0 and identical(panel, before)
+    }
+
+    panel.read(line.total, line.at)
+  }
+
+  prove panel.piece is some(held) and held.is_mixed and held.printed == lines
+  panel.catch_up(now)
+  panel
+}

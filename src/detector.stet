@@ -50,6 +50,12 @@ pub fn Detector.new(take settings: Settings, flag_limit: Sigmas) -> Detector {
 }
 
 pub fn Detector.read(edit self, reading: Reading, at: Duration) {
+  // One panel's totals change no other panel.
+  claim @members.size >= old @members.size
+  claim every position, member in old @members {
+    @positions.get(reading.panel) == position or identical(@members[position], member)
+  }
+
   if @positions.get(reading.panel) is some(position) {
     @members[position].panel.read(reading.total, at)
   } else {

@@ -59,15 +59,25 @@ pub fn History.get(self, slot: Int) -> Tally {
 // The total of a window's worth of slots, up to and including this one.
 pub fn History.window(self, last_slot: Int) -> Tally {
   claim result.seconds <= 1e58
+  claim identical(result, @sum(last_slot - 11, 12))
 
   var total = Tally {}
-  for slot in last_slot - slots_per_window + 1..=last_slot {
-    invariant total.seconds <= 1e58
+  first = last_slot - slots_per_window + 1
+  for done in 0..slots_per_window {
+    invariant total.seconds <= 1e58 and identical(total, @sum(first, done))
 
-    total.add(@get(slot))
+    total.add(@get(first + done))
   }
 
   total
+}
+
+spec fn History.sum(self, first: Int, slots: Int) -> Tally {
+  last = first + slots - 1
+  if slots <= 0 or not Int.min_value() <= last <= Int.max_value() { return Tally {} }
+
+  (rest, tally) = (@sum(first, slots - 1), @get(last))
+  Tally { counts: rest.counts + tally.counts, seconds: rest.seconds + tally.seconds }
 }
 
 // Records that the panel had these counts between the two times.

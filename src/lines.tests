@@ -47,3 +47,15 @@ test "it doesn't matter where the output is split" (pieces: List<(Piece, List<u8
   expect lines == whole.push(output, 0s)
   expect lines.all(line => line.text.all(byte => byte >= ' '))
 }
+
+// A panel requires this of its totals.
+test "lines are timed in order, and not after they arrive" (writes: List<(u8, List<u8>, Bool)>) {
+  var scanner = Scanner.new(), now = 0s, latest = 0s
+  for (wait, output, ends_line) in writes {
+    now += 1ms * Int(wait)
+    for line in scanner.push(concat([output, if ends_line { "\n" } else { "" }]), now) {
+      expect latest <= line.at <= now
+      latest = line.at
+    }
+  }
+}

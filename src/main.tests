@@ -101,6 +101,15 @@ test "it says why it can't start" {
   })
 }
 
+test "a console that isn't a program gives 126" {
+  scenarios.run(main, autostart: false, () => {
+    Exec.register("daq", Script { runnable: false })
+    app = start_command("daq", has_terminal: true)
+    expect app.wait_for_exit(1s) == 126
+    expect screen(app).trim() == "gauges: daq isn't a program"
+  })
+}
+
 // The script of a console that prints `report(second)` every second, and then falls silent.
 fn reporting(seconds: Int, report: fn(Int) -> Text) -> List<ScriptStep> {
   var steps = List<ScriptStep>()

@@ -361,3 +361,9 @@ test "a rollover among totals that were held up loses no counts" {
 
   expect panel.restarted_at is none and panel.history.window(panel.last_slot()).seconds == 60.0
 }
+
+test "only the last 4,096 doubted totals are remembered" {
+  var panel = steady(10s, start: 30_000)
+  for n in 1..=5000 { panel.remember(n) }
+  expect panel.unconfirmed.into_list() == List.filled_by(4096, n => Total(905 + n))
+}

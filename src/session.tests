@@ -109,3 +109,13 @@ test "the menu scrolls back, and holds its place while the console goes on" {
   expect typed(edit session, "x") == "x".bytes
   expect top_console_line(session) == "line 42"
 }
+
+test "PgDn scrolls forward, and Esc leaves the menu without reaching the console" {
+  var session = Session.new(80, 13, Settings {})
+  for n in 1..=50 { _ = session.show_output("\r\nline {n}", 0s) }
+  expect typed(edit session, "{menu_key}\u{1b}[5~\u{1b}[5~\u{1b}[6~").is_empty()
+  expect top_console_line(session) == "line 31"
+  expect typed(edit session, "\u{1b}").is_empty()
+  expect top_console_line(session) == "line 41"
+  expect typed(edit session, "r") == "r".bytes
+}

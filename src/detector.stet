@@ -166,13 +166,9 @@ fn gauge_of(name: Str, source: Panel, share: Share, now: Duration, window: Durat
   claim (result.state is :stale(_)) == (now - source.heard_at >= source.stale_after)
   claim if result.state is :stale(age) { age == now - source.heard_at }
 
-  // No rate is negative, and working them out can't fail.
+  // A rate or a bar is an Amount, so one that was negative or not a number would panic.
   claim never panics
-  claim if result.state is :live(rate, _) {
-    rate.value >= 0.0 and identical(source.rate(), some(rate))
-  }
-
-  claim every bar in result.trend { (bar else 0.0) >= 0.0 }
+  claim if result.state is :live(rate, _) { identical(source.rate(), some(rate)) }
 
   state: State = match (source.stale_age(now), source.rate()) {
     (some(age), _) => :stale(age)

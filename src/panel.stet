@@ -98,7 +98,6 @@ pub fn Panel.last_slot(self) -> Int { @history.slot_at(@measured_to) }
 // The average over the window that ends with the last measurement.
 pub fn Panel.rate(self) -> Rate? {
   claim never panics
-  claim if result is some(rate) { rate.value >= 0.0 }
 
   @history.window(@last_slot()).rate()
 }

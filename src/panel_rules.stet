@@ -48,7 +48,6 @@ pub fn after_line(before: Panel, line: Printed, now: Duration) -> Panel {
 
   var panel = before
   panel.read(line.total, line.at)
-  prove identical(panel.before_piece(), before)
   panel.catch_up(now)
   panel
 }

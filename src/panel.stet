@@ -277,8 +277,12 @@ fn Panel.end_piece(edit self) {
   if not news.is_empty() {
     // A live report among old totals may be missed. It mustn't pass for new if it's printed again.
     likely = held.printed.filter(one => @could_be_live(one))
+    goes_on =
+      @counter.doubt is none and not held.has_fallen and held.first().total >= @counter.total
     @read_news(news, held.is_mixed)
-    @remember_missed(likely)
+
+    // Looking them up is slow, and needless if they were all believed.
+    if not (goes_on and @counter.total == held.last().total) { @remember_missed(likely) }
   }
 
   @end_burst(began)

@@ -84,7 +84,7 @@ pub fn Counter.read(edit self, total: Total, now: Duration, expected: F64?) -> S
     total < old @total and any rollover in @rollovers { counts == rollover - old @total + total }
   }
 
-  // A drop is a rollover only if the counts fit the panel's rate, so a restart is never a spike.
+  // A drop is a rollover only if the counts fit the panel's rate, so it's never a spike.
   claim if result is :rolled_over(counts) {
     any rollover in @rollovers {
       counts == rollover - old @total + total and explains(rollover, old @total, total, expected)

@@ -46,6 +46,9 @@ pub fn History.clear(edit self) { @slots.clear() }
 // The slot that a period ending at this time reaches into.
 pub fn History.slot_at(self, time: Duration) -> Int {
   claim -(1 << 60) <= result <= 1 << 60
+  claim if time > 0s {
+    @slot_time.micros() * result < time.micros() <= @slot_time.micros() * (result + 1)
+  }
 
   (time - 1us) / @slot_time
 }

@@ -98,6 +98,7 @@ pub fn Panel.last_slot(self) -> Int { @history.slot_at(@measured_to) }
 // The average over the window that ends with the last measurement.
 pub fn Panel.rate(self) -> Rate? {
   claim never panics
+  claim identical(result, @history.window(@history.slot_at(@measured_to)).rate())
 
   @history.window(@last_slot()).rate()
 }

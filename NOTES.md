@@ -6,6 +6,12 @@
   for as long as `--stale`, which is the exception to rule 9.
 - **Is one old line that's printed at every report a restart?** It looks like a counter that has
   restarted and stands still, so after five seconds it's taken for one, as rule 9 asks.
+- **Should a rise that's far too small after a silence be left out?** The panel may have stopped
+  counting, or restarted and passed its old total. It's counted, so that a real fault shows. After
+  such a restart a healthy panel may be LOW for a window, which is an exception to rule 6.
+- **How far off may a console's timing be?** A rollover is allowed a quarter, so that it loses no
+  counts. A restart near the top that fits that margin is counted as one, and may get its panel
+  flagged for a window, which is an exception to rules 4 and 6.
 
 ## What must always hold
 README.md gives the limits of telling old totals from live ones.
@@ -39,8 +45,12 @@ README.md gives the limits of telling old totals from live ones.
   and a half of the panel's intervals of each other and no faster than its rate, or else at its rate
   three times running. Until then they aren't readings, so with a short `--stale` the panel may show
   as stale meanwhile. New totals that are doubted are readings.
-- A drop is a rollover only if that gives about as many counts as the rate predicts. One that happens
-  while the panel is stale is left out of the rate, since it could be a restart.
+- A drop is a rollover only if that gives the counts that the rate predicts, to within five standard
+  deviations, plus 10, plus a quarter. Before there's a rate, it has to be at most a sixteenth of the
+  way round. Among totals that were held up together, it's judged by the last.
+- A rollover while the panel is stale is left out of the rate, since it could be a restart.
+- If a new, lower total is followed by a new one above the current total, and that falls short of
+  the rate by more than the same margin, it's a restart at once.
 - If the output in which a panel first appears goes on for over five seconds without a pause, it's
   taken to be a fast console's live reports.
 - The reading that takes a restarted counter past its old total is left out of the rate.

@@ -66,42 +66,79 @@ appears is left out of its rate, trend and usual share.
 
 ## Limits
 - The latest total printed alone can't be told from a live report of no counts, so it's a reading. If
-  the console keeps printing it, the panel falls to 0 and is flagged, and isn't stale.
+  the console keeps printing it, the panel falls to 0 and is flagged, and isn't stale. The last
+  total before a restart is a reading too, until the restarted counter has reported twice.
 - Old totals that keep rising at the live pace for five seconds may be taken for a restart, and
   counts after that may be false. So may one that's printed again at every report.
-- A panel's last 4,096 totals are remembered, and they're forgotten once a restarted counter goes
-  over them again. Any other old total may pass for live, unless its history goes on to the present.
+- A panel's last 4,096 totals are remembered, and they're forgotten once the counter goes over them
+  again. Any other old total may pass for live, unless its history goes on to the present. So may a
+  report that was missed because it came in the same piece as a history.
 - A pause of 250 ms ends a piece of output, so lines that come more slowly are each printed alone.
 - A panel's name and its whole total have to be printed on one line. A full-screen console that
   rewrites only the digits that changed isn't read, and its panels go stale.
-- A counter that goes all the way round between two readings reads low.
+- A counter that goes all the way round between two readings reads low. So may one that restarts
+  and gets back to its old total before it has printed a lower one that's new.
+- A restart just short of a rollover is counted as one, if that gives about the expected counts.
+  The longer the silence around it, the more counts can be wrong. Like a low reading, that may get a
+  panel flagged for a window.
 - The usual shares are learned in each session, apart from the times when a panel is flagged. So a
   panel that's already faulty at the start is learned as it is.
 
 ## What's proved, and what's tested
-Proved:
-- A panel's current total adds no counts when it's printed again, and the same total twice in a row
-  is never counted twice.
-- An earlier total that's still remembered adds none either, unless the panel's totals have been in
-  doubt for five seconds. Which totals are remembered, and which keep a doubt going, is only tested.
-- The counts that a total adds are exactly how far the counter has moved, and a lower total adds
-  some only as a rollover. Telling a rollover from a restart is only tested.
-- A panel's gauge is stale, with the right age and no rate, exactly when the limit has passed since
-  it was last heard. What counts as being heard is only tested.
+Proved of the screen:
+- Nothing that the console clears, scrolls or draws changes the gauges' rows, and the real terminal
+  is sent the drawing of that screen, never the console's own bytes. This relies on the claims of
+  Stet's terminal library. That a real terminal shows what it's sent is only tested, in tmux.
 - The terminal's rows are divided so that the console always has at least one.
 
-Checked at run time: no rate is negative.
+Proved of any total:
+- A panel's current total adds no counts when it's printed again, and the same total twice in a row
+  is never counted twice.
+- An earlier total that was believed and is still remembered adds none either, unless the panel's
+  totals have been in doubt for five seconds.
+- The counts that a total adds are exactly how far the counter has moved.
+- A drop adds counts only if a rollover would give the expected ones, within the margin in NOTES.md.
+  So it never adds over twice as many plus 20, if at most a million million are expected.
+- A new, lower total that no rollover explains is a restart exactly when it carries on five seconds
+  of doubted totals.
+- No totals can make a rate or a trend's bar negative or not a number, or crash the panel that reads
+  them. That they come in order of time is tested, and checked at run time.
+
+Proved of a total that's printed alone (src/panel_rules.stet):
+- All that it can put into the rate is the counter's movement, over the time since the last
+  measurement. One that settles a restart puts in nothing.
+- If the panel is neither stale nor in doubt, a new total is a reading if it's an ordinary rise or a
+  rollover that's on pace, and it's measured in full. The first rise isn't measured, and the claim
+  leaves out a rise past where an earlier run ended.
+- Such a panel's standing total is a reading too, and once it has stood a while, one of no counts.
+- An earlier total that's remembered changes no age, rate or trend, unless it carries on from totals
+  that are in doubt.
+
+Proved of several totals in one piece of output:
+- A history leaves a panel exactly as it was, if it's all remembered, comes on its own within 250 ms,
+  and either ends with the current total or runs backward through it.
+- Only totals that were printed are read, and a reading is timed within its piece.
+
+Proved of the gauges:
+- A measurement is spread evenly over its time, and a gauge's rate is its own panel's counts divided
+  by the time measured, in the window that ends with its last measurement.
+- A gauge is stale, with the right age and no rate, exactly when the limit has passed since its
+  panel's last reading.
 
 Only tested:
-- Nothing that the console writes touches the gauges. This is tried with generated escape sequences,
-  and in tmux.
+- What those proofs take as given: which totals are remembered, which keep a doubt going, how many
+  counts are expected, and how long a total has to stand.
+- Which totals are readings in other pieces: a fast console's, a slow or unremembered history's, a
+  panel's first, and one that mixes old totals with live ones.
+- That the counts and ages are the true ones, and that old output raises no flag. This is tried with
+  generated histories and old lines, on steady panels and on noisy ones that count 0.3 to 300 a
+  second and report every 100 ms to 20 s. They stand still, stop, roll over and restart, also near a
+  rollover or during a silence. The tests allow for the limits above.
+- Finding totals in the output, passing each to its panel, and the text and charts of the gauges.
+- That the console's window shows what it wrote.
 - Keys, pastes, the mouse, resizing, signals and exit codes, on a simulated machine, and all but the
   mouse on real pseudo-terminals.
-- Finding totals in the output, and the rates and trends that come from them.
-- Old output leaves ages, rates, trends and flags as they were, and saved totals aren't counts. This
-  is tried with generated histories and old lines, on panels that count, stand still, stop and
-  restart.
-- Flags. Hours of simulated muons under a changing sky raise none, and faults are flagged within a
-  window.
+- Shares and flags. Hours of simulated muons under a changing sky raise none, and faults are flagged
+  within a window.
 
 NOTES.md has the open questions and the finer rules.

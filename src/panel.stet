@@ -277,10 +277,15 @@ fn Panel.end_piece(edit self) {
   news = held.news(@counter.total, total => @has_reached(total, began) or @remembers(total))
   if not news.is_empty() {
     // A live report among old totals may be missed. It mustn't pass for new if it's printed again.
-    likely = held.printed.filter(one => @could_be_live(one))
-    goes_on =
-      @counter.doubt is none and not held.has_fallen and held.first().total >= @counter.total
+    var likely = held.printed.filter(one => @could_be_live(one))
+    current = @counter.total
+    goes_on = @counter.doubt is none and not held.has_fallen and held.first().total >= current
     @read_news(news, held.is_mixed)
+
+    // A history may hold forgotten totals that the counter is about to report again.
+    if held.caught_up_at is not none and @counter.total > current {
+      likely.retain(one => one.total <= max(@counter.total, held.last().total))
+    }
 
     // Looking them up is slow, and needless if they were all believed.
     if not (goes_on and @counter.total == held.last().total) { @remember_missed(likely) }

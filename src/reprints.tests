@@ -163,3 +163,9 @@ test "whenever old lines are printed alone, the rates and the ages are the true 
     ([so_far[line]], delay)
   })
 }
+
+test "a backward history just after a report doesn't hide a restarted panel's next one" {
+  expect_truth(:restarts_and_dies, 0, (second, so_far) => {
+    (if second == 79 { so_far.reversed() } else { [] }, 101)
+  })
+}

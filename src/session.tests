@@ -39,6 +39,9 @@ test "nothing that the console writes touches the gauges" (writes: List<(Command
   session.review(0s)
   top = session.layout.gauge_rows
   before = drawn(session, edit display, edit real)
+
+  // The noise may spell a total, which is meant to change the gauges.
+  session.settings.patterns.clear()
   for (command, noise) in writes {
     output = concat([command.text, noise])
     _ = session.show_output(output, 0s)
@@ -48,6 +51,13 @@ test "nothing that the console writes touches the gauges" (writes: List<(Command
     expect after[..top] == before[..top]
     expect session.frame().runs()[top..] == alone.frame(0).runs()[..]
   }
+}
+
+test "a total among escape sequences still gets its gauge" {
+  var session = Session.new(24, 10, Settings {})
+  _ = session.show_output("panel A: 1\r\n{Command.reverse_index.text}panel -: 0\n", 0s)
+  session.review(0s)
+  expect session.gauges.map(gauge => gauge.name).join(" ") == "A -"
 }
 
 fn typed(edit session: Session, bytes: [u8]) -> List<u8> {

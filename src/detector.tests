@@ -131,3 +131,34 @@ test "a panel that's unplugged and restarts gets nobody flagged" {
     },
   )
 }
+
+// Has each panel print `total(panel, second)`, unless that's none, and calls `look` every second.
+// There's no noise, so any flag is earned or false.
+fn watch(
+  panels: Int,
+  seconds: Int,
+  total: fn(Int, Int) -> Int?,
+  look: fn(Int, List<Gauge>),
+  settings: Settings = Settings {},
+) {
+  var detector = Detector.new(settings, 5.0)
+  for second in 0..=seconds {
+    for number in 0..panels {
+      printed = total(number, second) else continue
+      detector.read(Reading { panel: "{number}", total: printed }, 1s * second)
+    }
+
+    look(second, detector.review(1s * second + 500ms))
+  }
+}
+
+test "panels that only begin to count after three minutes aren't flagged" {
+  watch(
+    4,
+    600,
+    (number, second) => [120, 80, 80, 10][number] * max(second - 203, 0),
+    (second, gauges) => {
+      if second >= 300 { expect letters(gauges) == "oooo" }
+    },
+  )
+}

@@ -162,3 +162,30 @@ test "panels that only begin to count after three minutes aren't flagged" {
     },
   )
 }
+
+type Brightness = Int where 1 <= it <= 300
+type Second = Int where 0 <= it <= 200
+type Interval = Int where 1 <= it <= 20
+
+// It comes at the start, or once the shares are known. NOTES.md asks about one that comes between.
+test "a pause that all the panels share leaves no flag behind" (
+  rates: [Brightness; 4],
+  period: Interval,
+  is_staggered: Bool,
+  stops_at: Second?,
+  length: Second,
+) {
+  stop = stops_at.map(second => 180 + second) else 0
+  watch(
+    4,
+    stop + length + 300,
+    (number, second) => {
+      turn = if is_staggered { number * period / 4 } else { 0 }
+      counting = min(second, stop) + max(second - stop - length, 0)
+      if second % period == turn { rates[number] * counting } else { none }
+    },
+    (second, gauges) => {
+      if second >= stop + length + 200 { expect letters(gauges) == "oooo" }
+    },
+  )
+}

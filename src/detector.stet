@@ -120,6 +120,8 @@ fn Detector.move_window(edit self, now: Duration) {
 
   var usuals = @members.map(member => member.usual)
   for slot in @window_start..min(start, @window_start + slots_per_window) {
+    if not @shows_shares(slot) { continue }
+
     shares.learn(edit usuals, @members.map(member => {
       if slot <= member.suspect_through { Tally {} } else { member.panel.history.get(slot) }
     }))
@@ -127,6 +129,17 @@ fn Detector.move_window(edit self, now: Duration) {
 
   for position, usual in usuals { @members[position].usual = usual }
   @window_start = start
+}
+
+// A slot says nothing about the shares if no panel was counting. The first of several after such a
+// pause misleads, since each panel's reports put the start at a different time.
+fn Detector.shows_shares(self, slot: Int) -> Bool {
+  is_start = not @has_counts(slot - 1) and @has_counts(slot + 1)
+  @has_counts(slot) and not is_start
+}
+
+fn Detector.has_counts(self, slot: Int) -> Bool {
+  @members.any(member => member.panel.history.get(slot).counts > 0.0)
 }
 
 fn Detector.is_learned(self, member: Member) -> Bool {

@@ -72,6 +72,8 @@ fn letters(gauges: [Gauge]) -> Text {
     .join("")
 }
 
+fn has_flag(gauges: [Gauge]) -> Bool { letters(gauges).has('L') or letters(gauges).has('H') }
+
 // Unequal panels, under a sky that swings by far more than a real one does.
 fn sky(number: Int, second: Int) -> F64 {
   F64(10 + 10 * number) * (1.0 + 0.3 * (F64(second) / 200.0).sin())
@@ -158,7 +160,8 @@ test "panels that only begin to count after three minutes aren't flagged" {
     600,
     (number, second) => [120, 80, 80, 10][number] * max(second - 203, 0),
     (second, gauges) => {
-      if second >= 300 { expect letters(gauges) == "oooo" }
+      expect not has_flag(gauges)
+      if second >= 310 { expect letters(gauges) == "oooo" }
     },
   )
 }

@@ -192,3 +192,14 @@ test "a pause that all the panels share leaves no flag behind" (
     },
   )
 }
+
+test "two panels of three that stand still are flagged" {
+  watch(
+    3,
+    300,
+    (number, second) => 100 * if number == 0 { second } else { min(second, 100) },
+    (second, gauges) => {
+      if second >= 170 { expect letters(gauges).ends_with("LL") }
+    },
+  )
+}

@@ -68,3 +68,16 @@ test "a panel that joins under a brighter sky is learned at its true share" {
   for _ in 0..10 { learn(edit usuals, [bright, bright, bright]) }
   expect (usuals[2].weight() / usuals[0].weight()).to_fixed(2) == "1.00"
 }
+
+type Brightness = Int where 20 <= it <= 300
+
+test "a bright panel that stops counting is low, as long as any other counts" (
+  panels: List<(Brightness, Bool)>,
+) {
+  if panels.all(((_, is_dead)) => is_dead) { return }
+
+  samples =
+    panels.map(((rate, is_dead)) => sample(F64(rate), if is_dead { 0.0 } else { F64(rate) }))
+  words = flags(samples)
+  for index, word in words.words().list() { expect (word == "low") == panels[index].1 }
+}

@@ -45,18 +45,28 @@ pub data Verdict { share: F64, usual_share: F64, sigmas: F64, is_flagged: Bool }
 // Returns a verdict for each sample, or none if there was nothing to compare it with.
 //
 // One bad panel moves the others' shares too. So the worst is flagged and set aside, and the rest
-// are compared again without it. If the last two disagree, either may be at fault.
+// are compared again without it. If the last two disagree, either may be at fault. If those that
+// are left have no counts, each is compared with the last that had some.
 pub fn compare(samples: [Sample], limit: F64) -> List<Verdict?> {
   var sigmas: List<F64?> = List.filled(samples.size, none)
   var remaining = List.filled_by(samples.size, index => index)
+  var last_set_aside: Int? = none
   while remaining.size >= 2 {
     sums = Sums.new(samples, remaining)
+    if last_set_aside is some(other) and sums.counts.all(counts => counts == 0.0) {
+      for index in remaining {
+        sigmas[index] = departure(samples[index], Sums.new(samples, [index, other]))
+      }
+
+      break
+    }
+
     for index in remaining { sigmas[index] = departure(samples[index], sums) }
 
     worst =
       remaining.find_max_by(index => (sigmas[index] else 0.0).abs()) else panic("there are two")
     if remaining.size == 2 or not is_beyond(sigmas[remaining[worst]] else 0.0, limit) { break }
-    _ = remaining.remove(worst)
+    last_set_aside = remaining.remove(worst)
   }
 
   all_rates = samples.sum(rate_of)

@@ -58,3 +58,9 @@ test "any gauges can be drawn at any size" (gauges: List<Gauge>, columns: u8, ro
   frame = draw(gauges, columns, rows, "waiting")
   expect frame.columns == Int(columns) and frame.rows == Int(rows)
 }
+
+test "a panel with no counts isn't hidden as if all were well" {
+  rows = draw([live("A", 1.0), live("B", 0.0), live("C", 0.0)], 60, 3, "").text()
+  expect rows.lines()[1].starts_with(" B ")
+  expect rows.lines()[2].starts_with("─ 2 more, 1 in trouble ─")
+}

@@ -64,3 +64,10 @@ test "a panel with no counts isn't hidden as if all were well" {
   expect rows.lines()[1].starts_with(" B ")
   expect rows.lines()[2].starts_with("─ 2 more, 1 in trouble ─")
 }
+
+test "a panel keeps its row exactly if its status is a warning" (other: Gauge, is_dead: Bool) {
+  var gauge = Gauge { ..other, name: "B", restart_age: none }
+  if is_dead and other.state is :live(_, share) { gauge = live("B", 0.0, share) }
+  shown = most_urgent([live("A", 1.0), gauge], 1)
+  expect (shown[0].name == "B") == (status_of(gauge).1 is :yellow | :red)
+}

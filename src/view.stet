@@ -56,7 +56,13 @@ fn verdict_of(gauge: Gauge) -> Verdict? {
 
 fn is_flagged(gauge: Gauge) -> Bool { verdict_of(gauge)?.is_flagged == true }
 
-fn needs_attention(gauge: Gauge) -> Bool { gauge.state is :stale(_) or is_flagged(gauge) }
+fn needs_attention(gauge: Gauge) -> Bool {
+  match gauge.state {
+    :stale(_) => true
+    :measuring => false
+    :live(rate, _) => rate.value == 0.0 or is_flagged(gauge)
+  }
+}
 
 // If there isn't room for all the gauges, those that need attention move to the top.
 fn most_urgent(gauges: [Gauge], room: Size) -> List<Gauge> {

@@ -203,3 +203,18 @@ test "two panels of three that stand still are flagged" {
     },
   )
 }
+
+test "a dead panel is flagged while half of the panels are silent but not yet stale" {
+  watch(
+    4,
+    400,
+    (number, second) => {
+      if number < 2 and second > 100 { return none }
+      100 * if number == 3 { min(second, 110) } else { second }
+    },
+    (second, gauges) => {
+      if second >= 170 { expect letters(gauges).ends_with("L") }
+    },
+    Settings { stale_after: 10m },
+  )
+}

@@ -218,3 +218,23 @@ test "a dead panel is flagged while half of the panels are silent but not yet st
     Settings { stale_after: 10m },
   )
 }
+
+test "however many panels fall silent, a fault among the rest is flagged" (
+  last_reports: [Second; 6],
+  silent: u8,
+  fault_at: Second,
+  stale_minutes: Interval,
+) {
+  watch(
+    3 + Int(silent) % 7,
+    420,
+    (number, second) => {
+      if number >= 3 and second > 100 + last_reports[number - 3] { return none }
+      100 * second - if number == 0 { 50 * max(second - 100 - fault_at, 0) } else { 0 }
+    },
+    (second, gauges) => {
+      if second >= 200 + fault_at { expect letters(gauges).starts_with("Loo") }
+    },
+    Settings { stale_after: 1m * stale_minutes },
+  )
+}

@@ -110,11 +110,14 @@ spec fn describes(gauge: Gauge, member: Member, now: Duration) -> Bool {
 // Moves the window up to where most of the live panels have been measured, so that neither an early
 // panel nor a late one decides it. The slots that it leaves have been judged, and can be learned.
 fn Detector.move_window(edit self, now: Duration) {
-  live = @members.filter_map(member => {
+  var live = @members.filter_map(member => {
     if member.panel.stale_age(now) is none { member.panel.last_slot() } else { none }
   })
 
-  if live.is_empty() { return }
+  // A panel that's a whole window behind isn't waited for, though it may not be stale yet.
+  newest = live.max() else return
+  live.retain(slot => slot >= newest - slots_per_window)
+
   start = live.sorted()[(live.size - 1) / 2] - slots_per_window + 1
   if start <= @window_start { return }
 

@@ -238,3 +238,15 @@ test "however many panels fall silent, a fault among the rest is flagged" (
     Settings { stale_after: 1m * stale_minutes },
   )
 }
+
+test "a restart before there's a rate is no spike, though the counter was near the top" {
+  watch(
+    3,
+    200,
+    (number, second) => 100 * second + if number == 2 and second < 2 { 4_100_000_000 } else { 0 },
+    (second, gauges) => {
+      if gauges[2].state is :live(rate, _) { expect rate.value == 100.0 }
+      if second >= 120 { expect letters(gauges) == "ooo" }
+    },
+  )
+}

@@ -61,13 +61,19 @@ spec fn keeps_line_rules(before: Panel, line: Printed, after: Outcome) -> Bool {
     and ignores_earlier_total(before, line, after)
 }
 
-// All that's ever measured is how far the counter has moved, and nothing is for a restart.
+// All that's ever measured is how far the counter has moved, and nothing is for a restart. With no
+// rate to go by, any drop may be one.
 spec fn adds_only_movement(before: Panel, line: Printed, after: Outcome) -> Bool {
-  identical(after.history, before.history) or has_measured(before, line, after)
+  identical(after.history, before.history)
+    or (has_measured(before, line, after) and not is_early_drop(before, line))
+}
+
+spec fn is_early_drop(before: Panel, line: Printed) -> Bool {
+  line.total < before.counter.total and before.pace is none
 }
 
 // A new total is a reading if it's an ordinary rise or a rollover that's on pace. It's measured in
-// full, unless it's the first rise.
+// full, unless it's the first rise, or a rollover before there's a rate.
 spec fn takes_live_total(before: Panel, line: Printed, after: Outcome) -> Bool {
   if not is_trusted(before, line.at) or before.remembers(line.total) { return true }
 
@@ -81,7 +87,7 @@ spec fn takes_live_total(before: Panel, line: Printed, after: Outcome) -> Bool {
 
   if not is_live { return true }
   after.heard_at == line.at
-    and if before.has_risen {
+    and if before.has_risen and not is_early_drop(before, line) {
       has_measured(before, line, after)
     } else {
       identical(after.history, before.history)

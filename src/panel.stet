@@ -415,8 +415,8 @@ fn Panel.read_total(edit self, total: Total, at: Duration, looks_old: Bool, is_s
       if looks_old or (was_stale and not @is_repeating(at)) { return }
       if @burst is none and total == @latest and at - @changed_at >= @patience { @measure(at, 0.0) }
     }
-    // After a silence, a restart could pass for a rollover.
-    :rolled_over(_) if @stale_age(resumed_at) is not none => @start_again(at)
+    // After a silence, or with no rate to go by, a restart could pass for a rollover.
+    :rolled_over(_) if @pace is none or @stale_age(resumed_at) is not none => @start_again(at)
     :counted(counts) | :rolled_over(counts) => @burst = match @burst {
       some(burst) => {
         prove 0.0 <= F64(counts) <= 1e19 and burst.counts >= 0.0

@@ -19,8 +19,12 @@ fn shown_rate(edit panel: Panel, now: Duration) -> Text {
 }
 
 test "the rate doesn't depend on how often totals are printed, or on a rollover" {
-  var panel = steady(4m, each(100ms, 1s, 7s, 2m), each(0, 63_500), 5m)
-  expect shown_rate(edit panel, 241s) == "10.00"
+  (period, start) = (each(100ms, 1s, 7s, 2m), each(0, 63_500))
+
+  // A rollover at the third report puts the first rate off until the fourth.
+  until = if period == 2m and start > 0 { 6m } else { 4m }
+  var panel = steady(until, period, start, 5m)
+  expect shown_rate(edit panel, until + 1s) == "10.00"
 }
 
 test "the noise is the square root of the counts" {

@@ -371,3 +371,10 @@ test "only the last 4,096 doubted totals are remembered" {
   for n in 1..=5000 { panel.remember(n) }
   expect panel.unconfirmed.into_list() == List.filled_by(4096, n => Total(905 + n))
 }
+
+test "the same old line, printed twice on a slow console, doesn't revive a stale panel" {
+  var panel = steady(100s, 20s, start: 10_000)
+  for at in [150s, 157s] { panel.read(10_200, at) }
+  panel.catch_up(160s)
+  expect panel.stale_age(160s) == 60s and panel.restarted_at is none
+}

@@ -378,3 +378,19 @@ test "the same old line, printed twice on a slow console, doesn't revive a stale
   panel.catch_up(160s)
   expect panel.stale_age(160s) == 60s and panel.restarted_at is none
 }
+
+type Tenths = Int where 1 <= it <= 300
+
+test "however often one old line is printed, a silent panel keeps its age" (
+  period: Tenths,
+  line: u8,
+  gap: Tenths,
+  printings: u8,
+) {
+  silent_from = 100ms * period * 100
+  var panel = steady(silent_from, 100ms * period, start: 10_000, stale_after: 70s)
+  totals = List.filled(printings, Total(10_000 + period * (Int(line) % 100)))
+  _ = print_slowly(edit panel, totals, silent_from + 1s, 100ms * gap)
+  panel.catch_up(24h)
+  expect panel.heard_at == silent_from and panel.restarted_at is none
+}

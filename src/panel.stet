@@ -207,10 +207,14 @@ fn Panel.remember_missed(edit self, printed: [Printed]) {
   }
 }
 
-// Whether the panel could have counted this far by then, from its current total or else from 0.
 fn Panel.could_be_live(self, one: Printed) -> Bool {
-  counts = if one.total > @counter.total { one.total - @counter.total } else { one.total }
-  @pace is not none and not counter.outruns(counts, @counts_in(one.at - @measured_to))
+  @pace is not none and not @is_out_of_reach(one.total, one.at - @measured_to)
+}
+
+// Whether the panel can't count that far in this time, from its current total or else from 0.
+fn Panel.is_out_of_reach(self, total: Total, time: Duration) -> Bool {
+  counts = if total > @counter.total { total - @counter.total } else { total }
+  counter.outruns(counts, @counts_in(time))
 }
 
 // Whether the panel has had this total and has moved on from it.
@@ -247,6 +251,11 @@ fn Panel.fit(self, news: [Printed], is_mixed: Bool) -> Fit {
   // A restarted counter that has given new totals only meets an old one by chance, at its own pace.
   if doubt.has_new_low and @is_earlier(last.total) and counter.lags(counts, expected) {
     return :out_of_step
+  }
+
+  // An old total that stands still is only being printed again, unless one report could bring it.
+  if counts == 0 and @is_earlier(last.total) {
+    if @is_out_of_reach(last.total, min(@interval, @stale_after)) { return :out_of_step }
   }
 
   // A console that always bunches its totals has no other way to show a restart at a higher rate.

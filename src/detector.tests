@@ -250,3 +250,32 @@ test "a restart before there's a rate is no spike, though the counter was near t
     },
   )
 }
+
+// These consoles print their totals every second, but read the panels less often.
+test "a panel that's read every ten seconds gets its rate back after a standstill" {
+  watch(
+    3,
+    400,
+    (number, second) => {
+      read_at = second / 10 * 10
+      100 * if number == 2 { min(read_at, 100) + max(read_at - 200, 0) } else { read_at }
+    },
+    (second, gauges) => {
+      expect gauges[2].restart_age is none
+      if second >= 280 { expect letters(gauges) == "ooo" }
+    },
+  )
+}
+
+test "a restart doesn't raise the rate of a panel that's read every ten seconds" {
+  watch(
+    1,
+    200,
+    (_, second) => 100 * (second / 10 * 10) + if second < 110 { 20_003 } else { -10_500 },
+    (second, gauges) => {
+      if second >= 20 {
+        expect gauges[0].state is :live(rate, _) and rate.value == 100.0
+      }
+    },
+  )
+}

@@ -279,3 +279,28 @@ test "a restart doesn't raise the rate of a panel that's read every ten seconds"
     },
   )
 }
+
+test "however often each total is printed, a rate is never too high, and comes back" (
+  rate: Brightness,
+  period: Interval,
+  prints_each: Interval,
+  standstill: Second,
+  restarts: Bool,
+) {
+  watch(
+    1,
+    standstill + 300,
+    (_, second) => {
+      if second % period % prints_each != 0 { return none }
+      read_at = second / period * period
+      before = if restarts and read_at > 100 { 0 } else { 1_000_000 + rate * min(read_at, 100) }
+      before + rate * max(read_at - 100 - standstill, 0)
+    },
+    (second, gauges) => {
+      shown = if gauges[0].state is :live(found, _) { found.value } else { 0.0 }
+      expect shown < F64(rate) * 1.001
+      if second >= standstill + 240 { expect shown > F64(rate) * 0.999 }
+      if not restarts { expect gauges[0].restart_age is none }
+    },
+  )
+}

@@ -24,16 +24,22 @@ pub type Step =
   | rolled_over(Total)  // The same, by way of 0.
   | doubted             // It's ignored, at least for now.
   | restarted           // Counting starts again from here.
-  | skipped             // It's believed, but some of its counts may have been taken already.
+  | skipped             // It's believed, but its counts may be false, or taken already.
 
 // A series of doubted totals, none of them lower than the one before.
 pub data Doubt {
   since: Duration,
   first: Total,
   latest: Total,
+  // When `latest` was first printed, and last printed.
+  reached_at: Duration,
   latest_at: Duration,
   // Whether one of them was below the current total, and wasn't a remembered one.
   has_new_low: Bool = false,
+}
+
+fn Doubt.new(total: Total, now: Duration) -> Doubt {
+  Doubt { since: now, first: total, latest: total, reached_at: now, latest_at: now }
 }
 
 // Whether it has been kept up by more than one piece of output, as a restart's is.
@@ -48,6 +54,9 @@ pub type Counter {
   // Where runs ended that this one hasn't passed yet. If a restart was really old output, the
   // counter will pick up again from one of these, whose counts have been taken.
   run_ends: List<Total> = [],
+  // Whether the current total was a leap. One that then stands still may not be counts at all, but
+  // another after it is a surge.
+  has_leapt: Bool = false,
 }
 
 pub fn Counter.new(total: Total, rollovers: [Rollover]) -> Counter {
@@ -119,12 +128,22 @@ pub fn Counter.read(edit self, total: Total, now: Duration, expected: F64?) -> S
   }
 
   step = @judge(total, now, expected)
+  if step is not :repeated and step is not :doubted {
+    @has_leapt = total > @total and is_leap(total - @total, expected)
+  }
+
   match step {
     :repeated => @doubt = none
     :doubted => {
       var doubt = match @doubt {
-        some(before) if total >= before.latest => Doubt { ..before, latest: total, latest_at: now }
-        else => Doubt { since: now, first: total, latest: total, latest_at: now }
+        some(before) if total == before.latest => Doubt { ..before, latest_at: now }
+        some(before) if total > before.latest => Doubt {
+          ..before,
+          latest: total,
+          reached_at: now,
+          latest_at: now,
+        }
+        else => Doubt.new(total, now)
       }
 
       if total < @total and not @seen.has(total) { doubt.has_new_low = true }
@@ -151,7 +170,7 @@ pub fn Counter.set_aside(edit self, total: Total, now: Duration) {
   claim @total == old @total and @seen == old @seen
   claim @doubt is some(doubt) and doubt.since == now
 
-  @doubt = Doubt { since: now, first: total, latest: total, latest_at: now }
+  @doubt = Doubt.new(total, now)
 }
 
 // Counts any doubt's five seconds from this total, which is about to be read.
@@ -227,7 +246,7 @@ fn Counter.judge(self, total: Total, now: Duration, expected: F64?) -> Step {
     if is_new and @doubt?.has_new_low == true and lags(counts, expected) { return :restarted }
 
     is_believed = if is_new {
-      is_rising or not is_leap(counts, expected)
+      is_rising or (is_settled and @has_leapt) or not is_leap(counts, expected)
     } else {
       is_rising and is_on_pace(counts, expected)
     }
@@ -235,6 +254,8 @@ fn Counter.judge(self, total: Total, now: Duration, expected: F64?) -> Step {
     if is_believed {
       return if @run_ends.any(end => @total < end <= total) { :skipped } else { :counted(counts) }
     }
+
+    if is_new and is_settled { return :skipped }
   } else if (is_new or is_rising) and @counts_by_rollover(total, expected) is some(counts) {
     return :rolled_over(counts)
   }

@@ -298,7 +298,10 @@ test "however often each total is printed, a rate is never too high, and comes b
     },
     (second, gauges) => {
       shown = if gauges[0].state is :live(found, _) { found.value } else { 0.0 }
-      expect shown < F64(rate) * 1.001
+
+      // Totals don't show when a standstill's first counts came, so they may leave the window late.
+      is_leaving = standstill > 0 and 55 <= second - 100 - standstill <= 65 + 2 * period
+      expect shown < F64(rate) * (1.001 + if is_leaving { F64(period) / 55.0 } else { 0.0 })
       if second >= standstill + 240 { expect shown > F64(rate) * 0.999 }
       if not restarts { expect gauges[0].restart_age is none }
     },

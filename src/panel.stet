@@ -52,6 +52,7 @@ pub type Panel {
   is_bunched: Bool = true,
   // When the panel first appeared, until that output pauses.
   appeared_at: Duration?,
+  // Whether the next rise can be measured.
   has_risen: Bool = false,
   // How long the total has to stand still to mean that there were no counts. Until then, it may
   // only be that the console hasn't read the panel again.
@@ -375,7 +376,7 @@ fn Panel.read_total(edit self, total: Total, at: Duration, looks_old: Bool, is_s
         burst.counts,
         if old @burst is some(had) { had.counts + F64(counts) } else { F64(counts) },
       )
-      and burst.latest == at
+      and burst.latest == (old self).reached_at(Printed { total, at })
       and @measured_to == old @measured_to
       and @counter.total == total
   }
@@ -411,6 +412,7 @@ fn Panel.read_total(edit self, total: Total, at: Duration, looks_old: Bool, is_s
     @counter.put_off(total, at)
   }
 
+  reached_at = @reached_at(Printed { total, at })
   match @counter.read(total, at, @expected_counts(at)) {
     // The panel isn't silent while new totals are being checked, but that can't go on forever.
     :doubted => {
@@ -425,25 +427,38 @@ fn Panel.read_total(edit self, total: Total, at: Duration, looks_old: Bool, is_s
       if @burst is none and total == @latest and at - @changed_at >= @patience { @measure(at, 0.0) }
     }
     // After a silence, or with no rate to go by, a restart could pass for a rollover.
-    :rolled_over(_) if @pace is none or @stale_age(resumed_at) is not none => @start_again(at)
+    :rolled_over(_) if @pace is none or @stale_age(resumed_at) is not none =>
+      @start_again(at, reached_at)
     :counted(counts) | :rolled_over(counts) => @burst = match @burst {
       some(burst) => {
         prove 0.0 <= F64(counts) <= 1e19 and burst.counts >= 0.0
-        Burst { ..burst, latest: at, counts: burst.counts + F64(counts) }
+        Burst { ..burst, latest: reached_at, counts: burst.counts + F64(counts) }
       }
       // The first total may have been a saved one, from any time before.
-      none => Burst { latest: at, counts: F64(counts), is_measured: @has_risen }
+      none => Burst { latest: reached_at, counts: F64(counts), is_measured: @has_risen }
     }
     :restarted => {
-      @start_again(at)
+      @start_again(at, reached_at)
       @restarted_at = at
     }
-    :skipped => @start_again(at)
+    :skipped => @start_again(at, reached_at)
   }
 
   @latest = total
   @heard_at = at
   @believed_at = at
+}
+
+// When the counter had got to this total, which is earlier if it has been standing in doubt.
+fn Panel.reached_at(self, line: Printed) -> Duration {
+  claim result <= line.at and (result == line.at or @counter.doubt?.latest == line.total)
+
+  doubt = @counter.doubt else return line.at
+  if line.total != doubt.latest or line.total == @counter.total { return line.at }
+
+  // Before there's a rate, it may have been printed as a saved total.
+  is_unmeasured = (@burst?.latest else @measured_to) <= doubt.reached_at <= line.at
+  if @pace is not none and is_unmeasured { doubt.reached_at } else { line.at }
 }
 
 fn Panel.end_burst(edit self, began: Duration) {
@@ -488,9 +503,11 @@ fn Panel.measure(edit self, to: Duration, counts: Amount) {
   if @rate() is some(rate) { @pace = rate.value }
 }
 
-fn Panel.start_again(edit self, at: Duration) {
+// If the total has been standing, it isn't known when the next rise began, so that's left out too.
+fn Panel.start_again(edit self, at: Duration, reached_at: Duration) {
   proved require @piece is none and @measured_to <= at
 
+  if reached_at < at { @has_risen = false }
   @measured_to = at
   @burst = Burst { latest: at, is_measured: false }
 }

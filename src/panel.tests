@@ -394,3 +394,18 @@ test "however often one old line is printed, a silent panel keeps its age" (
   panel.catch_up(24h)
   expect panel.heard_at == silent_from and panel.restarted_at is none
 }
+
+test "a saved total that's also the first live one isn't timed from when it was first printed" {
+  var panel = Panel.new(1, 0s, Settings {})
+  for total in [0, 500_000] { panel.read(total, 0s) }
+  for second in 1..=2 { panel.read(499_990 + 10 * second, 1s * second) }
+  expect shown_rate(edit panel, 3s) == "10.00"
+}
+
+test "a counter that stands at 0 while its restart is checked doesn't read low" {
+  var panel = steady(60s, start: 40_000)
+  for second in 61..=100 {
+    panel.read(10 * max(second - 66, 0), 1s * second)
+    expect shown_rate(edit panel, 1s * second + 500ms) == "10.00"
+  }
+}

@@ -117,15 +117,14 @@ spec fn is_trusted(panel: Panel, at: Duration) -> Bool {
 // Whether the counter's movement, and nothing else, has been added to the history, over the time
 // since the last measurement.
 spec fn has_measured(before: Panel, line: Printed, after: Outcome) -> Bool {
-  before.movement(line) is some(counts)
-    and before.measured_to <= line.at
-    and identical(after, Outcome {
-      history: before.history.plus(before.measured_to, line.at, F64(counts)),
-      measured_to: line.at,
-      heard_at: line.at,
-      restarted_at: before.restarted_at,
-      total: line.total,
-    })
+  to = before.reached_at(line)
+  before.movement(line) is some(counts) and before.measured_to <= to and identical(after, Outcome {
+    history: before.history.plus(before.measured_to, to, F64(counts)),
+    measured_to: to,
+    heard_at: line.at,
+    restarted_at: before.restarted_at,
+    total: line.total,
+  })
 }
 
 // The panel after remembered totals have been printed within 250 ms, either up to the current one

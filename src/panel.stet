@@ -427,7 +427,7 @@ fn Panel.read_total(edit self, total: Total, at: Duration, looks_old: Bool, is_s
       if @burst is none and total == @latest and at - @changed_at >= @patience { @measure(at, 0.0) }
     }
     // After a silence, or with no rate to go by, a restart could pass for a rollover.
-    :rolled_over(_) if @pace is none or @stale_age(resumed_at) is not none =>
+    :rolled_over(_) if (@has_risen and @pace is none) or @stale_age(resumed_at) is not none =>
       @start_again(at, reached_at)
     :counted(counts) | :rolled_over(counts) => @burst = match @burst {
       some(burst) => {

@@ -409,3 +409,8 @@ test "a counter that stands at 0 while its restart is checked doesn't read low" 
     expect shown_rate(edit panel, 1s * second + 500ms) == "10.00"
   }
 }
+
+test "a rollover at the second report is the first rise, and no other is left out" {
+  var panel = steady(2s, start: 65_530)
+  expect shown_rate(edit panel, 3s) == "10.00"
+}

@@ -77,10 +77,18 @@ test "every measurement has the true counts, and only a restart or a silence los
     }
   }
 
-  // What's left out is the first rise, the break, and the reading that passes the old total.
+  // What's left out is the first rise, a rollover straight after it, the break, and the reading
+  // that passes the old total.
   period = plan.speed.period
   at_first = run.counted_by(300ms)
-  first_rise = run.reports.first_where(report => report.counted > at_first)?.at else run.end()
+  var changes = run.reports.filter(report => report.counted > at_first)
+  changes.dedup_by(report => report.counted)
+  first_rise = match changes {
+    [first, second, ..] if second.total < first.total => second.at
+    [first, ..] => first.at
+    [] => run.end()
+  }
+
   started_by = first_rise + max(period * 5, 6s)
   expect found[0].from <= started_by
   for index in 1..found.size {

@@ -412,6 +412,7 @@ fn Panel.read_total(edit self, total: Total, at: Duration, looks_old: Bool, is_s
     @counter.put_off(total, at)
   }
 
+  has_stood = @counter.doubt?.latest == total
   reached_at = @reached_at(Printed { total, at })
   match @counter.read(total, at, @expected_counts(at)) {
     // The panel isn't silent while new totals are being checked, but that can't go on forever.
@@ -428,7 +429,7 @@ fn Panel.read_total(edit self, total: Total, at: Duration, looks_old: Bool, is_s
     }
     // After a silence, or with no rate to go by, a restart could pass for a rollover.
     :rolled_over(_) if (@has_risen and @pace is none) or @stale_age(resumed_at) is not none =>
-      @start_again(at, reached_at)
+      @start_again(at, has_stood)
     :counted(counts) | :rolled_over(counts) => @burst = match @burst {
       some(burst) => {
         prove 0.0 <= F64(counts) <= 1e19 and burst.counts >= 0.0
@@ -438,10 +439,10 @@ fn Panel.read_total(edit self, total: Total, at: Duration, looks_old: Bool, is_s
       none => Burst { latest: reached_at, counts: F64(counts), is_measured: @has_risen }
     }
     :restarted => {
-      @start_again(at, reached_at)
+      @start_again(at, has_stood)
       @restarted_at = at
     }
-    :skipped => @start_again(at, reached_at)
+    :skipped => @start_again(at, has_stood)
   }
 
   @latest = total
@@ -449,12 +450,16 @@ fn Panel.read_total(edit self, total: Total, at: Duration, looks_old: Bool, is_s
   @believed_at = at
 }
 
-// When the counter had got to this total, which is earlier if it has been standing in doubt.
+// When the counter had got to this total, which is earlier if it's a rise that has been standing in
+// doubt. A rollover keeps the time at which it was found to be on pace.
 fn Panel.reached_at(self, line: Printed) -> Duration {
-  claim result <= line.at and (result == line.at or @counter.doubt?.latest == line.total)
+  claim result <= line.at
+  claim if result < line.at {
+    @counter.doubt?.latest == line.total and line.total > @counter.total
+  }
 
   doubt = @counter.doubt else return line.at
-  if line.total != doubt.latest or line.total == @counter.total { return line.at }
+  if line.total != doubt.latest or line.total <= @counter.total { return line.at }
 
   // Before there's a rate, it may have been printed as a saved total.
   is_unmeasured = (@burst?.latest else @measured_to) <= doubt.reached_at <= line.at
@@ -504,10 +509,10 @@ fn Panel.measure(edit self, to: Duration, counts: Amount) {
 }
 
 // If the total has been standing, it isn't known when the next rise began, so that's left out too.
-fn Panel.start_again(edit self, at: Duration, reached_at: Duration) {
+fn Panel.start_again(edit self, at: Duration, has_stood: Bool) {
   proved require @piece is none and @measured_to <= at
 
-  if reached_at < at { @has_risen = false }
+  if has_stood { @has_risen = false }
   @measured_to = at
   @burst = Burst { latest: at, is_measured: false }
 }

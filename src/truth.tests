@@ -60,6 +60,21 @@ fn last_plain_report(run: Run, now: Duration) -> Duration {
 test "every measurement has the true counts, and only a restart or a silence loses any" (
   plan: Plan,
 ) {
+  expect_true_counts(plan)
+}
+
+test "a restart that only passes for a rollover once it has stood a while is no spike" {
+  expect_true_counts(Plan {
+    speed: :brisk,
+    glow: :faint,
+    position: :near_top,
+    silence: :no_silence,
+    restarts: true,
+    seed: 98,
+  })
+}
+
+fn expect_true_counts(plan: Plan) {
   run = Run.new(plan)
   var panel = Panel.new(run.reports[0].total, 0s, Settings { stale_after: plan.stale_after() })
   found = measurements(edit panel, run)

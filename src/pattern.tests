@@ -42,3 +42,22 @@ test "no pattern or line causes a panic" (start: Text, middle: Text, end: Text, 
   pattern = Pattern.read("{start}\{panel}{middle}\{count}{end}") else return
   _ = pattern.readings(concat([line, start, "A", middle, "1", end, line]))
 }
+
+test "a comma elsewhere in the pattern doesn't cut a total short" {
+  expect found(`panel {panel}, total {count}`, "panel A, total 1,234,567") == "A=1234567"
+}
+
+test "the end of a longer number isn't a total" {
+  expect found(`{count} hits on {panel}`, "{each("12:30", "1,23")} hits on A") == ""
+}
+
+test "a name or a word may hold what follows it in the pattern" {
+  expect found(`{panel}_total={count}`, "top_left_total=5 top_total=6") == "top_left=5 top=6"
+  expect found(`{panel} *: {count}`, "A 12:00:01: 5") == "A=5"
+  expect found(`ch{panel} hv=*V n={count}`, "ch1 hv=71v n=5") == "1=5"
+}
+
+test "a table's borders aren't letters" {
+  expect found(usual, "│panel A: 5│panel B: 6│") == "A=5 B=6"
+  expect found(`{panel}={count}`, "│t0=5│t1=6") == "t0=5 t1=6"
+}

@@ -61,3 +61,32 @@ test "a table's borders aren't letters" {
   expect found(usual, "│panel A: 5│panel B: 6│") == "A=5 B=6"
   expect found(`{panel}={count}`, "│t0=5│t1=6") == "t0=5 t1=6"
 }
+
+table Letter | text: Str {
+  t          | "t"
+  capital    | "V"
+  digit      | "7"
+  underscore | "_"
+  dash       | "-"
+  dot        | "."
+  slash      | "/"
+  umlaut     | "ü"
+}
+
+test "any name and total read back, whatever the pattern puts around them" (
+  letters: List<Letter>,
+  total: Total,
+) {
+  name = "a" + letters.map(letter => letter.text).join("")
+  between = each(": ", ", total ", "_sum=", ".hits=", "/n ", "Total=", "→")
+  (border, after) = each(("", ""), ("│", ""), ("⠋", ", ok"), ("\u{a0}", "."))
+  number = each("{total}", total.with_commas())
+  line = "{border}{name}{between.upper_ascii()}{number}{after}{border}"
+  expect found("\{panel}{between}\{count}{after}", line) == "{name}={total}"
+}
+
+test "no part of a number is a total" (front: u16, back: u8) {
+  number = "{front}{each(".", ":", ",")}{back % 100}"
+  expect found(`{count} on {panel}`, "{number} on A") == ""
+  expect found(`{panel}, n={count}`, "A, n={number}") == ""
+}

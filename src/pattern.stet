@@ -1,4 +1,5 @@
 // Finds panels' totals in a line, by a pattern such as "panel {panel}: {count}".
+import unicode
 
 pub type Total = Int where it >= 0
 pub data Reading { panel: Text, total: Total }
@@ -10,7 +11,12 @@ type Part =
   | panel
   | count
 
-pub type Pattern { source: Text, parts: List<Part> }
+pub type Pattern {
+  source: Text,
+  parts: List<Part>,
+  // Whether 1,234 is one number. It's two if the pattern has a comma with no space after it.
+  commas_group: Bool,
+}
 
 const usual = `panel {panel}: {count}`
 
@@ -28,7 +34,7 @@ pub Pattern is Shown, FromText {
     if parts.count(part => part is :panel) != 1 { return none }
     if parts.count(part => part is :count) != 1 { return none }
     if any i in 1..parts.size { is_field(parts[i - 1]) and is_field(parts[i]) } { return none }
-    Pattern { source: text, parts }
+    Pattern { source: text, parts, commas_group: text.count(",") == text.count(", ") }
   }
 }
 
@@ -59,44 +65,56 @@ fn split_parts(text: Str) -> List<Part>? {
   parts
 }
 
-// Returns every match in the line, from left to right. A match can't begin in the middle of a word.
+// Returns every match in the line, from left to right. A match can't begin in the middle of a word
+// or a number.
 pub fn Pattern.readings(self, line: [u8]) -> List<Reading> {
-  var found = List<Reading>(), at = 0
+  var found = List<Reading>(), at = 0, matched_to = 0, was_in_name = false
   while at < line.size {
-    is_mid_word = at > 0 and is_name_byte(line[at - 1]) and is_name_byte(line[at])
-    if not is_mid_word and @match_start(line[at..]) is some((reading, size)) {
+    (is_in_name, char_size) = first_char(line[at..])
+    if at >= matched_to
+        and not (was_in_name and is_in_name)
+        and not @cuts_number(line[..at])
+        and @match_start(line[at..]) is some((reading, size)) {
       found.push(reading)
-      at += size
-    } else {
-      at += 1
+      matched_to = at + size
     }
+
+    was_in_name = is_in_name
+    at += char_size
   }
 
   found
 }
 
-fn is_name_byte(byte: u8) -> Bool { byte >= 0x80 or name_bytes.has(byte) }
+// Returns whether a name may hold the first character, and its size in bytes. A byte that isn't
+// UTF-8 is taken for a letter in some other encoding.
+fn first_char(text: [u8]) -> (Bool, Int) {
+  if text[0] < 0x80 { return (name_bytes.has(text[0]), 1) }
+  (char, size) = text.decode_char(0) else return (true, 1)
+  (not char.is_space() and not unicode.is_punctuation_or_symbol(char), size)
+}
+
+// Whether a match after this text would read only the end of a number, such as the 30 of 12:30.
+fn Pattern.cuts_number(self, before: [u8]) -> Bool {
+  if @parts.first() is not some(:count) { return false }
+  [digit, mark] = before.last_items(2) else return false
+  digit.is_digit() and (mark == ':' or (mark == ',' and @commas_group))
+}
 
 // Returns the reading that the text starts with, and its size in bytes.
 fn Pattern.match_start(self, text: [u8]) -> (Reading, Int)? {
   var rest = text, name = text[..0], total: Total = 0
   for index, part in @parts {
-    // A field stops at the punctuation that follows it in the pattern.
-    stop = if @parts.get(index + 1) is some(:literal(next)) { next.get(0) } else { none }
     size = match part {
-      :literal(wanted) => {
-        if not rest.first_items(wanted.size).equals_no_case_ascii(wanted) { return none }
-        wanted.size
-      }
-      :blanks => try run_size(rest, byte => byte == ' ')
-      :word => try run_size(rest, byte => byte != ' ' and byte != stop)
+      :literal(_) | :blanks => try fixed_size(part, rest)
+      :word => try field_size(part, @parts[index + 1..], rest)
       :panel => {
-        name = rest[..try run_size(rest, byte => is_name_byte(byte) and byte != stop)]
+        name = rest[..try field_size(part, @parts[index + 1..], rest)]
         name.size
       }
       :count => {
         rest = rest.trim_start()  // Numbers are often padded on the left.
-        (number, number_size) = try number_at(rest, commas_group: not @source.has(','))
+        (number, number_size) = try number_at(rest, @commas_group)
         total = number
         number_size
       }
@@ -108,10 +126,39 @@ fn Pattern.match_start(self, text: [u8]) -> (Reading, Int)? {
   (Reading { panel: name.utf8_lossy(), total }, text.size - rest.size)
 }
 
-// Returns how many bytes at the start pass the test, or none if the first doesn't.
-fn run_size(text: [u8], accepts: fn(u8) -> Bool) -> Int? {
-  size = text.find_where(byte => not accepts(byte)) else text.size
+// The size of the literal or the blanks that the text starts with, if it does.
+fn fixed_size(part: Part, text: [u8]) -> Int? {
+  if part is :literal(wanted) {
+    return if text.first_items(wanted.size).equals_no_case_ascii(wanted) {
+      wanted.size
+    } else {
+      none
+    }
+  }
+
+  size = text.skip(0, " ")
   if size > 0 { size } else { none }
+}
+
+// The size of the name or the word that the text starts with. It ends as soon as the pattern's text
+// up to the next field follows.
+fn field_size(field: Part, following: [Part], text: [u8]) -> Int? {
+  fixed = following[..following.find_where(is_field) else following.size]
+  var size = 0
+  while size < text.size and text[size] != ' ' {
+    (is_in_name, char_size) = first_char(text[size..])
+    if field is :panel and not is_in_name { break }
+    if not fixed.is_empty() and starts_with_parts(text[size..], fixed) { break }
+    size += char_size
+  }
+
+  if size > 0 { size } else { none }
+}
+
+fn starts_with_parts(text: [u8], fixed: [Part]) -> Bool {
+  var at = 0
+  for part in fixed { at += fixed_size(part, text[at..]) else return false }
+  true
 }
 
 // Reads 1234, 0x4d2 or 1,234 from the start of the text, and returns it with its size in bytes. It

@@ -207,3 +207,22 @@ test "options that make no sense are refused" {
     }
   })
 }
+
+test "keys that the wrapper has no name for reach the console" {
+  key = each("\u{1b}[E", "\u{1b}[1;2R", "\u{1b}Oh")  // Keypad 5, Shift-F3, and a quick Esc O h.
+  with_console([:read_until("!")], "", app => {
+    app.type_text("{key}!")
+    expect app.wait_for_exit(3s) == 7
+    expect Exec.stdin_of(0) == "{key}!"
+  })
+}
+
+test "a long paste reaches the console as one paste" {
+  paste = "\u{1b}[200~{"0123456789".repeat(2000)}\u{1b}[201~"
+  with_console([:stdout("\u{1b}[?2004hdaq>"), :read_until("!")], "", app => {
+    expect comes_to_show(app, "daq>")
+    app.type_text("{paste}!")
+    expect app.wait_for_exit(3s) == 7
+    expect Exec.stdin_of(0) == "{paste}!"
+  })
+}

@@ -129,3 +129,14 @@ test "PgDn scrolls forward, and Esc leaves the menu without reaching the console
   expect top_console_line(session) == "line 41"
   expect typed(edit session, "r") == "r".bytes
 }
+
+test "no key is swallowed" {
+  start = each("", "\u{1b}", "\u{1b}O", "\u{1b}[", "\u{1b}[1;2", "\u{1b}[1;9", "\u{1b}[99")
+  last = u8(each(0x20..=0xff))
+
+  // These aren't keys, but reports of the focus and the mouse.
+  if start == "\u{1b}[" and last is 'I' | 'O' | 'M' { return }
+
+  var session = Session.new(80, 24, Settings {})
+  expect not typed(edit session, concat([start, [last]])).is_empty()
+}

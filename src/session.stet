@@ -90,12 +90,11 @@ pub fn Session.wants_mouse(self) -> Bool {
   not @pane.encode_event(:mouse(click), 0, 0).is_empty()
 }
 
-// Returns what to send to the console for a key, a click or a paste.
-pub fn Session.handle_input(edit self, event: tui.Event, now: Duration) -> List<u8> {
+// Returns what to send to the console for a key, a click or a paste. `bytes` are what the real
+// terminal sent for it.
+pub fn Session.handle_input(edit self, event: tui.Event, bytes: [u8], now: Duration) -> List<u8> {
   if @menu_scroll is none {
-    if event is not :key(:char(']'), :ctrl) {
-      return @pane.encode_event(event, 0, @layout.gauge_rows)
-    }
+    if event is not :key(:char(']'), :ctrl) { return @encode(event, bytes) }
 
     @menu_scroll = 0
     return []
@@ -114,11 +113,19 @@ pub fn Session.handle_input(edit self, event: tui.Event, now: Duration) -> List<
     // Anything else is for the console, which is how to send it a Ctrl-].
     else => {
       @menu_scroll = none
-      return @pane.encode_event(event, 0, @layout.gauge_rows)
+      return @encode(event, bytes)
     }
   }
 
   []
+}
+
+// A key that the emulated terminal can't send is passed on as it came. The real one is never asked
+// anything, so what looks like an answer is a key too.
+fn Session.encode(self, event: tui.Event, bytes: [u8]) -> List<u8> {
+  encoded = @pane.encode_event(event, 0, @layout.gauge_rows)
+  is_key = event is :key(..) | :answer(..) | :unknown(_)
+  if is_key and encoded.is_empty() { copy bytes } else { encoded }
 }
 
 fn Session.scroll(edit self, lines_back: Int) {

@@ -64,7 +64,10 @@ fn typed(edit session: Session, bytes: [u8]) -> List<u8> {
   var keys = tui.InputParser.new(4096), sent = List<u8>()
   keys.push(bytes)
   keys.flush()
-  while keys.next() is some(event) { sent.extend(session.handle_input(event, 0s)) }
+  while keys.next() is some(event) {
+    sent.extend(session.handle_input(event, keys.last_bytes(), 0s))
+  }
+
   sent
 }
 

@@ -45,7 +45,7 @@ pub fn run(screen: terminal.Screen, command: Command, settings: session.Settings
     started_at: Clock.monotonic(),
     child: Children<Int>.new(system.no_limit),
     display: new_display(mouse: false),
-    keys: tui.InputParser.new(input_chunk_bytes),
+    keys: tui.InputParser.new(system.no_limit),  // A limit would cut a paste in parts.
   }
 
   wrapper.start(command)
@@ -188,7 +188,10 @@ fn Wrapper.take_output(edit self) -> exec.ExitStatus? {
 }
 
 fn Wrapper.pass_keys(edit self) {
-  while @keys.next() is some(event) { @send(@session.handle_input(event, @elapsed())) }
+  while @keys.next() is some(event) {
+    @send(@session.handle_input(event, @keys.last_bytes(), @elapsed()))
+  }
+
   @has_changed = true
   @keys_due = @keys.next_timeout().map(wait => Clock.monotonic() + wait)
 }

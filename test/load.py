@@ -1,5 +1,5 @@
 #!/usr/bin/env python3
-"""Runs the built program, $PROGRAM, under a flood, and when its terminal goes away."""
+"""Runs the built program, $PROGRAM, under a flood, and as its terminal is set up or goes away."""
 import fcntl
 import os
 import pty
@@ -12,11 +12,12 @@ import time
 signal.alarm(50)
 
 
-def start(script, *options):
+def start(script, *options, prepare=lambda: None):
     """Starts the program on a terminal of 200 by 50, with a shell script as its console."""
     pid, terminal = pty.fork()
     if pid == 0:
         fcntl.ioctl(0, termios.TIOCSWINSZ, struct.pack("HHHH", 50, 200, 0, 0))
+        prepare()
         os.execv(os.environ["PROGRAM"], ["gauges", *options, "sh", "-c", script])
     return pid, terminal
 
@@ -99,7 +100,20 @@ def a_closed_terminal_hangs_up_on_the_console():
     assert os.path.exists("hung-up")
 
 
+def the_console_gets_the_terminal_modes():
+    stty = "stty erase ^H intr ^G -ixon; stty -g > outside"
+    assert finish(*start("stty -g > inside", prepare=lambda: os.system(stty))) == 0
+    assert open("inside").read() == open("outside").read()
+
+
+def the_console_gets_open_files():
+    """A shell passes one for an argument such as <(make-config)."""
+    assert finish(*start("cat /dev/fd/9", prepare=lambda: os.dup2(os.open(os.devnull, 0), 9))) == 0
+
+
 for case in [
+    the_console_gets_the_terminal_modes,
+    the_console_gets_open_files,
     flood_of_readings,
     a_long_history_leaves_the_age_as_it_was,
     flood_of_noise,

@@ -52,13 +52,20 @@ fn exit_code(status: exec.ExitStatus, console: Str) -> u8 {
   }
 }
 
+// The terminal's settings, such as which key erases. It's none if there's no terminal.
+fn terminal_modes() -> exec.TerminalModes? {
+  :ok(output) = Exec.standard_stream(:output) else return none
+  if Exec.modes(output) is :ok(modes) { modes } else { none }
+}
+
 fn main() -> u8 {
   options = cli.read<Options>("gauges") catch e { return cli.report(e) }
   command = exec.any_program(options.console.setting(), options.arguments.texts())
+  modes = terminal_modes()  // The full screen is about to change them.
 
   var ending = wrapper.Ending { status: :canceled, last_screen: "" }
   (_, signal) = terminal.full_screen(wrapper.hang_up_grace + 1s, screen => {
-    ending = wrapper.run(screen, command, options.settings())
+    ending = wrapper.run(screen, command, modes, options.settings())
   }) catch _ {
     return io.report(2, "gauges: standard input and output have to be a terminal")
   }

@@ -38,7 +38,12 @@ type Wrapper {
 
 // Runs the console until it exits. If the terminal closes or the task is canceled first, it hangs
 // up on the console, and the status is `:canceled`.
-pub fn run(screen: terminal.Screen, command: Command, settings: session.Settings) -> Ending {
+pub fn run(
+  screen: terminal.Screen,
+  command: Command,
+  modes: exec.TerminalModes?,
+  settings: session.Settings,
+) -> Ending {
   (columns, rows) = screen.size()
   var wrapper = Wrapper {
     session: Session.new(columns, rows, settings),
@@ -48,7 +53,7 @@ pub fn run(screen: terminal.Screen, command: Command, settings: session.Settings
     keys: tui.InputParser.new(system.no_limit),  // A limit would cut a paste in parts.
   }
 
-  wrapper.start(command)
+  wrapper.start(command, modes)
   status = wrapper.relay(screen) catch io.Error(_) { exec.ExitStatus.canceled }
   wrapper.child.stop_all()
   Stdout.write(wrapper.display.restore().bytes)
@@ -59,11 +64,13 @@ fn new_display(mouse: Bool) -> tui.Display {
   tui.Display.new(tui.Modes { mouse, palette: terminal.palette(:output), narrow_box_chars: true })
 }
 
-fn Wrapper.start(edit self, command: Command) {
+fn Wrapper.start(edit self, command: Command, modes: exec.TerminalModes?) {
   options = exec.Start {
     input: :terminal,
     output: :terminal,
     error: :terminal,
+    passes_inherited_fds: true,
+    terminal_modes: modes,
     rows: @session.layout.console_rows,
     columns: @session.layout.columns,
     // The user's own values describe the real terminal, and not the emulated one.

@@ -68,15 +68,18 @@ fn split_parts(text: Str) -> List<Part>? {
 // Returns every match in the line, from left to right. A match can't begin in the middle of a word
 // or a number.
 pub fn Pattern.readings(self, line: [u8]) -> List<Reading> {
-  var found = List<Reading>(), at = 0, matched_to = 0, was_in_name = false
+  var found = List<Reading>(), at = 0, tried_to = 0, was_in_name = false
   while at < line.size {
     (is_in_name, char_size) = first_char(line[at..])
-    if at >= matched_to
-        and not (was_in_name and is_in_name)
-        and not @cuts_number(line[..at])
-        and @match_start(line[at..]) is some((reading, size)) {
-      found.push(reading)
-      matched_to = at + size
+    is_inside = at < tried_to or (was_in_name and is_in_name) or @cuts_number(line[..at])
+    if not is_inside and line[at] != ' ' {
+      if @match_start(line[at..]) is some((reading, size)) {
+        found.push(reading)
+        tried_to = at + size
+      } else if @parts.first() is some(:word) {
+        // A later start in this word would end it at the same place, and fail too.
+        tried_to = at + (field_size(:word, @parts[1..], line[at..]) else 0)
+      }
     }
 
     was_in_name = is_in_name

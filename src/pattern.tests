@@ -90,3 +90,8 @@ test "no part of a number is a total" (front: u16, back: u8) {
   expect found(`{count} on {panel}`, "{number} on A") == ""
   expect found(`{panel}, n={count}`, "A, n={number}") == ""
 }
+
+test "a total is found at the end of the longest line" {
+  expect found(`* {panel} {count}`, "{"=".repeat(65_000)} ! ? A 5") == "A=5"
+  expect found(`{count} on {panel}`, "{" ".repeat(65_000)}! 5 on A") == "A=5"
+}

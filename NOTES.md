@@ -4,14 +4,26 @@
 - **Is a standing total that comes with a history a reading?** If the two are within 250 ms, they
   look like one history, so it isn't. A standing panel goes stale if that happens to every report
   for as long as `--stale`, which is the exception to rule 9.
-- **Is one old line that's printed at every report a restart?** It looks like a counter that has
-  restarted and stands still, so after five seconds it's taken for one, as rule 9 asks.
+- **Can a counter go back to exactly an earlier total, and stand there?** That's taken for an old
+  line, so its panel goes stale, unless one report's counts could bring it there from 0 or from its
+  current total. An old line within that reach passes for a restart if it's repeated for five seconds.
 - **Should a rise that's far too small after a silence be left out?** The panel may have stopped
   counting, or restarted and passed its old total. It's counted, so that a real fault shows. After
   such a restart a healthy panel may be LOW for a window, which is an exception to rule 6.
 - **How far off may a console's timing be?** A rollover is allowed a quarter, so that it loses no
   counts. A restart near the top that fits that margin is counted as one, and may get its panel
-  flagged for a window, which is an exception to rules 4 and 6.
+  flagged for a window. A rollover just after the rate has doubled or halved may miss the margin, so
+  it says `restarted` and loses five seconds or a report. Both are exceptions to rule 4.
+- **Should a flag wait until the other panels have reported?** It doesn't. So when the whole detector
+  stops or starts at once, a healthy panel may be flagged for a few reports, against rule 6. If that's
+  while the shares are first learned, on a slow console or one that reads its panels in turn, the flag
+  may last until `r` is pressed. Waiting would put off every real flag too.
+- **Is a remembered total live if it comes on time and on pace?** It's doubted, for rules 3 and 7. But
+  a counter that has rolled over meets such totals by chance, and that report is missed. With 16 bits
+  and a report every 20 s, the default `--stale` shows a healthy panel as stale about once an hour.
+- **Should a line be read before it ends?** It isn't, since its number may be cut short. So a status
+  line that only ends when it's redrawn is read a report late, and its last report is never read. The
+  age is then one report too old, against rule 7. It could be read after a pause instead.
 
 ## What must always hold
 README.md gives the limits of telling old totals from live ones.
@@ -39,8 +51,10 @@ README.md gives the limits of telling old totals from live ones.
 - A total is doubted if it's among the last 4,096 that were believed, if it's lower and no rollover
   explains it, or if it has risen by over ten times what the rate predicts, plus 100. So is one that
   follows a doubted total within 250 ms.
-- Doubted totals are believed after five seconds. A surge is then counted in full. After a restart,
-  those seconds are left out of the rate.
+- Doubted totals are believed after five seconds. A surge is then counted in full, up to when its
+  last total first came. A lone leap that stands still is left out, unless the rise before it was a
+  leap too. After a restart those seconds are left out. So is the next rise, if the total that counting
+  starts again from had been printed more than once.
 - Remembered or bunched totals are believed only if they come as a live counter's would: within one
   and a half of the panel's intervals of each other and no faster than its rate, or else at its rate
   three times running. Until then they aren't readings, so with a short `--stale` the panel may show
@@ -48,7 +62,8 @@ README.md gives the limits of telling old totals from live ones.
 - A drop is a rollover only if that gives the counts that the rate predicts, to within five standard
   deviations, plus 10, plus a quarter. Before there's a rate, it has to be at most a sixteenth of the
   way round. Among totals that were held up together, it's judged by the last.
-- A rollover while the panel is stale is left out of the rate, since it could be a restart.
+- A rollover while the panel is stale, or before it has a rate, is left out of the rate, since it
+  could be a restart.
 - If a new, lower total is followed by a new one above the current total, and that falls short of
   the rate by more than the same margin, it's a restart at once.
 - If the output in which a panel first appears goes on for over five seconds without a pause, it's
@@ -62,11 +77,19 @@ README.md gives the limits of telling old totals from live ones.
 - What the console echoes is read like the rest of its output.
 - A panel's name is made of letters, digits and `_ - . /`, and its case matters. A panel keeps its
   row until the session ends.
-- If the last two panels that aren't flagged disagree, both are flagged.
-- If the panels don't all fit, the stale and flagged ones come first, and the rule says how many are
-  hidden.
+- A name or a `*` ends at the first place where the pattern's text up to its next field follows.
+- If the last two panels that aren't flagged disagree, both are flagged. If only one panel still
+  counts, it's HIGH and the rest are LOW.
+- Shares aren't learned while no panel counts, or from the first bar of the trend after that.
+- The comparison doesn't wait for a panel that's over a window behind the others.
+- If the panels don't all fit, those that are stale, flagged or have no counts come first, and the
+  rule says how many are hidden.
+- The console starts with the terminal's modes and the shell's open files. Keys are sent as xterm
+  would send them, or else as they came. A paste loses control characters other than tabs and line
+  ends.
 - The console's TERM is xterm-256color, and 10,000 lines of its scrollback are kept.
 - When the console exits, its last screen is printed. If the terminal closes or the wrapper is told
-  to stop, the console gets SIGHUP, and is killed two seconds later.
+  to stop, the console gets SIGHUP, and is killed two seconds later. If the wrapper is killed
+  outright, so is the console.
 - The exit code is 2 for a bad option or no terminal, 127 if the console isn't found, 126 if it can't
   be started, and 128 plus the signal's number if it's killed.

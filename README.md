@@ -26,14 +26,15 @@ The options come first, and then the console's own command. Its exit code is pas
 |-|-|
 | `-p`, `--pattern PATTERN` | How a total is printed. It can be repeated. The default is `panel {panel}: {count}`. |
 | `--window 60s` | The time that rates and shares are averaged over. Make it at least twice the time between reports. |
-| `--stale 30s` | How long a panel may be silent. Make it longer than the time between reports. |
+| `--stale 30s` | How long a panel may be silent. Make it at least three times the time between reports, since one may be missed. |
 | `--sigma 5` | How many standard deviations of counting noise a share may be off. |
 | `--rollover N` | Where the counters go back to 0, if they aren't 16, 24 or 32 bits wide. |
 | `--rows N` | Keep N rows for panels. Otherwise the gauges grow, up to half of the terminal. |
 
 In a pattern, `{panel}` is a name, `{count}` is a whole number such as 1234, 1,234 or 0x4d2, `*` is
 any one word, and a space is any run of blanks. Case and colors are ignored, and a line may hold
-several matches. For example:
+several matches. If the pattern has a comma with no space after it, commas part columns and not
+thousands. For example:
 
     tmp/gauges -p 'ch{panel} hv=* total={count}' sh -c 'for n in $(seq 9); do echo ch1 hv=71V total=${n}00; sleep 1; done'
 
@@ -44,7 +45,7 @@ back, `r` learns the usual shares again, Esc leaves, and a second Ctrl-] is sent
 | Status | Meaning |
 |-|-|
 | `measuring` | There's no rate yet. That takes three reports. |
-| `learning` | The usual share isn't known yet. That takes about a window and a half. |
+| `learning` | The usual share isn't known yet. That takes about a window and a half of counting. |
 | `ok` | The share is within counting noise of the usual one. |
 | `LOW`, `HIGH` | It isn't. The other panels are then judged without this one, so they stay `ok` though their shares move. |
 | `STALE` | The panel has stopped reporting, and this is the age of its last reading. |
@@ -69,20 +70,23 @@ appears is left out of its rate, trend and usual share.
   the console keeps printing it, the panel falls to 0 and is flagged, and isn't stale. The last
   total before a restart is a reading too, until the restarted counter has reported twice.
 - Old totals that keep rising at the live pace for five seconds may be taken for a restart, and
-  counts after that may be false. So may one that's printed again at every report.
+  counts after that may be false. So may one that's repeated for that long, if it's near 0.
 - A panel's last 4,096 totals are remembered, and they're forgotten once the counter goes over them
   again. Any other old total may pass for live, unless its history goes on to the present. So may a
   report that was missed because it came in the same piece as a history.
 - A pause of 250 ms ends a piece of output, so lines that come more slowly are each printed alone.
 - A panel's name and its whole total have to be printed on one line. A full-screen console that
   rewrites only the digits that changed isn't read, and its panels go stale.
-- A counter that goes all the way round between two readings reads low. So may one that restarts
-  and gets back to its old total before it has printed a lower one that's new.
+- A counter that goes over a third of the way round between two readings may never get a rate, and
+  one that goes all the way reads low. So may one that restarts and gets back to its old total before
+  it has printed a lower one that's new.
 - A restart just short of a rollover is counted as one, if that gives about the expected counts.
   The longer the silence around it, the more counts can be wrong. Like a low reading, that may get a
   panel flagged for a window.
 - The usual shares are learned in each session, apart from the times when a panel is flagged. So a
   panel that's already faulty at the start is learned as it is.
+- Shares can't say which side has changed. If most panels fade alike, it's the others that are HIGH.
+- When all the panels stop or start at once, one may be flagged for a few reports.
 
 ## What's proved, and what's tested
 Proved of the screen:
@@ -98,7 +102,8 @@ Proved of any total:
   totals have been in doubt for five seconds.
 - The counts that a total adds are exactly how far the counter has moved.
 - A drop adds counts only if a rollover would give the expected ones, within the margin in NOTES.md.
-  So it never adds over twice as many plus 20, if at most a million million are expected.
+  So it never adds over twice as many plus 20, if at most a million million are expected. That's no
+  limit before there's a rate, but a drop that's printed alone is then proved not to be measured.
 - A new, lower total that no rollover explains is a restart exactly when it carries on five seconds
   of doubted totals.
 - No totals can make a rate or a trend's bar negative or not a number, or crash the panel that reads
@@ -108,11 +113,12 @@ Proved of a total that's printed alone (src/panel_rules.stet):
 - All that it can put into the rate is the counter's movement, over the time since the last
   measurement. One that settles a restart puts in nothing.
 - If the panel is neither stale nor in doubt, a new total is a reading if it's an ordinary rise or a
-  rollover that's on pace, and it's measured in full. The first rise isn't measured, and the claim
-  leaves out a rise past where an earlier run ended.
+  rollover that's on pace, and it's measured in full. The first rise isn't measured, nor is a
+  rollover before there's a rate, or the rise after counting starts again from a standing total. The
+  claim leaves out a rise past where an earlier run ended.
 - Such a panel's standing total is a reading too, and once it has stood a while, one of no counts.
-- An earlier total that's remembered changes no age, rate or trend, unless it carries on from totals
-  that are in doubt.
+- An earlier total that's remembered changes no age, rate or trend, unless it's no lower than a total
+  that's in doubt. So the same old line printed twice running is only tested.
 
 Proved of several totals in one piece of output:
 - A history leaves a panel exactly as it was, if it's all remembered, comes on its own within 250 ms,
@@ -139,6 +145,6 @@ Only tested:
 - Keys, pastes, the mouse, resizing, signals and exit codes, on a simulated machine, and all but the
   mouse on real pseudo-terminals.
 - Shares and flags. Hours of simulated muons under a changing sky raise none, and faults are flagged
-  within a window.
+  within a window. A late start or a later pause leaves no lasting flag, and silent panels hide none.
 
 NOTES.md has the open questions and the finer rules.

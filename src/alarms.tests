@@ -1,0 +1,100 @@
+// What the gauges say when a console is interrupted: healthy panels raise no alarm, and faults do.
+import ./session { Session, Settings }
+
+// Prints `output` at each second, and half a second later gives `look` the words of A's, B's and
+// C's rows, once they've all appeared.
+fn watch(
+  seconds: Int,
+  output: fn(Int) -> Text,
+  look: fn(Int, [Text]),
+  settings: Settings = Settings {},
+) {
+  var session = Session.new(60, 10, settings)
+  for second in 0..=seconds {
+    _ = session.show_output(output(second), 1s * second)
+    session.review(1s * second + 500ms)
+    if second < 10 { continue }
+    look(second, session.frame().text().lines()[1..4].map(row => row.words().list().join(" ")))
+  }
+}
+
+const names = ["A", "B", "C"]
+
+fn status_line(totals: [Int]) -> Text {
+  "panel A: {totals[0]}  panel B: {totals[1]}  panel C: {totals[2]}"
+}
+
+// Each panel reports every `period` seconds: on one line if that's 1, and otherwise in turn.
+fn report(second: Int, period: Int, totals: [Int]) -> Text {
+  if period == 1 { return "{status_line(totals)}\r\n" }
+  if second % (period / 3) != 0 { return "" }
+
+  turn = second % period / (period / 3)
+  "panel {names[turn]}: {totals[turn]}\r\n"
+}
+
+fn steady(second: Int) -> Int { 10_000 + 100 * second }
+
+fn paused(second: Int, from: Int, to: Int) -> Int {
+  steady(min(second, from) + max(second - to, 0))
+}
+
+fn is_flagged(row: Str) -> Bool { row.contains("LOW") or row.contains("HIGH") }
+fn rate_in(row: Str) -> F64? { (try row.words().get(1)).to_float() }
+
+test "a pause of the whole detector flags none of the panels that report in turn" {
+  period = each(15, 3)
+  watch(
+    450,
+    second => report(second, period, [paused(second, 200, 300); 3]),
+    (second, rows) => {
+      for row in rows {
+        expect not is_flagged(row) and not row.contains("STALE") and not row.contains("no peers")
+        if second == 290 { expect row.contains("no counts") }
+        if second == 450 { expect rate_in(row) == 100.0 and row.contains(" ok ") }
+      }
+    },
+  )
+}
+
+test "a pause during the first learning leaves the usual shares true" {
+  watch(
+    400,
+    second => report(second, 15, [paused(second, 20, 120); 3]),
+    (second, rows) => {
+      for row in rows {
+        expect not is_flagged(row)
+        if second < 400 { continue }
+
+        words = row.words().list()
+        expect words[3] == "ok"
+        expect words[5].trim_suffix("%").to_float() is some(usual) and 32.8 <= usual <= 33.8
+      }
+    },
+  )
+}
+
+test "a pause of two reports during the first learning leaves no flag" {
+  watch(
+    450,
+    second => report(second, 15, [paused(second, 30, 60); 3]),
+    (second, rows) => {
+      if second >= 300 { expect rows.all(row => row.contains(" ok ")) }
+    },
+  )
+}
+
+test "a panel that halves is LOW in time, and alone, with a pause before that or without" {
+  (period, halves_at, due) = each((1, 200, 220), (15, 200, 260), (15, 300, 420))
+  watch(
+    500,
+    second => {
+      total = paused(second, 200, halves_at)
+      report(second, period, [total, total, total - 50 * max(second - halves_at, 0)])
+    },
+    (second, rows) => {
+      expect not is_flagged(rows[0]) and not is_flagged(rows[1])
+      if second >= due - 1 { expect rows[2].contains("LOW") }
+    },
+  )
+}

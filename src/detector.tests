@@ -1,3 +1,4 @@
+import arrays
 import random
 import ./pretend { poisson }
 
@@ -170,25 +171,120 @@ type Brightness = Int where 1 <= it <= 300
 type Second = Int where 0 <= it <= 200
 type Interval = Int where 1 <= it <= 20
 
-// It comes at the start, or once the shares are known. NOTES.md asks about one that comes between.
+// A console may print each total as it's read, or do that only while the detector counts, or print
+// them all every second.
+type Habit = reports | falls_silent | reprints
+
+// README.md asks for a window of at least two reports.
+type SlowInterval = Int where 1 <= it <= 30
+
+data Rig { rates: [Brightness; 4], period: SlowInterval, is_staggered: Bool, habit: Habit }
+data Pause { from: Int, to: Int }
+
+fn Rig.settings(self) -> Settings { Settings { stale_after: max(30s, 3s * @period) } }
+
+// Each panel's counter is at `counted(panel, seconds of counting)`.
+fn Rig.total(
+  self,
+  number: Int,
+  second: Int,
+  pauses: [Pause],
+  counted: fn(Int, Int) -> Int,
+) -> Int? {
+  turn = if @is_staggered { number * @period / 4 } else { 0 }
+  read_at = second - (second - turn).floor_mod(@period)
+  is_printed = match @habit {
+    :reports => read_at == second
+    :falls_silent => read_at == second and not pauses.any(pause => pause.from < second < pause.to)
+    :reprints => read_at >= 0
+  }
+
+  if not is_printed { return none }
+  lost = pauses.sum(pause => read_at.clamp(pause.from, pause.to) - pause.from)
+  counted(number, read_at - lost)
+}
+
+fn Rig.watch_healthy(self, pauses: [Pause], seconds: Int, look: fn(Int, List<Gauge>)) {
+  watch(
+    4,
+    seconds,
+    (number, second) => @total(number, second, pauses, (panel, time) => @rates[panel] * time),
+    look,
+    @settings(),
+  )
+}
+
 test "a pause that all the panels share leaves no flag behind" (
   rates: [Brightness; 4],
   period: Interval,
   is_staggered: Bool,
-  stops_at: Second?,
+  habit: Habit,
+  stops_at: Second,
+  is_learned: Bool,
   length: Second,
 ) {
-  stop = stops_at.map(second => 180 + second) else 0
+  from = stops_at + if is_learned { 180 } else { 0 }
+
+  // During the first learning it has to last two reports, which is a limit in README.md.
+  to = from + if 0 < from < 180 { max(length, 2 * period) } else { length }
+  rig = Rig { rates, period, is_staggered, habit }
+  rig.watch_healthy([Pause { from, to }], to + 300, (second, gauges) => {
+    if second >= to + 200 { expect letters(gauges) == "oooo" }
+  })
+}
+
+type Schedule = List<(Second, Second)> where 1 <= it.size <= 3
+
+test "pauses of a window or longer never get a healthy panel flagged" (
+  rig: Rig,
+  schedule: Schedule,
+) {
+  var pauses = List<Pause>(), end = 0
+  for (counting, longer_by) in schedule {
+    pauses.push(Pause { from: end + counting, to: end + counting + 60 + longer_by })
+    end += counting + 60 + longer_by
+  }
+
+  rig.watch_healthy(pauses, end + 300, (second, gauges) => {
+    expect not has_flag(gauges)
+    if second >= end + 240 { expect letters(gauges) == "oooo" }
+  })
+}
+
+// These are bright enough for a fault to show in a few seconds.
+type FullBrightness = Int where 100 <= it <= 300
+
+test "a panel that halves or stops is soon LOW, and alone, and a pause doesn't hide it" (
+  rates: [FullBrightness; 4],
+  period: Interval,
+  is_staggered: Bool,
+  stops: Bool,
+  fault_at: Second,
+  pause_after: Second,
+  longer_by: Second,
+) {
+  rig = Rig {
+    rates: arrays.map(rates, rate => Brightness(rate)),
+    period,
+    is_staggered,
+    habit: :reports,
+  }
+
+  fault = 150 + fault_at
+  pause = Pause { from: fault + pause_after, to: fault + pause_after + 60 + longer_by }
+  allowed = if period == 1 { 20 } else { max(60, 4 * period) }
   watch(
     4,
-    stop + length + 300,
-    (number, second) => {
-      turn = if is_staggered { number * period / 4 } else { 0 }
-      counting = min(second, stop) + max(second - stop - length, 0)
-      if second % period == turn { rates[number] * counting } else { none }
-    },
+    pause.to + 300,
+    (number, second) => rig.total(number, second, [pause], (panel, time) => {
+      lost = if panel == 2 { rates[panel] * max(time - fault, 0) } else { 0 }
+      rates[panel] * time - if stops { lost } else { lost / 2 }
+    }),
     (second, gauges) => {
-      if second >= stop + length + 200 { expect letters(gauges) == "oooo" }
+      expect not has_flag(gauges.filter(gauge => gauge.name != "2"))
+      if fault + allowed <= second + 1 <= pause.from or second + 1 >= pause.to + 2 * allowed {
+        expect letters(gauges) == "ooLo"
+      }
     },
   )
 }

@@ -14,10 +14,6 @@
   counts. A restart near the top that fits that margin is counted as one, and may get its panel
   flagged for a window. A rollover just after the rate has doubled or halved may miss the margin, so
   it says `restarted` and loses five seconds or a report. Both are exceptions to rule 4.
-- **Should a flag wait until the other panels have reported?** It doesn't. So when the whole detector
-  stops or starts at once, a healthy panel may be flagged for a few reports, against rule 6. If that's
-  while the shares are first learned, on a slow console or one that reads its panels in turn, the flag
-  may last until `r` is pressed. Waiting would put off every real flag too.
 - **Is a remembered total live if it comes on time and on pace?** It's doubted, for rules 3 and 7. But
   a counter that has rolled over meets such totals by chance, and that report is missed. With 16 bits
   and a report every 20 s, the default `--stale` shows a healthy panel as stale about once an hour.
@@ -40,6 +36,8 @@ README.md gives the limits of telling old totals from live ones.
 7. A silent panel shows the true age of its last reading, however often I print the history.
 8. Printing the history never raises or lowers a rate, and never gets a healthy panel flagged.
 9. A panel that keeps reporting a total that stands still falls to 0 and is flagged, and isn't stale.
+10. Pausing the whole detector for a window or longer never gets a healthy panel flagged, and doesn't
+    hide a faulty one afterward.
 
 ## Other rules
 - A piece of output ends when a panel has had no total for 250 ms, and its totals are read then.
@@ -80,7 +78,13 @@ README.md gives the limits of telling old totals from live ones.
 - A name or a `*` ends at the first place where the pattern's text up to its next field follows.
 - If the last two panels that aren't flagged disagree, both are flagged. If only one panel still
   counts, it's HIGH and the rest are LOW.
-- Shares aren't learned while no panel counts, or from the first bar of the trend after that.
+- Shares aren't learned while no panel counts. Nor are they learned or compared around the reports in
+  which a panel stopped or started, unless another counted steadily then, by 20 or more a report.
+- A panel has stopped if its rate was lowered by a standing total, or if its next rise is over half
+  an interval late and counts are missing. If it counts under five a report, only a restart, a leap
+  or a window of silence counts as a stop.
+- A report is compared once a later one shows that counting went on. There's no wait if all the
+  panels rose together, within 50 ms.
 - The comparison doesn't wait for a panel that's over a window behind the others.
 - If the panels don't all fit, those that are stale, flagged or have no counts come first, and the
   rule says how many are hidden.

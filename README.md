@@ -44,8 +44,8 @@ back, `r` learns the usual shares again, Esc leaves, and a second Ctrl-] is sent
 ## Reading the gauges
 | Status | Meaning |
 |-|-|
-| `measuring` | There's no rate yet. That takes three reports. |
-| `learning` | The usual share isn't known yet. That takes about a window and a half of counting. |
+| `measuring` | There's no rate yet, which takes three reports, or nothing to compare yet after a pause. |
+| `learning` | The usual share isn't known yet. That takes about a window and a half of counting, and a few reports. |
 | `ok` | The share is within counting noise of the usual one. |
 | `LOW`, `HIGH` | It isn't. The other panels are then judged without this one, so they stay `ok` though their shares move. |
 | `STALE` | The panel has stopped reporting, and this is the age of its last reading. |
@@ -55,6 +55,11 @@ back, `r` learns the usual shares again, Esc leaves, and a second Ctrl-] is sent
 
 The ± is one standard deviation of counting noise. Each bar of a trend is a twelfth of the window,
 on a scale from 0, and a dot is a time with no measurement.
+
+The whole detector may be paused, as between runs. The reports in which it stopped and started are
+left out of the shares, so a flag may wait for a report or two. A panel that counts 100 a second and
+then halves or stops is LOW within 20 seconds if it reports each second, and within a window if the
+panels report in turn every 15 seconds.
 
 ## Old totals
 A history is one piece of output that gives several totals for a panel, not all the same, and takes
@@ -86,7 +91,10 @@ appears is left out of its rate, trend and usual share.
 - The usual shares are learned in each session, apart from the times when a panel is flagged. So a
   panel that's already faulty at the start is learned as it is.
 - Shares can't say which side has changed. If most panels fade alike, it's the others that are HIGH.
-- When all the panels stop or start at once, one may be flagged for a few reports.
+- A pause of the whole detector that's shorter than a window may raise a brief flag, which is gone
+  four windows after it ends. But one of less than two reports may go unnoticed, and so may a short
+  one if a panel has only a few dozen counts in a report. If that's during the first learning, the
+  flag may last until `r` is pressed.
 
 ## What's proved, and what's tested
 Proved of the screen:
@@ -145,6 +153,7 @@ Only tested:
 - Keys, pastes, the mouse, resizing, signals and exit codes, on a simulated machine, and all but the
   mouse on real pseudo-terminals.
 - Shares and flags. Hours of simulated muons under a changing sky raise none, and faults are flagged
-  within a window. A late start or a later pause leaves no lasting flag, and silent panels hide none.
+  within a window. Drawn pauses at any time, on consoles that report together or in turn every 1 to
+  30 seconds, flag no healthy panel and hide no fault. Nor do silent panels hide one.
 
 NOTES.md has the open questions and the finer rules.

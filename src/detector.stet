@@ -2,6 +2,8 @@
 import ./history { Amount, Rate, Tally, slots_per_window }
 import ./panel { Panel, Settings }
 import ./pattern { Reading }
+import ./pauses { Pauses }
+import ./runs { Span }
 import ./shares { Sample, Usual, Verdict }
 
 pub const trend_slots = 60
@@ -16,6 +18,7 @@ pub type State =
 pub type Share =
   | learning  // The usual share isn't known yet.
   | alone     // There's no other panel to compare it with.
+  | waiting   // There's nothing to compare yet, as after a pause.
   | compared(Verdict)
 
 pub data Gauge {
@@ -78,8 +81,12 @@ pub fn Detector.review(edit self, now: Duration) -> List<Gauge> {
   claim every position, member in @members { describes(result[position], member, now) }
 
   for edit member in @members { member.panel.catch_up(now) }
-  @move_window(now)
-  verdicts = @compare(now)
+  pauses = @pauses(now)
+  blurred = @blurred_slots(pauses)
+  current = @current_positions(now)
+  @move_window(@window_end(current, pauses), blurred)
+  verdicts = @compare(now, blurred)
+  has_peers = current.count(position => @is_learned(@members[position])) > 1
 
   var gauges = List<Gauge>()
   for position, member in @members {
@@ -88,7 +95,8 @@ pub fn Detector.review(edit self, now: Duration) -> List<Gauge> {
 
     share: Share = match verdicts[position] {
       some(verdict) => :compared(verdict)
-      none => if @members.size > 1 and not @is_learned(member) { :learning } else { :alone }
+      none if @members.size > 1 and not @is_learned(member) => :learning
+      none => if has_peers { :waiting } else { :alone }
     }
 
     gauges.push(gauge_of(member.name, member.panel, share, now, @settings.window))
@@ -107,23 +115,67 @@ spec fn describes(gauge: Gauge, member: Member, now: Duration) -> Bool {
   }
 }
 
-// Moves the window up to where most of the live panels have been measured, so that neither an early
-// panel nor a late one decides it. The slots that it leaves have been judged, and can be learned.
-fn Detector.move_window(edit self, now: Duration) {
-  var live = @members.filter_map(member => {
-    if member.panel.stale_age(now) is none { member.panel.last_slot() } else { none }
-  })
+fn Detector.pauses(self, now: Duration) -> Pauses {
+  var latest_rises = List<Span?>()
+  for member in @members {
+    if member.panel.stale_age(now) is none { latest_rises.push(member.panel.runs.latest_rise()) }
+  }
 
-  // A panel that's a whole window behind isn't waited for, though it may not be stale yet.
-  newest = live.max() else return
-  live.retain(slot => slot >= newest - slots_per_window)
+  Pauses.new(@members.flat_map(member => member.panel.runs.steady_times()), latest_rises)
+}
 
-  start = live.sorted()[(live.size - 1) / 2] - slots_per_window + 1
+// The slots from the window on in which the whole detector may have stopped or started. Each
+// panel's reports put that at a different time, so they're neither compared nor learned.
+fn Detector.blurred_slots(self, pauses: Pauses) -> Set<Int> {
+  var blurred = Set<Int>()
+  for member in @members {
+    slots = member.panel.history
+    oldest = max(@window_start, member.panel.last_slot() - history.kept_slots)
+    for edge in member.panel.runs.edges() {
+      if not pauses.may_explain(edge.time) { continue }
+
+      for slot in max(edge.blurred.from / slots.slot_time, oldest)..=slots.slot_at(
+        edge.blurred.to
+      ) {
+        if slots.get(slot).seconds > 0.0 { blurred.add(slot) }
+      }
+    }
+  }
+
+  blurred
+}
+
+// The live panels, apart from any that's a whole window behind, though it may not be stale yet.
+fn Detector.current_positions(self, now: Duration) -> List<Int> {
+  var live = List.filled_by(@members.size, position => position)
+  live.retain(position => @members[position].panel.stale_age(now) is none)
+  newest = live.map(position => @members[position].panel.last_slot()).max() else return []
+  live.filter(position => @members[position].panel.last_slot() >= newest - slots_per_window)
+}
+
+// The last slot in which most of these panels have been measured, so that neither an early panel
+// nor a late one decides it. It stops short of any report that may yet turn out to begin a pause.
+fn Detector.window_end(self, positions: [Int], pauses: Pauses) -> Int? {
+  measured = positions.map(position => @members[position].panel.last_slot()).sorted()
+  var end = try measured.get((measured.size - 1) / 2)
+  for position in positions {
+    source = @members[position].panel
+    if source.runs.open_edge() is some(edge) and pauses.may_explain(edge) {
+      end = min(end, edge.from / source.history.slot_time - 1)
+    }
+  }
+
+  end
+}
+
+// The slots that the window leaves have been judged, and can be learned.
+fn Detector.move_window(edit self, end: Int?, blurred: Set<Int>) {
+  start = (end else return) - slots_per_window + 1
   if start <= @window_start { return }
 
   var usuals = @members.map(member => member.usual)
   for slot in @window_start..min(start, @window_start + slots_per_window) {
-    if not @shows_shares(slot) { continue }
+    if blurred.has(slot) or not @has_counts(slot) { continue }
 
     shares.learn(edit usuals, @members.map(member => {
       if slot <= member.suspect_through { Tally {} } else { member.panel.history.get(slot) }
@@ -134,13 +186,7 @@ fn Detector.move_window(edit self, now: Duration) {
   @window_start = start
 }
 
-// A slot says nothing about the shares if no panel was counting. The first of several after such a
-// pause misleads, since each panel's reports put the start at a different time.
-fn Detector.shows_shares(self, slot: Int) -> Bool {
-  is_start = not @has_counts(slot - 1) and @has_counts(slot + 1)
-  @has_counts(slot) and not is_start
-}
-
+// A slot says nothing about the shares if no panel was counting.
 fn Detector.has_counts(self, slot: Int) -> Bool {
   @members.any(member => member.panel.history.get(slot).counts > 0.0)
 }
@@ -150,13 +196,14 @@ fn Detector.is_learned(self, member: Member) -> Bool {
 }
 
 // Returns each member's verdict, and notes which are flagged.
-fn Detector.compare(edit self, now: Duration) -> List<Verdict?> {
+fn Detector.compare(edit self, now: Duration, blurred: Set<Int>) -> List<Verdict?> {
   var positions = List<Int>(), samples = List<Sample>()
   for position, member in @members {
     if member.panel.stale_age(now) is not none or not @is_learned(member) { continue }
 
     var window = [Tally {}; slots_per_window]
     for slot in 0..slots_per_window {
+      if blurred.has(@window_start + slot) { continue }
       window[slot] = member.panel.history.get(@window_start + slot)
     }
 

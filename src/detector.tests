@@ -251,6 +251,38 @@ test "pauses of a window or longer never get a healthy panel flagged" (
   })
 }
 
+test "a long silence at the start isn't taken for the length of a later pause" {
+  rig = Rig { rates: [1, 1, 1, 1], period: 26, is_staggered: false, habit: :falls_silent }
+  pauses = [Pause { from: 0, to: 182 }, Pause { from: 234, to: 294 }]
+  rig.watch_healthy(pauses, 500, (second, gauges) => {
+    if second >= 450 { expect letters(gauges) == "oooo" }
+  })
+}
+
+test "dim panels don't learn their shares from counts that are spread over a silent pause" {
+  rig = Rig { rates: [1, 1, 2, 2], period: 2, is_staggered: true, habit: :falls_silent }
+  pauses = [Pause { from: 2, to: 62 }, Pause { from: 65, to: 125 }]
+  rig.watch_healthy(pauses, 300, (_, gauges) => { expect not has_flag(gauges) })
+}
+
+test "a console that prints some totals twice isn't taken to be pausing" (
+  rate: FullBrightness,
+  read_every: Interval,
+) {
+  watch(
+    3,
+    300,
+    (number, second) => {
+      read_at = 10 * second / (10 + read_every) * (10 + read_every)
+      rate * (2 * read_at - if number == 2 { max(read_at - 2000, 0) } else { 0 }) / 20
+    },
+    (second, gauges) => {
+      if 120 <= second <= 200 { expect letters(gauges) == "ooo" }
+      if second >= 230 { expect letters(gauges) == "ooL" }
+    },
+  )
+}
+
 // These are bright enough for a fault to show in a few seconds.
 type FullBrightness = Int where 100 <= it <= 300
 

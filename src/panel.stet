@@ -1,8 +1,10 @@
 // One detector panel: when its counts came, what its rate is, and whether it's still reporting.
 import ./counter { Counter, Doubt, Rollover, burst_time, settling_time }
 import ./history { Amount, History, Rate }
+import ./intervals { Intervals }
 import ./pattern { Total }
 import ./piece { Piece, Printed }
+import ./runs { Rise, Runs, Span }
 
 part panel_rules
 
@@ -30,6 +32,7 @@ type Fit = in_step | late(Duration) | out_of_step
 
 pub type Panel {
   pub readonly history: History,
+  pub readonly runs: Runs,
   pub readonly measured_to: Duration,
   // It's `read_at`, or the time of a lone total that came before the panel went stale and is being
   // held. So the wait for the end of a piece doesn't make a punctual panel stale.
@@ -42,6 +45,7 @@ pub type Panel {
   read_at: Duration,
   // The time between reports, going by the last two.
   interval: Duration,
+  intervals: Intervals = Intervals.new(),
   believed_at: Duration,
   changed_at: Duration,
   // The last total that looked live, even if it was doubted.
@@ -72,6 +76,7 @@ pub fn Panel.new(total: Total, at: Duration, settings: Settings) -> Panel {
 
   Panel {
     history: History.new(settings.window),
+    runs: Runs.new(settings.window),
     measured_to: at,
     heard_at: at,
     stale_after: settings.stale_after,
@@ -155,6 +160,7 @@ pub fn Panel.catch_up(edit self, now: Duration) {
   // The first output may have been read in parts, in case it was a fast console's and had no end.
   if @appeared_at.take() is some(at) and last_at - at < settling_time {
     @history.clear()
+    @runs.clear()
     @pace = none
     @patience = @stale_after
     @has_risen = false
@@ -284,6 +290,7 @@ fn Panel.end_piece(edit self) {
   held = @piece.take() else return
   @heard_at = @read_at
   began = held.first().at
+  doubted_at = if @latest > @counter.total { @counter.doubt?.reached_at } else { none }
   news = held.news(@counter.total, total => @has_reached(total, began) or @remembers(total))
   if not news.is_empty() {
     // A live report among old totals may be missed. It mustn't pass for new if it's printed again.
@@ -301,11 +308,12 @@ fn Panel.end_piece(edit self) {
     if not (goes_on and @counter.total == held.last().total) { @remember_missed(likely) }
   }
 
-  @end_burst(began)
+  @end_burst(began, doubted_at)
 
   if @heard_at > @read_at {
     @is_bunched = held.is_mixed or held.follows_on
     @interval = @heard_at - @read_at
+    @intervals.add(@interval)
     @read_at = @heard_at
   }
 }
@@ -466,13 +474,26 @@ fn Panel.reached_at(self, line: Printed) -> Duration {
   if @pace is not none and is_unmeasured { doubt.reached_at } else { line.at }
 }
 
-fn Panel.end_burst(edit self, began: Duration) {
+fn Panel.end_burst(edit self, began: Duration, doubted_at: Duration?) {
   proved require @piece is none
 
   // The counts are measured once, over the time since the last measurement.
   claim @burst is none and identical(@outcome(), old @outcome())
 
   burst = @burst.take() else return
+  if @appeared_at != began {
+    time = Span { from: @measured_to, to: burst.latest }
+    rise = Rise {
+      time,
+      counts: burst.counts,
+      read_at: @read_at,
+      changed_at: @changed_at,
+      doubted_at,
+    }
+
+    @runs.add(rise, @intervals)
+  }
+
   if burst.is_measured {
     @measure(burst.latest, burst.counts)
     @patience = min(max((burst.latest - @changed_at) * 3, least_patience), @stale_after)
@@ -504,6 +525,7 @@ fn Panel.measure(edit self, to: Duration, counts: Amount) {
   proved require @piece is none and @burst is none and @measured_to <= to
 
   @history.add(@measured_to, to, counts)
+  @runs.note_measurement(to)
   @measured_to = to
   if @rate() is some(rate) { @pace = rate.value }
 }

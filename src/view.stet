@@ -110,6 +110,7 @@ fn status_of(gauge: Gauge) -> (Text, tui.Color) {
     (:live(rate, _), none) if rate.value == 0.0 => ("no counts", :yellow)
     (:live(_, :learning), none) => ("learning", :cyan)
     (:live(_, :alone), none) => ("no peers", :cyan)
+    (:live(_, :waiting), none) => ("measuring", :cyan)
     (:live(_, :compared(_)), none) => ("ok", :green)
   }
 }

@@ -17,12 +17,13 @@ test "each state has its row" {
     Gauge { ..live("bottom", 7.25), restart_age: 12s },
     live("new", 3.0),
     live("only", 3.0, :alone),
+    live("paused", 3.0, :waiting),
     live("dead", 0.0),
     Gauge { name: "east", state: :stale(95s), trend: [40.0, none, none] },
     Gauge { name: "west", state: :measuring },
   ]
 
-  expect draw(gauges, 62, 11, "").text().trim_end() == """
+  expect draw(gauges, 62, 12, "").text().trim_end() == """
      PANEL  COUNTS/S        STATUS            SHARE  USUAL  TREND
      top       41.80 ±0.80  ok                25.1%  25.0%  ·▄▄
      north     20.00 ±0.80  LOW by 7.3σ        9.0%  25.0%  ·▄▄
@@ -30,6 +31,7 @@ test "each state has its row" {
      bottom    7.250 ±0.80  restarted 12s                   ·▄▄
      new       3.000 ±0.80  learning                        ·▄▄
      only      3.000 ±0.80  no peers                        ·▄▄
+     paused    3.000 ±0.80  measuring                       ·▄▄
      dead      0.000 ±0.80  no counts                       ·__
      east          -        STALE for 1m35s                 ▄··
      west          -        measuring

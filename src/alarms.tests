@@ -98,3 +98,37 @@ test "a panel that halves is LOW in time, and alone, with a pause before that or
     },
   )
 }
+
+test "a status line that's redrawn isn't stale, and its last report has its true age" {
+  watch(
+    260,
+    second => {
+      if second <= 200 and second % 20 == 0 { return "\r{status_line([steady(second); 3])}" }
+      if second == 240 { "\n" } else { "" }
+    },
+    (second, rows) => {
+      for row in rows {
+        expect row.contains("STALE") == (second >= 230)
+        if 41 <= second < 230 { expect rate_in(row) == 100.0 }
+        if second == 250 { expect row.contains("STALE for 50s") }
+        if second == 259 { expect row.contains("STALE for 59s") }
+      }
+    },
+  )
+}
+
+test "a number that's cut short for two seconds is no restart" {
+  watch(
+    200,
+    second => match second {
+      100 => status_line([20_000, 20_000, 200])
+      101 => ""
+      102 => "00\r\n"
+      else => report(second, 1, [steady(second); 3])
+    },
+    (_, rows) => {
+      expect not rows.any(is_flagged) and not rows[2].contains("restarted")
+      expect rate_in(rows[2]) is some(rate) and 95.0 <= rate <= 105.0
+    },
+  )
+}

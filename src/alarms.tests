@@ -14,8 +14,12 @@ fn watch(
     _ = session.show_output(output(second), 1s * second)
     session.review(1s * second + 500ms)
     if second < 10 { continue }
-    look(second, session.frame().text().lines()[1..4].map(row => row.words().list().join(" ")))
+    look(second, rows_of(session))
   }
+}
+
+fn rows_of(session: Session) -> List<Text> {
+  session.frame().text().lines()[1..4].map(row => row.words().list().join(" "))
 }
 
 const names = ["A", "B", "C"]
@@ -129,6 +133,110 @@ test "a number that's cut short for two seconds is no restart" {
     (_, rows) => {
       expect not rows.any(is_flagged) and not rows[2].contains("restarted")
       expect rate_in(rows[2]) is some(rate) and 95.0 <= rate <= 105.0
+    },
+  )
+}
+
+// What a console prints before a report and after it. Only the first ends the line.
+table Style    | before: Str         | after: Str {
+  whole_line   | ""                  | "\r\n"
+  returned     | "\r"                | ""
+  erased       | "\r\u{1b}[2K"       | " \u{1b}[0m"
+  late_end     | "\r\n"              | ""
+  from_the_top | "\u{1b}[H\u{1b}[2J" | "  daq> "
+}
+
+// What it prints each second in between.
+table Filler | text: Str {
+  nothing    | ""
+  dots       | " ."
+  spinner    | " \u{8}"
+  cursor     | "\u{1b}[?25h"
+}
+
+type Interval = Int where 1 <= it <= 25
+type Reports = Int where 3 <= it <= 8
+
+test "however a report's line ends, the age runs from its printing and the rate is true" (
+  style: Style,
+  filler: Filler,
+  period: Interval,
+  reports: Reports,
+  ends_after: Interval,
+) {
+  last = period * (reports - 1)
+  watch(
+    last + 59,
+    second => {
+      if second <= last and second % period == 0 {
+        return "{style.before}{status_line([steady(second); 3])}{style.after}"
+      }
+
+      if second == last + 2 * ends_after { "\r\n" } else { filler.text }
+    },
+    (second, rows) => {
+      for row in rows {
+        if second >= last + 30 {
+          expect row.contains("STALE for {second - last}s")
+        } else if second > 2 * period + 1 {
+          expect rate_in(row) == 100.0
+        }
+      }
+    },
+  )
+}
+
+type Cut = Int where 0 <= it <= 50
+
+// The totals are near the top of 16 bits, where the front of one can pass for a rollover.
+test "wherever a line stalls, it comes to what it would have if the rest had been a new line" (
+  cut: Cut,
+  stall: Interval,
+  short_of_top: Interval,
+  has_commas: Bool,
+) {
+  var stalled = Session.new(90, 10, Settings {}), parted = Session.new(90, 10, Settings {})
+  var rest = "", unfinished = ""
+  for second in 0..80 {
+    var whole = "", front = ""
+    for name in names {
+      total = (65_480 + 100 * (second - 19 - short_of_top)) % 65_536
+      whole.add(" panel {name}: {if has_commas { total.with_commas() } else { "{total}" }}")
+      if whole.size <= cut { front = whole }
+    }
+
+    if second == 20 {
+      _ = stalled.show_output(whole.first_bytes(cut), 20s)
+      _ = parted.show_output("{front}\r\n", 20s)
+      (rest, unfinished) = (whole[min(cut, whole.size)..], whole[front.size..])
+    } else if second == 20 + stall {
+      _ = stalled.show_output("{rest}\r\n", 1s * second)
+      _ = parted.show_output("{unfinished}\r\n", 1s * second)
+    } else if not (20 < second < 20 + stall) {
+      _ = stalled.show_output("{whole}\r\n", 1s * second)
+      _ = parted.show_output("{whole}\r\n", 1s * second)
+    }
+
+    stalled.review(1s * second + 500ms)
+    parted.review(1s * second + 500ms)
+    if second >= 20 + stall { expect rows_of(stalled) == rows_of(parted) }
+  }
+}
+
+test "a history that ends with a status line leaves a silent panel's age as it was" {
+  style = each(Style.all)
+  watch(
+    95,
+    second => {
+      if second <= 40 { return report(second, 1, [steady(second); 3]) }
+      if second % 10 != 0 { return "" }
+
+      lines = List.filled_by(41, earlier => status_line([steady(earlier); 3]))
+      "\r\n{lines[..40].join("\r\n")}\r\n{style.before}{lines[40]}{style.after}"
+    },
+    (second, rows) => {
+      if second < 70 { expect rate_in(rows[2]) == 100.0 }
+      if second >= 70 { expect rows[2].contains("STALE for {second - 40}s") }
     },
   )
 }

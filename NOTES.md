@@ -17,9 +17,6 @@
 - **Is a remembered total live if it comes on time and on pace?** It's doubted, for rules 3 and 7. But
   a counter that has rolled over meets such totals by chance, and that report is missed. With 16 bits
   and a report every 20 s, the default `--stale` shows a healthy panel as stale about once an hour.
-- **Should a line be read before it ends?** It isn't, since its number may be cut short. So a status
-  line that only ends when it's redrawn is read a report late, and its last report is never read. The
-  age is then one report too old, against rule 7. It could be read after a pause instead.
 
 ## What must always hold
 README.md gives the limits of telling old totals from live ones.
@@ -38,6 +35,7 @@ README.md gives the limits of telling old totals from live ones.
 9. A panel that keeps reporting a total that stands still falls to 0 and is flagged, and isn't stale.
 10. Pausing the whole detector for a window or longer never gets a healthy panel flagged, and doesn't
     hide a faulty one afterward.
+11. A panel's age runs from when its last reading was printed, whether or not that line has ended.
 
 ## Other rules
 - A piece of output ends when a panel has had no total for 250 ms, and its totals are read then.
@@ -71,7 +69,11 @@ README.md gives the limits of telling old totals from live ones.
   That wait is at least five seconds, unless `--stale` is shorter, and never longer than `--stale`.
 - A stale panel comes back with a new total that's believed, or with its old total on two separate
   occasions. One redraw isn't enough.
-- A total is read when its line ends. A line of over 64 KB isn't read.
+- A total is timed by its last character, or its name's if that's later. One that's erased and written
+  again is a new printing.
+- A total in a line that hasn't ended belongs to the piece of output that it was printed with, and the
+  rest of that piece waits for it.
+- A line isn't read once it's over 64 KB.
 - What the console echoes is read like the rest of its output.
 - A panel's name is made of letters, digits and `_ - . /`, and its case matters. A panel keeps its
   row until the session ends.

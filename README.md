@@ -38,6 +38,9 @@ thousands. For example:
 
     tmp/gauges -p 'ch{panel} hv=* total={count}' sh -c 'for n in $(seq 9); do echo ch1 hv=71V total=${n}00; sleep 1; done'
 
+A line is read when it ends, or once it has had no more text for a second, so a status line that's
+redrawn works too. Each total is read once, and is timed from when it was printed.
+
 Every key goes to the console but Ctrl-], which opens a menu. There the arrows, PgUp and PgDn scroll
 back, `r` learns the usual shares again, Esc leaves, and a second Ctrl-] is sent to the console.
 
@@ -82,6 +85,10 @@ appears is left out of its rate, trend and usual share.
 - A pause of 250 ms ends a piece of output, so lines that come more slowly are each printed alone.
 - A panel's name and its whole total have to be printed on one line. A full-screen console that
   rewrites only the digits that changed isn't read, and its panels go stale.
+- A number that's cut short for over a second is read as it stands, and is taken back when the rest
+  comes. Until then, or if the rest never comes, it may pass for a rollover or begin a restart. The
+  whole number is timed from its last digit, so a long wait lowers the rate and may raise a flag.
+- A line that never ends and never rests for a second isn't read.
 - A counter that goes over a third of the way round between two readings may never get a rate, and
   one that goes all the way reads low. So may one that restarts and gets back to its old total before
   it has printed a lower one that's new.
@@ -148,7 +155,9 @@ Only tested:
   generated histories and old lines, on steady panels and on noisy ones that count 0.3 to 300 a
   second and report every 100 ms to 20 s. They stand still, stop, roll over and restart, also near a
   rollover or during a silence. The tests allow for the limits above.
-- Finding totals in the output, passing each to its panel, and the text and charts of the gauges.
+- Finding totals in the output, also in lines that grow or stall, and passing each to its panel once
+  with the time of its printing.
+- The text and charts of the gauges.
 - That the console's window shows what it wrote.
 - Keys, pastes, the mouse, resizing, signals and exit codes, on a simulated machine, and all but the
   mouse on real pseudo-terminals.

@@ -149,7 +149,7 @@ table Style    | before: Str         | after: Str {
 // What it prints each second in between.
 table Filler | text: Str {
   nothing    | ""
-  dots       | " ."
+  dots       | " . "
   spinner    | " \u{8}"
   cursor     | "\u{1b}[?25h"
 }

@@ -67,6 +67,25 @@ pub fn Detector.read(edit self, reading: Reading, at: Duration) {
   }
 }
 
+// A panel as it was, or none if it hadn't appeared.
+pub type Snapshot { name: Text, panel: Panel? }
+
+pub fn Detector.snapshot(self, name: Str) -> Snapshot {
+  Snapshot { name, panel: @positions.get(name).map(position => @members[position].panel) }
+}
+
+// Takes back the totals that its panel has had since the snapshot.
+pub fn Detector.restore(edit self, take snapshot: Snapshot) {
+  position = @positions.get(snapshot.name) else panic("its total was read")
+  if snapshot.panel is some(before) {
+    @members[position].panel = before
+  } else {
+    _ = @members.remove(position)
+    _ = @positions.swap_remove(snapshot.name)
+    for later in position..@members.size { @positions[@members[later].name] = later }
+  }
+}
+
 // Forgets the usual shares and learns them from now on, as after a deliberate change to a panel.
 pub fn Detector.relearn(edit self, now: Duration) {
   for edit member in @members {
@@ -75,12 +94,17 @@ pub fn Detector.relearn(edit self, now: Duration) {
   }
 }
 
-// Returns a gauge for each panel, in the order that they first reported.
-pub fn Detector.review(edit self, now: Duration) -> List<Gauge> {
+// Returns a gauge for each panel, in the order that they first reported. `waiting` has the times of
+// totals that have been printed but not yet read, since each may belong with the totals before it.
+pub fn Detector.review(
+  edit self,
+  now: Duration,
+  waiting: Map<Text, Duration> = Map(),
+) -> List<Gauge> {
   claim result.size == @members.size
   claim every position, member in @members { describes(result[position], member, now) }
 
-  for edit member in @members { member.panel.catch_up(now) }
+  for edit member in @members { member.panel.catch_up(waiting.get(member.name) else now) }
   pauses = @pauses(now)
   blurred = @blurred_slots(pauses)
   current = @current_positions(now)

@@ -3,9 +3,25 @@
 // This reads the stream and not the screen, so a line that scrolls away between two frames is seen,
 // and one that merely stays on the screen is seen only once.
 
-// `at` is when the line's last character arrived. A status line that's redrawn with CR only ends
-// when the next one begins, which may be much later.
-pub data Line { text: List<u8>, at: Duration }
+// The text from this position on began to arrive at this time.
+data Arrival { from: Size, at: Duration }
+
+pub type Line {
+  pub readonly text: List<u8> = [],
+  // How much of its front is as it was when the line was last returned.
+  pub readonly known_size: Size = 0,
+  pub readonly has_ended: Bool = false,
+  arrivals: List<Arrival> = [],
+}
+
+// When the last of the first `size` bytes arrived.
+pub fn Line.time_of(self, size: Size) -> Duration {
+  @arrivals[@arrivals.partition_point(arrival => arrival.from < size) - 1].at
+}
+
+// A status line that's redrawn with CR only ends when the next one begins, which may be much later.
+// So a line is also read once it has had no more text for this long.
+const rest_time = 1s
 
 // A line that's longer than this is dropped whole, since a part of it could end inside a number.
 const max_line_bytes = 65_536
@@ -24,8 +40,8 @@ type State =
 
 pub type Scanner {
   state: State = :text,
-  line: List<u8> = [],
-  line_at: Duration = 0s,
+  line: Line = Line {},
+  text_at: Duration = 0s,
   is_too_long: Bool = false,
   parameters: List<u8> = [],
   // The row and column that the cursor was last sent to in this line.
@@ -35,18 +51,28 @@ pub type Scanner {
 
 pub fn Scanner.new() -> Scanner { Scanner {} }
 
-// Returns the lines that this output completes, apart from empty ones.
+// Returns any line that had come to rest, and those that this output ends, if they have new text.
 pub fn Scanner.push(edit self, output: [u8], now: Duration) -> List<Line> {
   var lines = List<Line>()
+  if now - @text_at >= rest_time and @unread_line() is some(line) {
+    lines.push(line)
+    @line.known_size = @line.text.size
+  }
+
   for byte in output {
     if not @read(byte, now) { continue }
 
-    if not @is_too_long and not @line.is_empty() { lines.push(Line { text: @line, at: @line_at }) }
-    @line.clear()
+    if @unread_line() is some(line) { lines.push(Line { ..line, has_ended: true }) }
+    @cut_line(0)
     @is_too_long = false
   }
 
   lines
+}
+
+// The line that hasn't ended, if it has text that `push` has yet to return.
+pub fn Scanner.unread_line(self) -> read Line? {
+  if @is_too_long or @line.text.size == @line.known_size { none } else { @line }
 }
 
 // Returns whether the console has rung the bell since this was last called.
@@ -63,12 +89,12 @@ fn Scanner.read(edit self, byte: u8, now: Duration) -> Bool {
       return true
     }
     (_, lines.bell) => @has_rung = true
-    (_, '\t') => @add(' ')
-    (_, lines.backspace) => { _ = @line.pop() }
+    (_, '\t') => @add(' ', now)
+    (_, lines.backspace) => @cut_line(max(@line.text.size - 1, 0))
     (_, 0..=0x1f | 0x7f) => {}
     (:text, _) => {
-      @add(byte)
-      @line_at = now
+      @add(byte, now)
+      @text_at = now
     }
     (:after_escape, '[') => {
       @parameters.clear()
@@ -85,7 +111,7 @@ fn Scanner.read(edit self, byte: u8, now: Duration) -> Bool {
     (:parameters, ' '..='?') => if @parameters.size < max_line_bytes { @parameters.push(byte) }
     (:parameters, _) => {
       @state = :text
-      return @control(byte)
+      return @control(byte, now)
     }
   }
 
@@ -94,7 +120,7 @@ fn Scanner.read(edit self, byte: u8, now: Duration) -> Bool {
 
 // Handles the letter at the end of a control sequence, and returns whether it ends the line. A move
 // to the right is how consoles line up columns, so that's a blank. Any other move ends the line.
-fn Scanner.control(edit self, letter: u8) -> Bool {
+fn Scanner.control(edit self, letter: u8, now: Duration) -> Bool {
   (first, second) = @parameters.cut(';')
   is_move_right = match letter {
     'C' | 'I' => true
@@ -111,13 +137,28 @@ fn Scanner.control(edit self, letter: u8) -> Bool {
     else => return false
   }
 
-  if is_move_right { @add(' ') }
+  if is_move_right { @add(' ', now) }
   not is_move_right
 }
 
 // A row or a column that's left out is 1.
 fn coordinate(parameter: [u8]) -> Int { parameter.to_int() else 1 }
 
-fn Scanner.add(edit self, byte: u8) {
-  if @line.size < max_line_bytes { @line.push(byte) } else { @is_too_long = true }
+fn Scanner.add(edit self, byte: u8, now: Duration) {
+  if @line.text.size >= max_line_bytes {
+    @is_too_long = true
+    return
+  }
+
+  if @line.arrivals.last()?.at != now {
+    @line.arrivals.push(Arrival { from: @line.text.size, at: now })
+  }
+
+  @line.text.push(byte)
+}
+
+fn Scanner.cut_line(edit self, size: Size) {
+  @line.text.truncate(size)
+  @line.known_size = min(@line.known_size, size)
+  @line.arrivals.truncate(@line.arrivals.partition_point(arrival => arrival.from < size))
 }

@@ -18,11 +18,23 @@ test "a move to the right is a blank, and any other move ends the line" {
   expect lines_of("a 1~[Ab 2~[Gc 3~8d 4~[2D5\n") == ["a 1", "b 2", "c 3", "d 4", "5"]
 }
 
-test "a line has the time of its last character" {
+test "each part of a line has the time of its last character" {
   var scanner = Scanner.new()
-  expect scanner.push("\ra 1", 1s).is_empty()
-  expect scanner.push("2", 2s).is_empty()
-  expect scanner.push("\ra 13", 90s) == [Line { text: "a 12".bytes, at: 2s }]
+  expect scanner.push("\ra 19", 1s).is_empty()
+  expect scanner.push("\u{8}2", 1.5s).is_empty()
+  expect scanner.push("\ra 13", 90s) is [line]
+    and line.text == "a 12".bytes
+    and (line.time_of(3), line.time_of(4)) == (1s, 1.5s)
+}
+
+test "a line that hasn't ended is returned after a second, and again only if it has new text" {
+  var scanner = Scanner.new()
+  expect scanner.push("a 1", 1s).is_empty()
+  expect scanner.push("\u{1b}[m", 1.999s).is_empty()
+  expect scanner.push("", 2s) is [first] and first.known_size == 0 and not first.has_ended
+  expect scanner.push("\u{8}2 b", 5s).is_empty()
+  expect scanner.push("", 6s) is [grown] and grown.text == "a 2 b".bytes and grown.known_size == 2
+  expect scanner.push("\n", 9s).is_empty()
 }
 
 test "a line that's too long is dropped, and the next one is read" {
@@ -52,10 +64,12 @@ test "it doesn't matter where the output is split" (pieces: List<(Piece, List<u8
 test "lines are timed in order, and not after they arrive" (writes: List<(u8, List<u8>, Bool)>) {
   var scanner = Scanner.new(), now = 0s, latest = 0s
   for (wait, output, ends_line) in writes {
-    now += 1ms * Int(wait)
+    now += 10ms * Int(wait)
     for line in scanner.push(concat([output, if ends_line { "\n" } else { "" }]), now) {
-      expect latest <= line.at <= now
-      latest = line.at
+      for size in line.known_size + 1..=line.text.size {
+        expect latest <= line.time_of(size) <= now
+        latest = line.time_of(size)
+      }
     }
   }
 }

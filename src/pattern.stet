@@ -4,6 +4,9 @@ import unicode
 pub type Total = Int where it >= 0
 pub data Reading { panel: Text, total: Total }
 
+// `fields_end` is where the name or the total ends in the line, whichever is later.
+pub data Match { reading: Reading, start: Size, fields_end: Size, end: Size }
+
 type Part =
   | literal(Text)  // matches in either case
   | blanks         // one or more
@@ -67,15 +70,15 @@ fn split_parts(text: Str) -> List<Part>? {
 
 // Returns every match in the line, from left to right. A match can't begin in the middle of a word
 // or a number.
-pub fn Pattern.readings(self, line: [u8]) -> List<Reading> {
-  var found = List<Reading>(), at = 0, tried_to = 0, was_in_name = false
+pub fn Pattern.matches(self, line: [u8]) -> List<Match> {
+  var found = List<Match>(), at = 0, tried_to = 0, was_in_name = false
   while at < line.size {
     (is_in_name, char_size) = first_char(line[at..])
     is_inside = at < tried_to or (was_in_name and is_in_name) or @cuts_number(line[..at])
     if not is_inside and line[at] != ' ' {
-      if @match_start(line[at..]) is some((reading, size)) {
-        found.push(reading)
-        tried_to = at + size
+      if @match_at(line, at) is some(next) {
+        tried_to = next.end
+        found.push(next)
       } else if @parts.first() is some(:word) {
         // A later start in this word would end it at the same place, and fail too.
         tried_to = at + (field_size(:word, @parts[1..], line[at..]) else 0)
@@ -104,9 +107,8 @@ fn Pattern.cuts_number(self, before: [u8]) -> Bool {
   digit.is_digit() and (mark == ':' or (mark == ',' and @commas_group))
 }
 
-// Returns the reading that the text starts with, and its size in bytes.
-fn Pattern.match_start(self, text: [u8]) -> (Reading, Int)? {
-  var rest = text, name = text[..0], total: Total = 0
+fn Pattern.match_at(self, line: [u8], start: Size) -> Match? {
+  var rest = line[start..], name = line[..0], total: Total = 0, fields_end = start
   for index, part in @parts {
     size = match part {
       :literal(_) | :blanks => try fixed_size(part, rest)
@@ -124,9 +126,11 @@ fn Pattern.match_start(self, text: [u8]) -> (Reading, Int)? {
     }
 
     rest = rest[size..]
+    if part is :panel | :count { fields_end = line.size - rest.size }
   }
 
-  (Reading { panel: name.utf8_lossy(), total }, text.size - rest.size)
+  reading = Reading { panel: name.utf8_lossy(), total }
+  Match { reading, start, fields_end, end: line.size - rest.size }
 }
 
 // The size of the literal or the blanks that the text starts with, if it does.

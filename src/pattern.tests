@@ -1,6 +1,6 @@
 fn found(source: Str, line: Str) -> Text {
   pattern = Pattern.read(source) else panic("the pattern is valid")
-  pattern.readings(line).map(reading => "{reading.panel}={reading.total}").join(" ")
+  pattern.matches(line).map(one => "{one.reading.panel}={one.reading.total}").join(" ")
 }
 
 test "the usual pattern finds each total in a line" {
@@ -40,7 +40,7 @@ test "any total reads back, wherever it is in a line" (total: Total, before: Tex
 
 test "no pattern or line causes a panic" (start: Text, middle: Text, end: Text, line: List<u8>) {
   pattern = Pattern.read("{start}\{panel}{middle}\{count}{end}") else return
-  _ = pattern.readings(concat([line, start, "A", middle, "1", end, line]))
+  _ = pattern.matches(concat([line, start, "A", middle, "1", end, line]))
 }
 
 test "a comma elsewhere in the pattern doesn't cut a total short" {

@@ -5,9 +5,9 @@
 import extra/tui { Dimension }
 import ./detector { Detector, Gauge }
 import ./layout { Layout }
-import ./lines
 import ./panel
 import ./pattern { Pattern }
+import ./reader { Reader }
 import ./view
 
 const scrollback_lines = 10_000
@@ -28,7 +28,7 @@ pub type Session {
   pub readonly layout: Layout,
   settings: Settings,
   pane: tui.Pane,
-  scanner: lines.Scanner = lines.Scanner.new(),
+  reader: Reader = Reader.new(),
   detector: Detector,
   gauges: List<Gauge> = [],
   // While the menu is open, how many lines the console's window is scrolled back.
@@ -56,7 +56,8 @@ pub fn Session.resize(edit self, columns: Dimension, rows: Dimension) {
 
 // Brings the gauges up to date, which may change the layout.
 pub fn Session.review(edit self, now: Duration) {
-  @gauges = @detector.review(now)
+  @reader.push([], now, @settings.patterns, edit @detector)
+  @gauges = @detector.review(now, @reader.waiting_totals(@settings.patterns))
   @resize(@layout.columns, @layout.gauge_rows + @layout.console_rows)
 }
 
@@ -67,11 +68,7 @@ pub fn Session.show_output(edit self, output: [u8], now: Duration) -> Text {
   claim identical(@gauges, old @gauges) and @layout == old @layout
   claim identical(@settings, old @settings) and (@menu_scroll is none) == (old @menu_scroll is none)
 
-  for line in @scanner.push(output, now) {
-    for each_pattern in @settings.patterns {
-      for reading in each_pattern.readings(line.text) { @detector.read(reading, line.at) }
-    }
-  }
+  @reader.push(output, now, @settings.patterns, edit @detector)
 
   top_line = @pane.lines_scrolled
   answers = @pane.push(output)
@@ -82,7 +79,7 @@ pub fn Session.show_output(edit self, output: [u8], now: Duration) -> Text {
 }
 
 // The emulated terminal has no bell, and a detector's alarm shouldn't be lost.
-pub fn Session.take_bell(edit self) -> Bool { @scanner.take_bell() }
+pub fn Session.take_bell(edit self) -> Bool { @reader.take_bell() }
 
 // Whether the console has asked for the mouse, which shows in whether it would be told of a click.
 pub fn Session.wants_mouse(self) -> Bool {

@@ -435,3 +435,32 @@ test "however often each total is printed, a rate is never too high, and comes b
     },
   )
 }
+
+// With so many counts, the margin is under 40%. It doesn't come back at exactly its old total.
+test "a restart that loses much of a silence's counts never lowers the rate or raises a flag" (
+  rate: FullBrightness,
+  period: Interval,
+  silent_after: Second,
+  missed: Interval,
+  lost_percent: Second,
+  is_patient: Bool,
+) {
+  from = period * (3 + silent_after / period / 4)
+  to = from + period * (3 + missed * missed / period + 1)
+  restart_at = from + ((to - from) * (50 + lost_percent / 4)).ceil_div(100)
+  watch(
+    3,
+    to + 200,
+    (number, second) => {
+      if second % period != 0 or (number == 2 and from < second < to) { return none }
+      if number == 2 and second >= to { rate * (second - restart_at) + 1 } else { rate * second }
+    },
+    (second, gauges) => {
+      expect not has_flag(gauges)
+      expect gauges[2].trend.all(bar => ((bar else F64(rate)) - F64(rate)).abs() < 1e-6)
+      if gauges[2].state is :live(shown, _) { expect (shown.value - F64(rate)).abs() < 1e-6 }
+      if second == to + 200 { expect letters(gauges) == "ooo" }
+    },
+    Settings { stale_after: if is_patient { 10m } else { 30s }, rollovers: [1 << 32] },
+  )
+}

@@ -1,25 +1,9 @@
 # Notes
 
-## Open questions
-- **Is a standing total that comes with a history a reading?** If the two are within 250 ms, they
-  look like one history, so it isn't. A standing panel goes stale if that happens to every report
-  for as long as `--stale`, which is the exception to rule 9.
-- **Can a counter go back to exactly an earlier total, and stand there?** That's taken for an old
-  line, so its panel goes stale, unless one report's counts could bring it there from 0 or from its
-  current total. An old line within that reach passes for a restart if it's repeated for five seconds.
-- **Should a rise that's far too small after a silence be left out?** The panel may have stopped
-  counting, or restarted and passed its old total. It's counted, so that a real fault shows. After
-  such a restart a healthy panel may be LOW for a window, which is an exception to rule 6.
-- **How far off may a console's timing be?** A rollover is allowed a quarter, so that it loses no
-  counts. A restart near the top that fits that margin is counted as one, and may get its panel
-  flagged for a window. A rollover just after the rate has doubled or halved may miss the margin, so
-  it says `restarted` and loses five seconds or a report. Both are exceptions to rule 4.
-- **Is a remembered total live if it comes on time and on pace?** It's doubted, for rules 3 and 7. But
-  a counter that has rolled over meets such totals by chance, and that report is missed. With 16 bits
-  and a report every 20 s, the default `--stale` shows a healthy panel as stale about once an hour.
+There are no open questions.
 
 ## What must always hold
-README.md gives the limits of telling old totals from live ones.
+README.md gives their limits.
 
 1. Whatever the console clears, scrolls or draws, my gauges stay as they are.
 2. The console works as it does without the gauges: it gets my keys, it knows its window's size,
@@ -60,6 +44,9 @@ README.md gives the limits of telling old totals from live ones.
   way round. Among totals that were held up together, it's judged by the last.
 - A rollover while the panel is stale, or before it has a rate, is left out of the rate, since it
   could be a restart.
+- A silence runs from the last total that was believed, and the usual interval that it's measured by
+  is the median of the last six between readings. Totals that were held up together are judged by
+  the last. A rise that's left out after one doesn't say `restarted`.
 - If a new, lower total is followed by a new one above the current total, and that falls short of
   the rate by more than the same margin, it's a restart at once.
 - If the output in which a panel first appears goes on for over five seconds without a pause, it's

@@ -77,6 +77,13 @@ appears is left out of its rate, trend and usual share.
 - The latest total printed alone can't be told from a live report of no counts, so it's a reading. If
   the console keeps printing it, the panel falls to 0 and is flagged, and isn't stale. The last
   total before a restart is a reading too, until the restarted counter has reported twice.
+- A standing total that comes within 250 ms of a history looks like part of it, and isn't a reading.
+  A standing panel goes stale if that happens to every report for as long as `--stale`.
+- A counter that goes back to exactly an earlier total and stands there is taken for an old line. Its
+  panel goes stale, unless one report's counts could bring it there from 0 or from its current total.
+- A remembered total is doubted even if it comes on time and on pace. A counter that has rolled over
+  meets such totals by chance, and that report is missed. With 16 bits and a report every 20 s, the
+  default `--stale` shows a healthy panel as stale about once an hour.
 - Old totals that keep rising at the live pace for five seconds may be taken for a restart, and
   counts after that may be false. So may one that's repeated for that long, if it's near 0.
 - A panel's last 4,096 totals are remembered, and they're forgotten once the counter goes over them
@@ -90,11 +97,17 @@ appears is left out of its rate, trend and usual share.
   whole number is timed from its last digit, so a long wait lowers the rate and may raise a flag.
 - A line that never ends and never rests for a second isn't read.
 - A counter that goes over a third of the way round between two readings may never get a rate, and
-  one that goes all the way reads low. So may one that restarts and gets back to its old total before
-  it has printed a lower one that's new.
-- A restart just short of a rollover is counted as one, if that gives about the expected counts.
-  The longer the silence around it, the more counts can be wrong. Like a low reading, that may get a
-  panel flagged for a window.
+  one that goes all the way may read low. So may one that restarts and gets back to its old total
+  before it has printed a lower one that's new, unless the next rule applies.
+- After a silence of over three of a panel's usual intervals, a rise is left out of the rate, trend
+  and shares if it falls short of the panel's rate, and the panel could have reached the new total
+  from 0 meanwhile. Both are by a rollover's margin. That total can't tell a restart from a fault, so
+  a real fault only shows in the reports that follow. It's still a reading. A restart that loses less
+  than the margin reads low.
+- A rollover's counts may be off by a quarter, plus counting noise. A restart near the top that fits
+  that margin is counted as a rollover. The longer the silence around it, the more counts can be
+  wrong. Like a low reading, that may get a panel flagged for a window. A rollover just after the rate
+  has doubled or halved may miss the margin, so it says `restarted` and loses five seconds or a report.
 - The usual shares are learned in each session, apart from the times when a panel is flagged. So a
   panel that's already faulty at the start is learned as it is.
 - Shares can't say which side has changed. If most panels fade alike, it's the others that are HIGH.
@@ -129,8 +142,9 @@ Proved of a total that's printed alone (src/panel_rules.stet):
   measurement. One that settles a restart puts in nothing.
 - If the panel is neither stale nor in doubt, a new total is a reading if it's an ordinary rise or a
   rollover that's on pace, and it's measured in full. The first rise isn't measured, nor is a
-  rollover before there's a rate, or the rise after counting starts again from a standing total. The
-  claim leaves out a rise past where an earlier run ended.
+  rollover before there's a rate, or the rise after counting starts again from a standing total, or
+  one that falls short after a silence, as the limits describe. The claim leaves out a rise past where
+  an earlier run ended.
 - Such a panel's standing total is a reading too, and once it has stood a while, one of no counts.
 - An earlier total that's remembered changes no age, rate or trend, unless it's no lower than a total
   that's in doubt. So the same old line printed twice running is only tested.
@@ -148,7 +162,8 @@ Proved of the gauges:
 
 Only tested:
 - What those proofs take as given: which totals are remembered, which keep a doubt going, how many
-  counts are expected, and how long a total has to stand.
+  counts are expected, how long a total has to stand, when a silence began and what the usual
+  interval is.
 - Which totals are readings in other pieces: a fast console's, a slow or unremembered history's, a
   panel's first, and one that mixes old totals with live ones.
 - That the counts and ages are the true ones, and that old output raises no flag. This is tried with

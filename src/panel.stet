@@ -345,6 +345,7 @@ fn Panel.read_news(edit self, news: [Printed], is_mixed: Bool) {
   // If it was held up, that's also the only one that can show a rollover to be on pace.
   last = news.size - 1
   from = if is_mixed and (fit is :in_step or @has_rolled_over(news[last])) { last } else { 0 }
+  is_short = @may_hide_restart(news[0].at, news[last])
   spec before = self
   for index in from..news.size {
     invariant @piece is none and @clock() <= news[min(index, last)].at
@@ -358,8 +359,18 @@ fn Panel.read_news(edit self, news: [Printed], is_mixed: Bool) {
 
     invariant @heard_at == old @heard_at or @heard_at >= news[0].at
 
-    @read_total(news[index].total, news[index].at, looks_old, is_suspect)
+    @read_total(news[index].total, news[index].at, looks_old, is_suspect, is_short)
   }
+}
+
+// Whether a silence that ended at this time may have held a restart, from which the counter has
+// passed its old total. Totals that were held up together are judged by the last.
+fn Panel.may_hide_restart(self, resumed_at: Duration, last: Printed) -> Bool {
+  usual = @intervals.usual() else return false
+  resumed_at - @believed_at > usual * 3
+    and last.total > @counter.total
+    and counter.lags(last.total - @counter.total, @expected_counts(last.at))
+    and not counter.outruns(last.total, @counts_in(last.at - @believed_at))
 }
 
 fn Panel.has_rolled_over(self, to: Printed) -> Bool {
@@ -370,7 +381,15 @@ fn Panel.has_rolled_over(self, to: Printed) -> Bool {
 }
 
 // A suspect total is believed only if it's an ordinary step forward, and never ends a doubt's wait.
-fn Panel.read_total(edit self, total: Total, at: Duration, looks_old: Bool, is_suspect: Bool) {
+// A short rise is one that may hide a restart.
+fn Panel.read_total(
+  edit self,
+  total: Total,
+  at: Duration,
+  looks_old: Bool,
+  is_suspect: Bool,
+  is_short: Bool,
+) {
   proved require @piece is none and @clock() <= at
 
   claim never panics
@@ -397,7 +416,10 @@ fn Panel.read_total(edit self, total: Total, at: Duration, looks_old: Bool, is_s
   // panel_rules.stet has the rules for a total that's printed alone.
   spec line = Printed { total, at }
   claim if old @burst is none { adds_only_movement(old self, line, @outcome()) }
-  claim if old @burst is none and not looks_old and not is_suspect {
+  claim if old @burst is none
+      and not looks_old
+      and not is_suspect
+      and is_short == is_short_after_silence(old self, line) {
     takes_live_total(old self, line, @outcome())
   }
 
@@ -444,7 +466,11 @@ fn Panel.read_total(edit self, total: Total, at: Duration, looks_old: Bool, is_s
         Burst { ..burst, latest: reached_at, counts: burst.counts + F64(counts) }
       }
       // The first total may have been a saved one, from any time before.
-      none => Burst { latest: reached_at, counts: F64(counts), is_measured: @has_risen }
+      none => Burst {
+        latest: reached_at,
+        counts: F64(counts),
+        is_measured: @has_risen and not is_short,
+      }
     }
     :restarted => {
       @start_again(at, has_stood)

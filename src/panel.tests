@@ -414,3 +414,33 @@ test "a rollover at the second report is the first rise, and no other is left ou
   var panel = steady(2s, start: 65_530)
   expect shown_rate(edit panel, 3s) == "10.00"
 }
+
+// The panel counts 1,000 a second up to 10 s. Over 100 s the margin is 26,591.
+test "a rise is left out only after a silence, if it's short, and its total is within reach of 0" {
+  (before, silence, total, is_left_out) = each(
+    (10_000, 100s, 83_408, true),
+    (10_000, 100s, 83_409, false),
+    (100_000, 100s, 126_591, true),
+    (100_000, 100s, 126_592, false),
+    (500, 3s, 600, false),
+    (500, 3.001s, 600, true),
+  )
+
+  var panel = Panel.new((before - 10_000).floor_mod(1 << 24), 0s, Settings {})
+  for second in 1..=10 {
+    panel.read((before + 1000 * (second - 10)).floor_mod(1 << 24), 1s * second)
+  }
+
+  panel.catch_up(11s)
+  measured = copy panel.history
+  panel.read(total, 10s + silence)
+  panel.catch_up(1h)
+  expect (panel.history == measured) == is_left_out
+  expect panel.heard_at == 10s + silence and panel.restarted_at is none
+}
+
+test "one silence doesn't make the next seem usual" {
+  var panel = steady(100s)
+  for (total, at) in [(1200, 300s), (1400, 500s), (1410, 501s)] { panel.read(total, at) }
+  expect shown_rate(edit panel, 502s) == "10.00"
+}

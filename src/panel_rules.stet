@@ -73,7 +73,7 @@ spec fn is_early_drop(before: Panel, line: Printed) -> Bool {
 }
 
 // A new total is a reading if it's an ordinary rise or a rollover that's on pace. It's measured in
-// full, unless it's the first rise, or a rollover before there's a rate.
+// full, unless it's the first rise, a rollover before there's a rate, or short after a silence.
 spec fn takes_live_total(before: Panel, line: Printed, after: Outcome) -> Bool {
   if not is_trusted(before, line.at) or before.remembers(line.total) { return true }
 
@@ -87,12 +87,29 @@ spec fn takes_live_total(before: Panel, line: Printed, after: Outcome) -> Bool {
 
   if not is_live { return true }
   after.heard_at == line.at
-    and if before.has_risen and not is_early_drop(before, line) {
-      has_measured(before, line, after)
-    } else {
-      identical(after.history, before.history)
-    }
+    and if before.has_risen
+        and not is_early_drop(before, line)
+        and not is_short_after_silence(before, line) {
+          has_measured(before, line, after)
+        } else {
+          identical(after.history, before.history)
+        }
 }
+
+// After over three usual intervals, the rise is less than the rate predicts, and the whole total is
+// no more than the silence could have brought. Both are by the margin that a rollover has.
+spec fn is_short_after_silence(before: Panel, line: Printed) -> Bool {
+  (silence, rise) = (line.at - before.believed_at, line.total - before.counter.total)
+  before.intervals.usual() is some(usual)
+    and silence > usual * 3
+    and rise > 0
+    and before.expected_counts(line.at) is some(predicted)
+    and F64(rise) < predicted - margin(predicted)
+    and before.counts_in(silence) is some(reach)
+    and not (F64(line.total) > reach + margin(reach))
+}
+
+spec fn margin(mean: F64) -> F64 { 5.0 * mean.sqrt() + 10.0 + mean / 4.0 }
 
 // A total that stands still is a reading, and once it has stood a while, it's one of no counts.
 spec fn takes_standing_total(before: Panel, line: Printed, after: Outcome) -> Bool {

@@ -1,4 +1,3 @@
-import arrays
 import random
 import ./pretend { poisson }
 
@@ -296,7 +295,7 @@ test "a panel that halves or stops is soon LOW, and alone, and a pause doesn't h
   longer_by: Second,
 ) {
   rig = Rig {
-    rates: arrays.map(rates, rate => Brightness(rate)),
+    rates: [rates[0], rates[1], rates[2], rates[3]],
     period,
     is_staggered,
     habit: :reports,

@@ -158,9 +158,8 @@ fn Detector.blurred_slots(self, pauses: Pauses) -> Set<Int> {
     for edge in member.panel.runs.edges() {
       if not pauses.may_explain(edge.time) { continue }
 
-      for slot in max(edge.blurred.from / slots.slot_time, oldest)..=slots.slot_at(
-        edge.blurred.to
-      ) {
+      first = max(edge.blurred.from / slots.slot_time, oldest)
+      for slot in first..=slots.slot_at(edge.blurred.to) {
         if slots.get(slot).seconds > 0.0 { blurred.add(slot) }
       }
     }

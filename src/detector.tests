@@ -463,3 +463,19 @@ test "a restart that loses much of a silence's counts never lowers the rate or r
     Settings { stale_after: if is_patient { 10m } else { 30s }, rollovers: [1 << 32] },
   )
 }
+
+test "counters that are reset between runs are still compared as they pass their old totals" {
+  rig = Rig { rates: [100; 4], period: 15, is_staggered: each(true, false), habit: :reports }
+  watch(
+    4,
+    700,
+    (number, second) => {
+      total = try rig.total(number, second, [Pause { from: 200, to: 300 }], (_, time) => 100 * time)
+      if second < 250 { total + 7 } else { total - 20_000 }
+    },
+    (second, gauges) => {
+      expect not has_flag(gauges)
+      if second >= 420 { expect letters(gauges) == "oooo" }
+    },
+  )
+}

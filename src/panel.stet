@@ -290,14 +290,15 @@ fn Panel.end_piece(edit self) {
   held = @piece.take() else return
   @heard_at = @read_at
   began = held.first().at
-  doubted_at = if @latest > @counter.total { @counter.doubt?.reached_at } else { none }
   news = held.news(@counter.total, total => @has_reached(total, began) or @remembers(total))
   if not news.is_empty() {
     // A live report among old totals may be missed. It mustn't pass for new if it's printed again.
     var likely = held.printed.filter(one => @could_be_live(one))
     current = @counter.total
     goes_on = @counter.doubt is none and not held.has_fallen and held.first().total >= current
+    rise = @begin_rise()
     @read_news(news, held.is_mixed)
+    if @appeared_at != began { @end_rise(rise, current) }
 
     // A history may hold forgotten totals that the counter is about to report again.
     if held.caught_up_at is not none and @counter.total > current {
@@ -308,7 +309,7 @@ fn Panel.end_piece(edit self) {
     if not (goes_on and @counter.total == held.last().total) { @remember_missed(likely) }
   }
 
-  @end_burst(began, doubted_at)
+  @end_burst(began)
 
   if @heard_at > @read_at {
     @is_bunched = held.is_mixed or held.follows_on
@@ -316,6 +317,27 @@ fn Panel.end_piece(edit self) {
     @intervals.add(@interval)
     @read_at = @heard_at
   }
+}
+
+fn Panel.begin_rise(self) -> Rise {
+  Rise {
+    time: Span { from: @measured_to, to: @measured_to },
+    counts: 0.0,
+    read_at: @read_at,
+    changed_at: @changed_at,
+    doubted_at: if @latest > @counter.total { @counter.doubt?.reached_at } else { none },
+  }
+}
+
+fn Panel.end_rise(edit self, begun: Rise, from_total: Total) {
+  claim identical(self, Panel { ..old self, runs: @runs })
+
+  burst = @burst else return
+
+  // One that's skipped still shows that the panel was counting, unless its total had been standing.
+  is_skipped = burst.counts == 0.0 and @counter.total > from_total
+  counts = if is_skipped and @has_risen { F64(@counter.total - from_total) } else { burst.counts }
+  @runs.add(Rise { ..begun, time: Span { ..begun.time, to: burst.latest }, counts }, @intervals)
 }
 
 fn Panel.read_news(edit self, news: [Printed], is_mixed: Bool) {
@@ -500,26 +522,13 @@ fn Panel.reached_at(self, line: Printed) -> Duration {
   if @pace is not none and is_unmeasured { doubt.reached_at } else { line.at }
 }
 
-fn Panel.end_burst(edit self, began: Duration, doubted_at: Duration?) {
+fn Panel.end_burst(edit self, began: Duration) {
   proved require @piece is none
 
   // The counts are measured once, over the time since the last measurement.
   claim @burst is none and identical(@outcome(), old @outcome())
 
   burst = @burst.take() else return
-  if @appeared_at != began {
-    time = Span { from: @measured_to, to: burst.latest }
-    rise = Rise {
-      time,
-      counts: burst.counts,
-      read_at: @read_at,
-      changed_at: @changed_at,
-      doubted_at,
-    }
-
-    @runs.add(rise, @intervals)
-  }
-
   if burst.is_measured {
     @measure(burst.latest, burst.counts)
     @patience = min(max((burst.latest - @changed_at) * 3, least_patience), @stale_after)

@@ -264,6 +264,12 @@ test "dim panels don't learn their shares from counts that are spread over a sil
   rig.watch_healthy(pauses, 300, (_, gauges) => { expect not has_flag(gauges) })
 }
 
+test "silent pauses with one report between them don't pass for a slow console" {
+  rig = Rig { rates: [2, 7, 1, 1], period: 22, is_staggered: true, habit: :falls_silent }
+  pauses = [Pause { from: 8, to: 90 }, Pause { from: 112, to: 194 }, Pause { from: 204, to: 287 }]
+  rig.watch_healthy(pauses, 600, (_, gauges) => { expect not has_flag(gauges) })
+}
+
 test "a console that prints some totals twice isn't taken to be pausing" (
   rate: FullBrightness,
   read_every: Interval,

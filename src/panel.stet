@@ -76,7 +76,7 @@ pub fn Panel.new(total: Total, at: Duration, settings: Settings) -> Panel {
 
   Panel {
     history: History.new(settings.window),
-    runs: Runs.new(settings.window),
+    runs: Runs.new(settings.window, settings.stale_after),
     measured_to: at,
     heard_at: at,
     stale_after: settings.stale_after,

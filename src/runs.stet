@@ -92,15 +92,16 @@ fn Run.extend(edit self, next: Rise, beat: Duration) {
 
 pub type Runs {
   window: Duration,
+  stale_after: Duration,
   // All but the last have edges.
   runs: List<Run> = [],
   beats: Intervals = Intervals.new(),
   measured_to: Duration = 0s,
 }
 
-pub fn Runs.new(window: Duration) -> Runs { Runs { window } }
+pub fn Runs.new(window: Duration, stale_after: Duration) -> Runs { Runs { window, stale_after } }
 
-pub fn Runs.clear(edit self) { self = Runs.new(@window) }
+pub fn Runs.clear(edit self) { self = Runs.new(@window, @stale_after) }
 
 // Call it for every measurement, with counts or without.
 pub fn Runs.note_measurement(edit self, to: Duration) { @measured_to = to }
@@ -128,7 +129,9 @@ pub fn Runs.add(edit self, rise: Rise, reports: Intervals) {
 // over two thirds of that between rises, which is late unless the panel is never any quicker.
 fn Runs.longest_beat(self, reports: Intervals) -> Duration {
   known = if @beats.is_full() { @beats } else { reports }
-  max(@window / 2, known.shortest() else 0s)
+  quickest = known.shortest() else 0s
+  is_silence = quickest >= @stale_after and not @beats.is_full()
+  if is_silence { @window / 2 } else { max(@window / 2, quickest) }
 }
 
 // The times in which the panel was surely counting, so the detector can't have been paused.

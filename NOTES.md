@@ -67,11 +67,13 @@ README.md gives their limits.
 - A name or a `*` ends at the first place where the pattern's text up to its next field follows.
 - If the last two panels that aren't flagged disagree, both are flagged. If only one panel still
   counts, it's HIGH and the rest are LOW.
-- Shares aren't learned while no panel counts. Nor are they learned or compared around the reports in
-  which a panel stopped or started, unless another counted steadily then, by 20 or more a report.
-- A panel has stopped if its rate was lowered by a standing total, or if its next rise is over half
-  an interval late and counts are missing. If it counts under five a report, only a restart, a leap
-  or a window of silence counts as a stop.
+- Shares aren't learned from a bar of the trend in which the panels have less than one count between
+  them. Nor are they learned or compared around the reports in which a panel stopped or started,
+  unless another counted steadily then, by 20 or more a report.
+- A panel has stopped if it restarted, if a standing total lowered its rate, or if its next rise is
+  over half an interval late and counts are missing. Five eighths of a window with no rise is a stop
+  too, unless it always reports that slowly. If it counts under five a report, only a restart, a leap
+  or a window of silence is one.
 - A report is compared once a later one shows that counting went on. There's no wait if all the
   panels rose together, within 50 ms.
 - The comparison doesn't wait for a panel that's over a window behind the others.

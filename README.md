@@ -60,9 +60,9 @@ The ± is one standard deviation of counting noise. Each bar of a trend is a twe
 on a scale from 0, and a dot is a time with no measurement.
 
 The whole detector may be paused, as between runs. The reports in which it stopped and started are
-left out of the shares, so a flag may wait for a report or two. A panel that counts 100 a second and
-then halves or stops is LOW within 20 seconds if it reports each second, and within a window if the
-panels report in turn every 15 seconds.
+left out of the shares, so a flag may wait for a report or two. If the panels have counted 100 a
+second for a window and one halves or stops, it's LOW within 20 seconds if they report each second,
+and within a window if they report in turn every 15 seconds.
 
 ## Old totals
 A history is one piece of output that gives several totals for a panel, not all the same, and takes
@@ -109,12 +109,14 @@ appears is left out of its rate, trend and usual share.
   wrong. Like a low reading, that may get a panel flagged for a window. A rollover just after the rate
   has doubled or halved may miss the margin, so it says `restarted` and loses five seconds or a report.
 - The usual shares are learned in each session, apart from the times when a panel is flagged. So a
-  panel that's already faulty at the start is learned as it is.
+  panel that's faulty before its share is known is learned as it is.
 - Shares can't say which side has changed. If most panels fade alike, it's the others that are HIGH.
 - A pause of the whole detector that's shorter than a window may raise a brief flag, which is gone
   four windows after it ends. But one of less than two reports may go unnoticed, and so may a short
   one if a panel has only a few dozen counts in a report. If that's during the first learning, the
   flag may last until `r` is pressed.
+- A pause of any length during the first learning may leave a panel to be learned against only ones
+  that are hundreds of times dimmer. Their noise can then get it flagged until `r` is pressed.
 
 ## What's proved, and what's tested
 Proved of the screen:
@@ -177,7 +179,7 @@ Only tested:
 - Keys, pastes, the mouse, resizing, signals and exit codes, on a simulated machine, and all but the
   mouse on real pseudo-terminals.
 - Shares and flags. Hours of simulated muons under a changing sky raise none, and faults are flagged
-  within a window. Drawn pauses at any time, on consoles that report together or in turn every 1 to
-  30 seconds, flag no healthy panel and hide no fault. Nor do silent panels hide one.
+  within a window. Drawn pauses of a window or longer flag no healthy panel, on consoles that report
+  together or in turn every 1 to 30 seconds. Neither they nor silent panels hide a fault.
 
 NOTES.md has the open questions and the finer rules.

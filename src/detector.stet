@@ -209,9 +209,10 @@ fn Detector.move_window(edit self, end: Int?, blurred: Set<Int>) {
   @window_start = start
 }
 
-// A slot says nothing about the shares if no panel was counting.
+// A slot says nothing about the shares if no panel was counting. A part of a count may only have
+// been spread there from before or after a pause.
 fn Detector.has_counts(self, slot: Int) -> Bool {
-  @members.any(member => member.panel.history.get(slot).counts > 0.0)
+  @members.sum(member => F64(member.panel.history.get(slot).counts)) >= 1.0
 }
 
 fn Detector.is_learned(self, member: Member) -> Bool {

@@ -258,16 +258,24 @@ test "a long silence at the start isn't taken for the length of a later pause" {
   })
 }
 
-test "dim panels don't learn their shares from counts that are spread over a silent pause" {
-  rig = Rig { rates: [1, 1, 2, 2], period: 2, is_staggered: true, habit: :falls_silent }
-  pauses = [Pause { from: 2, to: 62 }, Pause { from: 65, to: 125 }]
-  rig.watch_healthy(pauses, 300, (_, gauges) => { expect not has_flag(gauges) })
+// The panels report in turn.
+fn expect_no_flag(rates: [Brightness; 4], period: SlowInterval, habit: Habit, times: [(Int, Int)]) {
+  rig = Rig { rates, period, is_staggered: true, habit }
+  pauses = times.map(((from, to)) => Pause { from, to })
+  rig.watch_healthy(pauses, 800, (_, gauges) => { expect not has_flag(gauges) })
+}
+
+test "shares aren't learned from a few counts that are spread over a pause" {
+  expect_no_flag([1, 1, 2, 2], 2, :falls_silent, [(2, 62), (65, 125)])
+  expect_no_flag([1, 101, 1, 1], 19, :reports, [(1, 61), (62, 122)])
 }
 
 test "silent pauses with one report between them don't pass for a slow console" {
-  rig = Rig { rates: [2, 7, 1, 1], period: 22, is_staggered: true, habit: :falls_silent }
-  pauses = [Pause { from: 8, to: 90 }, Pause { from: 112, to: 194 }, Pause { from: 204, to: 287 }]
-  rig.watch_healthy(pauses, 600, (_, gauges) => { expect not has_flag(gauges) })
+  expect_no_flag([2, 7, 1, 1], 22, :falls_silent, [(8, 90), (112, 194), (204, 287)])
+}
+
+test "a leap that then stands still doesn't show that counting went on" {
+  expect_no_flag([3, 30, 10, 30], 30, :reports, [(428, 531), (560, 620)])
 }
 
 test "a console that prints some totals twice isn't taken to be pausing" (

@@ -64,7 +64,7 @@ fn Run.is_telling(self) -> Bool { @counts >= least_telling_rise * @rises }
 // missing. A pause of two reports takes at least half of them out of that rise and the one before.
 // A console that has printed one total twice may seem to have lost a third.
 fn Run.goes_on_with(self, next: Rise, longest_beat: Duration) -> Bool {
-  if @is_jump() or next.time.from != @last.time.to { return false }
+  if @is_jump() or next.counts == 0.0 or next.time.from != @last.time.to { return false }
   if next.wait() > longest_beat * 5 / 4 { return false }
   if next.wait() <= @beat * 3 / 2 { return true }
 

@@ -278,6 +278,13 @@ test "a leap that then stands still doesn't show that counting went on" {
   expect_no_flag([3, 30, 10, 30], 30, :reports, [(428, 531), (560, 620)])
 }
 
+test "a panel that's too dim to show a short pause doesn't rule one out" {
+  rig = Rig { rates: [18, 1, 3, 184], period: 9, is_staggered: true, habit: :reprints }
+  rig.watch_healthy([Pause { from: 23, to: 43 }], 300, (second, gauges) => {
+    if second >= 200 { expect letters(gauges) == "oooo" }
+  })
+}
+
 test "a console that prints some totals twice isn't taken to be pausing" (
   rate: FullBrightness,
   read_every: Interval,

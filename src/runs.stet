@@ -41,6 +41,8 @@ fn Rise.wait(self) -> Duration {
 data Run {
   // From the last measurement before the run, to the end of its first rise.
   start: Span,
+  // From this time on it has had enough counts to show any pause.
+  steady_from: Duration,
   last: Rise,
   // A moving average of the rate, leaving out the first rise and the last.
   pace: F64? = none,
@@ -84,6 +86,7 @@ fn Run.extend(edit self, next: Rise, beat: Duration) {
     @pace = ((@pace else rate) + rate) / 2.0
   }
 
+  if not @is_telling() { @steady_from = next.time.to }
   @last = next
   @beat = beat
   @counts += next.counts
@@ -122,7 +125,14 @@ pub fn Runs.add(edit self, rise: Rise, reports: Intervals) {
   @runs.retain(run => run.has_edges() and run.last.time.to >= oldest)
   start = Span { from: @measured_to, to: rise.time.to }
   follows_silence = rise.time.to - rise.read_at >= @window
-  @runs.push(Run { start, last: rise, beat, follows_silence, counts: rise.counts })
+  @runs.push(Run {
+    start,
+    steady_from: start.to,
+    last: rise,
+    beat,
+    follows_silence,
+    counts: rise.counts,
+  })
 }
 
 // Pauses that come close together mustn't pass for a slow beat. One of a window's length leaves
@@ -137,7 +147,7 @@ fn Runs.longest_beat(self, reports: Intervals) -> Duration {
 // The times in which the panel was surely counting, so the detector can't have been paused.
 pub fn Runs.steady_times(self) -> List<Span> {
   @runs.filter_map(run => {
-    time = Span { from: run.start.to, to: run.last.time.from }
+    time = Span { from: run.steady_from, to: run.last.time.from }
     if run.is_telling() and time.from < time.to { time } else { none }
   })
 }

@@ -20,6 +20,11 @@ README.md gives their limits.
 10. Pausing the whole detector for a window or longer never gets a healthy panel flagged, and doesn't
     hide a faulty one afterward.
 11. A panel's age runs from when its last reading was printed, whether or not that line has ended.
+12. With `--run`, every count that's measured is in the record exactly once, and no other is. Only a
+    crash or a failing disk may lose one.
+13. A panel that fails between sessions is judged by its old share, and while it's flagged its fault
+    never becomes usual, however many sessions pass.
+14. Trouble with the run's folder never stops a running console or its gauges.
 
 ## Other rules
 - A piece of output ends when a panel has had no total for 250 ms, and its totals are read then.
@@ -62,8 +67,8 @@ README.md gives their limits.
   rest of that piece waits for it.
 - A line isn't read once it's over 64 KB.
 - What the console echoes is read like the rest of its output.
-- A panel's name is made of letters, digits and `_ - . /`, and its case matters. A panel keeps its
-  row until the session ends.
+- A panel's name is made of letters, digits and `_ - . /`, and its case matters. A panel that has
+  reported keeps its row until the session ends.
 - A name or a `*` ends at the first place where the pattern's text up to its next field follows.
 - If the last two panels that aren't flagged disagree, both are flagged. If only one panel still
   counts, it's HIGH and the rest are LOW.
@@ -86,5 +91,18 @@ README.md gives their limits.
 - When the console exits, its last screen is printed. If the terminal closes or the wrapper is told
   to stop, the console gets SIGHUP, and is killed two seconds later. If the wrapper is killed
   outright, so is the console.
-- The exit code is 2 for a bad option or no terminal, 127 if the console isn't found, 126 if it can't
-  be started, and 128 plus the signal's number if it's killed.
+- The exit code is 2 for a bad option, no terminal or a run's folder that can't be used, 127 if the
+  console isn't found, 126 if it can't be started, and 128 plus the signal's number if it's killed.
+
+## Other rules of a run
+- Counts wait for a later row while they come from the last total of a line that hasn't ended, or from
+  the first five seconds of the output in which the panel appeared.
+- A row or an event has the time when it was made, rounded down to a second, however late it's written.
+- A gauge that turns to `restarted` gets no line besides the restart's own. The next status gets one.
+- A share that was known stays known if a later session has a longer `--window`.
+- A write that failed is tried again whenever there's more to write, which is at least once a window.
+- A write that has taken five seconds shows as NOT RECORDING until it's done. At the end the disk has
+  30 seconds to answer, and signals are ignored meanwhile.
+- A file that's missing is started again, even during a session. A folder is only made at the start.
+- Of a CSV file, only the heading and the last line's end are checked.
+- A console that can't be started still makes a session, with its `began` and `ended`.

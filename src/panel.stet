@@ -1,4 +1,5 @@
 // One detector panel: when its counts came, what its rate is, and whether it's still reporting.
+import big { Nat }
 import ./counter { Counter, Doubt, Rollover, burst_time, settling_time }
 import ./history { Amount, History, Rate }
 import ./intervals { Intervals }
@@ -23,8 +24,16 @@ const longest_piece = 1m
 const most_held_totals = 1_000_000
 
 // The counts since `measured_to`, while the rest of their piece is read. They aren't measured if
-// the time when they began isn't known.
-data Burst { latest: Duration, counts: Amount = 0.0, is_measured: Bool }
+// the time when they began isn't known. A rate can do with rounded counts, but a record can't.
+data Burst {
+  latest: Duration,
+  counts: Amount = 0.0,
+  exact_counts: Nat = Nat.zero(),
+  is_measured: Bool,
+}
+
+// All that has gone into a panel's rate in this session.
+pub data Measured { counts: Nat = Nat.zero(), time: Duration = 0s }
 
 // Whether totals follow on from the doubted ones, as a live counter's would. If they're `late`,
 // they have risen at the panel's pace, but only once, and after this long a gap.
@@ -38,7 +47,11 @@ pub type Panel {
   // held. So the wait for the end of a piece doesn't make a punctual panel stale.
   pub readonly heard_at: Duration,
   pub readonly restarted_at: Duration? = none,
+  // For each restart, when the last total before it was believed. Unlike `restarted_at`, that stays
+  // the same if the total that settled it is taken back and read again.
+  pub readonly restarts: List<Duration> = [],
   pub readonly stale_after: Duration,
+  measured: Measured = Measured {},
   counter: Counter,
   piece: Piece?,
   burst: Burst?,
@@ -109,6 +122,11 @@ pub fn Panel.rate(self) -> Rate? {
   @history.window(@last_slot()).rate()
 }
 
+// What has been measured for good. `catch_up` may yet drop what came of the first output.
+pub fn Panel.settled(self) -> Measured {
+  if @appeared_at is some(at) and @clock() - at < settling_time { Measured {} } else { @measured }
+}
+
 // The time of the latest total that's being held or has been a reading.
 fn Panel.clock(self) -> Duration {
   @piece?.last().at else max(@heard_at, @burst?.latest else @measured_to)
@@ -160,6 +178,7 @@ pub fn Panel.catch_up(edit self, now: Duration) {
   // The first output may have been read in parts, in case it was a fast console's and had no end.
   if @appeared_at.take() is some(at) and last_at - at < settling_time {
     @history.clear()
+    @measured = Measured {}
     @runs.clear()
     @pace = none
     @patience = @stale_after
@@ -477,7 +496,9 @@ fn Panel.read_total(
     }
     :repeated => {
       if looks_old or (was_stale and not @is_repeating(at)) { return }
-      if @burst is none and total == @latest and at - @changed_at >= @patience { @measure(at, 0.0) }
+      if @burst is none and total == @latest and at - @changed_at >= @patience {
+        @measure(at, 0.0, Nat.zero())
+      }
     }
     // After a silence, or with no rate to go by, a restart could pass for a rollover.
     :rolled_over(_) if (@has_risen and @pace is none) or @stale_age(resumed_at) is not none =>
@@ -485,18 +506,25 @@ fn Panel.read_total(
     :counted(counts) | :rolled_over(counts) => @burst = match @burst {
       some(burst) => {
         prove 0.0 <= F64(counts) <= 1e19 and burst.counts >= 0.0
-        Burst { ..burst, latest: reached_at, counts: burst.counts + F64(counts) }
+        Burst {
+          ..burst,
+          latest: reached_at,
+          counts: burst.counts + F64(counts),
+          exact_counts: burst.exact_counts.add(Nat.from_u64(u64(counts))),
+        }
       }
       // The first total may have been a saved one, from any time before.
       none => Burst {
         latest: reached_at,
         counts: F64(counts),
+        exact_counts: Nat.from_u64(u64(counts)),
         is_measured: @has_risen and not is_short,
       }
     }
     :restarted => {
       @start_again(at, has_stood)
       @restarted_at = at
+      @restarts.push(@believed_at)
     }
     :skipped => @start_again(at, has_stood)
   }
@@ -530,7 +558,7 @@ fn Panel.end_burst(edit self, began: Duration) {
 
   burst = @burst.take() else return
   if burst.is_measured {
-    @measure(burst.latest, burst.counts)
+    @measure(burst.latest, burst.counts, burst.exact_counts)
     @patience = min(max((burst.latest - @changed_at) * 3, least_patience), @stale_after)
   }
 
@@ -556,10 +584,15 @@ fn Panel.is_repeating(edit self, at: Duration) -> Bool {
   false
 }
 
-fn Panel.measure(edit self, to: Duration, counts: Amount) {
+fn Panel.measure(edit self, to: Duration, counts: Amount, exact_counts: Nat) {
   proved require @piece is none and @burst is none and @measured_to <= to
 
   @history.add(@measured_to, to, counts)
+  @measured = Measured {
+    counts: @measured.counts.add(exact_counts),
+    time: @measured.time + (to - @measured_to),
+  }
+
   @runs.note_measurement(to)
   @measured_to = to
   if @rate() is some(rate) { @pace = rate.value }

@@ -444,3 +444,23 @@ test "one silence doesn't make the next seem usual" {
   for (total, at) in [(1200, 300s), (1400, 500s), (1410, 501s)] { panel.read(total, at) }
   expect shown_rate(edit panel, 502s) == "10.00"
 }
+
+fn settled_text(panel: Panel) -> Text { "{panel.settled().counts} in {panel.settled().time}" }
+
+test "the counts in a panel's first output are settled only once it has gone on for five seconds" {
+  (until, expected) = each((4.9s, "0 in 0s"), (5s, "45 in 4.5s"))
+  var panel = steady(until, 100ms)
+  expect panel.rate() is not none and (panel.settled() == Measured {}) == (until < 5s)
+  panel.catch_up(6s)
+  expect settled_text(panel) == expected
+}
+
+test "the largest totals give exact counts" {
+  var panel = Panel.new(0, 0s, Settings { rollovers: [Int.max_value()] })
+  for second in 1..=101 {
+    panel.read(Int(i128(second) * 999_999_999_999_999_999 % Int.max_value()), 1s * second)
+  }
+
+  panel.catch_up(102s)
+  expect settled_text(panel) == "99999999999999999900 in 100s"
+}

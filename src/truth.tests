@@ -78,6 +78,9 @@ fn expect_true_counts(plan: Plan) {
   run = Run.new(plan)
   var panel = Panel.new(run.reports[0].total, 0s, Settings { stale_after: plan.stale_after() })
   found = measurements(edit panel, run)
+  expect "{panel.settled().counts}" == found.sum(one => one.counts).to_fixed(0)
+  expect panel.settled().time.micros() == found.sum(one => (one.to - one.from).micros())
+
   resumed_at = run.after_break.at
   for one in found {
     if plan.restarts and one.from < resumed_at <= one.to {

@@ -100,6 +100,8 @@ README.md gives their limits.
 - A row or an event has the time when it was made, rounded down to a second, however late it's written.
 - A gauge that turns to `restarted` gets no line besides the restart's own. The next status gets one.
 - A share that was known stays known if a later session has a longer `--window`.
+- Two panels that disagree say "measuring" while a remembered third has begun to report but can't be
+  compared yet, for at most two windows.
 - A write that failed is tried again whenever there's more to write, which is at least once a window.
 - A write that has taken five seconds shows as NOT RECORDING until it's done. At the end the disk has
   30 seconds to answer, and signals are ignored meanwhile.

@@ -1,5 +1,6 @@
 // All the panels that the console has reported, and what each one's gauge should say.
 import ./history { Amount, Rate, Tally, slots_per_window }
+import ./memory { Memory, Remembered }
 import ./panel { Panel, Settings }
 import ./pattern { Reading }
 import ./pauses { Pauses }
@@ -33,23 +34,76 @@ pub data Gauge {
 type Member {
   name: Text,
   panel: Panel,
-  usual: Usual = Usual {},
+  joined_at: Duration,
+  usual: Usual,
   // Nothing up to this slot is learned. It covers each window in which the panel was flagged, so a
   // fault doesn't become usual however long it lasts.
   suspect_through: Int = -1,
 }
+
+// A panel that has reported in this session, by its position among the members, or else in an
+// earlier one.
+type Row = reported(Size) | awaited(Remembered)
 
 pub type Detector {
   settings: Settings,
   flag_limit: Sigmas,
   members: List<Member> = [],
   positions: Map<Text, Size> = Map(),
+  // The panels of earlier sessions, as this one found them.
+  remembered: Map<Text, Remembered>,
   // The first slot of the window that the panels are compared over.
-  window_start: Int = 0,
+  window_start: Int,
 }
 
-pub fn Detector.new(take settings: Settings, flag_limit: Sigmas) -> Detector {
-  Detector { settings, flag_limit }
+pub fn Detector.new(
+  take settings: Settings,
+  flag_limit: Sigmas,
+  earlier: Memory = Memory {},
+) -> Detector {
+  Detector {
+    settings,
+    flag_limit,
+    remembered: Map.of(earlier.panels, known => (known.name, known)),
+    // Known shares are compared from the start, so the window mustn't reach past what's measured.
+    window_start: if earlier.panels.any(known => known.is_known) { -slots_per_window } else { 0 },
+  }
+}
+
+pub fn Detector.panel(self, name: Str) -> read Panel? { @members[try @positions.get(name)].panel }
+
+// The remembered panels in their old order, and then the others as they first reported.
+fn Detector.rows(self) -> List<Row> {
+  var rows = List<Row>()
+  for name, known in @remembered {
+    rows.push(
+      if @positions.get(name) is some(position) { :reported(position) } else { :awaited(known) }
+    )
+  }
+
+  for position, member in @members {
+    if not @remembered.has(member.name) { rows.push(:reported(position)) }
+  }
+
+  rows
+}
+
+// `date` is what the wall clock says now.
+pub fn Detector.memory(self, now: Duration, date: Moment) -> Memory {
+  Memory {
+    panels: @rows().map(row => match row {
+      :awaited(known) => known
+      :reported(position) => {
+        member = @members[position]
+        Remembered {
+          name: member.name,
+          last_reading: date - (now - member.panel.heard_at),
+          usual: member.usual,
+          is_known: @is_learned(member),
+        }
+      }
+    }),
+  }
 }
 
 pub fn Detector.read(edit self, reading: Reading, at: Duration) {
@@ -63,7 +117,12 @@ pub fn Detector.read(edit self, reading: Reading, at: Duration) {
     @members[position].panel.read(reading.total, at)
   } else {
     @positions[reading.panel] = @members.size
-    @members.push(Member { name: reading.panel, panel: Panel.new(reading.total, at, @settings) })
+    @members.push(Member {
+      name: reading.panel,
+      panel: Panel.new(reading.total, at, @settings),
+      joined_at: at,
+      usual: @remembered.get(reading.panel)?.usual else Usual {},
+    })
   }
 }
 
@@ -87,22 +146,30 @@ pub fn Detector.restore(edit self, take snapshot: Snapshot) {
 }
 
 // Forgets the usual shares and learns them from now on, as after a deliberate change to a panel.
+// The panels that haven't reported are forgotten too, and the rest keep their order.
 pub fn Detector.relearn(edit self, now: Duration) {
-  for edit member in @members {
+  @members =
+    @rows().filter_map(row => if row is :reported(position) { @members[position] } else { none })
+  @remembered.clear()
+  @positions.clear()
+  for position, edit member in @members {
+    @positions[member.name] = position
     member.usual = Usual {}
     member.suspect_through = member.panel.history.slot_at(now)
   }
 }
 
-// Returns a gauge for each panel, in the order that they first reported. `waiting` has the times of
-// totals that have been printed but not yet read, since each may belong with the totals before it.
+// Returns a gauge for each row. `waiting` has the times of totals that have been printed but not
+// yet read, since each may belong with the totals before it. Only remembered panels need the
+// `date`.
 pub fn Detector.review(
   edit self,
   now: Duration,
   waiting: Map<Text, Duration> = Map(),
+  date: Moment = Moment.epoch(),
 ) -> List<Gauge> {
-  claim result.size == @members.size
-  claim every position, member in @members { describes(result[position], member, now) }
+  claim result.size == @rows().size
+  claim every index, row in @rows() { describes_row(result[index], row, @members, now, date) }
 
   for edit member in @members { member.panel.catch_up(waiting.get(member.name) else now) }
   pauses = @pauses(now)
@@ -113,20 +180,48 @@ pub fn Detector.review(
   has_peers = current.count(position => @is_learned(@members[position])) > 1
 
   var gauges = List<Gauge>()
-  for position, member in @members {
-    invariant gauges.size == position
-    invariant every done in 0..position { describes(gauges[done], @members[done], now) }
-
-    share: Share = match verdicts[position] {
-      some(verdict) => :compared(verdict)
-      none if @members.size > 1 and not @is_learned(member) => :learning
-      none => if has_peers { :waiting } else { :alone }
+  rows = @rows()
+  for index, row in rows {
+    invariant gauges.size == index
+    invariant every done in 0..index {
+      describes_row(gauges[done], rows[done], @members, now, date)
     }
 
-    gauges.push(gauge_of(member.name, member.panel, share, now, @settings.window))
+    gauges.push(match row {
+      :awaited(known) => awaited_gauge(known, now, date, @settings.stale_after)
+      :reported(position) => {
+        member = @members[position]
+        share: Share = match verdicts[position] {
+          some(verdict) => :compared(verdict)
+          none if rows.size > 1 and not @is_learned(member) => :learning
+          none => if has_peers { :waiting } else { :alone }
+        }
+
+        gauge_of(member.name, member.panel, share, now, @settings.window)
+      }
+    })
   }
 
   gauges
+}
+
+// A panel that hasn't reported is stale once the session is old enough. Its age is that of its last
+// reading, and never less than the session's.
+spec fn describes_row(
+  gauge: Gauge,
+  row: Row,
+  members: [Member],
+  now: Duration,
+  date: Moment,
+) -> Bool {
+  match row {
+    :reported(position) => members.get(position) is some(member) and describes(gauge, member, now)
+    :awaited(known) => gauge.name == known.name and match gauge.state {
+      :stale(shown) => shown == max(date - known.last_reading, now)
+      :measuring => true
+      :live(..) => false
+    }
+  }
 }
 
 // Whether the gauge has this panel's name, and its age if it's stale, or else its own rate.
@@ -181,14 +276,23 @@ fn Detector.current_positions(self, now: Duration) -> List<Int> {
 fn Detector.window_end(self, positions: [Int], pauses: Pauses) -> Int? {
   measured = positions.map(position => @members[position].panel.last_slot()).sorted()
   var end = try measured.get((measured.size - 1) / 2)
+  beat = @members.filter_map(member => member.panel.runs.beat()).min() else 0s
   for position in positions {
     source = @members[position].panel
-    if source.runs.open_edge() is some(edge) and pauses.may_explain(edge) {
+    if @open_edge(@members[position], beat) is some(edge) and pauses.may_explain(edge) {
       end = min(end, edge.from / source.history.slot_time - 1)
     }
   }
 
   end
+}
+
+// A remembered panel that has yet to count may be in a pause that began before the session did. Its
+// standing total may be a `beat` old, going by the others.
+fn Detector.open_edge(self, member: Member, beat: Duration) -> Span? {
+  source = member.panel
+  if source.runs.beat() is not none or not @was_known(member) { return source.runs.open_edge() }
+  Span { from: source.measured_to - beat, to: source.measured_to }
 }
 
 // The slots that the window leaves have been judged, and can be learned.
@@ -216,7 +320,11 @@ fn Detector.has_counts(self, slot: Int) -> Bool {
 }
 
 fn Detector.is_learned(self, member: Member) -> Bool {
-  member.usual.seconds * 2.0 >= @settings.window.float_seconds()
+  member.usual.seconds * 2.0 >= @settings.window.float_seconds() or @was_known(member)
+}
+
+fn Detector.was_known(self, member: Member) -> Bool {
+  @remembered.get(member.name)?.is_known == true
 }
 
 // Returns each member's verdict, and notes which are flagged.
@@ -237,11 +345,20 @@ fn Detector.compare(edit self, now: Duration, blurred: Set<Int>) -> List<Verdict
     samples.push(Sample { usual: member.usual, window })
   }
 
+  // If two disagree, a third that has only just begun to report is about to show which is at fault.
+  awaits_third = samples.size == 2 and @current_positions(now).any(position => {
+    member = @members[position]
+    not positions.has(position)
+      and @was_known(member)
+      and now - member.joined_at < @settings.window * 2
+  })
+
   var verdicts: List<Verdict?> = List.filled(@members.size, none)
   for index, verdict in shares.compare(samples, @flag_limit) {
     verdicts[positions[index]] = verdict
     if verdict?.is_flagged == true {
       @members[positions[index]].suspect_through = @window_start + slots_per_window - 1
+      if awaits_third { verdicts[positions[index]] = none }
     }
   }
 
@@ -265,6 +382,17 @@ fn gauge_of(name: Str, source: Panel, share: Share, now: Duration, window: Durat
 
   restart_age = if source.restarted_at is some(at) and now - at < window { now - at } else { none }
   Gauge { name, state, trend: trend_of(source, now), restart_age }
+}
+
+fn awaited_gauge(known: Remembered, now: Duration, date: Moment, stale_after: Duration) -> Gauge {
+  claim (result.state is :stale(_)) == (now >= stale_after)
+
+  age = max(date - known.last_reading, now)  // The clock may have been set back.
+  Gauge {
+    name: known.name,
+    state: if now >= stale_after { :stale(age) } else { :measuring },
+    trend: List.filled(trend_slots, none),
+  }
 }
 
 // Leaves out the slot that's still filling, and any that was measured too briefly to mean much.

@@ -144,13 +144,23 @@ fn watch(
   settings: Settings = Settings {},
 ) {
   var detector = Detector.new(settings, 5.0)
+  detector.watch(panels, seconds, total, look)
+}
+
+fn Detector.watch(
+  edit self,
+  panels: Int,
+  seconds: Int,
+  total: fn(Int, Int) -> Int?,
+  look: fn(Int, List<Gauge>),
+) {
   for second in 0..=seconds {
     for number in 0..panels {
       printed = total(number, second) else continue
-      detector.read(Reading { panel: "{number}", total: printed }, 1s * second)
+      @read(Reading { panel: "{number}", total: printed }, 1s * second)
     }
 
-    look(second, detector.review(1s * second + 500ms))
+    look(second, @review(1s * second + 500ms))
   }
 }
 
@@ -499,4 +509,174 @@ test "counters that are reset between runs are still compared as they pass their
       if second >= 420 { expect letters(gauges) == "oooo" }
     },
   )
+}
+
+// What a healthy session of 200 seconds leaves.
+fn learned(rates: [Int]) -> Memory {
+  var detector = Detector.new(Settings {}, 5.0)
+  detector.watch(rates.size, 200, (number, second) => rates[number] * second, (_, _) => {})
+  detector.memory(200s, Moment.epoch())
+}
+
+test "a later session flags no healthy panel, whenever it pauses, and doesn't learn again" (
+  rig: Rig,
+  stops_at: Second,
+  longer_by: Second,
+) {
+  pause = Pause { from: stops_at / 2, to: stops_at / 2 + 60 + longer_by }
+  earlier = learned(rig.rates.map(rate => Int(rate)))
+  var detector = Detector.new(rig.settings(), 5.0, earlier)
+  detector.watch(
+    4,
+    pause.to + 300,
+    (number, second) => rig.total(
+      number,
+      second,
+      [pause],
+      (panel, time) => rig.rates[panel] * time,
+    ),
+    (second, gauges) => {
+      expect not has_flag(gauges) and not gauges.any(gauge => gauge.state is :live(_, :learning))
+      if second >= pause.to + 240 { expect letters(gauges) == "oooo" }
+    },
+  )
+
+  for number, known in detector.memory(1h, Moment.epoch()).panels {
+    expect known.usual.counts > earlier.panels[number].usual.counts
+  }
+}
+
+test "a pause before the brightest panel's first rise in a session doesn't get it flagged" {
+  (rig, pause) = each(
+    (
+      Rig { rates: [1, 1, 101, 1], period: 1, is_staggered: false, habit: :reports },
+      Pause { from: 0, to: 61 },
+    ),
+    (
+      Rig { rates: [2, 1, 1, 42], period: 5, is_staggered: true, habit: :reprints },
+      Pause { from: 1, to: 63 },
+    ),
+  )
+
+  var detector = Detector.new(Settings {}, 5.0, learned(rig.rates.map(rate => Int(rate))))
+  detector.watch(
+    4,
+    100,
+    (number, second) => rig.total(
+      number,
+      second,
+      [pause],
+      (panel, time) => rig.rates[panel] * time,
+    ),
+    (_, gauges) => { expect not has_flag(gauges) },
+  )
+}
+
+test "a fault between sessions is flagged alone and never learned, however the sessions go" (
+  period: Interval,
+  is_staggered: Bool,
+  habit: Habit,
+  stops: Bool,
+  sessions: Schedule,
+) {
+  rig = Rig { rates: [100; 4], period, is_staggered, habit }
+  healthy = learned([100; 4])
+  var earlier = healthy
+  for (begins_at, seconds) in sessions {
+    var detector = Detector.new(rig.settings(), 5.0, earlier)
+    detector.watch(
+      4,
+      begins_at + 2 * seconds,
+      (number, second) => rig.total(
+        number,
+        second,
+        [Pause { from: 0, to: begins_at }],
+        (panel, time) => {
+          time * if panel != 1 { 100 } else if stops { 0 } else { 50 }
+        },
+      ),
+      (second, gauges) => {
+        // After a pause only one peer may have been measured yet, and two that disagree are both
+        // flagged.
+        peers = gauges.filter(gauge => gauge.name != "1")
+        expect not has_flag(peers) or (begins_at > 0 and letters(peers).count("-") == 2)
+        if second >= begins_at + 40 + 5 * period { expect letters(gauges) == "oLoo" }
+      },
+    )
+
+    earlier = detector.memory(1h, Moment.epoch())
+    expect earlier.panels[1].usual == healthy.panels[1].usual
+  }
+}
+
+test "the first healthy panel to be measured in a session isn't flagged with a faulty one" {
+  (period, faulty, rate) = (each(14, 15, 20), each(0..4), each(0, 50))
+  rig = Rig { rates: [100; 4], period, is_staggered: true, habit: :reprints }
+  var detector = Detector.new(rig.settings(), 5.0, learned([100; 4]))
+  detector.watch(
+    4,
+    100,
+    (number, second) => rig.total(
+      number,
+      second,
+      [],
+      (panel, time) => time * if panel == faulty { rate } else { 100 },
+    ),
+    (second, gauges) => {
+      expect not has_flag(gauges.filter(gauge => gauge.name != "{faulty}"))
+      if second == 100 { expect letters(gauges)[faulty] == 'L' }
+    },
+  )
+}
+
+test "a fault isn't learned from a silence at the start of a session" {
+  healthy = learned([100; 3])
+  var detector = Detector.new(Settings {}, 5.0, healthy)
+  detector.watch(
+    3,
+    300,
+    (number, second) => if 1 < second < 110 { none } else { [100, 100, 50][number] * second },
+    (_, _) => {},
+  )
+
+  expect detector.memory(1h, Moment.epoch()).panels[2].usual == healthy.panels[2].usual
+}
+
+test "a share stays known under a longer window" {
+  var earlier = learned([100; 3])
+  for _ in 0..2 {
+    var detector = Detector.new(Settings { window: 10m }, 5.0, earlier)
+    detector.watch(3, 120, (number, second) => [100, 100, 50][number] * second, (_, _) => {})
+    expect letters(detector.review(121s)) == "ooL"
+    earlier = detector.memory(121s, Moment.epoch())
+  }
+}
+
+fn names(gauges: [Gauge]) -> Text { gauges.map(gauge => gauge.name).join(" ") }
+
+test "remembered panels keep their order, and relearning removes those that haven't reported" {
+  var detector = Detector.new(Settings {}, 5.0, learned([100; 3]))
+  expect names(detector.review(0s)) == "0 1 2"
+  for name in ["new", "2", "0"] { detector.read(Reading { panel: name, total: 5 }, 1s) }
+
+  // A total that's taken back is no report.
+  before = detector.snapshot("1")
+  detector.read(Reading { panel: "1", total: 5 }, 1s)
+  detector.restore(before)
+  expect names(detector.review(2s)) == "0 1 2 new"
+
+  detector.relearn(2s)
+  detector.read(Reading { panel: "0", total: 9 }, 20s)
+  gauges = detector.review(40s)
+  expect names(gauges) == "0 2 new" and letters(gauges) == "-SS"
+  expect detector.memory(40s, Moment.epoch()).panels
+    .all(known => known.usual == Usual {} and not known.is_known)
+}
+
+test "a remembered panel goes stale with its true age, or the session's if the clock went back" {
+  (date, age) = each((Moment.epoch() + 10m, 10m), (Moment.epoch() - 1h, 30s))
+  var detector = Detector.new(Settings {}, 5.0, learned([100; 2]))
+  expect detector.review(29.9s, date: date)[0].state == :measuring
+  expect detector.review(30s, date: date)[0].state == :stale(age)
+  expect detector.memory(30s, date) == learned([100; 2])
 }

@@ -106,6 +106,9 @@ pub fn Runs.new(window: Duration, stale_after: Duration) -> Runs { Runs { window
 
 pub fn Runs.clear(edit self) { self = Runs.new(@window, @stale_after) }
 
+// The usual time between rises, or none if the total has yet to move.
+pub fn Runs.beat(self) -> Duration? { @runs.last()?.beat }
+
 // Call it for every measurement, with counts or without.
 pub fn Runs.note_measurement(edit self, to: Duration) { @measured_to = to }
 

@@ -126,8 +126,13 @@ pub fn Detector.read(edit self, reading: Reading, at: Duration) {
   }
 }
 
+// Reads the totals that are being held, since no more will join them.
+pub fn Detector.finish(edit self) {
+  for edit member in @members { member.panel.catch_up(forever) }
+}
+
 // A panel as it was, or none if it hadn't appeared.
-pub type Snapshot { name: Text, panel: Panel? }
+pub type Snapshot { pub readonly name: Text, pub readonly panel: Panel? }
 
 pub fn Detector.snapshot(self, name: Str) -> Snapshot {
   Snapshot { name, panel: @positions.get(name).map(position => @members[position].panel) }

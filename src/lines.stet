@@ -21,7 +21,7 @@ pub fn Line.time_of(self, size: Size) -> Duration {
 
 // A status line that's redrawn with CR only ends when the next one begins, which may be much later.
 // So a line is also read once it has had no more text for this long.
-const rest_time = 1s
+pub const rest_time = 1s
 
 // A line that's longer than this is dropped whole, since a part of it could end inside a number.
 const max_line_bytes = 65_536
@@ -74,6 +74,9 @@ pub fn Scanner.push(edit self, output: [u8], now: Duration) -> List<Line> {
 pub fn Scanner.unread_line(self) -> read Line? {
   if @is_too_long or @line.text.size == @line.known_size { none } else { @line }
 }
+
+// How much of the line that hasn't ended is as it was when `push` last returned it.
+pub fn Scanner.known_size(self) -> Size { @line.known_size }
 
 // Returns whether the console has rung the bell since this was last called.
 pub fn Scanner.take_bell(edit self) -> Bool { replace(edit @has_rung, false) }

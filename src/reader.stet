@@ -1,6 +1,7 @@
 // Passes each total in the console's output to the detector once, with the time of its printing.
 import ./detector { Detector, Snapshot }
 import ./lines { Line, Scanner }
+import ./panel { Measured }
 import ./pattern { Match, Pattern }
 
 pub type Reader {
@@ -25,6 +26,22 @@ pub fn Reader.push(
   edit panels: Detector,
 ) {
   for line in @scanner.push(output, now) { @read(line, patterns, edit panels) }
+}
+
+// Reads the last line as it stands, for good, since no more output will come.
+pub fn Reader.finish(edit self, now: Duration, patterns: [Pattern], edit panels: Detector) {
+  @push([], now + lines.rest_time, patterns, edit panels)
+  @before_last.clear()
+}
+
+// What has been measured of a panel and can't be taken back.
+pub fn Reader.settled(self, name: Str, panels: Detector) -> Measured {
+  if @last_end <= @scanner.known_size()
+      and @before_last.first_where(each => each.name == name) is some(snapshot) {
+    return snapshot.panel?.settled() else Measured {}
+  }
+
+  panels.panel(name)?.settled() else Measured {}
 }
 
 // When each panel's next total was printed, if it's in a line that's waiting to be read.

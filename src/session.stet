@@ -5,9 +5,11 @@
 import extra/tui { Dimension }
 import ./detector { Detector, Gauge }
 import ./layout { Layout }
+import ./memory { Memory }
 import ./panel
 import ./pattern { Pattern }
 import ./reader { Reader }
+import ./record { Batch, Record }
 import ./view
 
 const scrollback_lines = 10_000
@@ -31,6 +33,8 @@ pub type Session {
   reader: Reader = Reader.new(),
   detector: Detector,
   gauges: List<Gauge> = [],
+  // It's none unless the session is part of a run.
+  record: Record? = none,
   // While the menu is open, how many lines the console's window is scrolled back.
   menu_scroll: Size? = none,
 }
@@ -45,6 +49,13 @@ pub fn Session.new(columns: Dimension, rows: Dimension, settings: Settings) -> S
   }
 }
 
+// Makes a new session part of the run that has this memory.
+pub fn Session.carry_on(edit self, earlier: Memory, date: Moment) {
+  @detector = Detector.new(@settings.panels, @settings.flag_limit, earlier)
+  @record = Record.new(@settings.panels.window, date)
+  @review(0s, date)
+}
+
 fn wanted_rows(settings: Settings, panels: Size, rows: Dimension) -> Size {
   view.border_rows + (settings.panel_rows else max(min(panels, rows / 2 - view.border_rows), 1))
 }
@@ -54,11 +65,38 @@ pub fn Session.resize(edit self, columns: Dimension, rows: Dimension) {
   @pane.resize(columns, @layout.console_rows)
 }
 
-// Brings the gauges up to date, which may change the layout.
-pub fn Session.review(edit self, now: Duration) {
+// Brings the gauges up to date, which may change the layout. Only a run needs the `date`.
+pub fn Session.review(edit self, now: Duration, date: Moment = Moment.epoch()) {
   @reader.push([], now, @settings.patterns, edit @detector)
-  @gauges = @detector.review(now, @reader.waiting_totals(@settings.patterns))
+  @gauges = @detector.review(now, @reader.waiting_totals(@settings.patterns), date)
   @resize(@layout.columns, @layout.gauge_rows + @layout.console_rows)
+  @keep_record(now, date, is_ending: false)
+}
+
+// Reads the totals that are waiting, and ends the record.
+pub fn Session.finish(edit self, now: Duration, date: Moment) {
+  if @record is none { return }
+
+  @reader.finish(now, @settings.patterns, edit @detector)
+  @detector.finish()
+  @gauges = @detector.review(now, date: date)
+  @keep_record(now, date, is_ending: true)
+}
+
+fn Session.keep_record(edit self, now: Duration, date: Moment, is_ending: Bool) {
+  edit kept = @record else return
+  kept.note_changes(@gauges, @detector, now, date)
+  if is_ending or kept.needs_rows(now) {
+    kept.add_rows(@detector.memory(now, date), now, date, name => @reader.settled(name, @detector))
+  }
+
+  if is_ending { kept.note_end(date) }
+}
+
+// What has to be written to the run's folder since this was last called.
+pub fn Session.take_batch(edit self) -> Batch {
+  edit kept = @record else return Batch {}
+  kept.take_batch()
 }
 
 // Takes what the console wrote, and returns the answers to any questions that it asked its
@@ -104,6 +142,7 @@ pub fn Session.handle_input(edit self, event: tui.Event, bytes: [u8], now: Durat
     :key(:page_down, _) => @scroll(-@layout.console_rows)
     :key(:char('r'), :plain) => {
       @detector.relearn(now)
+      if edit @record is some(kept) { kept.note_relearning(@detector, now) }
       @menu_scroll = none
     }
     :key(:escape, _) => @menu_scroll = none

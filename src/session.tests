@@ -1,3 +1,5 @@
+import ./shares
+
 // Things that a console may write, which between them use the whole screen.
 table Command    | text: Str {
   word           | "word"
@@ -142,4 +144,61 @@ test "no key is swallowed" {
 
   var session = Session.new(80, 24, Settings {})
   expect not typed(edit session, concat([start, [last]])).is_empty()
+}
+
+type Small = Int where 0 <= it <= 6
+
+// How many bytes at a report's end are held up, for how many half seconds, and how long it then is
+// until the next report. They all fit in the ten windows that a history keeps.
+type Stalls = List<(Small, Small, Small)> where 3 <= it.size <= 8
+
+test "wherever lines stall, the rows add up to just what went into the rate" (
+  stalls: Stalls,
+  short_of_top: u8,
+) {
+  var session = Session.new(80, 24, Settings { panels: panel.Settings { window: 5s } }), now = 0s
+  session.carry_on(Memory {}, Moment.epoch())
+  for (held, stall, gap) in stalls {
+    text = "panel C: {(65_535 - 8 * Int(short_of_top) + now.ms() / 10) % 65_536}\n"
+    for (part, ticks) in [(text[..text.size - held], stall), (text[text.size - held..], gap)] {
+      _ = session.show_output(part, now)
+      for _ in 0..ticks {
+        now += 500ms
+        session.review(now)
+      }
+    }
+  }
+
+  session.finish(now, Moment.epoch())
+  var counts = 0.0, seconds = 0.0
+  batch = session.take_batch()
+  for row in batch.counts.lines() {
+    cells = row.split(',').list()[2..].filter_map(cell => cell.to_float())
+    expect cells.size == 2 and cells.all(number => number >= 0.0)
+    (counts, seconds) = (counts + cells[0], seconds + cells[1])
+  }
+
+  source = session.detector.panel("C") else panic("it has reported")
+  for slot in 0..=source.last_slot() {
+    counts -= source.history.get(slot).counts
+    seconds -= source.history.get(slot).seconds
+  }
+
+  expect counts.abs() < 1e-6 and seconds.abs() < 1e-6
+}
+
+test "r has its line, and has the memory saved at once" {
+  known = memory.Remembered {
+    name: "A",
+    last_reading: Moment.epoch(),
+    usual: shares.Usual {},
+    is_known: false,
+  }
+
+  var session = Session.new(80, 24, Settings {})
+  session.carry_on(Memory { panels: [known] }, Moment.epoch())
+  expect session.take_batch().memory is none
+  _ = typed(edit session, "{menu_key}r")
+  expect session.take_batch()
+    == Batch { events: "1970-01-01T00:00:00Z,,relearn\n", memory: Memory {} }
 }

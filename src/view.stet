@@ -73,7 +73,7 @@ fn most_urgent(gauges: [Gauge], room: Size) -> List<Gauge> {
 }
 
 fn draw_gauge(edit frame: Frame, row: Int, gauge: Gauge, places: Columns) {
-  (status, color) = status_of(gauge)
+  Status { word, detail, color } = status_of(gauge)
   frame.put(1, row, tui.truncate(gauge.name, places.name_width), Style { bold: true })
   if gauge.state is :live(rate, _) {
     frame.put(places.rate, row, format_rate(rate.value).pad_start(8), Style { bold: true })
@@ -87,7 +87,7 @@ fn draw_gauge(edit frame: Frame, row: Int, gauge: Gauge, places: Columns) {
     frame.put(places.share + 7, row, format_share(verdict.usual_share), faint)
   }
 
-  frame.put(places.status, row, status, Style {
+  frame.put(places.status, row, "{word}{detail}", Style {
     color,
     bold: needs_attention(gauge),
     reverse: is_flagged(gauge),
@@ -98,20 +98,24 @@ fn draw_gauge(edit frame: Frame, row: Int, gauge: Gauge, places: Columns) {
   }
 }
 
-fn status_of(gauge: Gauge) -> (Text, tui.Color) {
+// `detail` is the number or the age that follows the word.
+pub data Status { word: Text, detail: Text = "", color: tui.Color = :cyan }
+
+pub fn status_of(gauge: Gauge) -> Status {
   match (gauge.state, gauge.restart_age) {
-    (:stale(age), _) => ("STALE for {format_age(age)}", :yellow)
-    (:live(_, :compared(verdict)), _) if verdict.is_flagged => {
-      direction = if verdict.sigmas < 0.0 { "LOW" } else { "HIGH" }
-      ("{direction} by {abbreviate(verdict.sigmas.abs(), 2)}σ", :red)
+    (:stale(age), _) => Status { word: "STALE", detail: " for {format_age(age)}", color: :yellow }
+    (:live(_, :compared(verdict)), _) if verdict.is_flagged => Status {
+      word: if verdict.sigmas < 0.0 { "LOW" } else { "HIGH" },
+      detail: " by {abbreviate(verdict.sigmas.abs(), 2)}σ",
+      color: :red,
     }
-    (_, some(age)) => ("restarted {format_age(age)}", :cyan)
-    (:measuring, none) => ("measuring", :cyan)
-    (:live(rate, _), none) if rate.value == 0.0 => ("no counts", :yellow)
-    (:live(_, :learning), none) => ("learning", :cyan)
-    (:live(_, :alone), none) => ("no peers", :cyan)
-    (:live(_, :waiting), none) => ("measuring", :cyan)
-    (:live(_, :compared(_)), none) => ("ok", :green)
+    (_, some(age)) => Status { word: "restarted", detail: " {format_age(age)}" }
+    (:measuring, none) => Status { word: "measuring" }
+    (:live(rate, _), none) if rate.value == 0.0 => Status { word: "no counts", color: :yellow }
+    (:live(_, :learning), none) => Status { word: "learning" }
+    (:live(_, :alone), none) => Status { word: "no peers" }
+    (:live(_, :waiting), none) => Status { word: "measuring" }
+    (:live(_, :compared(_)), none) => Status { word: "ok", color: :green }
   }
 }
 

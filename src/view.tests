@@ -71,5 +71,5 @@ test "a panel keeps its row exactly if its status is a warning" (other: Gauge, i
   var gauge = Gauge { ..other, name: "B", restart_age: none }
   if is_dead and other.state is :live(_, share) { gauge = live("B", 0.0, share) }
   shown = most_urgent([live("A", 1.0), gauge], 1)
-  expect (shown[0].name == "B") == (status_of(gauge).1 is :yellow | :red)
+  expect (shown[0].name == "B") == (status_of(gauge).color is :yellow | :red)
 }

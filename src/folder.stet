@@ -85,11 +85,19 @@ pub Refusal is Shown {
 }
 
 // Keeps other sessions out until it's dropped, or the process ends in any way.
-pub fn lock(path: Path) -> io.Lock {
-  io.lock("{path}/", 0s) catch io.Error(e) {
+pub type Lock { held: io.Lock, folder: io.Stat }
+
+pub fn Lock.covers(self, found: io.Stat) -> Bool { @folder.is_same_file(found) }
+
+pub fn identify(path: Path) -> io.Stat { io.stat(path) else fail io.error(path, :missing) }
+
+pub fn lock(path: Path) -> Lock {
+  held = io.lock("{path}/", 0s) catch io.Error(e) {
     if e.reason is :busy { fail Refusal.in_use(e.path) }
     fail e
   }
+
+  Lock { held, folder: identify(path) }
 }
 
 pub type Folder { memory_path: Path, unsaved: Memory? = none, counts: Table, events: Table }
@@ -120,12 +128,14 @@ fn Folder.read_memory(self) -> Memory {
   Memory.decode(file.read_all()) else fail Refusal.damaged(file.name)
 }
 
-// Writes the batch and all that was missed before it. If any is still left, it returns why.
-pub fn Folder.write(edit self, take batch: Batch) -> Text? {
+pub fn Folder.add(edit self, take batch: Batch) {
   @counts.unwritten.add(batch.counts)
   @events.unwritten.add(batch.events)
   if batch.memory is not none { @unsaved = take batch.memory }
+}
 
+// Writes all that has been added and not yet written. If any is still left, it returns why.
+pub fn Folder.write(edit self) -> Text? {
   // The rows come last, so that a crash loses nothing from before them.
   var trouble: Text? = none
   @save_memory() catch e { trouble = "{e}" }

@@ -26,6 +26,11 @@ fn batch(number: Int) -> Batch {
   }
 }
 
+fn Folder.write_batch(edit self, take next: Batch) -> Text? {
+  @add(next)
+  @write()
+}
+
 const all_counts = "time,panel,counts,seconds\nA,1\nB,1\nA,2\nB,2\nA,3\nB,3\n"
 const all_events = "time,panel,event\nevent 1\nevent 2\nevent 3\n"
 
@@ -33,10 +38,10 @@ test "whichever changes fail, even the undoing of a write, each line is written 
   var run = recovered()
   (first, failures) = (each(0..20), each(1..=4))
   Fs.failing_changes = List.filled_by(failures, n => first + n)
-  _ = run.write(batch(1))
-  _ = run.write(batch(2))
+  _ = run.write_batch(batch(1))
+  _ = run.write_batch(batch(2))
   Fs.failing_changes = []
-  expect run.write(batch(3)) is none
+  expect run.write_batch(batch(3)) is none
 
   Disk.restart(each(0..3))
   expect io.read_text("run/counts.csv") == all_counts
@@ -49,7 +54,7 @@ test "a power cut at any time loses only what came after the last rows" {
   var written = 0
   {
     var run = recovered()
-    while written < 3 and run.write(batch(written + 1)) is none { written += 1 }
+    while written < 3 and run.write_batch(batch(written + 1)) is none { written += 1 }
   } catch _ {}
 
   Disk.power_loss_after = -1
@@ -85,11 +90,11 @@ test "a file with other text is refused, and no file changes" {
 test "a file that's moved away is started again, and another's lines are never cut" {
   var run = recovered()
   Fs.free_bytes = 0
-  expect run.write(batch(1)) is not none
+  expect run.write_batch(batch(1)) is not none
   Fs.free_bytes = 1_000_000
   io.rename("run/events.csv", "run/old.csv")
   io.append_lines("run/counts.csv", "mine\n")
-  expect run.write(Batch {}) is none
+  expect run.write() is none
   expect io.read_text("run/events.csv") == "{events_heading}event 1\n"
   expect io.read_text("run/counts.csv") == "{counts_heading}mine\nA,1\nB,1\n"
 }

@@ -2,13 +2,22 @@
 import cli
 import exec
 import io
+import sockets
+import system
+import tasks
 import terminal
 import ./counter { Rollover }
 import ./detector { Sigmas }
+import ./folder { Folder }
+import ./memory { Memory }
 import ./panel { Period }
 import ./pattern { Pattern }
 import ./session { PanelRows }
 import ./wrapper
+import ./writer
+
+// How long the disk has to take the last rows. One that has hung mustn't keep the exit code back.
+const last_write_time = 30s
 
 // Runs a detector's console below live gauges of the counters that it prints.
 data Options {
@@ -18,12 +27,17 @@ data Options {
   sigma: Sigmas = 5.0,      // how many standard deviations a share may be off before it's flagged
   rollover: Rollover?,      // where the counters go back to 0, if not at 16, 24 or 32 bits
   rows: PanelRows?,         // keep this many rows for panels, instead of growing as they appear
-  console: cli.Setting,     // the console's program
-  arguments: cli.Rest,      // its arguments
+  // keep counts, events and shares in this folder, and carry on the run that's there
+  run: cli.File?,
+  console: cli.Setting,  // the console's program
+  arguments: cli.Rest,   // its arguments
 }
 
 Options is cli.Cli {
-  patterns as "-p --pattern PATTERN", console as "CONSOLE", arguments as "ARGUMENT"
+  patterns as "-p --pattern PATTERN",
+  run as "--run DIR",
+  console as "CONSOLE",
+  arguments as "ARGUMENT"
 }
 
 fn Options.settings(self) -> session.Settings {
@@ -60,15 +74,32 @@ fn terminal_modes() -> exec.TerminalModes? {
 
 fn main() -> u8 {
   options = cli.read<Options>("gauges") catch e { return cli.report(e) }
+  path = options.run?.path() else return run_console(options, none)
+  (lock, earlier) = open_run(path) catch e { return io.report(2, "gauges: {e}") }
+  tasks.cancel_when(() => run_console(options, earlier), () => writer.keep_writing(path, lock))
+}
+
+fn open_run(path: Path) -> (folder.Lock, Memory) {
+  io.make_folders(path)
+  lock = folder.lock(path)
+  (lock, Folder.new(path).recover())
+}
+
+// `earlier` is none unless the session is part of a run.
+fn run_console(options: Options, earlier: Memory?) -> u8 {
   command = exec.any_program(options.console.setting(), options.arguments.texts())
   modes = terminal_modes()  // The full screen is about to change them.
 
   var ending = wrapper.Ending { status: :canceled, last_screen: "" }
   (_, signal) = terminal.full_screen(wrapper.hang_up_grace + 1s, screen => {
-    ending = wrapper.run(screen, command, modes, options.settings())
+    ending = wrapper.run(screen, command, modes, options.settings(), earlier)
   }) catch _ {
     return io.report(2, "gauges: standard input and output have to be a terminal")
   }
+
+  // At a shutdown the console may be stopped first, and the wrapper's own signal come only now.
+  unwritten = sockets.ignore_signals([:term, :int, :hup], () => writer.flush(last_write_time))
+  if unwritten is some(why) { io.print_error("gauges: the record is incomplete: {why}") }
 
   if signal is some(received) {
     Signals.exit_with_signal(received)

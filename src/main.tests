@@ -3,7 +3,8 @@ import exec { Script, ScriptStep }
 import sim
 import extra/tui
 import server/scenarios {
-  CommandResult, HostProcess, becomes_true, run_command, start_command, wait,
+  CommandResult, HostProcess, becomes_true, main_host, read_file, read_file_bytes, run_command,
+  set_disk_fault, start_command, wait, write_file,
 }
 
 with scenarios
@@ -224,5 +225,166 @@ test "a long paste reaches the console as one paste" {
     app.type_text("{paste}!")
     expect app.wait_for_exit(3s) == 7
     expect Exec.stdin_of(0) == "{paste}!"
+  })
+}
+
+// A, B and C count 100 a second from 10,000, unless C is given another rate. The console exits with
+// 7 straight after its last report.
+fn three_panels(seconds: Int, rate_of_c: Int = 100) -> List<ScriptStep> {
+  var steps = reporting(seconds + 1, second => {
+    total = 10_000 + 100 * second
+    "panel A: {total}  panel B: {total}  panel C: {10_000 + rate_of_c * second}"
+  })
+
+  steps.truncate(2 * seconds + 1)
+  steps
+}
+
+fn with_machine(scene: fn()) {
+  sim.set_max_delay(0ms)
+  scenarios.run(main, autostart: false, scene)
+}
+
+fn start_session(take steps: List<ScriptStep>, options: Str = "") -> HostProcess {
+  Exec.register("daq", Script { steps, code: 7 })
+  start_command("--run run {options} daq", has_terminal: true)
+}
+
+// What follows the panel's name in each of its lines.
+fn lines_of(name: Str, file: Str) -> List<Text> {
+  text = read_file("run/{file}.csv") else panic("the file was made")
+  text.lines().filter_map(line => line.cut_text("Z,{name},").1.map(rest => "{rest}"))
+}
+
+test "a session leaves its counts and events, whether the console exits or the wrapper is stopped" {
+  is_stopped = each(false, true)
+  with_machine(() => {
+    app = start_session(three_panels(if is_stopped { 200 } else { 150 }))
+    wait(150.5s)
+    if is_stopped { app.signal(:term) }
+    expect app.wait_for_exit(5s) == if is_stopped { 143 } else { 7 }
+    expect lines_of("", "events") == ["began", "ended"]
+    for name in ["A", "B", "C"] {
+      expect sums_of(name) == "3 rows, 14900 in 149.000"
+      expect lines_of(name, "events") == ["measuring", "learning", "ok"]
+    }
+  })
+}
+
+fn sums_of(name: Str) -> Text {
+  rows = lines_of(name, "counts").map(line => line.split(',').filter_map(cell => cell.to_float()))
+  "{rows.size} rows, {rows.sum(cells => cells[0])} in {rows.sum(cells => cells[1]).to_fixed(3)}"
+}
+
+test "nothing is written without --run" {
+  with_console(three_panels(70), "", app => {
+    expect app.wait_for_exit(80s) == 7
+    expect main_host().edit_disk(disk => disk.changes_tried) == 0
+  })
+}
+
+fn usual_share(app: HostProcess, number: Int) -> F64 {
+  shares = row(app, number).words().filter_map(word => (try word.strip_suffix("%")).to_float())
+  shares[1]
+}
+
+test "a panel that fails between sessions is LOW by its old share until r is pressed" {
+  set_time_limit(120s)
+  with_machine(() => {
+    expect start_session(three_panels(200)).wait_for_exit(201s) == 7
+    for _ in 0..2 {
+      app = start_session(three_panels(200, 50))
+      for time in [30s, 169s] {
+        wait(time)
+        expect row(app, 3).contains("LOW") and 32.8 <= usual_share(app, 3) <= 33.8
+      }
+
+      expect app.wait_for_exit(5s) == 7
+    }
+
+    // One second's counts are still within noise.
+    expect lines_of("C", "events")[3..] == ["measuring", "ok", "LOW", "measuring", "ok", "LOW"]
+    for name in ["A", "B"] {
+      expect lines_of(name, "events")[3..] == ["measuring", "ok", "measuring", "ok"]
+    }
+
+    for is_fourth in [true, false] {
+      app = start_session(three_panels(200, 50))
+      if is_fourth {
+        wait(50s)
+        app.type_text("\u{1d}r")
+      }
+
+      wait(if is_fourth { 149s } else { 30s })
+      expect [1, 2, 3].all(number => row(app, number).contains(" ok "))
+      expect 19.5 <= usual_share(app, 3) <= 20.5
+      expect app.wait_for_exit(200s) == 7
+    }
+
+    expect lines_of("", "events").count(event => event == "relearn") == 1
+    for file in ["counts", "events"] { expect read_file("run/{file}.csv")?.count("time,") == 1 }
+  })
+}
+
+test "a remembered panel that never reports has its row and its age, until r is pressed" {
+  with_machine(() => {
+    expect start_session(three_panels(150)).wait_for_exit(151s) == 7
+    wait(10m)
+    steps = reporting(100, second => "panel B: {100 * second}  panel A: {100 * second}")
+    app = start_session(steps)
+    wait(25s)
+    expect row(app, 1).starts_with("A 100.0") and row(app, 2).starts_with("B 100.0")
+    expect row(app, 3).starts_with("C - measuring")
+    wait(15.5s)
+    expect row(app, 3).starts_with("C - STALE for 10m40s")
+
+    app.type_text("\u{1d}r")
+    wait(500ms)
+    expect row(app, 3).starts_with("─")
+    app.signal(:kill)
+    wait(1s)
+
+    next = start_session(steps)
+    wait(5s)
+    expect row(next, 1).starts_with("A ") and row(next, 1).contains("learning")
+    expect row(next, 3).starts_with("─")
+  })
+}
+
+fn saved_files() -> List<List<u8>?> {
+  ["counts.csv", "events.csv", "shares.bin"].map(name => read_file_bytes("run/{name}"))
+}
+
+fn expect_refusal(message: Str) {
+  (before, consoles) = (saved_files(), Exec.calls.size)
+  app = start_session(three_panels(10))
+  expect app.wait_for_exit(5s) == 2
+  expect screen(app).trim() == "gauges: {message}"
+  expect saved_files() == before and Exec.calls.size == consoles
+}
+
+test "a folder is refused while it's in use or damaged, and needs no help after a kill" {
+  with_machine(() => {
+    first = start_session(three_panels(200))
+    wait(130s)
+    expect_refusal("another session is using run/")
+    first.signal(:kill)
+    wait(1s)
+
+    rows = read_file("run/counts.csv") else panic("the file was made")
+    expect rows.lines().size == 7
+    write_file("run/counts.csv", "{rows}2027-01-08T06:14:00Z,A,48")
+    expect start_session(three_panels(10)).wait_for_exit(11s) == 7
+    expect read_file("run/counts.csv") is some(text)
+      and text.strip_prefix(rows) is some(added)
+      and added.lines().map(line => line[20..]) == [",A,900,9.000", ",B,900,9.000", ",C,900,9.000"]
+
+    set_disk_fault(:full)
+    expect_refusal(`"run/shares.bin": the disk is full`)
+    set_disk_fault(:ok)
+    write_file("run/events.csv", "when,what\n")
+    expect_refusal(`"run/events.csv" has another heading`)
+    write_file("run/shares.bin", "other text")
+    expect_refusal("the saved shares in run/shares.bin are damaged")
   })
 }

@@ -6,7 +6,9 @@ import system
 import tasks
 import terminal
 import extra/tui
+import ./memory { Memory }
 import ./session { Session }
+import ./writer
 
 // However fast the console writes, the screen is drawn at most once in this time.
 const frame_time = 16ms
@@ -43,6 +45,7 @@ pub fn run(
   command: Command,
   modes: exec.TerminalModes?,
   settings: session.Settings,
+  earlier: Memory?,
 ) -> Ending {
   (columns, rows) = screen.size()
   var wrapper = Wrapper {
@@ -53,9 +56,15 @@ pub fn run(
     keys: tui.InputParser.new(system.no_limit),  // A limit would cut a paste in parts.
   }
 
+  if earlier is some(kept) { wrapper.session.carry_on(kept, Clock.now()) }
   wrapper.start(command, modes)
   status = wrapper.relay(screen) catch io.Error(_) { exec.ExitStatus.canceled }
+  wrapper.session.finish(wrapper.elapsed(), Clock.now())
+  writer.post(wrapper.session.take_batch())
   wrapper.child.stop_all()
+
+  // A terminal that isn't reading would block the writer too, so the last rows get a head start.
+  _ = writer.flush(800ms)
   Stdout.write(wrapper.display.restore().bytes)
   Ending { status, last_screen: wrapper.session.console_text() }
 }
@@ -93,6 +102,7 @@ fn Wrapper.relay(edit self, screen: terminal.Screen) -> exec.ExitStatus {
 
   while not tasks.is_canceled() {
     if Clock.monotonic() >= @draw_due() { @draw() }
+    writer.post(@session.take_batch())
 
     due = min(@draw_due(), @keys_due else MonotonicTime.distant_future())
     (_, input, was_resized, _) = tasks.race(
@@ -143,7 +153,7 @@ fn Wrapper.draw(edit self) {
 
   if Clock.monotonic() >= @reviewed_at + review_time {
     console_rows = @session.layout.console_rows
-    @session.review(@elapsed())
+    @session.review(@elapsed(), Clock.now())
     @reviewed_at = Clock.monotonic()
     if @session.layout.console_rows != console_rows { @resize_console() }
   }

@@ -1,6 +1,7 @@
 // These tests run the real main on a simulated machine, with a scripted console.
 import exec { Script, ScriptStep }
 import sim
+import time
 import extra/tui
 import server/scenarios {
   CommandResult, HostProcess, becomes_true, main_host, read_file, read_file_bytes, run_command,
@@ -386,5 +387,96 @@ test "a folder is refused while it's in use or damaged, and needs no help after 
     expect_refusal(`"run/events.csv" has another heading`)
     write_file("run/shares.bin", "other text")
     expect_refusal("the saved shares in run/shares.bin are damaged")
+  })
+}
+
+test "the console and its gauges go on while the disk fails or hangs, and what's missed is written" {
+  fault = each(scenarios.DiskFault.full, :error, :stalled("run"))
+  with_machine(() => {
+    app = start_session(three_panels(200))
+    wait(50s)
+    set_disk_fault(fault)
+    wait(if fault is :stalled(_) { 16s } else { 15s })
+    expect row(app, 4).contains("NOT RECORDING")
+    app.type_text("hv on")
+    wait(40s)
+    expect Exec.stdin_of(0) == "hv on" and row(app, 3).starts_with("C 100.0 ±1.3 ok")
+    wait(25s)
+    set_disk_fault(:ok)
+    wait(55s)
+    expect not screen(app).contains("NOT RECORDING")
+    expect app.wait_for_exit(20s) == 7 and not screen(app).contains("incomplete")
+
+    for name in ["A", "B", "C"] {
+      expect sums_of(name) == "4 rows, 19900 in 199.000"
+      expect lines_of(name, "events") == ["measuring", "learning", "ok"]
+      expect 89s <= time_of("{name},ok") - time_of("began") <= 92s
+    }
+  })
+}
+
+fn time_of(event: Str) -> Moment {
+  text = read_file("run/events.csv") else panic("the file was made")
+  line = text.lines().first_where(each => each.ends_with(event)) else panic("it has the event")
+  time.parse(line.cut(',').0) else panic("a line begins with its time")
+}
+
+test "a disk that stays full or hung is reported, and the exit code is still the console's" {
+  (fault, is_stopped) = (each(scenarios.DiskFault.full, :stalled("run")), each(false, true))
+  with_machine(() => {
+    app = start_session(three_panels(70))
+    wait(50s)
+    set_disk_fault(fault)
+    if is_stopped { app.signal(:term) }
+    expect app.wait_for_exit(1m) == if is_stopped { 143 } else { 7 }
+    expect app.terminal_output().contains("gauges: the record is incomplete: ")
+  })
+}
+
+test "a slow disk still gets the last rows after a signal, and another" {
+  with_machine(() => {
+    app = start_session(three_panels(70))
+    wait(10.5s)
+    set_disk_fault(:slow(1s))
+    for _ in 0..2 {
+      app.signal(:term)
+      wait(2.5s)
+    }
+
+    expect app.wait_for_exit(1m) == 143
+    expect sums_of("A") == "1 rows, 900 in 9.000"
+  })
+}
+
+test "a session doesn't write in a new folder of the same name while another is using it" {
+  with_machine(() => {
+    first = start_session(three_panels(130))
+    wait(10s)
+    main_host().run_function(() => io.rename("run", "old") catch _ { panic("the disk works") })
+    second = start_session(three_panels(70))
+    wait(55s)
+    expect screen(first).contains("NOT RECORDING") and lines_of("A", "counts").is_empty()
+    expect second.wait_for_exit(20s) == 7 and first.wait_for_exit(1m) == 7
+    expect sums_of("A") == "5 rows, 19800 in 198.000"
+  })
+}
+
+test "whatever fails, the next session starts, and no row is there twice or in part" {
+  set_time_limit(120s)
+  with_machine(() => {
+    simulate(() => {
+      app = start_session(three_panels(5), "--window 2s")
+      if app.wait_for_exit(5.5s) is none { app.signal(:term) }  // The console may have hung.
+      expect app.wait_for_exit(1h) is not none
+    })
+
+    sim.set_max_delay(0ms)
+    expect start_session(three_panels(3)).wait_for_exit(5s) == 7
+
+    rows = lines_of("A", "counts")
+    expect rows.last() == "200,2.000" and rows.size <= 4
+    expect rows.sum(line => line.cut(',').0.to_int() else panic("a row has whole counts")) <= 600
+    expect read_file("run/counts.csv")?.lines().all(line => line.count(",") == 3) == true
+    expect lines_of("", "events").count(event => event == "began") <= 2
   })
 }

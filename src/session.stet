@@ -15,6 +15,7 @@ import ./view
 const scrollback_lines = 10_000
 const closed_menu_hint = " Ctrl-] menu "
 const open_menu_hint = " ↑ ↓ PgUp PgDn scroll · r relearn shares · Esc back "
+const recording_warning = " NOT RECORDING "
 
 pub type PanelRows = Int where 1 <= it <= 0xffff
 
@@ -35,6 +36,7 @@ pub type Session {
   gauges: List<Gauge> = [],
   // It's none unless the session is part of a run.
   record: Record? = none,
+  pub has_disk_trouble: Bool = false,
   // While the menu is open, how many lines the console's window is scrolled back.
   menu_scroll: Size? = none,
 }
@@ -104,6 +106,7 @@ pub fn Session.take_batch(edit self) -> Batch {
 pub fn Session.show_output(edit self, output: [u8], now: Duration) -> Text {
   // No output changes anything that the gauges' rows are drawn from. Its totals wait for `review`.
   claim identical(@gauges, old @gauges) and @layout == old @layout
+  claim @has_disk_trouble == old @has_disk_trouble
   claim identical(@settings, old @settings) and (@menu_scroll is none) == (old @menu_scroll is none)
 
   @reader.push(output, now, @settings.patterns, edit @detector)
@@ -171,11 +174,12 @@ fn Session.scroll(edit self, lines_back: Int) {
 pub fn Session.frame(self) -> tui.Frame {
   // The gauges' rows are drawn without looking at the console's window.
   claim if result.runs() returns rows
-      and gauge_frame(@gauges, @layout, @settings, @menu_scroll is not none).runs() returns alone {
+      and gauge_frame(@gauges, @layout, @settings, @menu_scroll is not none, @has_disk_trouble)
+        .runs() returns alone {
     every row in 0..@layout.gauge_rows { identical(rows.get(row), alone.get(row)) }
   }
 
-  frame = gauge_frame(@gauges, @layout, @settings, @menu_scroll is not none)
+  frame = gauge_frame(@gauges, @layout, @settings, @menu_scroll is not none, @has_disk_trouble)
   with_console(frame, @layout.gauge_rows, @pane.frame(@menu_scroll else 0))
 }
 
@@ -185,16 +189,19 @@ fn gauge_frame(
   parts: Layout,
   settings: Settings,
   is_menu_open: Bool,
+  has_disk_trouble: Bool,
 ) -> tui.Frame {
   top = parts.gauge_rows
   var frame = tui.Frame.new((parts.columns, top + parts.console_rows))
   waiting_text =
     "Waiting for a line like {settings.patterns.map(wanted => "\"{wanted}\"").join(" or ")}"
-  frame.put_frame(0, 0, view.draw(gauges, parts.columns, top, waiting_text))
+  warning = if has_disk_trouble { recording_warning } else { "" }
+  frame.put_frame(0, 0, view.draw(gauges, parts.columns, top, waiting_text, warning.size))
 
   hint = if is_menu_open { open_menu_hint } else { closed_menu_hint }
   hint_style = tui.Style { dim: not is_menu_open, reverse: is_menu_open }
   frame.put(parts.columns - tui.display_width(hint) - 1, top - 1, hint, hint_style)
+  frame.put(1, top - 1, warning, tui.Style { color: :red, bold: true, reverse: true })
   frame
 }
 

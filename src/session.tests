@@ -202,3 +202,13 @@ test "r has its line, and has the memory saved at once" {
   expect session.take_batch()
     == Batch { events: "1970-01-01T00:00:00Z,,relearn\n", memory: Memory {} }
 }
+
+test "neither hidden panels nor the menu hide NOT RECORDING" {
+  var session = Session.new(60, 24, Settings { panel_rows: 1 })
+  _ = session.show_output("panel A: 1 panel B: 1\r\n", 0s)
+  session.review(0s)
+  session.has_disk_trouble = true
+  expect session.frame().text().lines()[2].starts_with("─ NOT RECORDING  1 more, 0 in trouble ─")
+  _ = typed(edit session, menu_key)
+  expect session.frame().text().lines()[2].starts_with("─ NOT RECORDING ")
+}

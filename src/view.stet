@@ -24,8 +24,15 @@ fn Columns.new(gauges: [Gauge]) -> Columns {
   Columns { name_width, rate: name_width + 2, status, share, trend: share + 15 }
 }
 
-// `waiting_text` is shown until there's a panel.
-pub fn draw(gauges: [Gauge], columns: Size, rows: Size, waiting_text: Str) -> Frame {
+// `waiting_text` is shown until there's a panel. The rule begins with room for the caller's
+// warning.
+pub fn draw(
+  gauges: [Gauge],
+  columns: Size,
+  rows: Size,
+  waiting_text: Str,
+  warning_columns: Size = 0,
+) -> Frame {
   var frame = Frame.new((columns, rows))
   if rows <= border_rows { return frame }
 
@@ -44,7 +51,9 @@ pub fn draw(gauges: [Gauge], columns: Size, rows: Size, waiting_text: Str) -> Fr
   hidden = gauges.size - shown.size
   if hidden > 0 {
     troubled = gauges.count(needs_attention) - shown.count(needs_attention)
-    frame.put(1, rows - 1, " {hidden} more, {troubled} in trouble ", Style { bold: troubled > 0 })
+    frame.put(1 + warning_columns, rows - 1, " {hidden} more, {troubled} in trouble ", Style {
+      bold: troubled > 0,
+    })
   }
 
   frame

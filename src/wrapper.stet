@@ -154,6 +154,7 @@ fn Wrapper.draw(edit self) {
   if Clock.monotonic() >= @reviewed_at + review_time {
     console_rows = @session.layout.console_rows
     @session.review(@elapsed(), Clock.now())
+    @session.has_disk_trouble = not writer.is_recording()
     @reviewed_at = Clock.monotonic()
     if @session.layout.console_rows != console_rows { @resize_console() }
   }

@@ -4,7 +4,7 @@ import ./memory { Memory, Remembered }
 import ./panel { Panel, Settings }
 import ./pattern { Reading }
 import ./pauses { Pauses }
-import ./runs { Span }
+import ./runs { Edge, Span }
 import ./shares { Sample, Usual, Verdict }
 
 pub const trend_slots = 60
@@ -252,10 +252,11 @@ fn Detector.pauses(self, now: Duration) -> Pauses {
 // panel's reports put that at a different time, so they're neither compared nor learned.
 fn Detector.blurred_slots(self, pauses: Pauses) -> Set<Int> {
   var blurred = Set<Int>()
+  beat = @members.filter_map(member => member.panel.runs.beat()).min() else 0s
   for member in @members {
     slots = member.panel.history
     oldest = max(@window_start, member.panel.last_slot() - history.kept_slots)
-    for edge in member.panel.runs.edges() {
+    for edge in @edges(member, beat) {
       if not pauses.may_explain(edge.time) { continue }
 
       first = max(edge.blurred.from / slots.slot_time, oldest)
@@ -266,6 +267,16 @@ fn Detector.blurred_slots(self, pauses: Pauses) -> Set<Int> {
   }
 
   blurred
+}
+
+// A remembered panel that has yet to count may be in a pause that began before the session did. Its
+// standing total may be a `beat` old, going by the others.
+fn Detector.edges(self, member: Member, beat: Duration) -> List<Edge> {
+  source = member.panel
+  if source.runs.beat() is not none or not @was_known(member) { return source.runs.edges() }
+
+  time = Span { from: source.measured_to - beat, to: source.measured_to }
+  [Edge { time, blurred: time }]
 }
 
 // The live panels, apart from any that's a whole window behind, though it may not be stale yet.
@@ -281,23 +292,14 @@ fn Detector.current_positions(self, now: Duration) -> List<Int> {
 fn Detector.window_end(self, positions: [Int], pauses: Pauses) -> Int? {
   measured = positions.map(position => @members[position].panel.last_slot()).sorted()
   var end = try measured.get((measured.size - 1) / 2)
-  beat = @members.filter_map(member => member.panel.runs.beat()).min() else 0s
   for position in positions {
     source = @members[position].panel
-    if @open_edge(@members[position], beat) is some(edge) and pauses.may_explain(edge) {
+    if source.runs.open_edge() is some(edge) and pauses.may_explain(edge) {
       end = min(end, edge.from / source.history.slot_time - 1)
     }
   }
 
   end
-}
-
-// A remembered panel that has yet to count may be in a pause that began before the session did. Its
-// standing total may be a `beat` old, going by the others.
-fn Detector.open_edge(self, member: Member, beat: Duration) -> Span? {
-  source = member.panel
-  if source.runs.beat() is not none or not @was_known(member) { return source.runs.open_edge() }
-  Span { from: source.measured_to - beat, to: source.measured_to }
 }
 
 // The slots that the window leaves have been judged, and can be learned.

@@ -642,6 +642,22 @@ test "a fault isn't learned from a silence at the start of a session" {
   expect detector.memory(1h, Moment.epoch()).panels[2].usual == healthy.panels[2].usual
 }
 
+test "a panel that's dead from the start of a session doesn't keep the others from being judged" {
+  var detector = Detector.new(Settings {}, 5.0, learned([100; 3]))
+  detector.watch(
+    3,
+    60,
+    (number, second) => [100, 100, 0][number] * second,
+    (second, gauges) => {
+      // They didn't all rise together, so the slot of their start is left out, and the next has to
+      // end.
+      if second >= 11 {
+        expect letters(gauges) == if second < 30 { "oo-" } else { "ooL" }
+      }
+    },
+  )
+}
+
 test "a share stays known under a longer window" {
   var earlier = learned([100; 3])
   for _ in 0..2 {

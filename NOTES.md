@@ -99,6 +99,8 @@ README.md gives their limits.
   the first five seconds of the output in which the panel appeared.
 - A row or an event has the time when it was made, rounded down to a second, however late it's written.
 - A gauge that turns to `restarted` gets no line besides the restart's own. The next status gets one.
+- If a remembered panel's first output gives different totals within five seconds, it's taken for a
+  history, and the panel hasn't reported until its next reading.
 - A share that was known stays known if a later session has a longer `--window`.
 - Two panels that disagree say "measuring" while a remembered third has begun to report but can't be
   compared yet, for at most two windows.

@@ -76,9 +76,11 @@ pub fn Detector.panel(self, name: Str) -> read Panel? { @members[try @positions.
 fn Detector.rows(self) -> List<Row> {
   var rows = List<Row>()
   for name, known in @remembered {
-    rows.push(
-      if @positions.get(name) is some(position) { :reported(position) } else { :awaited(known) }
-    )
+    if @positions.get(name) is some(position) and not @members[position].panel.has_only_history() {
+      rows.push(:reported(position))
+    } else {
+      rows.push(:awaited(known))
+    }
   }
 
   for position, member in @members {
@@ -140,7 +142,7 @@ pub fn Detector.snapshot(self, name: Str) -> Snapshot {
 
 // Takes back the totals that its panel has had since the snapshot.
 pub fn Detector.restore(edit self, take snapshot: Snapshot) {
-  position = @positions.get(snapshot.name) else panic("its total was read")
+  position = @positions.get(snapshot.name) else return  // `relearn` has removed it.
   if snapshot.panel is some(before) {
     @members[position].panel = before
   } else {

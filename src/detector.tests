@@ -689,6 +689,36 @@ test "remembered panels keep their order, and relearning removes those that have
     .all(known => known.usual == Usual {} and not known.is_known)
 }
 
+test "an earlier session's history is no report, but the total after it is" {
+  totals = pretend.history(each(pretend.Form.all), List.filled_by(20, n => 100 * n))
+  var detector = Detector.new(Settings {}, 5.0, learned([100; 2]))
+  for at in [40s, 50s] {
+    for total in totals { detector.read(Reading { panel: "1", total }, at) }
+    expect detector.review(at + 1s, date: Moment.epoch() + 1h)[1].state == :stale(1h)
+  }
+
+  expect detector.memory(51s, Moment.epoch() + 1h) == learned([100; 2])
+
+  var relearned = copy detector
+  relearned.relearn(52s)
+  relearned.restore(detector.snapshot("1"))
+  expect relearned.review(53s).is_empty()
+
+  detector.read(Reading { panel: "1", total: 2001 }, 55s)
+  expect detector.review(56s)[1].state == :measuring
+}
+
+test "a fast console's first reports aren't taken for a history" {
+  var detector = Detector.new(Settings { stale_after: 1s }, 5.0, learned([100; 2]))
+  for tenth in 0..80 {
+    for name in ["0", "1"] {
+      detector.read(Reading { panel: name, total: 10 * tenth }, 100ms * tenth)
+    }
+
+    expect not letters(detector.review(100ms * tenth)).has('S')
+  }
+}
+
 test "a remembered panel goes stale with its true age, or the session's if the clock went back" {
   (date, age) = each((Moment.epoch() + 10m, 10m), (Moment.epoch() - 1h, 30s))
   var detector = Detector.new(Settings {}, 5.0, learned([100; 2]))

@@ -69,6 +69,9 @@ pub type Panel {
   is_bunched: Bool = true,
   // When the panel first appeared, until that output pauses.
   appeared_at: Duration?,
+  // When the first output ended, if it gave different totals within five seconds, as a history
+  // does.
+  first_history_end: Duration? = none,
   // Whether the next rise can be measured.
   has_risen: Bool = false,
   // How long the total has to stand still to mean that there were no counts. Until then, it may
@@ -127,6 +130,11 @@ pub fn Panel.settled(self) -> Measured {
   if @appeared_at is some(at) and @clock() - at < settling_time { Measured {} } else { @measured }
 }
 
+// Whether all that it has had may be an earlier session's history.
+pub fn Panel.has_only_history(self) -> Bool {
+  @first_history_end is some(end) and @heard_at <= end and @rate() is none
+}
+
 // The time of the latest total that's being held or has been a reading.
 fn Panel.clock(self) -> Duration {
   @piece?.last().at else max(@heard_at, @burst?.latest else @measured_to)
@@ -141,6 +149,11 @@ pub fn Panel.read(edit self, total: Total, at: Duration) {
   claim @clock() == at
 
   @catch_up(at)
+
+  if @appeared_at is some(began) {
+    varies = @first_history_end is not none or total != @latest
+    @first_history_end = if varies and at - began < settling_time { at } else { none }
+  }
 
   // Output that doesn't pause is read in parts.
   follows_on = @piece is not none

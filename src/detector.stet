@@ -74,6 +74,11 @@ pub fn Detector.panel(self, name: Str) -> read Panel? { @members[try @positions.
 
 // The remembered panels in their old order, and then the others as they first reported.
 fn Detector.rows(self) -> List<Row> {
+  claim if @remembered.size == 0 {
+    result.size == @members.size
+      and every position, row in result { row is :reported(found) and found == position }
+  }
+
   var rows = List<Row>()
   for name, known in @remembered {
     if @positions.get(name) is some(position) and not @members[position].panel.has_only_history() {
@@ -84,6 +89,11 @@ fn Detector.rows(self) -> List<Row> {
   }
 
   for position, member in @members {
+    invariant if @remembered.size == 0 {
+      rows.size == position
+        and every done, row in rows { row is :reported(found) and found == done }
+    }
+
     if not @remembered.has(member.name) { rows.push(:reported(position)) }
   }
 
@@ -176,7 +186,7 @@ pub fn Detector.review(
   date: Moment = Moment.epoch(),
 ) -> List<Gauge> {
   claim result.size == @rows().size
-  claim every index, row in @rows() { describes_row(result[index], row, @members, now, date) }
+  claim every index, row in @rows() { describes_row(result[index], row, self, now, date) }
 
   for edit member in @members { member.panel.catch_up(waiting.get(member.name) else now) }
   pauses = @pauses(now)
@@ -190,9 +200,7 @@ pub fn Detector.review(
   rows = @rows()
   for index, row in rows {
     invariant gauges.size == index
-    invariant every done in 0..index {
-      describes_row(gauges[done], rows[done], @members, now, date)
-    }
+    invariant every done in 0..index { describes_row(gauges[done], rows[done], self, now, date) }
 
     gauges.push(match row {
       :awaited(known) => awaited_gauge(known, now, date, @settings.stale_after)
@@ -217,15 +225,17 @@ pub fn Detector.review(
 spec fn describes_row(
   gauge: Gauge,
   row: Row,
-  members: [Member],
+  panels: Detector,
   now: Duration,
   date: Moment,
 ) -> Bool {
   match row {
-    :reported(position) => members.get(position) is some(member) and describes(gauge, member, now)
+    :reported(position) =>
+      panels.members.get(position) is some(member) and describes(gauge, member, now)
     :awaited(known) => gauge.name == known.name and match gauge.state {
-      :stale(shown) => shown == max(date - known.last_reading, now)
-      :measuring => true
+      :stale(shown) =>
+        now >= panels.settings.stale_after and shown == max(date - known.last_reading, now)
+      :measuring => now < panels.settings.stale_after
       :live(..) => false
     }
   }
@@ -394,8 +404,6 @@ fn gauge_of(name: Str, source: Panel, share: Share, now: Duration, window: Durat
 }
 
 fn awaited_gauge(known: Remembered, now: Duration, date: Moment, stale_after: Duration) -> Gauge {
-  claim (result.state is :stale(_)) == (now >= stale_after)
-
   age = max(date - known.last_reading, now)  // The clock may have been set back.
   Gauge {
     name: known.name,

@@ -35,6 +35,20 @@ data Burst {
 // All that has gone into a panel's rate in this session.
 pub data Measured { counts: Nat = Nat.zero(), time: Duration = 0s }
 
+fn Measured.plus(self, counts: Nat, time: Duration) -> Measured {
+  claim never panics
+  claim result.counts.value() == @counts.value() + counts.value() and result.time == @time + time
+
+  Measured { counts: @counts.add(counts), time: @time + time }
+}
+
+fn exactly(counts: Total) -> Nat {
+  claim never panics
+  claim result.value() == counts
+
+  Nat.from_u64(u64(counts))
+}
+
 // Whether totals follow on from the doubted ones, as a live counter's would. If they're `late`,
 // they have risen at the panel's pace, but only once, and after this long a gap.
 type Fit = in_step | late(Duration) | out_of_step
@@ -457,6 +471,12 @@ fn Panel.read_total(
         burst.counts,
         if old @burst is some(had) { had.counts + F64(counts) } else { F64(counts) },
       )
+      and burst.exact_counts
+        == if old @burst is some(had) {
+          had.exact_counts.add(exactly(counts))
+        } else {
+          exactly(counts)
+        }
       and burst.latest == (old self).reached_at(Printed { total, at })
       and @measured_to == old @measured_to
       and @counter.total == total
@@ -523,14 +543,14 @@ fn Panel.read_total(
           ..burst,
           latest: reached_at,
           counts: burst.counts + F64(counts),
-          exact_counts: burst.exact_counts.add(Nat.from_u64(u64(counts))),
+          exact_counts: burst.exact_counts.add(exactly(counts)),
         }
       }
       // The first total may have been a saved one, from any time before.
       none => Burst {
         latest: reached_at,
         counts: F64(counts),
-        exact_counts: Nat.from_u64(u64(counts)),
+        exact_counts: exactly(counts),
         is_measured: @has_risen and not is_short,
       }
     }
@@ -601,11 +621,7 @@ fn Panel.measure(edit self, to: Duration, counts: Amount, exact_counts: Nat) {
   proved require @piece is none and @burst is none and @measured_to <= to
 
   @history.add(@measured_to, to, counts)
-  @measured = Measured {
-    counts: @measured.counts.add(exact_counts),
-    time: @measured.time + (to - @measured_to),
-  }
-
+  @measured = @measured.plus(exact_counts, to - @measured_to)
   @runs.note_measurement(to)
   @measured_to = to
   if @rate() is some(rate) { @pace = rate.value }

@@ -2,9 +2,10 @@
 // program: each function prints totals at a copy of any panel, and claims what comes of them.
 part of panel
 
-// All that a gauge is made from, and the total that counting goes on from.
+// All that a gauge or a row of counts is made from, and the total that counting goes on from.
 data Outcome {
   history: History,
+  measured: Measured,
   measured_to: Duration,
   heard_at: Duration,
   restarted_at: Duration?,
@@ -18,6 +19,11 @@ spec fn Panel.outcome(self) -> Outcome {
       @history.plus(@measured_to, burst.latest, burst.counts)
     } else {
       @history
+    },
+    measured: if @burst is some(burst) and burst.is_measured {
+      @measured.plus(burst.exact_counts, burst.latest - @measured_to)
+    } else {
+      @measured
     },
     measured_to: @burst?.latest else @measured_to,
     heard_at: @heard_at,
@@ -64,7 +70,7 @@ spec fn keeps_line_rules(before: Panel, line: Printed, after: Outcome) -> Bool {
 // All that's ever measured is how far the counter has moved, and nothing is for a restart. With no
 // rate to go by, any drop may be one.
 spec fn adds_only_movement(before: Panel, line: Printed, after: Outcome) -> Bool {
-  identical(after.history, before.history)
+  has_left_out(before, after)
     or (has_measured(before, line, after) and not is_early_drop(before, line))
 }
 
@@ -92,7 +98,7 @@ spec fn takes_live_total(before: Panel, line: Printed, after: Outcome) -> Bool {
         and not is_short_after_silence(before, line) {
           has_measured(before, line, after)
         } else {
-          identical(after.history, before.history)
+          has_left_out(before, after)
         }
 }
 
@@ -131,12 +137,17 @@ spec fn is_trusted(panel: Panel, at: Duration) -> Bool {
   panel.counter.doubt is none and at - panel.heard_at < panel.stale_after
 }
 
-// Whether the counter's movement, and nothing else, has been added to the history, over the time
-// since the last measurement.
+spec fn has_left_out(before: Panel, after: Outcome) -> Bool {
+  identical(after.history, before.history) and identical(after.measured, before.measured)
+}
+
+// Whether the counter's movement, and nothing else, has been added to the history and the record,
+// over the time since the last measurement.
 spec fn has_measured(before: Panel, line: Printed, after: Outcome) -> Bool {
   to = before.reached_at(line)
   before.movement(line) is some(counts) and before.measured_to <= to and identical(after, Outcome {
     history: before.history.plus(before.measured_to, to, F64(counts)),
+    measured: before.measured.plus(exactly(counts), to - before.measured_to),
     measured_to: to,
     heard_at: line.at,
     restarted_at: before.restarted_at,

@@ -28,6 +28,11 @@ type Entry { counted: Measured = Measured {}, status: Text = "", last_restart: D
 
 // Returns the counts and the milliseconds for the panel's next row.
 fn Entry.count_up_to(edit self, settled: Measured) -> (Nat, Int) {
+  // A panel's rows add up to just what's settled.
+  claim identical(@counted, settled)
+  claim (old @counted).counts.value() + result.0.value() == settled.counts.value()
+  claim (old @counted).time.ms() + result.1 == settled.time.ms()
+
   before = replace(edit @counted, settled)
   counts =
     settled.counts.checked_sub(before.counts) else panic("settled counts are never taken back")

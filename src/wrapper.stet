@@ -100,6 +100,9 @@ fn Wrapper.relay(edit self, screen: terminal.Screen) -> exec.ExitStatus {
   claim never uses Stdout except [Wrapper.draw, terminal.Screen.wait_for_resize]
   claim never uses Log
 
+  // Nor does it touch the disk, which might fail or hang.
+  claim never uses files
+
   while not tasks.is_canceled() {
     if Clock.monotonic() >= @draw_due() { @draw() }
     writer.post(@session.take_batch())

@@ -108,5 +108,6 @@ README.md gives their limits.
 - A write that has taken five seconds shows as NOT RECORDING until it's done. At the end the disk has
   30 seconds to answer, and signals are ignored meanwhile.
 - A file that's missing is started again, even during a session. A folder is only made at the start.
+  If another takes its place, the session goes on there, once no other is using it.
 - Of a CSV file, only the heading and the last line's end are checked.
 - A console that can't be started still makes a session, with its `began` and `ended`.

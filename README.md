@@ -30,6 +30,7 @@ The options come first, and then the console's own command. Its exit code is pas
 | `--sigma 5` | How many standard deviations of counting noise a share may be off. |
 | `--rollover N` | Where the counters go back to 0, if they aren't 16, 24 or 32 bits wide. |
 | `--rows N` | Keep N rows for panels. Otherwise the gauges grow, up to half of the terminal. |
+| `--run DIR` | Keep the run in this folder, and carry on the one that's there. Without it, nothing is written. |
 
 In a pattern, `{panel}` is a name, `{count}` is a whole number such as 1234, 1,234 or 0x4d2, `*` is
 any one word, and a space is any run of blanks. Case and colors are ignored, and a line may hold
@@ -47,7 +48,7 @@ back, `r` learns the usual shares again, Esc leaves, and a second Ctrl-] is sent
 ## Reading the gauges
 | Status | Meaning |
 |-|-|
-| `measuring` | There's no rate yet, which takes three reports, or nothing to compare yet after a pause. |
+| `measuring` | There's no rate yet, which takes three reports, or nothing to compare yet, as after a pause. |
 | `learning` | The usual share isn't known yet. That takes about a window and a half of counting, and a few reports. |
 | `ok` | The share is within counting noise of the usual one. |
 | `LOW`, `HIGH` | It isn't. The other panels are then judged without this one, so they stay `ok` though their shares move. |
@@ -63,6 +64,31 @@ The whole detector may be paused, as between runs. The reports in which it stopp
 left out of the shares, so a flag may wait for a report or two. If the panels have counted 100 a
 second for a window and one halves or stops, it's LOW within 20 seconds if they report each second,
 and within a window if they report in turn every 15 seconds.
+
+## Keeping a run
+With `--run DIR`, each session adds to the same three files. The folder is made if it's missing.
+Times are UTC.
+
+| File | What it has |
+|-|-|
+| counts.csv | `time,panel,counts,seconds`. After each window, and when the session ends, even by a signal, each panel gets a row such as `2027-01-08T06:14:00Z,north,4807,60.012`. That's what was measured for its rate since its last row. Counts that may yet be taken back wait for a later one. |
+| events.csv | `time,panel,event`. Each new status of a panel gets a line, such as `LOW` or `STALE`, and each restart one `restarted`. With no panel, there's `began` and `ended` for each session, and `relearn` for `r`. |
+| shares.bin | The panels, the times of their last readings and their usual shares. It's saved with the counts. |
+
+Remembered panels have their rows from the start, in their old order, and are judged by their old
+shares as soon as there's something to compare. So a faulty one may say `ok` until it has the counts
+to show the fault. One that doesn't report says `measuring` for as long as `--stale`, and is then
+stale with the age of its last reading in any session. `r` forgets the saved shares too, and removes
+the panels that haven't reported in this session.
+
+If the folder can't be used, another session has it, shares.bin is damaged or a CSV file has another
+heading, the wrapper says so and exits with 2, before it starts the console. To go on without a
+damaged shares.bin, remove it.
+
+If a write fails later, the rule under the gauges says `NOT RECORDING`. What's missed is kept in
+memory and tried again, at least once a window. If it still can't be written at the end, standard
+error says that the record is incomplete. After a kill or a power cut, the next session removes any
+half-written last line, and only what came after the last rows is lost.
 
 ## Old totals
 A history is one piece of output that gives several totals for a panel, not all the same, and takes
@@ -108,8 +134,11 @@ appears is left out of its rate, trend and usual share.
   that margin is counted as a rollover. The longer the silence around it, the more counts can be
   wrong. Like a low reading, that may get a panel flagged for a window. A rollover just after the rate
   has doubled or halved may miss the margin, so it says `restarted` and loses five seconds or a report.
-- The usual shares are learned in each session, apart from the times when a panel is flagged. So a
-  panel that's faulty before its share is known is learned as it is.
+- The usual shares are learned in each session, or with `--run` over all of them, apart from the times
+  when a panel is flagged. So a panel that's faulty before its share is known is learned as it is. A
+  session's last window isn't learned.
+- Totals aren't carried from one session to the next. So a dead panel's old total, printed alone in
+  a new session, is a reading, and its age starts again. An old history isn't one.
 - Shares can't say which side has changed. If most panels fade alike, it's the others that are HIGH.
 - A pause of the whole detector that's shorter than a window may raise a brief flag, which is gone
   four windows after it ends. But one of less than two reports may go unnoticed, and so may a short
@@ -141,7 +170,8 @@ Proved of any total:
 
 Proved of a total that's printed alone (src/panel_rules.stet):
 - All that it can put into the rate is the counter's movement, over the time since the last
-  measurement. One that settles a restart puts in nothing.
+  measurement. One that settles a restart puts in nothing. The same counts and time, and no others, go
+  into the sums that a run's rows are taken from.
 - If the panel is neither stale nor in doubt, a new total is a reading if it's an ordinary rise or a
   rollover that's on pace, and it's measured in full. The first rise isn't measured, nor is a
   rollover before there's a rate, or the rise after counting starts again from a standing total, or
@@ -160,7 +190,13 @@ Proved of the gauges:
 - A measurement is spread evenly over its time, and a gauge's rate is its own panel's counts divided
   by the time measured, in the window that ends with its last measurement.
 - A gauge is stale, with the right age and no rate, exactly when the limit has passed since its
-  panel's last reading.
+  panel's last reading. For a remembered panel that hasn't reported, the limit runs from the session's
+  start, and the age is at least the session's.
+
+Proved of a run:
+- A row's counts and milliseconds are exactly how far the sums that it's given have moved since the
+  panel's last row. That the counts never go back is tested, and checked at run time.
+- The loop that serves the console and draws the gauges uses no file.
 
 Only tested:
 - What those proofs take as given: which totals are remembered, which keep a doubt going, how many
@@ -181,5 +217,9 @@ Only tested:
 - Shares and flags. Hours of simulated muons under a changing sky raise none, and faults are flagged
   within a window. Drawn pauses of a window or longer flag no healthy panel, on consoles that report
   together or in turn every 1 to 30 seconds. Neither they nor silent panels hide a fault.
+- The rest of a run: which counts have to wait, the events, the text of the files, and which panels
+  are remembered and have reported. In drawn sessions, a fault that came between two is flagged and
+  never learned. The files are tried on a simulated disk that fills, fails, hangs and loses power,
+  and on a real one with signals, a kill and writes that fail halfway.
 
 NOTES.md has the open questions and the finer rules.

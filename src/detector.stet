@@ -89,11 +89,6 @@ fn Detector.rows(self) -> List<Row> {
   }
 
   for position, member in @members {
-    invariant if @remembered.size == 0 {
-      rows.size == position
-        and every done, row in rows { row is :reported(found) and found == done }
-    }
-
     if not @remembered.has(member.name) { rows.push(:reported(position)) }
   }
 

@@ -3,7 +3,6 @@ import cli
 import exec
 import io
 import sockets
-import system
 import tasks
 import terminal
 import ./counter { Rollover }
@@ -27,10 +26,9 @@ data Options {
   sigma: Sigmas = 5.0,      // how many standard deviations a share may be off before it's flagged
   rollover: Rollover?,      // where the counters go back to 0, if not at 16, 24 or 32 bits
   rows: PanelRows?,         // keep this many rows for panels, instead of growing as they appear
-  // keep counts, events and shares in this folder, and carry on the run that's there
-  run: cli.File?,
-  console: cli.Setting,  // the console's program
-  arguments: cli.Rest,   // its arguments
+  run: cli.File?,           // keep counts, events and shares in this folder, across sessions
+  console: cli.Setting,     // the console's program
+  arguments: cli.Rest,      // its arguments
 }
 
 Options is cli.Cli {

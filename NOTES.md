@@ -11,7 +11,7 @@ README.md gives their limits.
 3. Printing a total again never adds counts, whether it's the latest total or an older one.
 4. A restart never shows as a negative rate or as a spike, and a rollover loses no counts.
 5. A panel that stops reporting says so, with the age of its last reading, and never shows its old
-   rate as if it were live.
+   rate as if it were live. Once I've dropped it, it shows nothing.
 6. A panel is flagged when its share is off by more than counting noise explains. Noise alone, or a
    change that all the panels share, flags nothing.
 7. A silent panel shows the true age of its last reading, however often I print the history.
@@ -25,6 +25,8 @@ README.md gives their limits.
 13. A panel that fails between sessions is judged by its old share, and while it's flagged its fault
     never becomes usual, however many sessions pass.
 14. Trouble with the run's folder never stops a running console or its gauges.
+15. Only a stale panel is ever dropped, and only when I ask.
+16. Dropping a panel changes no other panel's rate, flag or usual share.
 
 ## Other rules
 - A piece of output ends when a panel has had no total for 250 ms, and its totals are read then.
@@ -68,7 +70,7 @@ README.md gives their limits.
 - A line isn't read once it's over 64 KB.
 - What the console echoes is read like the rest of its output.
 - A panel's name is made of letters, digits and `_ - . /`, and its case matters. A panel that has
-  reported keeps its row until the session ends.
+  reported keeps its row until the session ends or it's dropped.
 - A name or a `*` ends at the first place where the pattern's text up to its next field follows.
 - If the last two panels that aren't flagged disagree, both are flagged. If only one panel still
   counts, it's HIGH and the rest are LOW.
@@ -93,6 +95,15 @@ README.md gives their limits.
   outright, so is the console.
 - The exit code is 2 for a bad option, no terminal or a run's folder that can't be used, 127 if the
   console isn't found, 126 if it can't be started, and 128 plus the signal's number if it's killed.
+
+## Other rules of dropping
+- A panel isn't dropped if a total that has been printed, but not yet read, would end its staleness.
+  One whose new totals are still in doubt is stale, and is dropped.
+- A dropped panel is reporting again when a stale one would come back. So a history or an old line
+  doesn't bring it back, and a counter that has started again takes five seconds.
+- A replacement is measured from then on, with its first rise left out. It doesn't say `restarted`.
+- A panel that's left alone while it's `learning` says `no peers`.
+- With `--run`, a panel gets a last row of counts as it's dropped, with any that were waiting.
 
 ## Other rules of a run
 - Counts wait for a later row while they come from the last total of a line that hasn't ended, or from

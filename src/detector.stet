@@ -36,6 +36,8 @@ type Member {
   panel: Panel,
   joined_at: Duration,
   usual: Usual,
+  // Whether an earlier session had learned its share.
+  was_known: Bool = false,
   // Nothing up to this slot is learned. It covers each window in which the panel was flagged, so a
   // fault doesn't become usual however long it lasts.
   suspect_through: Int = -1,
@@ -129,6 +131,7 @@ pub fn Detector.read(edit self, reading: Reading, at: Duration) {
       panel: Panel.new(reading.total, at, @settings),
       joined_at: at,
       usual: @remembered.get(reading.panel)?.usual else Usual {},
+      was_known: @remembered.get(reading.panel)?.is_known == true,
     })
   }
 }
@@ -167,6 +170,7 @@ pub fn Detector.relearn(edit self, now: Duration) {
   for position, edit member in @members {
     @positions[member.name] = position
     member.usual = Usual {}
+    member.was_known = false
     member.suspect_through = member.panel.history.slot_at(now)
   }
 }
@@ -280,7 +284,7 @@ fn Detector.blurred_slots(self, pauses: Pauses) -> Set<Int> {
 // standing total may be a `beat` old, going by the others.
 fn Detector.edges(self, member: Member, beat: Duration) -> List<Edge> {
   source = member.panel
-  if source.runs.beat() is not none or not @was_known(member) { return source.runs.edges() }
+  if source.runs.beat() is not none or not member.was_known { return source.runs.edges() }
 
   time = Span { from: source.measured_to - beat, to: source.measured_to }
   [Edge { time, blurred: time }]
@@ -334,11 +338,7 @@ fn Detector.has_counts(self, slot: Int) -> Bool {
 }
 
 fn Detector.is_learned(self, member: Member) -> Bool {
-  member.usual.seconds * 2.0 >= @settings.window.float_seconds() or @was_known(member)
-}
-
-fn Detector.was_known(self, member: Member) -> Bool {
-  @remembered.get(member.name)?.is_known == true
+  member.usual.seconds * 2.0 >= @settings.window.float_seconds() or member.was_known
 }
 
 // Returns each member's verdict, and notes which are flagged.
@@ -363,7 +363,7 @@ fn Detector.compare(edit self, now: Duration, blurred: Set<Int>) -> List<Verdict
   awaits_third = samples.size == 2 and @current_positions(now).any(position => {
     member = @members[position]
     not positions.has(position)
-      and @was_known(member)
+      and member.was_known
       and now - member.joined_at < @settings.window * 2
   })
 

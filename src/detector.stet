@@ -31,6 +31,10 @@ pub data Gauge {
   restart_age: Duration? = none,
 }
 
+pub fn stale_names(gauges: [Gauge]) -> Set<Text> {
+  Set.of(gauges.filter_map(gauge => if gauge.state is :stale(_) { gauge.name } else { none }))
+}
+
 type Member {
   name: Text,
   panel: Panel,
@@ -54,6 +58,9 @@ pub type Detector {
   positions: Map<Text, Size> = Map(),
   // The panels of earlier sessions, as this one found them.
   remembered: Map<Text, Remembered>,
+  // When each of these panels lost its row. It stays a member, since what it counted before it fell
+  // silent has a part in how the others are judged and learned.
+  dropped: Map<Text, Duration> = Map(),
   // The first slot of the window that the panels are compared over.
   window_start: Int,
 }
@@ -76,7 +83,7 @@ pub fn Detector.panel(self, name: Str) -> read Panel? { @members[try @positions.
 
 // The remembered panels in their old order, and then the others as they first reported.
 fn Detector.rows(self) -> List<Row> {
-  claim if @remembered.size == 0 {
+  claim if @remembered.size == 0 and @dropped.size == 0 {
     result.size == @members.size
       and every position, row in result { row is :reported(found) and found == position }
   }
@@ -91,7 +98,8 @@ fn Detector.rows(self) -> List<Row> {
   }
 
   for position, member in @members {
-    if not @remembered.has(member.name) { rows.push(:reported(position)) }
+    if @remembered.has(member.name) or @dropped.has(member.name) { continue }
+    rows.push(:reported(position))
   }
 
   rows
@@ -173,6 +181,12 @@ pub fn Detector.relearn(edit self, now: Duration) {
     member.was_known = false
     member.suspect_through = member.panel.history.slot_at(now)
   }
+}
+
+// Takes these panels out of the rows and the memory.
+pub fn Detector.drop_panels(edit self, names: Set<Text>, now: Duration) {
+  for name in names { @dropped[name] = now }
+  @remembered.retain((name, _) => not names.has(name))
 }
 
 // Returns a gauge for each row. `waiting` has the times of totals that have been printed but not

@@ -726,3 +726,60 @@ test "a remembered panel goes stale with its true age, or the session's if the c
   expect detector.review(30s, date: date)[0].state == :stale(age)
   expect detector.memory(30s, date) == learned([100; 2])
 }
+
+test "a dropped panel leaves the rows and the memory, whether or not it has reported" {
+  var detector = Detector.new(Settings {}, 5.0, learned([100; 4]))
+  for name in ["typo", "new", "2"] { detector.read(Reading { panel: name, total: 5 }, 1s) }
+  for name in ["new", "3", "0"] { detector.read(Reading { panel: name, total: 9 }, 20s) }
+  detector.drop_panels(stale_names(detector.review(40s)), 40s)
+  expect names(detector.review(40s)) == "0 3 new"
+  expect detector.memory(40s, Moment.epoch()).panels.map(known => known.name) == ["0", "3", "new"]
+}
+
+// How many of four panels go on reporting.
+type Survivors = Int where 1 <= it <= 3
+
+test "however often panels are dropped, the others' gauges and shares are as if none had been" (
+  rig: Rig,
+  survivors: Survivors,
+  last_reports: [Second; 4],
+  fault_at: Second,
+  stops_at: Second,
+  length: Second,
+  is_remembered: Bool,
+) {
+  earlier = if is_remembered { learned(rig.rates.map(rate => Int(rate))) } else { Memory {} }
+  var whole = Detector.new(rig.settings(), 5.0, earlier), pruned = copy whole
+  pauses = [Pause { from: stops_at, to: stops_at + length / 2 }]
+  for second in 0..400 {
+    for number in 0..4 {
+      if number >= survivors and second >= last_reports[number] { continue }
+      total = rig.total(number, second, pauses, (panel, time) => {
+        rig.rates[panel] * (2 * time - if panel == 0 { max(time - fault_at, 0) } else { 0 }) / 2
+      }) else continue
+
+      whole.read(Reading { panel: "{number}", total }, 1s * second)
+      pruned.read(Reading { panel: "{number}", total }, 1s * second)
+    }
+
+    now = 1s * second + 500ms
+    var gone = stale_names(pruned.review(now))
+    gone.retain(name => name.to_int() is some(n) and n >= survivors and second >= last_reports[n])
+    pruned.drop_panels(gone, now)
+
+    all_gauges = whole.review(now)
+    gauges = pruned.review(now)
+    for gauge in gauges {
+      // One that's left alone has no share to learn.
+      was_learning = gauges.size == 1
+        and gauge.state is :live(rate, :alone)
+        and all_gauges.has(Gauge { ..gauge, state: :live(rate, :learning) })
+      expect (all_gauges.has(gauge) or was_learning) and not gone.has(gauge.name)
+    }
+
+    all_known = whole.memory(now, Moment.epoch()).panels
+    expect pruned.memory(now, Moment.epoch()).panels.all(known => all_known.has(known))
+  }
+
+  expect pruned.review(400s).size == survivors
+}

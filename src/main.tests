@@ -480,3 +480,79 @@ test "whatever fails, the next session starts, and no row is there twice or in p
     expect lines_of("", "events").count(event => event == "began") <= 2
   })
 }
+
+const drop_keys = "\u{1d}d"
+
+// A line in which each of these panels has counted 100 a second from 10,000.
+fn steady_line(names: Str, second: Int) -> Text {
+  names.words().map(name => "panel {name}: {10_000 + 100 * second}").join("  ")
+}
+
+fn losing_b(second: Int) -> Text {
+  steady_line(if second <= 100 { "A B C" } else { "A C" }, second)
+}
+
+// The first word of each row between the heading and the rule.
+fn shown_names(app: HostProcess) -> Text {
+  screen(app).cut_text("\n─").0.lines()[1..].filter_map(line => line.words().first()).join(" ")
+}
+
+test "the menu's d drops a stale panel, and gives its row to the console" {
+  with_console(reporting(201, losing_b), each("", "--run run"), app => {
+    wait(135s)
+    app.type_text(drop_keys)
+    wait(50ms)
+    expect shown_names(app) == "A C" and row(app, 3).contains("Ctrl-] menu")
+    expect Exec.resize.calls.map(call => call.args.rows) == [19, 20]
+    wait(950ms)
+    expect row(app, 1).starts_with("A 100.0 ±1.3 ok") and row(app, 2).starts_with("C 100.0 ±1.3 ok")
+    expect shown_names(app) == "A C" and Exec.stdin_of(0) == ""
+  })
+}
+
+test "d drops nothing if no panel is stale, or if the menu is closed" {
+  with_console(reporting(201, losing_b), "--run run", app => {
+    wait(110s)
+    app.type_text(drop_keys)
+    wait(1s)
+    expect shown_names(app) == "A B C" and row(app, 4).contains("Ctrl-] menu")
+    wait(20s)
+    expect row(app, 2).starts_with("B - STALE")
+    wait(4s)
+    app.type_text("d")
+    wait(1s)
+    expect shown_names(app) == "A B C" and Exec.stdin_of(0) == "d"
+    expect lines_of("B", "events") == ["measuring", "learning", "ok", "STALE"]
+  })
+}
+
+test "faulty panels that still report keep their rows, their flags and their usual shares" {
+  steps = reporting(140, second => {
+    faulty = "panel C: {10_000 + 100 * second - 50 * max(second - 100, 0)}  {steady_line("D", min(second, 100))}"
+    "{steady_line(if second <= 100 { "A B" } else { "A" }, second)}  {faulty}  {steady_line("E", second)}"
+  })
+
+  with_console(steps, "--run run", app => {
+    wait(135s)
+    app.type_text(drop_keys)
+    wait(1s)
+    expect shown_names(app) == "A C D E"
+    for index, status in [" ok ", " LOW ", " LOW ", " ok "] {
+      expect row(app, index + 1).contains(status) and usual_share(app, index + 1) == 25.0
+    }
+  })
+}
+
+test "hidden panels are dropped too, and so is the last one" {
+  (survivor, shown) = each(("A", "A 100.0"), ("", "Waiting for a line like"))
+  steps =
+    reporting(140, second => steady_line(if second <= 100 { "A B C" } else { survivor }, second))
+  with_console(steps, "--run run --rows 1", app => {
+    wait(135s)
+    expect row(app, 2).contains("2 more")
+    app.type_text(drop_keys)
+    wait(1s)
+    expect row(app, 1).starts_with(shown) and not row(app, 2).contains("more")
+    expect Exec.resize never called
+  })
+}

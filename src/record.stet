@@ -44,14 +44,12 @@ fn Entry.count_up_to(edit self, settled: Measured) -> (Nat, Int) {
 pub type Record {
   window: Duration,
   rows_due: Duration,
-  // When the session began, by the wall clock as it was last set.
-  began: Moment,
   entries: Map<Text, Entry> = Map(),
   batch: Batch = Batch {},
 } where window > 0s
 
 pub fn Record.new(window: Duration, began: Moment) -> Record {
-  var record = Record { window, rows_due: window, began }
+  var record = Record { window, rows_due: window }
   record.add_event(began, "", "began")
   record
 }
@@ -59,14 +57,7 @@ pub fn Record.new(window: Duration, began: Moment) -> Record {
 pub fn Record.take_batch(edit self) -> Batch { replace(edit @batch, Batch {}) }
 
 // Call it with the gauges of each review.
-pub fn Record.note_changes(
-  edit self,
-  gauges: [Gauge],
-  panels: Detector,
-  now: Duration,
-  date: Moment,
-) {
-  @began = date - now
+pub fn Record.note_changes(edit self, gauges: [Gauge], panels: Detector, date: Moment) {
   for gauge in gauges {
     edit entry = @entries.get_or_insert(gauge.name, Entry {})
     var events = List<Str>()
@@ -89,9 +80,9 @@ pub fn Record.note_changes(
   }
 }
 
-pub fn Record.note_relearning(edit self, panels: Detector, now: Duration) {
-  @add_event(@began + now, "", "relearn")
-  @batch.memory = panels.memory(now, @began + now)
+pub fn Record.note_relearning(edit self, panels: Detector, now: Duration, date: Moment) {
+  @add_event(date, "", "relearn")
+  @batch.memory = panels.memory(now, date)
   @entries.retain((name, _) => panels.panel(name) is not none)
 }
 

@@ -14,7 +14,7 @@ import ./view
 
 const scrollback_lines = 10_000
 const closed_menu_hint = " Ctrl-] menu "
-const open_menu_hint = " ↑ ↓ PgUp PgDn scroll · r relearn shares · Esc back "
+const open_menu_hint = " ↑↓ PgUp PgDn · r relearn · d drop stale · Esc back "
 const recording_warning = " NOT RECORDING "
 
 pub type PanelRows = Int where 1 <= it <= 0xffff
@@ -87,7 +87,7 @@ pub fn Session.finish(edit self, now: Duration, date: Moment) {
 
 fn Session.keep_record(edit self, now: Duration, date: Moment, is_ending: Bool) {
   edit kept = @record else return
-  kept.note_changes(@gauges, @detector, now, date)
+  kept.note_changes(@gauges, @detector, date)
   if is_ending or kept.needs_rows(now) {
     kept.add_rows(@detector.memory(now, date), now, date, name => @reader.settled(name, @detector))
   }
@@ -129,8 +129,14 @@ pub fn Session.wants_mouse(self) -> Bool {
 }
 
 // Returns what to send to the console for a key, a click or a paste. `bytes` are what the real
-// terminal sent for it.
-pub fn Session.handle_input(edit self, event: tui.Event, bytes: [u8], now: Duration) -> List<u8> {
+// terminal sent for it. It may change the layout.
+pub fn Session.handle_input(
+  edit self,
+  event: tui.Event,
+  bytes: [u8],
+  now: Duration,
+  date: Moment,
+) -> List<u8> {
   if @menu_scroll is none {
     if event is not :key(:char(']'), :ctrl) { return @encode(event, bytes) }
 
@@ -145,7 +151,11 @@ pub fn Session.handle_input(edit self, event: tui.Event, bytes: [u8], now: Durat
     :key(:page_down, _) => @scroll(-@layout.console_rows)
     :key(:char('r'), :plain) => {
       @detector.relearn(now)
-      if edit @record is some(kept) { kept.note_relearning(@detector, now) }
+      if edit @record is some(kept) { kept.note_relearning(@detector, now, date) }
+      @menu_scroll = none
+    }
+    :key(:char('d'), :plain) => {
+      @drop_stale(now, date)
       @menu_scroll = none
     }
     :key(:escape, _) => @menu_scroll = none
@@ -157,6 +167,13 @@ pub fn Session.handle_input(edit self, event: tui.Event, bytes: [u8], now: Durat
   }
 
   []
+}
+
+fn Session.drop_stale(edit self, now: Duration, date: Moment) {
+  @review(now, date)
+  names = detector.stale_names(@gauges)
+  @detector.drop_panels(names, now)
+  @review(now, date)
 }
 
 // A key that the emulated terminal can't send is passed on as it came. The real one is never asked

@@ -67,7 +67,7 @@ fn typed(edit session: Session, bytes: [u8]) -> List<u8> {
   keys.push(bytes)
   keys.flush()
   while keys.next() is some(event) {
-    sent.extend(session.handle_input(event, keys.last_bytes(), 0s))
+    sent.extend(session.handle_input(event, keys.last_bytes(), 0s, Moment.epoch()))
   }
 
   sent
@@ -211,4 +211,17 @@ test "neither hidden panels nor the menu hide NOT RECORDING" {
   expect session.frame().text().lines()[2].starts_with("─ NOT RECORDING  1 more, 0 in trouble ─")
   _ = typed(edit session, menu_key)
   expect session.frame().text().lines()[2].starts_with("─ NOT RECORDING ")
+}
+
+test "in 80 columns, the menu's hint is whole beside a warning or the number of hidden panels" {
+  var session = Session.new(80, 24, Settings { panel_rows: 1 })
+  _ = session.show_output("panel A: 1 panel B: 1\r\n", 0s)
+  session.review(0s)
+  session.has_disk_trouble = each(false, true)
+  _ = typed(edit session, menu_key)
+  rule = session.frame().text().lines()[2]
+  expect rule.contains(open_menu_hint) and rule.contains(" d drop stale ")
+  expect rule.contains(
+    if session.has_disk_trouble { "NOT RECORDING" } else { "1 more, 0 in trouble" }
+  )
 }

@@ -210,7 +210,9 @@ fn Wrapper.take_output(edit self) -> exec.ExitStatus? {
 
 fn Wrapper.pass_keys(edit self) {
   while @keys.next() is some(event) {
-    @send(@session.handle_input(event, @keys.last_bytes(), @elapsed()))
+    console_rows = @session.layout.console_rows
+    @send(@session.handle_input(event, @keys.last_bytes(), @elapsed(), Clock.now()))
+    if @session.layout.console_rows != console_rows { @resize_console() }
   }
 
   @has_changed = true

@@ -171,7 +171,15 @@ pub fn Session.handle_input(
 
 fn Session.drop_stale(edit self, now: Duration, date: Moment) {
   @review(now, date)
-  names = detector.stale_names(@gauges)
+
+  // A panel may have reported in totals that are still waiting. Only copies read those early, since
+  // the other panels' may yet turn out to be cut short, or part of a history.
+  var early_reader = copy @reader, ahead = copy @detector
+  early_reader.finish(now, @settings.patterns, edit ahead)
+  ahead.finish()
+
+  still_stale = detector.stale_names(ahead.review(now, date: date))
+  names = detector.stale_names(@gauges).intersection(still_stale)
   @detector.drop_panels(names, now)
   @review(now, date)
 }

@@ -225,3 +225,32 @@ test "in 80 columns, the menu's hint is whole beside a warning or the number of 
     if session.has_disk_trouble { "NOT RECORDING" } else { "1 more, 0 in trouble" }
   )
 }
+
+fn Session.ask_to_drop(edit self, now: Duration) {
+  for event in [tui.Event.key(:char(']'), :ctrl), :key(:char('d'), :plain)] {
+    expect @handle_input(event, [], now, Moment.epoch() + now).is_empty()
+  }
+}
+
+fn Session.names(self) -> Text { @gauges.map(gauge => gauge.name).join(" ") }
+
+test "d goes by the moment that it's pressed, and not by the last review" {
+  (pressed_at, names) = each((29.999s, "A"), (30s, ""))
+  var session = Session.new(80, 24, Settings {})
+  _ = session.show_output("panel A: 1\r\n", 0s)
+  session.review(29.9s)
+  session.ask_to_drop(pressed_at)
+  expect session.names() == names
+}
+
+test "d spares a panel whose report is waiting to be read, but not one whose history is" {
+  (output, names) = each(("panel A: 300", "A"), ("panel A: 100\r\npanel A: 200", ""))
+  var session = Session.new(80, 24, Settings {})
+  _ = session.show_output("panel A: 100\r\n", 0s)
+  _ = session.show_output("panel A: 200\r\n", 1s)
+  _ = session.show_output("{output}{each("\r\n", "")}", 40s)
+  session.review(40s)
+  expect session.gauges[0].state is :stale(_)
+  session.ask_to_drop(40.1s)
+  expect session.names() == names
+}

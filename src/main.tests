@@ -553,6 +553,57 @@ test "hidden panels are dropped too, and so is the last one" {
     app.type_text(drop_keys)
     wait(1s)
     expect row(app, 1).starts_with(shown) and not row(app, 2).contains("more")
+    for name in ["A", "B", "C"] {
+      expect lines_of(name, "events").count(event => event == "dropped")
+        == if name == survivor { 0 } else { 1 }
+    }
+
     expect Exec.resize never called
+  })
+}
+
+test "a dropped panel has its line and all its counts, and no later row" {
+  with_machine(() => {
+    app = start_session(copy reporting(201, losing_b).first_items(401))
+    wait(135s)
+    app.type_text(drop_keys.repeat(each(1, 2)))
+    expect app.wait_for_exit(66s) == 7
+    expect lines_of("B", "events") == ["measuring", "learning", "ok", "STALE", "dropped"]
+    expect time_of("B,dropped") - time_of("began") == 135s
+    expect sums_of("B") == "3 rows, 9900 in 99.000"
+    for name in ["A", "C"] { expect sums_of(name) == "4 rows, 19900 in 199.000" }
+
+    rows = read_file("run/counts.csv") else panic("the file was made")
+    expect rows.lines().last_where(line => line.contains(",B,")) is some(line)
+      and time.parse(line.cut(',').0) == time_of("B,dropped")
+  })
+}
+
+test "a remembered panel can be dropped once it's stale, and a kill doesn't bring it back" {
+  with_machine(() => {
+    expect start_session(three_panels(200)).wait_for_exit(201s) == 7
+    steps = reporting(100, second => steady_line("A C", second))
+    app = start_session(steps)
+    wait(10s)
+    app.type_text(drop_keys)
+    wait(1s)
+    expect row(app, 2).starts_with("B - measuring")
+    wait(24s)
+    app.type_text(drop_keys)
+    wait(2s)
+    expect shown_names(app) == "A C"
+    app.signal(:kill)
+    wait(1s)
+
+    next = start_session(steps)
+    for time in [100ms, 5s, 60s] {
+      wait(time)
+      expect shown_names(next) == "A C"
+    }
+
+    expect lines_of("B", "events")[3..] == ["measuring", "STALE", "dropped"]
+    for name in ["A", "C"] {
+      expect lines_of(name, "events")[3..] == ["measuring", "ok", "measuring", "ok"]
+    }
   })
 }

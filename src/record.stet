@@ -86,6 +86,23 @@ pub fn Record.note_relearning(edit self, panels: Detector, now: Duration, date: 
   @entries.retain((name, _) => panels.panel(name) is not none)
 }
 
+// Gives each panel its last row and line. `rest` is the memory without them.
+pub fn Record.note_dropping(
+  edit self,
+  names: Set<Text>,
+  take rest: Memory,
+  date: Moment,
+  settled: fn(Str) -> Measured,
+) {
+  for name in names {
+    @add_row(date, name, settled(name))
+    @add_event(date, name, "dropped")
+    _ = @entries.swap_remove(name)
+  }
+
+  @batch.memory = rest
+}
+
 pub fn Record.note_end(edit self, date: Moment) { @add_event(date, "", "ended") }
 
 fn Record.add_event(edit self, date: Moment, name: Str, event: Str) {
@@ -102,15 +119,14 @@ pub fn Record.add_rows(
   date: Moment,
   settled: fn(Str) -> Measured,
 ) {
-  for known in memory.panels {
-    (counts, ms) = @entries.get_or_insert(known.name, Entry {}).count_up_to(settled(known.name))
-    @batch.counts.add(
-      "{format_time(date)},{known.name},{counts},{ms / 1000}.{(ms % 1000).zero_pad(3)}\n"
-    )
-  }
-
+  for known in memory.panels { @add_row(date, known.name, settled(known.name)) }
   @batch.memory = memory
   @rows_due = now.round_down(@window) + @window
+}
+
+fn Record.add_row(edit self, date: Moment, name: Str, settled: Measured) {
+  (counts, ms) = @entries.get_or_insert(name, Entry {}).count_up_to(settled)
+  @batch.counts.add("{format_time(date)},{name},{counts},{ms / 1000}.{(ms % 1000).zero_pad(3)}\n")
 }
 
 fn format_time(date: Moment) -> Text { time.Timestamp.of(date).format_fixed(0) }

@@ -180,7 +180,18 @@ fn Session.drop_stale(edit self, now: Duration, date: Moment) {
 
   still_stale = detector.stale_names(ahead.review(now, date: date))
   names = detector.stale_names(@gauges).intersection(still_stale)
+  if names.is_empty() { return }
+
   @detector.drop_panels(names, now)
+  if edit @record is some(kept) {
+    kept.note_dropping(
+      names,
+      @detector.memory(now, date),
+      date,
+      name => early_reader.settled(name, ahead),
+    )
+  }
+
   @review(now, date)
 }
 

@@ -254,3 +254,23 @@ test "d spares a panel whose report is waiting to be read, but not one whose his
   session.ask_to_drop(40.1s)
   expect session.names() == names
 }
+
+test "a dropped panel's last row has the counts since its last, even those of an unended line" {
+  var session = Session.new(80, 24, Settings {})
+  session.carry_on(Memory {}, Moment.epoch())
+  for second in 0..=10 {
+    _ = session.show_output("\rpanel A: {100 * second}", 1s * second)
+  }
+
+  session.review(39s)
+  _ = session.take_batch()
+  session.ask_to_drop(39.9s)
+  expect session.take_batch().is_empty()
+
+  session.ask_to_drop(40s)
+  expect session.take_batch() == Batch {
+    counts: "1970-01-01T00:00:40Z,A,900,9.000\n",
+    events: "1970-01-01T00:00:40Z,A,STALE\n1970-01-01T00:00:40Z,A,dropped\n",
+    memory: Memory {},
+  }
+}

@@ -1,7 +1,7 @@
 // All the panels that the console has reported, and what each one's gauge should say.
 import ./history { Amount, Rate, Tally, slots_per_window }
 import ./memory { Memory, Remembered }
-import ./panel { Panel, Settings }
+import ./panel { Measured, Panel, Settings }
 import ./pattern { Reading }
 import ./pauses { Pauses }
 import ./runs { Edge, Span }
@@ -59,7 +59,8 @@ pub type Detector {
   // The panels of earlier sessions, as this one found them.
   remembered: Map<Text, Remembered>,
   // When each of these panels lost its row. It stays a member, since what it counted before it fell
-  // silent has a part in how the others are judged and learned.
+  // silent has a part in how the others are judged and learned, and its old totals may be printed
+  // again.
   dropped: Map<Text, Duration> = Map(),
   // The first slot of the window that the panels are compared over.
   window_start: Int,
@@ -150,15 +151,25 @@ pub fn Detector.finish(edit self) {
 }
 
 // A panel as it was, or none if it hadn't appeared.
-pub type Snapshot { pub readonly name: Text, pub readonly panel: Panel? }
+pub type Snapshot { pub readonly name: Text, panel: Panel?, dropped_at: Duration? }
 
 pub fn Detector.snapshot(self, name: Str) -> Snapshot {
-  Snapshot { name, panel: @positions.get(name).map(position => @members[position].panel) }
+  Snapshot {
+    name,
+    panel: @positions.get(name).map(position => @members[position].panel),
+    dropped_at: @dropped.get(name),
+  }
+}
+
+// What had been measured for good. None of a dropped panel's counts are its replacement's.
+pub fn Snapshot.settled(self) -> Measured {
+  if @panel is some(before) and @dropped_at is none { before.settled() } else { Measured {} }
 }
 
 // Takes back the totals that its panel has had since the snapshot.
 pub fn Detector.restore(edit self, take snapshot: Snapshot) {
   position = @positions.get(snapshot.name) else return  // `relearn` has removed it.
+  if snapshot.dropped_at is some(at) { @dropped[snapshot.name] = at }
   if snapshot.panel is some(before) {
     @members[position].panel = before
   } else {
@@ -171,8 +182,9 @@ pub fn Detector.restore(edit self, take snapshot: Snapshot) {
 // Forgets the usual shares and learns them from now on, as after a deliberate change to a panel.
 // The panels that haven't reported are forgotten too, and the rest keep their order.
 pub fn Detector.relearn(edit self, now: Duration) {
-  @members =
-    @rows().filter_map(row => if row is :reported(position) { @members[position] } else { none })
+  @members = @rows()
+      .filter_map(row => if row is :reported(position) { @members[position] } else { none })
+    + @members.filter(member => @dropped.has(member.name))
   @remembered.clear()
   @positions.clear()
   for position, edit member in @members {
@@ -189,6 +201,31 @@ pub fn Detector.drop_panels(edit self, names: Set<Text>, now: Duration) {
   @remembered.retain((name, _) => not names.has(name))
 }
 
+// A dropped panel that reports again is taken for a new one.
+fn Detector.admit_replacements(edit self) {
+  var names = Set<Text>()
+  for name, at in @dropped {
+    if @panel(name)?.has_come_back(at) == true { names.add(name) }
+  }
+
+  if names.is_empty() { return }
+
+  @dropped.retain((name, _) => not names.has(name))
+  @members.sort_by(member => names.has(member.name))
+  for position, edit member in @members {
+    @positions[member.name] = position
+    if not names.has(member.name) { continue }
+
+    member.panel.start_afresh()
+    member = Member {
+      name: member.name,
+      panel: member.panel,
+      joined_at: member.panel.heard_at,
+      usual: Usual {},
+    }
+  }
+}
+
 // Returns a gauge for each row. `waiting` has the times of totals that have been printed but not
 // yet read, since each may belong with the totals before it. Only remembered panels need the
 // `date`.
@@ -202,6 +239,7 @@ pub fn Detector.review(
   claim every index, row in @rows() { describes_row(result[index], row, self, now, date) }
 
   for edit member in @members { member.panel.catch_up(waiting.get(member.name) else now) }
+  @admit_replacements()
   pauses = @pauses(now)
   blurred = @blurred_slots(pauses)
   current = @current_positions(now)

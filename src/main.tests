@@ -607,3 +607,34 @@ test "a remembered panel can be dropped once it's stale, and a kill doesn't brin
     }
   })
 }
+
+test "a dropped panel that reports again is a new one" {
+  steps = reporting(331, second => {
+    if second < 200 {
+      losing_b(second)
+    } else {
+      "panel B: {50 * (second - 200)}  {losing_b(second)}"
+    }
+  })
+
+  with_console(steps, "--run run", app => {
+    wait(135s)
+    app.type_text(drop_keys)
+    wait(75s)
+    expect shown_names(app) == "A C B"
+    wait(20s)
+    expect row(app, 3).starts_with("B 50.00 ") and row(app, 3).contains(" learning ")
+    wait(100s)
+    expect row(app, 3).contains(" ok ") and 19.5 <= usual_share(app, 3) <= 20.5
+    expect lines_of("B", "events")[3..] == ["STALE", "dropped", "measuring", "learning", "ok"]
+    for name in ["A", "C"] {
+      expect lines_of(name, "events") == ["measuring", "learning", "ok"]
+    }
+
+    // It's believed at 205 s, and its first rise is left out.
+    wait(500ms)
+    app.signal(:term)
+    expect app.wait_for_exit(5s) == 143
+    expect sums_of("B") == "6 rows, {9900 + 50 * 124} in {99 + 124}.000"
+  })
+}

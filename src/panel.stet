@@ -139,9 +139,28 @@ pub fn Panel.rate(self) -> Rate? {
   @history.window(@last_slot()).rate()
 }
 
-// What has been measured for good. `catch_up` may yet drop what came of the first output.
+// What has been measured for good.
 pub fn Panel.settled(self) -> Measured {
-  if @appeared_at is some(at) and @clock() - at < settling_time { Measured {} } else { @measured }
+  if @is_appearing() { Measured {} } else { @measured }
+}
+
+// Whether `catch_up` may yet forget what came of the first output.
+fn Panel.is_appearing(self) -> Bool { @appeared_at is some(at) and @clock() - at < settling_time }
+
+// Whether it has surely reported since a time when its gauge was stale.
+pub fn Panel.has_come_back(self, stale_at: Duration) -> Bool {
+  may_be_history = @is_appearing() or (@first_history_end is some(end) and @read_at <= end)
+  stale_at - @read_at < @stale_after and not may_be_history
+}
+
+// Makes it a new panel from its last reading on. It still knows the old one's totals, which the
+// console may print again.
+pub fn Panel.start_afresh(edit self) {
+  @forget_measurements()
+  @restarted_at = none
+  @restarts.clear()
+  @interval = @stale_after
+  @intervals = Intervals.new()
 }
 
 // Whether all that it has had may be an earlier session's history.
@@ -203,14 +222,16 @@ pub fn Panel.catch_up(edit self, now: Duration) {
   @end_piece()
 
   // The first output may have been read in parts, in case it was a fast console's and had no end.
-  if @appeared_at.take() is some(at) and last_at - at < settling_time {
-    @history.clear()
-    @measured = Measured {}
-    @runs.clear()
-    @pace = none
-    @patience = @stale_after
-    @has_risen = false
-  }
+  if @appeared_at.take() is some(at) and last_at - at < settling_time { @forget_measurements() }
+}
+
+fn Panel.forget_measurements(edit self) {
+  @history.clear()
+  @measured = Measured {}
+  @runs.clear()
+  @pace = none
+  @patience = @stale_after
+  @has_risen = false
 }
 
 // A fast console's output never pauses, so it has to be read in parts. The more that a piece looks

@@ -38,7 +38,7 @@ pub fn Reader.finish(edit self, now: Duration, patterns: [Pattern], edit panels:
 pub fn Reader.settled(self, name: Str, panels: Detector) -> Measured {
   if @last_end <= @scanner.known_size()
       and @before_last.first_where(each => each.name == name) is some(snapshot) {
-    return snapshot.panel?.settled() else Measured {}
+    return snapshot.settled()
   }
 
   panels.panel(name)?.settled() else Measured {}

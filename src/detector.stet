@@ -32,6 +32,10 @@ pub data Gauge {
 }
 
 pub fn stale_names(gauges: [Gauge]) -> Set<Text> {
+  claim every name in result {
+    any gauge in gauges { gauge.name == name and gauge.state is :stale(_) }
+  }
+
   Set.of(gauges.filter_map(gauge => if gauge.state is :stale(_) { gauge.name } else { none }))
 }
 
@@ -87,6 +91,13 @@ fn Detector.rows(self) -> List<Row> {
   claim if @remembered.size == 0 and @dropped.size == 0 {
     result.size == @members.size
       and every position, row in result { row is :reported(found) and found == position }
+  }
+
+  claim if @remembered.size == 0 {
+    every position, member in @members {
+      @dropped.has(member.name)
+        != any row in result { row is :reported(found) and found == position }
+    }
   }
 
   var rows = List<Row>()
@@ -197,8 +208,39 @@ pub fn Detector.relearn(edit self, now: Duration) {
 
 // Takes these panels out of the rows and the memory.
 pub fn Detector.drop_panels(edit self, names: Set<Text>, now: Duration) {
+  proved require every name in names { @is_stale(name, now) }
+
+  claim every name: Text {
+    @dropped.has(name) == (names.has(name) or (old @dropped).has(name))
+  }
+
+  claim every name: Text {
+    identical(
+      @remembered.get(name),
+      if names.has(name) { none } else { (old @remembered).get(name) },
+    )
+  }
+
+  // No panel's measurements or usual share change, and nor does the window that they're compared
+  // over.
+  claim identical(self, Detector { ..old self, dropped: @dropped, remembered: @remembered })
+
   for name in names { @dropped[name] = now }
   @remembered.retain((name, _) => not names.has(name))
+}
+
+pub spec fn Detector.is_stale(self, name: Text, now: Duration) -> Bool {
+  any row in @rows() { @is_silent(row, name, now) }
+}
+
+// Whether the row is this panel's, and it has gone too long without a reading.
+spec fn Detector.is_silent(self, row: Row, name: Text, now: Duration) -> Bool {
+  match row {
+    :reported(position) => @members.get(position) is some(member)
+      and member.name == name
+      and now - member.panel.heard_at >= member.panel.stale_after
+    :awaited(known) => known.name == name and now >= @settings.stale_after
+  }
 }
 
 // A dropped panel that reports again is taken for a new one.
@@ -237,6 +279,9 @@ pub fn Detector.review(
 ) -> List<Gauge> {
   claim result.size == @rows().size
   claim every index, row in @rows() { describes_row(result[index], row, self, now, date) }
+  claim every gauge in result {
+    if gauge.state is :stale(_) { @is_stale(gauge.name, now) }
+  }
 
   for edit member in @members { member.panel.catch_up(waiting.get(member.name) else now) }
   @admit_replacements()

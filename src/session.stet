@@ -69,6 +69,10 @@ pub fn Session.resize(edit self, columns: Dimension, rows: Dimension) {
 
 // Brings the gauges up to date, which may change the layout. Only a run needs the `date`.
 pub fn Session.review(edit self, now: Duration, date: Moment = Moment.epoch()) {
+  claim every gauge in @gauges {
+    if gauge.state is :stale(_) { @detector.is_stale(gauge.name, now) }
+  }
+
   @reader.push([], now, @settings.patterns, edit @detector)
   @gauges = @detector.review(now, @reader.waiting_totals(@settings.patterns), date)
   @resize(@layout.columns, @layout.gauge_rows + @layout.console_rows)
@@ -137,6 +141,10 @@ pub fn Session.handle_input(
   now: Duration,
   date: Moment,
 ) -> List<u8> {
+  claim if old @menu_scroll is none or event is not :key(:char('d'), :plain) {
+    Detector.drop_panels never called
+  }
+
   if @menu_scroll is none {
     if event is not :key(:char(']'), :ctrl) { return @encode(event, bytes) }
 

@@ -101,7 +101,8 @@ README.md gives their limits.
   One whose new totals are still in doubt is stale, and is dropped.
 - A dropped panel is reporting again when a stale one would come back. So a history or an old line
   doesn't bring it back, and a counter that has started again takes five seconds.
-- A replacement is measured from then on, with its first rise left out. It doesn't say `restarted`.
+- A replacement is measured from then on, with its first rise left out. It doesn't say `restarted`,
+  but the old panel's totals are still doubted, and the reading that takes it past them is left out.
 - A panel that's left alone while it's `learning` says `no peers`.
 - With `--run`, a panel gets a last row of counts as it's dropped, with any that were waiting.
 

@@ -783,3 +783,37 @@ test "however often panels are dropped, the others' gauges and shares are as if 
 
   expect pruned.review(400s).size == survivors
 }
+
+test "a replacement of any brightness gets no healthy panel flagged, and hides no fault" (
+  rig: Rig,
+  new_rate: Brightness,
+  away: Second,
+  never_reported: Bool,
+) {
+  var detector = Detector.new(rig.settings(), 5.0, learned([100; 4]))
+  silent_from = if never_reported { 0 } else { 150 }
+  dropped_at = silent_from + rig.settings().stale_after.seconds()
+  back_at = dropped_at + 1 + away
+  for second in 0..back_at + 320 {
+    for number in 0..4 {
+      if number == 1 and silent_from <= second < back_at { continue }
+      total = rig.total(number, second, [], (panel, time) => match panel {
+        1 if second >= back_at => new_rate * time
+        2 => 50 * time
+        else => 1_000_000 + 100 * time
+      }) else continue
+
+      detector.read(Reading { panel: "{number}", total }, 1s * second)
+    }
+
+    now = 1s * second + 500ms
+    gauges = detector.review(now)
+    if second == dropped_at { detector.drop_panels(stale_names(gauges), now) }
+    if second < 150 { continue }
+
+    for gauge in gauges { expect has_flag([gauge]) == (gauge.name == "2") }
+    if second >= back_at + 300 {
+      expect names(gauges) == "0 2 3 1" and letters(gauges) == "oLoo"
+    }
+  }
+}

@@ -112,6 +112,13 @@ test "a replacement on a fast console gets its row as soon as a stale panel woul
   bench.report_quickly(0, 6s)
 }
 
+test "the reading that takes a replacement past the old total is left out, as after a restart" {
+  var bench = without_b()
+  for total in [1, 2401, 4801, 7201, 9601, 12_001, 14_401] { bench.print(line(total), 2s) }
+  expect bench.row().starts_with("B 1200 ")
+  expect bench.recorded_counts() == 1900 + 2400
+}
+
 type Rate = Int where 1 <= it <= 3000
 type Moments = List<u8> where it.size <= 3
 
@@ -128,7 +135,10 @@ test "a replacement has only its own rate and counts, however its lines end, and
     total = 2 * (Int(first) + rate * second) + 1
     printed.push(total)
     bench.print(if is_redrawn { "\rpanel B: {total}" } else { line(total) }, 1.5s)
-    if not bench.is_empty() { readings += 1 }
+    if second >= 3 { expect not bench.is_empty() }
+
+    passes_old_total = readings > 0 and not is_next_session and total - 2 * rate < 12_000 < total
+    if not bench.is_empty() and not passes_old_total { readings += 1 }
     if readings > 0 and history_at.any(at => Int(at) % 20 == second) {
       bench.print("\r\n{printed.map(line).join("")}", 0s)
     }
@@ -140,7 +150,6 @@ test "a replacement has only its own rate and counts, however its lines end, and
     }
   }
 
-  expect readings >= 17
   bench.print("", 30s)
   bench.choose('d')
   expect bench.is_empty()

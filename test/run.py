@@ -115,12 +115,33 @@ def a_thousand_panels_carry_on_a_long_run():
     os.remove("long/counts.csv")
 
 
+def a_thousand_panels_are_dropped_for_good():
+    lines = """awk 'BEGIN { for (n = 0; n < 1000; n++) print "panel p" n ": 5" }'"""
+    answer = 'read keys; echo "[$keys] $(stty size)" > seen; read keys'
+    script = f"touch seen; {lines}; sleep 3; echo READY; {answer}"
+    pid, terminal = start("dropped", script, "--stale", "1s")
+    read_until(terminal, b"READY")
+    os.write(terminal, b"\x1dd\r")
+    read_until(terminal, b"Waiting")
+    # The rows are written last.
+    while len(rows("dropped/counts.csv")) < 1000 or not os.path.getsize("seen"):
+        time.sleep(0.05)
+    os.kill(pid, signal.SIGKILL)
+    finish(pid, terminal)
+    assert open("seen").read() == "[] 47 200\n"
+
+    assert finish(*start("dropped", "true"))[0] == 0
+    dropped = [[f"p{n}", "dropped"] for n in range(1000)]
+    assert rows("dropped/events.csv")[-1002:] == dropped + [["", "began"], ["", "ended"]]
+
+
 for case in [
     a_closed_terminal_loses_no_counts,
     a_killed_session_leaves_no_lock_with_what_its_console_started,
     a_signal_loses_no_counts_though_the_terminal_is_stuck,
     a_write_that_fails_halfway_is_made_up,
     a_thousand_panels_carry_on_a_long_run,
+    a_thousand_panels_are_dropped_for_good,
 ]:
     began = time.monotonic()
     case()

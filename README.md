@@ -43,7 +43,8 @@ A line is read when it ends, or once it has had no more text for a second, so a 
 redrawn works too. Each total is read once, and is timed from when it was printed.
 
 Every key goes to the console but Ctrl-], which opens a menu. There the arrows, PgUp and PgDn scroll
-back, `r` learns the usual shares again, Esc leaves, and a second Ctrl-] is sent to the console.
+back, `r` learns the usual shares again, `d` drops the stale panels, Esc leaves, and a second Ctrl-]
+is sent to the console.
 
 ## Reading the gauges
 | Status | Meaning |
@@ -64,6 +65,17 @@ The whole detector may be paused, as between runs. The reports in which it stopp
 left out of the shares, so a flag may wait for a report or two. If the panels have counted 100 a
 second for a window and one halves or stops, it's LOW within 20 seconds if they report each second,
 and within a window if they report in turn every 15 seconds.
+
+## Dropping a panel
+To be rid of a panel that's gone for good, or of a mistyped name, wait until it's stale, and press
+Ctrl-] and then `d`. That drops every panel that's stale at that moment, including hidden ones and
+remembered ones that haven't reported. The others keep their order, rates, flags and usual shares.
+
+If a dropped panel starts reporting again, it's taken for a replacement. It gets a row at the bottom,
+and its share is learned afresh. Printing the history in that session doesn't bring it back.
+
+With `--run`, it gets a last row in counts.csv and a `dropped` line in events.csv, and it's taken out
+of shares.bin at once.
 
 ## Keeping a run
 With `--run DIR`, each session adds to the same three files. The folder is made if it's missing.
@@ -139,6 +151,8 @@ appears is left out of its rate, trend and usual share.
   session's last window isn't learned.
 - Totals aren't carried from one session to the next. So a dead panel's old total, printed alone in
   a new session, is a reading, and its age starts again. An old history isn't one.
+- A later session knows nothing of a dropped panel. If its console prints an old history that names
+  the panel, that gets a row like any new one, and has to be dropped again.
 - Shares can't say which side has changed. If most panels fade alike, it's the others that are HIGH.
 - A pause of the whole detector that's shorter than a window may raise a brief flag, which is gone
   four windows after it ends. But one of less than two reports may go unnoticed, and so may a short
@@ -193,6 +207,12 @@ Proved of the gauges:
   panel's last reading. For a remembered panel that hasn't reported, the limit runs from the session's
   start, and the age is at least the session's.
 
+Proved of dropping:
+- Panels are only dropped by `d` in the open menu, and each is stale at that moment, going by the
+  totals that have been read.
+- Taking them out changes no other panel's measurements or usual share. That the others are flagged
+  and learned just as before is only tested.
+
 Proved of a run:
 - A row's counts and milliseconds are exactly how far the sums that it's given have moved since the
   panel's last row. That the counts never go back is tested, and checked at run time.
@@ -217,6 +237,10 @@ Only tested:
 - Shares and flags. Hours of simulated muons under a changing sky raise none, and faults are flagged
   within a window. Drawn pauses of a window or longer flag no healthy panel, on consoles that report
   together or in turn every 1 to 30 seconds. Neither they nor silent panels hide a fault.
+- The rest of dropping: that every stale panel goes, that one whose report is waiting to be read stays,
+  and when one comes back. In drawn sessions with pauses and a fault, the others' gauges and shares are
+  held against those of a detector that drops nothing. Drawn replacements have only their own counts,
+  get no healthy panel flagged and hide no fault.
 - The rest of a run: which counts have to wait, the events, the text of the files, and which panels
   are remembered and have reported. In drawn sessions, a fault that came between two is flagged and
   never learned. The files are tried on a simulated disk that fills, fails, hangs and loses power,

@@ -72,7 +72,7 @@ Ctrl-] and then `d`. That drops every panel that's stale at that moment, includi
 remembered ones that haven't reported. The others keep their order, rates, flags and usual shares.
 
 If a dropped panel starts reporting again, it's taken for a replacement. It gets a row at the bottom,
-and its share is learned afresh. Printing the history in that session doesn't bring it back.
+and its share is learned afresh. Old totals don't bring it back, within the limits below.
 
 With `--run`, it gets a last row in counts.csv and a `dropped` line in events.csv, and it's taken out
 of shares.bin at once.
@@ -151,6 +151,8 @@ appears is left out of its rate, trend and usual share.
   session's last window isn't learned.
 - Totals aren't carried from one session to the next. So a dead panel's old total, printed alone in
   a new session, is a reading, and its age starts again. An old history isn't one.
+- A history that has just one total for a panel, as for a name that was mistyped once, counts as that
+  total printed alone. So printing it twice within `--stale` brings the panel back, even if it's dropped.
 - A later session knows nothing of a dropped panel. If its console prints an old history that names
   the panel, that gets a row like any new one, and has to be dropped again.
 - Shares can't say which side has changed. If most panels fade alike, it's the others that are HIGH.
@@ -208,8 +210,8 @@ Proved of the gauges:
   start, and the age is at least the session's.
 
 Proved of dropping:
-- Panels are only dropped by `d` in the open menu, and each is stale at that moment, going by the
-  totals that have been read.
+- Only `d` in the open menu reaches the code that drops panels, and each that it drops is stale at
+  that moment, going by the totals that have been read.
 - Taking them out changes no other panel's measurements or usual share. That the others are flagged
   and learned just as before is only tested.
 

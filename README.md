@@ -170,15 +170,20 @@ Proved of the screen:
   Stet's terminal library. That a real terminal shows what it's sent is only tested, in tmux.
 - The terminal's rows are divided so that the console always has at least one.
 
-Proved of any total:
+The proofs about totals take the program's word for what a panel has done so far: which totals are
+remembered or in doubt (see NOTES.md), whether it has had its first rise, how many counts to expect,
+how often it reports, and how long it has been silent or has to stand still. All of that is only
+tested. Nor do they show that a total is live, so an old one that isn't remembered can add false counts.
+
+Proved of any total that's read:
 - A panel's current total adds no counts when it's printed again, and the same total twice in a row
   is never counted twice.
 - An earlier total that was believed and is still remembered adds none either, unless the panel's
   totals have been in doubt for five seconds.
-- The counts that a total adds are exactly how far the counter has moved.
-- A drop adds counts only if a rollover would give the expected ones, within the margin in NOTES.md.
-  So it never adds over twice as many plus 20, if at most a million million are expected. That's no
-  limit before there's a rate, but a drop that's printed alone is then proved not to be measured.
+- If a total adds counts, they're exactly how far it is from the last one that was believed.
+- A lower total adds counts only if a rollover would give the expected ones, within the margin in
+  NOTES.md. So it never adds over twice as many plus 20, if at most a million million are expected.
+  Before there's a rate, a lower total that's printed alone isn't measured.
 - A new, lower total that no rollover explains is a restart exactly when it carries on five seconds
   of doubted totals.
 - No totals can make a rate or a trend's bar negative or not a number, or crash the panel that reads
@@ -186,14 +191,13 @@ Proved of any total:
 
 Proved of a total that's printed alone (src/panel_rules.stet):
 - All that it can put into the rate is the counter's movement, over the time since the last
-  measurement. One that settles a restart puts in nothing. The same counts and time, and no others, go
-  into the sums that a run's rows are taken from.
+  measurement. One that confirms a restart puts in nothing. The same counts and time, and no others, go
+  into the panel's running sums for counts.csv.
 - If the panel is neither stale nor in doubt, a new total is a reading if it's an ordinary rise or a
-  rollover that's on pace, and it's measured in full. The first rise isn't measured, nor is a
-  rollover before there's a rate, or the rise after counting starts again from a standing total, or
-  one that falls short after a silence, as the limits describe. The claim leaves out a rise past where
-  an earlier run ended.
-- Such a panel's standing total is a reading too, and once it has stood a while, one of no counts.
+  rollover that's on pace. A rise past the total from before a restart is only tested.
+- Such a reading is measured in full, unless it's a first rise, a rollover before there's a rate, or
+  a rise that falls short after a silence. Those are left out.
+- Such a panel's unchanged total is a reading too, and once it has stood a while, one of no counts.
 - An earlier total that's remembered changes no age, rate or trend, unless it's no lower than a total
   that's in doubt. So the same old line printed twice running is only tested.
 
@@ -210,20 +214,18 @@ Proved of the gauges:
   start, and the age is at least the session's.
 
 Proved of dropping:
-- Only `d` in the open menu reaches the code that drops panels, and each that it drops is stale at
-  that moment, going by the totals that have been read.
-- Taking them out changes no other panel's measurements or usual share. That the others are flagged
-  and learned just as before is only tested.
+- No output, and no key but the menu's `d`, sets off a drop. Each panel that it drops is stale at that
+  moment, going by the totals that have been read. That no row is lost in another way is only tested.
+- Taking panels out changes nothing that has been measured or learned of the others. That their gauges
+  then show the same usual shares and flags is only tested.
 
 Proved of a run:
-- A row's counts and milliseconds are exactly how far the sums that it's given have moved since the
-  panel's last row. That the counts never go back is tested, and checked at run time.
+- A row's counts and time are exactly the panel's running sums, less those noted at its last row. That
+  the right sums are used and kept, so that each count is recorded exactly once, is only tested. That
+  no row's counts are negative is checked at run time.
 - The loop that serves the console and draws the gauges uses no file.
 
 Only tested:
-- What those proofs take as given: which totals are remembered, which keep a doubt going, how many
-  counts are expected, how long a total has to stand, when a silence began and what the usual
-  interval is.
 - Which totals are readings in other pieces: a fast console's, a slow or unremembered history's, a
   panel's first, and one that mixes old totals with live ones.
 - That the counts and ages are the true ones, and that old output raises no flag. This is tried with
@@ -236,13 +238,15 @@ Only tested:
 - That the console's window shows what it wrote.
 - Keys, pastes, the mouse, resizing, signals and exit codes, on a simulated machine, and all but the
   mouse on real pseudo-terminals.
-- Shares and flags. Hours of simulated muons under a changing sky raise none, and faults are flagged
-  within a window. Drawn pauses of a window or longer flag no healthy panel, on consoles that report
-  together or in turn every 1 to 30 seconds. Neither they nor silent panels hide a fault.
+- Shares and flags. On panels that start together, hours of simulated muons under a changing sky raise
+  no flag, and faults are flagged within a window. Drawn pauses of a window or longer flag no healthy
+  panel, on consoles that report together or in turn every 1 to 30 seconds. Neither they nor silent
+  panels hide a fault.
 - The rest of dropping: that every stale panel goes, that one whose report is waiting to be read stays,
   and when one comes back. In drawn sessions with pauses and a fault, the others' gauges and shares are
   held against those of a detector that drops nothing. Drawn replacements have only their own counts,
-  get no healthy panel flagged and hide no fault.
+  get no healthy panel flagged and hide no fault, but they have no counting noise. With noise, a bright
+  panel that joins late can raise a false flag (see REVIEWS.md).
 - The rest of a run: which counts have to wait, the events, the text of the files, and which panels
   are remembered and have reported. In drawn sessions, a fault that came between two is flagged and
   never learned. The files are tried on a simulated disk that fills, fails, hangs and loses power,

@@ -1,0 +1,67 @@
+// A session of a run on a simulated clock, with all that it shows and records.
+import time
+import ./memory { Memory }
+import ./record { Batch }
+import ./session { Session, Settings }
+
+pub data Playback { session: Session, next_ms: Int = 0, written: Batch = Batch {} }
+
+pub fn Playback.new(earlier: Memory = Memory {}) -> Playback {
+  var session = Session.new(80, 24, Settings {})
+  session.carry_on(earlier, Moment.epoch())
+  Playback { session }
+}
+
+// The console prints `output(ms)` every 50 ms, and there are four reviews a second.
+pub fn Playback.play(edit self, until: Duration, output: fn(Int) -> Text) {
+  while @next_ms <= until.ms() {
+    (now, text) = (1ms * @next_ms, output(@next_ms))
+    if not text.is_empty() { _ = @session.show_output(text, now) }
+    if @next_ms % 250 == 0 { @session.review(now, Moment.epoch() + now) }
+    @next_ms += 50
+  }
+
+  @written.add(@session.take_batch())
+}
+
+pub fn Playback.finish(edit self) {
+  now = 1ms * @next_ms
+  @session.finish(now, Moment.epoch() + now)
+  @written.add(@session.take_batch())
+}
+
+// A line with the totals of A, B and C.
+pub fn report(totals: [Int]) -> Text {
+  "panel A: {totals[0]}  panel B: {totals[1]}  panel C: {totals[2]}\r\n"
+}
+
+// The words of a panel's gauge.
+pub fn Playback.gauge(self, name: Str) -> List<Text> {
+  row = @session.frame().text().lines().first_where(line => line.starts_with(" {name} "))
+  (row else "").words().map(word => "{word}")
+}
+
+pub fn Playback.rate(self, name: Str) -> F64? { (try @gauge(name).get(1)).to_float() }
+
+// A panel's lines in events.csv, each with its time in the session.
+pub fn Playback.events(self, name: Str) -> List<(Duration, Text)> {
+  @written.events.lines().filter_map(line => {
+    (date, event) = line.cut_text(",{name},")
+    word = try event
+    ((try time.parse(date)) - Moment.epoch(), "{word}")
+  })
+}
+
+pub fn Playback.times_of(self, name: Str, event: Str) -> List<Duration> {
+  @events(name).filter_map(((at, word)) => if word == event { at } else { none })
+}
+
+pub fn Playback.was_flagged(self, name: Str) -> Bool {
+  @events(name).any(((_, word)) => word == "LOW" or word == "HIGH")
+}
+
+// What a panel's rows in counts.csv add up to.
+pub fn Playback.counts(self, name: Str) -> Int {
+  rows = @written.counts.lines().filter_map(line => line.cut_text(",{name},").1)
+  rows.sum(row => row.cut(',').0.to_int() else panic("a row has whole counts"))
+}

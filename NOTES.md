@@ -9,7 +9,8 @@ README.md gives their limits.
 2. The console works as it does without the gauges: it gets my keys, it knows its window's size,
    and I get its exit code and my terminal back.
 3. Printing a total again never adds counts, whether it's the latest total or an older one.
-4. A restart never shows as a negative rate or as a spike, and a rollover loses no counts.
+4. A restart never shows as a negative rate or as a spike, and a rollover at the panel's present pace
+   loses no counts.
 5. A panel that stops reporting says so, with the age of its last reading, and never shows its old
    rate as if it were live. Once I've dropped it, it shows nothing.
 6. A panel is flagged when its share is off by more than counting noise explains. Noise alone, or a
@@ -49,6 +50,11 @@ README.md gives their limits.
 - A drop is a rollover only if that gives the counts that the rate predicts, to within five standard
   deviations, plus 10, plus a quarter. Before there's a rate, it has to be at most a sixteenth of the
   way round. Among totals that were held up together, it's judged by the last.
+- The rate that predicts counts is the window's, unless the last two rises agree with each other by
+  that margin, and are over half of it away from the window's. Then a drop may fit their pace. It may
+  still fit the window's too, unless that's over one and a half times as fast.
+- Doubted totals are believed at the third if they show such a new pace, and the step to the first of
+  them lies between the old pace and the new. They're counted in full, with any rollover among them.
 - A rollover while the panel is stale, or before it has a rate, is left out of the rate, since it
   could be a restart.
 - A silence runs from the last total that was believed, and the usual interval that it's measured by

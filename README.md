@@ -134,8 +134,8 @@ appears is left out of its rate, trend and usual share.
   comes. Until then, or if the rest never comes, it may pass for a rollover or begin a restart. The
   whole number is timed from its last digit, so a long wait lowers the rate and may raise a flag.
 - A line that never ends and never rests for a second isn't read.
-- A counter that goes over a third of the way round between two readings may never get a rate, and
-  one that goes all the way may read low. So may one that restarts and gets back to its old total
+- A counter that goes over a third of the way round between two readings, which are up to half a second
+  apart on a fast console, may never get a rate. One that goes all the way may read low. So may one that restarts and gets back to its old total
   before it has printed a lower one that's new, unless the next rule applies.
 - After a silence of over three of a panel's usual intervals, a rise is left out of the rate, trend
   and shares if it falls short of the panel's rate, and the panel could have reached the new total
@@ -144,8 +144,10 @@ appears is left out of its rate, trend and usual share.
   than the margin reads low.
 - A rollover's counts may be off by a quarter, plus counting noise. A restart near the top that fits
   that margin is counted as a rollover. The longer the silence around it, the more counts can be
-  wrong. Like a low reading, that may get a panel flagged for a window. A rollover just after the rate
-  has doubled or halved may miss the margin, so it says `restarted` and loses five seconds or a report.
+  wrong. Like a low reading, that may get a panel flagged for a window.
+- A rollover in the first three reports after a change of rate, or after a pause, may be taken for a
+  restart. It then says `restarted`, and loses a few reports' counts. A restart that soon after a fall
+  may be counted as a rollover at the old rate. Later ones are judged by the new pace.
 - The usual shares are learned in each session, or with `--run` over all of them, apart from the times
   when a panel is flagged. So a panel that's faulty before its share is known is learned as it is. A
   session's last window isn't learned.
@@ -232,6 +234,8 @@ Only tested:
   generated histories and old lines, on steady panels and on noisy ones that count 0.3 to 300 a
   second and report every 100 ms to 20 s. They stand still, stop, roll over and restart, also near a
   rollover or during a silence. The tests allow for the limits above.
+- That a change of rate costs no rollover its counts and makes no restart a spike, on noisy 16-bit
+  counters that report every 100 ms to 10 s, and speed up or slow down by up to 4,000 times.
 - Finding totals in the output, also in lines that grow or stall, and passing each to its panel once
   with the time of its printing.
 - The text and charts of the gauges.

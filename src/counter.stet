@@ -181,6 +181,9 @@ pub fn Counter.put_off(edit self, total: Total, now: Duration) {
   @doubt = @doubt.map(doubt => Doubt { ..doubt, since: now, first: total })
 }
 
+// Has the next total judged as if none had been doubted.
+pub fn Counter.end_doubt(edit self) { @doubt = none }
+
 pub spec fn Counter.passes_no_run_end(self, total: Total) -> Bool {
   every end in @run_ends { end > total }
 }
@@ -294,7 +297,7 @@ pub fn Counter.counts_by_rollover(self, total: Total, expected: F64?) -> Total? 
 }
 
 // Allows for counting noise, and for a console whose timing is off by a quarter.
-fn tolerance(mean: F64) -> F64 { 5.0 * mean.sqrt() + 10.0 + mean / 4.0 }
+pub fn tolerance(mean: F64) -> F64 { 5.0 * mean.sqrt() + 10.0 + mean / 4.0 }
 
 pub fn is_on_pace(counts: Int, expected: F64?) -> Bool {
   claim if result and counts >= 0 { not is_spike(counts, expected) }

@@ -6,6 +6,7 @@ import ./intervals { Intervals }
 import ./pattern { Total }
 import ./piece { Piece, Printed }
 import ./runs { Rise, Runs, Span }
+import ./trail { Trail }
 
 part panel_rules
 
@@ -95,6 +96,9 @@ pub type Panel {
   repeated_at: Duration? = none,
   // The latest rate that was known, even from before a restart.
   pace: F64? = none,
+  trail: Trail,
+  // The rate of the last two rises that were believed, if the window's has yet to catch up with it.
+  new_pace: F64? = none,
 }
   // No measurement can run backward in time.
   claim 0s <= @measured_to <= (@burst?.latest else @measured_to)
@@ -120,6 +124,7 @@ pub fn Panel.new(total: Total, at: Duration, settings: Settings) -> Panel {
     latest: total,
     appeared_at: at,
     patience: settings.stale_after,
+    trail: Trail.new(settings.rollovers),
   }
 }
 
@@ -230,6 +235,7 @@ fn Panel.forget_measurements(edit self) {
   @measured = Measured {}
   @runs.clear()
   @pace = none
+  @new_pace = none
   @patience = @stale_after
   @has_risen = false
 }
@@ -241,6 +247,10 @@ fn Panel.time_to_hold(self, held: Piece) -> Duration {
 
   (first, last) = (held.first(), held.last())
   if @is_bunched and first.at - @read_at < burst_time * 2 { return burst_time }
+
+  // Its new totals may be in doubt after a change of rate, or have stood still for one part.
+  is_fresh = @trail.last() is some(mark) and first.at - mark.at < burst_time * 3
+  if @is_bunched and held.follows_on and is_fresh { return burst_time }
 
   if held.has_fallen or counter.outruns(last.total - first.total, @counts_in(last.at - first.at)) {
     return if @is_bunched { settling_time } else { longest_piece }
@@ -310,6 +320,8 @@ fn Panel.fit(self, news: [Printed], is_mixed: Bool) -> Fit {
 
   doubt = @counter.doubt else return :out_of_step
   (first, last) = (news[0], news[news.size - 1])
+  if @counts_at_new_pace(last) is not none { return :in_step }
+
   is_further = last.total > doubt.latest
   if first.total < doubt.latest or not piece.never_falls(news) or (is_mixed and not is_further) {
     return :out_of_step
@@ -358,6 +370,7 @@ fn Panel.end_piece(edit self) {
   @heard_at = @read_at
   began = held.first().at
   news = held.news(@counter.total, total => @has_reached(total, began) or @remembers(total))
+  mark = if news.last() is some(last) and not @remembers(last.total) { last } else { none }
   if not news.is_empty() {
     // A live report among old totals may be missed. It mustn't pass for new if it's printed again.
     var likely = held.printed.filter(one => @could_be_live(one))
@@ -377,6 +390,7 @@ fn Panel.end_piece(edit self) {
   }
 
   @end_burst(began)
+  if mark is some(newest) { @follow(newest) }
 
   if @heard_at > @read_at {
     @is_bunched = held.is_mixed or held.follows_on
@@ -384,6 +398,14 @@ fn Panel.end_piece(edit self) {
     @intervals.add(@interval)
     @read_at = @heard_at
   }
+}
+
+fn Panel.follow(edit self, mark: Printed) {
+  claim never panics
+  claim identical(self, Panel { ..old self, trail: @trail, new_pace: @new_pace })
+
+  @trail.add(mark)
+  if mark.total == @counter.total and @pace is some(usual) { @new_pace = @trail.new_pace(usual) }
 }
 
 fn Panel.begin_rise(self) -> Rise {
@@ -466,7 +488,7 @@ fn Panel.has_rolled_over(self, to: Printed) -> Bool {
   to.total < @counter.total
     and @counter.doubt is none
     and not @remembers(to.total)
-    and @counter.counts_by_rollover(to.total, @expected_counts(to.at)) is not none
+    and @counter.counts_by_rollover(to.total, @expected_for(to)) is not none
 }
 
 // A suspect total is believed only if it's an ordinary step forward, and never ends a doubt's wait.
@@ -539,7 +561,12 @@ fn Panel.read_total(
 
   has_stood = @counter.doubt?.latest == total
   reached_at = @reached_at(Printed { total, at })
-  match @counter.read(total, at, @expected_counts(at)) {
+  expected = @expected_for(Printed { total, at })
+
+  // In five seconds a surge could go all the way round, so it's believed once its pace is known.
+  if @counts_at_new_pace(Printed { total, at }) is not none { @counter.end_doubt() }
+
+  match @counter.read(total, at, expected) {
     // The panel isn't silent while new totals are being checked, but that can't go on forever.
     :doubted => {
       if is_suspect or @is_earlier(total) { return }
@@ -552,6 +579,7 @@ fn Panel.read_total(
       if looks_old or (was_stale and not @is_repeating(at)) { return }
       if @burst is none and total == @latest and at - @changed_at >= @patience {
         @measure(at, 0.0, Nat.zero())
+        @new_pace = none
       }
     }
     // After a silence, or with no rate to go by, a restart could pass for a rollover.
@@ -623,8 +651,35 @@ fn Panel.end_burst(edit self, began: Duration) {
 
 fn Panel.counts_in(self, time: Duration) -> F64? { (try @pace) * time.float_seconds() }
 
-fn Panel.expected_counts(self, at: Duration) -> F64? {
-  max((try @counts_in(at - @measured_to)) - (@burst?.counts else 0.0), 0.0)
+fn Panel.expected_counts(self, at: Duration) -> F64? { @unread_counts(try @pace, at) }
+
+fn Panel.unread_counts(self, pace: F64, at: Duration) -> F64 {
+  max(pace * (at - @measured_to).float_seconds() - (@burst?.counts else 0.0), 0.0)
+}
+
+// The counts to judge this total by, allowing for a change of rate.
+fn Panel.expected_for(self, line: Printed) -> F64? {
+  claim never panics
+  claim (result is none) == (@pace is none)
+
+  usual = try @expected_counts(line.at)
+  if @counts_at_new_pace(line) is some(counts) { return counts }
+
+  recent = @unread_counts(@new_pace else return usual, line.at)
+  if line.total >= @counter.total { return max(usual, recent) }
+
+  // An uneven console may only seem to have changed its pace. But after a steep fall, a drop that
+  // fits the old rate would be a spike.
+  fits_usual = usual <= 1.5 * recent and @counter.counts_by_rollover(line.total, usual) is not none
+  if fits_usual { usual } else { recent }
+}
+
+// The counts up to this total, if it shows that those in doubt were a change of rate.
+fn Panel.counts_at_new_pace(self, line: Printed) -> F64? {
+  if @counter.doubt is none or @burst is not none or @remembers(line.total) { return none }
+
+  believed = Printed { total: @counter.total, at: @measured_to }
+  @trail.counts_at_new_pace(believed, line, try (@new_pace else @pace))
 }
 
 // Notes that a stale panel's total was printed again, and returns whether that keeps happening. A

@@ -464,3 +464,22 @@ test "the largest totals give exact counts" {
   panel.catch_up(102s)
   expect settled_text(panel) == "99999999999999999900 in 100s"
 }
+
+test "a surge is believed at its third report, but not old lines that begin with a jump" {
+  (first, is_believed) = each((1100, true), (30_000, false), (5, false))
+  var panel = steady(60s)
+  end = print_slowly(edit panel, [first, first + 1000, first + 2000], 61s, 1s)
+  panel.catch_up(end + 1s)
+  expect settled_text(panel) == if is_believed { "3090 in 62s" } else { "590 in 59s" }
+}
+
+// It reads the panel every 8 seconds and prints every 10, so three short rises come before a long.
+test "an uneven console's rollovers aren't restarts" {
+  var panel = Panel.new(each(0..8) * 8000, 0s, Settings {})
+  start = panel.counter.total
+  for second in 10..=900 by 10 {
+    panel.read((start + 901 * second.round_down(8)) % 65_536, 1s * second)
+  }
+
+  expect (panel.restarted_at else 0s) <= 60s
+}

@@ -43,7 +43,7 @@ spec fn Panel.before_piece(self) -> Panel { Panel { ..self, piece: none, heard_a
 // How far the counter has moved if it has risen to this total, or has rolled over to it on pace.
 spec fn Panel.movement(self, line: Printed) -> Total? {
   if line.total >= @counter.total { return line.total - @counter.total }
-  @counter.counts_by_rollover(line.total, @expected_counts(line.at))
+  @counter.counts_by_rollover(line.total, @expected_for(line))
 }
 
 // The panel after a total has been printed alone.
@@ -86,7 +86,7 @@ spec fn takes_live_total(before: Panel, line: Printed, after: Outcome) -> Bool {
   rise = line.total - before.counter.total
   is_live = if rise > 0 {
     before.counter.passes_no_run_end(line.total)
-      and counter.is_ordinary(rise, before.expected_counts(line.at))
+      and counter.is_ordinary(rise, before.expected_for(line))
   } else {
     rise < 0 and before.movement(line) is not none
   }

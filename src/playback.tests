@@ -43,6 +43,11 @@ pub fn Playback.gauge(self, name: Str) -> List<Text> {
 
 pub fn Playback.rate(self, name: Str) -> F64? { (try @gauge(name).get(1)).to_float() }
 
+// In percent.
+pub fn Playback.usual_share(self, name: Str) -> F64? {
+  @gauge(name).filter_map(word => (try word.strip_suffix("%")).to_float()).get(1)
+}
+
 // A panel's lines in events.csv, each with its time in the session.
 pub fn Playback.events(self, name: Str) -> List<(Duration, Text)> {
   @written.events.lines().filter_map(line => {

@@ -1,0 +1,26 @@
+// Changes of rate that all the panels share, as when the voltage is turned up.
+import ./playback { Playback }
+
+const names = ["A", "B", "C"]
+
+// Each panel has a line every 15 seconds, off the edges of the slots.
+fn in_turn(ms: Int, counted: fn(Int) -> Int) -> Text {
+  if ms % 5000 != 100 { return "" }
+  "panel {names[ms / 5000 % 3]}: {10_000 + counted(ms)}\r\n"
+}
+
+test "turning up the voltage while learning leaves the shares right, in the next session too" {
+  var run = Playback.new()
+  for second in 306..=400 {
+    run.play(1s * second, ms => in_turn(ms, at => (20 * at + 80 * max(at - 65_100, 0)) / 1000))
+    for name in names {
+      expect run.gauge(name).has("ok")
+      expect run.usual_share(name) is some(share) and 32.8 <= share <= 33.8
+    }
+  }
+
+  run.finish()
+  var next = Playback.new(run.written.memory else panic("a session saves its shares"))
+  next.play(400s, ms => in_turn(ms, at => at / 10))
+  expect names.all(name => next.gauge(name).has("ok") and not next.was_flagged(name))
+}

@@ -260,6 +260,39 @@ test "pauses of a window or longer never get a healthy panel flagged" (
   })
 }
 
+// In percent of a panel's own rate.
+type Gain = Int where 10 <= it <= 5000
+
+test "a change that all the panels share leaves their usual shares right, and no flag" (
+  rig: Rig,
+  before: Gain,
+  after: Gain,
+  changes_at: Second,
+  ramp: Interval?,
+) {
+  // The voltage may be turned over as much as 100 seconds.
+  steps = 5 * (ramp else 0) + 1
+  end = changes_at + steps - 1
+  var detector = Detector.new(Settings { ..rig.settings(), rollovers: [1 << 32] }, 5.0)
+  detector.watch(
+    4,
+    end + 300,
+    (number, second) => rig.total(number, second, [], (panel, time) => {
+      turned = (time - changes_at).clamp(0, steps)
+      since = turned * (turned + 1) / 2 + steps * max(time - changes_at - steps, 0)
+      rig.rates[panel] * (before * time * steps + (after - before) * since) / (100 * steps)
+    }),
+    (second, gauges) => {
+      if second >= end + 240 { expect letters(gauges) == "oooo" }
+    },
+  )
+
+  // There's no noise, so they're well within what one window's would explain.
+  for gauge in detector.review(1s * (end + 301)) {
+    expect gauge.state is :live(_, :compared(verdict)) and verdict.sigmas.abs() < 1.5
+  }
+}
+
 test "a long silence at the start isn't taken for the length of a later pause" {
   rig = Rig { rates: [1, 1, 1, 1], period: 26, is_staggered: false, habit: :falls_silent }
   pauses = [Pause { from: 0, to: 182 }, Pause { from: 234, to: 294 }]

@@ -14,7 +14,7 @@ README.md gives their limits.
 5. A panel that stops reporting says so, with the age of its last reading, and never shows its old
    rate as if it were live. Once I've dropped it, it shows nothing.
 6. A panel is flagged when its share is off by more than counting noise explains. Noise alone, or a
-   change that all the panels share, flags nothing.
+   change that all the panels share, never leaves a healthy panel flagged.
 7. A silent panel shows the true age of its last reading, however often I print the history.
 8. Printing the history never raises or lowers a rate, and never gets a healthy panel flagged.
 9. A panel that keeps reporting a total that stands still falls to 0 and is flagged, and isn't stale.
@@ -83,6 +83,9 @@ README.md gives their limits.
 - Shares aren't learned from a bar of the trend in which the panels have less than one count between
   them. Nor are they learned or compared around the reports in which a panel stopped or started,
   unless another counted steadily then, by 20 or more a report.
+- Nor are shares learned from two rises of an unflagged panel whose rates are four standard deviations
+  apart, if that could misplace more counts than half a window's noise. That doesn't apply if the panels
+  report together and no total was doubted, or once the rate has kept changing for three windows.
 - A panel has stopped if it restarted, if a standing total lowered its rate, or if its next rise is
   over half an interval late and counts are missing. Five eighths of a window with no rise is a stop
   too, unless it always reports that slowly. If it counts under five a report, only a restart, a leap

@@ -158,6 +158,9 @@ appears is left out of its rate, trend and usual share.
 - A later session knows nothing of a dropped panel. If its console prints an old history that names
   the panel, that gets a row like any new one, and has to be dropped again.
 - Shares can't say which side has changed. If most panels fade alike, it's the others that are HIGH.
+- Reports that come in turn can't say just when a change that all the panels share happened. So it may
+  raise a brief flag, which is gone four windows after the change. The reports around it aren't learned,
+  so `learning` lasts longer: by up to three windows, if a panel's rate keeps jumping.
 - A pause of the whole detector that's shorter than a window may raise a brief flag, which is gone
   four windows after it ends. But one of less than two reports may go unnoticed, and so may a short
   one if a panel has only a few dozen counts in a report. If that's during the first learning, the
@@ -245,7 +248,8 @@ Only tested:
 - Shares and flags. On panels that start together, hours of simulated muons under a changing sky raise
   no flag, and faults are flagged within a window. Drawn pauses of a window or longer flag no healthy
   panel, on consoles that report together or in turn every 1 to 30 seconds. Neither they nor silent
-  panels hide a fault.
+  panels hide a fault. Drawn changes that all the panels share, sudden or gradual and of up to 500
+  times, leave their usual shares right.
 - The rest of dropping: that every stale panel goes, that one whose report is waiting to be read stays,
   and when one comes back. In drawn sessions with pauses and a fault, the others' gauges and shares are
   held against those of a detector that drops nothing. Drawn replacements have only their own counts,

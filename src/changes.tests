@@ -24,3 +24,13 @@ test "turning up the voltage while learning leaves the shares right, in the next
   next.play(400s, ms => in_turn(ms, at => at / 10))
   expect names.all(name => next.gauge(name).has("ok") and not next.was_flagged(name))
 }
+
+test "a panel whose rate never settles doesn't keep the shares from being learned" {
+  var run = Playback.new()
+  run.play(400s, ms => in_turn(ms, at => {
+    is_jumpy = at / 5000 % 3 == 2
+    at / 10 + if is_jumpy { 400 * (at / 15_000 % 2) } else { 0 }
+  }))
+
+  expect names.all(name => run.usual_share(name) is not none)
+}

@@ -288,7 +288,7 @@ pub fn Detector.review(
   pauses = @pauses(now)
   blurred = @blurred_slots(pauses)
   current = @current_positions(now)
-  @move_window(@window_end(current, pauses), blurred)
+  @move_window(@window_end(current, pauses), blurred, pauses.rose_together())
   verdicts = @compare(now, blurred)
   has_peers = current.count(position => @is_learned(@members[position])) > 1
 
@@ -411,13 +411,13 @@ fn Detector.window_end(self, positions: [Int], pauses: Pauses) -> Int? {
 }
 
 // The slots that the window leaves have been judged, and can be learned.
-fn Detector.move_window(edit self, end: Int?, blurred: Set<Int>) {
+fn Detector.move_window(edit self, end: Int?, blurred: Set<Int>, rose_together: Bool) {
   start = (end else return) - slots_per_window + 1
   if start <= @window_start { return }
 
   var usuals = @members.map(member => member.usual)
   for slot in @window_start..min(start, @window_start + slots_per_window) {
-    if blurred.has(slot) or not @has_counts(slot) { continue }
+    if blurred.has(slot) or not @has_counts(slot) or @is_changing(slot, rose_together) { continue }
 
     shares.learn(edit usuals, @members.map(member => {
       if slot <= member.suspect_through { Tally {} } else { member.panel.history.get(slot) }
@@ -432,6 +432,16 @@ fn Detector.move_window(edit self, end: Int?, blurred: Set<Int>) {
 // been spread there from before or after a pause.
 fn Detector.has_counts(self, slot: Int) -> Bool {
   @members.sum(member => F64(member.panel.history.get(slot).counts)) >= 1.0
+}
+
+// A slot in which a rate changed is compared, since that may be a fault. But it isn't learned,
+// since a false share would get a panel flagged, and then be kept for good.
+fn Detector.is_changing(self, slot: Int, rose_together: Bool) -> Bool {
+  @members.any(member => {
+    slot_time = member.panel.history.slot_time
+    time = Span { from: slot_time * slot, to: slot_time * (slot + 1) }
+    slot > member.suspect_through and member.panel.changes.blur(time, rose_together)
+  })
 }
 
 fn Detector.is_learned(self, member: Member) -> Bool {

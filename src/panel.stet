@@ -1,5 +1,6 @@
 // One detector panel: when its counts came, what its rate is, and whether it's still reporting.
 import big { Nat }
+import ./changes { Changes }
 import ./counter { Counter, Doubt, Rollover, burst_time, settling_time }
 import ./history { Amount, History, Rate }
 import ./intervals { Intervals }
@@ -57,6 +58,7 @@ type Fit = in_step | late(Duration) | out_of_step
 pub type Panel {
   pub readonly history: History,
   pub readonly runs: Runs,
+  pub readonly changes: Changes,
   pub readonly measured_to: Duration,
   // It's `read_at`, or the time of a lone total that came before the panel went stale and is being
   // held. So the wait for the end of a piece doesn't make a punctual panel stale.
@@ -111,6 +113,7 @@ pub fn Panel.new(total: Total, at: Duration, settings: Settings) -> Panel {
   Panel {
     history: History.new(settings.window),
     runs: Runs.new(settings.window, settings.stale_after),
+    changes: Changes.new(settings.window),
     measured_to: at,
     heard_at: at,
     stale_after: settings.stale_after,
@@ -234,6 +237,7 @@ fn Panel.forget_measurements(edit self) {
   @history.clear()
   @measured = Measured {}
   @runs.clear()
+  @changes.clear()
   @pace = none
   @new_pace = none
   @patience = @stale_after
@@ -415,18 +419,21 @@ fn Panel.begin_rise(self) -> Rise {
     read_at: @read_at,
     changed_at: @changed_at,
     doubted_at: if @latest > @counter.total { @counter.doubt?.reached_at } else { none },
+    was_doubted: @counter.doubt is not none,
   }
 }
 
 fn Panel.end_rise(edit self, begun: Rise, from_total: Total) {
-  claim identical(self, Panel { ..old self, runs: @runs })
+  claim identical(self, Panel { ..old self, runs: @runs, changes: @changes })
 
   burst = @burst else return
 
   // One that's skipped still shows that the panel was counting, unless its total had been standing.
   is_skipped = burst.counts == 0.0 and @counter.total > from_total
   counts = if is_skipped and @has_risen { F64(@counter.total - from_total) } else { burst.counts }
-  @runs.add(Rise { ..begun, time: Span { ..begun.time, to: burst.latest }, counts }, @intervals)
+  rise = Rise { ..begun, time: Span { ..begun.time, to: burst.latest }, counts }
+  @runs.add(rise, @intervals)
+  @changes.add(rise)
 }
 
 fn Panel.read_news(edit self, news: [Printed], is_mixed: Bool) {

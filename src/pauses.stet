@@ -27,6 +27,8 @@ pub fn Pauses.new(steady_times: [Span], latest_rises: [Span?]) -> Pauses {
   Pauses { steady, common_rise: if is_common { first } else { none } }
 }
 
+pub fn Pauses.rose_together(self) -> Bool { @common_rise is not none }
+
 fn coincide(one: Span, other: Span?) -> Bool {
   other is some(time) and max((one.from - time.from).abs(), (one.to - time.to).abs()) < same_time
 }

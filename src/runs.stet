@@ -15,7 +15,7 @@ const least_telling_rise = 20.0
 
 pub data Span { from: Duration, to: Duration }
 
-fn Span.length(self) -> Duration { @to - @from }
+pub fn Span.length(self) -> Duration { @to - @from }
 
 // Counting may have stopped or started in `time`. If the whole detector's did, shares are false in
 // `blurred`, which allows for a dim panel whose report came later.
@@ -29,6 +29,7 @@ pub data Rise {
   changed_at: Duration,
   // A surge is measured over more than one report. This is the time of the last but one.
   doubted_at: Duration?,
+  was_doubted: Bool,
 }
 
 // The longest that the total may have stood still.

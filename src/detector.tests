@@ -817,6 +817,27 @@ test "however often panels are dropped, the others' gauges and shares are as if 
   expect pruned.review(400s).size == survivors
 }
 
+test "a chance dip doesn't get a bright replacement flagged" {
+  var detector = Detector.new(Settings {}, 5.0)
+  for second in 0..=600 {
+    dim = 10_000 + 10 * second - 3 * (second - 210).clamp(0, 5)
+    for name in ["A", "C"] {
+      detector.read(Reading { panel: name, total: dim }, 1s * second)
+    }
+
+    if second <= 100 or second >= 200 {
+      total = if second <= 100 { 10_000 + 100 * second } else { 1 + 100 * (second - 200) }
+      detector.read(Reading { panel: "B", total }, 1s * second)
+    }
+
+    now = 1s * second + 500ms
+    gauges = detector.review(now)
+    if second == 135 { detector.drop_panels(stale_names(gauges), now) }
+    expect not has_flag(gauges)
+    if second >= 400 { expect letters(gauges) == "ooo" }
+  }
+}
+
 test "a replacement of any brightness gets no healthy panel flagged, and hides no fault" (
   rig: Rig,
   new_rate: Brightness,

@@ -1,3 +1,6 @@
+import random { Rng }
+import ./pretend
+
 // A panel that has been learned for `learned` seconds at one rate, and has now had a minute at
 // another.
 fn sample(usual_rate: F64, rate: F64, learned: F64 = 600.0) -> Sample {
@@ -80,4 +83,74 @@ test "a bright panel that stops counting is low, as long as any other counts" (
     panels.map(((rate, is_dead)) => sample(F64(rate), if is_dead { 0.0 } else { F64(rate) }))
   words = flags(samples)
   for index, word in words.words().list() { expect (word == "low") == panels[index].1 }
+}
+
+// A healthy panel, which is measured from one slot on, except for a while.
+data Joiner { rate: F64, from: Int, away: (Int, Int) = (0, 0) }
+
+fn noisy_slot(edit rng: Rng, panels: [Joiner], slot: Int) -> List<Tally> {
+  sky = 1.0 + 0.3 * (F64(slot) / 40.0).sin()
+  panels.map(panel => {
+    if slot < panel.from or panel.away.0 <= slot < panel.away.1 { return Tally {} }
+    Tally { counts: F64(pretend.muons(edit rng, sky * panel.rate, 5s)), seconds: 5.0 }
+  })
+}
+
+// Learns this many slots, and returns how far each panel is from its usual share in the next
+// window.
+fn noisy_sigmas(edit rng: Rng, panels: [Joiner], slots: Int) -> List<F64> {
+  var usuals = List.filled(panels.size, Usual {})
+  for slot in 0..slots { learn(edit usuals, noisy_slot(edit rng, panels, slot)) }
+
+  var samples = usuals.map(usual => Sample { usual, window: [Tally {}; slots_per_window] })
+  for slot in 0..slots_per_window {
+    for index, tally in noisy_slot(edit rng, panels, slots + slot) {
+      samples[index].window[slot] = tally
+    }
+  }
+
+  compare(samples, 99.0).map(verdict => verdict?.sigmas else panic("they all count"))
+}
+
+// Each level is twice as bright as the one below.
+type Level = Int where 0 <= it <= 10
+type Slots = Int where 0 <= it <= 120
+type Joiners = List<(Level, Slots)> where 1 <= it.size <= 4
+
+// A flag is as likely as the spread of the standard deviations makes it, and that should be 1.
+fn expect_true_noise(panels: [Joiner], slots: Int, seed: u16) {
+  var rng = random.new(seed), squares = List.filled(panels.size, 0.0)
+  for _ in 0..100 {
+    for index, sigmas in noisy_sigmas(edit rng, panels, slots) { squares[index] += sigmas * sigmas }
+  }
+
+  for sum in squares { expect 0.55 < (sum / 100.0).sqrt() < 1.45 }
+}
+
+test "whenever panels join, and however bright they are, the noise is the size it's taken to be" (
+  first: (Level, Level),
+  joiners: Joiners,
+  longer_by: Slots,
+  seed: u16,
+) {
+  panels = ([(first.0, Slots(0)), (first.1, Slots(0))] + joiners).map(((level, from)) => Joiner {
+    rate: F64(8 << level),
+    from,
+  })
+
+  // A share is known after half a window.
+  last = panels.map(panel => panel.from).max() else 0
+  expect_true_noise(panels, last + 6 + longer_by, seed)
+}
+
+test "so it is if a bright panel is away while its late twin is learned against dim ones" {
+  twin_from = each(0, 120)
+  panels = [
+    Joiner { rate: 10.0, from: 0 },
+    Joiner { rate: 10.0, from: 0 },
+    Joiner { rate: 3000.0, from: 120 },
+    Joiner { rate: 3000.0, from: twin_from, away: (130, 200) },
+  ]
+
+  expect_true_noise(panels, 200, 1)
 }

@@ -80,6 +80,9 @@ README.md gives their limits.
 - A name or a `*` ends at the first place where the pattern's text up to its next field follows.
 - If the last two panels that aren't flagged disagree, both are flagged. If only one panel still
   counts, it's HIGH and the rest are LOW.
+- A panel that joins late is learned against the others over the time that they've had together, and
+  its usual share is taken to be only as sure as that time's counts make it. So at first it takes a
+  larger fault to flag it, and the usual shares settle as more is learned.
 - Shares aren't learned from a bar of the trend in which the panels have less than one count between
   them. Nor are they learned or compared around the reports in which a panel stopped or started,
   unless another counted steadily then, by 20 or more a report.

@@ -166,7 +166,9 @@ appears is left out of its rate, trend and usual share.
   one if a panel has only a few dozen counts in a report. If that's during the first learning, the
   flag may last until `r` is pressed.
 - A pause of any length during the first learning may leave a panel to be learned against only ones
-  that are hundreds of times dimmer. Their noise can then get it flagged until `r` is pressed.
+  that are hundreds of times dimmer. Their noise can then get it flagged until `r` is pressed. So it
+  can if two bright panels were each learned while the other was away, with only much dimmer ones to
+  go by, or if two join together and one is lost within minutes.
 
 ## What's proved, and what's tested
 Proved of the screen:
@@ -253,8 +255,9 @@ Only tested:
 - The rest of dropping: that every stale panel goes, that one whose report is waiting to be read stays,
   and when one comes back. In drawn sessions with pauses and a fault, the others' gauges and shares are
   held against those of a detector that drops nothing. Drawn replacements have only their own counts,
-  get no healthy panel flagged and hide no fault, but they have no counting noise. With noise, a bright
-  panel that joins late can raise a false flag (see REVIEWS.md).
+  get no healthy panel flagged and hide no fault, but they have no counting noise.
+- That joining late makes a false flag no likelier. For drawn noisy panels that join at any time, and
+  differ by up to 1,000 times, the standard deviations have the spread that they should.
 - The rest of a run: which counts have to wait, the events, the text of the files, and which panels
   are remembered and have reported. In drawn sessions, a fault that came between two is flagged and
   never learned. The files are tried on a simulated disk that fills, fails, hangs and loses power,

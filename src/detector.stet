@@ -60,7 +60,7 @@ pub type Detector {
   flag_limit: Sigmas,
   members: List<Member> = [],
   positions: Map<Text, Size> = Map(),
-  // The panels of earlier sessions, as this one found them.
+  // The panels of earlier sessions, as they were until they reported in this one.
   remembered: Map<Text, Remembered>,
   // When each of these panels lost its row. It stays a member, since what it counted before it fell
   // silent has a part in how the others are judged and learned, and its old totals may be printed
@@ -415,16 +415,24 @@ fn Detector.move_window(edit self, end: Int?, blurred: Set<Int>, rose_together: 
   start = (end else return) - slots_per_window + 1
   if start <= @window_start { return }
 
-  var usuals = @members.map(member => member.usual)
+  // A panel that has yet to report has to keep its proportion to those it was learned with.
+  awaited = @remembered.values().filter(known => not @positions.has(known.name))
+  var usuals = @members.map(member => member.usual) + awaited.map(known => known.usual)
   for slot in @window_start..min(start, @window_start + slots_per_window) {
     if blurred.has(slot) or not @has_counts(slot) or @is_changing(slot, rose_together) { continue }
 
-    shares.learn(edit usuals, @members.map(member => {
+    tallies = @members.map(member => {
       if slot <= member.suspect_through { Tally {} } else { member.panel.history.get(slot) }
-    }))
+    })
+
+    shares.learn(edit usuals, tallies + List.filled(awaited.size, Tally {}))
   }
 
-  for position, usual in usuals { @members[position].usual = usual }
+  for position, edit member in @members { member.usual = usuals[position] }
+  for index, known in awaited {
+    @remembered[known.name] = Remembered { ..known, usual: usuals[@members.size + index] }
+  }
+
   @window_start = start
 }
 

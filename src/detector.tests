@@ -817,6 +817,32 @@ test "however often panels are dropped, the others' gauges and shares are as if 
   expect pruned.review(400s).size == survivors
 }
 
+test "a late panel that reports late in the next session has kept up with its twin" {
+  var first = Detector.new(Settings {}, 5.0)
+  first.watch(
+    4,
+    700,
+    (number, second) => {
+      if number < 2 { return 10 * second - 2 * (second - 600).clamp(0, 30) }
+      if second >= 600 { 3000 * second } else { none }
+    },
+    (_, gauges) => { expect not has_flag(gauges) },
+  )
+
+  var next = Detector.new(Settings {}, 5.0, first.memory(700s, Moment.epoch()))
+  next.watch(
+    4,
+    500,
+    (number, second) => {
+      if number == 3 and second < 400 { none } else { [10, 10, 3000, 3000][number] * second }
+    },
+    (second, gauges) => {
+      expect not has_flag(gauges)
+      if second == 500 { expect letters(gauges) == "oooo" }
+    },
+  )
+}
+
 test "a chance dip doesn't get a bright replacement flagged" {
   var detector = Detector.new(Settings {}, 5.0)
   for second in 0..=600 {

@@ -1,5 +1,6 @@
 // What one session of a run leaves for the next.
 import bytes { Bytes }
+import codec
 import crc
 import ./shares { Usual }
 
@@ -22,6 +23,18 @@ pub fn Memory.decode(saved: [u8]) -> Memory? {
   checksum = try saved.be32(0)
   if checksum != crc.crc32(0, saved[4..]) { return none }
   bytes.try_decode<Memory>(saved[4..])
+}
+
+test "shares that were saved without their elders' counts still open" {
+  saved = codec.from_hex(
+    "f1a63618815313a204df30ff878a962df0414183945c5cab7ae2e27aaef33fb2260540e21d75adbd4f550540e272e78e072b9c8b40011ef0b32ecb8d6406414283945c5cab7ae2e27aaef33fb2260540e21d75adbd4f550540e2952dab4520b5a440011ef0b32ecb8d6406"
+  ) else panic("it's hex")
+  expect Memory.decode(saved) is some(earlier)
+    and earlier.panels is [a, b]
+    and a.name == "A"
+    and a.is_known
+    and b.usual.counts > a.usual.counts
+    and b.usual.elder_counts == 0.0
 }
 
 test "it reads back, unless a byte is changed or it's cut short" (

@@ -9,7 +9,13 @@ const prior_counts = 0.5
 
 // What has been learned of a panel. `exposure` is its measured time, scaled by how bright the sky
 // was, so that panels can be compared even if they were learned at different times.
-pub data Usual { counts: Amount = 0.0, exposure: Amount = 0.0, seconds: Amount = 0.0 }
+pub data Usual {
+  counts: Amount = 0.0,
+  exposure: Amount = 0.0,
+  seconds: Amount = 0.0,
+  // What the panels with more exposure, which are its elders, have counted alongside it.
+  elder_counts: Amount = 0.0,
+}
 
 fn Usual.weight(self) -> F64 { (@counts + prior_counts) / @exposure }
 
@@ -20,19 +26,109 @@ pub fn learn(edit usuals: [Usual], tallies: [Tally]) {
   // A panel on its own says nothing about its share.
   if tallies.count(tally => tally.seconds > 0.0) < 2 { return }
 
-  var counted = prior_counts, expected = prior_counts
+  var counted = 0.0, expected = 0.0
   for index, tally in tallies {
     if usuals[index].exposure == 0.0 { continue }
     counted += tally.counts
     expected += usuals[index].weight() * tally.seconds
   }
 
+  excesses = List.filled_by(usuals.size, index => {
+    (usual, tally) = (usuals[index], tallies[index])
+    if usual.exposure == 0.0 or expected == 0.0 { return 0.0 }
+    tally.counts - counted * usual.weight() * tally.seconds / expected
+  })
+
+  sky = (counted + prior_counts) / (expected + prior_counts)
   for index, tally in tallies {
     edit usual = usuals[index]
     usual.counts += tally.counts
-    usual.exposure += tally.seconds * counted / expected
+    usual.exposure += tally.seconds * sky
     usual.seconds += tally.seconds
   }
+
+  align(edit usuals, tallies, excesses)
+}
+
+// Keeps each panel's weight in the proportion to its elders' that their counts have had since it
+// joined. Otherwise a bright newcomer would set the sky by its own weight, and so keep the noise of
+// its first slot. This changes no weight if all have had the same exposure.
+//
+// `excesses` are the counts that each had in this slot beyond its share.
+fn align(edit usuals: [Usual], tallies: [Tally], excesses: [F64]) {
+  var elders = Elders {}
+  for index in eldest_first(usuals) {
+    edit usual = usuals[index]
+    (tally, unaligned) = (tallies[index], usual.weight())
+    if tally.seconds == 0.0 {
+      usual.exposure /= 1.0 + elders.part_of(usual, elders.shift * usual.exposure)
+      continue
+    }
+
+    // Their excess is spread over all their time, though all of it came in this panel's.
+    gain = excesses[index] / usual.exposure
+    usual.elder_counts += elders.counts
+    missing = (elders.gain + elders.shift) * usual.exposure - elders.excess
+    usual.exposure /= 1.0 + elders.part_of(usual, missing)
+
+    elders.counts += tally.counts
+    elders.excess += excesses[index]
+    elders.weight += unaligned
+    elders.gain += gain
+    elders.shift += usual.weight() - unaligned
+  }
+}
+
+// Totals over the panels that were measured in a slot, and have more exposure than the one in hand.
+// Their `weight` has the `gain` from their excess, but not the `shift` from being aligned.
+data Elders {
+  counts: Amount = 0.0,
+  excess: F64 = 0.0,
+  weight: F64 = 0.0,
+  gain: F64 = 0.0,
+  shift: F64 = 0.0,
+}
+
+// These counts as a part of all that the elders have had in a panel's time. A panel may have other
+// elders that are missing from this slot, or these may not always have been its elders.
+fn Elders.part_of(self, usual: Usual, counts: F64) -> F64 {
+  present = (@weight - @gain) * usual.exposure + @excess
+  counts / (max(usual.elder_counts, present) + prior_counts)
+}
+
+// The positions of the panels that have been learned. Each is taken to have been learned alongside
+// all those with more exposure.
+fn eldest_first(usuals: [Usual]) -> List<Int> {
+  var positions = List.filled_by(usuals.size, index => index)
+  positions.retain(index => usuals[index].exposure > 0.0)
+  positions.sort_by(index => -usuals[index].exposure)
+  positions
+}
+
+// For each panel, the variance of the logarithm of its usual odds against the rest. Those are only
+// known from the time that they've had together, however long the elders were learned before that.
+fn variances(usuals: [Usual]) -> List<F64> {
+  var found = List.filled(usuals.size, 0.0)
+  order = eldest_first(usuals)
+  all_weights = usuals.sum(usual => usual.weight())
+
+  // Each step down in exposure leaves the younger panels' part of the whole less certain.
+  var younger = 0.0, unsure = 0.0
+  for rank, index in reverse order {
+    usual = usuals[index]
+    if order.get(rank + 1) is some(next) {
+      elders = max(all_weights - younger, usual.weight())
+      unsure += (1.0 / usuals[next].exposure - 1.0 / usual.exposure) * younger / elders
+        / all_weights
+    }
+
+    rest = max(all_weights - usual.weight(), prior_counts / usual.exposure)
+    found[index] =
+      (1.0 / usual.weight() + 1.0 / rest) / usual.exposure + unsure * (all_weights / rest).powi(2)
+    younger += usual.weight()
+  }
+
+  found
 }
 
 // A panel's part in a comparison. Something has to have been learned of it.
@@ -55,13 +151,17 @@ pub fn compare(samples: [Sample], limit: F64) -> List<Verdict?> {
     sums = Sums.new(samples, remaining)
     if last_set_aside is some(other) and sums.counts.all(counts => counts == 0.0) {
       for index in remaining {
-        sigmas[index] = departure(samples[index], Sums.new(samples, [index, other]))
+        variance = variances([samples[index].usual, samples[other].usual])[0]
+        sigmas[index] = departure(samples[index], Sums.new(samples, [index, other]), variance)
       }
 
       break
     }
 
-    for index in remaining { sigmas[index] = departure(samples[index], sums) }
+    for position, variance in variances(remaining.map(index => samples[index].usual)) {
+      index = remaining[position]
+      sigmas[index] = departure(samples[index], sums, variance)
+    }
 
     worst =
       remaining.find_max_by(index => (sigmas[index] else 0.0).abs()) else panic("there are two")
@@ -87,18 +187,16 @@ fn rate_of(sample: Sample) -> F64 {
   total.rate()?.value else 0.0
 }
 
-// Totals over the panels that are being compared: in each slot, and of what has been learned.
+// Totals over the panels that are being compared, in each slot.
 data Sums {
   counts: [F64; slots_per_window] = [0.0; slots_per_window],
   weights: [F64; slots_per_window] = [0.0; slots_per_window],
-  learned: F64 = 0.0,
 }
 
 fn Sums.new(samples: [Sample], included: [Int]) -> Sums {
   var sums = Sums {}
   for index in included {
     sample = samples[index]
-    sums.learned += sample.usual.counts + prior_counts
     for slot, tally in sample.window {
       sums.counts[slot] += tally.counts
       sums.weights[slot] += sample.usual.weight() * tally.seconds
@@ -114,7 +212,7 @@ data Split { own: F64 = 0.0, others: F64 = 0.0 }
 fn Split.total(self) -> F64 { @own + @others }
 
 // Returns none if there were no counts while both this panel and another were measured.
-fn departure(sample: Sample, sums: Sums) -> F64? {
+fn departure(sample: Sample, sums: Sums, variance: F64) -> F64? {
   var observed = Split {}, expected = Split {}
   for slot, tally in sample.window {
     own = sample.usual.weight() * tally.seconds
@@ -130,9 +228,7 @@ fn departure(sample: Sample, sums: Sums) -> F64? {
   if expected.own == 0.0 or expected.others == 0.0 { return none }
 
   // The usual share has counting noise of its own. It stands in the test as a sample in the
-  // expected proportion, of the size that's as noisy as the counts that it was learned from.
-  learned = sample.usual.counts + prior_counts
-  variance = 1.0 / learned + 1.0 / max(sums.learned - learned, prior_counts)
+  // expected proportion, of the size that has the same `variance`.
   scale = (1.0 / expected.own + 1.0 / expected.others) / variance
   g_test(observed, Split { own: expected.own * scale, others: expected.others * scale })
 }

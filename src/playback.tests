@@ -1,5 +1,6 @@
 // A session of a run on a simulated clock, with all that it shows and records.
 import time
+import extra/tui
 import ./memory { Memory }
 import ./record { Batch }
 import ./session { Session, Settings }
@@ -22,6 +23,20 @@ pub fn Playback.play(edit self, until: Duration, output: fn(Int) -> Text) {
   }
 
   @written.add(@session.take_batch())
+}
+
+// Returns what the console gets of these keys.
+pub fn Playback.press(edit self, bytes: [u8]) -> List<u8> {
+  var keys = tui.InputParser.new(4096), sent = List<u8>()
+  keys.push(bytes)
+  keys.flush()
+  now = 1ms * @next_ms
+  while keys.next() is some(event) {
+    sent.extend(@session.handle_input(event, keys.last_bytes(), now, Moment.epoch() + now))
+  }
+
+  @written.add(@session.take_batch())
+  sent
 }
 
 pub fn Playback.finish(edit self) {

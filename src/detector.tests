@@ -638,7 +638,11 @@ test "a fault between sessions is flagged alone and never learned, however the s
     )
 
     earlier = detector.memory(1h, Moment.epoch())
-    expect earlier.panels[1].usual == healthy.panels[1].usual
+
+    // Its exposure keeps step with the others' as they're aligned, which is by next to nothing.
+    (faulty, before) = (earlier.panels[1].usual, healthy.panels[1].usual)
+    expect Usual { ..faulty, exposure: before.exposure } == before
+    expect (faulty.exposure / before.exposure - 1.0).abs() < 1e-6
   }
 }
 

@@ -1,4 +1,5 @@
 // Counters that go back to 0 and stay there, on consoles that never pause.
+import ./panel { Panel, Settings }
 import ./playback { Playback, report }
 
 fn losing_b(ms: Int) -> Text {
@@ -31,4 +32,54 @@ test "counters that are zeroed between runs on a fast console aren't stale" {
     expect run.times_of(name, "STALE").is_empty() and not run.was_flagged(name)
     expect run.rate(name) == 100.0 and run.gauge(name).has("ok")
   }
+}
+
+// In tens of milliseconds, on either side of the pause that ends a piece of output.
+type Period = Int where 2 <= it <= 60
+type Rate = Int where 1 <= it <= 500
+type Reports = Int where 0 <= it <= 12
+
+// The counter stands for some reports, goes back to 0, counts for some more and then stands for
+// good.
+data Reset {
+  period: Period,
+  rate: Rate,
+  late_by: Reports,
+  stands_for: Reports,
+  counts_for: Reports,
+}
+
+// Whether the counter has been at 0 before.
+type Past = never_at_0 | began_at_0 | restarted
+
+test "however fast the console is, a counter that restarts and stands still falls to 0" (
+  reset: Reset,
+  past: Past,
+) {
+  period = 10ms * reset.period
+  half = 40s / period
+  stops = 2 * half + reset.late_by
+  restart = stops + reset.stands_for + 1
+
+  // A total that was printed before isn't a reading until it's believed.
+  is_new = past is :never_at_0
+  start = if past is :began_at_0 { 0 } else { 10_000 }
+  var panel =
+    Panel.new(start, 0s, Settings { window: 12s, stale_after: if is_new { 2s } else { 30s } })
+  for n in 1..restart + half {
+    (from, reports) = if n >= restart {
+      (0, min(n - restart, if is_new { reset.counts_for } else { 0 }))
+    } else if past is :restarted and n >= half {
+      (0, min(n, stops) - half)
+    } else {
+      (start, min(n, stops))
+    }
+
+    panel.read(from + reset.rate * (period * reports).ms() / 1000, period * n)
+    panel.catch_up(period * (n + 1))
+    if n >= restart { expect panel.stale_age(period * (n + 1)) is none }
+  }
+
+  expect panel.rate()?.value == 0.0
+  expect panel.restarted_at is some(at) and 0s < at - period * restart <= 12s
 }

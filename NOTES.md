@@ -17,7 +17,8 @@ README.md gives their limits.
    change that all the panels share, never leaves a healthy panel flagged.
 7. A silent panel shows the true age of its last reading, however often I print the history.
 8. Printing the history never raises or lowers a rate, and never gets a healthy panel flagged.
-9. A panel that keeps reporting a total that stands still falls to 0 and is flagged, and isn't stale.
+9. A panel that keeps reporting a total that stands still, even after a restart and however fast, falls
+   to 0 and is flagged, and isn't stale.
 10. Pausing the whole detector for a window or longer never gets a healthy panel flagged, and doesn't
     hide a faulty one afterward.
 11. A panel's age runs from when its last reading was printed, whether or not that line has ended.
@@ -46,7 +47,8 @@ README.md gives their limits.
 - Remembered or bunched totals are believed only if they come as a live counter's would: within one
   and a half of the panel's intervals of each other and no faster than its rate, or else at its rate
   three times running. Until then they aren't readings, so with a short `--stale` the panel may show
-  as stale meanwhile. New totals that are doubted are readings.
+  as stale meanwhile. New totals that are doubted are readings, and so is a bunched one that the output
+  goes on repeating.
 - A drop is a rollover only if that gives the counts that the rate predicts, to within five standard
   deviations, plus 10, plus a quarter. Before there's a rate, it has to be at most a sixteenth of the
   way round. Among totals that were held up together, it's judged by the last.

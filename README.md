@@ -239,6 +239,8 @@ Only tested:
   generated histories and old lines, on steady panels and on noisy ones that count 0.3 to 300 a
   second and report every 100 ms to 20 s. They stand still, stop, roll over and restart, also near a
   rollover or during a silence. The tests allow for the limits above.
+- That a counter which restarts and stands still falls to 0 and isn't stale, with a report every 20 ms
+  to a second.
 - That a change of rate costs no rollover its counts and makes no restart a spike, on noisy 16-bit
   counters that report every 100 ms to 10 s, and speed up or slow down by up to 4,000 times.
 - Finding totals in the output, also in lines that grow or stall, and passing each to its panel once

@@ -205,6 +205,10 @@ pub fn Panel.read(edit self, total: Total, at: Duration) {
       follows_mixed = held.varies()
       @end_piece()
       if is_overdue { @is_bunched = true }
+
+      // A new total that came among others may have been old. If the output goes on with it, it's
+      // where the counter is standing.
+      if @counter.doubt?.latest == total and @trail.last()?.total == total { @latest = total }
     }
   }
 
@@ -339,8 +343,8 @@ fn Panel.fit(self, news: [Printed], is_mixed: Bool) -> Fit {
   }
 
   // A restarted counter that has given new totals only meets an old one by chance, at its own pace.
-  if doubt.has_new_low and @is_earlier(last.total) and counter.lags(counts, expected) {
-    return :out_of_step
+  if doubt.has_new_low and counts > 0 and @is_earlier(last.total) {
+    if counter.lags(counts, expected) { return :out_of_step }
   }
 
   // An old total that stands still is only being printed again, unless one report could bring it.

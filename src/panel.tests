@@ -483,3 +483,13 @@ test "an uneven console's rollovers aren't restarts" {
 
   expect (panel.restarted_at else 0s) <= 60s
 }
+
+test "a counter that stays at 0 falls to 0, though an earlier restart printed that too" {
+  var panel = steady(60s, start: 10_000)
+  for second in 61..=200 {
+    panel.read(if second <= 120 { 10 * (second - 61) } else { 0 }, 1s * second)
+    expect panel.stale_age(1s * second) is none
+  }
+
+  expect shown_rate(edit panel, 201s) == "0.00" and panel.restarts.size == 2
+}

@@ -141,8 +141,9 @@ pub fn Session.handle_input(
   now: Duration,
   date: Moment,
 ) -> List<u8> {
-  claim if old @menu_scroll is none or event is not :key(:char('d'), :plain) {
-    Detector.drop_panels never called
+  // Nothing is forgotten or dropped unless it's confirmed.
+  claim if old @menu_scroll is none or event is not :key(:char('y'), :plain) {
+    Detector.drop_panels never called and Detector.relearn never called
   }
 
   if @menu_scroll is none {

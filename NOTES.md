@@ -27,7 +27,7 @@ README.md gives their limits.
 13. A panel that fails between sessions is judged by its old share, and while it's flagged its fault
     never becomes usual, however many sessions pass.
 14. Trouble with the run's folder never stops a running console or its gauges.
-15. Only a stale panel is ever dropped, and only when I ask.
+15. Only a stale panel is ever dropped. No panel is dropped, and no share forgotten, unless I confirm it.
 16. Dropping a panel changes no other panel's rate, flag or usual share.
 
 ## Other rules
@@ -103,6 +103,8 @@ README.md gives their limits.
 - The console starts with the terminal's modes and the shell's open files. Keys are sent as xterm
   would send them, or else as they came. A paste loses control characters other than tabs and line
   ends.
+- The menu's `r` and `d` ask even if there's nothing to lose. Only a small `y` confirms. A paste, or a
+  click that the console has asked for, counts as any other key.
 - The console's TERM is xterm-256color, and 10,000 lines of its scrollback are kept.
 - When the console exits, its last screen is printed. If the terminal closes or the wrapper is told
   to stop, the console gets SIGHUP, and is killed two seconds later. If the wrapper is killed

@@ -44,7 +44,11 @@ redrawn works too. Each total is read once, and is timed from when it was printe
 
 Every key goes to the console but Ctrl-], which opens a menu. There the arrows, PgUp and PgDn scroll
 back, `r` learns the usual shares again, `d` drops the stale panels, Esc leaves, and a second Ctrl-]
-is sent to the console.
+is sent to the console. Any other key closes the menu and goes to the console.
+
+`r` and `d` only ask, on the rule under the gauges. Then `y` does it, to the panels as they are at that
+moment, and Esc does nothing. Any other key sends the `r` or `d` and then that key to the console, so a
+command that's typed with the menu left open arrives whole. Each of these closes the menu.
 
 ## Reading the gauges
 | Status | Meaning |
@@ -68,7 +72,7 @@ and within a window if they report in turn every 15 seconds.
 
 ## Dropping a panel
 To be rid of a panel that's gone for good, or of a mistyped name, wait until it's stale, and press
-Ctrl-] and then `d`. That drops every panel that's stale at that moment, including hidden ones and
+Ctrl-], `d` and `y`. That drops every panel that's stale at that moment, including hidden ones and
 remembered ones that haven't reported. The others keep their order, rates, flags and usual shares.
 
 If a dropped panel starts reporting again, it's taken for a replacement. It gets a row at the bottom,
@@ -220,9 +224,10 @@ Proved of the gauges:
   panel's last reading. For a remembered panel that hasn't reported, the limit runs from the session's
   start, and the age is at least the session's.
 
-Proved of dropping:
-- No output, and no key but the menu's `d`, sets off a drop. Each panel that it drops is stale at that
-  moment, going by the totals that have been read. That no row is lost in another way is only tested.
+Proved of relearning and dropping:
+- No output sets off either, and no key but a `y` that answers the menu's `r` or `d` for it. That no
+  share or row is lost in another way is only tested.
+- Each panel that's dropped is stale at that moment, going by the totals that have been read.
 - Taking panels out changes nothing that has been measured or learned of the others. That their gauges
   then show the same usual shares and flags is only tested.
 

@@ -25,7 +25,11 @@ fn Bench.print(edit self, output: Str, then_wait: Duration) {
 }
 
 fn Bench.choose(edit self, key: Char) {
-  for event in [tui.Event.key(:char(']'), :ctrl), :key(:char(key), :plain)] {
+  for event in [
+    tui.Event.key(:char(']'), :ctrl),
+    :key(:char(key), :plain),
+    :key(:char('y'), :plain),
+  ] {
     _ = @session.handle_input(event, [], @now, Moment.epoch())
   }
 }

@@ -162,7 +162,7 @@ test "the menu's r makes the present shares the usual ones" {
   with_console(steps, "", app => {
     wait(150s)
     expect row(app, 2).contains("LOW")
-    app.type_text("\u{1d}r")
+    app.type_text("\u{1d}ry")
     wait(1s)
     expect row(app, 2).contains("learning")
     wait(120s)
@@ -313,7 +313,7 @@ test "a panel that fails between sessions is LOW by its old share until r is pre
       app = start_session(three_panels(200, 50))
       if is_fourth {
         wait(50s)
-        app.type_text("\u{1d}r")
+        app.type_text("\u{1d}ry")
       }
 
       wait(if is_fourth { 149s } else { 30s })
@@ -339,7 +339,7 @@ test "a remembered panel that never reports has its row and its age, until r is 
     wait(15.5s)
     expect row(app, 3).starts_with("C - STALE for 10m40s")
 
-    app.type_text("\u{1d}r")
+    app.type_text("\u{1d}ry")
     wait(500ms)
     expect row(app, 3).starts_with("─")
     app.signal(:kill)
@@ -481,7 +481,7 @@ test "whatever fails, the next session starts, and no row is there twice or in p
   })
 }
 
-const drop_keys = "\u{1d}d"
+const drop_keys = "\u{1d}dy"
 
 // A line in which each of these panels has counted 100 a second from 10,000.
 fn steady_line(names: Str, second: Int) -> Text {

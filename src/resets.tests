@@ -12,7 +12,7 @@ test "a panel that resets to 0 on a fast console is LOW, and can't be dropped" {
   var run = Playback.new()
   for second in 130..=200 {
     run.play(1s * second, losing_b)
-    if second == 140 { _ = run.press("\u{1d}dy") }
+    if second == 140 { expect run.press("\u{1d}dy").is_empty() }
     expect run.gauge("B").has("LOW")
   }
 

@@ -17,6 +17,12 @@ const closed_menu_hint = " Ctrl-] menu "
 const open_menu_hint = " ↑↓ PgUp PgDn · r relearn · d drop stale · Esc back "
 const recording_warning = " NOT RECORDING "
 
+// What the menu does only once it's confirmed.
+table Action | key: Char | question: Str {
+  relearn    | 'r'       | " Forget all the usual shares? y yes · Esc no "
+  drop_stale | 'd'       | " Drop stale panels and their shares? y yes · Esc no "
+}
+
 pub type PanelRows = Int where 1 <= it <= 0xffff
 
 pub data Settings {
@@ -39,6 +45,8 @@ pub type Session {
   pub has_disk_trouble: Bool = false,
   // While the menu is open, how many lines the console's window is scrolled back.
   menu_scroll: Size? = none,
+  // What the open menu is asking about.
+  asked: Action? = none,
 }
 
 pub fn Session.new(columns: Dimension, rows: Dimension, settings: Settings) -> Session {
@@ -110,7 +118,7 @@ pub fn Session.take_batch(edit self) -> Batch {
 pub fn Session.show_output(edit self, output: [u8], now: Duration) -> Text {
   // No output changes anything that the gauges' rows are drawn from. Its totals wait for `review`.
   claim identical(@gauges, old @gauges) and @layout == old @layout
-  claim @has_disk_trouble == old @has_disk_trouble
+  claim @has_disk_trouble == old @has_disk_trouble and @asked == old @asked
   claim identical(@settings, old @settings) and (@menu_scroll is none) == (old @menu_scroll is none)
 
   @reader.push(output, now, @settings.patterns, edit @detector)
@@ -141,9 +149,29 @@ pub fn Session.handle_input(
   now: Duration,
   date: Moment,
 ) -> List<u8> {
-  // Nothing is forgotten or dropped unless it's confirmed.
-  claim if old @menu_scroll is none or event is not :key(:char('y'), :plain) {
-    Detector.drop_panels never called and Detector.relearn never called
+  // Nothing is forgotten or dropped unless y answers the question about just that.
+  spec is_yes = event is :key(:char('y'), :plain)
+  claim if not is_yes or old @asked is not some(:relearn) { Detector.relearn never called }
+  claim if not is_yes or old @asked is not some(:drop_stale) { Detector.drop_panels never called }
+
+  // A question is only asked by its own key in the open menu, and any key ends it.
+  claim if @asked is some(action) {
+    old @asked is none and old @menu_scroll is not none and event == action.event()
+  }
+
+  if @asked.take() is some(action) {
+    @menu_scroll = none
+    match event {
+      :key(:char('y'), :plain) => match action {
+        :relearn => @relearn(now, date)
+        :drop_stale => @drop_stale(now, date)
+      }
+      :key(:escape, _) => {}
+      // It was the first letter of a command, typed with the menu left open.
+      else => return @encode(action.event(), []) + @encode(event, bytes)
+    }
+
+    return []
   }
 
   if @menu_scroll is none {
@@ -158,15 +186,8 @@ pub fn Session.handle_input(
     :key(:down, _) => @scroll(-1)
     :key(:page_up, _) => @scroll(@layout.console_rows)
     :key(:page_down, _) => @scroll(-@layout.console_rows)
-    :key(:char('r'), :plain) => {
-      @detector.relearn(now)
-      if edit @record is some(kept) { kept.note_relearning(@detector, now, date) }
-      @menu_scroll = none
-    }
-    :key(:char('d'), :plain) => {
-      @drop_stale(now, date)
-      @menu_scroll = none
-    }
+    :key(:char('r'), :plain) => @asked = :relearn
+    :key(:char('d'), :plain) => @asked = :drop_stale
     :key(:escape, _) => @menu_scroll = none
     // Anything else is for the console, which is how to send it a Ctrl-].
     else => {
@@ -176,6 +197,13 @@ pub fn Session.handle_input(
   }
 
   []
+}
+
+fn Action.event(self) -> tui.Event { :key(:char(@key), :plain) }
+
+fn Session.relearn(edit self, now: Duration, date: Moment) {
+  @detector.relearn(now)
+  if edit @record is some(kept) { kept.note_relearning(@detector, now, date) }
 }
 
 fn Session.drop_stale(edit self, now: Duration, date: Moment) {
@@ -219,13 +247,19 @@ fn Session.scroll(edit self, lines_back: Int) {
 pub fn Session.frame(self) -> tui.Frame {
   // The gauges' rows are drawn without looking at the console's window.
   claim if result.runs() returns rows
-      and gauge_frame(@gauges, @layout, @settings, @menu_scroll is not none, @has_disk_trouble)
+      and gauge_frame(@gauges, @layout, @settings, @menu_text(), @has_disk_trouble)
         .runs() returns alone {
     every row in 0..@layout.gauge_rows { identical(rows.get(row), alone.get(row)) }
   }
 
-  frame = gauge_frame(@gauges, @layout, @settings, @menu_scroll is not none, @has_disk_trouble)
+  frame = gauge_frame(@gauges, @layout, @settings, @menu_text(), @has_disk_trouble)
   with_console(frame, @layout.gauge_rows, @pane.frame(@menu_scroll else 0))
+}
+
+// It's none while the menu is closed.
+fn Session.menu_text(self) -> Str? {
+  if @menu_scroll is none { return none }
+  @asked?.question else open_menu_hint
 }
 
 // The whole screen, with the console's window left blank.
@@ -233,7 +267,7 @@ fn gauge_frame(
   gauges: [Gauge],
   parts: Layout,
   settings: Settings,
-  is_menu_open: Bool,
+  menu_text: Str?,
   has_disk_trouble: Bool,
 ) -> tui.Frame {
   top = parts.gauge_rows
@@ -243,8 +277,8 @@ fn gauge_frame(
   warning = if has_disk_trouble { recording_warning } else { "" }
   frame.put_frame(0, 0, view.draw(gauges, parts.columns, top, waiting_text, warning.size))
 
-  hint = if is_menu_open { open_menu_hint } else { closed_menu_hint }
-  hint_style = tui.Style { dim: not is_menu_open, reverse: is_menu_open }
+  hint = menu_text else closed_menu_hint
+  hint_style = tui.Style { dim: menu_text is none, reverse: menu_text is not none }
   frame.put(parts.columns - tui.display_width(hint) - 1, top - 1, hint, hint_style)
   frame.put(1, top - 1, warning, tui.Style { color: :red, bold: true, reverse: true })
   frame

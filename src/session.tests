@@ -187,7 +187,7 @@ test "wherever lines stall, the rows add up to just what went into the rate" (
   expect counts.abs() < 1e-6 and seconds.abs() < 1e-6
 }
 
-test "r has its line, and has the memory saved at once" {
+test "a confirmed r has its line, and has the memory saved at once" {
   known = memory.Remembered {
     name: "A",
     last_reading: Moment.epoch(),
@@ -198,7 +198,7 @@ test "r has its line, and has the memory saved at once" {
   var session = Session.new(80, 24, Settings {})
   session.carry_on(Memory { panels: [known] }, Moment.epoch())
   expect session.take_batch().memory is none
-  _ = typed(edit session, "{menu_key}r")
+  _ = typed(edit session, "{menu_key}ry")
   expect session.take_batch()
     == Batch { events: "1970-01-01T00:00:00Z,,relearn\n", memory: Memory {} }
 }
@@ -226,15 +226,53 @@ test "in 80 columns, the menu's hint is whole beside a warning or the number of 
   )
 }
 
+test "so is each question, which names its keys" {
+  var session = Session.new(80, 24, Settings { panel_rows: 1 })
+  _ = session.show_output("panel A: 1 panel B: 1\r\n", 0s)
+  session.review(0s)
+  session.has_disk_trouble = each(false, true)
+  action = each(Action.all)
+  _ = typed(edit session, "{menu_key}{action.key}")
+  rule = session.frame().text().lines()[2]
+  expect rule.contains(action.question) and rule.contains("shares? y yes · Esc no")
+  expect rule.contains(
+    if session.has_disk_trouble { "NOT RECORDING" } else { "1 more, 0 in trouble" }
+  )
+}
+
+test "any other answer closes the menu, and the console gets both keys" {
+  var session = Session.new(80, 24, Settings {})
+  letter = each("r", "d")
+  others = List.filled_by(128, key => "{Char(u8(key))}") + ["é", "\u{1b}[A", "\u{1b}[E", "\u{1b}y"]
+  for key in others.filter(key => key != "y" and key != "\u{1b}") {
+    expect typed(edit session, "{menu_key}{letter}").is_empty()
+    expect typed(edit session, "{key}y") == "{letter}{key}y".bytes
+  }
+}
+
+test "a panel that comes back while the question is open isn't dropped" {
+  var session = Session.new(80, 24, Settings {})
+  _ = session.show_output("panel A: 1 panel B: 1\r\n", 0s)
+  session.review(40s)
+  _ = typed(edit session, "{menu_key}d")
+  _ = session.show_output("panel A: 2\r\n", 41s)
+  expect session.handle_input(:key(:char('y'), :plain), [], 42s, Moment.epoch()).is_empty()
+  expect session.names() == "A"
+}
+
 fn Session.ask_to_drop(edit self, now: Duration) {
-  for event in [tui.Event.key(:char(']'), :ctrl), :key(:char('d'), :plain)] {
+  for event in [
+    tui.Event.key(:char(']'), :ctrl),
+    :key(:char('d'), :plain),
+    :key(:char('y'), :plain),
+  ] {
     expect @handle_input(event, [], now, Moment.epoch() + now).is_empty()
   }
 }
 
 fn Session.names(self) -> Text { @gauges.map(gauge => gauge.name).join(" ") }
 
-test "d goes by the moment that it's pressed, and not by the last review" {
+test "dropping goes by the moment that it's confirmed, and not by the last review" {
   (pressed_at, names) = each((29.999s, "A"), (30s, ""))
   var session = Session.new(80, 24, Settings {})
   _ = session.show_output("panel A: 1\r\n", 0s)

@@ -121,7 +121,7 @@ def a_thousand_panels_are_dropped_for_good():
     script = f"touch seen; {lines}; sleep 3; echo READY; {answer}"
     pid, terminal = start("dropped", script, "--stale", "1s")
     read_until(terminal, b"READY")
-    os.write(terminal, b"\x1dd\r")
+    os.write(terminal, b"\x1ddy\r")
     read_until(terminal, b"Waiting")
     # The rows are written last.
     while len(rows("dropped/counts.csv")) < 1000 or not os.path.getsize("seen"):

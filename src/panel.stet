@@ -207,8 +207,9 @@ pub fn Panel.read(edit self, total: Total, at: Duration) {
       if is_overdue { @is_bunched = true }
 
       // A new total that came among others may have been old. If the output goes on with it, it's
-      // where the counter is standing.
-      if @counter.doubt?.latest == total and @trail.last()?.total == total { @latest = total }
+      // where the counter is standing. Before there's a rate, it may only be a saved total.
+      is_new = @counter.doubt?.latest == total and @trail.last()?.total == total
+      if is_new and @pace is not none { @latest = total }
     }
   }
 

@@ -299,6 +299,13 @@ test "whatever totals a panel starts with, they aren't counts" (
   expect shown_rate(edit panel, now + 21s) == "10.00"
 }
 
+test "a saved total that's printed twice doesn't hold up a fast console's first rate" {
+  var panel = Panel.new(500_192, 0s, Settings {})
+  for at in [51ms, 250ms] { panel.read(500_185, at) }
+  for tenth in 0..70 { panel.read(500_000 + tenth, 1250ms + 100ms * tenth) }
+  expect shown_rate(edit panel, 9s) == "10.00"
+}
+
 test "an old line doesn't hold up a fast console's restart, if it paused on a standing total" {
   var panel = steady(60s, 100ms, start: 30_000)
   for tenth in 1..=each(1..=6) { panel.read(30_600, 60s + 100ms * tenth) }

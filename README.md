@@ -170,9 +170,9 @@ appears is left out of its rate, trend and usual share.
   one if a panel has only a few dozen counts in a report. If that's during the first learning, the
   flag may last until `r` is pressed.
 - A pause of any length during the first learning may leave a panel to be learned against only ones
-  that are hundreds of times dimmer. Their noise can then get it flagged until `r` is pressed. So it
-  can if two bright panels were each learned while the other was away, with only much dimmer ones to
-  go by, or if two join together and one is lost within minutes.
+  that are hundreds of times dimmer. Their noise can then get it flagged until `r` is pressed.
+- Two bright panels may be learned mostly at different times, because one was silent or flagged, with
+  only much dimmer ones to go by. A false flag is then likelier once both are back, and may last.
 
 ## What's proved, and what's tested
 Proved of the screen:

@@ -13,7 +13,8 @@ pub data Usual {
   counts: Amount = 0.0,
   exposure: Amount = 0.0,
   seconds: Amount = 0.0,
-  // What the panels with more exposure, which are its elders, have counted alongside it.
+  // What the panels with more exposure, its elders, have counted beside it. Each one's counts are
+  // scaled by the part of its exposure that this panel lacks, so a twin's add nothing.
   elder_counts: Amount = 0.0,
 }
 
@@ -59,41 +60,47 @@ fn align(edit usuals: [Usual], tallies: [Tally], excesses: [F64]) {
   var elders = Elders {}
   for index in eldest_first(usuals) {
     edit usual = usuals[index]
-    (tally, unaligned) = (tallies[index], usual.weight())
+    (tally, exposure, unaligned) = (tallies[index], usual.exposure, usual.weight())
     if tally.seconds == 0.0 {
-      usual.exposure /= 1.0 + elders.part_of(usual, elders.shift * usual.exposure)
+      usual.exposure /= 1.0 + elders.shift * exposure / elders.counts_beside(usual)
+      elders.absent_weight += unaligned
       continue
     }
 
-    // Their excess is spread over all their time, though all of it came in this panel's.
-    gain = excesses[index] / usual.exposure
-    usual.elder_counts += elders.counts
-    missing = (elders.gain + elders.shift) * usual.exposure - elders.excess
-    usual.exposure /= 1.0 + elders.part_of(usual, missing)
+    usual.elder_counts += max(elders.counts - elders.counts_per_exposure * exposure, 0.0)
 
+    // Their excess is spread over all their time, though all of it came in this panel's.
+    missing = (elders.gain + elders.shift) * exposure - elders.excess
+    usual.exposure /= 1.0 + missing / elders.counts_beside(usual)
+
+    gain = excesses[index] / exposure
     elders.counts += tally.counts
+    elders.counts_per_exposure += tally.counts / exposure
     elders.excess += excesses[index]
-    elders.weight += unaligned
+    elders.weight += unaligned - gain
     elders.gain += gain
     elders.shift += usual.weight() - unaligned
   }
 }
 
-// Totals over the panels that were measured in a slot, and have more exposure than the one in hand.
-// Their `weight` has the `gain` from their excess, but not the `shift` from being aligned.
+// Totals over the panels that have more exposure than the one in hand.
 data Elders {
-  counts: Amount = 0.0,
+  // In this slot.
+  counts: F64 = 0.0,
+  counts_per_exposure: F64 = 0.0,
   excess: F64 = 0.0,
+  // Their weight before it, what their excess has added, and what aligning them has.
   weight: F64 = 0.0,
   gain: F64 = 0.0,
   shift: F64 = 0.0,
+  // Those that weren't measured in it have no part in the rest.
+  absent_weight: F64 = 0.0,
 }
 
-// These counts as a part of all that the elders have had in a panel's time. A panel may have other
-// elders that are missing from this slot, or these may not always have been its elders.
-fn Elders.part_of(self, usual: Usual, counts: F64) -> F64 {
-  present = (@weight - @gain) * usual.exposure + @excess
-  counts / (max(usual.elder_counts, present) + prior_counts)
+// What they've counted in this panel's time. One that's absent may have gone before it joined.
+fn Elders.counts_beside(self, usual: Usual) -> F64 {
+  present = max(@weight * usual.exposure + @excess, 0.0)
+  min(max(usual.elder_counts, present), present + @absent_weight * usual.exposure) + prior_counts
 }
 
 // The positions of the panels that have been learned. Each is taken to have been learned alongside

@@ -118,13 +118,13 @@ type Slots = Int where 0 <= it <= 120
 type Joiners = List<(Level, Slots)> where 1 <= it.size <= 4
 
 // A flag is as likely as the spread of the standard deviations makes it, and that should be 1.
-fn expect_true_noise(panels: [Joiner], slots: Int, seed: u16) {
+fn expect_true_noise(panels: [Joiner], slots: Int, seed: u16, margin: F64 = 0.25) {
   var rng = random.new(seed), squares = List.filled(panels.size, 0.0)
-  for _ in 0..100 {
+  for _ in 0..300 {
     for index, sigmas in noisy_sigmas(edit rng, panels, slots) { squares[index] += sigmas * sigmas }
   }
 
-  for sum in squares { expect 0.55 < (sum / 100.0).sqrt() < 1.45 }
+  for sum in squares { expect ((sum / 300.0).sqrt() - 1.0).abs() < margin }
 }
 
 test "whenever panels join, and however bright they are, the noise is the size it's taken to be" (
@@ -143,6 +143,11 @@ test "whenever panels join, and however bright they are, the noise is the size i
   expect_true_noise(panels, last + 6 + longer_by, seed)
 }
 
+test "so it is if two bright panels join together" {
+  panels = [(8.0, 0), (8.0, 0), (2048.0, 58), (16.0, 2), (512.0, 58)]
+  expect_true_noise(panels.map(((rate, from)) => Joiner { rate, from }), 70, 0)
+}
+
 test "so it is if a bright panel is away while its late twin is learned against dim ones" {
   twin_from = each(0, 120)
   panels = [
@@ -152,5 +157,6 @@ test "so it is if a bright panel is away while its late twin is learned against 
     Joiner { rate: 3000.0, from: twin_from, away: (130, 200) },
   ]
 
-  expect_true_noise(panels, 200, 1)
+  // The two have had little time together, which is a limit in README.md.
+  expect_true_noise(panels, 200, 1, margin: 0.45)
 }

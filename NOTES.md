@@ -3,12 +3,13 @@
 There are no open questions.
 
 ## What must always hold
-README.md gives their limits.
+Each holds within README.md's limits. Those include known faults that I've chosen to leave.
 
 1. Whatever the console clears, scrolls or draws, my gauges stay as they are.
 2. The console works as it does without the gauges: it gets my keys, it knows its window's size,
    and I get its exit code and my terminal back.
-3. Printing a total again never adds counts, whether it's the latest total or an older one.
+3. Printing a total again never adds counts, whether it's the latest total or an older one of this
+   session.
 4. A restart never shows as a negative rate or as a spike, and a rollover at the panel's present pace
    loses no counts.
 5. A panel that stops reporting says so, with the age of its last reading, and never shows its old
@@ -16,7 +17,7 @@ README.md gives their limits.
 6. A panel is flagged when its share is off by more than counting noise explains. Noise alone, or a
    change that all the panels share, never leaves a healthy panel flagged.
 7. A silent panel shows the true age of its last reading, however often I print the history.
-8. Printing the history never raises or lowers a rate, and never gets a healthy panel flagged.
+8. Printing this session's history never raises or lowers a rate, and never gets a healthy panel flagged.
 9. A panel that keeps reporting a total that stands still, even after a restart and however fast, falls
    to 0 and is flagged, and isn't stale.
 10. Pausing the whole detector for a window or longer never gets a healthy panel flagged, and doesn't
@@ -75,7 +76,7 @@ README.md gives their limits.
   again is a new printing.
 - A total in a line that hasn't ended belongs to the piece of output that it was printed with, and the
   rest of that piece waits for it.
-- A line isn't read once it's over 64 KB.
+- A line isn't read once it's over 64 KB. A move to any column but the first doesn't end it.
 - What the console echoes is read like the rest of its output.
 - A panel's name is made of letters, digits and `_ - . /`, and its case matters. A panel that has
   reported keeps its row until the session ends or it's dropped.
@@ -101,8 +102,8 @@ README.md gives their limits.
 - If the panels don't all fit, those that are stale, flagged or have no counts come first, and the
   rule says how many are hidden.
 - The console starts with the terminal's modes and the shell's open files. Keys are sent as xterm
-  would send them, or else as they came. A paste loses control characters other than tabs and line
-  ends.
+  would send them, apart from the keypad's application mode, or else as they came. A paste loses
+  control characters other than tabs and line ends.
 - The menu's `r` and `d` ask even if there's nothing to lose. Only a small `y` confirms. A paste, or a
   click that the console has asked for, counts as any other key.
 - The console's TERM is xterm-256color, and 10,000 lines of its scrollback are kept.
@@ -116,9 +117,11 @@ README.md gives their limits.
 - A panel isn't dropped if a total that has been printed, but not yet read, would end its staleness.
   One whose new totals are still in doubt is stale, and is dropped.
 - A dropped panel is reporting again when a stale one would come back. So a history or an old line
-  doesn't bring it back, and a counter that has started again takes five seconds.
-- A replacement is measured from then on, with its first rise left out. It doesn't say `restarted`,
-  but the old panel's totals are still doubted, and the reading that takes it past them is left out.
+  doesn't bring it back, unless that repeats its last total alone. A counter that has started again
+  takes five seconds, or longer if it goes over the old totals.
+- A replacement is measured from then on, with its first rise left out. The old panel's totals are
+  still doubted, so it says `restarted` only if it goes over those or really restarts. The reading that
+  takes it past them is left out.
 - A panel that's left alone while it's `learning` says `no peers`.
 - With `--run`, a panel gets a last row of counts as it's dropped, with any that were waiting.
 

@@ -33,14 +33,14 @@ The options come first, and then the console's own command. Its exit code is pas
 | `--run DIR` | Keep the run in this folder, and carry on the one that's there. Without it, nothing is written. |
 
 In a pattern, `{panel}` is a name, `{count}` is a whole number such as 1234, 1,234 or 0x4d2, `*` is
-any one word, and a space is any run of blanks. Case and colors are ignored, and a line may hold
-several matches. If the pattern has a comma with no space after it, commas part columns and not
-thousands. For example:
+any one word, and a space is any run of blanks. Colors and the case of ASCII letters are ignored, and
+a line may hold several matches. A total can't run into a letter or another number (see Limits). If the
+pattern has a comma with no space after it, commas part columns and not thousands. For example:
 
     tmp/gauges -p 'ch{panel} hv=* total={count}' sh -c 'for n in $(seq 9); do echo ch1 hv=71V total=${n}00; sleep 1; done'
 
 A line is read when it ends, or once it has had no more text for a second, so a status line that's
-redrawn works too. Each total is read once, and is timed from when it was printed.
+redrawn from its first column works too. Each total is read once, and is timed from when it arrived.
 
 Every key goes to the console but Ctrl-], which opens a menu. There the arrows, PgUp and PgDn scroll
 back, `r` learns the usual shares again, `d` drops the stale panels, Esc leaves, and a second Ctrl-]
@@ -76,7 +76,8 @@ Ctrl-], `d` and `y`. That drops every panel that's stale at that moment, includi
 remembered ones that haven't reported. The others keep their order, rates, flags and usual shares.
 
 If a dropped panel starts reporting again, it's taken for a replacement. It gets a row at the bottom,
-and its share is learned afresh. Old totals don't bring it back, within the limits below.
+and its share is learned afresh. Old totals don't bring it back, unless its last one is printed twice.
+The limits below have more.
 
 With `--run`, it gets a last row in counts.csv and a `dropped` line in events.csv, and it's taken out
 of shares.bin at once.
@@ -104,16 +105,18 @@ damaged shares.bin, remove it.
 If a write fails later, the rule under the gauges says `NOT RECORDING`. What's missed is kept in
 memory and tried again, at least once a window. If it still can't be written at the end, standard
 error says that the record is incomplete. After a kill or a power cut, the next session removes any
-half-written last line, and only what came after the last rows is lost.
+last line that has no line end, and only what came after the last rows is lost.
 
 ## Old totals
 A history is one piece of output that gives several totals for a panel, not all the same, and takes
 it no further than it had got. It isn't a reading, and nor is an earlier total that's remembered and
 is printed again alone. Neither changes a panel's age, rate, trend or usual share, though they may
-put off the word `restarted`, by up to ten seconds on a console that reports each second.
+put off the word `restarted`, by up to ten seconds on a console that reports each second. An
+earlier session's totals aren't remembered, and can add false counts (see Limits).
 
 A panel's first total may be live or saved, so the first rise after the output in which it first
-appears is left out of its rate, trend and usual share.
+appears is left out of its rate, trend and usual share. So is that output, if it takes under five
+seconds.
 
 ## Limits
 - The latest total printed alone can't be told from a live report of no counts, so it's a reading. If
@@ -126,21 +129,39 @@ appears is left out of its rate, trend and usual share.
 - A remembered total is doubted even if it comes on time and on pace. A counter that has rolled over
   meets such totals by chance, and that report is missed. With 16 bits and a report every 20 s, the
   default `--stale` shows a healthy panel as stale about once an hour.
+- Soon after a pause or a change of rate, such totals may also give a false `restarted`, which loses
+  those seconds' counts. After 50 minutes and a pause, 14 of 40 simulated sessions of four panels had one.
+- A counter that restarts and goes over its old totals may be called stale meanwhile, or have no row if
+  it was dropped. With noise that lasted up to 96 s, but an exactly steady one can take minutes.
 - Old totals that keep rising at the live pace for five seconds may be taken for a restart, and
   counts after that may be false. So may one that's repeated for that long, if it's near 0.
 - A panel's last 4,096 totals are remembered, and they're forgotten once the counter goes over them
   again. Any other old total may pass for live, unless its history goes on to the present. So may a
   report that was missed because it came in the same piece as a history.
+- An earlier session's history that goes past a panel's total is counted as live, whether it's printed
+  at once or in pages. That gives false rates, rows and `restarted` lines, even for a dead panel.
+- A history at start-up that takes over five seconds, as on a serial line, is counted as live too, and
+  nothing warns of it.
 - A pause of 250 ms ends a piece of output, so lines that come more slowly are each printed alone.
 - A panel's name and its whole total have to be printed on one line. A full-screen console that
   rewrites only the digits that changed isn't read, and its panels go stale.
+- A curses console that redraws everything may be missed too. A panel gets no row, and no warning, if
+  the cursor is sent to a column for its total, or if its text touches a box's border.
+- A status line that's redrawn from any column but the first counts as one growing line. Its panels go
+  stale once that reaches 64 KB, and it's never read if it's redrawn more often than each second.
+- A pattern with a letter or a numeric column straight after its total, such as `{count}cts` or
+  `{panel}:{count}:*`, is accepted, but doesn't match `100cts` or `A:100:71`.
+- A pattern's letters outside ASCII have to be in the console's case, so `é` doesn't match `É`.
+- Only commas group thousands. `14'000`, `14_000` and `14 000` are read as 14, with no warning.
+- Any text that fits the pattern gets a row. The gauges show only a name's first 20 columns.
 - A number that's cut short for over a second is read as it stands, and is taken back when the rest
   comes. Until then, or if the rest never comes, it may pass for a rollover or begin a restart. The
   whole number is timed from its last digit, so a long wait lowers the rate and may raise a flag.
 - A line that never ends and never rests for a second isn't read.
 - A counter that goes over a third of the way round between two readings, which are up to half a second
-  apart on a fast console, may never get a rate. One that goes all the way may read low. So may one that restarts and gets back to its old total
-  before it has printed a lower one that's new, unless the next rule applies.
+  apart on a fast console, may never get a rate. One that goes all the way may read low. So may one
+  that restarts and gets back to its old total before it has printed a lower one that's new, unless the
+  next rule applies.
 - After a silence of over three of a panel's usual intervals, a rise is left out of the rate, trend
   and shares if it falls short of the panel's rate, and the panel could have reached the new total
   from 0 meanwhile. Both are by a rollover's margin. That total can't tell a restart from a fault, so
@@ -155,10 +176,18 @@ appears is left out of its rate, trend and usual share.
 - The usual shares are learned in each session, or with `--run` over all of them, apart from the times
   when a panel is flagged. So a panel that's faulty before its share is known is learned as it is. A
   session's last window isn't learned.
+- A lasting fault that's too small to be flagged in every window is learned in between, and so becomes
+  usual. At 10 counts a second, a panel that lost a fifth was LOW on and off for 90 minutes, then `ok`.
 - Totals aren't carried from one session to the next. So a dead panel's old total, printed alone in
   a new session, is a reading, and its age starts again. An old history isn't one.
 - A history that has just one total for a panel, as for a name that was mistyped once, counts as that
   total printed alone. So printing it twice within `--stale` brings the panel back, even if it's dropped.
+- A dropped panel's last total does the same if it's printed twice, as it is by two histories in whose
+  lines it stood still.
+- A replacement that goes over the old panel's totals may say `restarted` for a window, and get that
+  line in events.csv, though its total never fell.
+- A replacement that's dead on arrival says `no counts`, and is learned at 0.0%. Once it's mended it's
+  HIGH until `r` is pressed, which forgets the others' shares too.
 - A later session knows nothing of a dropped panel. If its console prints an old history that names
   the panel, that gets a row like any new one, and has to be dropped again.
 - Shares can't say which side has changed. If most panels fade alike, it's the others that are HIGH.
@@ -173,6 +202,12 @@ appears is left out of its rate, trend and usual share.
   that are hundreds of times dimmer. Their noise can then get it flagged until `r` is pressed.
 - Two bright panels may be learned mostly at different times, because one was silent or flagged, with
   only much dimmer ones to go by. A false flag is then likelier once both are back, and may last.
+- Output that's held up by Ctrl-S is timed late. That can flag a healthy panel for a while, and a
+  rollover in that time may say `restarted` and lose its counts.
+- While the terminal isn't reading, as on a hung SSH link, no rows or events are written. Afterward
+  each panel may get a `STALE` line, and its counts are made up.
+- A CSV file's last row is removed without a word if its line end is missing, as an editor may leave it.
+- The keypad's application mode isn't passed on, so the console gets plain digits.
 
 ## What's proved, and what's tested
 Proved of the screen:
@@ -194,7 +229,8 @@ Proved of any total that's read:
 - If a total adds counts, they're exactly how far it is from the last one that was believed.
 - A lower total adds counts only if a rollover would give the expected ones, within the margin in
   NOTES.md. So it never adds over twice as many plus 20, if at most a million million are expected.
-  Before there's a rate, a lower total that's printed alone isn't measured.
+  Before there's a rate, a lower total that's printed alone isn't measured. At the third report of a
+  new pace, the expected counts come from those reports themselves, so that one is only tested.
 - A new, lower total that no rollover explains is a restart exactly when it carries on five seconds
   of doubted totals.
 - No totals can make a rate or a trend's bar negative or not a number, or crash the panel that reads
@@ -225,8 +261,9 @@ Proved of the gauges:
   start, and the age is at least the session's.
 
 Proved of relearning and dropping:
-- No output sets off either, and no key but a `y` that answers the menu's `r` or `d` for it. That no
-  share or row is lost in another way is only tested.
+- Nothing sets off either but a `y` while the menu is asking about just that. No output starts the
+  question, and no key but the open menu's `r` or `d`. That no share or row is lost in another way is
+  only tested.
 - Each panel that's dropped is stale at that moment, going by the totals that have been read.
 - Taking panels out changes nothing that has been measured or learned of the others. That their gauges
   then show the same usual shares and flags is only tested.
@@ -246,8 +283,9 @@ Only tested:
   rollover or during a silence. The tests allow for the limits above.
 - That a counter which restarts and stands still falls to 0 and isn't stale, with a report every 20 ms
   to a second.
-- That a change of rate costs no rollover its counts and makes no restart a spike, on noisy 16-bit
-  counters that report every 100 ms to 10 s, and speed up or slow down by up to 4,000 times.
+- That a change of rate costs no rollover its counts and makes no restart a spike, within the limit
+  above. This is tried on noisy 16-bit counters that report every 100 ms to 10 s, and speed up or slow
+  down by up to 4,000 times.
 - Finding totals in the output, also in lines that grow or stall, and passing each to its panel once
   with the time of its printing.
 - The text and charts of the gauges.

@@ -1,4 +1,5 @@
 # Reviews
+These say what was seen at the time. What hasn't been mended since is among README.md's limits.
 
 ## 2027-01-08, at 33ccf79
 Three bugs were found, and each was seen in the built program, in tmux and in real time. The counts

@@ -62,7 +62,8 @@ fn align(edit usuals: [Usual], tallies: [Tally], excesses: [F64]) {
     edit usual = usuals[index]
     (tally, exposure, unaligned) = (tallies[index], usual.exposure, usual.weight())
     if tally.seconds == 0.0 {
-      usual.exposure /= 1.0 + elders.shift * exposure / elders.counts_beside(usual)
+      usual.exposure /= 1.0
+        + elders.shift * exposure / elders.counts_beside(usual, elders.gain * exposure)
       elders.absent_weight += unaligned
       continue
     }
@@ -71,7 +72,7 @@ fn align(edit usuals: [Usual], tallies: [Tally], excesses: [F64]) {
 
     // Their excess is spread over all their time, though all of it came in this panel's.
     missing = (elders.gain + elders.shift) * exposure - elders.excess
-    usual.exposure /= 1.0 + missing / elders.counts_beside(usual)
+    usual.exposure /= 1.0 + missing / elders.counts_beside(usual, elders.excess)
 
     gain = excesses[index] / exposure
     elders.counts += tally.counts
@@ -97,9 +98,10 @@ data Elders {
   absent_weight: F64 = 0.0,
 }
 
-// What they've counted in this panel's time. One that's absent may have gone before it joined.
-fn Elders.counts_beside(self, usual: Usual) -> F64 {
-  present = max(@weight * usual.exposure + @excess, 0.0)
+// What they've counted in this panel's time, which had this `excess`. One that's absent may have
+// gone before it joined.
+fn Elders.counts_beside(self, usual: Usual, excess: F64) -> F64 {
+  present = max(@weight * usual.exposure + excess, 0.0)
   min(max(usual.elder_counts, present), present + @absent_weight * usual.exposure) + prior_counts
 }
 

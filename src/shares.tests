@@ -160,3 +160,36 @@ test "so it is if a bright panel is away while its late twin is learned against 
   // The two have had little time together, which is a limit in README.md.
   expect_true_noise(panels, 200, 1, margin: 0.45)
 }
+
+// A panel's counts in a slot are 0 or a power of ten, or it isn't measured.
+type Power = Int where 0 <= it <= 7
+
+test "however wildly the counts swing, every share that's learned is a number" (
+  slots: List<[Power?; 4]>,
+) {
+  expect_numbers(slots)
+}
+
+test "so it is for an absent panel whose elders stop counting" {
+  expect_numbers([
+    [0, 0, none, none],
+    [none, 3, none, 0],
+    [0, 4, 0, none],
+    [none, none, 0, 5],
+    [none, 4, 3, 0],
+  ])
+}
+
+fn expect_numbers(slots: [[Power?; 4]]) {
+  var usuals = List.filled(4, Usual {})
+  for powers in slots {
+    learn(edit usuals, powers.map(power => match power {
+      some(digits) => Tally { counts: (10.0.powi(digits) / 10.0).floor(), seconds: 5.0 }
+      none => Tally {}
+    }))
+
+    for usual in usuals {
+      expect usual.seconds == 0.0 or 0.0 < usual.weight() < F64.infinity()
+    }
+  }
+}

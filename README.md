@@ -195,9 +195,8 @@ seconds.
   raise a brief flag, which is gone four windows after the change. The reports around it aren't learned,
   so `learning` lasts longer: by up to three windows, if a panel's rate keeps jumping.
 - A pause of the whole detector that's shorter than a window may raise a brief flag, which is gone
-  four windows after it ends. But one of less than two reports may go unnoticed, and so may a short
-  one if a panel has only a few dozen counts in a report. If that's during the first learning, the
-  flag may last until `r` is pressed.
+  four windows after it ends. But it may go unnoticed if a panel has only a few dozen counts in a
+  report. If that's during the first learning, the flag may last until `r` is pressed.
 - A pause of any length during the first learning may leave a panel to be learned against only ones
   that are hundreds of times dimmer. Their noise can then get it flagged until `r` is pressed.
 - Two bright panels may be learned mostly at different times, because one was silent or flagged, with

@@ -233,9 +233,7 @@ test "a pause that all the panels share leaves no flag behind" (
   length: Second,
 ) {
   from = stops_at + if is_learned { 180 } else { 0 }
-
-  // During the first learning it has to last two reports, which is a limit in README.md.
-  to = from + if 0 < from < 180 { max(length, 2 * period) } else { length }
+  to = from + length
   rig = Rig { rates, period, is_staggered, habit }
   rig.watch_healthy([Pause { from, to }], to + 300, (second, gauges) => {
     if second >= to + 200 { expect letters(gauges) == "oooo" }

@@ -91,7 +91,8 @@ Each holds within README.md's limits. Those include known faults that I've chose
   unless another counted steadily then, by 20 or more a report.
 - Nor are shares learned from two rises of an unflagged panel whose rates are four standard deviations
   apart, if that could misplace more counts than half a window's noise. That doesn't apply if the panels
-  report together and no total was doubted, or once the rate has kept changing for three windows.
+  report together and no total was doubted, if the first of the two ends a long pause, or once the rate
+  has kept changing for three windows.
 - A panel has stopped if it restarted, if a standing total lowered its rate, or if its next rise is
   over half an interval late and counts are missing. Five eighths of a window with no rise is a stop
   too, unless it always reports that slowly. If it counts under five a report, only a restart, a leap

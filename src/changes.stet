@@ -21,11 +21,17 @@ pub fn Changes.new(window: Duration) -> Changes { Changes { window } }
 
 pub fn Changes.clear(edit self) { self = Changes.new(@window) }
 
+// Call it for a rise that has no true rate.
+pub fn Changes.skip(edit self) { @last = none }
+
 pub fn Changes.add(edit self, rise: Rise) {
   claim never panics
 
   before = replace(edit @last, rise) else return
-  if not differ(before, rise, @window) { return }
+
+  // The rise that ends a long pause has no true rate, so it says nothing against the next.
+  ends_pause = before.time.to - before.changed_at > @window * 2 / 3
+  if ends_pause or not differ(before, rise, @window) { return }
 
   // Those that leave no whole slot between them are one change.
   slot_time = @window / history.slots_per_window

@@ -291,6 +291,24 @@ test "a change that all the panels share leaves their usual shares right, and no
   }
 }
 
+test "the rise that ends a pause doesn't put off learning from the next" {
+  (rig, pauses): (Rig, List<Pause>) = each(
+    (
+      Rig { rates: [11, 1, 1, 1], period: 27, is_staggered: true, habit: :reports },
+      [Pause { from: 0, to: 244 }, Pause { from: 254, to: 324 }],
+    ),
+    (
+      Rig { rates: [1, 36, 1, 1], period: 30, is_staggered: true, habit: :reprints },
+      [Pause { from: 27, to: 93 }],
+    ),
+  )
+
+  end = pauses[pauses.size - 1].to
+  rig.watch_healthy(pauses, end + 300, (second, gauges) => {
+    if second >= end + 240 { expect letters(gauges) == "oooo" }
+  })
+}
+
 test "a long silence at the start isn't taken for the length of a later pause" {
   rig = Rig { rates: [1, 1, 1, 1], period: 26, is_staggered: false, habit: :falls_silent }
   pauses = [Pause { from: 0, to: 182 }, Pause { from: 234, to: 294 }]

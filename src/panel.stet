@@ -438,7 +438,9 @@ fn Panel.end_rise(edit self, begun: Rise, from_total: Total) {
   counts = if is_skipped and @has_risen { F64(@counter.total - from_total) } else { burst.counts }
   rise = Rise { ..begun, time: Span { ..begun.time, to: burst.latest }, counts }
   @runs.add(rise, @intervals)
-  @changes.add(rise)
+
+  // If counting started again from a standing total, it isn't known when this rise began.
+  if @has_risen or @pace is none { @changes.add(rise) } else { @changes.skip() }
 }
 
 fn Panel.read_news(edit self, news: [Printed], is_mixed: Bool) {

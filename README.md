@@ -103,9 +103,9 @@ heading, the wrapper says so and exits with 2, before it starts the console. To 
 damaged shares.bin, remove it.
 
 If a write fails later, the rule under the gauges says `NOT RECORDING`. What's missed is kept in
-memory and tried again, at least once a window. If it still can't be written at the end, standard
-error says that the record is incomplete. After a kill or a power cut, the next session removes any
-last line that has no line end, and only what came after the last rows is lost.
+memory and tried again whenever there's more to write, which is at least once a window. If it still
+can't be written at the end, standard error says that the record is incomplete. After a kill or a
+power cut, the next session removes any last line that has no line end, and only what came after the last rows is lost.
 
 ## Old totals
 A history is one piece of output that gives several totals for a panel, not all the same, and takes
@@ -157,7 +157,7 @@ seconds.
 - A number that's cut short for over a second is read as it stands, and is taken back when the rest
   comes. Until then, or if the rest never comes, it may pass for a rollover or begin a restart. The
   whole number is timed from its last digit, so a long wait lowers the rate and may raise a flag.
-- A line that never ends and never rests for a second isn't read.
+- A line that never ends and never rests for a second isn't read, and nor is one that's over 64 KB.
 - A counter that goes over a third of the way round between two readings, which are up to half a second
   apart on a fast console, may never get a rate. One that goes all the way may read low. So may one
   that restarts and gets back to its old total before it has printed a lower one that's new, unless the
@@ -167,6 +167,10 @@ seconds.
   from 0 meanwhile. Both are by a rollover's margin. That total can't tell a restart from a fault, so
   a real fault only shows in the reports that follow. It's still a reading. A restart that loses less
   than the margin reads low.
+- Before a panel has a rate, a rollover of over a sixteenth of the way round may say `restarted`, and
+  may keep doing so. With 16 bits, 7,000 a second and a report every 2 s, two of six panels had no
+  rate after 200 s.
+- A flood of totals is slow. 300,000 lines of three totals took 19 s.
 - A rollover's counts may be off by a quarter, plus counting noise. A restart near the top that fits
   that margin is counted as a rollover. The longer the silence around it, the more counts can be
   wrong. Like a low reading, that may get a panel flagged for a window.
@@ -307,4 +311,4 @@ Only tested:
   never learned. The files are tried on a simulated disk that fills, fails, hangs and loses power,
   and on a real one with signals, a kill and writes that fail halfway.
 
-NOTES.md has the open questions and the finer rules.
+NOTES.md has the rules that must always hold, and the finer ones.

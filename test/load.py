@@ -1,43 +1,11 @@
 #!/usr/bin/env python3
 """Runs the built program, $PROGRAM, under a flood, and as its terminal is set up or goes away."""
-import fcntl
 import os
-import pty
 import re
 import signal
-import struct
-import termios
 import time
 
-signal.alarm(50)
-
-
-def start(script, *options, prepare=lambda: None):
-    """Starts the program on a terminal of 200 by 50, with a shell script as its console."""
-    pid, terminal = pty.fork()
-    if pid == 0:
-        fcntl.ioctl(0, termios.TIOCSWINSZ, struct.pack("HHHH", 50, 200, 0, 0))
-        prepare()
-        os.execv(os.environ["PROGRAM"], ["gauges", *options, "sh", "-c", script])
-    return pid, terminal
-
-
-def read_until(terminal, *patterns):
-    output = b""
-    while not all(re.search(pattern, output) for pattern in patterns):
-        output += os.read(terminal, 65536)
-    return output
-
-
-def finish(pid, terminal):
-    """Reads the rest of the output, and returns the exit code."""
-    try:
-        while os.read(terminal, 65536):
-            pass
-    except OSError:  # Linux reports the end of a terminal's output as an error.
-        pass
-    os.close(terminal)
-    return os.waitstatus_to_exitcode(os.waitpid(pid, 0)[1])
+from launch import exit_code, finish, read_until, resize, start, try_cases
 
 
 def flood_of_readings():
@@ -46,7 +14,7 @@ def flood_of_readings():
     # Only changed cells are sent, so a space may be a move, and DONE shares no letter with a line.
     read_until(terminal, rb"977( |\x1b\[[0-9;]*[A-Za-z])+more", b"DONE")
     os.write(terminal, b"5\r")
-    assert finish(pid, terminal) == 5
+    assert finish(pid, terminal)[0] == 5
 
 
 def a_long_history_leaves_the_age_as_it_was():
@@ -58,26 +26,26 @@ def a_long_history_leaves_the_age_as_it_was():
     read_until(terminal, b"END!")
 
     # A resize has the whole screen drawn again.
-    fcntl.ioctl(terminal, termios.TIOCSWINSZ, struct.pack("HHHH", 50, 199, 0, 0))
+    resize(terminal, 199)
     status = rb"STALE(?: |\x1b\[[0-9;]*[A-Za-z])+for(?: |\x1b\[[0-9;]*[A-Za-z])+([0-9]+)s"
     age = int(re.search(status, read_until(terminal, status))[1])
 
     # The age is rounded down, and is brought up to date four times a second.
     assert age > time.monotonic() - silent_at - 2, age
     os.write(terminal, b"\r")
-    assert finish(pid, terminal) == 0
+    assert finish(pid, terminal)[0] == 0
 
 
 def flood_of_noise():
     noise = "import random, sys; sys.stdout.buffer.write(random.Random(1).randbytes(5_000_000))"
-    assert finish(*start(f"python3 -c '{noise}'; exit 6")) == 6
+    assert finish(*start(f"python3 -c '{noise}'; exit 6"))[0] == 6
 
 
 def keys_get_through_a_flood():
     pid, terminal = start("exec yes flooding")
     read_until(terminal, b"flooding")
     os.write(terminal, b"\x03")
-    assert finish(pid, terminal) == 128 + signal.SIGINT
+    assert finish(pid, terminal)[0] == 128 + signal.SIGINT
 
 
 def a_large_paste_arrives_whole():
@@ -87,7 +55,7 @@ def a_large_paste_arrives_whole():
     rest = b"\x1b[200~" + text + b"\x1b[201~"
     while rest:
         rest = rest[os.write(terminal, rest):]
-    assert finish(pid, terminal) == 0
+    assert finish(pid, terminal)[0] == 0
     assert open("pasted", "rb").read() == text
 
 
@@ -96,22 +64,23 @@ def a_closed_terminal_hangs_up_on_the_console():
     pid, terminal = start(script)
     read_until(terminal, b"ready")
     os.close(terminal)
-    assert os.waitstatus_to_exitcode(os.waitpid(pid, 0)[1]) == -signal.SIGHUP
+    assert exit_code(pid) == -signal.SIGHUP
     assert os.path.exists("hung-up")
 
 
 def the_console_gets_the_terminal_modes():
     stty = "stty erase ^H intr ^G -ixon; stty -g > outside"
-    assert finish(*start("stty -g > inside", prepare=lambda: os.system(stty))) == 0
+    assert finish(*start("stty -g > inside", prepare=lambda: os.system(stty)))[0] == 0
     assert open("inside").read() == open("outside").read()
 
 
 def the_console_gets_open_files():
     """A shell passes one for an argument such as <(make-config)."""
-    assert finish(*start("cat /dev/fd/9", prepare=lambda: os.dup2(os.open(os.devnull, 0), 9))) == 0
+    pid, terminal = start("cat /dev/fd/9", prepare=lambda: os.dup2(os.open(os.devnull, 0), 9))
+    assert finish(pid, terminal)[0] == 0
 
 
-for case in [
+try_cases(
     the_console_gets_the_terminal_modes,
     the_console_gets_open_files,
     flood_of_readings,
@@ -120,7 +89,4 @@ for case in [
     keys_get_through_a_flood,
     a_large_paste_arrives_whole,
     a_closed_terminal_hangs_up_on_the_console,
-]:
-    began = time.monotonic()
-    case()
-    print(f"{case.__name__}: {time.monotonic() - began:.1f}s", flush=True)
+)

@@ -1,50 +1,14 @@
 #!/usr/bin/env python3
 """Keeps runs with the built program, $PROGRAM, on a real disk and with real signals."""
-import fcntl
 import os
-import pty
 import resource
 import signal
-import struct
-import termios
 import time
 
-signal.alarm(50)
+from launch import exit_code, finish, read_until, start, try_cases
 
 # The first rise is left out, so this gives A 200 counts. Its last line doesn't end.
 REPORTS = "for n in 1 2 3 4; do sleep 0.7; printf '\\npanel A: %s00' $n; done; printf ' READY'"
-
-
-def start(folder, script, *options):
-    """Starts a session on a terminal of 200 by 50, with a shell script as its console."""
-    pid, terminal = pty.fork()
-    if pid == 0:
-        fcntl.ioctl(0, termios.TIOCSWINSZ, struct.pack("HHHH", 50, 200, 0, 0))
-        signal.signal(signal.SIGXFSZ, signal.SIG_DFL)  # Python ignores it, and a shell doesn't.
-        os.execv(os.environ["PROGRAM"], ["gauges", "--run", folder, *options, "sh", "-c", script])
-    return pid, terminal
-
-
-def read_until(terminal, text):
-    output = b""
-    while text not in output:
-        output += os.read(terminal, 65536)
-
-
-def exit_code(pid):
-    return os.waitstatus_to_exitcode(os.waitpid(pid, 0)[1])
-
-
-def finish(pid, terminal):
-    """Returns the exit code and the rest of the output."""
-    output = b""
-    try:
-        while part := os.read(terminal, 65536):
-            output += part
-    except OSError:  # Linux reports the end of a terminal's output as an error.
-        pass
-    os.close(terminal)
-    return exit_code(pid), output
 
 
 def rows(path):
@@ -57,7 +21,7 @@ def expect_whole_record(folder):
 
 
 def a_closed_terminal_loses_no_counts():
-    pid, terminal = start("runs/closed", f"{REPORTS}; read answer")
+    pid, terminal = start(f"{REPORTS}; read answer", "--run", "runs/closed")
     read_until(terminal, b"READY")
     os.close(terminal)
     assert exit_code(pid) == -signal.SIGHUP
@@ -65,7 +29,7 @@ def a_closed_terminal_loses_no_counts():
 
 
 def a_signal_loses_no_counts_though_the_terminal_is_stuck():
-    pid, terminal = start("stuck", f"{REPORTS}; exec base64 -w 190 /dev/urandom")
+    pid, terminal = start(f"{REPORTS}; exec base64 -w 190 /dev/urandom", "--run", "stuck")
     read_until(terminal, b"measuring")
     time.sleep(5)
     os.kill(pid, signal.SIGTERM)
@@ -75,18 +39,18 @@ def a_signal_loses_no_counts_though_the_terminal_is_stuck():
 
 
 def a_killed_session_leaves_no_lock_with_what_its_console_started():
-    pid, terminal = start("killed", "trap '' HUP; sleep 3 & echo READY; read answer")
+    pid, terminal = start("trap '' HUP; sleep 3 & echo READY; read answer", "--run", "killed")
     read_until(terminal, b"READY")
-    code, output = finish(*start("killed", "touch started"))
+    code, output = finish(*start("touch started", "--run", "killed"))
     assert code == 2 and b"another session" in output and not os.path.exists("started")
     os.kill(pid, signal.SIGKILL)
     finish(pid, terminal)
-    assert finish(*start("killed", "exit 7"))[0] == 7
+    assert finish(*start("exit 7", "--run", "killed"))[0] == 7
 
 
 def a_write_that_fails_halfway_is_made_up():
     script = f"echo BEGUN; {REPORTS}; read answer; exit 7"
-    pid, terminal = start("limited", script, "--window", "1s")
+    pid, terminal = start(script, "--run", "limited", "--window", "1s")
     read_until(terminal, b"BEGUN")
     usual = resource.prlimit(pid, resource.RLIMIT_FSIZE)
     resource.prlimit(pid, resource.RLIMIT_FSIZE, (35, usual[1]))
@@ -107,8 +71,8 @@ def a_thousand_panels_carry_on_a_long_run():
         counts.write(b"\n2027-01-08T06:14:00Z,p1,4")
 
     lines = """awk 'BEGIN { for (n = 0; n < 200000; n++) print "panel p" n % 1000 ": " n }'"""
-    assert finish(*start("long", lines))[0] == 0
-    assert finish(*start("long", "true"))[0] == 0
+    assert finish(*start(lines, "--run", "long"))[0] == 0
+    assert finish(*start("true", "--run", "long"))[0] == 0
     with open("long/counts.csv", "rb") as counts:
         counts.seek((5 << 30) + 1)
         assert [line.split(b",")[1] for line in counts] == [b"p%d" % n for n in range(1000)] * 2
@@ -119,7 +83,7 @@ def a_thousand_panels_are_dropped_for_good():
     lines = """awk 'BEGIN { for (n = 0; n < 1000; n++) print "panel p" n ": 5" }'"""
     answer = 'read keys; echo "[$keys] $(stty size)" > seen; read keys'
     script = f"touch seen; {lines}; sleep 3; echo READY; {answer}"
-    pid, terminal = start("dropped", script, "--stale", "1s")
+    pid, terminal = start(script, "--run", "dropped", "--stale", "1s")
     read_until(terminal, b"READY")
     os.write(terminal, b"\x1ddy\r")
     read_until(terminal, b"Waiting")
@@ -130,19 +94,16 @@ def a_thousand_panels_are_dropped_for_good():
     finish(pid, terminal)
     assert open("seen").read() == "[] 47 200\n"
 
-    assert finish(*start("dropped", "true"))[0] == 0
+    assert finish(*start("true", "--run", "dropped"))[0] == 0
     dropped = [[f"p{n}", "dropped"] for n in range(1000)]
     assert rows("dropped/events.csv")[-1002:] == dropped + [["", "began"], ["", "ended"]]
 
 
-for case in [
+try_cases(
     a_closed_terminal_loses_no_counts,
     a_killed_session_leaves_no_lock_with_what_its_console_started,
     a_signal_loses_no_counts_though_the_terminal_is_stuck,
     a_write_that_fails_halfway_is_made_up,
     a_thousand_panels_carry_on_a_long_run,
     a_thousand_panels_are_dropped_for_good,
-]:
-    began = time.monotonic()
-    case()
-    print(f"{case.__name__}: {time.monotonic() - began:.1f}s", flush=True)
+)

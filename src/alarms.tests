@@ -1,5 +1,8 @@
 // What the gauges say when a console is interrupted: healthy panels raise no alarm, and faults do.
 import ./panel
+import ./reports {
+  is_flagged, names, rate_in, report, report_every, row_of, status_line, steady, usual_share_in,
+}
 import ./session { Session, Settings }
 
 // Prints `output` at each second, and half a second later gives `look` the words of A's, B's and
@@ -20,38 +23,19 @@ fn watch(
 }
 
 fn rows_of(session: Session) -> List<Text> {
-  session.frame().text().lines()[1..4].map(row => row.words().list().join(" "))
+  screen = session.frame().text()
+  [1, 2, 3].map(number => row_of(screen, number))
 }
-
-const names = ["A", "B", "C"]
-
-fn status_line(totals: [Int]) -> Text {
-  "panel A: {totals[0]}  panel B: {totals[1]}  panel C: {totals[2]}"
-}
-
-// Each panel reports every `period` seconds: on one line if that's 1, and otherwise in turn.
-fn report(second: Int, period: Int, totals: [Int]) -> Text {
-  if period == 1 { return "{status_line(totals)}\r\n" }
-  if second % (period / 3) != 0 { return "" }
-
-  turn = second % period / (period / 3)
-  "panel {names[turn]}: {totals[turn]}\r\n"
-}
-
-fn steady(second: Int) -> Int { 10_000 + 100 * second }
 
 fn paused(second: Int, from: Int, to: Int) -> Int {
   steady(min(second, from) + max(second - to, 0))
 }
 
-fn is_flagged(row: Str) -> Bool { row.contains("LOW") or row.contains("HIGH") }
-fn rate_in(row: Str) -> F64? { (try row.words().get(1)).to_float() }
-
 test "a pause of the whole detector flags none of the panels that report in turn" {
   period = each(15, 3)
   watch(
     450,
-    second => report(second, period, [paused(second, 200, 300); 3]),
+    second => report_every(period, second, [paused(second, 200, 300); 3]),
     (second, rows) => {
       for row in rows {
         expect not is_flagged(row) and not row.contains("STALE") and not row.contains("no peers")
@@ -65,15 +49,14 @@ test "a pause of the whole detector flags none of the panels that report in turn
 test "a pause during the first learning leaves the usual shares true" {
   watch(
     400,
-    second => report(second, 15, [paused(second, 20, 120); 3]),
+    second => report_every(15, second, [paused(second, 20, 120); 3]),
     (second, rows) => {
       for row in rows {
         expect not is_flagged(row)
         if second < 400 { continue }
 
-        words = row.words().list()
-        expect words[3] == "ok"
-        expect words[5].trim_suffix("%").to_float() is some(usual) and 32.8 <= usual <= 33.8
+        expect row.words().get(3) == "ok"
+        expect usual_share_in(row) is some(usual) and 32.8 <= usual <= 33.8
       }
     },
   )
@@ -82,7 +65,7 @@ test "a pause during the first learning leaves the usual shares true" {
 test "a pause of two reports during the first learning leaves no flag" {
   watch(
     450,
-    second => report(second, 15, [paused(second, 30, 60); 3]),
+    second => report_every(15, second, [paused(second, 30, 60); 3]),
     (second, rows) => {
       if second >= 300 { expect rows.all(row => row.contains(" ok ")) }
     },
@@ -95,7 +78,7 @@ test "a panel that halves is LOW in time, and alone, with a pause before that or
     500,
     second => {
       total = paused(second, 200, halves_at)
-      report(second, period, [total, total, total - 50 * max(second - halves_at, 0)])
+      report_every(period, second, [total, total, total - 50 * max(second - halves_at, 0)])
     },
     (second, rows) => {
       expect not is_flagged(rows[0]) and not is_flagged(rows[1])
@@ -129,7 +112,7 @@ test "a number that's cut short for two seconds is no restart" {
       100 => status_line([20_000, 20_000, 200])
       101 => ""
       102 => "00\r\n"
-      else => report(second, 1, [steady(second); 3])
+      else => report([steady(second); 3])
     },
     (_, rows) => {
       expect not rows.any(is_flagged) and not rows[2].contains("restarted")
@@ -229,7 +212,7 @@ test "a history that ends with a status line leaves a silent panel's age as it w
   watch(
     95,
     second => {
-      if second <= 40 { return report(second, 1, [steady(second); 3]) }
+      if second <= 40 { return report([steady(second); 3]) }
       if second % 10 != 0 { return "" }
 
       lines = List.filled_by(41, earlier => status_line([steady(earlier); 3]))
@@ -244,12 +227,10 @@ test "a history that ends with a status line leaves a silent panel's age as it w
 
 // C reports 10,000 at 100 s and falls silent. It restarts, and is back at 300 s with 12,000.
 fn replugged(second: Int, later_rate: Int) -> Text {
-  if 100 < second < 300 {
-    return "panel A: {steady(second)}  panel B: {steady(second)}\r\n"
-  }
+  if 100 < second < 300 { return report([steady(second); 2], "A B") }
 
   own = if second <= 100 { 100 * second } else { 12_000 + later_rate * (second - 300) }
-  report(second, 1, [steady(second), steady(second), own])
+  report([steady(second), steady(second), own])
 }
 
 test "a panel that restarted while it was unplugged comes back at its rate" {

@@ -1,12 +1,11 @@
 // Changes of rate that all the panels share, as when the voltage is turned up.
 import ./playback { Playback }
-
-const names = ["A", "B", "C"]
+import ./reports { names, report }
 
 // Each panel has a line every 15 seconds, off the edges of the slots.
 fn in_turn(ms: Int, counted: fn(Int) -> Int) -> Text {
   if ms % 5000 != 100 { return "" }
-  "panel {names[ms / 5000 % 3]}: {10_000 + counted(ms)}\r\n"
+  report([10_000 + counted(ms)], names[ms / 5000 % 3])
 }
 
 test "turning up the voltage while learning leaves the shares right, in the next session too" {
@@ -14,7 +13,7 @@ test "turning up the voltage while learning leaves the shares right, in the next
   for second in 306..=400 {
     run.play(1s * second, ms => in_turn(ms, at => (20 * at + 80 * max(at - 65_100, 0)) / 1000))
     for name in names {
-      expect run.gauge(name).has("ok")
+      expect run.says(name, "ok")
       expect run.usual_share(name) is some(share) and 32.8 <= share <= 33.8
     }
   }
@@ -22,7 +21,7 @@ test "turning up the voltage while learning leaves the shares right, in the next
   run.finish()
   var next = Playback.new(run.written.memory else panic("a session saves its shares"))
   next.play(400s, ms => in_turn(ms, at => at / 10))
-  expect names.all(name => next.gauge(name).has("ok") and not next.was_flagged(name))
+  expect names.all(name => next.says(name, "ok") and not next.was_flagged(name))
 }
 
 test "a panel whose rate never settles doesn't keep the shares from being learned" {

@@ -1,20 +1,15 @@
 // What the gauges say while a console prints old totals among its live ones.
+import ./reports { is_flagged, report, restarting, row_of, steady }
 import ./session { Session, Settings }
 
-// Panels A and B count 100 a second from 10,000, and so does C unless it's given another total.
-fn report(second: Int, total_of_c: Int?) -> Text {
-  total = 10_000 + 100 * second
-  end = if total_of_c is some(own) { "  panel C: {own}" } else { "" }
-  "panel A: {total}  panel B: {total}{end}\r\n"
-}
+// Panels A and B are steady, and C has this total.
+fn with_c(second: Int, total: Int) -> Text { report([steady(second), steady(second), total]) }
 
 fn unplugged(second: Int) -> Text {
-  report(second, if second <= 100 { 10_000 + 100 * second } else { none })
+  report([steady(second); 3], if second <= 100 { "A B C" } else { "A B" })
 }
 
-fn restarted(second: Int) -> Text {
-  report(second, if second <= 100 { 10_000 + 100 * second } else { 100 * (second - 100) })
-}
+fn restarted(second: Int) -> Text { with_c(second, restarting(second)) }
 
 // Prints `live` at each second up to 200, and `again` half a second later, which is given the lines
 // so far. `look` gets the words of each panel's row, a quarter of a second after that.
@@ -25,7 +20,7 @@ fn watch(live: fn(Int) -> Text, again: fn(Int, [Text]) -> Text, look: fn(Int, [T
     _ = session.show_output(lines[second], 1s * second)
     _ = session.show_output(again(second, lines), 1s * second + 500ms)
     session.review(1s * second + 750ms)
-    rows = session.frame().text().lines()[1..4].map(row => row.words().list().join(" "))
+    rows = [1, 2, 3].map(number => row_of(session.frame().text(), number))
     if second >= 2 { expect is_healthy(rows[0]) and is_healthy(rows[1]) }
     look(second, rows)
   }
@@ -35,7 +30,6 @@ fn history_at(seconds: [Int], second: Int, lines: [Text]) -> Text {
   if seconds.has(second) { lines.join("") } else { "" }
 }
 
-fn is_flagged(row: Str) -> Bool { row.contains("LOW") or row.contains("HIGH") }
 fn is_healthy(row: Str) -> Bool { row[1..].starts_with(" 100.0 ±") and not is_flagged(row) }
 
 test "a history doesn't put off an unplugged panel's going stale" {
@@ -78,7 +72,7 @@ test "a history just after a restart leaves the rate as it was" {
 
 test "a total that stands still is flagged and isn't stale, with a history or without" {
   watch(
-    second => report(second, 10_000 + 100 * min(second, 100)),
+    second => with_c(second, steady(min(second, 100))),
     (second, lines) => history_at([140], second, lines),
     (second, rows) => {
       expect not rows[2].contains("STALE")
@@ -99,9 +93,9 @@ test "one old line doesn't make a silent panel's age younger" {
 }
 
 test "saved totals at the start aren't counts" {
-  saved = "last saved: panel A: 1000  panel B: 1000  panel C: 4000\r\n"
+  saved = "last saved: {report([1000, 1000, 4000])}"
   watch(
-    second => if second == 0 { saved } else { report(second, 10_000 + 100 * second) },
+    second => if second == 0 { saved } else { report([steady(second); 3]) },
     (_, _) => "",
     (second, rows) => {
       if second == 1 { expect rows.all(row => row.contains("measuring")) }

@@ -1,10 +1,11 @@
 // Panels that join a detector whose shares are already known.
 import ./playback { Playback }
+import ./reports { status_line }
 
 // A and C count 10 a second, with a chance dip of 2.1σ after this second.
 fn dim_pair(second: Int, dips_after: Int) -> Text {
   total = 10_000 + 10 * second - 3 * (second - dips_after).clamp(0, 5)
-  "panel A: {total}  panel C: {total}"
+  status_line([total; 2], "A C")
 }
 
 // B counts 100 a second from 200 s, and 50 from 400 s.
@@ -21,10 +22,10 @@ test "a chance dip doesn't get a bright panel that joins late flagged, but its o
     })
 
     if until == 400s {
-      expect not run.was_flagged("B") and run.gauge("B").has("ok")
+      expect not run.was_flagged("B") and run.says("B", "ok")
       expect run.usual_share("B") is some(share) and 82.0 <= share <= 85.0
     }
   }
 
-  expect run.gauge("B").has("LOW") and not run.was_flagged("A") and not run.was_flagged("C")
+  expect run.says("B", "LOW") and not run.was_flagged("A") and not run.was_flagged("C")
 }

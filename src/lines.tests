@@ -1,21 +1,21 @@
 // In `output`, a ~ stands for ESC.
-fn lines_of(output: Str) -> List<Text> {
+fn scanned(output: Str) -> List<Text> {
   var scanner = Scanner.new()
   scanner.push(output.replace("~", "\u{1b}"), 0s).map(line => line.text.utf8_lossy())
 }
 
-expect lines_of("a 1\r\nb 2\rc 3\nd 4") == ["a 1", "b 2", "c 3"]
-expect lines_of("a\t19\u{8}2\u{7}\n") == ["a 12"]
+expect scanned("a 1\r\nb 2\rc 3\nd 4") == ["a 1", "b 2", "c 3"]
+expect scanned("a\t19\u{8}2\u{7}\n") == ["a 12"]
 
 test "colors, modes and titles don't break a line" {
-  expect lines_of("~[1;32ma~(B~[m~[K 1~[?25l2\n") == ["a 12"]
-  expect lines_of("~]0;a 1\n\u{7}b~]8;;x~\\ 2~Pa 3~\\\n") == ["b 2"]
+  expect scanned("~[1;32ma~(B~[m~[K 1~[?25l2\n") == ["a 12"]
+  expect scanned("~]0;a 1\n\u{7}b~]8;;x~\\ 2~Pa 3~\\\n") == ["b 2"]
 }
 
 test "a move to the right is a blank, and any other move ends the line" {
-  expect lines_of("a~[5C1~[30G2\n") == ["a 1 2"]
-  expect lines_of("~[3;1Ha~[3;20H1~[4;30Hb 2~[4;1Hc 3~[H") == ["a 1", "b 2", "c 3"]
-  expect lines_of("a 1~[Ab 2~[Gc 3~8d 4~[2D5\n") == ["a 1", "b 2", "c 3", "d 4", "5"]
+  expect scanned("a~[5C1~[30G2\n") == ["a 1 2"]
+  expect scanned("~[3;1Ha~[3;20H1~[4;30Hb 2~[4;1Hc 3~[H") == ["a 1", "b 2", "c 3"]
+  expect scanned("a 1~[Ab 2~[Gc 3~8d 4~[2D5\n") == ["a 1", "b 2", "c 3", "d 4", "5"]
 }
 
 test "each part of a line has the time of its last character" {
@@ -38,8 +38,8 @@ test "a line that hasn't ended is returned after a second, and again only if it 
 }
 
 test "a line that's too long is dropped, and the next one is read" {
-  expect lines_of("{"1".repeat(65_536)}\n").size == 1
-  expect lines_of("{"1".repeat(65_537)}\na 1\n") == ["a 1"]
+  expect scanned("{"1".repeat(65_536)}\n").size == 1
+  expect scanned("{"1".repeat(65_537)}\na 1\n") == ["a 1"]
 }
 
 table Piece | text: Str {

@@ -7,6 +7,7 @@ import server/scenarios {
   CommandResult, HostProcess, becomes_true, main_host, read_file, read_file_bytes, run_command,
   set_disk_fault, start_command, wait, write_file,
 }
+import ./reports { lines_of, row_of, status_line, steady, usual_share_in }
 
 with scenarios
 
@@ -123,10 +124,7 @@ fn reporting(seconds: Int, report: fn(Int) -> Text) -> List<ScriptStep> {
   steps + [ScriptStep.sleep(1h)]
 }
 
-// The words in one row of the screen.
-fn row(app: HostProcess, number: Int) -> Text {
-  screen(app).lines()[number].words().list().join(" ")
-}
+fn row(app: HostProcess, number: Int) -> Text { row_of(screen(app), number) }
 
 test "counters that scroll past become gauges, and go stale when they stop" {
   steps = reporting(21, second => "\u{1b}[2Jpanel A: {20 * second}  panel B: {65_500 + 5 * second}")
@@ -233,8 +231,7 @@ test "a long paste reaches the console as one paste" {
 // 7 straight after its last report.
 fn three_panels(seconds: Int, rate_of_c: Int = 100) -> List<ScriptStep> {
   var steps = reporting(seconds + 1, second => {
-    total = 10_000 + 100 * second
-    "panel A: {total}  panel B: {total}  panel C: {10_000 + rate_of_c * second}"
+    status_line([steady(second), steady(second), 10_000 + rate_of_c * second])
   })
 
   steps.truncate(2 * seconds + 1)
@@ -251,10 +248,8 @@ fn start_session(take steps: List<ScriptStep>, options: Str = "") -> HostProcess
   start_command("--run run {options} daq", has_terminal: true)
 }
 
-// What follows the panel's name in each of its lines.
-fn lines_of(name: Str, file: Str) -> List<Text> {
-  text = read_file("run/{file}.csv") else panic("the file was made")
-  text.lines().filter_map(line => line.cut_text("Z,{name},").1.map(rest => "{rest}"))
+fn saved_lines(name: Str, file: Str) -> List<Text> {
+  lines_of(name, read_file("run/{file}.csv") else panic("the file was made"))
 }
 
 test "a session leaves its counts and events, whether the console exits or the wrapper is stopped" {
@@ -264,16 +259,17 @@ test "a session leaves its counts and events, whether the console exits or the w
     wait(150.5s)
     if is_stopped { app.signal(:term) }
     expect app.wait_for_exit(5s) == if is_stopped { 143 } else { 7 }
-    expect lines_of("", "events") == ["began", "ended"]
+    expect saved_lines("", "events") == ["began", "ended"]
     for name in ["A", "B", "C"] {
       expect sums_of(name) == "3 rows, 14900 in 149.000"
-      expect lines_of(name, "events") == ["measuring", "learning", "ok"]
+      expect saved_lines(name, "events") == ["measuring", "learning", "ok"]
     }
   })
 }
 
 fn sums_of(name: Str) -> Text {
-  rows = lines_of(name, "counts").map(line => line.split(',').filter_map(cell => cell.to_float()))
+  rows =
+    saved_lines(name, "counts").map(line => line.split(',').filter_map(cell => cell.to_float()))
   "{rows.size} rows, {rows.sum(cells => cells[0])} in {rows.sum(cells => cells[1]).to_fixed(3)}"
 }
 
@@ -284,11 +280,6 @@ test "nothing is written without --run" {
   })
 }
 
-fn usual_share(app: HostProcess, number: Int) -> F64 {
-  shares = row(app, number).words().filter_map(word => (try word.strip_suffix("%")).to_float())
-  shares[1]
-}
-
 test "a panel that fails between sessions is LOW by its old share until r is pressed" {
   set_time_limit(120s)
   with_machine(() => {
@@ -297,16 +288,18 @@ test "a panel that fails between sessions is LOW by its old share until r is pre
       app = start_session(three_panels(200, 50))
       for time in [30s, 169s] {
         wait(time)
-        expect row(app, 3).contains("LOW") and 32.8 <= usual_share(app, 3) <= 33.8
+        expect row(app, 3).contains("LOW")
+          and usual_share_in(row(app, 3)) is some(share)
+          and 32.8 <= share <= 33.8
       }
 
       expect app.wait_for_exit(5s) == 7
     }
 
     // One second's counts are still within noise.
-    expect lines_of("C", "events")[3..] == ["measuring", "ok", "LOW", "measuring", "ok", "LOW"]
+    expect saved_lines("C", "events")[3..] == ["measuring", "ok", "LOW", "measuring", "ok", "LOW"]
     for name in ["A", "B"] {
-      expect lines_of(name, "events")[3..] == ["measuring", "ok", "measuring", "ok"]
+      expect saved_lines(name, "events")[3..] == ["measuring", "ok", "measuring", "ok"]
     }
 
     for is_fourth in [true, false] {
@@ -318,11 +311,11 @@ test "a panel that fails between sessions is LOW by its old share until r is pre
 
       wait(if is_fourth { 149s } else { 30s })
       expect [1, 2, 3].all(number => row(app, number).contains(" ok "))
-      expect 19.5 <= usual_share(app, 3) <= 20.5
+      expect usual_share_in(row(app, 3)) is some(share) and 19.5 <= share <= 20.5
       expect app.wait_for_exit(200s) == 7
     }
 
-    expect lines_of("", "events").count(event => event == "relearn") == 1
+    expect saved_lines("", "events").count(event => event == "relearn") == 1
     for file in ["counts", "events"] { expect read_file("run/{file}.csv")?.count("time,") == 1 }
   })
 }
@@ -409,7 +402,7 @@ test "the console and its gauges go on while the disk fails or hangs, and what's
 
     for name in ["A", "B", "C"] {
       expect sums_of(name) == "4 rows, 19900 in 199.000"
-      expect lines_of(name, "events") == ["measuring", "learning", "ok"]
+      expect saved_lines(name, "events") == ["measuring", "learning", "ok"]
       expect 89s <= time_of("{name},ok") - time_of("began") <= 92s
     }
   })
@@ -455,7 +448,7 @@ test "a session doesn't write in a new folder of the same name while another is 
     main_host().run_function(() => io.rename("run", "old") catch _ { panic("the disk works") })
     second = start_session(three_panels(70))
     wait(55s)
-    expect screen(first).contains("NOT RECORDING") and lines_of("A", "counts").is_empty()
+    expect screen(first).contains("NOT RECORDING") and saved_lines("A", "counts").is_empty()
     expect second.wait_for_exit(20s) == 7 and first.wait_for_exit(1m) == 7
     expect sums_of("A") == "5 rows, 19800 in 198.000"
   })
@@ -473,22 +466,20 @@ test "whatever fails, the next session starts, and no row is there twice or in p
     sim.set_max_delay(0ms)
     expect start_session(three_panels(3)).wait_for_exit(5s) == 7
 
-    rows = lines_of("A", "counts")
+    rows = saved_lines("A", "counts")
     expect rows.last() == "200,2.000" and rows.size <= 4
     expect rows.sum(line => line.cut(',').0.to_int() else panic("a row has whole counts")) <= 600
     expect read_file("run/counts.csv")?.lines().all(line => line.count(",") == 3) == true
-    expect lines_of("", "events").count(event => event == "began") <= 2
+    expect saved_lines("", "events").count(event => event == "began") <= 2
   })
 }
 
 const drop_keys = "\u{1d}dy"
 
 // A line in which each of these panels has counted 100 a second from 10,000.
-fn steady_line(names: Str, second: Int) -> Text {
-  names.words().map(name => "panel {name}: {10_000 + 100 * second}").join("  ")
-}
+fn steady_line(names: Str, second: Int) -> Text { status_line([steady(second); 3], names) }
 
-fn losing_b(second: Int) -> Text {
+fn b_is_unplugged(second: Int) -> Text {
   steady_line(if second <= 100 { "A B C" } else { "A C" }, second)
 }
 
@@ -498,7 +489,7 @@ fn shown_names(app: HostProcess) -> Text {
 }
 
 test "the menu's d drops a stale panel, and gives its row to the console" {
-  with_console(reporting(201, losing_b), each("", "--run run"), app => {
+  with_console(reporting(201, b_is_unplugged), each("", "--run run"), app => {
     wait(135s)
     app.type_text(drop_keys)
     wait(50ms)
@@ -511,7 +502,7 @@ test "the menu's d drops a stale panel, and gives its row to the console" {
 }
 
 test "d drops nothing if no panel is stale, or if the menu is closed" {
-  with_console(reporting(201, losing_b), "--run run", app => {
+  with_console(reporting(201, b_is_unplugged), "--run run", app => {
     wait(110s)
     app.type_text(drop_keys)
     wait(1s)
@@ -522,7 +513,7 @@ test "d drops nothing if no panel is stale, or if the menu is closed" {
     app.type_text("d")
     wait(1s)
     expect shown_names(app) == "A B C" and Exec.stdin_of(0) == "d"
-    expect lines_of("B", "events") == ["measuring", "learning", "ok", "STALE"]
+    expect saved_lines("B", "events") == ["measuring", "learning", "ok", "STALE"]
   })
 }
 
@@ -538,7 +529,7 @@ test "faulty panels that still report keep their rows, their flags and their usu
     wait(1s)
     expect shown_names(app) == "A C D E"
     for index, status in [" ok ", " LOW ", " LOW ", " ok "] {
-      expect row(app, index + 1).contains(status) and usual_share(app, index + 1) == 25.0
+      expect row(app, index + 1).contains(status) and usual_share_in(row(app, index + 1)) == 25.0
     }
   })
 }
@@ -554,7 +545,7 @@ test "hidden panels are dropped too, and so is the last one" {
     wait(1s)
     expect row(app, 1).starts_with(shown) and not row(app, 2).contains("more")
     for name in ["A", "B", "C"] {
-      expect lines_of(name, "events").count(event => event == "dropped")
+      expect saved_lines(name, "events").count(event => event == "dropped")
         == if name == survivor { 0 } else { 1 }
     }
 
@@ -564,11 +555,11 @@ test "hidden panels are dropped too, and so is the last one" {
 
 test "a dropped panel has its line and all its counts, and no later row" {
   with_machine(() => {
-    app = start_session(copy reporting(201, losing_b).first_items(401))
+    app = start_session(copy reporting(201, b_is_unplugged).first_items(401))
     wait(135s)
     app.type_text(drop_keys.repeat(each(1, 2)))
     expect app.wait_for_exit(66s) == 7
-    expect lines_of("B", "events") == ["measuring", "learning", "ok", "STALE", "dropped"]
+    expect saved_lines("B", "events") == ["measuring", "learning", "ok", "STALE", "dropped"]
     expect time_of("B,dropped") - time_of("began") == 135s
     expect sums_of("B") == "3 rows, 9900 in 99.000"
     for name in ["A", "C"] { expect sums_of(name) == "4 rows, 19900 in 199.000" }
@@ -601,9 +592,9 @@ test "a remembered panel can be dropped once it's stale, and a kill doesn't brin
       expect shown_names(next) == "A C"
     }
 
-    expect lines_of("B", "events")[3..] == ["measuring", "STALE", "dropped"]
+    expect saved_lines("B", "events")[3..] == ["measuring", "STALE", "dropped"]
     for name in ["A", "C"] {
-      expect lines_of(name, "events")[3..] == ["measuring", "ok", "measuring", "ok"]
+      expect saved_lines(name, "events")[3..] == ["measuring", "ok", "measuring", "ok"]
     }
   })
 }
@@ -611,9 +602,9 @@ test "a remembered panel can be dropped once it's stale, and a kill doesn't brin
 test "a dropped panel that reports again is a new one" {
   steps = reporting(331, second => {
     if second < 200 {
-      losing_b(second)
+      b_is_unplugged(second)
     } else {
-      "panel B: {50 * (second - 200)}  {losing_b(second)}"
+      "panel B: {50 * (second - 200)}  {b_is_unplugged(second)}"
     }
   })
 
@@ -625,10 +616,12 @@ test "a dropped panel that reports again is a new one" {
     wait(20s)
     expect row(app, 3).starts_with("B 50.00 ") and row(app, 3).contains(" learning ")
     wait(100s)
-    expect row(app, 3).contains(" ok ") and 19.5 <= usual_share(app, 3) <= 20.5
-    expect lines_of("B", "events")[3..] == ["STALE", "dropped", "measuring", "learning", "ok"]
+    expect row(app, 3).contains(" ok ")
+      and usual_share_in(row(app, 3)) is some(share)
+      and 19.5 <= share <= 20.5
+    expect saved_lines("B", "events")[3..] == ["STALE", "dropped", "measuring", "learning", "ok"]
     for name in ["A", "C"] {
-      expect lines_of(name, "events") == ["measuring", "learning", "ok"]
+      expect saved_lines(name, "events") == ["measuring", "learning", "ok"]
     }
 
     // It's believed at 205 s, and its first rise is left out.

@@ -1,5 +1,6 @@
 // The menu's keys that lose something, and commands that are typed with the menu left open.
-import ./playback { Playback, report }
+import ./playback { Playback }
+import ./reports { report }
 
 const menu_key = "\u{1d}"
 const up = "\u{1b}[A"
@@ -11,7 +12,7 @@ fn halving_b(ms: Int) -> Text {
   report([steady, steady - max(ms - 110_000, 0) / 20, steady])
 }
 
-fn losing_b(ms: Int) -> Text {
+fn b_falls_silent(ms: Int) -> Text {
   line = halving_b(ms)
   if ms <= 100_000 { line } else { line.replace("panel B", "gone") }
 }
@@ -23,28 +24,28 @@ test "typing restart while scrolled back forgets no share, and nor does r until 
   run.play(160s, halving_b)
   expect run.press("{menu_key}r{escape}").is_empty()
   run.play(260s, halving_b)
-  expect run.gauge("B").has("LOW") and run.usual_share("B") == 33.3
+  expect run.says("B", "LOW") and run.usual_share("B") == 33.3
   expect run.times_of("", "relearn").is_empty()
 
   run.play(261s, halving_b)
   expect run.press("{menu_key}ry").is_empty()
   run.play(262s, halving_b)
   expect run.times_of("", "relearn") == [261s]
-  expect ["A", "B", "C"].all(name => run.gauge(name).has("learning"))
+  expect ["A", "B", "C"].all(name => run.says(name, "learning"))
 }
 
 test "typing dim while scrolled back drops no panel, and nor does d until y follows" {
   var run = Playback.new()
-  run.play(135s, losing_b)
+  run.play(135s, b_falls_silent)
   expect run.press("{menu_key}{up}dim") == "dim".bytes
-  run.play(140s, losing_b)
+  run.play(140s, b_falls_silent)
   expect run.press("{menu_key}d").is_empty()
-  run.play(142s, losing_b)
-  expect run.gauge("B").has("STALE")
+  run.play(142s, b_falls_silent)
+  expect run.says("B", "STALE")
   rule = run.session.frame().text().lines()[4]
   expect rule.contains("Drop") and rule.contains(" y ") and rule.contains(" Esc ")
 
   expect run.press("y").is_empty()
-  expect run.gauge("B").is_empty() and run.gauge("A").has("ok") and run.gauge("C").has("ok")
+  expect run.gauge("B").is_empty() and run.says("A", "ok") and run.says("C", "ok")
   expect run.times_of("B", "dropped") == [142s]
 }

@@ -3,6 +3,7 @@ import time
 import extra/tui
 import ./memory { Memory }
 import ./record { Batch }
+import ./reports { is_flagged, lines_of, rate_in, row_of, usual_share_in }
 import ./session { Session, Settings }
 
 pub data Playback { session: Session, next_ms: Int = 0, written: Batch = Batch {} }
@@ -45,23 +46,18 @@ pub fn Playback.finish(edit self) {
   @written.add(@session.take_batch())
 }
 
-// A line with the totals of A, B and C.
-pub fn report(totals: [Int]) -> Text {
-  "panel A: {totals[0]}  panel B: {totals[1]}  panel C: {totals[2]}\r\n"
+// A panel's gauge, with one space between its words. It's empty if the panel has no row.
+pub fn Playback.gauge(self, name: Str) -> Text {
+  screen = @session.frame().text()
+  number = screen.lines().find_where(line => line.starts_with(" {name} ")) else return ""
+  row_of(screen, number)
 }
 
-// The words of a panel's gauge.
-pub fn Playback.gauge(self, name: Str) -> List<Text> {
-  row = @session.frame().text().lines().first_where(line => line.starts_with(" {name} "))
-  (row else "").words().map(word => "{word}")
-}
+pub fn Playback.says(self, name: Str, word: Str) -> Bool { @gauge(name).words().has(word) }
 
-pub fn Playback.rate(self, name: Str) -> F64? { (try @gauge(name).get(1)).to_float() }
+pub fn Playback.rate(self, name: Str) -> F64? { rate_in(@gauge(name)) }
 
-// In percent.
-pub fn Playback.usual_share(self, name: Str) -> F64? {
-  @gauge(name).filter_map(word => (try word.strip_suffix("%")).to_float()).get(1)
-}
+pub fn Playback.usual_share(self, name: Str) -> F64? { usual_share_in(@gauge(name)) }
 
 // A panel's lines in events.csv, each with its time in the session.
 pub fn Playback.events(self, name: Str) -> List<(Duration, Text)> {
@@ -77,11 +73,11 @@ pub fn Playback.times_of(self, name: Str, event: Str) -> List<Duration> {
 }
 
 pub fn Playback.was_flagged(self, name: Str) -> Bool {
-  @events(name).any(((_, word)) => word == "LOW" or word == "HIGH")
+  lines_of(name, @written.events).any(event => is_flagged(event))
 }
 
 // What a panel's rows in counts.csv add up to.
 pub fn Playback.counts(self, name: Str) -> Int {
-  rows = @written.counts.lines().filter_map(line => line.cut_text(",{name},").1)
+  rows = lines_of(name, @written.counts)
   rows.sum(row => row.cut(',').0.to_int() else panic("a row has whole counts"))
 }

@@ -1,4 +1,5 @@
 // The lines that whole sessions give, with no disk.
+import ./reports { lines_of, restarting, status_line, steady }
 import ./session { Session, Settings }
 
 const start = Moment.from_seconds(1_799_388_000)  // 2027-01-08T06:00:00Z
@@ -19,23 +20,12 @@ fn recorded(seconds: Int, output: fn(Int) -> Text, settings: Settings = Settings
   all
 }
 
-fn steady(second: Int) -> Int { 10_000 + 100 * second }
-
-fn restarting(second: Int) -> Int {
-  if second <= 100 { steady(second) } else { 100 * (second - 100) }
-}
-
 fn line(second: Int, total_of_c: Int) -> Text {
-  "panel A: {steady(second)}  panel B: {steady(second)}  panel C: {total_of_c}"
+  status_line([steady(second), steady(second), total_of_c])
 }
 
 fn each_second(tick: Int, total_of_c: fn(Int) -> Int) -> Text {
   if tick % 2 == 0 { "{line(tick / 2, total_of_c(tick / 2))}\r\n" } else { "" }
-}
-
-// What follows the panel's name in each of its lines.
-fn lines_of(name: Str, text: Str) -> List<Text> {
-  text.lines().filter_map(row => row.cut_text(",{name},").1.map(rest => "{rest}"))
 }
 
 test "each panel has a row for each window and for the end, and a line for each status" {

@@ -1,8 +1,9 @@
 // Counters that go back to 0 and stay there, on consoles that never pause.
 import ./panel { Panel, Settings }
-import ./playback { Playback, report }
+import ./playback { Playback }
+import ./reports { report }
 
-fn losing_b(ms: Int) -> Text {
+fn b_resets_to_0(ms: Int) -> Text {
   if ms % 200 != 0 { return "" }
   steady = 10_000 + ms / 10
   report([steady, if ms <= 100_000 { steady } else { 0 }, steady])
@@ -11,9 +12,9 @@ fn losing_b(ms: Int) -> Text {
 test "a panel that resets to 0 on a fast console is LOW, and can't be dropped" {
   var run = Playback.new()
   for second in 130..=200 {
-    run.play(1s * second, losing_b)
+    run.play(1s * second, b_resets_to_0)
     if second == 140 { expect run.press("\u{1d}dy").is_empty() }
-    expect run.gauge("B").has("LOW")
+    expect run.says("B", "LOW")
   }
 
   expect run.rate("B") == 0.0 and run.times_of("B", "restarted").size == 1
@@ -30,7 +31,7 @@ test "counters that are zeroed between runs on a fast console aren't stale" {
 
   for name in ["A", "B", "C"] {
     expect run.times_of(name, "STALE").is_empty() and not run.was_flagged(name)
-    expect run.rate(name) == 100.0 and run.gauge(name).has("ok")
+    expect run.rate(name) == 100.0 and run.says(name, "ok")
   }
 }
 

@@ -1,8 +1,9 @@
 // Counters that roll over after their rate has changed.
 import random
 import ./panel { Panel, Settings }
-import ./playback { Playback, report }
+import ./playback { Playback }
 import ./pretend
+import ./reports { report }
 
 // A report every ten seconds, from 16-bit counters. A and C count 100 a second.
 fn slow_report(ms: Int, total_of_b: fn(Int) -> Int) -> Text {
@@ -17,7 +18,7 @@ test "a light leak is HIGH and is recorded, though its counter keeps rolling ove
   var run = Playback.new()
   for second in 300..=530 {
     run.play(1s * second, ms => slow_report(ms, leaking))
-    expect run.gauge("B").has("HIGH")
+    expect run.says("B", "HIGH")
     if second >= 320 { expect run.rate("B") == 2000.0 }
   }
 

@@ -1,31 +1,10 @@
 // What the gauges say when a console is interrupted: healthy panels raise no alarm, and faults do.
 import ./panel
+import ./playback { Playback, watch_rows }
 import ./reports {
-  is_flagged, names, rate_in, report, report_every, row_of, status_line, steady, usual_share_in,
+  is_flagged, names, rate_in, report, report_every, status_line, steady, usual_share_in,
 }
-import ./session { Session, Settings }
-
-// Prints `output` at each second, and half a second later gives `look` the words of A's, B's and
-// C's rows, once they've all appeared.
-fn watch(
-  seconds: Int,
-  output: fn(Int) -> Text,
-  look: fn(Int, [Text]),
-  settings: Settings = Settings {},
-) {
-  var session = Session.new(60, 10, settings)
-  for second in 0..=seconds {
-    _ = session.show_output(output(second), 1s * second)
-    session.review(1s * second + 500ms)
-    if second < 10 { continue }
-    look(second, rows_of(session))
-  }
-}
-
-fn rows_of(session: Session) -> List<Text> {
-  screen = session.frame().text()
-  [1, 2, 3].map(number => row_of(screen, number))
-}
+import ./session { Settings }
 
 fn paused(second: Int, from: Int, to: Int) -> Int {
   steady(min(second, from) + max(second - to, 0))
@@ -33,7 +12,7 @@ fn paused(second: Int, from: Int, to: Int) -> Int {
 
 test "a pause of the whole detector flags none of the panels that report in turn" {
   period = each(15, 3)
-  watch(
+  watch_rows(
     450,
     second => report_every(period, second, [paused(second, 200, 300); 3]),
     (second, rows) => {
@@ -47,7 +26,7 @@ test "a pause of the whole detector flags none of the panels that report in turn
 }
 
 test "a pause during the first learning leaves the usual shares true" {
-  watch(
+  watch_rows(
     400,
     second => report_every(15, second, [paused(second, 20, 120); 3]),
     (second, rows) => {
@@ -63,7 +42,7 @@ test "a pause during the first learning leaves the usual shares true" {
 }
 
 test "a pause of two reports during the first learning leaves no flag" {
-  watch(
+  watch_rows(
     450,
     second => report_every(15, second, [paused(second, 30, 60); 3]),
     (second, rows) => {
@@ -74,7 +53,7 @@ test "a pause of two reports during the first learning leaves no flag" {
 
 test "a panel that halves is LOW in time, and alone, with a pause before that or without" {
   (period, halves_at, due) = each((1, 200, 220), (15, 200, 260), (15, 300, 420))
-  watch(
+  watch_rows(
     500,
     second => {
       total = paused(second, 200, halves_at)
@@ -88,7 +67,7 @@ test "a panel that halves is LOW in time, and alone, with a pause before that or
 }
 
 test "a status line that's redrawn isn't stale, and its last report has its true age" {
-  watch(
+  watch_rows(
     260,
     second => {
       if second <= 200 and second % 20 == 0 { return "\r{status_line([steady(second); 3])}" }
@@ -106,7 +85,7 @@ test "a status line that's redrawn isn't stale, and its last report has its true
 }
 
 test "a number that's cut short for two seconds is no restart" {
-  watch(
+  watch_rows(
     200,
     second => match second {
       100 => status_line([20_000, 20_000, 200])
@@ -149,7 +128,7 @@ test "however a report's line ends, the age runs from its printing and the rate 
   ends_after: Interval,
 ) {
   last = period * (reports - 1)
-  watch(
+  watch_rows(
     last + 59,
     second => {
       if second <= last and second % period == 0 {
@@ -179,7 +158,7 @@ test "wherever a line stalls, it comes to what it would have if the rest had bee
   short_of_top: Interval,
   has_commas: Bool,
 ) {
-  var stalled = Session.new(90, 10, Settings {}), parted = Session.new(90, 10, Settings {})
+  var stalled = Playback.new(columns: 90, rows: 10), parted = Playback.new(columns: 90, rows: 10)
   var rest = "", unfinished = ""
   for second in 0..80 {
     var whole = "", front = ""
@@ -190,26 +169,26 @@ test "wherever a line stalls, it comes to what it would have if the rest had bee
     }
 
     if second == 20 {
-      _ = stalled.show_output(whole.first_bytes(cut), 20s)
-      _ = parted.show_output("{front}\r\n", 20s)
+      stalled.at(20s).print(whole.first_bytes(cut))
+      parted.at(20s).print("{front}\r\n")
       (rest, unfinished) = (whole[min(cut, whole.size)..], whole[front.size..])
     } else if second == 20 + stall {
-      _ = stalled.show_output("{rest}\r\n", 1s * second)
-      _ = parted.show_output("{unfinished}\r\n", 1s * second)
+      stalled.at(1s * second).print("{rest}\r\n")
+      parted.at(1s * second).print("{unfinished}\r\n")
     } else if not (20 < second < 20 + stall) {
-      _ = stalled.show_output("{whole}\r\n", 1s * second)
-      _ = parted.show_output("{whole}\r\n", 1s * second)
+      stalled.at(1s * second).print("{whole}\r\n")
+      parted.at(1s * second).print("{whole}\r\n")
     }
 
-    stalled.review(1s * second + 500ms)
-    parted.review(1s * second + 500ms)
-    if second >= 20 + stall { expect rows_of(stalled) == rows_of(parted) }
+    stalled.at(1s * second + 500ms).review()
+    parted.at(1s * second + 500ms).review()
+    if second >= 20 + stall { expect stalled.rows() == parted.rows() }
   }
 }
 
 test "a history that ends with a status line leaves a silent panel's age as it was" {
   style = each(Style.all)
-  watch(
+  watch_rows(
     95,
     second => {
       if second <= 40 { return report([steady(second); 3]) }
@@ -234,7 +213,7 @@ fn replugged(second: Int, later_rate: Int) -> Text {
 }
 
 test "a panel that restarted while it was unplugged comes back at its rate" {
-  watch(
+  watch_rows(
     400,
     second => replugged(second, 100),
     (second, rows) => {
@@ -248,7 +227,7 @@ test "a panel that restarted while it was unplugged comes back at its rate" {
 }
 
 test "a panel that comes back faulty is LOW in the reports that follow" {
-  watch(
+  watch_rows(
     400,
     second => replugged(second, 10),
     (second, rows) => {

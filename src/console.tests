@@ -1,6 +1,6 @@
 // What the gauges say while a console prints old totals among its live ones.
-import ./reports { is_flagged, report, restarting, row_of, steady }
-import ./session { Session, Settings }
+import ./playback { Playback, Reviews }
+import ./reports { is_flagged, report, restarting, steady }
 
 // Panels A and B are steady, and C has this total.
 fn with_c(second: Int, total: Int) -> Text { report([steady(second), steady(second), total]) }
@@ -12,15 +12,18 @@ fn unplugged(second: Int) -> Text {
 fn restarted(second: Int) -> Text { with_c(second, restarting(second)) }
 
 // Prints `live` at each second up to 200, and `again` half a second later, which is given the lines
-// so far. `look` gets the words of each panel's row, a quarter of a second after that.
-fn watch(live: fn(Int) -> Text, again: fn(Int, [Text]) -> Text, look: fn(Int, [Text])) {
-  var session = Session.new(90, 12, Settings {}), lines = List<Text>()
+// so far. `look` gets the rows a quarter of a second after that, and A and B have to stay healthy.
+fn watch_reprints(live: fn(Int) -> Text, again: fn(Int, [Text]) -> Text, look: fn(Int, [Text])) {
+  var playback = Playback.new(columns: 90, rows: 12, reviews: Reviews { period: 1s, first: 750ms })
+  lines = List.filled_by(201, live)
   for second in 0..=200 {
-    lines.push(live(second))
-    _ = session.show_output(lines[second], 1s * second)
-    _ = session.show_output(again(second, lines), 1s * second + 500ms)
-    session.review(1s * second + 750ms)
-    rows = [1, 2, 3].map(number => row_of(session.frame().text(), number))
+    playback.play(1s * second + 750ms, ms => match ms % 1000 {
+      0 => lines[second]
+      500 => again(second, lines[..=second])
+      else => ""
+    })
+
+    rows = playback.rows()
     if second >= 2 { expect is_healthy(rows[0]) and is_healthy(rows[1]) }
     look(second, rows)
   }
@@ -33,7 +36,7 @@ fn history_at(seconds: [Int], second: Int, lines: [Text]) -> Text {
 fn is_healthy(row: Str) -> Bool { row[1..].starts_with(" 100.0 ±") and not is_flagged(row) }
 
 test "a history doesn't put off an unplugged panel's going stale" {
-  watch(
+  watch_reprints(
     unplugged,
     (second, lines) => history_at([120], second, lines),
     (second, rows) => {
@@ -45,7 +48,7 @@ test "a history doesn't put off an unplugged panel's going stale" {
 }
 
 test "two histories don't bring a stale panel back" {
-  watch(
+  watch_reprints(
     unplugged,
     (second, lines) => history_at([140, 150], second, lines),
     (second, rows) => {
@@ -60,7 +63,7 @@ test "two histories don't bring a stale panel back" {
 
 test "a history just after a restart leaves the rate as it was" {
   (printings, due): (List<Int>, Int) = each(([105], 115), ([103, 107, 111], 121))
-  watch(
+  watch_reprints(
     restarted,
     (second, lines) => history_at(printings, second, lines),
     (second, rows) => {
@@ -71,7 +74,7 @@ test "a history just after a restart leaves the rate as it was" {
 }
 
 test "a total that stands still is flagged and isn't stale, with a history or without" {
-  watch(
+  watch_reprints(
     second => with_c(second, steady(min(second, 100))),
     (second, lines) => history_at([140], second, lines),
     (second, rows) => {
@@ -83,7 +86,7 @@ test "a total that stands still is flagged and isn't stale, with a history or wi
 }
 
 test "one old line doesn't make a silent panel's age younger" {
-  watch(
+  watch_reprints(
     unplugged,
     (second, lines) => if second == 120 { lines[50] } else { "" },
     (second, rows) => {
@@ -94,7 +97,7 @@ test "one old line doesn't make a silent panel's age younger" {
 
 test "saved totals at the start aren't counts" {
   saved = "last saved: {report([1000, 1000, 4000])}"
-  watch(
+  watch_reprints(
     second => if second == 0 { saved } else { report([steady(second); 3]) },
     (_, _) => "",
     (second, rows) => {

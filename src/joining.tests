@@ -15,17 +15,16 @@ fn late_b(second: Int) -> Text {
 }
 
 test "a chance dip doesn't get a bright panel that joins late flagged, but its own fault does" {
-  var run = Playback.new()
+  var playback = Playback.of_run()
   for until in [400s, 460s] {
-    run.play(until, ms => {
-      if ms % 1000 == 0 { "{dim_pair(ms / 1000, 205)}{late_b(ms / 1000)}\r\n" } else { "" }
-    })
-
+    playback.play_seconds(until, second => "{dim_pair(second, 205)}{late_b(second)}\r\n")
     if until == 400s {
-      expect not run.was_flagged("B") and run.says("B", "ok")
-      expect run.usual_share("B") is some(share) and 82.0 <= share <= 85.0
+      expect not playback.was_flagged("B") and playback.says("B", "ok")
+      expect playback.usual_share("B") is some(share) and 82.0 <= share <= 85.0
     }
   }
 
-  expect run.says("B", "LOW") and not run.was_flagged("A") and not run.was_flagged("C")
+  expect playback.says("B", "LOW")
+    and not playback.was_flagged("A")
+    and not playback.was_flagged("C")
 }

@@ -7,6 +7,7 @@ import server/scenarios {
   CommandResult, HostProcess, becomes_true, main_host, read_file, read_file_bytes, run_command,
   set_disk_fault, start_command, wait, write_file,
 }
+import ./playback { drop_keys, relearn_keys }
 import ./reports { lines_of, row_of, status_line, steady, usual_share_in }
 
 with scenarios
@@ -160,7 +161,7 @@ test "the menu's r makes the present shares the usual ones" {
   with_console(steps, "", app => {
     wait(150s)
     expect row(app, 2).contains("LOW")
-    app.type_text("\u{1d}ry")
+    app.type_text(relearn_keys)
     wait(1s)
     expect row(app, 2).contains("learning")
     wait(120s)
@@ -306,7 +307,7 @@ test "a panel that fails between sessions is LOW by its old share until r is pre
       app = start_session(three_panels(200, 50))
       if is_fourth {
         wait(50s)
-        app.type_text("\u{1d}ry")
+        app.type_text(relearn_keys)
       }
 
       wait(if is_fourth { 149s } else { 30s })
@@ -332,7 +333,7 @@ test "a remembered panel that never reports has its row and its age, until r is 
     wait(15.5s)
     expect row(app, 3).starts_with("C - STALE for 10m40s")
 
-    app.type_text("\u{1d}ry")
+    app.type_text(relearn_keys)
     wait(500ms)
     expect row(app, 3).starts_with("─")
     app.signal(:kill)
@@ -473,8 +474,6 @@ test "whatever fails, the next session starts, and no row is there twice or in p
     expect saved_lines("", "events").count(event => event == "began") <= 2
   })
 }
-
-const drop_keys = "\u{1d}dy"
 
 // A line in which each of these panels has counted 100 a second from 10,000.
 fn steady_line(names: Str, second: Int) -> Text { status_line([steady(second); 3], names) }

@@ -1,35 +1,30 @@
 // The lines that whole sessions give, with no disk.
+import ./playback { Playback, Reviews }
 import ./reports { lines_of, restarting, status_line, steady }
-import ./session { Session, Settings }
+import ./session { Settings }
 
 const start = Moment.from_seconds(1_799_388_000)  // 2027-01-08T06:00:00Z
 
-// Prints `output(half_second)` up to the end, with a review a quarter of a second after each.
+// What's written for a console that prints `output(ms)` and then exits. The reviews come a quarter
+// of a second after each half second.
 fn recorded(seconds: Int, output: fn(Int) -> Text, settings: Settings = Settings {}) -> Batch {
-  var session = Session.new(80, 24, settings), all = Batch {}
-  session.carry_on(Memory {}, start)
-  for tick in 0..=2 * seconds {
-    _ = session.show_output(output(tick), 500ms * tick)
-    now = 500ms * tick + 250ms
-    if tick < 2 * seconds { session.review(now, start + now) }
-    all.add(session.take_batch())
-  }
-
-  session.finish(1s * seconds, start + 1s * seconds)
-  all.add(session.take_batch())
-  all
+  reviews = Reviews { period: 500ms, first: 250ms }
+  var playback = Playback.of_run(Memory {}, settings, reviews, start)
+  playback.play(1s * seconds, output)
+  playback.at(1s * seconds).finish()
+  playback.written
 }
 
 fn line(second: Int, total_of_c: Int) -> Text {
   status_line([steady(second), steady(second), total_of_c])
 }
 
-fn each_second(tick: Int, total_of_c: fn(Int) -> Int) -> Text {
-  if tick % 2 == 0 { "{line(tick / 2, total_of_c(tick / 2))}\r\n" } else { "" }
+fn each_second(ms: Int, total_of_c: fn(Int) -> Int) -> Text {
+  if ms % 1000 == 0 { "{line(ms / 1000, total_of_c(ms / 1000))}\r\n" } else { "" }
 }
 
 test "each panel has a row for each window and for the end, and a line for each status" {
-  all = recorded(150, tick => each_second(tick, steady))
+  all = recorded(150, ms => each_second(ms, steady))
   expect all.counts.starts_with("2027-01-08T06:01:00Z,A,5900,59.000\n2027-01-08T06:01:00Z,B,")
   expect all.events.starts_with("2027-01-08T06:00:00Z,,began\n2027-01-08T06:00:00Z,A,measuring\n")
   expect all.events.ends_with("Z,C,ok\n2027-01-08T06:02:30Z,,ended\n")
@@ -40,14 +35,10 @@ test "each panel has a row for each window and for the end, and a line for each 
 }
 
 test "a rollover and histories leave the rows as they were" {
-  all = recorded(150, tick => {
-    first = if tick is 141 | 201 { 0 } else { tick }
-    List
-      .filled_by(
-        tick - first + 1,
-        n => each_second(first + n, second => (50_000 + steady(second)) % 65_536),
-      )
-      .join("")
+  lines = List.filled_by(151, second => "{line(second, (50_000 + steady(second)) % 65_536)}\r\n")
+  all = recorded(150, ms => match ms {
+    70_500 | 100_500 => lines[..=ms / 1000].join("")
+    else => if ms % 1000 == 0 { lines[ms / 1000] } else { "" }
   })
 
   expect lines_of("C", all.counts) == ["5900,59.000", "6000,60.000", "3000,30.000"]
@@ -57,11 +48,11 @@ test "a rollover and histories leave the rows as they were" {
 test "a number that's cut short over the time for rows is counted once it's whole" {
   // From 53,780 the total at 118 s is 44, whose front passes for a rollover.
   (first, front, rest) = each((10_000, 218, "00"), (53_780, 4, "4"))
-  all = recorded(150, tick => match tick {
-    236 => line(118, front)
-    242 => "{rest}\r\n"
-    237..=241 => ""
-    else => each_second(tick, second => (first + 100 * second) % 65_536)
+  all = recorded(150, ms => match ms {
+    118_000 => line(118, front)
+    121_000 => "{rest}\r\n"
+    118_001..=120_999 => ""
+    else => each_second(ms, second => (first + 100 * second) % 65_536)
   })
 
   expect lines_of("C", all.counts) == ["5900,59.000", "5700,57.000", "3300,33.000"]
@@ -71,17 +62,17 @@ test "a number that's cut short over the time for rows is counted once it's whol
 test "a status line's last counts wait until it ends, or the session does" {
   (end, rows): (Str, List<Text>) =
     each(("\n", ["4900,49.000", "0,0.000"]), ("", ["4800,48.000", "100,1.000"]))
-  all = recorded(70, tick => {
-    if tick <= 100 and tick % 2 == 0 { return "\r{line(tick / 2, steady(tick / 2))}" }
-    if tick == 110 { end } else { "" }
+  all = recorded(70, ms => {
+    if ms <= 50_000 and ms % 1000 == 0 { return "\r{line(ms / 1000, steady(ms / 1000))}" }
+    if ms == 55_000 { end } else { "" }
   })
 
   expect lines_of("C", all.counts) == rows
 }
 
 test "a line that was printed just before the end is read, though it never ended" {
-  all = recorded(10, tick => if tick % 2 == 0 {
-    "\r{line(tick / 2, steady(tick / 2))}"
+  all = recorded(10, ms => if ms % 1000 == 0 {
+    "\r{line(ms / 1000, steady(ms / 1000))}"
   } else {
     ""
   })
@@ -90,14 +81,14 @@ test "a line that was printed just before the end is read, though it never ended
 }
 
 test "a restart has one line, and its seconds are left out with its counts" {
-  all = recorded(150, tick => each_second(tick, restarting))
+  all = recorded(150, ms => each_second(ms, restarting))
   expect lines_of("C", all.counts) == ["5900,59.000", "5400,54.000", "3000,30.000"]
   expect lines_of("C", all.events) == ["measuring", "learning", "ok", "restarted"]
 }
 
 test "each restart has its line, though the gauge says LOW or is still telling of the last one" {
   (rate, events) = each((100, "ok restarted restarted ok"), (50, "ok LOW restarted restarted"))
-  all = recorded(260, tick => each_second(tick, second => match second {
+  all = recorded(260, ms => each_second(ms, second => match second {
     0..=150 => steady(min(second, 100)) + rate * max(second - 100, 0)
     151..=180 => rate * (second - 150) + 1
     else => rate * (second - 180) + 2
@@ -107,11 +98,11 @@ test "each restart has its line, though the gauge says LOW or is still telling o
 }
 
 test "a restart that's settled by a cut number, and again by the whole one, has one line" {
-  all = recorded(150, tick => match tick {
-    212 => line(106, 600)
-    216 => "0\r\n"
-    213..=215 => ""
-    else => each_second(tick, second => restarting(second) + if second > 108 { 5200 } else { 0 })
+  all = recorded(150, ms => match ms {
+    106_000 => line(106, 600)
+    108_000 => "0\r\n"
+    106_001..=107_999 => ""
+    else => each_second(ms, second => restarting(second) + if second > 108 { 5200 } else { 0 })
   })
 
   expect all.events.count("restarted") == 1
@@ -120,8 +111,7 @@ test "a restart that's settled by a cut number, and again by the whole one, has 
 test "a silent panel is stale, and its rows are empty" {
   all = recorded(
     200,
-    tick => each_second(tick, steady)
-      .replace("panel C", if tick > 200 { "gone" } else { "panel C" }),
+    ms => each_second(ms, steady).replace("panel C", if ms > 100_000 { "gone" } else { "panel C" }),
   )
   expect lines_of("C", all.counts) == ["5900,59.000", "4000,40.000", "0,0.000", "0,0.000"]
   expect all.events.contains("06:02:10Z,C,STALE\n")
@@ -130,7 +120,7 @@ test "a silent panel is stale, and its rows are empty" {
 test "a fault that passes leaves its lines, even if there's no room for its gauge" {
   all = recorded(
     300,
-    tick => each_second(tick, second => steady(second) - 50 * (second.clamp(100, 130) - 100)),
+    ms => each_second(ms, second => steady(second) - 50 * (second.clamp(100, 130) - 100)),
     each(Settings {}, Settings { panel_rows: 1 }),
   )
 

@@ -1,6 +1,6 @@
 // Counters that go back to 0 and stay there, on consoles that never pause.
 import ./panel { Panel, Settings }
-import ./playback { Playback }
+import ./playback { Playback, drop_keys }
 import ./reports { report }
 
 fn b_resets_to_0(ms: Int) -> Text {
@@ -10,28 +10,28 @@ fn b_resets_to_0(ms: Int) -> Text {
 }
 
 test "a panel that resets to 0 on a fast console is LOW, and can't be dropped" {
-  var run = Playback.new()
+  var playback = Playback.of_run()
   for second in 130..=200 {
-    run.play(1s * second, b_resets_to_0)
-    if second == 140 { expect run.press("\u{1d}dy").is_empty() }
-    expect run.says("B", "LOW")
+    playback.play(1s * second, b_resets_to_0)
+    if second == 140 { expect playback.press(drop_keys).is_empty() }
+    expect playback.says("B", "LOW")
   }
 
-  expect run.rate("B") == 0.0 and run.times_of("B", "restarted").size == 1
-  expect run.times_of("B", "STALE").is_empty() and run.times_of("B", "dropped").is_empty()
-  expect not run.was_flagged("A") and not run.was_flagged("C")
+  expect playback.rate("B") == 0.0 and playback.times_of("B", "restarted").size == 1
+  expect playback.times_of("B", "STALE").is_empty() and playback.times_of("B", "dropped").is_empty()
+  expect not playback.was_flagged("A") and not playback.was_flagged("C")
 }
 
 test "counters that are zeroed between runs on a fast console aren't stale" {
-  var run = Playback.new()
-  run.play(300s, ms => {
+  var playback = Playback.of_run()
+  playback.play(300s, ms => {
     total = if ms < 110_000 { 10_000 + min(ms, 100_000) / 10 } else { max(ms - 190_000, 0) / 10 }
     if ms % 100 == 0 { report([total; 3]) } else { "" }
   })
 
   for name in ["A", "B", "C"] {
-    expect run.times_of(name, "STALE").is_empty() and not run.was_flagged(name)
-    expect run.rate(name) == 100.0 and run.says(name, "ok")
+    expect playback.times_of(name, "STALE").is_empty() and not playback.was_flagged(name)
+    expect playback.rate(name) == 100.0 and playback.says(name, "ok")
   }
 }
 

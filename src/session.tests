@@ -1,3 +1,4 @@
+import ./playback { Playback, drop_keys, menu_key, relearn_keys }
 import ./shares
 
 // Things that a console may write, which between them use the whole screen.
@@ -38,7 +39,7 @@ test "nothing that the console writes touches the gauges" (writes: List<(Command
   var real = tui.Pane.new(24, 10, 0), alone = tui.Pane.new(24, session.layout.console_rows, 0)
   _ = session.show_output("panel A: 1\r\n", 0s)
   _ = alone.push("panel A: 1\r\n")
-  session.review(0s)
+  session.review(0s, Moment.epoch())
   top = session.layout.gauge_rows
   before = drawn(session, edit display, edit real)
 
@@ -48,7 +49,7 @@ test "nothing that the console writes touches the gauges" (writes: List<(Command
     output = concat([command.text, noise])
     _ = session.show_output(output, 0s)
     _ = alone.push(output)
-    session.review(0s)
+    session.review(0s, Moment.epoch())
     after = drawn(session, edit display, edit real)
     expect after[..top] == before[..top]
     expect session.frame().runs()[top..] == alone.frame(0).runs()[..]
@@ -56,53 +57,41 @@ test "nothing that the console writes touches the gauges" (writes: List<(Command
 }
 
 test "a total among escape sequences still gets its gauge" {
-  var session = Session.new(24, 10, Settings {})
-  _ = session.show_output("panel A: 1\r\n{Command.reverse_index.text}panel -: 0\n", 0s)
-  session.review(0s)
-  expect session.gauges.map(gauge => gauge.name).join(" ") == "A -"
+  var playback = Playback.new(columns: 24, rows: 10)
+  playback.print("panel A: 1\r\n{Command.reverse_index.text}panel -: 0\n")
+  playback.review()
+  expect playback.session.gauges.map(gauge => gauge.name).join(" ") == "A -"
 }
-
-fn typed(edit session: Session, bytes: [u8]) -> List<u8> {
-  var keys = tui.InputParser.new(4096), sent = List<u8>()
-  keys.push(bytes)
-  keys.flush()
-  while keys.next() is some(event) {
-    sent.extend(session.handle_input(event, keys.last_bytes(), 0s, Moment.epoch()))
-  }
-
-  sent
-}
-
-const menu_key = "\u{1d}"
 
 test "every ASCII key reaches the console as it was typed, though the menu's takes two presses" {
-  var session = Session.new(80, 24, Settings {})
+  var playback = Playback.new()
   key = u8(each(0..128))
-  if key == menu_key[0] { expect typed(edit session, menu_key).is_empty() }
-  expect typed(edit session, [key]) == [key]
+  if key == menu_key[0] { expect playback.press(menu_key).is_empty() }
+  expect playback.press([key]) == [key]
 }
 
 test "arrows and pastes follow the modes that the console has set" {
-  var session = Session.new(80, 24, Settings {})
+  var playback = Playback.new()
   input = "é\u{1b}[A\u{1b}[200~hv on\u{1b}[201~"
-  expect typed(edit session, input) == "é\u{1b}[Ahv on".bytes
-  _ = session.show_output("\u{1b}[?1h\u{1b}[?2004h", 0s)
-  expect typed(edit session, input) == "é\u{1b}OA\u{1b}[200~hv on\u{1b}[201~".bytes
+  expect playback.press(input) == "é\u{1b}[Ahv on".bytes
+  playback.print("\u{1b}[?1h\u{1b}[?2004h")
+  expect playback.press(input) == "é\u{1b}OA\u{1b}[200~hv on\u{1b}[201~".bytes
 }
 
 test "the cursor is the console's, moved down past the gauges" {
-  var session = Session.new(80, 24, Settings {})
-  _ = session.show_output("one\r\ndaq> ", 0s)
-  expect session.frame().cursor == (5, session.layout.gauge_rows + 1)
+  var playback = Playback.new()
+  playback.print("one\r\ndaq> ")
+  expect playback.session.frame().cursor == (5, playback.session.layout.gauge_rows + 1)
 }
 
 test "the gauges grow with the panels, up to half of the terminal or the rows that were asked for" {
   (panels, panel_rows, gauge_rows): (Int, PanelRows?, Int) =
     each((0, none, 3), (4, none, 6), (50, none, 12), (0, 6, 8), (50, 15, 17), (1, 99, 23))
-  var session = Session.new(80, 24, Settings { panel_rows })
-  for n in 0..panels { _ = session.show_output("panel {n}: 0\r\n", 0s) }
-  session.review(0s)
-  expect session.layout == Layout { columns: 80, gauge_rows, console_rows: 24 - gauge_rows }
+  var playback = Playback.new(Settings { panel_rows })
+  for n in 0..panels { playback.print("panel {n}: 0\r\n") }
+  playback.review()
+  expect playback.session.layout
+    == Layout { columns: 80, gauge_rows, console_rows: 24 - gauge_rows }
 }
 
 fn top_console_line(session: Session) -> Text {
@@ -110,29 +99,29 @@ fn top_console_line(session: Session) -> Text {
 }
 
 test "the menu scrolls back, and holds its place while the console goes on" {
-  var session = Session.new(80, 13, Settings {})
-  for n in 1..=50 { _ = session.show_output("\r\nline {n}", 0s) }
-  expect top_console_line(session) == "line 41"
-  expect typed(edit session, "{menu_key}\u{1b}[5~\u{1b}[A").is_empty()
-  expect top_console_line(session) == "line 30"
+  var playback = Playback.new(rows: 13)
+  for n in 1..=50 { playback.print("\r\nline {n}") }
+  expect top_console_line(playback.session) == "line 41"
+  expect playback.press("{menu_key}\u{1b}[5~\u{1b}[A").is_empty()
+  expect top_console_line(playback.session) == "line 30"
 
-  _ = session.show_output("\r\nline 51", 0s)
-  expect top_console_line(session) == "line 30"
-  expect typed(edit session, "\u{1b}[5~".repeat(9) + "\u{1b}[B").is_empty()
-  expect top_console_line(session) == "line 1"
+  playback.print("\r\nline 51")
+  expect top_console_line(playback.session) == "line 30"
+  expect playback.press("\u{1b}[5~".repeat(9) + "\u{1b}[B").is_empty()
+  expect top_console_line(playback.session) == "line 1"
 
-  expect typed(edit session, "x") == "x".bytes
-  expect top_console_line(session) == "line 42"
+  expect playback.press("x") == "x".bytes
+  expect top_console_line(playback.session) == "line 42"
 }
 
 test "PgDn scrolls forward, and Esc leaves the menu without reaching the console" {
-  var session = Session.new(80, 13, Settings {})
-  for n in 1..=50 { _ = session.show_output("\r\nline {n}", 0s) }
-  expect typed(edit session, "{menu_key}\u{1b}[5~\u{1b}[5~\u{1b}[6~").is_empty()
-  expect top_console_line(session) == "line 31"
-  expect typed(edit session, "\u{1b}").is_empty()
-  expect top_console_line(session) == "line 41"
-  expect typed(edit session, "r") == "r".bytes
+  var playback = Playback.new(rows: 13)
+  for n in 1..=50 { playback.print("\r\nline {n}") }
+  expect playback.press("{menu_key}\u{1b}[5~\u{1b}[5~\u{1b}[6~").is_empty()
+  expect top_console_line(playback.session) == "line 31"
+  expect playback.press("\u{1b}").is_empty()
+  expect top_console_line(playback.session) == "line 41"
+  expect playback.press("r") == "r".bytes
 }
 
 test "no key is swallowed" {
@@ -142,8 +131,8 @@ test "no key is swallowed" {
   // These aren't keys, but reports of the focus and the mouse.
   if start == "\u{1b}[" and last is 'I' | 'O' | 'M' { return }
 
-  var session = Session.new(80, 24, Settings {})
-  expect not typed(edit session, concat([start, [last]])).is_empty()
+  var playback = Playback.new()
+  expect not playback.press(concat([start, [last]])).is_empty()
 }
 
 type Small = Int where 0 <= it <= 6
@@ -156,29 +145,28 @@ test "wherever lines stall, the rows add up to just what went into the rate" (
   stalls: Stalls,
   short_of_top: u8,
 ) {
-  var session = Session.new(80, 24, Settings { panels: panel.Settings { window: 5s } }), now = 0s
-  session.carry_on(Memory {}, Moment.epoch())
+  var playback = Playback.of_run(settings: Settings { panels: panel.Settings { window: 5s } })
   for (held, stall, gap) in stalls {
-    text = "panel C: {(65_535 - 8 * Int(short_of_top) + now.ms() / 10) % 65_536}\n"
+    text = "panel C: {(65_535 - 8 * Int(short_of_top) + playback.now.ms() / 10) % 65_536}\n"
     for (part, ticks) in [(text[..text.size - held], stall), (text[text.size - held..], gap)] {
-      _ = session.show_output(part, now)
+      playback.print(part)
       for _ in 0..ticks {
-        now += 500ms
-        session.review(now)
+        playback.now += 500ms
+        playback.review()
       }
     }
   }
 
-  session.finish(now, Moment.epoch())
+  playback.finish()
   var counts = 0.0, seconds = 0.0
-  batch = session.take_batch()
+  batch = playback.written
   for row in batch.counts.lines() {
     cells = row.split(',').list()[2..].filter_map(cell => cell.to_float())
     expect cells.size == 2 and cells.all(number => number >= 0.0)
     (counts, seconds) = (counts + cells[0], seconds + cells[1])
   }
 
-  source = session.detector.panel("C") else panic("it has reported")
+  source = playback.session.detector.panel("C") else panic("it has reported")
   for slot in 0..=source.last_slot() {
     counts -= source.history.get(slot).counts
     seconds -= source.history.get(slot).seconds
@@ -195,118 +183,104 @@ test "a confirmed r has its line, and has the memory saved at once" {
     is_known: false,
   }
 
-  var session = Session.new(80, 24, Settings {})
-  session.carry_on(Memory { panels: [known] }, Moment.epoch())
-  expect session.take_batch().memory is none
-  _ = typed(edit session, "{menu_key}ry")
-  expect session.take_batch()
-    == Batch { events: "1970-01-01T00:00:00Z,,relearn\n", memory: Memory {} }
+  var playback = Playback.of_run(Memory { panels: [known] })
+  expect playback.written.memory is none
+  playback.written = Batch {}
+  _ = playback.press(relearn_keys)
+  expect playback.written == Batch { events: "1970-01-01T00:00:00Z,,relearn\n", memory: Memory {} }
 }
 
 test "neither hidden panels nor the menu hide NOT RECORDING" {
-  var session = Session.new(60, 24, Settings { panel_rows: 1 })
-  _ = session.show_output("panel A: 1 panel B: 1\r\n", 0s)
-  session.review(0s)
-  session.has_disk_trouble = true
-  expect session.frame().text().lines()[2].starts_with("─ NOT RECORDING  1 more, 0 in trouble ─")
-  _ = typed(edit session, menu_key)
-  expect session.frame().text().lines()[2].starts_with("─ NOT RECORDING ")
+  var playback = Playback.new(Settings { panel_rows: 1 }, columns: 60)
+  playback.print("panel A: 1 panel B: 1\r\n")
+  playback.review()
+  playback.session.has_disk_trouble = true
+  expect playback.screen().lines()[2].starts_with("─ NOT RECORDING  1 more, 0 in trouble ─")
+  _ = playback.press(menu_key)
+  expect playback.screen().lines()[2].starts_with("─ NOT RECORDING ")
 }
 
 test "in 80 columns, the menu's hint is whole beside a warning or the number of hidden panels" {
-  var session = Session.new(80, 24, Settings { panel_rows: 1 })
-  _ = session.show_output("panel A: 1 panel B: 1\r\n", 0s)
-  session.review(0s)
-  session.has_disk_trouble = each(false, true)
-  _ = typed(edit session, menu_key)
-  rule = session.frame().text().lines()[2]
+  var playback = Playback.new(Settings { panel_rows: 1 })
+  playback.print("panel A: 1 panel B: 1\r\n")
+  playback.review()
+  playback.session.has_disk_trouble = each(false, true)
+  _ = playback.press(menu_key)
+  rule = playback.screen().lines()[2]
   expect rule.contains(open_menu_hint) and rule.contains(" d drop stale ")
   expect rule.contains(
-    if session.has_disk_trouble { "NOT RECORDING" } else { "1 more, 0 in trouble" }
+    if playback.session.has_disk_trouble { "NOT RECORDING" } else { "1 more, 0 in trouble" }
   )
 }
 
 test "so is each question, which names its keys" {
-  var session = Session.new(80, 24, Settings { panel_rows: 1 })
-  _ = session.show_output("panel A: 1 panel B: 1\r\n", 0s)
-  session.review(0s)
-  session.has_disk_trouble = each(false, true)
+  var playback = Playback.new(Settings { panel_rows: 1 })
+  playback.print("panel A: 1 panel B: 1\r\n")
+  playback.review()
+  playback.session.has_disk_trouble = each(false, true)
   action = each(Action.all)
-  _ = typed(edit session, "{menu_key}{action.key}")
-  rule = session.frame().text().lines()[2]
+  _ = playback.press("{menu_key}{action.key}")
+  rule = playback.screen().lines()[2]
   expect rule.contains(action.question) and rule.contains("shares? y yes · Esc no")
   expect rule.contains(
-    if session.has_disk_trouble { "NOT RECORDING" } else { "1 more, 0 in trouble" }
+    if playback.session.has_disk_trouble { "NOT RECORDING" } else { "1 more, 0 in trouble" }
   )
 }
 
 test "any other answer closes the menu, and the console gets both keys" {
-  var session = Session.new(80, 24, Settings {})
+  var playback = Playback.new()
   letter = each("r", "d")
   others = List.filled_by(128, key => "{Char(u8(key))}") + ["é", "\u{1b}[A", "\u{1b}[E", "\u{1b}y"]
   for key in others.filter(key => key != "y" and key != "\u{1b}") {
-    expect typed(edit session, "{menu_key}{letter}").is_empty()
-    expect typed(edit session, "{key}y") == "{letter}{key}y".bytes
+    expect playback.press("{menu_key}{letter}").is_empty()
+    expect playback.press("{key}y") == "{letter}{key}y".bytes
   }
 }
 
 test "a panel that comes back while the question is open isn't dropped" {
-  var session = Session.new(80, 24, Settings {})
-  _ = session.show_output("panel A: 1 panel B: 1\r\n", 0s)
-  session.review(40s)
-  _ = typed(edit session, "{menu_key}d")
-  _ = session.show_output("panel A: 2\r\n", 41s)
-  expect session.handle_input(:key(:char('y'), :plain), [], 42s, Moment.epoch()).is_empty()
-  expect session.names() == "A"
-}
-
-fn Session.ask_to_drop(edit self, now: Duration) {
-  for event in [
-    tui.Event.key(:char(']'), :ctrl),
-    :key(:char('d'), :plain),
-    :key(:char('y'), :plain),
-  ] {
-    expect @handle_input(event, [], now, Moment.epoch() + now).is_empty()
-  }
+  var playback = Playback.new()
+  playback.print("panel A: 1 panel B: 1\r\n")
+  playback.at(40s).review()
+  _ = playback.press("{menu_key}d")
+  playback.at(41s).print("panel A: 2\r\n")
+  expect playback.at(42s).press("y").is_empty()
+  expect playback.session.names() == "A"
 }
 
 fn Session.names(self) -> Text { @gauges.map(gauge => gauge.name).join(" ") }
 
 test "dropping goes by the moment that it's confirmed, and not by the last review" {
   (pressed_at, names) = each((29.999s, "A"), (30s, ""))
-  var session = Session.new(80, 24, Settings {})
-  _ = session.show_output("panel A: 1\r\n", 0s)
-  session.review(29.9s)
-  session.ask_to_drop(pressed_at)
-  expect session.names() == names
+  var playback = Playback.new()
+  playback.print("panel A: 1\r\n")
+  playback.at(29.9s).review()
+  expect playback.at(pressed_at).press(drop_keys).is_empty()
+  expect playback.session.names() == names
 }
 
 test "d spares a panel whose report is waiting to be read, but not one whose history is" {
   (output, names) = each(("panel A: 300", "A"), ("panel A: 100\r\npanel A: 200", ""))
-  var session = Session.new(80, 24, Settings {})
-  _ = session.show_output("panel A: 100\r\n", 0s)
-  _ = session.show_output("panel A: 200\r\n", 1s)
-  _ = session.show_output("{output}{each("\r\n", "")}", 40s)
-  session.review(40s)
-  expect session.gauges[0].state is :stale(_)
-  session.ask_to_drop(40.1s)
-  expect session.names() == names
+  var playback = Playback.new()
+  playback.print("panel A: 100\r\n")
+  playback.at(1s).print("panel A: 200\r\n")
+  playback.at(40s).print("{output}{each("\r\n", "")}")
+  playback.at(40s).review()
+  expect playback.session.gauges[0].state is :stale(_)
+  expect playback.at(40.1s).press(drop_keys).is_empty()
+  expect playback.session.names() == names
 }
 
 test "a dropped panel's last row has the counts since its last, even those of an unended line" {
-  var session = Session.new(80, 24, Settings {})
-  session.carry_on(Memory {}, Moment.epoch())
-  for second in 0..=10 {
-    _ = session.show_output("\rpanel A: {100 * second}", 1s * second)
-  }
+  var playback = Playback.of_run()
+  for second in 0..=10 { playback.at(1s * second).print("\rpanel A: {100 * second}") }
 
-  session.review(39s)
-  _ = session.take_batch()
-  session.ask_to_drop(39.9s)
-  expect session.take_batch().is_empty()
+  playback.at(39s).review()
+  playback.written = Batch {}
+  expect playback.at(39.9s).press(drop_keys).is_empty()
+  expect playback.written.is_empty()
 
-  session.ask_to_drop(40s)
-  expect session.take_batch() == Batch {
+  expect playback.at(40s).press(drop_keys).is_empty()
+  expect playback.written == Batch {
     counts: "1970-01-01T00:00:40Z,A,900,9.000\n",
     events: "1970-01-01T00:00:40Z,A,STALE\n1970-01-01T00:00:40Z,A,dropped\n",
     memory: Memory {},

@@ -1,70 +1,9 @@
 // What the gauges say when a console is interrupted: healthy panels raise no alarm, and faults do.
 import ./panel
 import ./playback { Playback, watch_rows }
-import ./reports {
-  is_flagged, names, rate_in, report, report_every, status_line, steady, usual_share_in,
-}
+import ./reports { is_flagged, names, rate_in, report, status_line, steady }
+import ./rig { Interval }
 import ./session { Settings }
-
-fn paused(second: Int, from: Int, to: Int) -> Int {
-  steady(min(second, from) + max(second - to, 0))
-}
-
-test "a pause of the whole detector flags none of the panels that report in turn" {
-  period = each(15, 3)
-  watch_rows(
-    450,
-    second => report_every(period, second, [paused(second, 200, 300); 3]),
-    (second, rows) => {
-      for row in rows {
-        expect not is_flagged(row) and not row.contains("STALE") and not row.contains("no peers")
-        if second == 290 { expect row.contains("no counts") }
-        if second == 450 { expect rate_in(row) == 100.0 and row.contains(" ok ") }
-      }
-    },
-  )
-}
-
-test "a pause during the first learning leaves the usual shares true" {
-  watch_rows(
-    400,
-    second => report_every(15, second, [paused(second, 20, 120); 3]),
-    (second, rows) => {
-      for row in rows {
-        expect not is_flagged(row)
-        if second < 400 { continue }
-
-        expect row.words().get(3) == "ok"
-        expect usual_share_in(row) is some(usual) and 32.8 <= usual <= 33.8
-      }
-    },
-  )
-}
-
-test "a pause of two reports during the first learning leaves no flag" {
-  watch_rows(
-    450,
-    second => report_every(15, second, [paused(second, 30, 60); 3]),
-    (second, rows) => {
-      if second >= 300 { expect rows.all(row => row.contains(" ok ")) }
-    },
-  )
-}
-
-test "a panel that halves is LOW in time, and alone, with a pause before that or without" {
-  (period, halves_at, due) = each((1, 200, 220), (15, 200, 260), (15, 300, 420))
-  watch_rows(
-    500,
-    second => {
-      total = paused(second, 200, halves_at)
-      report_every(period, second, [total, total, total - 50 * max(second - halves_at, 0)])
-    },
-    (second, rows) => {
-      expect not is_flagged(rows[0]) and not is_flagged(rows[1])
-      if second >= due - 1 { expect rows[2].contains("LOW") }
-    },
-  )
-}
 
 test "a status line that's redrawn isn't stale, and its last report has its true age" {
   watch_rows(
@@ -117,7 +56,6 @@ table Filler | text: Str {
   cursor     | "\u{1b}[?25h"
 }
 
-type Interval = Int where 1 <= it <= 25
 type Reports = Int where 3 <= it <= 8
 
 test "however a report's line ends, the age runs from its printing and the rate is true" (

@@ -1,6 +1,9 @@
 // Changes of rate that all the panels share, as when the voltage is turned up.
+import ./detector { Detector }
+import ./panel { Settings }
 import ./playback { Playback }
 import ./reports { names, report }
+import ./rig { Interval, Pause, Rig, Second, letters, watch_detector }
 
 // Each panel has a line every 15 seconds, off the edges of the slots.
 fn in_turn(ms: Int, counted: fn(Int) -> Int) -> Text {
@@ -32,4 +35,56 @@ test "a panel whose rate never settles doesn't keep the shares from being learne
   }))
 
   expect names.all(name => playback.usual_share(name) is not none)
+}
+
+// In percent of a panel's own rate.
+type Gain = Int where 10 <= it <= 5000
+
+test "a change that all the panels share leaves their usual shares right, and no flag" (
+  rig: Rig,
+  before: Gain,
+  after: Gain,
+  changes_at: Second,
+  ramp: Interval?,
+) {
+  // The voltage may be turned over as much as 100 seconds.
+  steps = 5 * (ramp else 0) + 1
+  end = changes_at + steps - 1
+  var detector = Detector.new(Settings { ..rig.settings(), rollovers: [1 << 32] }, 5.0)
+  watch_detector(
+    edit detector,
+    4,
+    end + 300,
+    (number, second) => rig.total(number, second, [], (panel, time) => {
+      turned = (time - changes_at).clamp(0, steps)
+      since = turned * (turned + 1) / 2 + steps * max(time - changes_at - steps, 0)
+      rig.rates[panel] * (before * time * steps + (after - before) * since) / (100 * steps)
+    }),
+    (second, gauges) => {
+      if second >= end + 240 { expect letters(gauges) == "oooo" }
+    },
+  )
+
+  // There's no noise, so they're well within what one window's would explain.
+  for gauge in detector.review(1s * (end + 301)) {
+    expect gauge.state is :live(_, :compared(verdict)) and verdict.sigmas.abs() < 1.5
+  }
+}
+
+test "the rise that ends a pause doesn't put off learning from the next" {
+  (rig, pauses): (Rig, List<Pause>) = each(
+    (
+      Rig { rates: [11, 1, 1, 1], period: 27, is_staggered: true, habit: :reports },
+      [Pause { from: 0, to: 244 }, Pause { from: 254, to: 324 }],
+    ),
+    (
+      Rig { rates: [1, 36, 1, 1], period: 30, is_staggered: true, habit: :reprints },
+      [Pause { from: 27, to: 93 }],
+    ),
+  )
+
+  end = pauses[pauses.size - 1].to
+  rig.watch_healthy(pauses, end + 300, (second, gauges) => {
+    if second >= end + 240 { expect letters(gauges) == "oooo" }
+  })
 }

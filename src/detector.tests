@@ -1,5 +1,9 @@
 import random
 import ./pretend { poisson }
+import ./rig {
+  Brightness, FullBrightness, Habit, Interval, Pause, Rig, Schedule, Second, has_flag, learned,
+  letters, names_of, watch_detector, watch_gauges,
+}
 
 test "each panel has its own gauge, in the order that they first reported" {
   var detector = Detector.new(Settings {}, 5.0)
@@ -59,20 +63,6 @@ fn observe(
     look(second, detector.review(1s * second + 500ms))
   }
 }
-
-// A letter for each gauge: o for ok, L or H if it's flagged, S if it's stale, and otherwise a dash.
-fn letters(gauges: [Gauge]) -> Text {
-  gauges
-    .map(gauge => match gauge.state {
-      :live(_, :compared(verdict)) if not verdict.is_flagged => "o"
-      :live(_, :compared(verdict)) => if verdict.sigmas < 0.0 { "L" } else { "H" }
-      :stale(_) => "S"
-      else => "-"
-    })
-    .join("")
-}
-
-fn has_flag(gauges: [Gauge]) -> Bool { letters(gauges).has('L') or letters(gauges).has('H') }
 
 // Unequal panels, under a sky that swings by far more than a real one does.
 fn sky(number: Int, second: Int) -> F64 {
@@ -134,274 +124,8 @@ test "a panel that's unplugged and restarts gets nobody flagged" {
   )
 }
 
-// Has each panel print `total(panel, second)`, unless that's none, and calls `look` every second.
-// There's no noise, so any flag is earned or false.
-fn watch(
-  panels: Int,
-  seconds: Int,
-  total: fn(Int, Int) -> Int?,
-  look: fn(Int, List<Gauge>),
-  settings: Settings = Settings {},
-) {
-  var detector = Detector.new(settings, 5.0)
-  detector.watch(panels, seconds, total, look)
-}
-
-fn Detector.watch(
-  edit self,
-  panels: Int,
-  seconds: Int,
-  total: fn(Int, Int) -> Int?,
-  look: fn(Int, List<Gauge>),
-) {
-  for second in 0..=seconds {
-    for number in 0..panels {
-      printed = total(number, second) else continue
-      @read(Reading { panel: "{number}", total: printed }, 1s * second)
-    }
-
-    look(second, @review(1s * second + 500ms))
-  }
-}
-
-test "panels that only begin to count after three minutes aren't flagged" {
-  watch(
-    4,
-    600,
-    (number, second) => [120, 80, 80, 10][number] * max(second - 203, 0),
-    (second, gauges) => {
-      expect not has_flag(gauges)
-      if second >= 310 { expect letters(gauges) == "oooo" }
-    },
-  )
-}
-
-type Brightness = Int where 1 <= it <= 300
-type Second = Int where 0 <= it <= 200
-type Interval = Int where 1 <= it <= 20
-
-// A console may print each total as it's read, or do that only while the detector counts, or print
-// them all every second.
-type Habit = reports | falls_silent | reprints
-
-// README.md asks for a window of at least two reports.
-type SlowInterval = Int where 1 <= it <= 30
-
-data Rig { rates: [Brightness; 4], period: SlowInterval, is_staggered: Bool, habit: Habit }
-data Pause { from: Int, to: Int }
-
-fn Rig.settings(self) -> Settings { Settings { stale_after: max(30s, 3s * @period) } }
-
-// Each panel's counter is at `counted(panel, seconds of counting)`.
-fn Rig.total(
-  self,
-  number: Int,
-  second: Int,
-  pauses: [Pause],
-  counted: fn(Int, Int) -> Int,
-) -> Int? {
-  turn = if @is_staggered { number * @period / 4 } else { 0 }
-  read_at = second - (second - turn).floor_mod(@period)
-  is_printed = match @habit {
-    :reports => read_at == second
-    :falls_silent => read_at == second and not pauses.any(pause => pause.from < second < pause.to)
-    :reprints => read_at >= 0
-  }
-
-  if not is_printed { return none }
-  lost = pauses.sum(pause => read_at.clamp(pause.from, pause.to) - pause.from)
-  counted(number, read_at - lost)
-}
-
-fn Rig.watch_healthy(self, pauses: [Pause], seconds: Int, look: fn(Int, List<Gauge>)) {
-  watch(
-    4,
-    seconds,
-    (number, second) => @total(number, second, pauses, (panel, time) => @rates[panel] * time),
-    look,
-    @settings(),
-  )
-}
-
-test "a pause that all the panels share leaves no flag behind" (
-  rates: [Brightness; 4],
-  period: Interval,
-  is_staggered: Bool,
-  habit: Habit,
-  stops_at: Second,
-  is_learned: Bool,
-  length: Second,
-) {
-  from = stops_at + if is_learned { 180 } else { 0 }
-  to = from + length
-  rig = Rig { rates, period, is_staggered, habit }
-  rig.watch_healthy([Pause { from, to }], to + 300, (second, gauges) => {
-    if second >= to + 200 { expect letters(gauges) == "oooo" }
-  })
-}
-
-type Schedule = List<(Second, Second)> where 1 <= it.size <= 3
-
-test "pauses of a window or longer never get a healthy panel flagged" (
-  rig: Rig,
-  schedule: Schedule,
-) {
-  var pauses = List<Pause>(), end = 0
-  for (counting, longer_by) in schedule {
-    pauses.push(Pause { from: end + counting, to: end + counting + 60 + longer_by })
-    end += counting + 60 + longer_by
-  }
-
-  rig.watch_healthy(pauses, end + 300, (second, gauges) => {
-    expect not has_flag(gauges)
-    if second >= end + 240 { expect letters(gauges) == "oooo" }
-  })
-}
-
-// In percent of a panel's own rate.
-type Gain = Int where 10 <= it <= 5000
-
-test "a change that all the panels share leaves their usual shares right, and no flag" (
-  rig: Rig,
-  before: Gain,
-  after: Gain,
-  changes_at: Second,
-  ramp: Interval?,
-) {
-  // The voltage may be turned over as much as 100 seconds.
-  steps = 5 * (ramp else 0) + 1
-  end = changes_at + steps - 1
-  var detector = Detector.new(Settings { ..rig.settings(), rollovers: [1 << 32] }, 5.0)
-  detector.watch(
-    4,
-    end + 300,
-    (number, second) => rig.total(number, second, [], (panel, time) => {
-      turned = (time - changes_at).clamp(0, steps)
-      since = turned * (turned + 1) / 2 + steps * max(time - changes_at - steps, 0)
-      rig.rates[panel] * (before * time * steps + (after - before) * since) / (100 * steps)
-    }),
-    (second, gauges) => {
-      if second >= end + 240 { expect letters(gauges) == "oooo" }
-    },
-  )
-
-  // There's no noise, so they're well within what one window's would explain.
-  for gauge in detector.review(1s * (end + 301)) {
-    expect gauge.state is :live(_, :compared(verdict)) and verdict.sigmas.abs() < 1.5
-  }
-}
-
-test "the rise that ends a pause doesn't put off learning from the next" {
-  (rig, pauses): (Rig, List<Pause>) = each(
-    (
-      Rig { rates: [11, 1, 1, 1], period: 27, is_staggered: true, habit: :reports },
-      [Pause { from: 0, to: 244 }, Pause { from: 254, to: 324 }],
-    ),
-    (
-      Rig { rates: [1, 36, 1, 1], period: 30, is_staggered: true, habit: :reprints },
-      [Pause { from: 27, to: 93 }],
-    ),
-  )
-
-  end = pauses[pauses.size - 1].to
-  rig.watch_healthy(pauses, end + 300, (second, gauges) => {
-    if second >= end + 240 { expect letters(gauges) == "oooo" }
-  })
-}
-
-test "a long silence at the start isn't taken for the length of a later pause" {
-  rig = Rig { rates: [1, 1, 1, 1], period: 26, is_staggered: false, habit: :falls_silent }
-  pauses = [Pause { from: 0, to: 182 }, Pause { from: 234, to: 294 }]
-  rig.watch_healthy(pauses, 500, (second, gauges) => {
-    if second >= 450 { expect letters(gauges) == "oooo" }
-  })
-}
-
-// The panels report in turn.
-fn expect_no_flag(rates: [Brightness; 4], period: SlowInterval, habit: Habit, times: [(Int, Int)]) {
-  rig = Rig { rates, period, is_staggered: true, habit }
-  pauses = times.map(((from, to)) => Pause { from, to })
-  rig.watch_healthy(pauses, 800, (_, gauges) => { expect not has_flag(gauges) })
-}
-
-test "shares aren't learned from a few counts that are spread over a pause" {
-  expect_no_flag([1, 1, 2, 2], 2, :falls_silent, [(2, 62), (65, 125)])
-  expect_no_flag([1, 101, 1, 1], 19, :reports, [(1, 61), (62, 122)])
-}
-
-test "silent pauses with one report between them don't pass for a slow console" {
-  expect_no_flag([2, 7, 1, 1], 22, :falls_silent, [(8, 90), (112, 194), (204, 287)])
-}
-
-test "a leap that then stands still doesn't show that counting went on" {
-  expect_no_flag([3, 30, 10, 30], 30, :reports, [(428, 531), (560, 620)])
-}
-
-test "a panel that's too dim to show a short pause doesn't rule one out" {
-  rig = Rig { rates: [18, 1, 3, 184], period: 9, is_staggered: true, habit: :reprints }
-  rig.watch_healthy([Pause { from: 23, to: 43 }], 300, (second, gauges) => {
-    if second >= 200 { expect letters(gauges) == "oooo" }
-  })
-}
-
-test "a console that prints some totals twice isn't taken to be pausing" (
-  rate: FullBrightness,
-  read_every: Interval,
-) {
-  watch(
-    3,
-    300,
-    (number, second) => {
-      read_at = 10 * second / (10 + read_every) * (10 + read_every)
-      rate * (2 * read_at - if number == 2 { max(read_at - 2000, 0) } else { 0 }) / 20
-    },
-    (second, gauges) => {
-      if 120 <= second <= 200 { expect letters(gauges) == "ooo" }
-      if second >= 230 { expect letters(gauges) == "ooL" }
-    },
-  )
-}
-
-// These are bright enough for a fault to show in a few seconds.
-type FullBrightness = Int where 100 <= it <= 300
-
-test "a panel that halves or stops is soon LOW, and alone, and a pause doesn't hide it" (
-  rates: [FullBrightness; 4],
-  period: Interval,
-  is_staggered: Bool,
-  stops: Bool,
-  fault_at: Second,
-  pause_after: Second,
-  longer_by: Second,
-) {
-  rig = Rig {
-    rates: [rates[0], rates[1], rates[2], rates[3]],
-    period,
-    is_staggered,
-    habit: :reports,
-  }
-
-  fault = 150 + fault_at
-  pause = Pause { from: fault + pause_after, to: fault + pause_after + 60 + longer_by }
-  allowed = if period == 1 { 20 } else { max(60, 4 * period) }
-  watch(
-    4,
-    pause.to + 300,
-    (number, second) => rig.total(number, second, [pause], (panel, time) => {
-      lost = if panel == 2 { rates[panel] * max(time - fault, 0) } else { 0 }
-      rates[panel] * time - if stops { lost } else { lost / 2 }
-    }),
-    (second, gauges) => {
-      expect not has_flag(gauges.filter(gauge => gauge.name != "2"))
-      if fault + allowed <= second + 1 <= pause.from or second + 1 >= pause.to + 2 * allowed {
-        expect letters(gauges) == "ooLo"
-      }
-    },
-  )
-}
-
 test "two panels of three that stand still are flagged" {
-  watch(
+  watch_gauges(
     3,
     300,
     (number, second) => 100 * if number == 0 { second } else { min(second, 100) },
@@ -412,7 +136,7 @@ test "two panels of three that stand still are flagged" {
 }
 
 test "a dead panel is flagged while half of the panels are silent but not yet stale" {
-  watch(
+  watch_gauges(
     4,
     400,
     (number, second) => {
@@ -432,7 +156,7 @@ test "however many panels fall silent, a fault among the rest is flagged" (
   fault_at: Second,
   stale_minutes: Interval,
 ) {
-  watch(
+  watch_gauges(
     3 + Int(silent) % 7,
     420,
     (number, second) => {
@@ -447,7 +171,7 @@ test "however many panels fall silent, a fault among the rest is flagged" (
 }
 
 test "a restart before there's a rate is no spike, though the counter was near the top" {
-  watch(
+  watch_gauges(
     3,
     200,
     (number, second) => 100 * second + if number == 2 and second < 2 { 4_100_000_000 } else { 0 },
@@ -460,7 +184,7 @@ test "a restart before there's a rate is no spike, though the counter was near t
 
 // These consoles print their totals every second, but read the panels less often.
 test "a panel that's read every ten seconds gets its rate back after a standstill" {
-  watch(
+  watch_gauges(
     3,
     400,
     (number, second) => {
@@ -475,7 +199,7 @@ test "a panel that's read every ten seconds gets its rate back after a standstil
 }
 
 test "a restart doesn't raise the rate of a panel that's read every ten seconds" {
-  watch(
+  watch_gauges(
     1,
     200,
     (_, second) => 100 * (second / 10 * 10) + if second < 110 { 20_003 } else { -10_500 },
@@ -494,7 +218,7 @@ test "however often each total is printed, a rate is never too high, and comes b
   standstill: Second,
   restarts: Bool,
 ) {
-  watch(
+  watch_gauges(
     1,
     standstill + 300,
     (_, second) => {
@@ -527,7 +251,7 @@ test "a restart that loses much of a silence's counts never lowers the rate or r
   from = period * (3 + silent_after / period / 4)
   to = from + period * (3 + missed * missed / period + 1)
   restart_at = from + ((to - from) * (50 + lost_percent / 4)).ceil_div(100)
-  watch(
+  watch_gauges(
     3,
     to + 200,
     (number, second) => {
@@ -544,83 +268,6 @@ test "a restart that loses much of a silence's counts never lowers the rate or r
   )
 }
 
-test "counters that are reset between runs are still compared as they pass their old totals" {
-  rig = Rig { rates: [100; 4], period: 15, is_staggered: each(true, false), habit: :reports }
-  watch(
-    4,
-    700,
-    (number, second) => {
-      total = try rig.total(number, second, [Pause { from: 200, to: 300 }], (_, time) => 100 * time)
-      if second < 250 { total + 7 } else { total - 20_000 }
-    },
-    (second, gauges) => {
-      expect not has_flag(gauges)
-      if second >= 420 { expect letters(gauges) == "oooo" }
-    },
-  )
-}
-
-// What a healthy session of 200 seconds leaves.
-fn learned(rates: [Int]) -> Memory {
-  var detector = Detector.new(Settings {}, 5.0)
-  detector.watch(rates.size, 200, (number, second) => rates[number] * second, (_, _) => {})
-  detector.memory(200s, Moment.epoch())
-}
-
-test "a later session flags no healthy panel, whenever it pauses, and doesn't learn again" (
-  rig: Rig,
-  stops_at: Second,
-  longer_by: Second,
-) {
-  pause = Pause { from: stops_at / 2, to: stops_at / 2 + 60 + longer_by }
-  earlier = learned(rig.rates.map(rate => Int(rate)))
-  var detector = Detector.new(rig.settings(), 5.0, earlier)
-  detector.watch(
-    4,
-    pause.to + 300,
-    (number, second) => rig.total(
-      number,
-      second,
-      [pause],
-      (panel, time) => rig.rates[panel] * time,
-    ),
-    (second, gauges) => {
-      expect not has_flag(gauges) and not gauges.any(gauge => gauge.state is :live(_, :learning))
-      if second >= pause.to + 240 { expect letters(gauges) == "oooo" }
-    },
-  )
-
-  for number, known in detector.memory(1h, Moment.epoch()).panels {
-    expect known.usual.counts > earlier.panels[number].usual.counts
-  }
-}
-
-test "a pause before the brightest panel's first rise in a session doesn't get it flagged" {
-  (rig, pause) = each(
-    (
-      Rig { rates: [1, 1, 101, 1], period: 1, is_staggered: false, habit: :reports },
-      Pause { from: 0, to: 61 },
-    ),
-    (
-      Rig { rates: [2, 1, 1, 42], period: 5, is_staggered: true, habit: :reprints },
-      Pause { from: 1, to: 63 },
-    ),
-  )
-
-  var detector = Detector.new(Settings {}, 5.0, learned(rig.rates.map(rate => Int(rate))))
-  detector.watch(
-    4,
-    100,
-    (number, second) => rig.total(
-      number,
-      second,
-      [pause],
-      (panel, time) => rig.rates[panel] * time,
-    ),
-    (_, gauges) => { expect not has_flag(gauges) },
-  )
-}
-
 test "a fault between sessions is flagged alone and never learned, however the sessions go" (
   period: Interval,
   is_staggered: Bool,
@@ -633,7 +280,8 @@ test "a fault between sessions is flagged alone and never learned, however the s
   var earlier = healthy
   for (begins_at, seconds) in sessions {
     var detector = Detector.new(rig.settings(), 5.0, earlier)
-    detector.watch(
+    watch_detector(
+      edit detector,
       4,
       begins_at + 2 * seconds,
       (number, second) => rig.total(
@@ -666,7 +314,8 @@ test "the first healthy panel to be measured in a session isn't flagged with a f
   (period, faulty, rate) = (each(14, 15, 20), each(0..4), each(0, 50))
   rig = Rig { rates: [100; 4], period, is_staggered: true, habit: :reprints }
   var detector = Detector.new(rig.settings(), 5.0, learned([100; 4]))
-  detector.watch(
+  watch_detector(
+    edit detector,
     4,
     100,
     (number, second) => rig.total(
@@ -685,7 +334,8 @@ test "the first healthy panel to be measured in a session isn't flagged with a f
 test "a fault isn't learned from a silence at the start of a session" {
   healthy = learned([100; 3])
   var detector = Detector.new(Settings {}, 5.0, healthy)
-  detector.watch(
+  watch_detector(
+    edit detector,
     3,
     300,
     (number, second) => if 1 < second < 110 { none } else { [100, 100, 50][number] * second },
@@ -697,7 +347,8 @@ test "a fault isn't learned from a silence at the start of a session" {
 
 test "a panel that's dead from the start of a session doesn't keep the others from being judged" {
   var detector = Detector.new(Settings {}, 5.0, learned([100; 3]))
-  detector.watch(
+  watch_detector(
+    edit detector,
     3,
     60,
     (number, second) => [100, 100, 0][number] * second,
@@ -715,29 +366,33 @@ test "a share stays known under a longer window" {
   var earlier = learned([100; 3])
   for _ in 0..2 {
     var detector = Detector.new(Settings { window: 10m }, 5.0, earlier)
-    detector.watch(3, 120, (number, second) => [100, 100, 50][number] * second, (_, _) => {})
+    watch_detector(
+      edit detector,
+      3,
+      120,
+      (number, second) => [100, 100, 50][number] * second,
+      (_, _) => {},
+    )
     expect letters(detector.review(121s)) == "ooL"
     earlier = detector.memory(121s, Moment.epoch())
   }
 }
 
-fn names(gauges: [Gauge]) -> Text { gauges.map(gauge => gauge.name).join(" ") }
-
 test "remembered panels keep their order, and relearning removes those that haven't reported" {
   var detector = Detector.new(Settings {}, 5.0, learned([100; 3]))
-  expect names(detector.review(0s)) == "0 1 2"
+  expect names_of(detector.review(0s)) == "0 1 2"
   for name in ["new", "2", "0"] { detector.read(Reading { panel: name, total: 5 }, 1s) }
 
   // A total that's taken back is no report.
   before = detector.snapshot("1")
   detector.read(Reading { panel: "1", total: 5 }, 1s)
   detector.restore(before)
-  expect names(detector.review(2s)) == "0 1 2 new"
+  expect names_of(detector.review(2s)) == "0 1 2 new"
 
   detector.relearn(2s)
   detector.read(Reading { panel: "0", total: 9 }, 20s)
   gauges = detector.review(40s)
-  expect names(gauges) == "0 2 new" and letters(gauges) == "-SS"
+  expect names_of(gauges) == "0 2 new" and letters(gauges) == "-SS"
   expect detector.memory(40s, Moment.epoch()).panels
     .all(known => known.usual == Usual {} and not known.is_known)
 }
@@ -785,7 +440,7 @@ test "a dropped panel leaves the rows and the memory, whether or not it has repo
   for name in ["typo", "new", "2"] { detector.read(Reading { panel: name, total: 5 }, 1s) }
   for name in ["new", "3", "0"] { detector.read(Reading { panel: name, total: 9 }, 20s) }
   detector.drop_panels(stale_names(detector.review(40s)), 40s)
-  expect names(detector.review(40s)) == "0 3 new"
+  expect names_of(detector.review(40s)) == "0 3 new"
   expect detector.memory(40s, Moment.epoch()).panels.map(known => known.name) == ["0", "3", "new"]
 }
 
@@ -839,7 +494,8 @@ test "however often panels are dropped, the others' gauges and shares are as if 
 
 test "a late panel that reports late in the next session has kept up with its twin" {
   var first = Detector.new(Settings {}, 5.0)
-  first.watch(
+  watch_detector(
+    edit first,
     4,
     700,
     (number, second) => {
@@ -850,7 +506,8 @@ test "a late panel that reports late in the next session has kept up with its tw
   )
 
   var next = Detector.new(Settings {}, 5.0, first.memory(700s, Moment.epoch()))
-  next.watch(
+  watch_detector(
+    edit next,
     4,
     500,
     (number, second) => {
@@ -913,7 +570,7 @@ test "a replacement of any brightness gets no healthy panel flagged, and hides n
 
     for gauge in gauges { expect has_flag([gauge]) == (gauge.name == "2") }
     if second >= back_at + 300 {
-      expect names(gauges) == "0 2 3 1" and letters(gauges) == "oLoo"
+      expect names_of(gauges) == "0 2 3 1" and letters(gauges) == "oLoo"
     }
   }
 }

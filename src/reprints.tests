@@ -1,5 +1,5 @@
 // Drawn lives of a panel, with old output drawn among its reports.
-import ./detector { Detector, Gauge }
+import ./detector { Detector }
 import ./panel { Settings }
 import ./pattern { Reading, Total }
 import ./pretend { Form, history }

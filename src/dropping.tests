@@ -1,12 +1,15 @@
-// What becomes of a dropped panel when the console prints its name again.
-import ./panel
-import ./pattern { Total }
+// Dropping a panel: what becomes of the others, and of it if the console prints its name again.
+import ./detector { Detector, Gauge, stale_names }
+import ./memory { Memory }
+import ./panel { Settings }
+import ./pattern { Reading, Total }
 import ./playback { Playback, drop_keys, relearn_keys }
 import ./pretend { Form }
 import ./reports { report, steady }
-import ./session { Settings }
+import ./rig { Brightness, Pause, Rig, Second, has_flag, learned, letters, names_of }
+import ./session
 
-const short_window = Settings { panels: panel.Settings { window: 6s } }
+const short_window = session.Settings { panels: Settings { window: 6s } }
 
 fn has_no_gauge(playback: Playback) -> Bool {
   playback.rows()[0].starts_with("Waiting for a line like")
@@ -136,4 +139,95 @@ test "a replacement has only its own rate and counts, however its lines end, and
   expect has_no_gauge(playback)
   expect final_counts(edit playback)
     == 2 * rate * (readings - 2) + if is_next_session { 0 } else { 1900 }
+}
+
+test "a dropped panel leaves the rows and the memory, whether or not it has reported" {
+  var detector = Detector.new(Settings {}, 5.0, learned([100; 4]))
+  for name in ["typo", "new", "2"] { detector.read(Reading { panel: name, total: 5 }, 1s) }
+  for name in ["new", "3", "0"] { detector.read(Reading { panel: name, total: 9 }, 20s) }
+  detector.drop_panels(stale_names(detector.review(40s)), 40s)
+  expect names_of(detector.review(40s)) == "0 3 new"
+  expect detector.memory(40s, Moment.epoch()).panels.map(known => known.name) == ["0", "3", "new"]
+}
+
+// How many of four panels go on reporting.
+type Survivors = Int where 1 <= it <= 3
+
+test "however often panels are dropped, the others' gauges and shares are as if none had been" (
+  rig: Rig,
+  survivors: Survivors,
+  last_reports: [Second; 4],
+  fault_at: Second,
+  stops_at: Second,
+  length: Second,
+  is_remembered: Bool,
+) {
+  earlier = if is_remembered { learned(rig.rates.map(rate => Int(rate))) } else { Memory {} }
+  var whole = Detector.new(rig.settings(), 5.0, earlier), pruned = copy whole
+  pauses = [Pause { from: stops_at, to: stops_at + length / 2 }]
+  for second in 0..400 {
+    for number in 0..4 {
+      if number >= survivors and second >= last_reports[number] { continue }
+      total = rig.total(number, second, pauses, (panel, time) => {
+        rig.rates[panel] * (2 * time - if panel == 0 { max(time - fault_at, 0) } else { 0 }) / 2
+      }) else continue
+
+      whole.read(Reading { panel: "{number}", total }, 1s * second)
+      pruned.read(Reading { panel: "{number}", total }, 1s * second)
+    }
+
+    now = 1s * second + 500ms
+    var gone = stale_names(pruned.review(now))
+    gone.retain(name => name.to_int() is some(n) and n >= survivors and second >= last_reports[n])
+    pruned.drop_panels(gone, now)
+
+    all_gauges = whole.review(now)
+    gauges = pruned.review(now)
+    for gauge in gauges {
+      // One that's left alone has no share to learn.
+      was_learning = gauges.size == 1
+        and gauge.state is :live(rate, :alone)
+        and all_gauges.has(Gauge { ..gauge, state: :live(rate, :learning) })
+      expect (all_gauges.has(gauge) or was_learning) and not gone.has(gauge.name)
+    }
+
+    all_known = whole.memory(now, Moment.epoch()).panels
+    expect pruned.memory(now, Moment.epoch()).panels.all(known => all_known.has(known))
+  }
+
+  expect pruned.review(400s).size == survivors
+}
+
+test "a replacement of any brightness gets no healthy panel flagged, and hides no fault" (
+  rig: Rig,
+  new_rate: Brightness,
+  away: Second,
+  never_reported: Bool,
+) {
+  var detector = Detector.new(rig.settings(), 5.0, learned([100; 4]))
+  silent_from = if never_reported { 0 } else { 150 }
+  dropped_at = silent_from + rig.settings().stale_after.seconds()
+  back_at = dropped_at + 1 + away
+  for second in 0..back_at + 320 {
+    for number in 0..4 {
+      if number == 1 and silent_from <= second < back_at { continue }
+      total = rig.total(number, second, [], (panel, time) => match panel {
+        1 if second >= back_at => new_rate * time
+        2 => 50 * time
+        else => 1_000_000 + 100 * time
+      }) else continue
+
+      detector.read(Reading { panel: "{number}", total }, 1s * second)
+    }
+
+    now = 1s * second + 500ms
+    gauges = detector.review(now)
+    if second == dropped_at { detector.drop_panels(stale_names(gauges), now) }
+    if second < 150 { continue }
+
+    for gauge in gauges { expect has_flag([gauge]) == (gauge.name == "2") }
+    if second >= back_at + 300 {
+      expect names_of(gauges) == "0 2 3 1" and letters(gauges) == "oLoo"
+    }
+  }
 }

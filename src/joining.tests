@@ -1,6 +1,10 @@
 // Panels that join a detector whose shares are already known.
+import ./detector { Detector, stale_names }
+import ./panel { Settings }
+import ./pattern { Reading }
 import ./playback { Playback }
 import ./reports { status_line }
+import ./rig { has_flag, letters, watch_detector }
 
 // A and C count 10 a second, with a chance dip of 2.1σ after this second.
 fn dim_pair(second: Int, dips_after: Int) -> Text {
@@ -27,4 +31,53 @@ test "a chance dip doesn't get a bright panel that joins late flagged, but its o
   expect playback.says("B", "LOW")
     and not playback.was_flagged("A")
     and not playback.was_flagged("C")
+}
+
+test "a late panel that reports late in the next session has kept up with its twin" {
+  var first = Detector.new(Settings {}, 5.0)
+  watch_detector(
+    edit first,
+    4,
+    700,
+    (number, second) => {
+      if number < 2 { return 10 * second - 2 * (second - 600).clamp(0, 30) }
+      if second >= 600 { 3000 * second } else { none }
+    },
+    (_, gauges) => { expect not has_flag(gauges) },
+  )
+
+  var next = Detector.new(Settings {}, 5.0, first.memory(700s, Moment.epoch()))
+  watch_detector(
+    edit next,
+    4,
+    500,
+    (number, second) => {
+      if number == 3 and second < 400 { none } else { [10, 10, 3000, 3000][number] * second }
+    },
+    (second, gauges) => {
+      expect not has_flag(gauges)
+      if second == 500 { expect letters(gauges) == "oooo" }
+    },
+  )
+}
+
+test "a chance dip doesn't get a bright replacement flagged" {
+  var detector = Detector.new(Settings {}, 5.0)
+  for second in 0..=600 {
+    dim = 10_000 + 10 * second - 3 * (second - 210).clamp(0, 5)
+    for name in ["A", "C"] {
+      detector.read(Reading { panel: name, total: dim }, 1s * second)
+    }
+
+    if second <= 100 or second >= 200 {
+      total = if second <= 100 { 10_000 + 100 * second } else { 1 + 100 * (second - 200) }
+      detector.read(Reading { panel: "B", total }, 1s * second)
+    }
+
+    now = 1s * second + 500ms
+    gauges = detector.review(now)
+    if second == 135 { detector.drop_panels(stale_names(gauges), now) }
+    expect not has_flag(gauges)
+    if second >= 400 { expect letters(gauges) == "ooo" }
+  }
 }

@@ -1,8 +1,11 @@
-// Drawn lives of a panel, with old output drawn among its reports.
+// Old totals that are printed among the live ones, which change no rate or age.
 import ./detector { Detector }
 import ./panel { Settings }
 import ./pattern { Reading, Total }
+import ./playback { Playback, Reviews }
 import ./pretend { Form, history }
+import ./reports { is_flagged, report, restarting, steady }
+import ./rig { Brightness, Interval, Second, letters, watch_gauges }
 
 type Seconds = Int where 1 <= it <= 40
 type Phase = counting(Seconds) | standing(Seconds) | silent(Seconds) | restart
@@ -168,4 +171,154 @@ test "a backward history just after a report doesn't hide a restarted panel's ne
   expect_truth(:restarts_and_dies, 0, (second, so_far) => {
     (if second == 79 { so_far.reversed() } else { [] }, 101)
   })
+}
+
+// This console prints its totals every second, but reads the panels less often.
+test "a panel that's read every ten seconds gets its rate back after a standstill" {
+  watch_gauges(
+    3,
+    400,
+    (number, second) => {
+      read_at = second / 10 * 10
+      100 * if number == 2 { min(read_at, 100) + max(read_at - 200, 0) } else { read_at }
+    },
+    (second, gauges) => {
+      expect gauges[2].restart_age is none
+      if second >= 280 { expect letters(gauges) == "ooo" }
+    },
+  )
+}
+
+test "however often each total is printed, a rate is never too high, and comes back" (
+  rate: Brightness,
+  period: Interval,
+  prints_each: Interval,
+  standstill: Second,
+  restarts: Bool,
+) {
+  watch_gauges(
+    1,
+    standstill + 300,
+    (_, second) => {
+      if second % period % prints_each != 0 { return none }
+      read_at = second / period * period
+      before = if restarts and read_at > 100 { 0 } else { 1_000_000 + rate * min(read_at, 100) }
+      before + rate * max(read_at - 100 - standstill, 0)
+    },
+    (second, gauges) => {
+      shown = if gauges[0].state is :live(found, _) { found.value } else { 0.0 }
+
+      // Totals don't show when a standstill's first counts came, so they may leave the window late.
+      is_leaving = standstill > 0 and 55 <= second - 100 - standstill <= 65 + 2 * period
+      expect shown < F64(rate) * (1.001 + if is_leaving { F64(period) / 55.0 } else { 0.0 })
+      if second >= standstill + 240 { expect shown > F64(rate) * 0.999 }
+      if not restarts { expect gauges[0].restart_age is none }
+    },
+  )
+}
+
+// Panels A and B are steady, and C has this total.
+fn with_c(second: Int, total: Int) -> Text { report([steady(second), steady(second), total]) }
+
+fn unplugged(second: Int) -> Text {
+  report([steady(second); 3], if second <= 100 { "A B C" } else { "A B" })
+}
+
+fn restarted(second: Int) -> Text { with_c(second, restarting(second)) }
+
+// Prints `live` at each second up to 200, and `again` half a second later, which is given the lines
+// so far. `look` gets the rows a quarter of a second after that, and A and B have to stay healthy.
+fn watch_reprints(live: fn(Int) -> Text, again: fn(Int, [Text]) -> Text, look: fn(Int, [Text])) {
+  var playback = Playback.new(columns: 90, rows: 12, reviews: Reviews { period: 1s, first: 750ms })
+  lines = List.filled_by(201, live)
+  for second in 0..=200 {
+    playback.play(1s * second + 750ms, ms => match ms % 1000 {
+      0 => lines[second]
+      500 => again(second, lines[..=second])
+      else => ""
+    })
+
+    rows = playback.rows()
+    if second >= 2 { expect is_healthy(rows[0]) and is_healthy(rows[1]) }
+    look(second, rows)
+  }
+}
+
+fn history_at(seconds: [Int], second: Int, lines: [Text]) -> Text {
+  if seconds.has(second) { lines.join("") } else { "" }
+}
+
+fn is_healthy(row: Str) -> Bool { row[1..].starts_with(" 100.0 ±") and not is_flagged(row) }
+
+test "a history doesn't put off an unplugged panel's going stale" {
+  watch_reprints(
+    unplugged,
+    (second, lines) => history_at([120], second, lines),
+    (second, rows) => {
+      expect not is_flagged(rows[2])
+      if second == 135 { expect rows[2].starts_with("C - STALE for 35s") }
+      if second == 199 { expect rows[2].starts_with("C - STALE for 1m39s") }
+    },
+  )
+}
+
+test "two histories don't bring a stale panel back" {
+  watch_reprints(
+    unplugged,
+    (second, lines) => history_at([140, 150], second, lines),
+    (second, rows) => {
+      if second >= 130 { expect rows[2].starts_with("C - STALE") }
+      if second == 155 {
+        expect rows[2].starts_with("C - STALE for 55s")
+        expect rows[2].ends_with("▄{"·".repeat(11)}")
+      }
+    },
+  )
+}
+
+test "a history just after a restart leaves the rate as it was" {
+  (printings, due): (List<Int>, Int) = each(([105], 115), ([103, 107, 111], 121))
+  watch_reprints(
+    restarted,
+    (second, lines) => history_at(printings, second, lines),
+    (second, rows) => {
+      if second >= 2 { expect is_healthy(rows[2]) }
+      if second == due { expect rows[2].contains("restarted") }
+    },
+  )
+}
+
+test "a total that stands still is flagged and isn't stale, with a history or without" {
+  watch_reprints(
+    second => with_c(second, steady(min(second, 100))),
+    (second, lines) => history_at([140], second, lines),
+    (second, rows) => {
+      expect not rows[2].contains("STALE")
+      if second >= 114 { expect rows[2].contains("LOW") }
+      if second >= 169 { expect rows[2].starts_with("C 0.000 ") }
+    },
+  )
+}
+
+test "one old line doesn't make a silent panel's age younger" {
+  watch_reprints(
+    unplugged,
+    (second, lines) => if second == 120 { lines[50] } else { "" },
+    (second, rows) => {
+      if second == 135 { expect rows[2].starts_with("C - STALE for 35s") }
+    },
+  )
+}
+
+test "saved totals at the start aren't counts" {
+  saved = "last saved: {report([1000, 1000, 4000])}"
+  watch_reprints(
+    second => if second == 0 { saved } else { report([steady(second); 3]) },
+    (_, _) => "",
+    (second, rows) => {
+      if second == 1 { expect rows.all(row => row.contains("measuring")) }
+      if second >= 2 { expect rows.all(is_healthy) }
+      if second == 120 { expect rows.all(row => row.contains(" ok ")) }
+    },
+  )
 }

@@ -1,9 +1,7 @@
-// What the gauges say when a console is interrupted: healthy panels raise no alarm, and faults do.
-import ./panel
+// Lines that are redrawn, stall or never end, whose totals still give the true rates and ages.
 import ./playback { Playback, watch_rows }
 import ./reports { is_flagged, names, rate_in, report, status_line, steady }
 import ./rig { Interval }
-import ./session { Settings }
 
 test "a status line that's redrawn isn't stale, and its last report has its true age" {
   watch_rows(
@@ -139,40 +137,5 @@ test "a history that ends with a status line leaves a silent panel's age as it w
       if second < 70 { expect rate_in(rows[2]) == 100.0 }
       if second >= 70 { expect rows[2].contains("STALE for {second - 40}s") }
     },
-  )
-}
-
-// C reports 10,000 at 100 s and falls silent. It restarts, and is back at 300 s with 12,000.
-fn replugged(second: Int, later_rate: Int) -> Text {
-  if 100 < second < 300 { return report([steady(second); 2], "A B") }
-
-  own = if second <= 100 { 100 * second } else { 12_000 + later_rate * (second - 300) }
-  report([steady(second), steady(second), own])
-}
-
-test "a panel that restarted while it was unplugged comes back at its rate" {
-  watch_rows(
-    400,
-    second => replugged(second, 100),
-    (second, rows) => {
-      expect not rows.any(is_flagged)
-      if rate_in(rows[2]) is some(rate) { expect 98.0 <= rate <= 102.0 }
-      if second >= 300 { expect not rows[2].contains("STALE") }
-      if second >= 309 { expect rate_in(rows[2]) == 100.0 }
-    },
-    Settings { panels: panel.Settings { stale_after: each(30s, 5m) } },
-  )
-}
-
-test "a panel that comes back faulty is LOW in the reports that follow" {
-  watch_rows(
-    400,
-    second => replugged(second, 10),
-    (second, rows) => {
-      if second < 319 { return }
-      expect rows[0].contains(" ok ") and rows[1].contains(" ok ")
-      expect rate_in(rows[2]) == 10.0 and rows[2].contains("LOW")
-    },
-    Settings { panels: panel.Settings { stale_after: each(30s, 5m) } },
   )
 }

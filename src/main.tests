@@ -274,6 +274,17 @@ fn sums_of(name: Str) -> Text {
   "{rows.size} rows, {rows.sum(cells => cells[0])} in {rows.sum(cells => cells[1]).to_fixed(3)}"
 }
 
+test "a console that doesn't exist still makes a session" {
+  with_machine(() => {
+    Exec.only_scripts = true
+    expect start_command("--run run daq", has_terminal: true).wait_for_exit(5s) == 127
+    expect read_file("run/counts.csv") == "time,panel,counts,seconds\n"
+    expect read_file("run/events.csv")?.lines() is some([heading, _, _])
+      and heading == "time,panel,event"
+    expect saved_lines("", "events") == ["began", "ended"]
+  })
+}
+
 test "nothing is written without --run" {
   with_console(three_panels(70), "", app => {
     expect app.wait_for_exit(80s) == 7

@@ -48,3 +48,9 @@ test "typing dim while scrolled back drops no panel, and nor does d until y foll
   expect playback.gauge("B").is_empty() and playback.says("A", "ok") and playback.says("C", "ok")
   expect playback.times_of("B", "dropped") == [142s]
 }
+
+test "a y that's pasted confirms nothing" {
+  var playback = Playback.of_run()
+  expect playback.press("{menu_key}r\u{1b}[200~y\u{1b}[201~") == "ry".bytes
+  expect playback.screen().contains("Ctrl-] menu") and playback.times_of("", "relearn").is_empty()
+}

@@ -1,6 +1,6 @@
 // The lines that whole sessions give, with no disk.
 import ./playback { Playback, Reviews }
-import ./reports { lines_of, restarting, status_line, steady }
+import ./reports { lines_of, report, restarting, status_line, steady }
 import ./session { Settings }
 
 const start = Moment.from_seconds(1_799_388_000)  // 2027-01-08T06:00:00Z
@@ -130,4 +130,14 @@ test "a fault that passes leaves its lines, even if there's no room for its gaug
   for name in ["A", "B"] {
     expect lines_of(name, all.events) == ["measuring", "learning", "ok"]
   }
+}
+
+test "a name keeps its case, and is whole in the rows though its gauge cuts it short" {
+  names = "a A queens-chamber-north-wall"
+  var playback = Playback.of_run()
+  playback.play_seconds(10s, second => report([100 * second, 200 * second, 300 * second], names))
+  playback.finish()
+  expect playback.rows().map(row => "{row.cut(' ').0}") == ["a", "A", "queens-chamber-nort…"]
+  expect playback.session.layout.gauge_rows == view.border_rows + 3
+  expect names.words().map(name => playback.counts(name)) == [900, 1800, 2700]
 }

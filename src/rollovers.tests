@@ -1,4 +1,4 @@
-// Counters that roll over after their rate has changed.
+// Counters that roll over after their rate has changed, or before it's known.
 import random
 import ./panel { Panel, Settings }
 import ./playback { Playback }
@@ -53,6 +53,19 @@ test "a rollover soon after a pause loses nothing" {
     expect not playback.was_flagged(name) and playback.times_of(name, "restarted").is_empty()
     expect playback.counts(name) == 219_000
   }
+}
+
+// A sixteenth of the way round is 4,096 counts.
+test "before there's a rate, only a short way round is a rollover" {
+  var playback = Playback.of_run()
+  playback.play_seconds(30s, second => {
+    report([4000, 5000].map(rate => (62_000 + rate * second) % 65_536), "A B")
+  })
+
+  playback.finish()
+  expect playback.times_of("A", "restarted").is_empty() and playback.counts("A") == 116_000
+  expect playback.times_of("B", "restarted") is [at] and 5s <= at <= 8s
+  expect playback.rate("A") == 4000.0 and playback.rate("B") == 5000.0
 }
 
 table Cadence | period: Duration {

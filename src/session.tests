@@ -124,6 +124,13 @@ test "PgDn scrolls forward, and Esc leaves the menu without reaching the console
   expect playback.press("r") == "r".bytes
 }
 
+test "the menu scrolls back through 10,000 lines, and no further" {
+  var playback = Playback.new()
+  playback.print(List.filled_by(12_000, n => "{n + 1}").join("\r\n"))
+  expect playback.press(menu_key + "\u{1b}[5~".repeat(600)).is_empty()
+  expect top_console_line(playback.session) == "1980"
+}
+
 test "no key is swallowed" {
   start = each("", "\u{1b}", "\u{1b}O", "\u{1b}[", "\u{1b}[1;2", "\u{1b}[1;9", "\u{1b}[99")
   last = u8(each(0x20..=0xff))

@@ -80,13 +80,47 @@ def the_console_gets_open_files():
     assert finish(pid, terminal)[0] == 0
 
 
+def the_console_gets_the_variables_that_suit_its_own_terminal():
+    outside = dict(TERM="tmux-256color", LINES="99", COLUMNS="99", DAQ="on")
+    assert finish(*start("env > variables", prepare=lambda: os.environ.update(outside)))[0] == 0
+    inside = dict(line.rstrip("\n").partition("=")[::2] for line in open("variables"))
+    assert [inside.get(name) for name in outside] == ["xterm-256color", None, None, "on"]
+
+
+def is_running(pid):
+    try:
+        return open(f"/proc/{pid}/stat").read().split()[2] != "Z"
+    except OSError:
+        return False
+
+
+def stop_with_a_deaf_console(sent):
+    """Returns how long a console that ignores SIGHUP lasts once the wrapper has this signal."""
+    pid, terminal = start("trap '' HUP; echo $$ > console; echo ready; exec sleep 12")
+    read_until(terminal, b"ready")
+    console, sent_at = int(open("console").read()), time.monotonic()
+    os.kill(pid, sent)
+    while is_running(console):
+        time.sleep(0.01)
+    seconds = time.monotonic() - sent_at
+    assert finish(pid, terminal)[0] == -sent  # A shell gives 128 more than the signal's number.
+    return seconds
+
+
+def a_console_that_ignores_the_hang_up_is_killed():
+    assert 2 <= stop_with_a_deaf_console(signal.SIGTERM) < 3
+    assert stop_with_a_deaf_console(signal.SIGKILL) < 1
+
+
 try_cases(
     the_console_gets_the_terminal_modes,
     the_console_gets_open_files,
+    the_console_gets_the_variables_that_suit_its_own_terminal,
     flood_of_readings,
     a_long_history_leaves_the_age_as_it_was,
     flood_of_noise,
     keys_get_through_a_flood,
     a_large_paste_arrives_whole,
     a_closed_terminal_hangs_up_on_the_console,
+    a_console_that_ignores_the_hang_up_is_killed,
 )

@@ -1,4 +1,5 @@
 // These tests run the real main on a simulated machine, with a scripted console.
+import codec
 import exec { Script, ScriptStep }
 import sim
 import time
@@ -7,6 +8,7 @@ import server/scenarios {
   CommandResult, HostProcess, becomes_true, main_host, read_file, read_file_bytes, run_command,
   set_disk_fault, start_command, wait, write_file,
 }
+import ./memory { Memory }
 import ./playback { drop_keys, relearn_keys }
 import ./reports { lines_of, row_of, status_line, steady, usual_share_in }
 
@@ -329,6 +331,26 @@ test "a panel that fails between sessions is LOW by its old share until r is pre
 
     expect saved_lines("", "events").count(event => event == "relearn") == 1
     for file in ["counts", "events"] { expect read_file("run/{file}.csv")?.count("time,") == 1 }
+  })
+}
+
+// The shares.bin that an earlier build left after `three_panels(200)`, in real time.
+const earlier_shares = "8b00b4ee815313a304df30ff878a962df0414184b83c945c5cab7ae2e20000000000000000e2c75fc168607b6140e20000000000806140e25a66c2b80258cb40011e28ff6f898f6406414284b83c945c5cab7ae2e2000000000000503de2c75fc168607b6140e20000000000806140e25a66c2b80258cb40011e28ff6f898f6406414384b83c945c5cab7ae2e2000000000000603de2c75fc168607b6140e20000000000806140e25a66c2b80258cb40011e28ff6f898f6406"
+
+test "a run that an earlier build kept is carried on, and is saved in the form that it reads" {
+  earlier = codec.from_hex(earlier_shares) else panic("it's hex")
+  expect Memory.decode(earlier)?.encode() == earlier
+
+  with_machine(() => {
+    write_file("run/shares.bin", earlier)
+    app = start_session(three_panels(40, 50))
+    wait(30s)
+    for index, status in [" ok ", " ok ", " LOW "] {
+      expect row(app, index + 1).contains(status) and usual_share_in(row(app, index + 1)) == 33.3
+    }
+
+    expect app.wait_for_exit(11s) == 7
+    expect read_file("run/events.csv")?.contains("learning") == false
   })
 }
 

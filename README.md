@@ -33,7 +33,7 @@ The options come first, and then the console's own command. Its exit code is pas
 | `--run DIR` | Keep the run in this folder, and carry on the one that's there. Without it, nothing is written. |
 
 In a pattern, `{panel}` is a name, `{count}` is a whole number such as 1234, 1,234 or 0x4d2, `*` is
-any one word, and a space is any run of blanks. Colors and the case of ASCII letters are ignored, and
+any one word, and a space is one or more blanks. Colors and the case of ASCII letters are ignored, and
 a line may hold several matches. A total can't run into a letter or another number (see Limits). If the
 pattern has a comma with no space after it, commas part columns and not thousands. For example:
 
@@ -65,7 +65,7 @@ command that's typed with the menu left open arrives whole. Each of these closes
 The ± is one standard deviation of counting noise. Each bar of a trend is a twelfth of the window,
 on a scale from 0, and a dot is a time with no measurement.
 
-The whole detector may be paused, as between runs. The reports in which it stopped and started are
+The whole detector may be paused for a while. The reports in which it stopped and started are
 left out of the shares, so a flag may wait for a report or two. If the panels have counted 100 a
 second for a window and one halves or stops, it's LOW within 20 seconds if they report each second,
 and within a window if they report in turn every 15 seconds.

@@ -4,7 +4,7 @@
 // land in the wrong slots. A change that all the panels share then seems to move their shares,
 // since each one's reports put it at a different time.
 import ./history
-import ./runs { Rise, Span }
+import ./stretches { Rise, Span }
 
 // In standard deviations. Noise seldom gets this far, and then it only puts off some learning.
 const least_change = 4.0

@@ -48,12 +48,12 @@ pub fn Doubt.is_kept_up(self) -> Bool { @latest_at - @since >= burst_time }
 pub type Counter {
   pub readonly total: Total,
   rollovers: List<Rollover>,
-  // The latest totals that were believed, from this run of the counter and earlier ones.
+  // The latest totals that were believed, from before any restart too.
   seen: Deque<Total>,
   pub readonly doubt: Doubt? = none,
-  // Where runs ended that this one hasn't passed yet. If a restart was really old output, the
-  // counter will pick up again from one of these, whose counts have been taken.
-  run_ends: List<Total> = [],
+  // The last total before each restart, until the counter passes it again. If a restart was really
+  // old output, the counter will pick up again from one of these, whose counts have been taken.
+  old_peaks: List<Total> = [],
   // Whether the current total was a leap. One that then stands still may not be counts at all, but
   // another after it is a surge.
   has_leapt: Bool = false,
@@ -123,7 +123,7 @@ pub fn Counter.read(edit self, total: Total, now: Duration, expected: F64?) -> S
   claim if total > old @total
       and old @doubt is none
       and not (old @seen).has(total)
-      and (old self).passes_no_run_end(total) {
+      and (old self).passes_no_old_peak(total) {
     not is_ordinary(total - old @total, expected) or result is :counted(_)
   }
 
@@ -150,7 +150,7 @@ pub fn Counter.read(edit self, total: Total, now: Duration, expected: F64?) -> S
       @doubt = doubt
     }
     :restarted if total < @total => {
-      @run_ends.push(@total)
+      @old_peaks.push(@total)
       @believe(total)
     }
     :counted(_) | :rolled_over(_) | :restarted | :skipped => {
@@ -184,8 +184,8 @@ pub fn Counter.put_off(edit self, total: Total, now: Duration) {
 // Has the next total judged as if none had been doubted.
 pub fn Counter.end_doubt(edit self) { @doubt = none }
 
-pub spec fn Counter.passes_no_run_end(self, total: Total) -> Bool {
-  every end in @run_ends { end > total }
+pub spec fn Counter.passes_no_old_peak(self, total: Total) -> Bool {
+  every peak in @old_peaks { peak > total }
 }
 
 spec fn has_doubted_for(doubt: Doubt?, now: Duration, time: Duration) -> Bool {
@@ -255,7 +255,11 @@ fn Counter.judge(self, total: Total, now: Duration, expected: F64?) -> Step {
     }
 
     if is_believed {
-      return if @run_ends.any(end => @total < end <= total) { :skipped } else { :counted(counts) }
+      return if @old_peaks.any(peak => @total < peak <= total) {
+        :skipped
+      } else {
+        :counted(counts)
+      }
     }
 
     if is_new and is_settled { return :skipped }
@@ -323,7 +327,7 @@ fn is_leap(counts: Total, expected: F64?) -> Bool {
 fn Counter.believe(edit self, total: Total) {
   @total = total
   @doubt = none
-  @run_ends.retain(end => end > total)
+  @old_peaks.retain(peak => peak > total)
   @seen.push_back(total)
   if @seen.size > remembered_totals { @seen.pop_front() }
 }

@@ -38,8 +38,8 @@ test "old output that's mistaken for a restart isn't counted twice" {
 }
 
 test "a slow counter may go over the same totals after a restart" {
-  run = List.filled_by(21, n => Total(n))
-  expect steps(1.0, run + run[..14]).ends_with("1 ? ? ? ? ? restart ? ? ? ? ? 6 1 1")
+  totals = List.filled_by(21, n => Total(n))
+  expect steps(1.0, totals + totals[..14]).ends_with("1 ? ? ? ? ? restart ? ? ? ? ? 6 1 1")
 }
 
 test "a rollover loses no counts" {

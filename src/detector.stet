@@ -4,7 +4,7 @@ import ./memory { Memory, Remembered }
 import ./panel { Measured, Panel, Settings }
 import ./pattern { Reading }
 import ./pauses { Pauses }
-import ./runs { Edge, Span }
+import ./stretches { Edge, Span }
 import ./shares { Sample, Usual, Verdict }
 
 pub const trend_slots = 60
@@ -350,17 +350,19 @@ spec fn describes(gauge: Gauge, member: Member, now: Duration) -> Bool {
 fn Detector.pauses(self, now: Duration) -> Pauses {
   var latest_rises = List<Span?>()
   for member in @members {
-    if member.panel.stale_age(now) is none { latest_rises.push(member.panel.runs.latest_rise()) }
+    if member.panel.stale_age(now) is none {
+      latest_rises.push(member.panel.stretches.latest_rise())
+    }
   }
 
-  Pauses.new(@members.flat_map(member => member.panel.runs.steady_times()), latest_rises)
+  Pauses.new(@members.flat_map(member => member.panel.stretches.steady_times()), latest_rises)
 }
 
 // The slots from the window on in which the whole detector may have stopped or started. Each
 // panel's reports put that at a different time, so they're neither compared nor learned.
 fn Detector.blurred_slots(self, pauses: Pauses) -> Set<Int> {
   var blurred = Set<Int>()
-  beat = @members.filter_map(member => member.panel.runs.beat()).min() else 0s
+  beat = @members.filter_map(member => member.panel.stretches.beat()).min() else 0s
   for member in @members {
     slots = member.panel.history
     oldest = max(@window_start, member.panel.last_slot() - history.kept_slots)
@@ -381,7 +383,7 @@ fn Detector.blurred_slots(self, pauses: Pauses) -> Set<Int> {
 // standing total may be a `beat` old, going by the others.
 fn Detector.edges(self, member: Member, beat: Duration) -> List<Edge> {
   source = member.panel
-  if source.runs.beat() is not none or not member.was_known { return source.runs.edges() }
+  if source.stretches.beat() is not none or not member.was_known { return source.stretches.edges() }
 
   time = Span { from: source.measured_to - beat, to: source.measured_to }
   [Edge { time, blurred: time }]
@@ -402,7 +404,7 @@ fn Detector.window_end(self, positions: [Int], pauses: Pauses) -> Int? {
   var end = try measured.get((measured.size - 1) / 2)
   for position in positions {
     source = @members[position].panel
-    if source.runs.open_edge() is some(edge) and pauses.may_explain(edge) {
+    if source.stretches.open_edge() is some(edge) and pauses.may_explain(edge) {
       end = min(end, edge.from / source.history.slot_time - 1)
     }
   }

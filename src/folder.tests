@@ -6,9 +6,9 @@ with Fs, Disk, FileInfo, FileControl = FakeDisk.new()
 
 fn recovered() -> Folder {
   io.make_folders("run")
-  run = Folder.new("run")
-  _ = run.recover()
-  run
+  files = Folder.new("run")
+  _ = files.recover()
+  files
 }
 
 fn batch(number: Int) -> Batch {
@@ -35,13 +35,13 @@ const all_counts = "time,panel,counts,seconds\nA,1\nB,1\nA,2\nB,2\nA,3\nB,3\n"
 const all_events = "time,panel,event\nevent 1\nevent 2\nevent 3\n"
 
 test "whichever changes fail, even the undoing of a write, each line is written once and in order" {
-  var run = recovered()
+  var files = recovered()
   (first, failures) = (each(0..20), each(1..=4))
   Fs.failing_changes = List.filled_by(failures, n => first + n)
-  _ = run.write_batch(batch(1))
-  _ = run.write_batch(batch(2))
+  _ = files.write_batch(batch(1))
+  _ = files.write_batch(batch(2))
   Fs.failing_changes = []
-  expect run.write_batch(batch(3)) is none
+  expect files.write_batch(batch(3)) is none
 
   Disk.restart(each(0..3))
   expect io.read_text("run/counts.csv") == all_counts
@@ -53,8 +53,8 @@ test "a power cut at any time loses only what came after the last rows" {
   Disk.power_loss_after = each(0..60)
   var written = 0
   {
-    var run = recovered()
-    while written < 3 and run.write_batch(batch(written + 1)) is none { written += 1 }
+    var files = recovered()
+    while written < 3 and files.write_batch(batch(written + 1)) is none { written += 1 }
   } catch _ {}
 
   Disk.power_loss_after = -1
@@ -88,13 +88,13 @@ test "a file with other text is refused, and no file changes" {
 }
 
 test "a file that's moved away is started again, and another's lines are never cut" {
-  var run = recovered()
+  var files = recovered()
   Fs.free_bytes = 0
-  expect run.write_batch(batch(1)) is not none
+  expect files.write_batch(batch(1)) is not none
   Fs.free_bytes = 1_000_000
   io.rename("run/events.csv", "run/old.csv")
   io.append_lines("run/counts.csv", "mine\n")
-  expect run.write() is none
+  expect files.write() is none
   expect io.read_text("run/events.csv") == "{events_heading}event 1\n"
   expect io.read_text("run/counts.csv") == "{counts_heading}mine\nA,1\nB,1\n"
 }

@@ -6,7 +6,7 @@ import ./history { Amount, History, Rate }
 import ./intervals { Intervals }
 import ./pattern { Total }
 import ./piece { Piece, Printed }
-import ./runs { Rise, Runs, Span }
+import ./stretches { Rise, Stretches, Span }
 import ./trail { Trail }
 
 part panel_rules
@@ -57,7 +57,7 @@ type Fit = in_step | late(Duration) | out_of_step
 
 pub type Panel {
   pub readonly history: History,
-  pub readonly runs: Runs,
+  pub readonly stretches: Stretches,
   pub readonly changes: Changes,
   pub readonly measured_to: Duration,
   // It's `read_at`, or the time of a lone total that came before the panel went stale and is being
@@ -112,7 +112,7 @@ pub fn Panel.new(total: Total, at: Duration, settings: Settings) -> Panel {
 
   Panel {
     history: History.new(settings.window),
-    runs: Runs.new(settings.window, settings.stale_after),
+    stretches: Stretches.new(settings.window, settings.stale_after),
     changes: Changes.new(settings.window),
     measured_to: at,
     heard_at: at,
@@ -241,7 +241,7 @@ pub fn Panel.catch_up(edit self, now: Duration) {
 fn Panel.forget_measurements(edit self) {
   @history.clear()
   @measured = Measured {}
-  @runs.clear()
+  @stretches.clear()
   @changes.clear()
   @pace = none
   @new_pace = none
@@ -429,7 +429,7 @@ fn Panel.begin_rise(self) -> Rise {
 }
 
 fn Panel.end_rise(edit self, begun: Rise, from_total: Total) {
-  claim identical(self, Panel { ..old self, runs: @runs, changes: @changes })
+  claim identical(self, Panel { ..old self, stretches: @stretches, changes: @changes })
 
   burst = @burst else return
 
@@ -437,7 +437,7 @@ fn Panel.end_rise(edit self, begun: Rise, from_total: Total) {
   is_skipped = burst.counts == 0.0 and @counter.total > from_total
   counts = if is_skipped and @has_risen { F64(@counter.total - from_total) } else { burst.counts }
   rise = Rise { ..begun, time: Span { ..begun.time, to: burst.latest }, counts }
-  @runs.add(rise, @intervals)
+  @stretches.add(rise, @intervals)
 
   // If counting started again from a standing total, it isn't known when this rise began.
   if @has_risen or @pace is none { @changes.add(rise) } else { @changes.skip() }
@@ -712,7 +712,7 @@ fn Panel.measure(edit self, to: Duration, counts: Amount, exact_counts: Nat) {
 
   @history.add(@measured_to, to, counts)
   @measured = @measured.plus(exact_counts, to - @measured_to)
-  @runs.note_measurement(to)
+  @stretches.note_measurement(to)
   @measured_to = to
   if @rate() is some(rate) { @pace = rate.value }
 }

@@ -85,7 +85,7 @@ spec fn takes_live_total(before: Panel, line: Printed, after: Outcome) -> Bool {
 
   rise = line.total - before.counter.total
   is_live = if rise > 0 {
-    before.counter.passes_no_run_end(line.total)
+    before.counter.passes_no_old_peak(line.total)
       and counter.is_ordinary(rise, before.expected_for(line))
   } else {
     rise < 0 and before.movement(line) is not none

@@ -1,5 +1,5 @@
-// When the whole detector may have stopped or started counting, going by all its panels' runs.
-import ./runs { Span }
+// When the whole detector may have stopped or started counting, going by its panels' stretches.
+import ./stretches { Span }
 
 // Totals that are printed this close together are taken to have been read at one time.
 const same_time = 50ms

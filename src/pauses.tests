@@ -201,7 +201,7 @@ test "a panel that halves or stops is soon LOW, and alone, and a pause doesn't h
   )
 }
 
-test "counters that are reset between runs are still compared as they pass their old totals" {
+test "counters that are reset in a pause are still compared as they pass their old totals" {
   rig = Rig { rates: [100; 4], period: 15, is_staggered: each(true, false), habit: :reports }
   watch_gauges(
     4,

@@ -117,7 +117,7 @@ pub spec fn runs_backward(printed: [Printed]) -> Bool {
 }
 
 // Whether the first total is a new rise that only known totals follow, up to any current one. If
-// they climb above it on the way there, it's just the last of a run that has been forgotten.
+// they climb above it on the way there, it's just a forgotten total from before a restart.
 fn begins_live(printed: [Printed], current: Total, is_known: fn(Total) -> Bool) -> Bool {
   first = printed[0].total
   if first <= current or is_known(first) { return false }

@@ -83,7 +83,8 @@ pub data Report {
 // Totals that are printed at once. `live` is the position of the latest report by then.
 pub data Output { at: Duration, totals: List<Total>, live: Size }
 
-pub data Run {
+// All that the panel reported, and all that the console printed of it.
+pub data Life {
   reports: List<Report>,
   outputs: List<Output> = [],
   // The last report before any silence or restart, and the first one after it.
@@ -91,37 +92,37 @@ pub data Run {
   after_break: Report,
 }
 
-pub fn Run.end(self) -> Duration { @reports[@reports.size - 1].at }
+pub fn Life.end(self) -> Duration { @reports[@reports.size - 1].at }
 
-pub fn Run.counted_by(self, at: Duration) -> Int { @reports[@latest_by(at)].counted }
+pub fn Life.counted_by(self, at: Duration) -> Int { @reports[@latest_by(at)].counted }
 
-fn Run.latest_by(self, at: Duration) -> Size {
+fn Life.latest_by(self, at: Duration) -> Size {
   @reports.partition_point(report => report.at <= at) - 1
 }
 
 // The panel reports for two halves and then stops. Old output comes in the first half, around the
 // break and after the end.
-pub fn Run.new(plan: Plan) -> Run {
+pub fn Life.new(plan: Plan) -> Life {
   var rng = random.new(plan.seed)
   half = max(plan.speed.period * 12, 40s)
   reports = make_reports(edit rng, plan, half)
   resumed = reports.partition_point(report => report.at <= half)
-  var run = Run { reports, before_break: reports[resumed - 1], after_break: reports[resumed] }
+  var life = Life { reports, before_break: reports[resumed - 1], after_break: reports[resumed] }
   for live, report in reports {
-    run.outputs.push(Output { at: report.at, totals: [report.total], live })
+    life.outputs.push(Output { at: report.at, totals: [report.total], live })
   }
 
   var backward_at = List<Duration>()
-  for around in [half / 2, run.after_break.at + 2s, run.end() + plan.stale_after() - 4s] {
+  for around in [half / 2, life.after_break.at + 2s, life.end() + plan.stale_after() - 4s] {
     at = around + 1ms * rng.between(-8000, 8000)
-    live = run.latest_by(at)
+    live = life.latest_by(at)
     totals = if rng.chance(0.5) {
       form = Form.all[rng.below(Form.all.size)]
       if form is :newest_first { backward_at.push(at) }
       history(form, reports[..=live].map(report => report.total))
     } else {
       lines = reports[rng.below(live + 1)..=live].first_items(if rng.chance(0.5) { 1 } else { 5 })
-      if lines.any(line => run.may_pass_for_live(plan, line, at, backward_at)) { continue }
+      if lines.any(line => life.may_pass_for_live(plan, line, at, backward_at)) { continue }
       lines.map(line => line.total)
     }
 
@@ -133,16 +134,16 @@ pub fn Run.new(plan: Plan) -> Run {
 
     // The latest total, printed alone, is a reading.
     if totals.any(total => total != reports[live].total) {
-      run.outputs.push(Output { at, totals, live })
+      life.outputs.push(Output { at, totals, live })
     }
   }
 
-  run.outputs.sort_by(output => output.at)
-  run.mark_repeats()
-  run
+  life.outputs.sort_by(output => output.at)
+  life.mark_repeats()
+  life
 }
 
-fn Run.mark_repeats(edit self) {
+fn Life.mark_repeats(edit self) {
   var printed = Set<Total>()
   for output in @outputs {
     edit report = @reports[output.live]
@@ -162,7 +163,7 @@ fn Run.mark_repeats(edit self) {
 }
 
 // Whether README.md's limits let this line pass for live, if it's printed again outside a history.
-fn Run.may_pass_for_live(
+fn Life.may_pass_for_live(
   self,
   plan: Plan,
   line: Report,

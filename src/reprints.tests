@@ -9,13 +9,13 @@ import ./rig { Brightness, Interval, Second, letters, watch_gauges }
 
 type Seconds = Int where 1 <= it <= 40
 type Phase = counting(Seconds) | standing(Seconds) | silent(Seconds) | restart
-type Life = List<Phase> where it.size <= 8
+type Phases = List<Phase> where it.size <= 8
 
 // The total that a panel prints at each second, on a 16-bit counter. It begins by counting for 20
 // seconds, and ends with 40 of silence.
-fn totals_of(life: [Phase], start: u16, counts: fn(Int) -> Int) -> List<Total?> {
+fn totals_of(phases: [Phase], start: u16, counts: fn(Int) -> Int) -> List<Total?> {
   var totals = List<Total?>(), total = Int(start)
-  for phase in [Phase.counting(20)] + life + [Phase.silent(40)] {
+  for phase in [Phase.counting(20)] + phases + [Phase.silent(40)] {
     match phase {
       :counting(seconds) => for _ in 0..seconds {
         total = (total + counts(totals.size)) % 65_536
@@ -37,17 +37,17 @@ fn print(edit detector: Detector, name: Str, totals: [Total], at: Duration) {
 const short_window = Settings { window: 12s, stale_after: 8s }
 
 test "a history changes nothing that the gauges say" (
-  life: Life,
+  phases: Phases,
   start: u16,
   is_dim: Bool,
   every_nth: Seconds,
   form: Form,
 ) {
   totals =
-    totals_of(life, start, second => if is_dim { second % 3 } else { 80 + second * second % 41 })
+    totals_of(phases, start, second => if is_dim { second % 3 } else { 80 + second * second % 41 })
 
   // This may put off the restart, and the next test shows that it does no more.
-  if form is :newest_first and is_dim and life.has(:restart) { return }
+  if form is :newest_first and is_dim and phases.has(:restart) { return }
 
   var with_history = Detector.new(short_window, 5.0), without = Detector.new(short_window, 5.0)
   var so_far = List<Total>()

@@ -26,7 +26,7 @@ test "a panel that resets to 0 on a fast console is LOW, and can't be dropped" {
   expect not playback.was_flagged("A") and not playback.was_flagged("C")
 }
 
-test "counters that are zeroed between runs on a fast console aren't stale" {
+test "counters that are zeroed in a pause on a fast console aren't stale" {
   var playback = Playback.of_run()
   playback.play(300s, ms => {
     total = if ms < 110_000 { 10_000 + min(ms, 100_000) / 10 } else { max(ms - 190_000, 0) / 10 }

@@ -4,14 +4,15 @@ import ./detector { Detector }
 import ./history { Tally }
 import ./panel { Panel, Settings }
 import ./pattern { Reading }
-import ./pretend { Plan, Report, Run }
+import ./pretend { Plan, Report, Life }
 
 data Measurement { from: Duration, to: Duration, counts: F64 }
 
-// Prints the run at a panel, and returns each addition to the history that its rates come from.
-fn measurements(edit panel: Panel, run: Run) -> List<Measurement> {
+// Prints the life's output at a panel, and returns each addition to the history that its rates come
+// from.
+fn measurements(edit panel: Panel, life: Life) -> List<Measurement> {
   var found = List<Measurement>(), so_far = Tally {}
-  for output in run.outputs[1..] {
+  for output in life.outputs[1..] {
     for total in output.totals {
       measured_to = panel.measured_to
       panel.read(total, output.at)
@@ -19,7 +20,7 @@ fn measurements(edit panel: Panel, run: Run) -> List<Measurement> {
     }
   }
 
-  panel.catch_up(run.end() + 1h)
+  panel.catch_up(life.end() + 1h)
   note_addition(panel, edit so_far, edit found)
   found
 }
@@ -36,20 +37,21 @@ fn note_addition(panel: Panel, edit so_far: Tally, edit found: List<Measurement>
 }
 
 // A report that comes with old output may be timed up to 250 ms late.
-fn reports_timed_at(run: Run, at: Duration) -> [Report] {
-  from = run.reports.partition_point(report => report.at < at - 250ms)
-  run.reports[from..run.reports.partition_point(report => report.at <= at)]
+fn reports_timed_at(life: Life, at: Duration) -> [Report] {
+  from = life.reports.partition_point(report => report.at < at - 250ms)
+  life.reports[from..life.reports.partition_point(report => report.at <= at)]
 }
 
 // The time of the last report by `now` that nothing can be mistaken for. It's not near old output,
 // and a fast console's totals are judged together, so any that are close to it are new too.
-fn last_plain_report(run: Run, now: Duration) -> Duration {
-  old_at = run.outputs.filter(one => one.totals != [run.reports[one.live].total]).map(one => one.at)
-  for index, report in reverse run.reports {
+fn last_plain_report(life: Life, now: Duration) -> Duration {
+  old_at =
+    life.outputs.filter(one => one.totals != [life.reports[one.live].total]).map(one => one.at)
+  for index, report in reverse life.reports {
     if report.at > now or not report.is_new { continue }
     if old_at.any(at => (report.at - at).abs() < 500ms) { continue }
 
-    close = run.reports[max(index - 3, 0)..].first_items(7)
+    close = life.reports[max(index - 3, 0)..].first_items(7)
       .filter(one => (one.at - report.at).abs() < 250ms)
     if close.all(one => not one.is_chance_repeat) { return report.at }
   }
@@ -75,21 +77,21 @@ test "a restart that only passes for a rollover once it has stood a while is no 
 }
 
 fn expect_true_counts(plan: Plan) {
-  run = Run.new(plan)
-  var panel = Panel.new(run.reports[0].total, 0s, Settings { stale_after: plan.stale_after() })
-  found = measurements(edit panel, run)
+  life = Life.new(plan)
+  var panel = Panel.new(life.reports[0].total, 0s, Settings { stale_after: plan.stale_after() })
+  found = measurements(edit panel, life)
   expect "{panel.settled().counts}" == found.sum(one => one.counts).to_fixed(0)
   expect panel.settled().time.micros() == found.sum(one => (one.to - one.from).micros())
 
-  resumed_at = run.after_break.at
+  resumed_at = life.after_break.at
   for one in found {
     if plan.restarts and one.from < resumed_at <= one.to {
       // The totals have hidden the restart, but it's still no spike.
       mean = plan.glow.rate * (one.to - one.from).float_seconds()
       expect one.counts <= 1.3 * mean + 10.0 * mean.sqrt() + 10.0
     } else {
-      expect reports_timed_at(run, one.from).any(first => {
-        reports_timed_at(run, one.to)
+      expect reports_timed_at(life, one.from).any(first => {
+        reports_timed_at(life, one.to)
           .any(last => F64(last.counted - first.counted) == one.counts.round())
       })
     }
@@ -98,13 +100,13 @@ fn expect_true_counts(plan: Plan) {
   // What's left out is the first rise, a rollover straight after it, the break, and the reading
   // that passes the old total.
   period = plan.speed.period
-  at_first = run.counted_by(300ms)
-  var changes = run.reports.filter(report => report.counted > at_first)
+  at_first = life.counted_by(300ms)
+  var changes = life.reports.filter(report => report.counted > at_first)
   changes.dedup_by(report => report.counted)
   first_rise = match changes {
     [first, second, ..] if second.total < first.total => second.at
     [first, ..] => first.at
-    [] => run.end()
+    [] => life.end()
   }
 
   started_by = first_rise + max(period * 5, 6s)
@@ -119,55 +121,55 @@ fn expect_true_counts(plan: Plan) {
 
     // A dim panel may take longer, while it goes over the totals that it had before a restart.
     since = max(from, resumed_at)
-    expect to - since <= max(period * 5, 20s) or run.counted_by(to) - run.counted_by(since) <= 15
+    expect to - since <= max(period * 5, 20s) or life.counted_by(to) - life.counted_by(since) <= 15
   }
 
   // On a fast console, a total that's remembered by chance puts the next five seconds in doubt.
   in_doubt = if plan.speed is :fast { 6s } else { 0s }
-  expect panel.measured_to >= last_plain_report(run, run.end()) - in_doubt
+  expect panel.measured_to >= last_plain_report(life, life.end()) - in_doubt
 
   // A rollover is only taken for a restart before there's a rate to go by.
-  if not plan.restarts and run.before_break.counted > 2 {
+  if not plan.restarts and life.before_break.counted > 2 {
     expect (panel.restarted_at else 0s) <= found[0].from
   }
 }
 
 test "a noisy panel has its true age when it stops, and isn't flagged before then" (plan: Plan) {
-  run = Run.new(plan)
+  life = Life.new(plan)
   (period, limit) = (plan.speed.period, plan.stale_after())
 
   // At five standard deviations, a long search would find a flag that's just noise.
   var detector = Detector.new(Settings { stale_after: limit }, 6.0)
   var rng = random.stream(plan.seed, 1), peers = [0; 2], next = 0
-  for second in 0..(run.end() + limit + 10s).seconds() by 2 {
+  for second in 0..(life.end() + limit + 10s).seconds() by 2 {
     now = 1s * second
     for number, edit total in peers {
       total += pretend.muons(edit rng, 50.0, 2s)
       detector.read(Reading { panel: "{number}", total }, now)
     }
 
-    while run.outputs.get(next) is some(output) and output.at <= now {
+    while life.outputs.get(next) is some(output) and output.at <= now {
       for total in output.totals { detector.read(Reading { panel: "C", total }, output.at) }
       next += 1
     }
 
-    age = now - run.reports[run.outputs[next - 1].live].at
+    age = now - life.reports[life.outputs[next - 1].live].at
     match detector.review(now)[2].state {
       :stale(shown) => {
         expect shown >= age - 250ms
         is_returning =
-          plan.silence is :long and 0s <= now - run.after_break.at <= max(period * 5, 20s)
-        if not is_returning { expect shown <= now - last_plain_report(run, now - 500ms) }
+          plan.silence is :long and 0s <= now - life.after_break.at <= max(period * 5, 20s)
+        if not is_returning { expect shown <= now - last_plain_report(life, now - 500ms) }
       }
-      :live(_, :compared(verdict)) if verdict.is_flagged => expect may_hide_restart(plan, run)
+      :live(_, :compared(verdict)) if verdict.is_flagged => expect may_hide_restart(plan, life)
       :live(_, _) | :measuring => expect age < limit + 250ms
     }
   }
 }
 
 // Whether the counter restarts so near the top or the bottom that it may seem to have counted on.
-fn may_hide_restart(plan: Plan, run: Run) -> Bool {
-  time = run.after_break.at - run.before_break.at + max(plan.speed.period * 2, 6s)
-  margin = min(run.before_break.total, 65_536 - run.before_break.total)
+fn may_hide_restart(plan: Plan, life: Life) -> Bool {
+  time = life.after_break.at - life.before_break.at + max(plan.speed.period * 2, 6s)
+  margin = min(life.before_break.total, 65_536 - life.before_break.total)
   plan.restarts and F64(margin) <= 1.5 * plan.glow.rate * time.float_seconds() + 50.0
 }

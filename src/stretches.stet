@@ -1,8 +1,8 @@
 // When one panel was counting steadily, and when it may have stopped or started.
 //
 // A rise doesn't say when its counts came, so they're spread evenly since the report before. That's
-// false of the first and the last rise of a run of counting, which are its edges. The latest report
-// is an edge too, until the next shows that nothing had changed.
+// false of the first and the last rise of a stretch of counting, which are its edges. The latest
+// report is an edge too, until the next shows that nothing had changed.
 import ./history { Amount }
 import ./intervals { Intervals }
 
@@ -39,8 +39,8 @@ fn Rise.wait(self) -> Duration {
 }
 
 // Rises with no pause between them.
-data Run {
-  // From the last measurement before the run, to the end of its first rise.
+data Stretch {
+  // From the last measurement before the stretch, to the end of its first rise.
   start: Span,
   // From this time on it has had enough counts to show any pause.
   steady_from: Duration,
@@ -55,18 +55,18 @@ data Run {
 }
 
 // Whether it's a lone change whose counts aren't known, as after a leap or a restart.
-fn Run.is_jump(self) -> Bool { @counts == 0.0 }
+fn Stretch.is_jump(self) -> Bool { @counts == 0.0 }
 
-fn Run.has_edges(self) -> Bool {
+fn Stretch.has_edges(self) -> Bool {
   @counts >= least_bright_rise * @rises or @is_jump() or @follows_silence
 }
 
-fn Run.is_telling(self) -> Bool { @counts >= least_telling_rise * @rises }
+fn Stretch.is_telling(self) -> Bool { @counts >= least_telling_rise * @rises }
 
-// A late rise may only mean that the console is irregular, so it ends the run only if counts are
-// missing. A pause of two reports takes at least half of them out of that rise and the one before.
-// A console that has printed one total twice may seem to have lost a third.
-fn Run.goes_on_with(self, next: Rise, longest_beat: Duration) -> Bool {
+// A late rise may only mean that the console is irregular, so it ends the stretch only if counts
+// are missing. A pause of two reports takes at least half of them out of that rise and the one
+// before. A console that has printed one total twice may seem to have lost a third.
+fn Stretch.goes_on_with(self, next: Rise, longest_beat: Duration) -> Bool {
   if @is_jump() or next.counts == 0.0 or next.time.from != @last.time.to { return false }
   if next.wait() > longest_beat * 5 / 4 { return false }
   if next.wait() <= @beat * 3 / 2 { return true }
@@ -80,7 +80,7 @@ fn Run.goes_on_with(self, next: Rise, longest_beat: Duration) -> Bool {
   counts - counts.sqrt() >= least_part * pace * (next.time.to - @last.time.from).float_seconds()
 }
 
-fn Run.extend(edit self, next: Rise, beat: Duration) {
+fn Stretch.extend(edit self, next: Rise, beat: Duration) {
   seconds = @last.time.length().float_seconds()
   if @rises > 1.0 and seconds > 0.0 {
     rate = @last.counts / seconds
@@ -94,42 +94,44 @@ fn Run.extend(edit self, next: Rise, beat: Duration) {
   @rises += 1.0
 }
 
-pub type Runs {
+pub type Stretches {
   window: Duration,
   stale_after: Duration,
   // All but the last have edges.
-  runs: List<Run> = [],
+  stretches: List<Stretch> = [],
   beats: Intervals = Intervals.new(),
   measured_to: Duration = 0s,
 }
 
-pub fn Runs.new(window: Duration, stale_after: Duration) -> Runs { Runs { window, stale_after } }
+pub fn Stretches.new(window: Duration, stale_after: Duration) -> Stretches {
+  Stretches { window, stale_after }
+}
 
-pub fn Runs.clear(edit self) { self = Runs.new(@window, @stale_after) }
+pub fn Stretches.clear(edit self) { self = Stretches.new(@window, @stale_after) }
 
 // The usual time between rises, or none if the total has yet to move.
-pub fn Runs.beat(self) -> Duration? { @runs.last()?.beat }
+pub fn Stretches.beat(self) -> Duration? { @stretches.last()?.beat }
 
 // Call it for every measurement, with counts or without.
-pub fn Runs.note_measurement(edit self, to: Duration) { @measured_to = to }
+pub fn Stretches.note_measurement(edit self, to: Duration) { @measured_to = to }
 
 // Call it before the rise is measured. `reports` has the times between the panel's readings.
-pub fn Runs.add(edit self, rise: Rise, reports: Intervals) {
+pub fn Stretches.add(edit self, rise: Rise, reports: Intervals) {
   claim never panics
 
   longest_beat = @longest_beat(reports)
   if rise.time.from == rise.changed_at and rise.counts > 0.0 { @beats.add(rise.time.length()) }
   beat = min(@beats.usual() else longest_beat, longest_beat)
-  if edit @runs.last() is some(run) and run.goes_on_with(rise, longest_beat) {
-    run.extend(rise, beat)
+  if edit @stretches.last() is some(stretch) and stretch.goes_on_with(rise, longest_beat) {
+    stretch.extend(rise, beat)
     return
   }
 
   oldest = rise.time.from - @window * history.kept_slots / history.slots_per_window
-  @runs.retain(run => run.has_edges() and run.last.time.to >= oldest)
+  @stretches.retain(stretch => stretch.has_edges() and stretch.last.time.to >= oldest)
   start = Span { from: @measured_to, to: rise.time.to }
   follows_silence = rise.time.to - rise.read_at >= @window
-  @runs.push(Run {
+  @stretches.push(Stretch {
     start,
     steady_from: start.to,
     last: rise,
@@ -141,7 +143,7 @@ pub fn Runs.add(edit self, rise: Rise, reports: Intervals) {
 
 // Pauses that come close together mustn't pass for a slow beat. One of a window's length leaves
 // over two thirds of that between rises, which is late unless the panel is never any quicker.
-fn Runs.longest_beat(self, reports: Intervals) -> Duration {
+fn Stretches.longest_beat(self, reports: Intervals) -> Duration {
   known = if @beats.is_full() { @beats } else { reports }
   quickest = known.shortest() else 0s
   is_silence = quickest >= @stale_after and not @beats.is_full()
@@ -149,34 +151,34 @@ fn Runs.longest_beat(self, reports: Intervals) -> Duration {
 }
 
 // The times in which the panel was surely counting, so the detector can't have been paused.
-pub fn Runs.steady_times(self) -> List<Span> {
-  @runs.filter_map(run => {
-    time = Span { from: run.steady_from, to: run.last.time.from }
-    if run.is_telling() and time.from < time.to { time } else { none }
+pub fn Stretches.steady_times(self) -> List<Span> {
+  @stretches.filter_map(stretch => {
+    time = Span { from: stretch.steady_from, to: stretch.last.time.from }
+    if stretch.is_telling() and time.from < time.to { time } else { none }
   })
 }
 
 // The time of the last rise, unless the total has stood still since.
-pub fn Runs.latest_rise(self) -> Span? {
-  time = (try @runs.last()).last.time
+pub fn Stretches.latest_rise(self) -> Span? {
+  time = (try @stretches.last()).last.time
   if time.to >= @measured_to { time } else { none }
 }
 
 // The edge that the next report may settle. A dim panel has none.
-pub fn Runs.open_edge(self) -> Span? {
-  run = try @runs.last_where(each => each.has_edges())
-  @latest_rise() else Span { from: @measured_to - run.beat, to: @measured_to }
+pub fn Stretches.open_edge(self) -> Span? {
+  stretch = try @stretches.last_where(each => each.has_edges())
+  @latest_rise() else Span { from: @measured_to - stretch.beat, to: @measured_to }
 }
 
 // A standing total may have been read a beat before it was printed, so a start may be that early.
-pub fn Runs.edges(self) -> List<Edge> {
+pub fn Stretches.edges(self) -> List<Edge> {
   var edges = List<Edge>()
-  for run in @runs {
-    if not run.has_edges() { continue }
+  for stretch in @stretches {
+    if not stretch.has_edges() { continue }
 
-    // A run's only beat may have been a long silence.
-    beat = min(run.beat, @window / 2)
-    (start, stop) = (Span { ..run.start, from: run.start.from - beat }, run.last.time)
+    // A stretch's only beat may have been a long silence.
+    beat = min(stretch.beat, @window / 2)
+    (start, stop) = (Span { ..stretch.start, from: stretch.start.from - beat }, stretch.last.time)
     edges.push(Edge { time: start, blurred: start })
     edges.push(Edge { time: stop, blurred: Span { ..stop, to: stop.to + beat } })
   }

@@ -3,7 +3,7 @@
 // A rise's counts are spread evenly over its time. If the rate changed in that time, some of them
 // land in the wrong slots. A change that all the panels share then seems to move their shares,
 // since each one's reports put it at a different time.
-import ./history
+import ./slots
 import ./stretches { Rise, Span }
 
 // In standard deviations. Noise seldom gets this far, and then it only puts off some learning.
@@ -34,13 +34,13 @@ pub fn Changes.add(edit self, rise: Rise) {
   if ends_pause or not differ(before, rise, @window) { return }
 
   // Those that leave no whole slot between them are one change.
-  slot_time = @window / history.slots_per_window
+  slot_time = @window / slots.slots_per_window
   is_surge = before.was_doubted or rise.was_doubted
   if edit @found.last() is some(change) and before.time.from - change.time.to < slot_time * 2 {
     change.time.to = rise.time.to
     change.is_surge = change.is_surge or is_surge
   } else {
-    @found.retain(change => before.time.from - change.time.to < slot_time * history.kept_slots)
+    @found.retain(change => before.time.from - change.time.to < slot_time * slots.kept_slots)
     @found.push(Change { time: Span { from: before.time.from, to: rise.time.to }, is_surge })
   }
 }

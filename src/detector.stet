@@ -1,5 +1,5 @@
 // All the panels that the console has reported, and what each one's gauge should say.
-import ./history { Amount, Rate, Tally, slots_per_window }
+import ./slots { Amount, Rate, Tally, kept_slots, slots_per_window }
 import ./memory { Memory, Remembered }
 import ./panel { Measured, Panel, Settings }
 import ./pattern { Reading }
@@ -202,7 +202,7 @@ pub fn Detector.relearn(edit self, now: Duration) {
     @positions[member.name] = position
     member.usual = Usual {}
     member.was_known = false
-    member.suspect_through = member.panel.history.slot_at(now)
+    member.suspect_through = member.panel.slots.slot_at(now)
   }
 }
 
@@ -364,8 +364,8 @@ fn Detector.blurred_slots(self, pauses: Pauses) -> Set<Int> {
   var blurred = Set<Int>()
   beat = @members.filter_map(member => member.panel.stretches.beat()).min() else 0s
   for member in @members {
-    slots = member.panel.history
-    oldest = max(@window_start, member.panel.last_slot() - history.kept_slots)
+    slots = member.panel.slots
+    oldest = max(@window_start, member.panel.last_slot() - kept_slots)
     for edge in @edges(member, beat) {
       if not pauses.may_explain(edge.time) { continue }
 
@@ -405,7 +405,7 @@ fn Detector.window_end(self, positions: [Int], pauses: Pauses) -> Int? {
   for position in positions {
     source = @members[position].panel
     if source.stretches.open_edge() is some(edge) and pauses.may_explain(edge) {
-      end = min(end, edge.from / source.history.slot_time - 1)
+      end = min(end, edge.from / source.slots.slot_time - 1)
     }
   }
 
@@ -424,7 +424,7 @@ fn Detector.move_window(edit self, end: Int?, blurred: Set<Int>, rose_together: 
     if blurred.has(slot) or not @has_counts(slot) or @is_changing(slot, rose_together) { continue }
 
     tallies = @members.map(member => {
-      if slot <= member.suspect_through { Tally {} } else { member.panel.history.get(slot) }
+      if slot <= member.suspect_through { Tally {} } else { member.panel.slots.get(slot) }
     })
 
     shares.learn(edit usuals, tallies + List.filled(awaited.size, Tally {}))
@@ -441,14 +441,14 @@ fn Detector.move_window(edit self, end: Int?, blurred: Set<Int>, rose_together: 
 // A slot says nothing about the shares if no panel was counting. A part of a count may only have
 // been spread there from before or after a pause.
 fn Detector.has_counts(self, slot: Int) -> Bool {
-  @members.sum(member => F64(member.panel.history.get(slot).counts)) >= 1.0
+  @members.sum(member => F64(member.panel.slots.get(slot).counts)) >= 1.0
 }
 
 // A slot in which a rate changed is compared, since that may be a fault. But it isn't learned,
 // since a false share would get a panel flagged, and then be kept for good.
 fn Detector.is_changing(self, slot: Int, rose_together: Bool) -> Bool {
   @members.any(member => {
-    slot_time = member.panel.history.slot_time
+    slot_time = member.panel.slots.slot_time
     time = Span { from: slot_time * slot, to: slot_time * (slot + 1) }
     slot > member.suspect_through and member.panel.changes.blur(time, rose_together)
   })
@@ -467,7 +467,7 @@ fn Detector.compare(edit self, now: Duration, blurred: Set<Int>) -> List<Verdict
     var window = [Tally {}; slots_per_window]
     for slot in 0..slots_per_window {
       if blurred.has(@window_start + slot) { continue }
-      window[slot] = member.panel.history.get(@window_start + slot)
+      window[slot] = member.panel.slots.get(@window_start + slot)
     }
 
     if window.all(tally => tally.seconds == 0.0) { continue }
@@ -526,10 +526,10 @@ fn awaited_gauge(known: Remembered, now: Duration, date: Moment, stale_after: Du
 
 // Leaves out the slot that's still filling, and any that was measured too briefly to mean much.
 fn trend_of(source: Panel, now: Duration) -> List<Amount?> {
-  first = source.history.slot_at(now) - trend_slots
+  first = source.slots.slot_at(now) - trend_slots
   List.filled_by(trend_slots, index => {
-    tally = source.history.get(first + index)
-    if tally.seconds * 4.0 < source.history.slot_time.float_seconds() { return none }
+    tally = source.slots.get(first + index)
+    if tally.seconds * 4.0 < source.slots.slot_time.float_seconds() { return none }
     tally.rate()?.value
   })
 }

@@ -2,7 +2,7 @@
 import big { Nat }
 import ./changes { Changes }
 import ./counter { Counter, Doubt, Rollover, burst_time, settling_time }
-import ./history { Amount, History, Rate }
+import ./slots { Amount, Rate, Slots }
 import ./intervals { Intervals }
 import ./pattern { Total }
 import ./piece { Piece, Printed }
@@ -56,7 +56,7 @@ fn exactly(counts: Total) -> Nat {
 type Fit = in_step | late(Duration) | out_of_step
 
 pub type Panel {
-  pub readonly history: History,
+  pub readonly slots: Slots,
   pub readonly stretches: Stretches,
   pub readonly changes: Changes,
   pub readonly measured_to: Duration,
@@ -111,7 +111,7 @@ pub fn Panel.new(total: Total, at: Duration, settings: Settings) -> Panel {
   require at >= 0s
 
   Panel {
-    history: History.new(settings.window),
+    slots: Slots.new(settings.window),
     stretches: Stretches.new(settings.window, settings.stale_after),
     changes: Changes.new(settings.window),
     measured_to: at,
@@ -137,14 +137,14 @@ pub fn Panel.stale_age(self, now: Duration) -> Duration? {
   if age >= @stale_after { age } else { none }
 }
 
-pub fn Panel.last_slot(self) -> Int { @history.slot_at(@measured_to) }
+pub fn Panel.last_slot(self) -> Int { @slots.slot_at(@measured_to) }
 
 // The average over the window that ends with the last measurement.
 pub fn Panel.rate(self) -> Rate? {
   claim never panics
-  claim identical(result, @history.window(@history.slot_at(@measured_to)).rate())
+  claim identical(result, @slots.window(@slots.slot_at(@measured_to)).rate())
 
-  @history.window(@last_slot()).rate()
+  @slots.window(@last_slot()).rate()
 }
 
 // What has been measured for good.
@@ -239,7 +239,7 @@ pub fn Panel.catch_up(edit self, now: Duration) {
 }
 
 fn Panel.forget_measurements(edit self) {
-  @history.clear()
+  @slots.clear()
   @measured = Measured {}
   @stretches.clear()
   @changes.clear()
@@ -540,9 +540,9 @@ fn Panel.read_total(
   }
 
   // All that's measured at once is a total that stands still, as no counts.
-  claim identical(@history, old @history)
+  claim identical(@slots, old @slots)
     or (total == old @counter.total
-      and identical(@history, (old @history).plus(old @measured_to, at, 0.0)))
+      and identical(@slots, (old @slots).plus(old @measured_to, at, 0.0)))
 
   // panel_rules.stet has the rules for a total that's printed alone.
   spec line = Printed { total, at }
@@ -710,7 +710,7 @@ fn Panel.is_repeating(edit self, at: Duration) -> Bool {
 fn Panel.measure(edit self, to: Duration, counts: Amount, exact_counts: Nat) {
   proved require @piece is none and @burst is none and @measured_to <= to
 
-  @history.add(@measured_to, to, counts)
+  @slots.add(@measured_to, to, counts)
   @measured = @measured.plus(exact_counts, to - @measured_to)
   @stretches.note_measurement(to)
   @measured_to = to

@@ -370,7 +370,7 @@ test "a rollover among totals that were held up loses no counts" {
     if second >= 70 { expect shown_rate(edit panel, at + 500ms) == "1000.00" }
   }
 
-  expect panel.restarted_at is none and panel.history.window(panel.last_slot()).seconds == 60.0
+  expect panel.restarted_at is none and panel.slots.window(panel.last_slot()).seconds == 60.0
 }
 
 test "only the last 4,096 doubted totals are remembered" {
@@ -439,10 +439,10 @@ test "a rise is left out only after a silence, if it's short, and its total is w
   }
 
   panel.catch_up(11s)
-  measured = copy panel.history
+  measured = copy panel.slots
   panel.read(total, 10s + silence)
   panel.catch_up(1h)
-  expect (panel.history == measured) == is_left_out
+  expect (panel.slots == measured) == is_left_out
   expect panel.heard_at == 10s + silence and panel.restarted_at is none
 }
 

@@ -4,7 +4,7 @@ part of panel
 
 // All that a gauge or a row of counts is made from, and the total that counting goes on from.
 data Outcome {
-  history: History,
+  slots: Slots,
   measured: Measured,
   measured_to: Duration,
   heard_at: Duration,
@@ -15,10 +15,10 @@ data Outcome {
 // The outcome once any burst has been measured.
 spec fn Panel.outcome(self) -> Outcome {
   Outcome {
-    history: if @burst is some(burst) and burst.is_measured {
-      @history.plus(@measured_to, burst.latest, burst.counts)
+    slots: if @burst is some(burst) and burst.is_measured {
+      @slots.plus(@measured_to, burst.latest, burst.counts)
     } else {
-      @history
+      @slots
     },
     measured: if @burst is some(burst) and burst.is_measured {
       @measured.plus(burst.exact_counts, burst.latest - @measured_to)
@@ -138,15 +138,15 @@ spec fn is_trusted(panel: Panel, at: Duration) -> Bool {
 }
 
 spec fn has_left_out(before: Panel, after: Outcome) -> Bool {
-  identical(after.history, before.history) and identical(after.measured, before.measured)
+  identical(after.slots, before.slots) and identical(after.measured, before.measured)
 }
 
-// Whether the counter's movement, and nothing else, has been added to the history and the record,
+// Whether the counter's movement, and nothing else, has been added to the slots and the record,
 // over the time since the last measurement.
 spec fn has_measured(before: Panel, line: Printed, after: Outcome) -> Bool {
   to = before.reached_at(line)
   before.movement(line) is some(counts) and before.measured_to <= to and identical(after, Outcome {
-    history: before.history.plus(before.measured_to, to, F64(counts)),
+    slots: before.slots.plus(before.measured_to, to, F64(counts)),
     measured: before.measured.plus(exactly(counts), to - before.measured_to),
     measured_to: to,
     heard_at: line.at,

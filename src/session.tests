@@ -145,7 +145,7 @@ test "no key is swallowed" {
 type Small = Int where 0 <= it <= 6
 
 // How many bytes at a report's end are held up, for how many half seconds, and how long it then is
-// until the next report. They all fit in the ten windows that a history keeps.
+// until the next report. They all fit in the ten windows that a panel keeps.
 type Stalls = List<(Small, Small, Small)> where 3 <= it.size <= 8
 
 test "wherever lines stall, the rows add up to just what went into the rate" (
@@ -175,8 +175,8 @@ test "wherever lines stall, the rows add up to just what went into the rate" (
 
   source = playback.session.detector.panel("C") else panic("it has reported")
   for slot in 0..=source.last_slot() {
-    counts -= source.history.get(slot).counts
-    seconds -= source.history.get(slot).seconds
+    counts -= source.slots.get(slot).counts
+    seconds -= source.slots.get(slot).seconds
   }
 
   expect counts.abs() < 1e-6 and seconds.abs() < 1e-6

@@ -2,7 +2,7 @@
 //
 // The weather moves every panel's rate together, so a panel is only ever compared with the others,
 // and only over the slots in which they were measured too.
-import ./history { Amount, Tally, slots_per_window }
+import ./slots { Amount, Tally, slots_per_window }
 
 // Half a count is added to what's been learned, so that no panel's weight is 0.
 const prior_counts = 0.5

@@ -3,7 +3,7 @@
 // A rise doesn't say when its counts came, so they're spread evenly since the report before. That's
 // false of the first and the last rise of a stretch of counting, which are its edges. The latest
 // report is an edge too, until the next shows that nothing had changed.
-import ./history { Amount }
+import ./slots { Amount }
 import ./intervals { Intervals }
 
 // A total that rises by less than this on average often stands still by chance. So it can't show a
@@ -127,7 +127,7 @@ pub fn Stretches.add(edit self, rise: Rise, reports: Intervals) {
     return
   }
 
-  oldest = rise.time.from - @window * history.kept_slots / history.slots_per_window
+  oldest = rise.time.from - @window * slots.kept_slots / slots.slots_per_window
   @stretches.retain(stretch => stretch.has_edges() and stretch.last.time.to >= oldest)
   start = Span { from: @measured_to, to: rise.time.to }
   follows_silence = rise.time.to - rise.read_at >= @window

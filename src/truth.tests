@@ -1,14 +1,14 @@
 // Holds the gauges against a pretend panel's true counts and times.
 import random
 import ./detector { Detector }
-import ./history { Tally }
+import ./slots { Tally }
 import ./panel { Panel, Settings }
 import ./pattern { Reading }
 import ./pretend { Plan, Report, Life }
 
 data Measurement { from: Duration, to: Duration, counts: F64 }
 
-// Prints the life's output at a panel, and returns each addition to the history that its rates come
+// Prints the life's output at a panel, and returns each addition to the slots that its rates come
 // from.
 fn measurements(edit panel: Panel, life: Life) -> List<Measurement> {
   var found = List<Measurement>(), so_far = Tally {}
@@ -27,7 +27,7 @@ fn measurements(edit panel: Panel, life: Life) -> List<Measurement> {
 
 fn note_addition(panel: Panel, edit so_far: Tally, edit found: List<Measurement>) {
   var all = Tally {}
-  for slot in 0..=panel.last_slot() { all.add(panel.history.get(slot)) }
+  for slot in 0..=panel.last_slot() { all.add(panel.slots.get(slot)) }
   if all == so_far { return }
 
   time = 1us * ((all.seconds - so_far.seconds) * 1e6).round().to_int_clamped(0, 1 << 40)

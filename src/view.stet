@@ -1,7 +1,7 @@
 // Draws the gauges: a heading, a row for each panel, and a rule above the console.
 import extra/tui { Frame, Style }
 import ./detector { Gauge }
-import ./history { Amount }
+import ./slots { Amount }
 import ./shares { Verdict }
 
 // The heading and the rule.

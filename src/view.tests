@@ -1,5 +1,5 @@
 import ./detector { Share }
-import ./history { Rate }
+import ./slots { Rate }
 
 fn live(name: Str, value: Amount, share: Share = :learning) -> Gauge {
   Gauge { name, state: :live(Rate { value, noise: 0.8 }, share), trend: [none, value, value] }

@@ -33,18 +33,18 @@ pub fn Tally.add(edit self, other: Tally) {
   @seconds += other.seconds
 }
 
-pub type History { pub readonly slot_time: Duration, slots: Map<Int, Tally> = Map() }
+pub type Slots { pub readonly slot_time: Duration, tallies: Map<Int, Tally> = Map() }
   where slot_time > 0s
   // The time stays finite, so a rate is always a number. Adding a Duration to this much is lost in
   // rounding.
-  claim every _, tally in @slots { tally.seconds <= 1e40 }
+  claim every _, tally in @tallies { tally.seconds <= 1e40 }
 
-pub fn History.new(window: Duration) -> History { History { slot_time: window / slots_per_window } }
+pub fn Slots.new(window: Duration) -> Slots { Slots { slot_time: window / slots_per_window } }
 
-pub fn History.clear(edit self) { @slots.clear() }
+pub fn Slots.clear(edit self) { @tallies.clear() }
 
 // The slot that a period ending at this time reaches into.
-pub fn History.slot_at(self, time: Duration) -> Int {
+pub fn Slots.slot_at(self, time: Duration) -> Int {
   claim -(1 << 60) <= result <= 1 << 60
   claim if time > 0s {
     @slot_time.micros() * result < time.micros() <= @slot_time.micros() * (result + 1)
@@ -53,14 +53,14 @@ pub fn History.slot_at(self, time: Duration) -> Int {
   (time - 1us) / @slot_time
 }
 
-pub fn History.get(self, slot: Int) -> Tally {
+pub fn Slots.get(self, slot: Int) -> Tally {
   claim result.seconds <= 1e40
 
-  @slots.get(slot) else Tally {}
+  @tallies.get(slot) else Tally {}
 }
 
 // The total of a window's worth of slots, up to and including this one.
-pub fn History.window(self, last_slot: Int) -> Tally {
+pub fn Slots.window(self, last_slot: Int) -> Tally {
   claim result.seconds <= 1e58
   claim identical(result, @sum(last_slot - 11, 12))
 
@@ -75,16 +75,16 @@ pub fn History.window(self, last_slot: Int) -> Tally {
   total
 }
 
-spec fn History.sum(self, first: Int, slots: Int) -> Tally {
-  last = first + slots - 1
-  if slots <= 0 or not Int.min_value() <= last <= Int.max_value() { return Tally {} }
+spec fn Slots.sum(self, first: Int, size: Int) -> Tally {
+  last = first + size - 1
+  if size <= 0 or not Int.min_value() <= last <= Int.max_value() { return Tally {} }
 
-  (rest, tally) = (@sum(first, slots - 1), @get(last))
+  (rest, tally) = (@sum(first, size - 1), @get(last))
   Tally { counts: rest.counts + tally.counts, seconds: rest.seconds + tally.seconds }
 }
 
 // Records that the panel had these counts between the two times.
-pub fn History.add(edit self, from: Duration, to: Duration, counts: Amount) {
+pub fn Slots.add(edit self, from: Duration, to: Duration, counts: Amount) {
   require 0s <= from <= to
 
   claim never panics
@@ -110,10 +110,10 @@ pub fn History.add(edit self, from: Duration, to: Duration, counts: Amount) {
   last_slot = @slot_at(to)
   oldest_kept = last_slot - kept_slots + 1
   if from == to {
-    @slots.get_or_insert(last_slot, Tally {}).counts += counts
+    @tallies.get_or_insert(last_slot, Tally {}).counts += counts
   } else {
     for slot in max(from / @slot_time, oldest_kept)..last_slot + 1 {
-      invariant every _, tally in @slots { tally.seconds <= 1e40 }
+      invariant every _, tally in @tallies { tally.seconds <= 1e40 }
       invariant every other: Int {
         if max(from / @slot_time, oldest_kept) <= other < slot {
           has_gained(
@@ -133,11 +133,11 @@ pub fn History.add(edit self, from: Duration, to: Duration, counts: Amount) {
       prove 1e-7 <= seconds <= 1e13
       prove 1e-7 <= (to - from).float_seconds() <= 1e13
       part = Tally { counts: counts * seconds / (to - from).float_seconds(), seconds }
-      @slots.get_or_insert(slot, Tally {}).add(part)
+      @tallies.get_or_insert(slot, Tally {}).add(part)
     }
   }
 
-  if @slots.size > kept_slots { @slots.retain((slot, _) => slot >= oldest_kept) }
+  if @tallies.size > kept_slots { @tallies.retain((slot, _) => slot >= oldest_kept) }
 }
 
 spec fn overlap(slot_time: Duration, slot: Int, from: Duration, to: Duration) -> Duration {
@@ -160,38 +160,38 @@ spec fn has_gained(
 }
 
 // What `add` makes of it, for claims.
-pub fn History.plus(self, from: Duration, to: Duration, counts: Amount) -> History {
+pub fn Slots.plus(self, from: Duration, to: Duration, counts: Amount) -> Slots {
   require 0s <= from <= to
 
-  var history = self
-  history.add(from, to, counts)
-  history
+  var slots = self
+  slots.add(from, to, counts)
+  slots
 }
 
 test "counts are spread over the slots that they span" {
-  var history = History.new(60s)
-  history.add(4s, 10s, 60.0)
-  expect history.get(0) == Tally { counts: 10.0, seconds: 1.0 }
-  expect history.get(1) == Tally { counts: 50.0, seconds: 5.0 }
-  expect history.get(2) == Tally {}
+  var slots = Slots.new(60s)
+  slots.add(4s, 10s, 60.0)
+  expect slots.get(0) == Tally { counts: 10.0, seconds: 1.0 }
+  expect slots.get(1) == Tally { counts: 50.0, seconds: 5.0 }
+  expect slots.get(2) == Tally {}
 }
 
 test "a year's gap takes no more room than any other" {
-  var history = History.new(60s)
-  history.add(0s, 5s, 7.0)
-  history.add(5s, 24h * 365, 0.0)
-  expect history.slots.size == kept_slots
+  var slots = Slots.new(60s)
+  slots.add(0s, 5s, 7.0)
+  slots.add(5s, 24h * 365, 0.0)
+  expect slots.tallies.size == kept_slots
 }
 
 test "no count is lost or gained in the slots" (readings: List<(u8, u16)>) {
-  var history = History.new(1h), now = 0s, total = 0.0
+  var slots = Slots.new(1h), now = 0s, total = 0.0
   for (tenths, counts) in readings.first_items(100) {
-    history.add(now, now + 100ms * Int(tenths), F64(counts))
+    slots.add(now, now + 100ms * Int(tenths), F64(counts))
     now += 100ms * Int(tenths)
     total += F64(counts)
   }
 
-  window = history.window(history.slot_at(now))
+  window = slots.window(slots.slot_at(now))
   expect (window.counts - total).abs() < 1e-6
   expect (window.seconds - now.float_seconds()).abs() < 1e-6
 }

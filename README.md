@@ -142,7 +142,7 @@ seconds.
   at once or in pages. That gives false rates, rows and `restarted` lines, even for a dead panel.
 - A history at start-up that takes over five seconds, as on a serial line, is counted as live too, and
   nothing warns of it.
-- A pause of 250 ms ends a piece of output, so lines that come more slowly are each printed alone.
+- A gap of 250 ms ends a piece of output, so lines that come more slowly are each printed alone.
 - A panel's name and its whole total have to be printed on one line. A full-screen console that
   rewrites only the digits that changed isn't read, and its panels go stale.
 - A curses console that redraws everything may be missed too. A panel gets no row, and no warning, if

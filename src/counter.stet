@@ -4,6 +4,7 @@
 // and the number alone doesn't say which. So it's doubted. Old output is soon followed by the
 // current total, which ends the doubt, but a restarted counter carries on from where it is.
 import ./pattern { Total }
+import ./piece { piece_gap }
 
 // The number at which a counter goes back to 0, such as 65,536.
 pub type Rollover = Int where it >= 2
@@ -13,9 +14,6 @@ pub const usual_rollovers: List<Rollover> = [1 << 16, 1 << 24, 1 << 32]
 // How long a panel has to keep to doubted totals before they're believed.
 pub const settling_time = 5s
 pub const remembered_totals = 4096
-
-// Totals that arrive this close together were printed as one piece of output, or held up together.
-pub const burst_time = 250ms
 
 // What a printed total turned out to mean.
 pub type Step =
@@ -43,7 +41,7 @@ fn Doubt.new(total: Total, now: Duration) -> Doubt {
 }
 
 // Whether it has been kept up by more than one piece of output, as a restart's is.
-pub fn Doubt.is_kept_up(self) -> Bool { @latest_at - @since >= burst_time }
+pub fn Doubt.is_kept_up(self) -> Bool { @latest_at - @since >= piece_gap }
 
 pub type Counter {
   pub readonly total: Total,
@@ -239,7 +237,7 @@ fn Counter.judge(self, total: Total, now: Duration, expected: F64?) -> Step {
     is_rising = is_settled and total > doubt.first
 
     // Old output may pass just above the current total, where it would look like progress.
-    if not is_settled and now - doubt.latest_at < burst_time { return :doubted }
+    if not is_settled and now - doubt.latest_at < piece_gap { return :doubted }
   }
 
   if total > @total {

@@ -2,7 +2,7 @@
 import ./slots { Amount, Rate, Tally, kept_slots, slots_per_window }
 import ./memory { Memory, Remembered }
 import ./panel { Measured, Panel, Settings }
-import ./pattern { Reading }
+import ./pattern { Total }
 import ./pauses { Pauses }
 import ./stretches { Edge, Span }
 import ./shares { Sample, Usual, Verdict }
@@ -135,23 +135,23 @@ pub fn Detector.memory(self, now: Duration, date: Moment) -> Memory {
   }
 }
 
-pub fn Detector.read(edit self, reading: Reading, at: Duration) {
+pub fn Detector.read(edit self, name: Str, total: Total, at: Duration) {
   // One panel's totals change no other panel.
   claim @members.size >= old @members.size
   claim every position, member in old @members {
-    @positions.get(reading.panel) == position or identical(@members[position], member)
+    @positions.get(name) == position or identical(@members[position], member)
   }
 
-  if @positions.get(reading.panel) is some(position) {
-    @members[position].panel.read(reading.total, at)
+  if @positions.get(name) is some(position) {
+    @members[position].panel.read(total, at)
   } else {
-    @positions[reading.panel] = @members.size
+    @positions[name] = @members.size
     @members.push(Member {
-      name: reading.panel,
-      panel: Panel.new(reading.total, at, @settings),
+      name,
+      panel: Panel.new(total, at, @settings),
       joined_at: at,
-      usual: @remembered.get(reading.panel)?.usual else Usual {},
-      was_known: @remembered.get(reading.panel)?.is_known == true,
+      usual: @remembered.get(name)?.usual else Usual {},
+      was_known: @remembered.get(name)?.is_known == true,
     })
   }
 }

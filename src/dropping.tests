@@ -2,7 +2,7 @@
 import ./detector { Detector, Gauge, stale_names }
 import ./memory { Memory }
 import ./panel { Settings }
-import ./pattern { Reading, Total }
+import ./pattern { Total }
 import ./playback { Playback, drop_keys, relearn_keys }
 import ./pretend { Form }
 import ./reports { report, steady }
@@ -143,8 +143,8 @@ test "a replacement has only its own rate and counts, however its lines end, and
 
 test "a dropped panel leaves the rows and the memory, whether or not it has reported" {
   var detector = Detector.new(Settings {}, 5.0, learned([100; 4]))
-  for name in ["typo", "new", "2"] { detector.read(Reading { panel: name, total: 5 }, 1s) }
-  for name in ["new", "3", "0"] { detector.read(Reading { panel: name, total: 9 }, 20s) }
+  for name in ["typo", "new", "2"] { detector.read(name, 5, 1s) }
+  for name in ["new", "3", "0"] { detector.read(name, 9, 20s) }
   detector.drop_panels(stale_names(detector.review(40s)), 40s)
   expect names_of(detector.review(40s)) == "0 3 new"
   expect detector.memory(40s, Moment.epoch()).panels.map(known => known.name) == ["0", "3", "new"]
@@ -172,8 +172,8 @@ test "however often panels are dropped, the others' gauges and shares are as if 
         rig.rates[panel] * (2 * time - if panel == 0 { max(time - fault_at, 0) } else { 0 }) / 2
       }) else continue
 
-      whole.read(Reading { panel: "{number}", total }, 1s * second)
-      pruned.read(Reading { panel: "{number}", total }, 1s * second)
+      whole.read("{number}", total, 1s * second)
+      pruned.read("{number}", total, 1s * second)
     }
 
     now = 1s * second + 500ms
@@ -217,7 +217,7 @@ test "a replacement of any brightness gets no healthy panel flagged, and hides n
         else => 1_000_000 + 100 * time
       }) else continue
 
-      detector.read(Reading { panel: "{number}", total }, 1s * second)
+      detector.read("{number}", total, 1s * second)
     }
 
     now = 1s * second + 500ms

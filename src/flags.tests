@@ -2,7 +2,6 @@
 import random
 import ./detector { Detector, Gauge }
 import ./panel { Settings }
-import ./pattern { Reading }
 import ./pretend { poisson }
 import ./rig { Interval, Second, letters, watch_gauges }
 
@@ -27,7 +26,7 @@ fn observe(
 
       totals[number] = (totals[number] + poisson(edit rng, mean * F64(period))) % 65_536
       at = 1s * second + 10ms * number
-      detector.read(Reading { panel: "{number}", total: totals[number] }, at)
+      detector.read("{number}", totals[number], at)
     }
 
     look(second, detector.review(1s * second + 500ms))

@@ -1,7 +1,6 @@
 // Panels that join a detector whose shares are already known.
 import ./detector { Detector, stale_names }
 import ./panel { Settings }
-import ./pattern { Reading }
 import ./playback { Playback }
 import ./reports { status_line }
 import ./rig { has_flag, letters, watch_detector }
@@ -65,13 +64,11 @@ test "a chance dip doesn't get a bright replacement flagged" {
   var detector = Detector.new(Settings {}, 5.0)
   for second in 0..=600 {
     dim = 10_000 + 10 * second - 3 * (second - 210).clamp(0, 5)
-    for name in ["A", "C"] {
-      detector.read(Reading { panel: name, total: dim }, 1s * second)
-    }
+    for name in ["A", "C"] { detector.read(name, dim, 1s * second) }
 
     if second <= 100 or second >= 200 {
       total = if second <= 100 { 10_000 + 100 * second } else { 1 + 100 * (second - 200) }
-      detector.read(Reading { panel: "B", total }, 1s * second)
+      detector.read("B", total, 1s * second)
     }
 
     now = 1s * second + 500ms

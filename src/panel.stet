@@ -1,11 +1,11 @@
 // One detector panel: when its counts came, what its rate is, and whether it's still reporting.
 import big { Nat }
 import ./changes { Changes }
-import ./counter { Counter, Doubt, Rollover, burst_time, settling_time }
+import ./counter { Counter, Doubt, Rollover, settling_time }
 import ./slots { Amount, Rate, Slots }
 import ./intervals { Intervals }
 import ./pattern { Total }
-import ./piece { Piece, Printed }
+import ./piece { Piece, Printed, piece_gap }
 import ./stretches { Rise, Stretches, Span }
 import ./trail { Trail }
 
@@ -21,7 +21,7 @@ pub data Settings {
 
 const least_patience = 5s
 
-// How much output with no pause in it may be held, in case it's a history.
+// How much output with no gap in it may be held, in case it's a history.
 const longest_piece = 1m
 const most_held_totals = 1_000_000
 
@@ -84,7 +84,7 @@ pub type Panel {
   unconfirmed: Deque<Total> = Deque(),
   // Whether the last reading came with other totals, as on a fast or a buffered console.
   is_bunched: Bool = true,
-  // When the panel first appeared, until that output pauses.
+  // When the panel first appeared, until there's a gap in that output.
   appeared_at: Duration?,
   // When the first output ended, if it gave different totals within five seconds, as a history
   // does.
@@ -196,10 +196,10 @@ pub fn Panel.read(edit self, total: Total, at: Duration) {
     @first_history_end = if varies and at - began < settling_time { at } else { none }
   }
 
-  // Output that doesn't pause is read in parts.
+  // Output with no gap in it is read in parts.
   follows_on = @piece is not none
   var follows_mixed = false
-  if @piece is some(held) and at - held.first().at >= burst_time {
+  if @piece is some(held) and at - held.first().at >= piece_gap {
     is_overdue = at - held.first().at >= @time_to_hold(held)
     if is_overdue or (total < held.last().total and @is_whole_history(held)) {
       follows_mixed = held.varies()
@@ -230,7 +230,7 @@ pub fn Panel.catch_up(edit self, now: Duration) {
   claim if old @piece is some(held) and now - held.last().at >= 250ms { @is_idle() }
 
   last_at = @piece?.last().at else return
-  if now - last_at < burst_time { return }
+  if now - last_at < piece_gap { return }
 
   @end_piece()
 
@@ -249,28 +249,28 @@ fn Panel.forget_measurements(edit self) {
   @has_risen = false
 }
 
-// A fast console's output never pauses, so it has to be read in parts. The more that a piece looks
+// A fast console's output has no gaps, so it has to be read in parts. The more that a piece looks
 // like one of those, the sooner it's read.
 fn Panel.time_to_hold(self, held: Piece) -> Duration {
-  if held.printed.size >= most_held_totals { return burst_time }
+  if held.printed.size >= most_held_totals { return piece_gap }
 
   (first, last) = (held.first(), held.last())
-  if @is_bunched and first.at - @read_at < burst_time * 2 { return burst_time }
+  if @is_bunched and first.at - @read_at < piece_gap * 2 { return piece_gap }
 
   // Its new totals may be in doubt after a change of rate, or have stood still for one part.
-  is_fresh = @trail.last() is some(mark) and first.at - mark.at < burst_time * 3
-  if @is_bunched and held.follows_on and is_fresh { return burst_time }
+  is_fresh = @trail.last() is some(mark) and first.at - mark.at < piece_gap * 3
+  if @is_bunched and held.follows_on and is_fresh { return piece_gap }
 
   if held.has_fallen or counter.outruns(last.total - first.total, @counts_in(last.at - first.at)) {
     return if @is_bunched { settling_time } else { longest_piece }
   }
 
   is_in_line = first.total >= @counter.total and not @is_earlier(first.total)
-  if @is_bunched or is_in_line { burst_time } else { settling_time }
+  if @is_bunched or is_in_line { piece_gap } else { settling_time }
 }
 
 // Whether old totals have come up to the present, and no further than the panel could have counted.
-// Histories that follow each other with no pause are parted here, so the live totals get through.
+// Histories that follow each other with no gap are parted here, so the live totals get through.
 fn Panel.is_whole_history(self, held: Piece) -> Bool {
   lead = held.lead() else return false
   expected = @counts_in(held.last().at - held.first().at + @interval)
@@ -699,9 +699,7 @@ fn Panel.counts_at_new_pace(self, line: Printed) -> F64? {
 // Notes that a stale panel's total was printed again, and returns whether that keeps happening. A
 // console that redraws its screen does it once, which shouldn't bring the panel back to life.
 fn Panel.is_repeating(edit self, at: Duration) -> Bool {
-  if @repeated_at is some(before) and at - before < @stale_after {
-    return at - before >= burst_time
-  }
+  if @repeated_at is some(before) and at - before < @stale_after { return at - before >= piece_gap }
 
   @repeated_at = at
   false

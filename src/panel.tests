@@ -153,7 +153,7 @@ test "a history that comes down a slow line isn't a reading" {
   expect panel.heard_at == silent_from and panel.restarted_at is none
 }
 
-test "live totals get through histories that are printed without a pause" {
+test "live totals get through histories that are printed without a gap" {
   var panel = steady(60s, stale_after: 3s)
   for second in 61..=100 {
     panel.read(10 * second, 1s * second)
@@ -306,7 +306,7 @@ test "a saved total that's printed twice doesn't hold up a fast console's first 
   expect shown_rate(edit panel, 9s) == "10.00"
 }
 
-test "an old line doesn't hold up a fast console's restart, if it paused on a standing total" {
+test "an old line doesn't hold up a fast console's restart, if it fell silent on a standing total" {
   var panel = steady(60s, 100ms, start: 30_000)
   for tenth in 1..=each(1..=6) { panel.read(30_600, 60s + 100ms * tenth) }
   for tenth in 0..400 {

@@ -1,4 +1,4 @@
-// What's proved of a panel from one pause in its output to the next. Nothing here runs in the
+// What's proved of a panel from one gap in its output to the next. Nothing here runs in the
 // program: each function prints totals at a copy of any panel, and claims what comes of them.
 part of panel
 
@@ -32,7 +32,7 @@ spec fn Panel.outcome(self) -> Outcome {
   }
 }
 
-// Whether its output has paused, and has all been read. `catch_up` leaves it so.
+// Whether its last piece has ended, and has all been read. `catch_up` leaves it so.
 spec fn Panel.is_idle(self) -> Bool {
   @piece is none and @burst is none and @appeared_at is none and @heard_at == @read_at
 }

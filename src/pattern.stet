@@ -2,10 +2,9 @@
 import unicode
 
 pub type Total = Int where it >= 0
-pub data Reading { panel: Text, total: Total }
 
 // `fields_end` is where the name or the total ends in the line, whichever is later.
-pub data Match { reading: Reading, start: Size, fields_end: Size, end: Size }
+pub data Match { panel: Text, total: Total, start: Size, fields_end: Size, end: Size }
 
 type Part =
   | literal(Text)  // matches in either case
@@ -129,8 +128,7 @@ fn Pattern.match_at(self, line: [u8], start: Size) -> Match? {
     if part is :panel | :count { fields_end = line.size - rest.size }
   }
 
-  reading = Reading { panel: name.utf8_lossy(), total }
-  Match { reading, start, fields_end, end: line.size - rest.size }
+  Match { panel: name.utf8_lossy(), total, start, fields_end, end: line.size - rest.size }
 }
 
 // The size of the literal or the blanks that the text starts with, if it does.

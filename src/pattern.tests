@@ -1,6 +1,6 @@
 fn found(source: Str, line: Str) -> Text {
   pattern = Pattern.read(source) else panic("the pattern is valid")
-  pattern.matches(line).map(one => "{one.reading.panel}={one.reading.total}").join(" ")
+  pattern.matches(line).map(one => "{one.panel}={one.total}").join(" ")
 }
 
 test "the usual pattern finds each total in a line" {

@@ -4,11 +4,15 @@
 // totals can be judged until the rest have come.
 import ./pattern { Total }
 
+// A gap this long ends a piece. Totals that arrive closer together were printed at once, or held up
+// together.
+pub const piece_gap = 250ms
+
 pub data Printed { total: Total, at: Duration }
 
 pub type Piece {
   pub readonly printed: List<Printed>,
-  // Whether it carries on from earlier output, with no pause.
+  // Whether it carries on from earlier output, with no gap.
   pub readonly follows_on: Bool,
   // Whether its totals aren't all the same, or it carries on from output whose totals weren't.
   pub readonly is_mixed: Bool,

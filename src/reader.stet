@@ -50,7 +50,7 @@ pub fn Reader.waiting_totals(self, patterns: [Pattern]) -> Map<Text, Duration> {
   line = @scanner.unread_line() else return times
   for found in matches_in(line, patterns) {
     if found.end > line.known_size {
-      _ = times.get_or_insert(found.reading.panel, line.time_of(found.fields_end))
+      _ = times.get_or_insert(found.panel, line.time_of(found.fields_end))
     }
   }
 
@@ -86,11 +86,11 @@ fn Reader.read(edit self, line: Line, patterns: [Pattern], edit panels: Detector
   for found in matches {
     if found.end <= line.known_size { continue }
     if found.end == last_end and not line.has_ended {
-      @before_last.push(panels.snapshot(found.reading.panel))
+      @before_last.push(panels.snapshot(found.panel))
     }
 
     // Totals have to be in order, though one pattern's match may be finished after a later one's.
     @latest_at = max(@latest_at, line.time_of(found.fields_end))
-    panels.read(found.reading, @latest_at)
+    panels.read(found.panel, found.total, @latest_at)
   }
 }

@@ -1,7 +1,6 @@
 // What a later session of a run makes of the panels and shares that an earlier one left.
 import ./detector { Detector }
 import ./panel { Settings }
-import ./pattern { Reading }
 import ./pretend
 import ./rig {
   Habit, Interval, Pause, Rig, Schedule, has_flag, learned, letters, names_of, watch_detector,
@@ -121,16 +120,16 @@ test "a share stays known under a longer window" {
 test "remembered panels keep their order, and relearning removes those that haven't reported" {
   var detector = Detector.new(Settings {}, 5.0, learned([100; 3]))
   expect names_of(detector.review(0s)) == "0 1 2"
-  for name in ["new", "2", "0"] { detector.read(Reading { panel: name, total: 5 }, 1s) }
+  for name in ["new", "2", "0"] { detector.read(name, 5, 1s) }
 
   // A total that's taken back is no report.
   before = detector.snapshot("1")
-  detector.read(Reading { panel: "1", total: 5 }, 1s)
+  detector.read("1", 5, 1s)
   detector.restore(before)
   expect names_of(detector.review(2s)) == "0 1 2 new"
 
   detector.relearn(2s)
-  detector.read(Reading { panel: "0", total: 9 }, 20s)
+  detector.read("0", 9, 20s)
   gauges = detector.review(40s)
   expect names_of(gauges) == "0 2 new" and letters(gauges) == "-SS"
   expect detector.memory(40s, Moment.epoch()).panels
@@ -141,7 +140,7 @@ test "an earlier session's history is no report, but the total after it is" {
   totals = pretend.history(each(pretend.Form.all), List.filled_by(20, n => 100 * n))
   var detector = Detector.new(Settings {}, 5.0, learned([100; 2]))
   for at in [40s, 50s] {
-    for total in totals { detector.read(Reading { panel: "1", total }, at) }
+    for total in totals { detector.read("1", total, at) }
     expect detector.review(at + 1s, date: Moment.epoch() + 1h)[1].state == :stale(1h)
   }
 
@@ -152,16 +151,14 @@ test "an earlier session's history is no report, but the total after it is" {
   relearned.restore(detector.snapshot("1"))
   expect relearned.review(53s).is_empty()
 
-  detector.read(Reading { panel: "1", total: 2001 }, 55s)
+  detector.read("1", 2001, 55s)
   expect detector.review(56s)[1].state == :measuring
 }
 
 test "a fast console's first reports aren't taken for a history" {
   var detector = Detector.new(Settings { stale_after: 1s }, 5.0, learned([100; 2]))
   for tenth in 0..80 {
-    for name in ["0", "1"] {
-      detector.read(Reading { panel: name, total: 10 * tenth }, 100ms * tenth)
-    }
+    for name in ["0", "1"] { detector.read(name, 10 * tenth, 100ms * tenth) }
 
     expect not letters(detector.review(100ms * tenth)).has('S')
   }

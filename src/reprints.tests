@@ -1,7 +1,7 @@
 // Old totals that are printed among the live ones, which change no rate or age.
 import ./detector { Detector }
 import ./panel { Settings }
-import ./pattern { Reading, Total }
+import ./pattern { Total }
 import ./playback { Playback, Reviews }
 import ./pretend { Form, history }
 import ./reports { is_flagged, report, restarting, steady }
@@ -31,7 +31,7 @@ fn totals_of(phases: [Phase], start: u16, counts: fn(Int) -> Int) -> List<Total?
 }
 
 fn print(edit detector: Detector, name: Str, totals: [Total], at: Duration) {
-  for total in totals { detector.read(Reading { panel: name, total }, at) }
+  for total in totals { detector.read(name, total, at) }
 }
 
 const short_window = Settings { window: 12s, stale_after: 8s }

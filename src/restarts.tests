@@ -1,7 +1,6 @@
 // Counters that start again from 0: on a fast console, during a silence, or before there's a rate.
 import ./detector { Detector }
 import ./panel { Panel, Settings }
-import ./pattern { Reading }
 import ./playback { Playback, drop_keys, watch_rows }
 import ./reports { is_flagged, rate_in, report, steady }
 import ./rig { FullBrightness, Interval, Second, has_flag, letters, watch_gauges }
@@ -39,7 +38,7 @@ test "counters that are zeroed in a pause on a fast console aren't stale" {
   }
 }
 
-// In tens of milliseconds, on either side of the pause that ends a piece of output.
+// In tens of milliseconds, on either side of the gap that ends a piece of output.
 type Period = Int where 2 <= it <= 60
 type Rate = Int where 1 <= it <= 500
 type Reports = Int where 0 <= it <= 12
@@ -91,9 +90,9 @@ test "however fast the console is, a counter that restarts and stands still fall
 
 test "a restart is mentioned for one window" {
   var detector = Detector.new(Settings {}, 5.0)
-  detector.read(Reading { panel: "A", total: 5000 }, 0s)
+  detector.read("A", 5000, 0s)
   for second in 1..=70 {
-    detector.read(Reading { panel: "A", total: second }, 1s * second)
+    detector.read("A", second, 1s * second)
     expect detector.review(1s * second + 250ms)[0].restart_age
       == if 6 <= second < 66 { 1s * (second - 6) + 250ms } else { none }
   }

@@ -2,7 +2,6 @@
 import ./detector { Detector, Gauge }
 import ./memory { Memory }
 import ./panel { Settings }
-import ./pattern { Reading }
 
 pub type Brightness = Int where 1 <= it <= 300
 
@@ -57,7 +56,7 @@ pub fn watch_detector(
   for second in 0..=seconds {
     for number in 0..panels {
       printed = total(number, second) else continue
-      detector.read(Reading { panel: "{number}", total: printed }, 1s * second)
+      detector.read("{number}", printed, 1s * second)
     }
 
     look(second, detector.review(1s * second + 500ms))

@@ -3,7 +3,6 @@ import random
 import ./detector { Detector }
 import ./slots { Tally }
 import ./panel { Panel, Settings }
-import ./pattern { Reading }
 import ./pretend { Plan, Report, Life }
 
 data Measurement { from: Duration, to: Duration, counts: F64 }
@@ -145,11 +144,11 @@ test "a noisy panel has its true age when it stops, and isn't flagged before the
     now = 1s * second
     for number, edit total in peers {
       total += pretend.muons(edit rng, 50.0, 2s)
-      detector.read(Reading { panel: "{number}", total }, now)
+      detector.read("{number}", total, now)
     }
 
     while life.outputs.get(next) is some(output) and output.at <= now {
-      for total in output.totals { detector.read(Reading { panel: "C", total }, output.at) }
+      for total in output.totals { detector.read("C", total, output.at) }
       next += 1
     }
 

@@ -8,7 +8,7 @@ import time
 from launch import exit_code, finish, read_until, resize, start, try_cases
 
 
-def flood_of_readings():
+def flood_of_totals():
     lines = """awk 'BEGIN { for (n = 0; n < 500000; n++) print "panel p" n % 1000 ": " n }'"""
     pid, terminal = start(f"{lines}; echo DONE; read answer; exit $answer", "--window", "1s")
     # Only changed cells are sent, so a space may be a move, and DONE shares no letter with a line.
@@ -116,7 +116,7 @@ try_cases(
     the_console_gets_the_terminal_modes,
     the_console_gets_open_files,
     the_console_gets_the_variables_that_suit_its_own_terminal,
-    flood_of_readings,
+    flood_of_totals,
     a_long_history_leaves_the_age_as_it_was,
     flood_of_noise,
     keys_get_through_a_flood,

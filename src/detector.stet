@@ -1,7 +1,8 @@
 // All the panels that the console has reported, and what each one's gauge should say.
 import ./slots { Amount, Rate, Tally, kept_slots, slots_per_window }
 import ./memory { Memory, Remembered }
-import ./panel { Measured, Panel, Settings }
+import ./meter { Measured }
+import ./panel { Panel, Settings }
 import ./pattern { Total }
 import ./pauses { Pauses }
 import ./stretches { Edge, Span }
@@ -202,7 +203,7 @@ pub fn Detector.relearn(edit self, now: Duration) {
     @positions[member.name] = position
     member.usual = Usual {}
     member.was_known = false
-    member.suspect_through = member.panel.slots.slot_at(now)
+    member.suspect_through = member.panel.meter.slots.slot_at(now)
   }
 }
 
@@ -342,8 +343,9 @@ spec fn describes(gauge: Gauge, member: Member, now: Duration) -> Bool {
   age = now - member.panel.heard_at
   gauge.name == member.name and match gauge.state {
     :stale(shown) => age >= member.panel.stale_after and shown == age
-    :live(rate, _) => age < member.panel.stale_after and identical(member.panel.rate(), some(rate))
-    :measuring => age < member.panel.stale_after and member.panel.rate() is none
+    :live(rate, _) =>
+      age < member.panel.stale_after and identical(member.panel.meter.rate(), some(rate))
+    :measuring => age < member.panel.stale_after and member.panel.meter.rate() is none
   }
 }
 
@@ -351,21 +353,21 @@ fn Detector.pauses(self, now: Duration) -> Pauses {
   var latest_rises = List<Span?>()
   for member in @members {
     if member.panel.stale_age(now) is none {
-      latest_rises.push(member.panel.stretches.latest_rise())
+      latest_rises.push(member.panel.meter.stretches.latest_rise())
     }
   }
 
-  Pauses.new(@members.flat_map(member => member.panel.stretches.steady_times()), latest_rises)
+  Pauses.new(@members.flat_map(member => member.panel.meter.stretches.steady_times()), latest_rises)
 }
 
 // The slots from the window on in which the whole detector may have stopped or started. Each
 // panel's reports put that at a different time, so they're neither compared nor learned.
 fn Detector.blurred_slots(self, pauses: Pauses) -> Set<Int> {
   var blurred = Set<Int>()
-  beat = @members.filter_map(member => member.panel.stretches.beat()).min() else 0s
+  beat = @members.filter_map(member => member.panel.meter.stretches.beat()).min() else 0s
   for member in @members {
-    slots = member.panel.slots
-    oldest = max(@window_start, member.panel.last_slot() - kept_slots)
+    slots = member.panel.meter.slots
+    oldest = max(@window_start, member.panel.meter.last_slot() - kept_slots)
     for edge in @edges(member, beat) {
       if not pauses.may_explain(edge.time) { continue }
 
@@ -383,9 +385,11 @@ fn Detector.blurred_slots(self, pauses: Pauses) -> Set<Int> {
 // standing total may be a `beat` old, going by the others.
 fn Detector.edges(self, member: Member, beat: Duration) -> List<Edge> {
   source = member.panel
-  if source.stretches.beat() is not none or not member.was_known { return source.stretches.edges() }
+  if source.meter.stretches.beat() is not none or not member.was_known {
+    return source.meter.stretches.edges()
+  }
 
-  time = Span { from: source.measured_to - beat, to: source.measured_to }
+  time = Span { from: source.meter.measured_to - beat, to: source.meter.measured_to }
   [Edge { time, blurred: time }]
 }
 
@@ -393,19 +397,19 @@ fn Detector.edges(self, member: Member, beat: Duration) -> List<Edge> {
 fn Detector.current_positions(self, now: Duration) -> List<Int> {
   var live = List.filled_by(@members.size, position => position)
   live.retain(position => @members[position].panel.stale_age(now) is none)
-  newest = live.map(position => @members[position].panel.last_slot()).max() else return []
-  live.filter(position => @members[position].panel.last_slot() >= newest - slots_per_window)
+  newest = live.map(position => @members[position].panel.meter.last_slot()).max() else return []
+  live.filter(position => @members[position].panel.meter.last_slot() >= newest - slots_per_window)
 }
 
 // The last slot in which most of these panels have been measured, so that neither an early panel
 // nor a late one decides it. It stops short of any report that may yet turn out to begin a pause.
 fn Detector.window_end(self, positions: [Int], pauses: Pauses) -> Int? {
-  measured = positions.map(position => @members[position].panel.last_slot()).sorted()
+  measured = positions.map(position => @members[position].panel.meter.last_slot()).sorted()
   var end = try measured.get((measured.size - 1) / 2)
   for position in positions {
     source = @members[position].panel
-    if source.stretches.open_edge() is some(edge) and pauses.may_explain(edge) {
-      end = min(end, edge.from / source.slots.slot_time - 1)
+    if source.meter.stretches.open_edge() is some(edge) and pauses.may_explain(edge) {
+      end = min(end, edge.from / source.meter.slots.slot_time - 1)
     }
   }
 
@@ -424,7 +428,7 @@ fn Detector.move_window(edit self, end: Int?, blurred: Set<Int>, rose_together: 
     if blurred.has(slot) or not @has_counts(slot) or @is_changing(slot, rose_together) { continue }
 
     tallies = @members.map(member => {
-      if slot <= member.suspect_through { Tally {} } else { member.panel.slots.get(slot) }
+      if slot <= member.suspect_through { Tally {} } else { member.panel.meter.slots.get(slot) }
     })
 
     shares.learn(edit usuals, tallies + List.filled(awaited.size, Tally {}))
@@ -441,16 +445,16 @@ fn Detector.move_window(edit self, end: Int?, blurred: Set<Int>, rose_together: 
 // A slot says nothing about the shares if no panel was counting. A part of a count may only have
 // been spread there from before or after a pause.
 fn Detector.has_counts(self, slot: Int) -> Bool {
-  @members.sum(member => F64(member.panel.slots.get(slot).counts)) >= 1.0
+  @members.sum(member => F64(member.panel.meter.slots.get(slot).counts)) >= 1.0
 }
 
 // A slot in which a rate changed is compared, since that may be a fault. But it isn't learned,
 // since a false share would get a panel flagged, and then be kept for good.
 fn Detector.is_changing(self, slot: Int, rose_together: Bool) -> Bool {
   @members.any(member => {
-    slot_time = member.panel.slots.slot_time
+    slot_time = member.panel.meter.slots.slot_time
     time = Span { from: slot_time * slot, to: slot_time * (slot + 1) }
-    slot > member.suspect_through and member.panel.changes.blur(time, rose_together)
+    slot > member.suspect_through and member.panel.meter.changes.blur(time, rose_together)
   })
 }
 
@@ -467,7 +471,7 @@ fn Detector.compare(edit self, now: Duration, blurred: Set<Int>) -> List<Verdict
     var window = [Tally {}; slots_per_window]
     for slot in 0..slots_per_window {
       if blurred.has(@window_start + slot) { continue }
-      window[slot] = member.panel.slots.get(@window_start + slot)
+      window[slot] = member.panel.meter.slots.get(@window_start + slot)
     }
 
     if window.all(tally => tally.seconds == 0.0) { continue }
@@ -503,9 +507,9 @@ fn gauge_of(name: Str, source: Panel, share: Share, now: Duration, window: Durat
 
   // A rate or a bar is an Amount, so one that was negative or not a number would panic.
   claim never panics
-  claim if result.state is :live(rate, _) { identical(source.rate(), some(rate)) }
+  claim if result.state is :live(rate, _) { identical(source.meter.rate(), some(rate)) }
 
-  state: State = match (source.stale_age(now), source.rate()) {
+  state: State = match (source.stale_age(now), source.meter.rate()) {
     (some(age), _) => :stale(age)
     (none, some(rate)) => :live(rate, share)
     (none, none) => :measuring
@@ -526,10 +530,10 @@ fn awaited_gauge(known: Remembered, now: Duration, date: Moment, stale_after: Du
 
 // Leaves out the slot that's still filling, and any that was measured too briefly to mean much.
 fn trend_of(source: Panel, now: Duration) -> List<Amount?> {
-  first = source.slots.slot_at(now) - trend_slots
+  first = source.meter.slots.slot_at(now) - trend_slots
   List.filled_by(trend_slots, index => {
-    tally = source.slots.get(first + index)
-    if tally.seconds * 4.0 < source.slots.slot_time.float_seconds() { return none }
+    tally = source.meter.slots.get(first + index)
+    if tally.seconds * 4.0 < source.meter.slots.slot_time.float_seconds() { return none }
     tally.rate()?.value
   })
 }

@@ -1,12 +1,11 @@
 // One detector panel: when its counts came, what its rate is, and whether it's still reporting.
-import big { Nat }
-import ./changes { Changes }
 import ./counter { Counter, Doubt, Rollover, settling_time }
-import ./slots { Amount, Rate, Slots }
+import ./slots { Slots }
 import ./intervals { Intervals }
+import ./meter { Measured, Meter, exactly }
 import ./pattern { Total }
 import ./piece { Piece, Printed, piece_gap }
-import ./stretches { Rise, Stretches, Span }
+import ./stretches { Rise, Span }
 import ./trail { Trail }
 
 part panel_rules
@@ -19,47 +18,16 @@ pub data Settings {
   rollovers: List<Rollover> = counter.usual_rollovers,
 }
 
-const least_patience = 5s
-
 // How much output with no gap in it may be held, in case it's a history.
 const longest_piece = 1m
 const most_held_totals = 1_000_000
-
-// The counts since `measured_to`, while the rest of their piece is read. They aren't measured if
-// the time when they began isn't known. A rate can do with rounded counts, but a record can't.
-data Burst {
-  latest: Duration,
-  counts: Amount = 0.0,
-  exact_counts: Nat = Nat.zero(),
-  is_measured: Bool,
-}
-
-// All that has gone into a panel's rate in this session.
-pub data Measured { counts: Nat = Nat.zero(), time: Duration = 0s }
-
-fn Measured.plus(self, counts: Nat, time: Duration) -> Measured {
-  claim never panics
-  claim result.counts.value() == @counts.value() + counts.value() and result.time == @time + time
-
-  Measured { counts: @counts.add(counts), time: @time + time }
-}
-
-fn exactly(counts: Total) -> Nat {
-  claim never panics
-  claim result.value() == counts
-
-  Nat.from_u64(u64(counts))
-}
 
 // Whether totals follow on from the doubted ones, as a live counter's would. If they're `late`,
 // they have risen at the panel's pace, but only once, and after this long a gap.
 type Fit = in_step | late(Duration) | out_of_step
 
 pub type Panel {
-  pub readonly slots: Slots,
-  pub readonly stretches: Stretches,
-  pub readonly changes: Changes,
-  pub readonly measured_to: Duration,
+  pub readonly meter: Meter,
   // It's `read_at`, or the time of a lone total that came before the panel went stale and is being
   // held. So the wait for the end of a piece doesn't make a punctual panel stale.
   pub readonly heard_at: Duration,
@@ -68,16 +36,13 @@ pub type Panel {
   // the same if the total that settled it is taken back and read again.
   pub readonly restarts: List<Duration> = [],
   pub readonly stale_after: Duration,
-  measured: Measured = Measured {},
   counter: Counter,
   piece: Piece?,
-  burst: Burst?,
   read_at: Duration,
   // The time between reports, going by the last two.
   interval: Duration,
   intervals: Intervals = Intervals.new(),
   believed_at: Duration,
-  changed_at: Duration,
   // The last total that looked live, even if it was doubted.
   latest: Total,
   // Those that looked live but were doubted or missed, which the counter doesn't remember.
@@ -89,11 +54,6 @@ pub type Panel {
   // When the first output ended, if it gave different totals within five seconds, as a history
   // does.
   first_history_end: Duration? = none,
-  // Whether the next rise can be measured.
-  has_risen: Bool = false,
-  // How long the total has to stand still to mean that there were no counts. Until then, it may
-  // only be that the console hasn't read the panel again.
-  patience: Duration,
   // When a stale panel's total was last printed again.
   repeated_at: Duration? = none,
   // The latest rate that was known, even from before a restart.
@@ -103,30 +63,23 @@ pub type Panel {
   new_pace: F64? = none,
 }
   // No measurement can run backward in time.
-  claim 0s <= @measured_to <= (@burst?.latest else @measured_to)
-  claim if @piece is some(held) { (@burst?.latest else @measured_to) <= held.first().at }
+  claim if @piece is some(held) { @meter.counted_to() <= held.first().at }
   claim @read_at <= @heard_at <= (@piece?.first().at else @heard_at)
 
 pub fn Panel.new(total: Total, at: Duration, settings: Settings) -> Panel {
   require at >= 0s
 
   Panel {
-    slots: Slots.new(settings.window),
-    stretches: Stretches.new(settings.window, settings.stale_after),
-    changes: Changes.new(settings.window),
-    measured_to: at,
+    meter: Meter.new(at, settings.window, settings.stale_after),
     heard_at: at,
     stale_after: settings.stale_after,
     counter: Counter.new(total, settings.rollovers),
     piece: Piece.new(Printed { total, at }, true),
-    burst: Burst { latest: at, is_measured: false },
     read_at: at,
     interval: settings.stale_after,
     believed_at: at,
-    changed_at: at,
     latest: total,
     appeared_at: at,
-    patience: settings.stale_after,
     trail: Trail.new(settings.rollovers),
   }
 }
@@ -137,19 +90,9 @@ pub fn Panel.stale_age(self, now: Duration) -> Duration? {
   if age >= @stale_after { age } else { none }
 }
 
-pub fn Panel.last_slot(self) -> Int { @slots.slot_at(@measured_to) }
-
-// The average over the window that ends with the last measurement.
-pub fn Panel.rate(self) -> Rate? {
-  claim never panics
-  claim identical(result, @slots.window(@slots.slot_at(@measured_to)).rate())
-
-  @slots.window(@last_slot()).rate()
-}
-
 // What has been measured for good.
 pub fn Panel.settled(self) -> Measured {
-  if @is_appearing() { Measured {} } else { @measured }
+  if @is_appearing() { Measured {} } else { @meter.measured }
 }
 
 // Whether `catch_up` may yet forget what came of the first output.
@@ -173,13 +116,11 @@ pub fn Panel.start_afresh(edit self) {
 
 // Whether all that it has had may be an earlier session's history.
 pub fn Panel.has_only_history(self) -> Bool {
-  @first_history_end is some(end) and @heard_at <= end and @rate() is none
+  @first_history_end is some(end) and @heard_at <= end and @meter.rate() is none
 }
 
 // The time of the latest total that's being held or has been a reading.
-fn Panel.clock(self) -> Duration {
-  @piece?.last().at else max(@heard_at, @burst?.latest else @measured_to)
-}
+fn Panel.clock(self) -> Duration { @piece?.last().at else max(@heard_at, @meter.counted_to()) }
 
 // Takes a total that was printed at this time. Totals have to be passed in the order of printing.
 pub fn Panel.read(edit self, total: Total, at: Duration) {
@@ -239,14 +180,9 @@ pub fn Panel.catch_up(edit self, now: Duration) {
 }
 
 fn Panel.forget_measurements(edit self) {
-  @slots.clear()
-  @measured = Measured {}
-  @stretches.clear()
-  @changes.clear()
+  @meter.forget()
   @pace = none
   @new_pace = none
-  @patience = @stale_after
-  @has_risen = false
 }
 
 // A fast console's output has no gaps, so it has to be read in parts. The more that a piece looks
@@ -301,7 +237,7 @@ fn Panel.remember_missed(edit self, printed: [Printed]) {
 }
 
 fn Panel.could_be_live(self, one: Printed) -> Bool {
-  @pace is not none and not @is_out_of_reach(one.total, one.at - @measured_to)
+  @pace is not none and not @is_out_of_reach(one.total, one.at - @meter.measured_to)
 }
 
 // Whether the panel can't count that far in this time, from its current total or else from 0.
@@ -361,14 +297,14 @@ fn Panel.fit(self, news: [Printed], is_mixed: Bool) -> Fit {
 fn Panel.end_piece(edit self) {
   claim never panics
   claim @piece is none and @clock() <= old @clock()
-  claim if old @piece is not none { @burst is none and @heard_at == @read_at }
+  claim if old @piece is not none { @meter.pending is none and @heard_at == @read_at }
 
   // The last reading stays as it was, or is at a time in this piece.
   claim if old @piece is some(held) {
     @heard_at == old @read_at or held.first().at <= @heard_at <= held.last().at
   }
 
-  claim if old @burst is none
+  claim if old @meter.pending is none
       and old @piece is some(held)
       and held.printed.size == 1
       and not held.is_mixed {
@@ -387,7 +323,9 @@ fn Panel.end_piece(edit self) {
     goes_on = @counter.doubt is none and not held.has_fallen and held.first().total >= current
     rise = @begin_rise()
     @read_news(news, held.is_mixed)
-    if @appeared_at != began { @end_rise(rise, current) }
+    if @appeared_at != began {
+      @meter.note_rise(rise, @counter.total - current, @intervals, has_pace: @pace is not none)
+    }
 
     // A history may hold forgotten totals that the counter is about to report again.
     if held.caught_up_at is not none and @counter.total > current {
@@ -398,7 +336,7 @@ fn Panel.end_piece(edit self) {
     if not (goes_on and @counter.total == held.last().total) { @remember_missed(likely) }
   }
 
-  @end_burst(began)
+  @measure_pending(began)
   if mark is some(newest) { @follow(newest) }
 
   if @heard_at > @read_at {
@@ -419,28 +357,13 @@ fn Panel.follow(edit self, mark: Printed) {
 
 fn Panel.begin_rise(self) -> Rise {
   Rise {
-    time: Span { from: @measured_to, to: @measured_to },
+    time: Span { from: @meter.measured_to, to: @meter.measured_to },
     counts: 0.0,
     read_at: @read_at,
-    changed_at: @changed_at,
+    changed_at: @meter.changed_at,
     doubted_at: if @latest > @counter.total { @counter.doubt?.reached_at } else { none },
     was_doubted: @counter.doubt is not none,
   }
-}
-
-fn Panel.end_rise(edit self, begun: Rise, from_total: Total) {
-  claim identical(self, Panel { ..old self, stretches: @stretches, changes: @changes })
-
-  burst = @burst else return
-
-  // One that's skipped still shows that the panel was counting, unless its total had been standing.
-  is_skipped = burst.counts == 0.0 and @counter.total > from_total
-  counts = if is_skipped and @has_risen { F64(@counter.total - from_total) } else { burst.counts }
-  rise = Rise { ..begun, time: Span { ..begun.time, to: burst.latest }, counts }
-  @stretches.add(rise, @intervals)
-
-  // If counting started again from a standing total, it isn't known when this rise began.
-  if @has_risen or @pace is none { @changes.add(rise) } else { @changes.skip() }
 }
 
 fn Panel.read_news(edit self, news: [Printed], is_mixed: Bool) {
@@ -450,7 +373,7 @@ fn Panel.read_news(edit self, news: [Printed], is_mixed: Bool) {
   claim never panics
   claim @piece is none and @clock() <= news[news.size - 1].at
   claim @heard_at == old @heard_at or @heard_at >= news[0].at
-  claim if old @burst is none and news.size == 1 and not is_mixed {
+  claim if old @meter.pending is none and news.size == 1 and not is_mixed {
     keeps_line_rules(old self, news[0], @outcome())
   }
 
@@ -474,18 +397,20 @@ fn Panel.read_news(edit self, news: [Printed], is_mixed: Bool) {
   spec before = self
   for index in from..news.size {
     invariant @piece is none and @clock() <= news[min(index, last)].at
-    invariant if old @burst is none and news.size == 1 and not is_mixed {
+    invariant if old @meter.pending is none and news.size == 1 and not is_mixed {
       if index == 0 {
         identical(self, before)
       } else {
-        keeps_line_rules(old self, news[0], @outcome())
+        keeps_line_rules(old self, news[0], @outcome_if_short(is_short))
       }
     }
 
     invariant @heard_at == old @heard_at or @heard_at >= news[0].at
 
-    @read_total(news[index].total, news[index].at, looks_old, is_suspect, is_short)
+    @read_total(news[index].total, news[index].at, looks_old, is_suspect)
   }
+
+  if is_short { @meter.leave_out_pending() }
 }
 
 // Whether a silence that ended at this time may have held a restart, from which the counter has
@@ -506,55 +431,46 @@ fn Panel.has_rolled_over(self, to: Printed) -> Bool {
 }
 
 // A suspect total is believed only if it's an ordinary step forward, and never ends a doubt's wait.
-// A short rise is one that may hide a restart.
-fn Panel.read_total(
-  edit self,
-  total: Total,
-  at: Duration,
-  looks_old: Bool,
-  is_suspect: Bool,
-  is_short: Bool,
-) {
+fn Panel.read_total(edit self, total: Total, at: Duration, looks_old: Bool, is_suspect: Bool) {
   proved require @piece is none and @clock() <= at
 
   claim never panics
   claim @piece is none and @clock() <= at
   claim @read_at == old @read_at and (@heard_at == old @heard_at or @heard_at == at)
 
-  // Counts wait in the burst. It grows by just what the counter has moved, or isn't measured.
-  claim if not identical(@burst, old @burst) and @burst is some(burst) and burst.is_measured {
+  // Counts are left pending. They grow by just what the counter has moved, or aren't measured.
+  claim if not identical(@meter.pending, old @meter.pending)
+      and @meter.pending is some(pending)
+      and pending.is_measured {
     (old self).movement(Printed { total, at }) is some(counts)
       and identical(
-        burst.counts,
-        if old @burst is some(had) { had.counts + F64(counts) } else { F64(counts) },
+        pending.counts,
+        if old @meter.pending is some(had) { had.counts + F64(counts) } else { F64(counts) },
       )
-      and burst.exact_counts
-        == if old @burst is some(had) {
+      and pending.exact_counts
+        == if old @meter.pending is some(had) {
           had.exact_counts.add(exactly(counts))
         } else {
           exactly(counts)
         }
-      and burst.latest == (old self).reached_at(Printed { total, at })
-      and @measured_to == old @measured_to
+      and pending.to == (old self).reached_at(Printed { total, at })
+      and @meter.measured_to == old @meter.measured_to
       and @counter.total == total
   }
 
   // All that's measured at once is a total that stands still, as no counts.
-  claim identical(@slots, old @slots)
+  claim identical(@meter.slots, old @meter.slots)
     or (total == old @counter.total
-      and identical(@slots, (old @slots).plus(old @measured_to, at, 0.0)))
+      and identical(@meter.slots, (old @meter.slots).plus(old @meter.measured_to, at, 0.0)))
 
   // panel_rules.stet has the rules for a total that's printed alone.
   spec line = Printed { total, at }
-  claim if old @burst is none { adds_only_movement(old self, line, @outcome()) }
-  claim if old @burst is none
-      and not looks_old
-      and not is_suspect
-      and is_short == is_short_after_silence(old self, line) {
-    takes_live_total(old self, line, @outcome())
+  claim if old @meter.pending is none { adds_only_movement(old self, line, @outcome()) }
+  claim if old @meter.pending is none and not looks_old and not is_suspect {
+    takes_live_total(old self, line, @outcome_if_short(is_short_after_silence(old self, line)))
   }
 
-  claim if old @burst is none and not looks_old and not is_suspect {
+  claim if old @meter.pending is none and not looks_old and not is_suspect {
     takes_standing_total(old self, line, @outcome())
   }
 
@@ -591,38 +507,21 @@ fn Panel.read_total(
     }
     :repeated => {
       if looks_old or (was_stale and not @is_repeating(at)) { return }
-      if @burst is none and total == @latest and at - @changed_at >= @patience {
-        @measure(at, 0.0, Nat.zero())
+      if total == @latest and @meter.measure_standstill(at) {
+        @keep_pace()
         @new_pace = none
       }
     }
     // After a silence, or with no rate to go by, a restart could pass for a rollover.
-    :rolled_over(_) if (@has_risen and @pace is none) or @stale_age(resumed_at) is not none =>
-      @start_again(at, has_stood)
-    :counted(counts) | :rolled_over(counts) => @burst = match @burst {
-      some(burst) => {
-        prove 0.0 <= F64(counts) <= 1e19 and burst.counts >= 0.0
-        Burst {
-          ..burst,
-          latest: reached_at,
-          counts: burst.counts + F64(counts),
-          exact_counts: burst.exact_counts.add(exactly(counts)),
-        }
-      }
-      // The first total may have been a saved one, from any time before.
-      none => Burst {
-        latest: reached_at,
-        counts: F64(counts),
-        exact_counts: exactly(counts),
-        is_measured: @has_risen and not is_short,
-      }
-    }
+    :rolled_over(_) if (@meter.has_risen and @pace is none) or @stale_age(resumed_at) is not none =>
+      @meter.start_again(at, has_stood)
+    :counted(counts) | :rolled_over(counts) => @meter.add(counts, reached_at)
     :restarted => {
-      @start_again(at, has_stood)
+      @meter.start_again(at, has_stood)
       @restarted_at = at
       @restarts.push(@believed_at)
     }
-    :skipped => @start_again(at, has_stood)
+    :skipped => @meter.start_again(at, has_stood)
   }
 
   @latest = total
@@ -642,25 +541,21 @@ fn Panel.reached_at(self, line: Printed) -> Duration {
   if line.total != doubt.latest or line.total <= @counter.total { return line.at }
 
   // Before there's a rate, it may have been printed as a saved total.
-  is_unmeasured = (@burst?.latest else @measured_to) <= doubt.reached_at <= line.at
+  is_unmeasured = @meter.counted_to() <= doubt.reached_at <= line.at
   if @pace is not none and is_unmeasured { doubt.reached_at } else { line.at }
 }
 
-fn Panel.end_burst(edit self, began: Duration) {
+fn Panel.measure_pending(edit self, began: Duration) {
   proved require @piece is none
 
   // The counts are measured once, over the time since the last measurement.
-  claim @burst is none and identical(@outcome(), old @outcome())
+  claim @meter.pending is none and identical(@outcome(), old @outcome())
 
-  burst = @burst.take() else return
-  if burst.is_measured {
-    @measure(burst.latest, burst.counts, burst.exact_counts)
-    @patience = min(max((burst.latest - @changed_at) * 3, least_patience), @stale_after)
-  }
+  if @meter.end_rise(is_first_output: @appeared_at == began) { @keep_pace() }
+}
 
-  if burst.counts > 0.0 and @appeared_at != began { @has_risen = true }
-  @measured_to = burst.latest
-  @changed_at = burst.latest
+fn Panel.keep_pace(edit self) {
+  if @meter.rate() is some(rate) { @pace = rate.value }
 }
 
 fn Panel.counts_in(self, time: Duration) -> F64? { (try @pace) * time.float_seconds() }
@@ -668,7 +563,7 @@ fn Panel.counts_in(self, time: Duration) -> F64? { (try @pace) * time.float_seco
 fn Panel.expected_counts(self, at: Duration) -> F64? { @unread_counts(try @pace, at) }
 
 fn Panel.unread_counts(self, pace: F64, at: Duration) -> F64 {
-  max(pace * (at - @measured_to).float_seconds() - (@burst?.counts else 0.0), 0.0)
+  max(pace * (at - @meter.measured_to).float_seconds() - (@meter.pending?.counts else 0.0), 0.0)
 }
 
 // The counts to judge this total by, allowing for a change of rate.
@@ -690,9 +585,9 @@ fn Panel.expected_for(self, line: Printed) -> F64? {
 
 // The counts up to this total, if it shows that those in doubt were a change of rate.
 fn Panel.counts_at_new_pace(self, line: Printed) -> F64? {
-  if @counter.doubt is none or @burst is not none or @remembers(line.total) { return none }
+  if @counter.doubt is none or @meter.pending is not none or @remembers(line.total) { return none }
 
-  believed = Printed { total: @counter.total, at: @measured_to }
+  believed = Printed { total: @counter.total, at: @meter.measured_to }
   @trail.counts_at_new_pace(believed, line, try (@new_pace else @pace))
 }
 
@@ -703,23 +598,4 @@ fn Panel.is_repeating(edit self, at: Duration) -> Bool {
 
   @repeated_at = at
   false
-}
-
-fn Panel.measure(edit self, to: Duration, counts: Amount, exact_counts: Nat) {
-  proved require @piece is none and @burst is none and @measured_to <= to
-
-  @slots.add(@measured_to, to, counts)
-  @measured = @measured.plus(exact_counts, to - @measured_to)
-  @stretches.note_measurement(to)
-  @measured_to = to
-  if @rate() is some(rate) { @pace = rate.value }
-}
-
-// If the total has been standing, it isn't known when the next rise began, so that's left out too.
-fn Panel.start_again(edit self, at: Duration, has_stood: Bool) {
-  proved require @piece is none and @measured_to <= at
-
-  if has_stood { @has_risen = false }
-  @measured_to = at
-  @burst = Burst { latest: at, is_measured: false }
 }

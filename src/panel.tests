@@ -1,3 +1,5 @@
+import ./slots { Rate }
+
 // A panel that has printed a total every `period` up to the time `until`, at 10 counts a second.
 fn steady(
   until: Duration,
@@ -15,7 +17,7 @@ fn steady(
 
 fn shown_rate(edit panel: Panel, now: Duration) -> Text {
   panel.catch_up(now)
-  panel.rate().map(rate => rate.value.to_fixed(2)) else "none"
+  panel.meter.rate().map(rate => rate.value.to_fixed(2)) else "none"
 }
 
 test "the rate doesn't depend on how often totals are printed, or on a rollover" {
@@ -30,7 +32,7 @@ test "the rate doesn't depend on how often totals are printed, or on a rollover"
 test "the noise is the square root of the counts" {
   var panel = steady(41s)
   panel.catch_up(42s)
-  expect panel.rate() == Rate { value: 10.0, noise: 0.5 }
+  expect panel.meter.rate() == Rate { value: 10.0, noise: 0.5 }
 }
 
 test "a history that's printed at the start isn't a rate" {
@@ -120,7 +122,7 @@ test "no totals give a rate that's negative or not a number" (totals: List<(u16,
   for (wait, total) in totals {
     now += 1ms * Int(wait)
     panel.read(total, now)
-    if panel.rate() is some(rate) { expect 0.0 <= rate.value < F64.infinity() }
+    if panel.meter.rate() is some(rate) { expect 0.0 <= rate.value < F64.infinity() }
   }
 }
 
@@ -173,7 +175,7 @@ test "a counter that restarts and goes over the same totals is picked up" {
 
   expect shown_rate(edit panel, 281s) == "10.00"
   expect panel.restarted_at is some(at) and at <= 156s
-  expect panel.counter.total == 1400 and panel.measured_to == 280s
+  expect panel.counter.total == 1400 and panel.meter.measured_to == 280s
 }
 
 test "a restart is picked up if it comes in batches, or fast, and at a new rate" {
@@ -194,7 +196,7 @@ test "a console may begin to report fast, with a restart or without" {
     expect panel.stale_age(at + 1s) is none
   }
 
-  expect panel.measured_to > 80s and (panel.restarted_at is none) == (start > 0)
+  expect panel.meter.measured_to > 80s and (panel.restarted_at is none) == (start > 0)
 }
 
 test "a fast console's total that stands still is a rate of 0, though a history is printed" {
@@ -370,7 +372,8 @@ test "a rollover among totals that were held up loses no counts" {
     if second >= 70 { expect shown_rate(edit panel, at + 500ms) == "1000.00" }
   }
 
-  expect panel.restarted_at is none and panel.slots.window(panel.last_slot()).seconds == 60.0
+  expect panel.restarted_at is none
+    and panel.meter.slots.window(panel.meter.last_slot()).seconds == 60.0
 }
 
 test "only the last 4,096 doubted totals are remembered" {
@@ -439,10 +442,10 @@ test "a rise is left out only after a silence, if it's short, and its total is w
   }
 
   panel.catch_up(11s)
-  measured = copy panel.slots
+  measured = copy panel.meter.slots
   panel.read(total, 10s + silence)
   panel.catch_up(1h)
-  expect (panel.slots == measured) == is_left_out
+  expect (panel.meter.slots == measured) == is_left_out
   expect panel.heard_at == 10s + silence and panel.restarted_at is none
 }
 
@@ -457,7 +460,7 @@ fn settled_text(panel: Panel) -> Text { "{panel.settled().counts} in {panel.sett
 test "the counts in a panel's first output are settled only once it has gone on for five seconds" {
   (until, expected) = each((4.9s, "0 in 0s"), (5s, "45 in 4.5s"))
   var panel = steady(until, 100ms)
-  expect panel.rate() is not none and (panel.settled() == Measured {}) == (until < 5s)
+  expect panel.meter.rate() is not none and (panel.settled() == Measured {}) == (until < 5s)
   panel.catch_up(6s)
   expect settled_text(panel) == expected
 }

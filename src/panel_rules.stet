@@ -12,29 +12,35 @@ data Outcome {
   total: Total,
 }
 
-// The outcome once any burst has been measured.
+// The outcome once any pending counts have been measured.
 spec fn Panel.outcome(self) -> Outcome {
   Outcome {
-    slots: if @burst is some(burst) and burst.is_measured {
-      @slots.plus(@measured_to, burst.latest, burst.counts)
+    slots: if @meter.pending is some(pending) and pending.is_measured {
+      @meter.slots.plus(@meter.measured_to, pending.to, pending.counts)
     } else {
-      @slots
+      @meter.slots
     },
-    measured: if @burst is some(burst) and burst.is_measured {
-      @measured.plus(burst.exact_counts, burst.latest - @measured_to)
+    measured: if @meter.pending is some(pending) and pending.is_measured {
+      @meter.measured.plus(pending.exact_counts, pending.to - @meter.measured_to)
     } else {
-      @measured
+      @meter.measured
     },
-    measured_to: @burst?.latest else @measured_to,
+    measured_to: @meter.counted_to(),
     heard_at: @heard_at,
     restarted_at: @restarted_at,
     total: @counter.total,
   }
 }
 
+// The same, but any pending counts are left out if their rise is short after a silence.
+spec fn Panel.outcome_if_short(self, is_short: Bool) -> Outcome {
+  if not is_short { return @outcome() }
+  Outcome { ..@outcome(), slots: @meter.slots, measured: @meter.measured }
+}
+
 // Whether its last piece has ended, and has all been read. `catch_up` leaves it so.
 spec fn Panel.is_idle(self) -> Bool {
-  @piece is none and @burst is none and @appeared_at is none and @heard_at == @read_at
+  @piece is none and @meter.pending is none and @appeared_at is none and @heard_at == @read_at
 }
 
 // The panel as it was before the piece that it's holding.
@@ -93,7 +99,7 @@ spec fn takes_live_total(before: Panel, line: Printed, after: Outcome) -> Bool {
 
   if not is_live { return true }
   after.heard_at == line.at
-    and if before.has_risen
+    and if before.meter.has_risen
         and not is_early_drop(before, line)
         and not is_short_after_silence(before, line) {
           has_measured(before, line, after)
@@ -121,7 +127,8 @@ spec fn margin(mean: F64) -> F64 { 5.0 * mean.sqrt() + 10.0 + mean / 4.0 }
 spec fn takes_standing_total(before: Panel, line: Printed, after: Outcome) -> Bool {
   if not is_trusted(before, line.at) or line.total != before.counter.total { return true }
 
-  has_stood = line.total == before.latest and line.at - before.changed_at >= before.patience
+  has_stood =
+    line.total == before.latest and line.at - before.meter.changed_at >= before.meter.patience
   after.heard_at == line.at and (not has_stood or has_measured(before, line, after))
 }
 
@@ -138,21 +145,23 @@ spec fn is_trusted(panel: Panel, at: Duration) -> Bool {
 }
 
 spec fn has_left_out(before: Panel, after: Outcome) -> Bool {
-  identical(after.slots, before.slots) and identical(after.measured, before.measured)
+  identical(after.slots, before.meter.slots) and identical(after.measured, before.meter.measured)
 }
 
 // Whether the counter's movement, and nothing else, has been added to the slots and the record,
 // over the time since the last measurement.
 spec fn has_measured(before: Panel, line: Printed, after: Outcome) -> Bool {
   to = before.reached_at(line)
-  before.movement(line) is some(counts) and before.measured_to <= to and identical(after, Outcome {
-    slots: before.slots.plus(before.measured_to, to, F64(counts)),
-    measured: before.measured.plus(exactly(counts), to - before.measured_to),
-    measured_to: to,
-    heard_at: line.at,
-    restarted_at: before.restarted_at,
-    total: line.total,
-  })
+  before.movement(line) is some(counts)
+    and before.meter.measured_to <= to
+    and identical(after, Outcome {
+      slots: before.meter.slots.plus(before.meter.measured_to, to, F64(counts)),
+      measured: before.meter.measured.plus(exactly(counts), to - before.meter.measured_to),
+      measured_to: to,
+      heard_at: line.at,
+      restarted_at: before.restarted_at,
+      total: line.total,
+    })
 }
 
 // The panel after remembered totals have been printed within 250 ms, either up to the current one

@@ -1,7 +1,7 @@
 // Passes each total in the console's output to the detector once, with the time of its printing.
 import ./detector { Detector, Snapshot }
 import ./lines { Line, Scanner }
-import ./panel { Measured }
+import ./meter { Measured }
 import ./pattern { Match, Pattern }
 
 pub type Reader {

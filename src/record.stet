@@ -3,7 +3,7 @@ import big { Nat }
 import time
 import ./detector { Detector, Gauge }
 import ./memory { Memory }
-import ./panel { Measured }
+import ./meter { Measured }
 import ./view
 
 pub const counts_heading = "time,panel,counts,seconds\n"

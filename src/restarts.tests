@@ -84,7 +84,7 @@ test "however fast the console is, a counter that restarts and stands still fall
     if n >= restart { expect panel.stale_age(period * (n + 1)) is none }
   }
 
-  expect panel.rate()?.value == 0.0
+  expect panel.meter.rate()?.value == 0.0
   expect panel.restarted_at is some(at) and 0s < at - period * restart <= 12s
 }
 

@@ -162,7 +162,7 @@ fn Change.play(self, totals: [Int]) -> Outcome {
   var panel = Panel.new(totals[first], period * first, Settings { rollovers: [65_536] })
   for report in first + 1..=@reports_before() { panel.read(totals[report], period * report) }
   panel.catch_up(period * (@reports_before() + 1))
-  (from, earlier) = (panel.measured_to / period, recorded(panel))
+  (from, earlier) = (panel.meter.measured_to / period, recorded(panel))
 
   for report in @reports_before() + 1..totals.size { panel.read(totals[report], period * report) }
   panel.catch_up(1h)

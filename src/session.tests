@@ -174,9 +174,9 @@ test "wherever lines stall, the rows add up to just what went into the rate" (
   }
 
   source = playback.session.detector.panel("C") else panic("it has reported")
-  for slot in 0..=source.last_slot() {
-    counts -= source.slots.get(slot).counts
-    seconds -= source.slots.get(slot).seconds
+  for slot in 0..=source.meter.last_slot() {
+    counts -= source.meter.slots.get(slot).counts
+    seconds -= source.meter.slots.get(slot).seconds
   }
 
   expect counts.abs() < 1e-6 and seconds.abs() < 1e-6

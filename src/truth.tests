@@ -13,9 +13,9 @@ fn measurements(edit panel: Panel, life: Life) -> List<Measurement> {
   var found = List<Measurement>(), so_far = Tally {}
   for output in life.outputs[1..] {
     for total in output.totals {
-      measured_to = panel.measured_to
+      measured_to = panel.meter.measured_to
       panel.read(total, output.at)
-      if panel.measured_to != measured_to { note_addition(panel, edit so_far, edit found) }
+      if panel.meter.measured_to != measured_to { note_addition(panel, edit so_far, edit found) }
     }
   }
 
@@ -26,12 +26,17 @@ fn measurements(edit panel: Panel, life: Life) -> List<Measurement> {
 
 fn note_addition(panel: Panel, edit so_far: Tally, edit found: List<Measurement>) {
   var all = Tally {}
-  for slot in 0..=panel.last_slot() { all.add(panel.slots.get(slot)) }
+  for slot in 0..=panel.meter.last_slot() { all.add(panel.meter.slots.get(slot)) }
   if all == so_far { return }
 
   time = 1us * ((all.seconds - so_far.seconds) * 1e6).round().to_int_clamped(0, 1 << 40)
   counts = all.counts - so_far.counts
-  found.push(Measurement { from: panel.measured_to - time, to: panel.measured_to, counts })
+  found.push(Measurement {
+    from: panel.meter.measured_to - time,
+    to: panel.meter.measured_to,
+    counts,
+  })
+
   so_far = all
 }
 
@@ -125,7 +130,7 @@ fn expect_true_counts(plan: Plan) {
 
   // On a fast console, a total that's remembered by chance puts the next five seconds in doubt.
   in_doubt = if plan.speed is :fast { 6s } else { 0s }
-  expect panel.measured_to >= last_plain_report(life, life.end()) - in_doubt
+  expect panel.meter.measured_to >= last_plain_report(life, life.end()) - in_doubt
 
   // A rollover is only taken for a restart before there's a rate to go by.
   if not plan.restarts and life.before_break.counted > 2 {

@@ -5,6 +5,7 @@
 // current total, which ends the doubt, but a restarted counter carries on from where it is.
 import ./pattern { Total }
 import ./piece { piece_gap }
+import ./recent_totals { RecentTotals }
 
 // The number at which a counter goes back to 0, such as 65,536.
 pub type Rollover = Int where it >= 2
@@ -13,7 +14,6 @@ pub const usual_rollovers: List<Rollover> = [1 << 16, 1 << 24, 1 << 32]
 
 // How long a panel has to keep to doubted totals before they're believed.
 pub const settling_time = 5s
-pub const remembered_totals = 4096
 
 // What a printed total turned out to mean.
 pub type Step =
@@ -46,8 +46,8 @@ pub fn Doubt.is_kept_up(self) -> Bool { @latest_at - @since >= piece_gap }
 pub type Counter {
   pub readonly total: Total,
   rollovers: List<Rollover>,
-  // The latest totals that were believed, from before any restart too.
-  seen: Deque<Total>,
+  // It goes back past any restart.
+  believed: RecentTotals,
   pub readonly doubt: Doubt? = none,
   // The last total before each restart, until the counter passes it again. If a restart was really
   // old output, the counter will pick up again from one of these, whose counts have been taken.
@@ -58,7 +58,9 @@ pub type Counter {
 }
 
 pub fn Counter.new(total: Total, rollovers: [Rollover]) -> Counter {
-  Counter { total, rollovers: copy rollovers, seen: Deque.of([total]) }
+  var believed = RecentTotals.new()
+  believed.add(total)
+  Counter { total, rollovers: copy rollovers, believed }
 }
 
 // `expected` is how many counts the panel's recent rate would give since its total last changed.
@@ -66,7 +68,7 @@ pub fn Counter.read(edit self, total: Total, now: Duration, expected: F64?) -> S
   // The current total adds nothing. Nor does one that's remembered, until the panel has printed
   // only doubted totals for five seconds.
   claim (result is :repeated) == (total == old @total)
-  claim if (old @seen).has(total) and not has_doubted_for(old @doubt, now, 5s) {
+  claim if (old @believed).has(total) and not has_doubted_for(old @doubt, now, 5s) {
     result is :repeated | :doubted
   }
 
@@ -78,12 +80,12 @@ pub fn Counter.read(edit self, total: Total, now: Duration, expected: F64?) -> S
 
   // A doubted total changes nothing else, and any new one that's believed is remembered.
   claim if result is :doubted {
-    @total == old @total and @seen == old @seen
+    @total == old @total and identical(@believed, old @believed)
   } else {
     @total == total
   }
 
-  claim result is :repeated | :doubted or @seen.has(total)
+  claim result is :repeated | :doubted or @believed.has(total)
 
   // The counts are exactly how far the counter has moved. A lower total adds some only by rollover.
   claim if result is :counted(counts) { counts > 0 and counts == total - old @total }
@@ -101,7 +103,7 @@ pub fn Counter.read(edit self, total: Total, now: Duration, expected: F64?) -> S
   claim if result is :rolled_over(counts) { not is_spike(counts, expected) }
 
   // A new total that a rollover explains is counted at once.
-  spec is_new_drop = total < old @total and not (old @seen).has(total)
+  spec is_new_drop = total < old @total and not (old @believed).has(total)
   spec is_explained = any rollover in (old @rollovers) {
     explains(rollover, old @total, total, expected)
   }
@@ -120,7 +122,7 @@ pub fn Counter.read(edit self, total: Total, now: Duration, expected: F64?) -> S
   // An ordinary rise is counted at once.
   claim if total > old @total
       and old @doubt is none
-      and not (old @seen).has(total)
+      and not (old @believed).has(total)
       and (old self).passes_no_old_peak(total) {
     not is_ordinary(total - old @total, expected) or result is :counted(_)
   }
@@ -144,7 +146,7 @@ pub fn Counter.read(edit self, total: Total, now: Duration, expected: F64?) -> S
         else => Doubt.new(total, now)
       }
 
-      if total < @total and not @seen.has(total) { doubt.has_new_low = true }
+      if total < @total and not @believed.has(total) { doubt.has_new_low = true }
       @doubt = doubt
     }
     :restarted if total < @total => {
@@ -153,7 +155,7 @@ pub fn Counter.read(edit self, total: Total, now: Duration, expected: F64?) -> S
     }
     :counted(_) | :rolled_over(_) | :restarted | :skipped => {
       // A counter that's going over old ground would have every total doubted.
-      if @seen.has(total) { @seen.clear() }
+      if @believed.has(total) { @believed.clear() }
       @believe(total)
     }
   }
@@ -161,11 +163,11 @@ pub fn Counter.read(edit self, total: Total, now: Duration, expected: F64?) -> S
   step
 }
 
-pub fn Counter.remembers(self, total: Total) -> Bool { @seen.has(total) }
+pub fn Counter.has_believed(self, total: Total) -> Bool { @believed.has(total) }
 
 // Doubts a total whatever it is, and counts the five seconds from now.
 pub fn Counter.set_aside(edit self, total: Total, now: Duration) {
-  claim @total == old @total and @seen == old @seen
+  claim @total == old @total and identical(@believed, old @believed)
   claim @doubt is some(doubt) and doubt.since == now
 
   @doubt = Doubt.new(total, now)
@@ -173,7 +175,7 @@ pub fn Counter.set_aside(edit self, total: Total, now: Duration) {
 
 // Counts any doubt's five seconds from this total, which is about to be read.
 pub fn Counter.put_off(edit self, total: Total, now: Duration) {
-  claim @total == old @total and @seen == old @seen
+  claim @total == old @total and identical(@believed, old @believed)
   claim if @doubt is some(doubt) { doubt.since == now }
 
   @doubt = @doubt.map(doubt => Doubt { ..doubt, since: now, first: total })
@@ -227,7 +229,7 @@ pub fn adds_counts_twice(
 fn Counter.judge(self, total: Total, now: Duration, expected: F64?) -> Step {
   if total == @total { return :repeated }
 
-  is_new = not @seen.has(total)
+  is_new = not @believed.has(total)
   var is_settled = false, is_rising = false
   if @doubt is some(doubt) {
     // A long history can take a while to print, but it climbs faster than the panel counts.
@@ -326,6 +328,5 @@ fn Counter.believe(edit self, total: Total) {
   @total = total
   @doubt = none
   @old_peaks.retain(peak => peak > total)
-  @seen.push_back(total)
-  if @seen.size > remembered_totals { @seen.pop_front() }
+  @believed.add(total)
 }

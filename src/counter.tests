@@ -101,7 +101,7 @@ test "whatever is printed again, the counts are those that the panel had" (
 test "the last 4,096 totals are remembered" {
   var counter = Counter.new(0, usual_rollovers)
   for total in 1..=5000 { _ = counter.read(total, 1s * total, 1.0) }
-  expect counter.seen.into_list() == List.filled_by(4096, n => Total(905 + n))
+  expect counter.believed.in_order.into_list() == List.filled_by(4096, n => Total(905 + n))
 }
 
 // Prints the totals this far apart, for a panel with 10 counts a second that was last measured at

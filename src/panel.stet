@@ -1,7 +1,8 @@
 // One detector panel: when its counts came, what its rate is, and whether it's still reporting.
-import ./counter { Counter, Doubt, Rollover, settling_time }
+import ./counter { Doubt, Rollover, settling_time }
 import ./slots { Slots }
 import ./intervals { Intervals }
+import ./known_totals { KnownTotals }
 import ./meter { Measured, Meter, exactly }
 import ./pattern { Total }
 import ./piece { Piece, Printed, piece_gap }
@@ -36,17 +37,13 @@ pub type Panel {
   // the same if the total that settled it is taken back and read again.
   pub readonly restarts: List<Duration> = [],
   pub readonly stale_after: Duration,
-  counter: Counter,
+  totals: KnownTotals,
   piece: Piece?,
   read_at: Duration,
   // The time between reports, going by the last two.
   interval: Duration,
   intervals: Intervals = Intervals.new(),
   believed_at: Duration,
-  // The last total that looked live, even if it was doubted.
-  latest: Total,
-  // Those that looked live but were doubted or missed, which the counter doesn't remember.
-  unconfirmed: Deque<Total> = Deque(),
   // Whether the last reading came with other totals, as on a fast or a buffered console.
   is_bunched: Bool = true,
   // When the panel first appeared, until there's a gap in that output.
@@ -73,12 +70,11 @@ pub fn Panel.new(total: Total, at: Duration, settings: Settings) -> Panel {
     meter: Meter.new(at, settings.window, settings.stale_after),
     heard_at: at,
     stale_after: settings.stale_after,
-    counter: Counter.new(total, settings.rollovers),
+    totals: KnownTotals.new(total, settings.rollovers),
     piece: Piece.new(Printed { total, at }, true),
     read_at: at,
     interval: settings.stale_after,
     believed_at: at,
-    latest: total,
     appeared_at: at,
     trail: Trail.new(settings.rollovers),
   }
@@ -133,7 +129,7 @@ pub fn Panel.read(edit self, total: Total, at: Duration) {
   @catch_up(at)
 
   if @appeared_at is some(began) {
-    varies = @first_history_end is not none or total != @latest
+    varies = @first_history_end is not none or total != @totals.latest_live
     @first_history_end = if varies and at - began < settling_time { at } else { none }
   }
 
@@ -149,8 +145,8 @@ pub fn Panel.read(edit self, total: Total, at: Duration) {
 
       // A new total that came among others may have been old. If the output goes on with it, it's
       // where the counter is standing. Before there's a rate, it may only be a saved total.
-      is_new = @counter.doubt?.latest == total and @trail.last()?.total == total
-      if is_new and @pace is not none { @latest = total }
+      is_new = @totals.doubt()?.latest == total and @trail.last()?.total == total
+      if is_new and @pace is not none { @totals.latest_live = total }
     }
   }
 
@@ -160,7 +156,9 @@ pub fn Panel.read(edit self, total: Total, at: Duration) {
     if held.is_mixed { @heard_at = @read_at }
   } else {
     @piece = Piece.new(Printed { total, at }, is_reached, follows_on, follows_mixed)
-    if not follows_mixed and @stale_age(at) is none and not @is_earlier(total) { @heard_at = at }
+    if not follows_mixed and @stale_age(at) is none and not @totals.is_earlier(total) {
+      @heard_at = at
+    }
   }
 }
 
@@ -201,7 +199,7 @@ fn Panel.time_to_hold(self, held: Piece) -> Duration {
     return if @is_bunched { settling_time } else { longest_piece }
   }
 
-  is_in_line = first.total >= @counter.total and not @is_earlier(first.total)
+  is_in_line = first.total >= @totals.current() and not @totals.is_earlier(first.total)
   if @is_bunched or is_in_line { piece_gap } else { settling_time }
 }
 
@@ -215,25 +213,8 @@ fn Panel.is_whole_history(self, held: Piece) -> Bool {
 
 // Whether the panel had got to this total. During a doubt, there's more than one that it may be.
 fn Panel.has_reached(self, total: Total, at: Duration) -> Bool {
-  if total == @counter.total or total == @latest { return true }
-  @counter.doubt?.latest == total and (@fresh_doubt(at) is not none or @remembers(total))
-}
-
-fn Panel.remembers(self, total: Total) -> Bool {
-  @counter.remembers(total) or @unconfirmed.has(total)
-}
-
-fn Panel.remember(edit self, total: Total) {
-  @unconfirmed.push_back(total)
-  if @unconfirmed.size > counter.remembered_totals { @unconfirmed.pop_front() }
-}
-
-fn Panel.remember_missed(edit self, printed: [Printed]) {
-  claim identical(self, Panel { ..old self, unconfirmed: @unconfirmed })
-
-  for one in printed.last_items(counter.remembered_totals) {
-    if not @remembers(one.total) { @remember(one.total) }
-  }
+  if total == @totals.current() or total == @totals.latest_live { return true }
+  @totals.doubt()?.latest == total and (@fresh_doubt(at) is not none or @totals.remembers(total))
 }
 
 fn Panel.could_be_live(self, one: Printed) -> Bool {
@@ -242,19 +223,13 @@ fn Panel.could_be_live(self, one: Printed) -> Bool {
 
 // Whether the panel can't count that far in this time, from its current total or else from 0.
 fn Panel.is_out_of_reach(self, total: Total, time: Duration) -> Bool {
-  counts = if total > @counter.total { total - @counter.total } else { total }
+  counts = if total > @totals.current() { total - @totals.current() } else { total }
   counter.outruns(counts, @counts_in(time))
-}
-
-// Whether the panel has had this total and has moved on from it.
-fn Panel.is_earlier(self, total: Total) -> Bool {
-  if total == @counter.total { return @counter.doubt?.is_kept_up() == true }
-  total != @latest and @remembers(total)
 }
 
 // The counter's doubt, unless a report has been missed since its last total.
 fn Panel.fresh_doubt(self, at: Duration) -> Doubt? {
-  doubt = try @counter.doubt
+  doubt = try @totals.doubt()
   if at - doubt.latest_at <= max(@interval, 1s) * 3 / 2 { doubt } else { none }
 }
 
@@ -263,7 +238,7 @@ fn Panel.fit(self, news: [Printed], is_mixed: Bool) -> Fit {
 
   claim never panics
 
-  doubt = @counter.doubt else return :out_of_step
+  doubt = @totals.doubt() else return :out_of_step
   (first, last) = (news[0], news[news.size - 1])
   if @counts_at_new_pace(last) is not none { return :in_step }
 
@@ -280,17 +255,17 @@ fn Panel.fit(self, news: [Printed], is_mixed: Bool) -> Fit {
   }
 
   // A restarted counter that has given new totals only meets an old one by chance, at its own pace.
-  if doubt.has_new_low and counts > 0 and @is_earlier(last.total) {
+  if doubt.has_new_low and counts > 0 and @totals.is_earlier(last.total) {
     if counter.lags(counts, expected) { return :out_of_step }
   }
 
   // An old total that stands still is only being printed again, unless one report could bring it.
-  if counts == 0 and @is_earlier(last.total) {
+  if counts == 0 and @totals.is_earlier(last.total) {
     if @is_out_of_reach(last.total, min(@interval, @stale_after)) { return :out_of_step }
   }
 
   // A console that always bunches its totals has no other way to show a restart at a higher rate.
-  may_be_faster = @is_bunched and not @remembers(last.total)
+  may_be_faster = @is_bunched and not @totals.remembers(last.total)
   if may_be_faster or not counter.outruns(counts, expected) { :in_step } else { :out_of_step }
 }
 
@@ -314,26 +289,27 @@ fn Panel.end_piece(edit self) {
   held = @piece.take() else return
   @heard_at = @read_at
   began = held.first().at
-  news = held.news(@counter.total, total => @has_reached(total, began) or @remembers(total))
-  mark = if news.last() is some(last) and not @remembers(last.total) { last } else { none }
+  news =
+    held.news(@totals.current(), total => @has_reached(total, began) or @totals.remembers(total))
+  mark = if news.last() is some(last) and not @totals.remembers(last.total) { last } else { none }
   if not news.is_empty() {
     // A live report among old totals may be missed. It mustn't pass for new if it's printed again.
     var likely = held.printed.filter(one => @could_be_live(one))
-    current = @counter.total
-    goes_on = @counter.doubt is none and not held.has_fallen and held.first().total >= current
+    current = @totals.current()
+    goes_on = @totals.doubt() is none and not held.has_fallen and held.first().total >= current
     rise = @begin_rise()
     @read_news(news, held.is_mixed)
     if @appeared_at != began {
-      @meter.note_rise(rise, @counter.total - current, @intervals, has_pace: @pace is not none)
+      @meter.note_rise(rise, @totals.current() - current, @intervals, has_pace: @pace is not none)
     }
 
     // A history may hold forgotten totals that the counter is about to report again.
-    if held.caught_up_at is not none and @counter.total > current {
-      likely.retain(one => one.total <= max(@counter.total, held.last().total))
+    if held.caught_up_at is not none and @totals.current() > current {
+      likely.retain(one => one.total <= max(@totals.current(), held.last().total))
     }
 
     // Looking them up is slow, and needless if they were all believed.
-    if not (goes_on and @counter.total == held.last().total) { @remember_missed(likely) }
+    if not (goes_on and @totals.current() == held.last().total) { @totals.remember_missed(likely) }
   }
 
   @measure_pending(began)
@@ -352,7 +328,7 @@ fn Panel.follow(edit self, mark: Printed) {
   claim identical(self, Panel { ..old self, trail: @trail, new_pace: @new_pace })
 
   @trail.add(mark)
-  if mark.total == @counter.total and @pace is some(usual) { @new_pace = @trail.new_pace(usual) }
+  if mark.total == @totals.current() and @pace is some(usual) { @new_pace = @trail.new_pace(usual) }
 }
 
 fn Panel.begin_rise(self) -> Rise {
@@ -361,8 +337,12 @@ fn Panel.begin_rise(self) -> Rise {
     counts: 0.0,
     read_at: @read_at,
     changed_at: @meter.changed_at,
-    doubted_at: if @latest > @counter.total { @counter.doubt?.reached_at } else { none },
-    was_doubted: @counter.doubt is not none,
+    doubted_at: if @totals.latest_live > @totals.current() {
+      @totals.doubt()?.reached_at
+    } else {
+      none
+    },
+    was_doubted: @totals.doubt() is not none,
   }
 }
 
@@ -377,13 +357,13 @@ fn Panel.read_news(edit self, news: [Printed], is_mixed: Bool) {
     keeps_line_rules(old self, news[0], @outcome())
   }
 
-  looks_old = is_mixed or @is_earlier(news[0].total)
+  looks_old = is_mixed or @totals.is_earlier(news[0].total)
   fit = @fit(news, is_mixed)
   is_suspect = looks_old and fit is not :in_step
 
   // Old output doesn't interrupt a restart that's being checked.
   if is_suspect and @fresh_doubt(news[0].at) is some(doubt) {
-    if doubt.is_kept_up() or doubt.latest == @latest { return }
+    if doubt.is_kept_up() or doubt.latest == @totals.latest_live { return }
   }
 
   // The console may have slowed down. If so, the next totals will be in step.
@@ -418,16 +398,16 @@ fn Panel.read_news(edit self, news: [Printed], is_mixed: Bool) {
 fn Panel.may_hide_restart(self, resumed_at: Duration, last: Printed) -> Bool {
   usual = @intervals.usual() else return false
   resumed_at - @believed_at > usual * 3
-    and last.total > @counter.total
-    and counter.lags(last.total - @counter.total, @expected_counts(last.at))
+    and last.total > @totals.current()
+    and counter.lags(last.total - @totals.current(), @expected_counts(last.at))
     and not counter.outruns(last.total, @counts_in(last.at - @believed_at))
 }
 
 fn Panel.has_rolled_over(self, to: Printed) -> Bool {
-  to.total < @counter.total
-    and @counter.doubt is none
-    and not @remembers(to.total)
-    and @counter.counts_by_rollover(to.total, @expected_for(to)) is not none
+  to.total < @totals.current()
+    and @totals.doubt() is none
+    and not @totals.remembers(to.total)
+    and @totals.counter.counts_by_rollover(to.total, @expected_for(to)) is not none
 }
 
 // A suspect total is believed only if it's an ordinary step forward, and never ends a doubt's wait.
@@ -455,12 +435,12 @@ fn Panel.read_total(edit self, total: Total, at: Duration, looks_old: Bool, is_s
         }
       and pending.to == (old self).reached_at(Printed { total, at })
       and @meter.measured_to == old @meter.measured_to
-      and @counter.total == total
+      and @totals.current() == total
   }
 
   // All that's measured at once is a total that stands still, as no counts.
   claim identical(@meter.slots, old @meter.slots)
-    or (total == old @counter.total
+    or (total == old @totals.current()
       and identical(@meter.slots, (old @meter.slots).plus(old @meter.measured_to, at, 0.0)))
 
   // panel_rules.stet has the rules for a total that's printed alone.
@@ -477,37 +457,36 @@ fn Panel.read_total(edit self, total: Total, at: Duration, looks_old: Bool, is_s
   claim if is_suspect { ignores_earlier_total(old self, line, @outcome()) }
 
   was_stale = @stale_age(at) is not none
-  resumed_at = if @counter.doubt is some(doubt) and doubt.is_kept_up() { doubt.since } else { at }
+  resumed_at = if @totals.doubt() is some(doubt) and doubt.is_kept_up() { doubt.since } else { at }
   if is_suspect {
     // After a long silence, any lower total would pass for a rollover at some point.
-    is_old = @is_earlier(total) or (was_stale and total < @counter.total)
-    if is_old and total != @counter.total {
-      @counter.set_aside(total, at)
+    is_old = @totals.is_earlier(total) or (was_stale and total < @totals.current())
+    if is_old and total != @totals.current() {
+      @totals.counter.set_aside(total, at)
       return
     }
 
-    @counter.put_off(total, at)
+    @totals.counter.put_off(total, at)
   }
 
-  has_stood = @counter.doubt?.latest == total
+  has_stood = @totals.doubt()?.latest == total
   reached_at = @reached_at(Printed { total, at })
   expected = @expected_for(Printed { total, at })
 
   // In five seconds a surge could go all the way round, so it's believed once its pace is known.
-  if @counts_at_new_pace(Printed { total, at }) is not none { @counter.end_doubt() }
+  if @counts_at_new_pace(Printed { total, at }) is not none { @totals.counter.end_doubt() }
 
-  match @counter.read(total, at, expected) {
+  match @totals.counter.read(total, at, expected) {
     // The panel isn't silent while new totals are being checked, but that can't go on forever.
     :doubted => {
-      if is_suspect or @is_earlier(total) { return }
-      if total != @latest { @remember(total) }
-      @latest = total
+      if is_suspect or @totals.is_earlier(total) { return }
+      @totals.remember_doubted(total)
       if not was_stale and at - @believed_at < @stale_after + settling_time { @heard_at = at }
       return
     }
     :repeated => {
       if looks_old or (was_stale and not @is_repeating(at)) { return }
-      if total == @latest and @meter.measure_standstill(at) {
+      if total == @totals.latest_live and @meter.measure_standstill(at) {
         @keep_pace()
         @new_pace = none
       }
@@ -524,7 +503,7 @@ fn Panel.read_total(edit self, total: Total, at: Duration, looks_old: Bool, is_s
     :skipped => @meter.start_again(at, has_stood)
   }
 
-  @latest = total
+  @totals.latest_live = total
   @heard_at = at
   @believed_at = at
 }
@@ -534,11 +513,11 @@ fn Panel.read_total(edit self, total: Total, at: Duration, looks_old: Bool, is_s
 fn Panel.reached_at(self, line: Printed) -> Duration {
   claim result <= line.at
   claim if result < line.at {
-    @counter.doubt?.latest == line.total and line.total > @counter.total
+    @totals.doubt()?.latest == line.total and line.total > @totals.current()
   }
 
-  doubt = @counter.doubt else return line.at
-  if line.total != doubt.latest or line.total <= @counter.total { return line.at }
+  doubt = @totals.doubt() else return line.at
+  if line.total != doubt.latest or line.total <= @totals.current() { return line.at }
 
   // Before there's a rate, it may have been printed as a saved total.
   is_unmeasured = @meter.counted_to() <= doubt.reached_at <= line.at
@@ -575,19 +554,22 @@ fn Panel.expected_for(self, line: Printed) -> F64? {
   if @counts_at_new_pace(line) is some(counts) { return counts }
 
   recent = @unread_counts(@new_pace else return usual, line.at)
-  if line.total >= @counter.total { return max(usual, recent) }
+  if line.total >= @totals.current() { return max(usual, recent) }
 
   // An uneven console may only seem to have changed its pace. But after a steep fall, a drop that
   // fits the old rate would be a spike.
-  fits_usual = usual <= 1.5 * recent and @counter.counts_by_rollover(line.total, usual) is not none
+  fits_usual =
+    usual <= 1.5 * recent and @totals.counter.counts_by_rollover(line.total, usual) is not none
   if fits_usual { usual } else { recent }
 }
 
 // The counts up to this total, if it shows that those in doubt were a change of rate.
 fn Panel.counts_at_new_pace(self, line: Printed) -> F64? {
-  if @counter.doubt is none or @meter.pending is not none or @remembers(line.total) { return none }
+  if @totals.doubt() is none or @meter.pending is not none or @totals.remembers(line.total) {
+    return none
+  }
 
-  believed = Printed { total: @counter.total, at: @meter.measured_to }
+  believed = Printed { total: @totals.current(), at: @meter.measured_to }
   @trail.counts_at_new_pace(believed, line, try (@new_pace else @pace))
 }
 

@@ -175,7 +175,7 @@ test "a counter that restarts and goes over the same totals is picked up" {
 
   expect shown_rate(edit panel, 281s) == "10.00"
   expect panel.restarted_at is some(at) and at <= 156s
-  expect panel.counter.total == 1400 and panel.meter.measured_to == 280s
+  expect panel.totals.current() == 1400 and panel.meter.measured_to == 280s
 }
 
 test "a restart is picked up if it comes in batches, or fast, and at a new rate" {
@@ -376,12 +376,6 @@ test "a rollover among totals that were held up loses no counts" {
     and panel.meter.slots.window(panel.meter.last_slot()).seconds == 60.0
 }
 
-test "only the last 4,096 doubted totals are remembered" {
-  var panel = steady(10s, start: 30_000)
-  for n in 1..=5000 { panel.remember(n) }
-  expect panel.unconfirmed.into_list() == List.filled_by(4096, n => Total(905 + n))
-}
-
 test "the same old line, printed twice on a slow console, doesn't revive a stale panel" {
   var panel = steady(100s, 20s, start: 10_000)
   for at in [150s, 157s] { panel.read(10_200, at) }
@@ -486,7 +480,7 @@ test "a surge is believed at its third report, but not old lines that begin with
 // It reads the panel every 8 seconds and prints every 10, so three short rises come before a long.
 test "an uneven console's rollovers aren't restarts" {
   var panel = Panel.new(each(0..8) * 8000, 0s, Settings {})
-  start = panel.counter.total
+  start = panel.totals.current()
   for second in 10..=900 by 10 {
     panel.read((start + 901 * second.round_down(8)) % 65_536, 1s * second)
   }

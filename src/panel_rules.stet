@@ -28,7 +28,7 @@ spec fn Panel.outcome(self) -> Outcome {
     measured_to: @meter.counted_to(),
     heard_at: @heard_at,
     restarted_at: @restarted_at,
-    total: @counter.total,
+    total: @totals.current(),
   }
 }
 
@@ -48,8 +48,8 @@ spec fn Panel.before_piece(self) -> Panel { Panel { ..self, piece: none, heard_a
 
 // How far the counter has moved if it has risen to this total, or has rolled over to it on pace.
 spec fn Panel.movement(self, line: Printed) -> Total? {
-  if line.total >= @counter.total { return line.total - @counter.total }
-  @counter.counts_by_rollover(line.total, @expected_for(line))
+  if line.total >= @totals.current() { return line.total - @totals.current() }
+  @totals.counter.counts_by_rollover(line.total, @expected_for(line))
 }
 
 // The panel after a total has been printed alone.
@@ -81,17 +81,17 @@ spec fn adds_only_movement(before: Panel, line: Printed, after: Outcome) -> Bool
 }
 
 spec fn is_early_drop(before: Panel, line: Printed) -> Bool {
-  line.total < before.counter.total and before.pace is none
+  line.total < before.totals.current() and before.pace is none
 }
 
 // A new total is a reading if it's an ordinary rise or a rollover that's on pace. It's measured in
 // full, unless it's the first rise, a rollover before there's a rate, or short after a silence.
 spec fn takes_live_total(before: Panel, line: Printed, after: Outcome) -> Bool {
-  if not is_trusted(before, line.at) or before.remembers(line.total) { return true }
+  if not is_trusted(before, line.at) or before.totals.remembers(line.total) { return true }
 
-  rise = line.total - before.counter.total
+  rise = line.total - before.totals.current()
   is_live = if rise > 0 {
-    before.counter.passes_no_old_peak(line.total)
+    before.totals.counter.passes_no_old_peak(line.total)
       and counter.is_ordinary(rise, before.expected_for(line))
   } else {
     rise < 0 and before.movement(line) is not none
@@ -111,7 +111,7 @@ spec fn takes_live_total(before: Panel, line: Printed, after: Outcome) -> Bool {
 // After over three usual intervals, the rise is less than the rate predicts, and the whole total is
 // no more than the silence could have brought. Both are by the margin that a rollover has.
 spec fn is_short_after_silence(before: Panel, line: Printed) -> Bool {
-  (silence, rise) = (line.at - before.believed_at, line.total - before.counter.total)
+  (silence, rise) = (line.at - before.believed_at, line.total - before.totals.current())
   before.intervals.usual() is some(usual)
     and silence > usual * 3
     and rise > 0
@@ -125,23 +125,26 @@ spec fn margin(mean: F64) -> F64 { 5.0 * mean.sqrt() + 10.0 + mean / 4.0 }
 
 // A total that stands still is a reading, and once it has stood a while, it's one of no counts.
 spec fn takes_standing_total(before: Panel, line: Printed, after: Outcome) -> Bool {
-  if not is_trusted(before, line.at) or line.total != before.counter.total { return true }
+  if not is_trusted(before, line.at) or line.total != before.totals.current() { return true }
 
-  has_stood =
-    line.total == before.latest and line.at - before.meter.changed_at >= before.meter.patience
+  has_stood = line.total == before.totals.latest_live
+    and line.at - before.meter.changed_at >= before.meter.patience
   after.heard_at == line.at and (not has_stood or has_measured(before, line, after))
 }
 
 // An earlier total isn't a reading, unless it carries on from totals that were in doubt.
 spec fn ignores_earlier_total(before: Panel, line: Printed, after: Outcome) -> Bool {
-  if line.total == before.counter.total or line.total == before.latest { return true }
-  if before.counter.doubt is some(doubt) and doubt.latest <= line.total { return true }
-  not before.remembers(line.total) or identical(after, before.outcome())
+  if line.total == before.totals.current() or line.total == before.totals.latest_live {
+    return true
+  }
+
+  if before.totals.doubt() is some(doubt) and doubt.latest <= line.total { return true }
+  not before.totals.remembers(line.total) or identical(after, before.outcome())
 }
 
 // Whether the panel isn't stale, and has no totals in doubt.
 spec fn is_trusted(panel: Panel, at: Duration) -> Bool {
-  panel.counter.doubt is none and at - panel.heard_at < panel.stale_after
+  panel.totals.doubt() is none and at - panel.heard_at < panel.stale_after
 }
 
 spec fn has_left_out(before: Panel, after: Outcome) -> Bool {
@@ -170,12 +173,12 @@ pub fn after_history(before: Panel, lines: [Printed], now: Duration) -> Panel {
   proved require lines.size > 0 and piece.is_in_order(lines)
   proved require before.is_idle() and before.clock() <= lines[0].at
   proved require every line in lines {
-    before.remembers(line.total) and line.at - lines[0].at < 250ms and now - line.at >= 250ms
+    before.totals.remembers(line.total) and line.at - lines[0].at < 250ms and now - line.at >= 250ms
   }
 
   proved require any line in lines { line.total != lines[0].total }
-  proved require lines[lines.size - 1].total == before.counter.total
-    or (piece.runs_backward(lines) and any line in lines { line.total == before.counter.total })
+  proved require lines[lines.size - 1].total == before.totals.current()
+    or (piece.runs_backward(lines) and any line in lines { line.total == before.totals.current() })
 
   // Nothing at all has changed.
   claim identical(result, before)
@@ -186,8 +189,8 @@ pub fn after_history(before: Panel, lines: [Printed], now: Duration) -> Panel {
     invariant if panel.piece is some(held) {
       held.printed == lines[..done]
         and (held.caught_up_at is not none
-          or every i in 0..done { lines[i].total != before.counter.total })
-        and (held.caught_up_at == done - 1 or held.last().total != before.counter.total)
+          or every i in 0..done { lines[i].total != before.totals.current() })
+        and (held.caught_up_at == done - 1 or held.last().total != before.totals.current())
     } else {
       done == 0 and identical(panel, before)
     }

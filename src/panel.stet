@@ -1,13 +1,13 @@
 // One detector panel: when its counts came, what its rate is, and whether it's still reporting.
 import ./counter { Doubt, Rollover, settling_time }
 import ./slots { Slots }
+import ./forecast { Forecast }
 import ./intervals { Intervals }
 import ./known_totals { KnownTotals }
 import ./meter { Measured, Meter, exactly }
 import ./pattern { Total }
 import ./piece { Piece, Printed, piece_gap }
 import ./stretches { Rise, Span }
-import ./trail { Trail }
 
 part panel_rules
 
@@ -53,11 +53,7 @@ pub type Panel {
   first_history_end: Duration? = none,
   // When a stale panel's total was last printed again.
   repeated_at: Duration? = none,
-  // The latest rate that was known, even from before a restart.
-  pace: F64? = none,
-  trail: Trail,
-  // The rate of the last two rises that were believed, if the window's has yet to catch up with it.
-  new_pace: F64? = none,
+  forecast: Forecast,
 }
   // No measurement can run backward in time.
   claim if @piece is some(held) { @meter.counted_to() <= held.first().at }
@@ -76,7 +72,7 @@ pub fn Panel.new(total: Total, at: Duration, settings: Settings) -> Panel {
     interval: settings.stale_after,
     believed_at: at,
     appeared_at: at,
-    trail: Trail.new(settings.rollovers),
+    forecast: Forecast.new(settings.rollovers),
   }
 }
 
@@ -145,8 +141,8 @@ pub fn Panel.read(edit self, total: Total, at: Duration) {
 
       // A new total that came among others may have been old. If the output goes on with it, it's
       // where the counter is standing. Before there's a rate, it may only be a saved total.
-      is_new = @totals.doubt()?.latest == total and @trail.last()?.total == total
-      if is_new and @pace is not none { @totals.latest_live = total }
+      is_new = @totals.doubt()?.latest == total and @forecast.last_new_total()?.total == total
+      if is_new and @forecast.has_pace() { @totals.latest_live = total }
     }
   }
 
@@ -179,8 +175,7 @@ pub fn Panel.catch_up(edit self, now: Duration) {
 
 fn Panel.forget_measurements(edit self) {
   @meter.forget()
-  @pace = none
-  @new_pace = none
+  @forecast.forget_paces()
 }
 
 // A fast console's output has no gaps, so it has to be read in parts. The more that a piece looks
@@ -192,10 +187,14 @@ fn Panel.time_to_hold(self, held: Piece) -> Duration {
   if @is_bunched and first.at - @read_at < piece_gap * 2 { return piece_gap }
 
   // Its new totals may be in doubt after a change of rate, or have stood still for one part.
-  is_fresh = @trail.last() is some(mark) and first.at - mark.at < piece_gap * 3
+  is_fresh = @forecast.last_new_total() is some(mark) and first.at - mark.at < piece_gap * 3
   if @is_bunched and held.follows_on and is_fresh { return piece_gap }
 
-  if held.has_fallen or counter.outruns(last.total - first.total, @counts_in(last.at - first.at)) {
+  if held.has_fallen
+      or counter.outruns(
+        last.total - first.total,
+        @forecast.average_counts_in(last.at - first.at),
+      ) {
     return if @is_bunched { settling_time } else { longest_piece }
   }
 
@@ -207,7 +206,7 @@ fn Panel.time_to_hold(self, held: Piece) -> Duration {
 // Histories that follow each other with no gap are parted here, so the live totals get through.
 fn Panel.is_whole_history(self, held: Piece) -> Bool {
   lead = held.lead() else return false
-  expected = @counts_in(held.last().at - held.first().at + @interval)
+  expected = @forecast.average_counts_in(held.last().at - held.first().at + @interval)
   held.varies() and lead >= 0 and not counter.outruns(lead, expected)
 }
 
@@ -218,13 +217,13 @@ fn Panel.has_reached(self, total: Total, at: Duration) -> Bool {
 }
 
 fn Panel.could_be_live(self, one: Printed) -> Bool {
-  @pace is not none and not @is_out_of_reach(one.total, one.at - @meter.measured_to)
+  @forecast.has_pace() and not @is_out_of_reach(one.total, one.at - @meter.measured_to)
 }
 
 // Whether the panel can't count that far in this time, from its current total or else from 0.
 fn Panel.is_out_of_reach(self, total: Total, time: Duration) -> Bool {
   counts = if total > @totals.current() { total - @totals.current() } else { total }
-  counter.outruns(counts, @counts_in(time))
+  counter.outruns(counts, @forecast.average_counts_in(time))
 }
 
 // The counter's doubt, unless a report has been missed since its last total.
@@ -240,7 +239,7 @@ fn Panel.fit(self, news: [Printed], is_mixed: Bool) -> Fit {
 
   doubt = @totals.doubt() else return :out_of_step
   (first, last) = (news[0], news[news.size - 1])
-  if @counts_at_new_pace(last) is not none { return :in_step }
+  if @forecast.counts_through_doubt(last, @meter, @totals) is not none { return :in_step }
 
   is_further = last.total > doubt.latest
   if first.total < doubt.latest or not piece.never_falls(news) or (is_mixed and not is_further) {
@@ -248,7 +247,7 @@ fn Panel.fit(self, news: [Printed], is_mixed: Bool) -> Fit {
   }
 
   counts = last.total - doubt.first
-  expected = @counts_in(last.at - doubt.since)
+  expected = @forecast.average_counts_in(last.at - doubt.since)
   if @fresh_doubt(first.at) is none {
     if not is_further or not counter.is_on_pace(counts, expected) { return :out_of_step }
     return if doubt.is_kept_up() { :in_step } else { :late(first.at - doubt.latest_at) }
@@ -300,7 +299,12 @@ fn Panel.end_piece(edit self) {
     rise = @begin_rise()
     @read_news(news, held.is_mixed)
     if @appeared_at != began {
-      @meter.note_rise(rise, @totals.current() - current, @intervals, has_pace: @pace is not none)
+      @meter.note_rise(
+        rise,
+        @totals.current() - current,
+        @intervals,
+        has_pace: @forecast.has_pace(),
+      )
     }
 
     // A history may hold forgotten totals that the counter is about to report again.
@@ -313,7 +317,9 @@ fn Panel.end_piece(edit self) {
   }
 
   @measure_pending(began)
-  if mark is some(newest) { @follow(newest) }
+  if mark is some(newest) {
+    @forecast.note_new_total(newest, is_believed: newest.total == @totals.current())
+  }
 
   if @heard_at > @read_at {
     @is_bunched = held.is_mixed or held.follows_on
@@ -321,14 +327,6 @@ fn Panel.end_piece(edit self) {
     @intervals.add(@interval)
     @read_at = @heard_at
   }
-}
-
-fn Panel.follow(edit self, mark: Printed) {
-  claim never panics
-  claim identical(self, Panel { ..old self, trail: @trail, new_pace: @new_pace })
-
-  @trail.add(mark)
-  if mark.total == @totals.current() and @pace is some(usual) { @new_pace = @trail.new_pace(usual) }
 }
 
 fn Panel.begin_rise(self) -> Rise {
@@ -399,15 +397,18 @@ fn Panel.may_hide_restart(self, resumed_at: Duration, last: Printed) -> Bool {
   usual = @intervals.usual() else return false
   resumed_at - @believed_at > usual * 3
     and last.total > @totals.current()
-    and counter.lags(last.total - @totals.current(), @expected_counts(last.at))
-    and not counter.outruns(last.total, @counts_in(last.at - @believed_at))
+    and counter.lags(last.total - @totals.current(), @forecast.average_counts_due(last.at, @meter))
+    and not counter.outruns(last.total, @forecast.average_counts_in(last.at - @believed_at))
 }
 
 fn Panel.has_rolled_over(self, to: Printed) -> Bool {
   to.total < @totals.current()
     and @totals.doubt() is none
     and not @totals.remembers(to.total)
-    and @totals.counter.counts_by_rollover(to.total, @expected_for(to)) is not none
+    and @totals.counter.counts_by_rollover(
+      to.total,
+      @forecast.likeliest_counts_due(to, @meter, @totals),
+    ) is not none
 }
 
 // A suspect total is believed only if it's an ordinary step forward, and never ends a doubt's wait.
@@ -471,10 +472,12 @@ fn Panel.read_total(edit self, total: Total, at: Duration, looks_old: Bool, is_s
 
   has_stood = @totals.doubt()?.latest == total
   reached_at = @reached_at(Printed { total, at })
-  expected = @expected_for(Printed { total, at })
+  expected = @forecast.likeliest_counts_due(Printed { total, at }, @meter, @totals)
 
   // In five seconds a surge could go all the way round, so it's believed once its pace is known.
-  if @counts_at_new_pace(Printed { total, at }) is not none { @totals.counter.end_doubt() }
+  if @forecast.counts_through_doubt(Printed { total, at }, @meter, @totals) is not none {
+    @totals.counter.end_doubt()
+  }
 
   match @totals.counter.read(total, at, expected) {
     // The panel isn't silent while new totals are being checked, but that can't go on forever.
@@ -487,13 +490,13 @@ fn Panel.read_total(edit self, total: Total, at: Duration, looks_old: Bool, is_s
     :repeated => {
       if looks_old or (was_stale and not @is_repeating(at)) { return }
       if total == @totals.latest_live and @meter.measure_standstill(at) {
-        @keep_pace()
-        @new_pace = none
+        @forecast.note_standstill(@meter)
       }
     }
     // After a silence, or with no rate to go by, a restart could pass for a rollover.
-    :rolled_over(_) if (@meter.has_risen and @pace is none) or @stale_age(resumed_at) is not none =>
-      @meter.start_again(at, has_stood)
+    :rolled_over(_)
+      if (@meter.has_risen and not @forecast.has_pace()) or @stale_age(resumed_at) is not none =>
+        @meter.start_again(at, has_stood)
     :counted(counts) | :rolled_over(counts) => @meter.add(counts, reached_at)
     :restarted => {
       @meter.start_again(at, has_stood)
@@ -521,7 +524,7 @@ fn Panel.reached_at(self, line: Printed) -> Duration {
 
   // Before there's a rate, it may have been printed as a saved total.
   is_unmeasured = @meter.counted_to() <= doubt.reached_at <= line.at
-  if @pace is not none and is_unmeasured { doubt.reached_at } else { line.at }
+  if @forecast.has_pace() and is_unmeasured { doubt.reached_at } else { line.at }
 }
 
 fn Panel.measure_pending(edit self, began: Duration) {
@@ -530,47 +533,7 @@ fn Panel.measure_pending(edit self, began: Duration) {
   // The counts are measured once, over the time since the last measurement.
   claim @meter.pending is none and identical(@outcome(), old @outcome())
 
-  if @meter.end_rise(is_first_output: @appeared_at == began) { @keep_pace() }
-}
-
-fn Panel.keep_pace(edit self) {
-  if @meter.rate() is some(rate) { @pace = rate.value }
-}
-
-fn Panel.counts_in(self, time: Duration) -> F64? { (try @pace) * time.float_seconds() }
-
-fn Panel.expected_counts(self, at: Duration) -> F64? { @unread_counts(try @pace, at) }
-
-fn Panel.unread_counts(self, pace: F64, at: Duration) -> F64 {
-  max(pace * (at - @meter.measured_to).float_seconds() - (@meter.pending?.counts else 0.0), 0.0)
-}
-
-// The counts to judge this total by, allowing for a change of rate.
-fn Panel.expected_for(self, line: Printed) -> F64? {
-  claim never panics
-  claim (result is none) == (@pace is none)
-
-  usual = try @expected_counts(line.at)
-  if @counts_at_new_pace(line) is some(counts) { return counts }
-
-  recent = @unread_counts(@new_pace else return usual, line.at)
-  if line.total >= @totals.current() { return max(usual, recent) }
-
-  // An uneven console may only seem to have changed its pace. But after a steep fall, a drop that
-  // fits the old rate would be a spike.
-  fits_usual =
-    usual <= 1.5 * recent and @totals.counter.counts_by_rollover(line.total, usual) is not none
-  if fits_usual { usual } else { recent }
-}
-
-// The counts up to this total, if it shows that those in doubt were a change of rate.
-fn Panel.counts_at_new_pace(self, line: Printed) -> F64? {
-  if @totals.doubt() is none or @meter.pending is not none or @totals.remembers(line.total) {
-    return none
-  }
-
-  believed = Printed { total: @totals.current(), at: @meter.measured_to }
-  @trail.counts_at_new_pace(believed, line, try (@new_pace else @pace))
+  if @meter.end_rise(is_first_output: @appeared_at == began) { @forecast.note_rate(@meter) }
 }
 
 // Notes that a stale panel's total was printed again, and returns whether that keeps happening. A

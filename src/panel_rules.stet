@@ -49,7 +49,10 @@ spec fn Panel.before_piece(self) -> Panel { Panel { ..self, piece: none, heard_a
 // How far the counter has moved if it has risen to this total, or has rolled over to it on pace.
 spec fn Panel.movement(self, line: Printed) -> Total? {
   if line.total >= @totals.current() { return line.total - @totals.current() }
-  @totals.counter.counts_by_rollover(line.total, @expected_for(line))
+  @totals.counter.counts_by_rollover(
+    line.total,
+    @forecast.likeliest_counts_due(line, @meter, @totals),
+  )
 }
 
 // The panel after a total has been printed alone.
@@ -81,7 +84,7 @@ spec fn adds_only_movement(before: Panel, line: Printed, after: Outcome) -> Bool
 }
 
 spec fn is_early_drop(before: Panel, line: Printed) -> Bool {
-  line.total < before.totals.current() and before.pace is none
+  line.total < before.totals.current() and not before.forecast.has_pace()
 }
 
 // A new total is a reading if it's an ordinary rise or a rollover that's on pace. It's measured in
@@ -92,7 +95,10 @@ spec fn takes_live_total(before: Panel, line: Printed, after: Outcome) -> Bool {
   rise = line.total - before.totals.current()
   is_live = if rise > 0 {
     before.totals.counter.passes_no_old_peak(line.total)
-      and counter.is_ordinary(rise, before.expected_for(line))
+      and counter.is_ordinary(
+        rise,
+        before.forecast.likeliest_counts_due(line, before.meter, before.totals),
+      )
   } else {
     rise < 0 and before.movement(line) is not none
   }
@@ -115,9 +121,9 @@ spec fn is_short_after_silence(before: Panel, line: Printed) -> Bool {
   before.intervals.usual() is some(usual)
     and silence > usual * 3
     and rise > 0
-    and before.expected_counts(line.at) is some(predicted)
+    and before.forecast.average_counts_due(line.at, before.meter) is some(predicted)
     and F64(rise) < predicted - margin(predicted)
-    and before.counts_in(silence) is some(reach)
+    and before.forecast.average_counts_in(silence) is some(reach)
     and not (F64(line.total) > reach + margin(reach))
 }
 

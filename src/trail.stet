@@ -22,27 +22,28 @@ pub fn Trail.add(edit self, mark: Printed) {
 
 pub fn Trail.last(self) -> Printed? { @marks.last() }
 
-// The counts a second in the last two strides, if they agree with each other and not with `usual`.
-pub fn Trail.new_pace(self, usual: F64) -> F64? {
+// The counts a second in the last two strides, if they agree with each other and not with
+// `average`.
+pub fn Trail.new_pace(self, average: F64) -> F64? {
   claim never panics
 
   [first, second, third] = @marks else return none
-  pace_of(try @stride(first, second), try @stride(second, third), usual)
+  pace_of(try @stride(first, second), try @stride(second, third), average)
 }
 
 // The counts from the `believed` total to the `next`, if that ends two strides at a new pace, and
 // the stride that led up to them shows the change. Old output would begin with a jump.
-pub fn Trail.counts_at_new_pace(self, believed: Printed, next: Printed, usual: F64) -> F64? {
+pub fn Trail.counts_at_new_pace(self, believed: Printed, next: Printed, average: F64) -> F64? {
   claim never panics
 
   [first, second] = @marks.last_items(2) else return none
   change = try @stride(believed, first)
   (earlier, later) = (try @stride(first, second), try @stride(second, next))
-  pace = try pace_of(earlier, later, usual)
+  pace = try pace_of(earlier, later, average)
 
   // Given long enough, any jump would fit the faster pace.
-  least = min(usual, pace) * change.seconds
-  most = max(usual, pace) * min(change.seconds, earlier.seconds + later.seconds)
+  least = min(average, pace) * change.seconds
+  most = max(average, pace) * min(change.seconds, earlier.seconds + later.seconds)
   if counter.lags(change.counts, least) or counter.outruns(change.counts, most) { return none }
 
   F64(change.counts) + F64(earlier.counts) + F64(later.counts)
@@ -56,9 +57,9 @@ fn Trail.stride(self, from: Printed, to: Printed) -> Stride? {
 }
 
 // A change of half a rollover's margin counts, since it leaves too little of that for noise.
-fn pace_of(earlier: Stride, later: Stride, usual: F64) -> F64? {
+fn pace_of(earlier: Stride, later: Stride, average: F64) -> F64? {
   (counts, seconds) = (F64(earlier.counts) + F64(later.counts), earlier.seconds + later.seconds)
   agree = counter.is_on_pace(later.counts, F64(earlier.counts) * later.seconds / earlier.seconds)
-  has_changed = (counts - usual * seconds).abs() > counter.tolerance(usual * seconds) / 2.0
+  has_changed = (counts - average * seconds).abs() > counter.tolerance(average * seconds) / 2.0
   if agree and has_changed { counts / seconds } else { none }
 }

@@ -127,7 +127,7 @@ pub fn Detector.memory(self, now: Duration, date: Moment) -> Memory {
         member = @members[position]
         Remembered {
           name: member.name,
-          last_reading: date - (now - member.panel.heard_at),
+          last_reading: date - (now - member.panel.readings.heard_at),
           usual: member.usual,
           is_known: @is_learned(member),
         }
@@ -239,7 +239,7 @@ spec fn Detector.is_silent(self, row: Row, name: Text, now: Duration) -> Bool {
   match row {
     :reported(position) => @members.get(position) is some(member)
       and member.name == name
-      and now - member.panel.heard_at >= member.panel.stale_after
+      and now - member.panel.readings.heard_at >= member.panel.readings.stale_after
     :awaited(known) => known.name == name and now >= @settings.stale_after
   }
 }
@@ -263,7 +263,7 @@ fn Detector.admit_replacements(edit self) {
     member = Member {
       name: member.name,
       panel: member.panel,
-      joined_at: member.panel.heard_at,
+      joined_at: member.panel.readings.heard_at,
       usual: Usual {},
     }
   }
@@ -340,19 +340,19 @@ spec fn describes_row(
 
 // Whether the gauge has this panel's name, and its age if it's stale, or else its own rate.
 spec fn describes(gauge: Gauge, member: Member, now: Duration) -> Bool {
-  age = now - member.panel.heard_at
+  age = now - member.panel.readings.heard_at
   gauge.name == member.name and match gauge.state {
-    :stale(shown) => age >= member.panel.stale_after and shown == age
+    :stale(shown) => age >= member.panel.readings.stale_after and shown == age
     :live(rate, _) =>
-      age < member.panel.stale_after and identical(member.panel.meter.rate(), some(rate))
-    :measuring => age < member.panel.stale_after and member.panel.meter.rate() is none
+      age < member.panel.readings.stale_after and identical(member.panel.meter.rate(), some(rate))
+    :measuring => age < member.panel.readings.stale_after and member.panel.meter.rate() is none
   }
 }
 
 fn Detector.pauses(self, now: Duration) -> Pauses {
   var latest_rises = List<Span?>()
   for member in @members {
-    if member.panel.stale_age(now) is none {
+    if not member.panel.readings.is_stale(now) {
       latest_rises.push(member.panel.meter.stretches.latest_rise())
     }
   }
@@ -396,7 +396,7 @@ fn Detector.edges(self, member: Member, beat: Duration) -> List<Edge> {
 // The live panels, apart from any that's a whole window behind, though it may not be stale yet.
 fn Detector.current_positions(self, now: Duration) -> List<Int> {
   var live = List.filled_by(@members.size, position => position)
-  live.retain(position => @members[position].panel.stale_age(now) is none)
+  live.retain(position => not @members[position].panel.readings.is_stale(now))
   newest = live.map(position => @members[position].panel.meter.last_slot()).max() else return []
   live.filter(position => @members[position].panel.meter.last_slot() >= newest - slots_per_window)
 }
@@ -466,7 +466,7 @@ fn Detector.is_learned(self, member: Member) -> Bool {
 fn Detector.compare(edit self, now: Duration, blurred: Set<Int>) -> List<Verdict?> {
   var positions = List<Int>(), samples = List<Sample>()
   for position, member in @members {
-    if member.panel.stale_age(now) is not none or not @is_learned(member) { continue }
+    if member.panel.readings.is_stale(now) or not @is_learned(member) { continue }
 
     var window = [Tally {}; slots_per_window]
     for slot in 0..slots_per_window {
@@ -502,14 +502,15 @@ fn Detector.compare(edit self, now: Duration, blurred: Set<Int>) -> List<Verdict
 
 fn gauge_of(name: Str, source: Panel, share: Share, now: Duration, window: Duration) -> Gauge {
   // A panel that's been silent for too long shows how long, in place of a rate or a flag.
-  claim (result.state is :stale(_)) == (now - source.heard_at >= source.stale_after)
-  claim if result.state is :stale(age) { age == now - source.heard_at }
+  claim (result.state is :stale(_))
+    == (now - source.readings.heard_at >= source.readings.stale_after)
+  claim if result.state is :stale(age) { age == now - source.readings.heard_at }
 
   // A rate or a bar is an Amount, so one that was negative or not a number would panic.
   claim never panics
   claim if result.state is :live(rate, _) { identical(source.meter.rate(), some(rate)) }
 
-  state: State = match (source.stale_age(now), source.meter.rate()) {
+  state: State = match (source.readings.stale_age(now), source.meter.rate()) {
     (some(age), _) => :stale(age)
     (none, some(rate)) => :live(rate, share)
     (none, none) => :measuring

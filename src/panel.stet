@@ -2,11 +2,11 @@
 import ./counter { Doubt, Rollover, settling_time }
 import ./slots { Slots }
 import ./forecast { Forecast }
-import ./intervals { Intervals }
 import ./known_totals { KnownTotals }
 import ./meter { Measured, Meter, exactly }
 import ./pattern { Total }
 import ./piece { Piece, Printed, piece_gap }
+import ./readings { Readings }
 import ./stretches { Rise, Span }
 
 part panel_rules
@@ -29,57 +29,35 @@ type Fit = in_step | late(Duration) | out_of_step
 
 pub type Panel {
   pub readonly meter: Meter,
-  // It's `read_at`, or the time of a lone total that came before the panel went stale and is being
-  // held. So the wait for the end of a piece doesn't make a punctual panel stale.
-  pub readonly heard_at: Duration,
+  pub readonly readings: Readings,
   pub readonly restarted_at: Duration? = none,
   // For each restart, when the last total before it was believed. Unlike `restarted_at`, that stays
   // the same if the total that settled it is taken back and read again.
   pub readonly restarts: List<Duration> = [],
-  pub readonly stale_after: Duration,
   totals: KnownTotals,
   piece: Piece?,
-  read_at: Duration,
-  // The time between reports, going by the last two.
-  interval: Duration,
-  intervals: Intervals = Intervals.new(),
-  believed_at: Duration,
-  // Whether the last reading came with other totals, as on a fast or a buffered console.
-  is_bunched: Bool = true,
   // When the panel first appeared, until there's a gap in that output.
   appeared_at: Duration?,
   // When the first output ended, if it gave different totals within five seconds, as a history
   // does.
   first_history_end: Duration? = none,
-  // When a stale panel's total was last printed again.
-  repeated_at: Duration? = none,
   forecast: Forecast,
 }
   // No measurement can run backward in time.
   claim if @piece is some(held) { @meter.counted_to() <= held.first().at }
-  claim @read_at <= @heard_at <= (@piece?.first().at else @heard_at)
+  claim @readings.heard_at <= (@piece?.first().at else @readings.heard_at)
 
 pub fn Panel.new(total: Total, at: Duration, settings: Settings) -> Panel {
   require at >= 0s
 
   Panel {
     meter: Meter.new(at, settings.window, settings.stale_after),
-    heard_at: at,
-    stale_after: settings.stale_after,
+    readings: Readings.new(at, settings.stale_after),
     totals: KnownTotals.new(total, settings.rollovers),
     piece: Piece.new(Printed { total, at }, true),
-    read_at: at,
-    interval: settings.stale_after,
-    believed_at: at,
     appeared_at: at,
     forecast: Forecast.new(settings.rollovers),
   }
-}
-
-// The age of the last reading, if that's too long ago.
-pub fn Panel.stale_age(self, now: Duration) -> Duration? {
-  age = now - @heard_at
-  if age >= @stale_after { age } else { none }
 }
 
 // What has been measured for good.
@@ -92,8 +70,8 @@ fn Panel.is_appearing(self) -> Bool { @appeared_at is some(at) and @clock() - at
 
 // Whether it has surely reported since a time when its gauge was stale.
 pub fn Panel.has_come_back(self, stale_at: Duration) -> Bool {
-  may_be_history = @is_appearing() or (@first_history_end is some(end) and @read_at <= end)
-  stale_at - @read_at < @stale_after and not may_be_history
+  may_be_history = @is_appearing() or (@first_history_end is some(end) and @readings.read_at <= end)
+  stale_at - @readings.read_at < @readings.stale_after and not may_be_history
 }
 
 // Makes it a new panel from its last reading on. It still knows the old one's totals, which the
@@ -102,17 +80,18 @@ pub fn Panel.start_afresh(edit self) {
   @forget_measurements()
   @restarted_at = none
   @restarts.clear()
-  @interval = @stale_after
-  @intervals = Intervals.new()
+  @readings.forget_intervals()
 }
 
 // Whether all that it has had may be an earlier session's history.
 pub fn Panel.has_only_history(self) -> Bool {
-  @first_history_end is some(end) and @heard_at <= end and @meter.rate() is none
+  @first_history_end is some(end) and @readings.heard_at <= end and @meter.rate() is none
 }
 
 // The time of the latest total that's being held or has been a reading.
-fn Panel.clock(self) -> Duration { @piece?.last().at else max(@heard_at, @meter.counted_to()) }
+fn Panel.clock(self) -> Duration {
+  @piece?.last().at else max(@readings.heard_at, @meter.counted_to())
+}
 
 // Takes a total that was printed at this time. Totals have to be passed in the order of printing.
 pub fn Panel.read(edit self, total: Total, at: Duration) {
@@ -137,7 +116,7 @@ pub fn Panel.read(edit self, total: Total, at: Duration) {
     if is_overdue or (total < held.last().total and @is_whole_history(held)) {
       follows_mixed = held.varies()
       @end_piece()
-      if is_overdue { @is_bunched = true }
+      if is_overdue { @readings.are_bunched = true }
 
       // A new total that came among others may have been old. If the output goes on with it, it's
       // where the counter is standing. Before there's a rate, it may only be a saved total.
@@ -149,12 +128,10 @@ pub fn Panel.read(edit self, total: Total, at: Duration) {
   is_reached = @has_reached(total, at)
   if edit @piece is some(held) {
     held.add(Printed { total, at }, is_reached)
-    if held.is_mixed { @heard_at = @read_at }
+    if held.is_mixed { @readings.take_back_held() }
   } else {
     @piece = Piece.new(Printed { total, at }, is_reached, follows_on, follows_mixed)
-    if not follows_mixed and @stale_age(at) is none and not @totals.is_earlier(total) {
-      @heard_at = at
-    }
+    if not follows_mixed and not @totals.is_earlier(total) { @readings.note_held(at) }
   }
 }
 
@@ -184,29 +161,30 @@ fn Panel.time_to_hold(self, held: Piece) -> Duration {
   if held.printed.size >= most_held_totals { return piece_gap }
 
   (first, last) = (held.first(), held.last())
-  if @is_bunched and first.at - @read_at < piece_gap * 2 { return piece_gap }
+  if @readings.are_bunched and first.at - @readings.read_at < piece_gap * 2 { return piece_gap }
 
   // Its new totals may be in doubt after a change of rate, or have stood still for one part.
   is_fresh = @forecast.last_new_total() is some(mark) and first.at - mark.at < piece_gap * 3
-  if @is_bunched and held.follows_on and is_fresh { return piece_gap }
+  if @readings.are_bunched and held.follows_on and is_fresh { return piece_gap }
 
   if held.has_fallen
       or counter.outruns(
         last.total - first.total,
         @forecast.average_counts_in(last.at - first.at),
       ) {
-    return if @is_bunched { settling_time } else { longest_piece }
+    return if @readings.are_bunched { settling_time } else { longest_piece }
   }
 
   is_in_line = first.total >= @totals.current() and not @totals.is_earlier(first.total)
-  if @is_bunched or is_in_line { piece_gap } else { settling_time }
+  if @readings.are_bunched or is_in_line { piece_gap } else { settling_time }
 }
 
 // Whether old totals have come up to the present, and no further than the panel could have counted.
 // Histories that follow each other with no gap are parted here, so the live totals get through.
 fn Panel.is_whole_history(self, held: Piece) -> Bool {
   lead = held.lead() else return false
-  expected = @forecast.average_counts_in(held.last().at - held.first().at + @interval)
+  expected =
+    @forecast.average_counts_in(held.last().at - held.first().at + @readings.latest_interval)
   held.varies() and lead >= 0 and not counter.outruns(lead, expected)
 }
 
@@ -229,7 +207,7 @@ fn Panel.is_out_of_reach(self, total: Total, time: Duration) -> Bool {
 // The counter's doubt, unless a report has been missed since its last total.
 fn Panel.fresh_doubt(self, at: Duration) -> Doubt? {
   doubt = try @totals.doubt()
-  if at - doubt.latest_at <= max(@interval, 1s) * 3 / 2 { doubt } else { none }
+  if at - doubt.latest_at <= max(@readings.latest_interval, 1s) * 3 / 2 { doubt } else { none }
 }
 
 fn Panel.fit(self, news: [Printed], is_mixed: Bool) -> Fit {
@@ -260,22 +238,27 @@ fn Panel.fit(self, news: [Printed], is_mixed: Bool) -> Fit {
 
   // An old total that stands still is only being printed again, unless one report could bring it.
   if counts == 0 and @totals.is_earlier(last.total) {
-    if @is_out_of_reach(last.total, min(@interval, @stale_after)) { return :out_of_step }
+    if @is_out_of_reach(last.total, min(@readings.latest_interval, @readings.stale_after)) {
+      return :out_of_step
+    }
   }
 
   // A console that always bunches its totals has no other way to show a restart at a higher rate.
-  may_be_faster = @is_bunched and not @totals.remembers(last.total)
+  may_be_faster = @readings.are_bunched and not @totals.remembers(last.total)
   if may_be_faster or not counter.outruns(counts, expected) { :in_step } else { :out_of_step }
 }
 
 fn Panel.end_piece(edit self) {
   claim never panics
   claim @piece is none and @clock() <= old @clock()
-  claim if old @piece is not none { @meter.pending is none and @heard_at == @read_at }
+  claim if old @piece is not none {
+    @meter.pending is none and @readings.heard_at == @readings.read_at
+  }
 
   // The last reading stays as it was, or is at a time in this piece.
   claim if old @piece is some(held) {
-    @heard_at == old @read_at or held.first().at <= @heard_at <= held.last().at
+    @readings.heard_at == old @readings.read_at
+      or held.first().at <= @readings.heard_at <= held.last().at
   }
 
   claim if old @meter.pending is none
@@ -286,7 +269,7 @@ fn Panel.end_piece(edit self) {
   }
 
   held = @piece.take() else return
-  @heard_at = @read_at
+  @readings.take_back_held()
   began = held.first().at
   news =
     held.news(@totals.current(), total => @has_reached(total, began) or @totals.remembers(total))
@@ -302,7 +285,7 @@ fn Panel.end_piece(edit self) {
       @meter.note_rise(
         rise,
         @totals.current() - current,
-        @intervals,
+        @readings.recent_intervals,
         has_pace: @forecast.has_pace(),
       )
     }
@@ -321,19 +304,14 @@ fn Panel.end_piece(edit self) {
     @forecast.note_new_total(newest, is_believed: newest.total == @totals.current())
   }
 
-  if @heard_at > @read_at {
-    @is_bunched = held.is_mixed or held.follows_on
-    @interval = @heard_at - @read_at
-    @intervals.add(@interval)
-    @read_at = @heard_at
-  }
+  @readings.end_piece(was_bunched: held.is_mixed or held.follows_on)
 }
 
 fn Panel.begin_rise(self) -> Rise {
   Rise {
     time: Span { from: @meter.measured_to, to: @meter.measured_to },
     counts: 0.0,
-    read_at: @read_at,
+    read_at: @readings.read_at,
     changed_at: @meter.changed_at,
     doubted_at: if @totals.latest_live > @totals.current() {
       @totals.doubt()?.reached_at
@@ -350,7 +328,7 @@ fn Panel.read_news(edit self, news: [Printed], is_mixed: Bool) {
 
   claim never panics
   claim @piece is none and @clock() <= news[news.size - 1].at
-  claim @heard_at == old @heard_at or @heard_at >= news[0].at
+  claim @readings.heard_at == old @readings.heard_at or @readings.heard_at >= news[0].at
   claim if old @meter.pending is none and news.size == 1 and not is_mixed {
     keeps_line_rules(old self, news[0], @outcome())
   }
@@ -365,7 +343,7 @@ fn Panel.read_news(edit self, news: [Printed], is_mixed: Bool) {
   }
 
   // The console may have slowed down. If so, the next totals will be in step.
-  if fit is :late(gap) { @interval = gap }
+  if fit is :late(gap) { @readings.latest_interval = gap }
 
   // If a batch settles a doubt, counting has to start from the total that's true at that time.
   // If it was held up, that's also the only one that can show a rollover to be on pace.
@@ -383,7 +361,7 @@ fn Panel.read_news(edit self, news: [Printed], is_mixed: Bool) {
       }
     }
 
-    invariant @heard_at == old @heard_at or @heard_at >= news[0].at
+    invariant @readings.heard_at == old @readings.heard_at or @readings.heard_at >= news[0].at
 
     @read_total(news[index].total, news[index].at, looks_old, is_suspect)
   }
@@ -394,11 +372,14 @@ fn Panel.read_news(edit self, news: [Printed], is_mixed: Bool) {
 // Whether a silence that ended at this time may have held a restart, from which the counter has
 // passed its old total. Totals that were held up together are judged by the last.
 fn Panel.may_hide_restart(self, resumed_at: Duration, last: Printed) -> Bool {
-  usual = @intervals.usual() else return false
-  resumed_at - @believed_at > usual * 3
+  usual = @readings.recent_intervals.usual() else return false
+  resumed_at - @readings.believed_at > usual * 3
     and last.total > @totals.current()
     and counter.lags(last.total - @totals.current(), @forecast.average_counts_due(last.at, @meter))
-    and not counter.outruns(last.total, @forecast.average_counts_in(last.at - @believed_at))
+    and not counter.outruns(
+      last.total,
+      @forecast.average_counts_in(last.at - @readings.believed_at),
+    )
 }
 
 fn Panel.has_rolled_over(self, to: Printed) -> Bool {
@@ -417,7 +398,8 @@ fn Panel.read_total(edit self, total: Total, at: Duration, looks_old: Bool, is_s
 
   claim never panics
   claim @piece is none and @clock() <= at
-  claim @read_at == old @read_at and (@heard_at == old @heard_at or @heard_at == at)
+  claim @readings.read_at == old @readings.read_at
+    and (@readings.heard_at == old @readings.heard_at or @readings.heard_at == at)
 
   // Counts are left pending. They grow by just what the counter has moved, or aren't measured.
   claim if not identical(@meter.pending, old @meter.pending)
@@ -457,7 +439,7 @@ fn Panel.read_total(edit self, total: Total, at: Duration, looks_old: Bool, is_s
 
   claim if is_suspect { ignores_earlier_total(old self, line, @outcome()) }
 
-  was_stale = @stale_age(at) is not none
+  was_stale = @readings.is_stale(at)
   resumed_at = if @totals.doubt() is some(doubt) and doubt.is_kept_up() { doubt.since } else { at }
   if is_suspect {
     // After a long silence, any lower total would pass for a rollover at some point.
@@ -480,35 +462,33 @@ fn Panel.read_total(edit self, total: Total, at: Duration, looks_old: Bool, is_s
   }
 
   match @totals.counter.read(total, at, expected) {
-    // The panel isn't silent while new totals are being checked, but that can't go on forever.
     :doubted => {
       if is_suspect or @totals.is_earlier(total) { return }
       @totals.remember_doubted(total)
-      if not was_stale and at - @believed_at < @stale_after + settling_time { @heard_at = at }
+      @readings.note_doubted(at)
       return
     }
     :repeated => {
-      if looks_old or (was_stale and not @is_repeating(at)) { return }
+      if looks_old or (was_stale and not @readings.note_repeat(at)) { return }
       if total == @totals.latest_live and @meter.measure_standstill(at) {
         @forecast.note_standstill(@meter)
       }
     }
     // After a silence, or with no rate to go by, a restart could pass for a rollover.
     :rolled_over(_)
-      if (@meter.has_risen and not @forecast.has_pace()) or @stale_age(resumed_at) is not none =>
+      if (@meter.has_risen and not @forecast.has_pace()) or @readings.is_stale(resumed_at) =>
         @meter.start_again(at, has_stood)
     :counted(counts) | :rolled_over(counts) => @meter.add(counts, reached_at)
     :restarted => {
       @meter.start_again(at, has_stood)
       @restarted_at = at
-      @restarts.push(@believed_at)
+      @restarts.push(@readings.believed_at)
     }
     :skipped => @meter.start_again(at, has_stood)
   }
 
   @totals.latest_live = total
-  @heard_at = at
-  @believed_at = at
+  @readings.note_believed(at)
 }
 
 // When the counter had got to this total, which is earlier if it's a rise that has been standing in
@@ -534,13 +514,4 @@ fn Panel.measure_pending(edit self, began: Duration) {
   claim @meter.pending is none and identical(@outcome(), old @outcome())
 
   if @meter.end_rise(is_first_output: @appeared_at == began) { @forecast.note_rate(@meter) }
-}
-
-// Notes that a stale panel's total was printed again, and returns whether that keeps happening. A
-// console that redraws its screen does it once, which shouldn't bring the panel back to life.
-fn Panel.is_repeating(edit self, at: Duration) -> Bool {
-  if @repeated_at is some(before) and at - before < @stale_after { return at - before >= piece_gap }
-
-  @repeated_at = at
-  false
 }

@@ -61,7 +61,7 @@ test "a total that stands still is a rate of 0, and not stale" {
   var panel = steady(60s)
   for second in 61..=120 { panel.read(600, 1s * second) }
   expect shown_rate(edit panel, 121s) == "0.00"
-  expect panel.stale_age(121s) is none
+  expect panel.readings.stale_age(121s) is none
 }
 
 test "a restart leaves the rate as it was" {
@@ -84,18 +84,18 @@ test "a restart during a silence isn't taken for a rollover" {
 
 test "a silent panel is stale until it reports again" {
   var panel = steady(60s)
-  expect panel.stale_age(89.9s) is none
-  expect panel.stale_age(90s) == 30s
+  expect panel.readings.stale_age(89.9s) is none
+  expect panel.readings.stale_age(90s) == 30s
   panel.read(1000, 100s)
   panel.catch_up(100.25s)
-  expect panel.stale_age(101s) is none
+  expect panel.readings.stale_age(101s) is none
   expect shown_rate(edit panel, 101s) == "10.00"
 }
 
 test "a panel isn't stale while its restart is being checked" {
   var panel = steady(60s, stale_after: 3s)
   for second in 61..=70 {
-    expect panel.stale_age(1s * second) is none
+    expect panel.readings.stale_age(1s * second) is none
     panel.read(10 * (second - 61) + 3, 1s * second)
   }
 }
@@ -103,7 +103,7 @@ test "a panel isn't stale while its restart is being checked" {
 test "a panel whose totals never make sense goes stale" {
   var panel = steady(60s)
   for second in 61..=130 { panel.read(600 - second, 1s * second) }
-  expect panel.stale_age(130s) is not none
+  expect panel.readings.stale_age(130s) is not none
 }
 
 test "old output doesn't revive a stale panel, but steady reports of the same total do" {
@@ -111,10 +111,10 @@ test "old output doesn't revive a stale panel, but steady reports of the same to
   for total in [590, 600, 600] { panel.read(total, 100s) }
   panel.read(600, 200s)
   panel.catch_up(200.25s)
-  expect panel.stale_age(200.25s) == 140.25s
+  expect panel.readings.stale_age(200.25s) == 140.25s
   panel.read(600, 201s)
   panel.catch_up(201.25s)
-  expect panel.stale_age(201.25s) is none
+  expect panel.readings.stale_age(201.25s) is none
 }
 
 test "no totals give a rate that's negative or not a number" (totals: List<(u16, Total)>) {
@@ -152,7 +152,7 @@ test "a history that comes down a slow line isn't a reading" {
   var panel = steady(silent_from)
   end = print_slowly(edit panel, tens(0, silent_from.seconds()), silent_from + 10s, gap)
   expect shown_rate(edit panel, end + 1s) == "10.00"
-  expect panel.heard_at == silent_from and panel.restarted_at is none
+  expect panel.readings.heard_at == silent_from and panel.restarted_at is none
 }
 
 test "live totals get through histories that are printed without a gap" {
@@ -162,7 +162,7 @@ test "live totals get through histories that are printed without a gap" {
     for fifth in 0..5 {
       at = 1s * second + 100ms + 200ms * fifth
       _ = print_slowly(edit panel, tens(0, second), at, 0s)
-      expect shown_rate(edit panel, at) == "10.00" and panel.stale_age(at) is none
+      expect shown_rate(edit panel, at) == "10.00" and panel.readings.stale_age(at) is none
     }
   }
 }
@@ -193,7 +193,7 @@ test "a console may begin to report fast, with a restart or without" {
   for tenth in 1..=200 {
     at = 60s + 100ms * tenth
     panel.read(start + tenth, at + 1s)
-    expect panel.stale_age(at + 1s) is none
+    expect panel.readings.stale_age(at + 1s) is none
   }
 
   expect panel.meter.measured_to > 80s and (panel.restarted_at is none) == (start > 0)
@@ -207,7 +207,7 @@ test "a fast console's total that stands still is a rate of 0, though a history 
       for total in 0..=600 { panel.read(total, 100ms * tenth) }
     }
 
-    expect panel.stale_age(100ms * tenth) is none
+    expect panel.readings.stale_age(100ms * tenth) is none
   }
 
   expect shown_rate(edit panel, 131s) == "0.00"
@@ -224,7 +224,8 @@ test "a console that redraws its last few totals with each report is read" {
       1s * second,
       0s,
     )
-    expect shown_rate(edit panel, 1s * second + 500ms) == "10.00" and panel.heard_at == 1s * second
+    expect shown_rate(edit panel, 1s * second + 500ms) == "10.00"
+      and panel.readings.heard_at == 1s * second
   }
 }
 
@@ -232,14 +233,14 @@ test "a report that comes just in time keeps a panel from going stale" {
   var panel = steady(60s)
   panel.read(each(600, 899), 89.9s)
   panel.catch_up(90.1s)
-  expect panel.stale_age(90.1s) is none
+  expect panel.readings.stale_age(90.1s) is none
 }
 
 test "a counter that restarts at a total that it's had, and stands still, falls to 0" {
   var panel = steady(60s)
   for second in 61..=140 {
     panel.read(0, 1s * second)
-    expect panel.stale_age(1s * second) is none
+    expect panel.readings.stale_age(1s * second) is none
   }
 
   expect shown_rate(edit panel, 141s) == "0.00"
@@ -249,7 +250,7 @@ test "old lines that rise faster than the panel counted aren't a restart" {
   var panel = steady(100s)
   end = print_slowly(edit panel, tens(0, 99), 200s, 400ms)
   panel.catch_up(end + 1s)
-  expect panel.heard_at == 100s and panel.restarted_at is none
+  expect panel.readings.heard_at == 100s and panel.restarted_at is none
 }
 
 test "two pages of a history aren't a restart, even if they're printed at the panel's pace" {
@@ -257,7 +258,7 @@ test "two pages of a history aren't a restart, even if they're printed at the pa
   _ = print_slowly(edit panel, tens(20 - size, 19), 140s, 0s)
   _ = print_slowly(edit panel, tens(30 - size, 29), 150s, 0s)
   panel.catch_up(151s)
-  expect panel.heard_at == 100s and panel.restarted_at is none
+  expect panel.readings.heard_at == 100s and panel.restarted_at is none
 }
 
 test "a restart is picked up if the console slows down or begins to buffer at the same time" {
@@ -276,7 +277,7 @@ test "a line from just before or after a restart isn't a reading" {
   }
 
   panel.read(each(20, 40_600), 80s)
-  expect shown_rate(edit panel, 81s) == "10.00" and panel.heard_at == 70s
+  expect shown_rate(edit panel, 81s) == "10.00" and panel.readings.heard_at == 70s
 }
 
 type Gap = Int where 0 <= it <= 200
@@ -315,7 +316,7 @@ test "an old line doesn't hold up a fast console's restart, if it fell silent on
     at = 66s + 100ms * tenth
     panel.read(tenth, at)
     if tenth == 7 { panel.read(30_300, at + 50ms) }
-    expect panel.stale_age(at) is none
+    expect panel.readings.stale_age(at) is none
   }
 
   expect panel.restarted_at is some(at) and at <= 76s
@@ -353,14 +354,14 @@ test "a report that was missed just after an old line isn't new when it's printe
   }
 
   panel.read(1604, 110s)
-  expect shown_rate(edit panel, 111s) == "10.00" and panel.heard_at == 90s
+  expect shown_rate(edit panel, 111s) == "10.00" and panel.readings.heard_at == 90s
 }
 
 test "no line from a fast console's restart is new when it's printed again" {
   var panel = steady(20s, 100ms, start: 30_000)
   for tenth in 1..=100 { panel.read(tenth, 20s + 100ms * tenth) }
   panel.read(each(20..26), 40s)
-  expect shown_rate(edit panel, 41s) == "10.00" and panel.heard_at == 30s
+  expect shown_rate(edit panel, 41s) == "10.00" and panel.readings.heard_at == 30s
 }
 
 test "a rollover among totals that were held up loses no counts" {
@@ -380,7 +381,7 @@ test "the same old line, printed twice on a slow console, doesn't revive a stale
   var panel = steady(100s, 20s, start: 10_000)
   for at in [150s, 157s] { panel.read(10_200, at) }
   panel.catch_up(160s)
-  expect panel.stale_age(160s) == 60s and panel.restarted_at is none
+  expect panel.readings.stale_age(160s) == 60s and panel.restarted_at is none
 }
 
 type Tenths = Int where 1 <= it <= 300
@@ -396,7 +397,7 @@ test "however often one old line is printed, a silent panel keeps its age" (
   totals = List.filled(printings, Total(10_000 + period * (Int(line) % 100)))
   _ = print_slowly(edit panel, totals, silent_from + 1s, 100ms * gap)
   panel.catch_up(24h)
-  expect panel.heard_at == silent_from and panel.restarted_at is none
+  expect panel.readings.heard_at == silent_from and panel.restarted_at is none
 }
 
 test "a saved total that's also the first live one isn't timed from when it was first printed" {
@@ -440,7 +441,7 @@ test "a rise is left out only after a silence, if it's short, and its total is w
   panel.read(total, 10s + silence)
   panel.catch_up(1h)
   expect (panel.meter.slots == measured) == is_left_out
-  expect panel.heard_at == 10s + silence and panel.restarted_at is none
+  expect panel.readings.heard_at == 10s + silence and panel.restarted_at is none
 }
 
 test "one silence doesn't make the next seem usual" {
@@ -492,7 +493,7 @@ test "a counter that stays at 0 falls to 0, though an earlier restart printed th
   var panel = steady(60s, start: 10_000)
   for second in 61..=200 {
     panel.read(if second <= 120 { 10 * (second - 61) } else { 0 }, 1s * second)
-    expect panel.stale_age(1s * second) is none
+    expect panel.readings.stale_age(1s * second) is none
   }
 
   expect shown_rate(edit panel, 201s) == "0.00" and panel.restarts.size == 2

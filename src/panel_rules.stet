@@ -26,7 +26,7 @@ spec fn Panel.outcome(self) -> Outcome {
       @meter.measured
     },
     measured_to: @meter.counted_to(),
-    heard_at: @heard_at,
+    heard_at: @readings.heard_at,
     restarted_at: @restarted_at,
     total: @totals.current(),
   }
@@ -40,11 +40,16 @@ spec fn Panel.outcome_if_short(self, is_short: Bool) -> Outcome {
 
 // Whether its last piece has ended, and has all been read. `catch_up` leaves it so.
 spec fn Panel.is_idle(self) -> Bool {
-  @piece is none and @meter.pending is none and @appeared_at is none and @heard_at == @read_at
+  @piece is none
+    and @meter.pending is none
+    and @appeared_at is none
+    and @readings.heard_at == @readings.read_at
 }
 
 // The panel as it was before the piece that it's holding.
-spec fn Panel.before_piece(self) -> Panel { Panel { ..self, piece: none, heard_at: @read_at } }
+spec fn Panel.before_piece(self) -> Panel {
+  Panel { ..self, piece: none, readings: @readings.without_held() }
+}
 
 // How far the counter has moved if it has risen to this total, or has rolled over to it on pace.
 spec fn Panel.movement(self, line: Printed) -> Total? {
@@ -117,8 +122,8 @@ spec fn takes_live_total(before: Panel, line: Printed, after: Outcome) -> Bool {
 // After over three usual intervals, the rise is less than the rate predicts, and the whole total is
 // no more than the silence could have brought. Both are by the margin that a rollover has.
 spec fn is_short_after_silence(before: Panel, line: Printed) -> Bool {
-  (silence, rise) = (line.at - before.believed_at, line.total - before.totals.current())
-  before.intervals.usual() is some(usual)
+  (silence, rise) = (line.at - before.readings.believed_at, line.total - before.totals.current())
+  before.readings.recent_intervals.usual() is some(usual)
     and silence > usual * 3
     and rise > 0
     and before.forecast.average_counts_due(line.at, before.meter) is some(predicted)
@@ -150,7 +155,7 @@ spec fn ignores_earlier_total(before: Panel, line: Printed, after: Outcome) -> B
 
 // Whether the panel isn't stale, and has no totals in doubt.
 spec fn is_trusted(panel: Panel, at: Duration) -> Bool {
-  panel.totals.doubt() is none and at - panel.heard_at < panel.stale_after
+  panel.totals.doubt() is none and at - panel.readings.heard_at < panel.readings.stale_after
 }
 
 spec fn has_left_out(before: Panel, after: Outcome) -> Bool {

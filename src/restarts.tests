@@ -81,7 +81,7 @@ test "however fast the console is, a counter that restarts and stands still fall
 
     panel.read(from + reset.rate * (period * reports).ms() / 1000, period * n)
     panel.catch_up(period * (n + 1))
-    if n >= restart { expect panel.stale_age(period * (n + 1)) is none }
+    if n >= restart { expect panel.readings.stale_age(period * (n + 1)) is none }
   }
 
   expect panel.meter.rate()?.value == 0.0

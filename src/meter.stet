@@ -9,6 +9,9 @@ import ./pattern { Total }
 import ./slots { Amount, Rate, Slots }
 import ./stretches { Rise, Span, Stretches }
 
+// A total has to stand still for this many times as long as its last rise took, and at least this
+// long.
+const rises_of_patience = 3
 const least_patience = 5s
 
 // The counts from `measured_to` up to `to`. They aren't measured if the time when they began isn't
@@ -166,7 +169,7 @@ pub fn Meter.end_rise(edit self, is_first_output: Bool) -> Bool {
   rise = @pending.take() else return false
   if rise.is_measured {
     @measure(rise.to, rise.counts, rise.exact_counts)
-    @patience = min(max((rise.to - @changed_at) * 3, least_patience), @stale_after)
+    @patience = min(max((rise.to - @changed_at) * rises_of_patience, least_patience), @stale_after)
   }
 
   if rise.counts > 0.0 and not is_first_output { @has_risen = true }

@@ -23,6 +23,23 @@ pub data Settings {
 const longest_piece = 1m
 const most_held_totals = 1_000_000
 
+// A fast console's parts each last for about a gap's time. So the next part begins within two of
+// those from a total in the last, or within three if the total stood still for a part in between.
+const from_last_part = piece_gap * 2
+const from_last_part_but_one = piece_gap * 3
+
+// A fast console's totals are read a part at a time, so its reports are never due sooner than this.
+const least_interval = 1s
+
+// A silence is a wait of more than this many usual intervals.
+const intervals_in_silence = 3
+
+// What a piece's news is taken for.
+type Look =
+  | live     // It's a new total, or the current one, and came alone.
+  | in_step  // It's an old total or came among others, but follows on from the doubted ones.
+  | suspect  // It's the same, and doesn't follow on. So it's likely to be old output.
+
 // Whether totals follow on from the doubted ones, as a live counter's would. If they're `late`,
 // they have risen at the panel's pace, but only once, and after this long a gap.
 type Fit = in_step | late(Duration) | out_of_step
@@ -102,29 +119,10 @@ pub fn Panel.read(edit self, total: Total, at: Duration) {
   claim @clock() == at
 
   @catch_up(at)
+  @note_first_output(total, at)
 
-  if @appeared_at is some(began) {
-    varies = @first_history_end is not none or total != @totals.latest_live
-    @first_history_end = if varies and at - began < settling_time { at } else { none }
-  }
-
-  // Output with no gap in it is read in parts.
   follows_on = @piece is not none
-  var follows_mixed = false
-  if @piece is some(held) and at - held.first().at >= piece_gap {
-    is_overdue = at - held.first().at >= @time_to_hold(held)
-    if is_overdue or (total < held.last().total and @is_whole_history(held)) {
-      follows_mixed = held.varies()
-      @end_piece()
-      if is_overdue { @readings.are_bunched = true }
-
-      // A new total that came among others may have been old. If the output goes on with it, it's
-      // where the counter is standing. Before there's a rate, it may only be a saved total.
-      is_new = @totals.doubt()?.latest == total and @forecast.last_new_total()?.total == total
-      if is_new and @forecast.has_pace() { @totals.latest_live = total }
-    }
-  }
-
+  follows_mixed = @end_part(Printed { total, at })
   is_reached = @has_reached(total, at)
   if edit @piece is some(held) {
     held.add(Printed { total, at }, is_reached)
@@ -133,6 +131,30 @@ pub fn Panel.read(edit self, total: Total, at: Duration) {
     @piece = Piece.new(Printed { total, at }, is_reached, follows_on, follows_mixed)
     if not follows_mixed and not @totals.is_earlier(total) { @readings.note_held(at) }
   }
+}
+
+fn Panel.note_first_output(edit self, total: Total, at: Duration) {
+  began = @appeared_at else return
+  varies = @first_history_end is not none or total != @totals.latest_live
+  @first_history_end = if varies and at - began < settling_time { at } else { none }
+}
+
+// Output with no gap in it is read in parts. This reads the totals that are being held if the
+// `next` should begin another part, and returns whether it did so and they varied.
+fn Panel.end_part(edit self, next: Printed) -> Bool {
+  held = @piece else return false
+  held_for = next.at - held.first().at
+  if held_for < piece_gap { return false }
+
+  is_overdue = held_for >= @time_to_hold(held)
+  follows_history = not is_overdue and next.total < held.last().total and @is_whole_history(held)
+  if not is_overdue and not follows_history { return false }
+
+  varies = held.varies()
+  @end_piece()
+  if is_overdue { @readings.are_bunched = true }
+  @note_standing_total(next.total)
+  varies
 }
 
 // Reads the last totals, if no more can join them. Call it before looking at the panel.
@@ -161,17 +183,15 @@ fn Panel.time_to_hold(self, held: Piece) -> Duration {
   if held.printed.size >= most_held_totals { return piece_gap }
 
   (first, last) = (held.first(), held.last())
-  if @readings.are_bunched and first.at - @readings.read_at < piece_gap * 2 { return piece_gap }
+  if @readings.are_bunched and first.at - @readings.read_at < from_last_part { return piece_gap }
 
   // Its new totals may be in doubt after a change of rate, or have stood still for one part.
-  is_fresh = @forecast.last_new_total() is some(mark) and first.at - mark.at < piece_gap * 3
+  is_fresh =
+    @forecast.last_new_total() is some(last_new) and first.at - last_new.at < from_last_part_but_one
   if @readings.are_bunched and held.follows_on and is_fresh { return piece_gap }
 
-  if held.has_fallen
-      or counter.outruns(
-        last.total - first.total,
-        @forecast.average_counts_in(last.at - first.at),
-      ) {
+  expected = @forecast.average_counts_in(last.at - first.at)
+  if held.has_fallen or counter.outruns(last.total - first.total, expected) {
     return if @readings.are_bunched { settling_time } else { longest_piece }
   }
 
@@ -186,6 +206,14 @@ fn Panel.is_whole_history(self, held: Piece) -> Bool {
   expected =
     @forecast.average_counts_in(held.last().at - held.first().at + @readings.latest_interval)
   held.varies() and lead >= 0 and not counter.outruns(lead, expected)
+}
+
+// A new total that came among others is doubted, since it may have been old. But if a fast
+// console's next part begins with it, it's where the counter is standing. Before there's a rate, it
+// may only be a saved total.
+fn Panel.note_standing_total(edit self, total: Total) {
+  is_new = @totals.doubt()?.latest == total and @forecast.last_new_total()?.total == total
+  if is_new and @forecast.has_pace() { @totals.latest_live = total }
 }
 
 // Whether the panel had got to this total. During a doubt, there's more than one that it may be.
@@ -204,10 +232,12 @@ fn Panel.is_out_of_reach(self, total: Total, time: Duration) -> Bool {
   counter.outruns(counts, @forecast.average_counts_in(time))
 }
 
-// The counter's doubt, unless a report has been missed since its last total.
+// The counter's doubt, unless a report has been missed since its last total. One that's over half
+// an interval late is nearer to the time of the next, and counts as missed.
 fn Panel.fresh_doubt(self, at: Duration) -> Doubt? {
   doubt = try @totals.doubt()
-  if at - doubt.latest_at <= max(@readings.latest_interval, 1s) * 3 / 2 { doubt } else { none }
+  interval = max(@readings.latest_interval, least_interval)
+  if at - doubt.latest_at <= interval + interval / 2 { doubt } else { none }
 }
 
 fn Panel.fit(self, news: [Printed], is_mixed: Bool) -> Fit {
@@ -246,6 +276,11 @@ fn Panel.fit(self, news: [Printed], is_mixed: Bool) -> Fit {
   // A console that always bunches its totals has no other way to show a restart at a higher rate.
   may_be_faster = @readings.are_bunched and not @totals.remembers(last.total)
   if may_be_faster or not counter.outruns(counts, expected) { :in_step } else { :out_of_step }
+}
+
+fn Panel.look(self, first: Total, is_mixed: Bool, fit: Fit) -> Look {
+  if not is_mixed and not @totals.is_earlier(first) { return :live }
+  if fit is :in_step { :in_step } else { :suspect }
 }
 
 fn Panel.end_piece(edit self) {
@@ -333,12 +368,11 @@ fn Panel.read_news(edit self, news: [Printed], is_mixed: Bool) {
     keeps_line_rules(old self, news[0], @outcome())
   }
 
-  looks_old = is_mixed or @totals.is_earlier(news[0].total)
   fit = @fit(news, is_mixed)
-  is_suspect = looks_old and fit is not :in_step
+  look = @look(news[0].total, is_mixed, fit)
 
   // Old output doesn't interrupt a restart that's being checked.
-  if is_suspect and @fresh_doubt(news[0].at) is some(doubt) {
+  if look is :suspect and @fresh_doubt(news[0].at) is some(doubt) {
     if doubt.is_kept_up() or doubt.latest == @totals.latest_live { return }
   }
 
@@ -363,7 +397,7 @@ fn Panel.read_news(edit self, news: [Printed], is_mixed: Bool) {
 
     invariant @readings.heard_at == old @readings.heard_at or @readings.heard_at >= news[0].at
 
-    @read_total(news[index].total, news[index].at, looks_old, is_suspect)
+    @read_total(news[index], look)
   }
 
   if is_short { @meter.leave_out_pending() }
@@ -373,39 +407,36 @@ fn Panel.read_news(edit self, news: [Printed], is_mixed: Bool) {
 // passed its old total. Totals that were held up together are judged by the last.
 fn Panel.may_hide_restart(self, resumed_at: Duration, last: Printed) -> Bool {
   usual = @readings.recent_intervals.usual() else return false
-  resumed_at - @readings.believed_at > usual * 3
+  reach = @forecast.average_counts_in(last.at - @readings.believed_at)
+  resumed_at - @readings.believed_at > usual * intervals_in_silence
     and last.total > @totals.current()
     and counter.lags(last.total - @totals.current(), @forecast.average_counts_due(last.at, @meter))
-    and not counter.outruns(
-      last.total,
-      @forecast.average_counts_in(last.at - @readings.believed_at),
-    )
+    and not counter.outruns(last.total, reach)
 }
 
 fn Panel.has_rolled_over(self, to: Printed) -> Bool {
-  to.total < @totals.current()
-    and @totals.doubt() is none
-    and not @totals.remembers(to.total)
-    and @totals.counter.counts_by_rollover(
-      to.total,
-      @forecast.likeliest_counts_due(to, @meter, @totals),
-    ) is not none
+  if to.total >= @totals.current() or @totals.doubt() is not none or @totals.remembers(to.total) {
+    return false
+  }
+
+  expected = @forecast.likeliest_counts_due(to, @meter, @totals)
+  @totals.counter.counts_by_rollover(to.total, expected) is not none
 }
 
 // A suspect total is believed only if it's an ordinary step forward, and never ends a doubt's wait.
-fn Panel.read_total(edit self, total: Total, at: Duration, looks_old: Bool, is_suspect: Bool) {
-  proved require @piece is none and @clock() <= at
+fn Panel.read_total(edit self, line: Printed, look: Look) {
+  proved require @piece is none and @clock() <= line.at
 
   claim never panics
-  claim @piece is none and @clock() <= at
+  claim @piece is none and @clock() <= line.at
   claim @readings.read_at == old @readings.read_at
-    and (@readings.heard_at == old @readings.heard_at or @readings.heard_at == at)
+    and (@readings.heard_at == old @readings.heard_at or @readings.heard_at == line.at)
 
   // Counts are left pending. They grow by just what the counter has moved, or aren't measured.
   claim if not identical(@meter.pending, old @meter.pending)
       and @meter.pending is some(pending)
       and pending.is_measured {
-    (old self).movement(Printed { total, at }) is some(counts)
+    (old self).movement(line) is some(counts)
       and identical(
         pending.counts,
         if old @meter.pending is some(had) { had.counts + F64(counts) } else { F64(counts) },
@@ -416,32 +447,32 @@ fn Panel.read_total(edit self, total: Total, at: Duration, looks_old: Bool, is_s
         } else {
           exactly(counts)
         }
-      and pending.to == (old self).reached_at(Printed { total, at })
+      and pending.to == (old self).reached_at(line)
       and @meter.measured_to == old @meter.measured_to
-      and @totals.current() == total
+      and @totals.current() == line.total
   }
 
   // All that's measured at once is a total that stands still, as no counts.
   claim identical(@meter.slots, old @meter.slots)
-    or (total == old @totals.current()
-      and identical(@meter.slots, (old @meter.slots).plus(old @meter.measured_to, at, 0.0)))
+    or (line.total == old @totals.current()
+      and identical(@meter.slots, (old @meter.slots).plus(old @meter.measured_to, line.at, 0.0)))
 
   // panel_rules.stet has the rules for a total that's printed alone.
-  spec line = Printed { total, at }
   claim if old @meter.pending is none { adds_only_movement(old self, line, @outcome()) }
-  claim if old @meter.pending is none and not looks_old and not is_suspect {
+  claim if old @meter.pending is none and look is :live {
     takes_live_total(old self, line, @outcome_if_short(is_short_after_silence(old self, line)))
   }
 
-  claim if old @meter.pending is none and not looks_old and not is_suspect {
+  claim if old @meter.pending is none and look is :live {
     takes_standing_total(old self, line, @outcome())
   }
 
-  claim if is_suspect { ignores_earlier_total(old self, line, @outcome()) }
+  claim if look is :suspect { ignores_earlier_total(old self, line, @outcome()) }
 
+  Printed { total, at } = line
   was_stale = @readings.is_stale(at)
   resumed_at = if @totals.doubt() is some(doubt) and doubt.is_kept_up() { doubt.since } else { at }
-  if is_suspect {
+  if look is :suspect {
     // After a long silence, any lower total would pass for a rollover at some point.
     is_old = @totals.is_earlier(total) or (was_stale and total < @totals.current())
     if is_old and total != @totals.current() {
@@ -453,23 +484,23 @@ fn Panel.read_total(edit self, total: Total, at: Duration, looks_old: Bool, is_s
   }
 
   has_stood = @totals.doubt()?.latest == total
-  reached_at = @reached_at(Printed { total, at })
-  expected = @forecast.likeliest_counts_due(Printed { total, at }, @meter, @totals)
+  reached_at = @reached_at(line)
+  expected = @forecast.likeliest_counts_due(line, @meter, @totals)
 
   // In five seconds a surge could go all the way round, so it's believed once its pace is known.
-  if @forecast.counts_through_doubt(Printed { total, at }, @meter, @totals) is not none {
+  if @forecast.counts_through_doubt(line, @meter, @totals) is not none {
     @totals.counter.end_doubt()
   }
 
   match @totals.counter.read(total, at, expected) {
     :doubted => {
-      if is_suspect or @totals.is_earlier(total) { return }
+      if look is :suspect or @totals.is_earlier(total) { return }
       @totals.remember_doubted(total)
       @readings.note_doubted(at)
       return
     }
     :repeated => {
-      if looks_old or (was_stale and not @readings.note_repeat(at)) { return }
+      if look is not :live or (was_stale and not @readings.note_repeat(at)) { return }
       if total == @totals.latest_live and @meter.measure_standstill(at) {
         @forecast.note_standstill(@meter)
       }

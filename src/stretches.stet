@@ -13,6 +13,12 @@ const least_bright_rise = 5.0
 // With fewer counts than this in a rise, a pause of two reports can't be told from noise.
 const least_telling_rise = 20.0
 
+// The least part of its pace that a late rise and the one before must show between them, for no
+// counts to be missing. A pause of two reports takes at least half, while a console that has
+// printed one total twice may seem to have lost a third. After a longer wait, less is allowed for.
+const least_part_after_one_missed = 0.6
+const least_part_after_more = 0.85
+
 pub data Span { from: Duration, to: Duration }
 
 pub fn Span.length(self) -> Duration { @to - @from }
@@ -64,18 +70,21 @@ fn Stretch.has_edges(self) -> Bool {
 fn Stretch.is_telling(self) -> Bool { @counts >= least_telling_rise * @rises }
 
 // A late rise may only mean that the console is irregular, so it ends the stretch only if counts
-// are missing. A pause of two reports takes at least half of them out of that rise and the one
-// before. A console that has printed one total twice may seem to have lost a third.
+// may be missing. To be sure that none are, a standard deviation is taken off those that came.
 fn Stretch.goes_on_with(self, next: Rise, longest_beat: Duration) -> Bool {
   if @is_jump() or next.counts == 0.0 or next.time.from != @last.time.to { return false }
+
+  // A console's timing may be off by a quarter.
   if next.wait() > longest_beat * 5 / 4 { return false }
+
+  // To the nearest beat, a punctual rise has waited for one, and one after a missed report for two.
   if next.wait() <= @beat * 3 / 2 { return true }
 
   has_missed_one = next.wait() <= @beat * 5 / 2
   if has_missed_one and not @is_telling() and next.counts < least_telling_rise { return true }
 
   pace = @pace else return false
-  least_part = if has_missed_one { 0.6 } else { 0.85 }
+  least_part = if has_missed_one { least_part_after_one_missed } else { least_part_after_more }
   counts = @last.counts + next.counts
   counts - counts.sqrt() >= least_part * pace * (next.time.to - @last.time.from).float_seconds()
 }

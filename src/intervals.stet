@@ -1,6 +1,6 @@
 // The usual time between events, such as a panel's reports.
 
-// Enough that neither two long gaps nor an extra event, which makes two short ones, decide it.
+// Enough that neither two long waits nor an extra event, which makes two short ones, decide it.
 const kept_intervals = 6
 
 pub type Intervals { latest: List<Duration> = [] }

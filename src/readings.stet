@@ -18,7 +18,7 @@ pub type Readings {
   // The time between the last two. It follows a console that changes its pace at once, so it says
   // when the next report is due.
   pub latest_interval: Duration,
-  // The last few of those times. One long gap doesn't move them, so they say what's a silence.
+  // The last few of those times. One long wait doesn't move them, so they say what's a silence.
   pub readonly recent_intervals: Intervals = Intervals.new(),
   // Whether the last reading came with other totals, as on a fast or a buffered console.
   pub are_bunched: Bool = true,

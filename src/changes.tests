@@ -3,7 +3,7 @@ import ./detector { Detector }
 import ./panel { Settings }
 import ./playback { Playback }
 import ./reports { names, report }
-import ./rig { Interval, Pause, Rig, Second, letters, watch_detector }
+import ./rig { Interval, Pause, Rig, Second, gauges_at, letters, watch_detector }
 
 // Each panel has a line every 15 seconds, off the edges of the slots.
 fn in_turn(ms: Int, counted: fn(Int) -> Int) -> Text {
@@ -66,7 +66,7 @@ test "a change that all the panels share leaves their usual shares right, and no
   )
 
   // There's no noise, so they're well within what one window's would explain.
-  for gauge in detector.review(1s * (end + 301)) {
+  for gauge in gauges_at(edit detector, 1s * (end + 301)) {
     expect gauge.state is :live(_, :compared(verdict)) and verdict.sigmas.abs() < 1.5
   }
 }

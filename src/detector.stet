@@ -1,44 +1,15 @@
 // All the panels that the console has reported, and what each one's gauge should say.
-import ./slots { Amount, Rate, Tally, kept_slots, slots_per_window }
+import ./gauge { Gauge, Share }
 import ./memory { Memory, Remembered }
 import ./meter { Measured }
 import ./panel { Panel, Settings }
 import ./pattern { Total }
 import ./pauses { Pauses }
-import ./stretches { Edge, Span }
 import ./shares { Sample, Usual, Verdict }
-
-pub const trend_slots = 60
+import ./slots { Tally, kept_slots, slots_per_window }
+import ./stretches { Edge, Span }
 
 pub type Sigmas = F64 where it > 0.0, "must be above 0"
-
-pub type State =
-  | stale(Duration)  // with the age of the last reading
-  | measuring        // There's no rate yet.
-  | live(Rate, Share)
-
-pub type Share =
-  | learning  // The usual share isn't known yet.
-  | alone     // There's no other panel to compare it with.
-  | waiting   // There's nothing to compare yet, as after a pause.
-  | compared(Verdict)
-
-pub data Gauge {
-  name: Text,
-  state: State,
-  // The rate in each of the last `trend_slots` slots that has one, oldest first.
-  trend: List<Amount?> = [],
-  // How long ago the panel restarted, if that was within the window.
-  restart_age: Duration? = none,
-}
-
-pub fn stale_names(gauges: [Gauge]) -> Set<Text> {
-  claim every name in result {
-    any gauge in gauges { gauge.name == name and gauge.state is :stale(_) }
-  }
-
-  Set.of(gauges.filter_map(gauge => if gauge.state is :stale(_) { gauge.name } else { none }))
-}
 
 type Member {
   name: Text,
@@ -275,8 +246,8 @@ fn Detector.admit_replacements(edit self) {
 pub fn Detector.review(
   edit self,
   now: Duration,
+  date: Moment,
   waiting: Map<Text, Duration> = Map(),
-  date: Moment = Moment.epoch(),
 ) -> List<Gauge> {
   claim result.size == @rows().size
   claim every index, row in @rows() { describes_row(result[index], row, self, now, date) }
@@ -300,7 +271,7 @@ pub fn Detector.review(
     invariant every done in 0..index { describes_row(gauges[done], rows[done], self, now, date) }
 
     gauges.push(match row {
-      :awaited(known) => awaited_gauge(known, now, date, @settings.stale_after)
+      :awaited(known) => Gauge.of_awaited(known, now, date, @settings.stale_after)
       :reported(position) => {
         member = @members[position]
         share: Share = match verdicts[position] {
@@ -309,7 +280,7 @@ pub fn Detector.review(
           none => if has_peers { :waiting } else { :alone }
         }
 
-        gauge_of(member.name, member.panel, share, now, @settings.window)
+        Gauge.of_panel(member.name, member.panel, share, now, @settings.window)
       }
     })
   }
@@ -498,43 +469,4 @@ fn Detector.compare(edit self, now: Duration, blurred: Set<Int>) -> List<Verdict
   }
 
   verdicts
-}
-
-fn gauge_of(name: Str, source: Panel, share: Share, now: Duration, window: Duration) -> Gauge {
-  // A panel that's been silent for too long shows how long, in place of a rate or a flag.
-  claim (result.state is :stale(_))
-    == (now - source.readings.heard_at >= source.readings.stale_after)
-  claim if result.state is :stale(age) { age == now - source.readings.heard_at }
-
-  // A rate or a bar is an Amount, so one that was negative or not a number would panic.
-  claim never panics
-  claim if result.state is :live(rate, _) { identical(source.meter.rate(), some(rate)) }
-
-  state: State = match (source.readings.stale_age(now), source.meter.rate()) {
-    (some(age), _) => :stale(age)
-    (none, some(rate)) => :live(rate, share)
-    (none, none) => :measuring
-  }
-
-  restart_age = if source.restarted_at is some(at) and now - at < window { now - at } else { none }
-  Gauge { name, state, trend: trend_of(source, now), restart_age }
-}
-
-fn awaited_gauge(known: Remembered, now: Duration, date: Moment, stale_after: Duration) -> Gauge {
-  age = max(date - known.last_reading, now)  // The clock may have been set back.
-  Gauge {
-    name: known.name,
-    state: if now >= stale_after { :stale(age) } else { :measuring },
-    trend: List.filled(trend_slots, none),
-  }
-}
-
-// Leaves out the slot that's still filling, and any that was measured too briefly to mean much.
-fn trend_of(source: Panel, now: Duration) -> List<Amount?> {
-  first = source.meter.slots.slot_at(now) - trend_slots
-  List.filled_by(trend_slots, index => {
-    tally = source.meter.slots.get(first + index)
-    if tally.seconds * 4.0 < source.meter.slots.slot_time.float_seconds() { return none }
-    tally.rate()?.value
-  })
 }

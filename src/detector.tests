@@ -1,3 +1,6 @@
+import ./rig { gauges_at }
+import ./slots { Rate }
+
 test "each panel has its own gauge, in the order that they first reported" {
   var detector = Detector.new(Settings {}, 5.0)
   for second in 0..=50 {
@@ -7,7 +10,7 @@ test "each panel has its own gauge, in the order that they first reported" {
   }
 
   detector.read("top", 9, 50s)
-  gauges = detector.review(51s)
+  gauges = gauges_at(edit detector, 51s)
   expect gauges.map(gauge => gauge.name).join(" ") == "west east top"
   expect gauges.map(gauge => gauge.state) == [
     :stale(41s),

@@ -1,12 +1,13 @@
 // Dropping a panel: what becomes of the others, and of it if the console prints its name again.
-import ./detector { Detector, Gauge, stale_names }
+import ./detector { Detector }
+import ./gauge { Gauge, stale_names }
 import ./memory { Memory }
 import ./panel { Settings }
 import ./pattern { Total }
 import ./playback { Playback, drop_keys, relearn_keys }
 import ./pretend { Form }
 import ./reports { report, steady }
-import ./rig { Brightness, Pause, Rig, Second, has_flag, learned, letters, names_of }
+import ./rig { Brightness, Pause, Rig, Second, gauges_at, has_flag, learned, letters, names_of }
 import ./session
 
 const short_window = session.Settings { panels: Settings { window: 6s } }
@@ -145,8 +146,8 @@ test "a dropped panel leaves the rows and the memory, whether or not it has repo
   var detector = Detector.new(Settings {}, 5.0, learned([100; 4]))
   for name in ["typo", "new", "2"] { detector.read(name, 5, 1s) }
   for name in ["new", "3", "0"] { detector.read(name, 9, 20s) }
-  detector.drop_panels(stale_names(detector.review(40s)), 40s)
-  expect names_of(detector.review(40s)) == "0 3 new"
+  detector.drop_panels(stale_names(gauges_at(edit detector, 40s)), 40s)
+  expect names_of(gauges_at(edit detector, 40s)) == "0 3 new"
   expect detector.memory(40s, Moment.epoch()).panels.map(known => known.name) == ["0", "3", "new"]
 }
 
@@ -177,12 +178,12 @@ test "however often panels are dropped, the others' gauges and shares are as if 
     }
 
     now = 1s * second + 500ms
-    var gone = stale_names(pruned.review(now))
+    var gone = stale_names(gauges_at(edit pruned, now))
     gone.retain(name => name.to_int() is some(n) and n >= survivors and second >= last_reports[n])
     pruned.drop_panels(gone, now)
 
-    all_gauges = whole.review(now)
-    gauges = pruned.review(now)
+    all_gauges = gauges_at(edit whole, now)
+    gauges = gauges_at(edit pruned, now)
     for gauge in gauges {
       // One that's left alone has no share to learn.
       was_learning = gauges.size == 1
@@ -195,7 +196,7 @@ test "however often panels are dropped, the others' gauges and shares are as if 
     expect pruned.memory(now, Moment.epoch()).panels.all(known => all_known.has(known))
   }
 
-  expect pruned.review(400s).size == survivors
+  expect gauges_at(edit pruned, 400s).size == survivors
 }
 
 test "a replacement of any brightness gets no healthy panel flagged, and hides no fault" (
@@ -221,7 +222,7 @@ test "a replacement of any brightness gets no healthy panel flagged, and hides n
     }
 
     now = 1s * second + 500ms
-    gauges = detector.review(now)
+    gauges = gauges_at(edit detector, now)
     if second == dropped_at { detector.drop_panels(stale_names(gauges), now) }
     if second < 150 { continue }
 

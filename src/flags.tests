@@ -1,9 +1,10 @@
 // Faults are flagged, and noise, the weather and silent panels are not.
 import random
-import ./detector { Detector, Gauge }
+import ./detector { Detector }
+import ./gauge { Gauge }
 import ./panel { Settings }
 import ./pretend { poisson }
-import ./rig { Interval, Second, letters, watch_gauges }
+import ./rig { Interval, Second, gauges_at, letters, watch_gauges }
 
 // Simulates four panels with 16-bit counters that are printed every `period` seconds, and calls
 // `look` after each report. `rate(panel, second)` is none while that panel is unplugged, and it
@@ -29,7 +30,7 @@ fn observe(
       detector.read("{number}", totals[number], at)
     }
 
-    look(second, detector.review(1s * second + 500ms))
+    look(second, gauges_at(edit detector, 1s * second + 500ms))
   }
 }
 

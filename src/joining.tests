@@ -1,9 +1,10 @@
 // Panels that join a detector whose shares are already known.
-import ./detector { Detector, stale_names }
+import ./detector { Detector }
+import ./gauge { stale_names }
 import ./panel { Settings }
 import ./playback { Playback }
 import ./reports { status_line }
-import ./rig { has_flag, letters, watch_detector }
+import ./rig { gauges_at, has_flag, letters, watch_detector }
 
 // A and C count 10 a second, with a chance dip of 2.1σ after this second.
 fn dim_pair(second: Int, dips_after: Int) -> Text {
@@ -72,7 +73,7 @@ test "a chance dip doesn't get a bright replacement flagged" {
     }
 
     now = 1s * second + 500ms
-    gauges = detector.review(now)
+    gauges = gauges_at(edit detector, now)
     if second == 135 { detector.drop_panels(stale_names(gauges), now) }
     expect not has_flag(gauges)
     if second >= 400 { expect letters(gauges) == "ooo" }

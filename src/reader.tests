@@ -1,5 +1,6 @@
-import ./detector { Gauge }
+import ./gauge { Gauge }
 import ./panel { Settings }
+import ./rig { gauges_at }
 
 // Prints the writes ten seconds apart, and returns the gauges at 1,000 seconds.
 fn gauges_after(sources: [Text], writes: [Text]) -> List<Gauge> {
@@ -7,11 +8,11 @@ fn gauges_after(sources: [Text], writes: [Text]) -> List<Gauge> {
   var reader = Reader.new(), panels = Detector.new(Settings {}, 5.0)
   for index, output in writes {
     reader.push(output, 10s * index, patterns, edit panels)
-    _ = panels.review(10s * index + 500ms, reader.waiting_totals(patterns))
+    _ = panels.review(10s * index + 500ms, Moment.epoch(), reader.waiting_totals(patterns))
   }
 
   reader.push("", 1000s, patterns, edit panels)
-  panels.review(1000s)
+  gauges_at(edit panels, 1000s)
 }
 
 // Each panel's name, and when it was last read.

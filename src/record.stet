@@ -1,7 +1,8 @@
 // Decides what a session adds to its run's files, and when. Nothing here uses a port.
 import big { Nat }
 import time
-import ./detector { Detector, Gauge }
+import ./detector { Detector }
+import ./gauge { Gauge }
 import ./memory { Memory }
 import ./meter { Measured }
 import ./view

@@ -3,7 +3,8 @@ import ./detector { Detector }
 import ./panel { Settings }
 import ./pretend
 import ./rig {
-  Habit, Interval, Pause, Rig, Schedule, has_flag, learned, letters, names_of, watch_detector,
+  Habit, Interval, Pause, Rig, Schedule, gauges_at, has_flag, learned, letters, names_of,
+  watch_detector,
 }
 import ./shares { Usual }
 
@@ -112,25 +113,25 @@ test "a share stays known under a longer window" {
       (number, second) => [100, 100, 50][number] * second,
       (_, _) => {},
     )
-    expect letters(detector.review(121s)) == "ooL"
+    expect letters(gauges_at(edit detector, 121s)) == "ooL"
     earlier = detector.memory(121s, Moment.epoch())
   }
 }
 
 test "remembered panels keep their order, and relearning removes those that haven't reported" {
   var detector = Detector.new(Settings {}, 5.0, learned([100; 3]))
-  expect names_of(detector.review(0s)) == "0 1 2"
+  expect names_of(gauges_at(edit detector, 0s)) == "0 1 2"
   for name in ["new", "2", "0"] { detector.read(name, 5, 1s) }
 
   // A total that's taken back is no report.
   before = detector.snapshot("1")
   detector.read("1", 5, 1s)
   detector.restore(before)
-  expect names_of(detector.review(2s)) == "0 1 2 new"
+  expect names_of(gauges_at(edit detector, 2s)) == "0 1 2 new"
 
   detector.relearn(2s)
   detector.read("0", 9, 20s)
-  gauges = detector.review(40s)
+  gauges = gauges_at(edit detector, 40s)
   expect names_of(gauges) == "0 2 new" and letters(gauges) == "-SS"
   expect detector.memory(40s, Moment.epoch()).panels
     .all(known => known.usual == Usual {} and not known.is_known)
@@ -141,7 +142,7 @@ test "an earlier session's history is no report, but the total after it is" {
   var detector = Detector.new(Settings {}, 5.0, learned([100; 2]))
   for at in [40s, 50s] {
     for total in totals { detector.read("1", total, at) }
-    expect detector.review(at + 1s, date: Moment.epoch() + 1h)[1].state == :stale(1h)
+    expect detector.review(at + 1s, Moment.epoch() + 1h)[1].state == :stale(1h)
   }
 
   expect detector.memory(51s, Moment.epoch() + 1h) == learned([100; 2])
@@ -149,10 +150,10 @@ test "an earlier session's history is no report, but the total after it is" {
   var relearned = copy detector
   relearned.relearn(52s)
   relearned.restore(detector.snapshot("1"))
-  expect relearned.review(53s).is_empty()
+  expect gauges_at(edit relearned, 53s).is_empty()
 
   detector.read("1", 2001, 55s)
-  expect detector.review(56s)[1].state == :measuring
+  expect gauges_at(edit detector, 56s)[1].state == :measuring
 }
 
 test "a fast console's first reports aren't taken for a history" {
@@ -160,14 +161,14 @@ test "a fast console's first reports aren't taken for a history" {
   for tenth in 0..80 {
     for name in ["0", "1"] { detector.read(name, 10 * tenth, 100ms * tenth) }
 
-    expect not letters(detector.review(100ms * tenth)).has('S')
+    expect not letters(gauges_at(edit detector, 100ms * tenth)).has('S')
   }
 }
 
 test "a remembered panel goes stale with its true age, or the session's if the clock went back" {
   (date, age) = each((Moment.epoch() + 10m, 10m), (Moment.epoch() - 1h, 30s))
   var detector = Detector.new(Settings {}, 5.0, learned([100; 2]))
-  expect detector.review(29.9s, date: date)[0].state == :measuring
-  expect detector.review(30s, date: date)[0].state == :stale(age)
+  expect detector.review(29.9s, date)[0].state == :measuring
+  expect detector.review(30s, date)[0].state == :stale(age)
   expect detector.memory(30s, date) == learned([100; 2])
 }

@@ -5,7 +5,7 @@ import ./pattern { Total }
 import ./playback { Playback, Reviews }
 import ./pretend { Form, history }
 import ./reports { is_flagged, report, restarting, steady }
-import ./rig { Brightness, Interval, Second, letters, watch_gauges }
+import ./rig { Brightness, Interval, Second, gauges_at, letters, watch_gauges }
 
 type Seconds = Int where 1 <= it <= 40
 type Phase = counting(Seconds) | standing(Seconds) | silent(Seconds) | restart
@@ -66,7 +66,7 @@ test "a history changes nothing that the gauges say" (
       print(edit with_history, "C", again, at + 500ms)
     }
 
-    expect with_history.review(at + 900ms) == without.review(at + 900ms)
+    expect gauges_at(edit with_history, at + 900ms) == gauges_at(edit without, at + 900ms)
   }
 }
 
@@ -101,7 +101,7 @@ fn expect_truth(fate: Fate, start: Total, again: fn(Int, [Total]) -> (List<Total
     if second < 5 { continue }
 
     now = at + 999ms
-    gauges = detector.review(now)
+    gauges = gauges_at(edit detector, now)
     for gauge in gauges {
       expect gauge.trend.all(bar => bar is none or is_100(bar else 0.0))
       age = now - 1s * last_report

@@ -3,7 +3,7 @@ import ./detector { Detector }
 import ./panel { Panel, Settings }
 import ./playback { Playback, drop_keys, watch_rows }
 import ./reports { is_flagged, rate_in, report, steady }
-import ./rig { FullBrightness, Interval, Second, has_flag, letters, watch_gauges }
+import ./rig { FullBrightness, Interval, Second, gauges_at, has_flag, letters, watch_gauges }
 import ./session
 
 fn b_resets_to_0(ms: Int) -> Text {
@@ -93,7 +93,7 @@ test "a restart is mentioned for one window" {
   detector.read("A", 5000, 0s)
   for second in 1..=70 {
     detector.read("A", second, 1s * second)
-    expect detector.review(1s * second + 250ms)[0].restart_age
+    expect gauges_at(edit detector, 1s * second + 250ms)[0].restart_age
       == if 6 <= second < 66 { 1s * (second - 6) + 250ms } else { none }
   }
 }

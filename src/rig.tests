@@ -1,5 +1,6 @@
 // Prints exact totals straight at a detector, with no console or screen, and reads its gauges.
-import ./detector { Detector, Gauge }
+import ./detector { Detector }
+import ./gauge { Gauge }
 import ./memory { Memory }
 import ./panel { Settings }
 
@@ -31,6 +32,11 @@ pub fn letters(gauges: [Gauge]) -> Text {
 
 pub fn has_flag(gauges: [Gauge]) -> Bool { letters(gauges).has('L') or letters(gauges).has('H') }
 
+// A review for which the date doesn't matter.
+pub fn gauges_at(edit detector: Detector, now: Duration) -> List<Gauge> {
+  detector.review(now, Moment.epoch())
+}
+
 pub fn names_of(gauges: [Gauge]) -> Text { gauges.map(gauge => gauge.name).join(" ") }
 
 // Has each panel print `total(panel, second)`, unless that's none, and calls `look` every second.
@@ -59,7 +65,7 @@ pub fn watch_detector(
       detector.read("{number}", printed, 1s * second)
     }
 
-    look(second, detector.review(1s * second + 500ms))
+    look(second, gauges_at(edit detector, 1s * second + 500ms))
   }
 }
 

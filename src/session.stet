@@ -3,7 +3,8 @@
 // The console's bytes never reach the real terminal. They go to an emulated one, whose cells are
 // then copied below the gauges, so there's no escape sequence that could reach the gauges.
 import extra/tui { Dimension }
-import ./detector { Detector, Gauge }
+import ./detector { Detector }
+import ./gauge { Gauge, stale_names }
 import ./layout { Layout }
 import ./memory { Memory }
 import ./panel
@@ -76,13 +77,13 @@ pub fn Session.resize(edit self, columns: Dimension, rows: Dimension) {
 }
 
 // Brings the gauges up to date, which may change the layout. Only a run needs the `date`.
-pub fn Session.review(edit self, now: Duration, date: Moment = Moment.epoch()) {
+pub fn Session.review(edit self, now: Duration, date: Moment) {
   claim every gauge in @gauges {
     if gauge.state is :stale(_) { @detector.is_stale(gauge.name, now) }
   }
 
   @reader.push([], now, @settings.patterns, edit @detector)
-  @gauges = @detector.review(now, @reader.waiting_totals(@settings.patterns), date)
+  @gauges = @detector.review(now, date, @reader.waiting_totals(@settings.patterns))
   @resize(@layout.columns, @layout.gauge_rows + @layout.console_rows)
   @keep_record(now, date, is_ending: false)
 }
@@ -93,7 +94,7 @@ pub fn Session.finish(edit self, now: Duration, date: Moment) {
 
   @reader.finish(now, @settings.patterns, edit @detector)
   @detector.finish()
-  @gauges = @detector.review(now, date: date)
+  @gauges = @detector.review(now, date)
   @keep_record(now, date, is_ending: true)
 }
 
@@ -215,8 +216,8 @@ fn Session.drop_stale(edit self, now: Duration, date: Moment) {
   early_reader.finish(now, @settings.patterns, edit ahead)
   ahead.finish()
 
-  still_stale = detector.stale_names(ahead.review(now, date: date))
-  names = detector.stale_names(@gauges).intersection(still_stale)
+  still_stale = stale_names(ahead.review(now, date))
+  names = stale_names(@gauges).intersection(still_stale)
   if names.is_empty() { return }
 
   @detector.drop_panels(names, now)

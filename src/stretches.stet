@@ -3,8 +3,8 @@
 // A rise doesn't say when its counts came, so they're spread evenly since the report before. That's
 // false of the first and the last rise of a stretch of counting, which are its edges. The latest
 // report is an edge too, until the next shows that nothing had changed.
-import ./slots { Amount }
 import ./intervals { Intervals }
+import ./slots { Amount }
 
 // A total that rises by less than this on average often stands still by chance. So it can't show a
 // pause, and its counts are too few for their timing to matter.

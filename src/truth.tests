@@ -1,9 +1,10 @@
 // Holds the gauges against a pretend panel's true counts and times.
 import random
 import ./detector { Detector }
-import ./slots { Tally }
 import ./panel { Panel, Settings }
 import ./pretend { Plan, Report, Life }
+import ./rig { gauges_at }
+import ./slots { Tally }
 
 data Measurement { from: Duration, to: Duration, counts: F64 }
 
@@ -158,7 +159,7 @@ test "a noisy panel has its true age when it stops, and isn't flagged before the
     }
 
     age = now - life.reports[life.outputs[next - 1].live].at
-    match detector.review(now)[2].state {
+    match gauges_at(edit detector, now)[2].state {
       :stale(shown) => {
         expect shown >= age - 250ms
         is_returning =

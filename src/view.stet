@@ -1,8 +1,8 @@
 // Draws the gauges: a heading, a row for each panel, and a rule above the console.
 import extra/tui { Frame, Style }
-import ./detector { Gauge }
-import ./slots { Amount }
+import ./gauge { Gauge }
 import ./shares { Verdict }
+import ./slots { Amount }
 
 // The heading and the rule.
 pub const border_rows = 2

@@ -1,4 +1,4 @@
-import ./detector { Share }
+import ./gauge { Share }
 import ./slots { Rate }
 
 fn live(name: Str, value: Amount, share: Share = :learning) -> Gauge {

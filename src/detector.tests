@@ -4,12 +4,12 @@ import ./slots { Rate }
 test "each panel has its own gauge, in the order that they first reported" {
   var detector = Detector.new(Settings {}, 5.0)
   for second in 0..=50 {
-    if second <= 10 { detector.read("west", 4 * second, 1s * second) }
+    if second <= 10 { detector.roll.read("west", 4 * second, 1s * second) }
 
-    detector.read("east", 8 * second, 1s * second)
+    detector.roll.read("east", 8 * second, 1s * second)
   }
 
-  detector.read("top", 9, 50s)
+  detector.roll.read("top", 9, 50s)
   gauges = gauges_at(edit detector, 51s)
   expect gauges.map(gauge => gauge.name).join(" ") == "west east top"
   expect gauges.map(gauge => gauge.state) == [

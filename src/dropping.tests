@@ -144,11 +144,12 @@ test "a replacement has only its own rate and counts, however its lines end, and
 
 test "a dropped panel leaves the rows and the memory, whether or not it has reported" {
   var detector = Detector.new(Settings {}, 5.0, learned([100; 4]))
-  for name in ["typo", "new", "2"] { detector.read(name, 5, 1s) }
-  for name in ["new", "3", "0"] { detector.read(name, 9, 20s) }
-  detector.drop_panels(stale_names(gauges_at(edit detector, 40s)), 40s)
+  for name in ["typo", "new", "2"] { detector.roll.read(name, 5, 1s) }
+  for name in ["new", "3", "0"] { detector.roll.read(name, 9, 20s) }
+  detector.roll.drop_panels(stale_names(gauges_at(edit detector, 40s)), 40s)
   expect names_of(gauges_at(edit detector, 40s)) == "0 3 new"
-  expect detector.memory(40s, Moment.epoch()).panels.map(known => known.name) == ["0", "3", "new"]
+  expect detector.roll.memory(40s, Moment.epoch()).panels.map(known => known.name)
+    == ["0", "3", "new"]
 }
 
 // How many of four panels go on reporting.
@@ -173,14 +174,14 @@ test "however often panels are dropped, the others' gauges and shares are as if 
         rig.rates[panel] * (2 * time - if panel == 0 { max(time - fault_at, 0) } else { 0 }) / 2
       }) else continue
 
-      whole.read("{number}", total, 1s * second)
-      pruned.read("{number}", total, 1s * second)
+      whole.roll.read("{number}", total, 1s * second)
+      pruned.roll.read("{number}", total, 1s * second)
     }
 
     now = 1s * second + 500ms
     var gone = stale_names(gauges_at(edit pruned, now))
     gone.retain(name => name.to_int() is some(n) and n >= survivors and second >= last_reports[n])
-    pruned.drop_panels(gone, now)
+    pruned.roll.drop_panels(gone, now)
 
     all_gauges = gauges_at(edit whole, now)
     gauges = gauges_at(edit pruned, now)
@@ -192,8 +193,8 @@ test "however often panels are dropped, the others' gauges and shares are as if 
       expect (all_gauges.has(gauge) or was_learning) and not gone.has(gauge.name)
     }
 
-    all_known = whole.memory(now, Moment.epoch()).panels
-    expect pruned.memory(now, Moment.epoch()).panels.all(known => all_known.has(known))
+    all_known = whole.roll.memory(now, Moment.epoch()).panels
+    expect pruned.roll.memory(now, Moment.epoch()).panels.all(known => all_known.has(known))
   }
 
   expect gauges_at(edit pruned, 400s).size == survivors
@@ -218,12 +219,12 @@ test "a replacement of any brightness gets no healthy panel flagged, and hides n
         else => 1_000_000 + 100 * time
       }) else continue
 
-      detector.read("{number}", total, 1s * second)
+      detector.roll.read("{number}", total, 1s * second)
     }
 
     now = 1s * second + 500ms
     gauges = gauges_at(edit detector, now)
-    if second == dropped_at { detector.drop_panels(stale_names(gauges), now) }
+    if second == dropped_at { detector.roll.drop_panels(stale_names(gauges), now) }
     if second < 150 { continue }
 
     for gauge in gauges { expect has_flag([gauge]) == (gauge.name == "2") }

@@ -27,7 +27,7 @@ fn observe(
 
       totals[number] = (totals[number] + poisson(edit rng, mean * F64(period))) % 65_536
       at = 1s * second + 10ms * number
-      detector.read("{number}", totals[number], at)
+      detector.roll.read("{number}", totals[number], at)
     }
 
     look(second, gauges_at(edit detector, 1s * second + 500ms))

@@ -46,7 +46,7 @@ test "a late panel that reports late in the next session has kept up with its tw
     (_, gauges) => { expect not has_flag(gauges) },
   )
 
-  var next = Detector.new(Settings {}, 5.0, first.memory(700s, Moment.epoch()))
+  var next = Detector.new(Settings {}, 5.0, first.roll.memory(700s, Moment.epoch()))
   watch_detector(
     edit next,
     4,
@@ -65,16 +65,16 @@ test "a chance dip doesn't get a bright replacement flagged" {
   var detector = Detector.new(Settings {}, 5.0)
   for second in 0..=600 {
     dim = 10_000 + 10 * second - 3 * (second - 210).clamp(0, 5)
-    for name in ["A", "C"] { detector.read(name, dim, 1s * second) }
+    for name in ["A", "C"] { detector.roll.read(name, dim, 1s * second) }
 
     if second <= 100 or second >= 200 {
       total = if second <= 100 { 10_000 + 100 * second } else { 1 + 100 * (second - 200) }
-      detector.read("B", total, 1s * second)
+      detector.roll.read("B", total, 1s * second)
     }
 
     now = 1s * second + 500ms
     gauges = gauges_at(edit detector, now)
-    if second == 135 { detector.drop_panels(stale_names(gauges), now) }
+    if second == 135 { detector.roll.drop_panels(stale_names(gauges), now) }
     expect not has_flag(gauges)
     if second >= 400 { expect letters(gauges) == "ooo" }
   }

@@ -11,13 +11,14 @@ import ./folder { Folder }
 import ./memory { Memory }
 import ./panel { Period }
 import ./pattern { Pattern }
+import ./roll
 import ./session { PanelRows }
 import ./wrapper
 import ./writer
 
 // Only a key can have a panel dropped, or the shares forgotten.
-claim never uses detector.Detector.drop_panels except [session.Session.handle_input]
-claim never uses detector.Detector.relearn except [session.Session.handle_input]
+claim never uses roll.Roll.drop_panels except [session.Session.handle_input]
+claim never uses roll.Roll.relearn except [session.Session.handle_input]
 
 // How long the disk has to take the last rows. One that has hung mustn't keep the exit code back.
 const last_write_time = 30s

@@ -241,7 +241,7 @@ test "a later session flags no healthy panel, whenever it pauses, and doesn't le
     },
   )
 
-  for number, known in detector.memory(1h, Moment.epoch()).panels {
+  for number, known in detector.roll.memory(1h, Moment.epoch()).panels {
     expect known.usual.counts > earlier.panels[number].usual.counts
   }
 }

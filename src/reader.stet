@@ -1,8 +1,8 @@
-// Passes each total in the console's output to the detector once, with the time of its printing.
-import ./detector { Detector, Snapshot }
+// Passes each total in the console's output to its panel once, with the time of its printing.
 import ./lines { Line, Scanner }
 import ./meter { Measured }
 import ./pattern { Match, Pattern }
+import ./roll { Roll, Snapshot }
 
 pub type Reader {
   scanner: Scanner = Scanner.new(),
@@ -18,24 +18,18 @@ pub fn Reader.new() -> Reader { Reader {} }
 pub fn Reader.take_bell(edit self) -> Bool { @scanner.take_bell() }
 
 // With no output, this reads a line that has come to rest.
-pub fn Reader.push(
-  edit self,
-  output: [u8],
-  now: Duration,
-  patterns: [Pattern],
-  edit panels: Detector,
-) {
+pub fn Reader.push(edit self, output: [u8], now: Duration, patterns: [Pattern], edit panels: Roll) {
   for line in @scanner.push(output, now) { @read(line, patterns, edit panels) }
 }
 
 // Reads the last line as it stands, for good, since no more output will come.
-pub fn Reader.finish(edit self, now: Duration, patterns: [Pattern], edit panels: Detector) {
+pub fn Reader.finish(edit self, now: Duration, patterns: [Pattern], edit panels: Roll) {
   @push([], now + lines.rest_time, patterns, edit panels)
   @before_last.clear()
 }
 
 // What has been measured of a panel and can't be taken back.
-pub fn Reader.settled(self, name: Str, panels: Detector) -> Measured {
+pub fn Reader.settled(self, name: Str, panels: Roll) -> Measured {
   if @last_end <= @scanner.known_size()
       and @before_last.first_where(each => each.name == name) is some(snapshot) {
     return snapshot.settled()
@@ -70,7 +64,7 @@ fn was_cut_at(end: Size, line: Line, matches: [Match]) -> Bool {
   matches.any(found => found.start < end < found.end) or not line.text[end].is_letter()
 }
 
-fn Reader.read(edit self, line: Line, patterns: [Pattern], edit panels: Detector) {
+fn Reader.read(edit self, line: Line, patterns: [Pattern], edit panels: Roll) {
   matches = matches_in(line, patterns)
   if @last_end > line.known_size {
     @before_last.clear()

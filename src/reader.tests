@@ -1,3 +1,4 @@
+import ./detector { Detector }
 import ./gauge { Gauge }
 import ./panel { Settings }
 import ./rig { gauges_at }
@@ -7,11 +8,11 @@ fn gauges_after(sources: [Text], writes: [Text]) -> List<Gauge> {
   patterns = sources.map(source => Pattern.read(source) else panic("the pattern is valid"))
   var reader = Reader.new(), panels = Detector.new(Settings {}, 5.0)
   for index, output in writes {
-    reader.push(output, 10s * index, patterns, edit panels)
+    reader.push(output, 10s * index, patterns, edit panels.roll)
     _ = panels.review(10s * index + 500ms, Moment.epoch(), reader.waiting_totals(patterns))
   }
 
-  reader.push("", 1000s, patterns, edit panels)
+  reader.push("", 1000s, patterns, edit panels.roll)
   gauges_at(edit panels, 1000s)
 }
 

@@ -1,10 +1,10 @@
 // Decides what a session adds to its run's files, and when. Nothing here uses a port.
 import big { Nat }
 import time
-import ./detector { Detector }
 import ./gauge { Gauge }
 import ./memory { Memory }
 import ./meter { Measured }
+import ./roll { Roll }
 import ./view
 
 pub const counts_heading = "time,panel,counts,seconds\n"
@@ -58,7 +58,7 @@ pub fn Record.new(window: Duration, began: Moment) -> Record {
 pub fn Record.take_batch(edit self) -> Batch { replace(edit @batch, Batch {}) }
 
 // Call it with the gauges of each review.
-pub fn Record.note_changes(edit self, gauges: [Gauge], panels: Detector, date: Moment) {
+pub fn Record.note_changes(edit self, gauges: [Gauge], panels: Roll, date: Moment) {
   for gauge in gauges {
     edit entry = @entries.get_or_insert(gauge.name, Entry {})
     var events = List<Str>()
@@ -81,7 +81,7 @@ pub fn Record.note_changes(edit self, gauges: [Gauge], panels: Detector, date: M
   }
 }
 
-pub fn Record.note_relearning(edit self, panels: Detector, now: Duration, date: Moment) {
+pub fn Record.note_relearning(edit self, panels: Roll, now: Duration, date: Moment) {
   @add_event(date, "", "relearn")
   @batch.memory = panels.memory(now, date)
   @entries.retain((name, _) => panels.panel(name) is not none)

@@ -41,7 +41,7 @@ test "a fault between sessions is flagged alone and never learned, however the s
       },
     )
 
-    earlier = detector.memory(1h, Moment.epoch())
+    earlier = detector.roll.memory(1h, Moment.epoch())
 
     // Its exposure keeps step with the others' as they're aligned, which is by next to nothing.
     (faulty, before) = (earlier.panels[1].usual, healthy.panels[1].usual)
@@ -82,7 +82,7 @@ test "a fault isn't learned from a silence at the start of a session" {
     (_, _) => {},
   )
 
-  expect detector.memory(1h, Moment.epoch()).panels[2].usual == healthy.panels[2].usual
+  expect detector.roll.memory(1h, Moment.epoch()).panels[2].usual == healthy.panels[2].usual
 }
 
 test "a panel that's dead from the start of a session doesn't keep the others from being judged" {
@@ -114,26 +114,26 @@ test "a share stays known under a longer window" {
       (_, _) => {},
     )
     expect letters(gauges_at(edit detector, 121s)) == "ooL"
-    earlier = detector.memory(121s, Moment.epoch())
+    earlier = detector.roll.memory(121s, Moment.epoch())
   }
 }
 
 test "remembered panels keep their order, and relearning removes those that haven't reported" {
   var detector = Detector.new(Settings {}, 5.0, learned([100; 3]))
   expect names_of(gauges_at(edit detector, 0s)) == "0 1 2"
-  for name in ["new", "2", "0"] { detector.read(name, 5, 1s) }
+  for name in ["new", "2", "0"] { detector.roll.read(name, 5, 1s) }
 
   // A total that's taken back is no report.
-  before = detector.snapshot("1")
-  detector.read("1", 5, 1s)
-  detector.restore(before)
+  before = detector.roll.snapshot("1")
+  detector.roll.read("1", 5, 1s)
+  detector.roll.restore(before)
   expect names_of(gauges_at(edit detector, 2s)) == "0 1 2 new"
 
-  detector.relearn(2s)
-  detector.read("0", 9, 20s)
+  detector.roll.relearn(2s)
+  detector.roll.read("0", 9, 20s)
   gauges = gauges_at(edit detector, 40s)
   expect names_of(gauges) == "0 2 new" and letters(gauges) == "-SS"
-  expect detector.memory(40s, Moment.epoch()).panels
+  expect detector.roll.memory(40s, Moment.epoch()).panels
     .all(known => known.usual == Usual {} and not known.is_known)
 }
 
@@ -141,25 +141,25 @@ test "an earlier session's history is no report, but the total after it is" {
   totals = pretend.history(each(pretend.Form.all), List.filled_by(20, n => 100 * n))
   var detector = Detector.new(Settings {}, 5.0, learned([100; 2]))
   for at in [40s, 50s] {
-    for total in totals { detector.read("1", total, at) }
+    for total in totals { detector.roll.read("1", total, at) }
     expect detector.review(at + 1s, Moment.epoch() + 1h)[1].state == :stale(1h)
   }
 
-  expect detector.memory(51s, Moment.epoch() + 1h) == learned([100; 2])
+  expect detector.roll.memory(51s, Moment.epoch() + 1h) == learned([100; 2])
 
   var relearned = copy detector
-  relearned.relearn(52s)
-  relearned.restore(detector.snapshot("1"))
+  relearned.roll.relearn(52s)
+  relearned.roll.restore(detector.roll.snapshot("1"))
   expect gauges_at(edit relearned, 53s).is_empty()
 
-  detector.read("1", 2001, 55s)
+  detector.roll.read("1", 2001, 55s)
   expect gauges_at(edit detector, 56s)[1].state == :measuring
 }
 
 test "a fast console's first reports aren't taken for a history" {
   var detector = Detector.new(Settings { stale_after: 1s }, 5.0, learned([100; 2]))
   for tenth in 0..80 {
-    for name in ["0", "1"] { detector.read(name, 10 * tenth, 100ms * tenth) }
+    for name in ["0", "1"] { detector.roll.read(name, 10 * tenth, 100ms * tenth) }
 
     expect not letters(gauges_at(edit detector, 100ms * tenth)).has('S')
   }
@@ -170,5 +170,5 @@ test "a remembered panel goes stale with its true age, or the session's if the c
   var detector = Detector.new(Settings {}, 5.0, learned([100; 2]))
   expect detector.review(29.9s, date)[0].state == :measuring
   expect detector.review(30s, date)[0].state == :stale(age)
-  expect detector.memory(30s, date) == learned([100; 2])
+  expect detector.roll.memory(30s, date) == learned([100; 2])
 }

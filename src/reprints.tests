@@ -31,7 +31,7 @@ fn totals_of(phases: [Phase], start: u16, counts: fn(Int) -> Int) -> List<Total?
 }
 
 fn print(edit detector: Detector, name: Str, totals: [Total], at: Duration) {
-  for total in totals { detector.read(name, total, at) }
+  for total in totals { detector.roll.read(name, total, at) }
 }
 
 const short_window = Settings { window: 12s, stale_after: 8s }

@@ -90,9 +90,9 @@ test "however fast the console is, a counter that restarts and stands still fall
 
 test "a restart is mentioned for one window" {
   var detector = Detector.new(Settings {}, 5.0)
-  detector.read("A", 5000, 0s)
+  detector.roll.read("A", 5000, 0s)
   for second in 1..=70 {
-    detector.read("A", second, 1s * second)
+    detector.roll.read("A", second, 1s * second)
     expect gauges_at(edit detector, 1s * second + 250ms)[0].restart_age
       == if 6 <= second < 66 { 1s * (second - 6) + 250ms } else { none }
   }

@@ -62,7 +62,7 @@ pub fn watch_detector(
   for second in 0..=seconds {
     for number in 0..panels {
       printed = total(number, second) else continue
-      detector.read("{number}", printed, 1s * second)
+      detector.roll.read("{number}", printed, 1s * second)
     }
 
     look(second, gauges_at(edit detector, 1s * second + 500ms))
@@ -79,7 +79,7 @@ pub fn learned(rates: [Int]) -> Memory {
     (number, second) => rates[number] * second,
     (_, _) => {},
   )
-  detector.memory(200s, Moment.epoch())
+  detector.roll.memory(200s, Moment.epoch())
 }
 
 // A console may print each total as it's read, or do that only while the detector counts, or print

@@ -11,6 +11,7 @@ import ./panel
 import ./pattern { Pattern }
 import ./reader { Reader }
 import ./record { Batch, Record }
+import ./roll { Roll }
 import ./view
 
 const scrollback_lines = 10_000
@@ -79,10 +80,10 @@ pub fn Session.resize(edit self, columns: Dimension, rows: Dimension) {
 // Brings the gauges up to date, which may change the layout. Only a run needs the `date`.
 pub fn Session.review(edit self, now: Duration, date: Moment) {
   claim every gauge in @gauges {
-    if gauge.state is :stale(_) { @detector.is_stale(gauge.name, now) }
+    if gauge.state is :stale(_) { @detector.roll.is_stale(gauge.name, now) }
   }
 
-  @reader.push([], now, @settings.patterns, edit @detector)
+  @reader.push([], now, @settings.patterns, edit @detector.roll)
   @gauges = @detector.review(now, date, @reader.waiting_totals(@settings.patterns))
   @resize(@layout.columns, @layout.gauge_rows + @layout.console_rows)
   @keep_record(now, date, is_ending: false)
@@ -92,17 +93,22 @@ pub fn Session.review(edit self, now: Duration, date: Moment) {
 pub fn Session.finish(edit self, now: Duration, date: Moment) {
   if @record is none { return }
 
-  @reader.finish(now, @settings.patterns, edit @detector)
-  @detector.finish()
+  @reader.finish(now, @settings.patterns, edit @detector.roll)
+  @detector.roll.catch_up(forever)
   @gauges = @detector.review(now, date)
   @keep_record(now, date, is_ending: true)
 }
 
 fn Session.keep_record(edit self, now: Duration, date: Moment, is_ending: Bool) {
   edit kept = @record else return
-  kept.note_changes(@gauges, @detector, date)
+  kept.note_changes(@gauges, @detector.roll, date)
   if is_ending or kept.needs_rows(now) {
-    kept.add_rows(@detector.memory(now, date), now, date, name => @reader.settled(name, @detector))
+    kept.add_rows(
+      @detector.roll.memory(now, date),
+      now,
+      date,
+      name => @reader.settled(name, @detector.roll),
+    )
   }
 
   if is_ending { kept.note_end(date) }
@@ -122,7 +128,7 @@ pub fn Session.show_output(edit self, output: [u8], now: Duration) -> Text {
   claim @has_disk_trouble == old @has_disk_trouble and @asked == old @asked
   claim identical(@settings, old @settings) and (@menu_scroll is none) == (old @menu_scroll is none)
 
-  @reader.push(output, now, @settings.patterns, edit @detector)
+  @reader.push(output, now, @settings.patterns, edit @detector.roll)
 
   top_line = @pane.lines_scrolled
   answers = @pane.push(output)
@@ -152,8 +158,8 @@ pub fn Session.handle_input(
 ) -> List<u8> {
   // Nothing is forgotten or dropped unless y answers the question about just that.
   spec is_yes = event is :key(:char('y'), :plain)
-  claim if not is_yes or old @asked is not some(:relearn) { Detector.relearn never called }
-  claim if not is_yes or old @asked is not some(:drop_stale) { Detector.drop_panels never called }
+  claim if not is_yes or old @asked is not some(:relearn) { Roll.relearn never called }
+  claim if not is_yes or old @asked is not some(:drop_stale) { Roll.drop_panels never called }
 
   // A question is only asked by its own key in the open menu, and any key ends it.
   claim if @asked is some(action) {
@@ -203,8 +209,8 @@ pub fn Session.handle_input(
 fn Action.event(self) -> tui.Event { :key(:char(@key), :plain) }
 
 fn Session.relearn(edit self, now: Duration, date: Moment) {
-  @detector.relearn(now)
-  if edit @record is some(kept) { kept.note_relearning(@detector, now, date) }
+  @detector.roll.relearn(now)
+  if edit @record is some(kept) { kept.note_relearning(@detector.roll, now, date) }
 }
 
 fn Session.drop_stale(edit self, now: Duration, date: Moment) {
@@ -213,20 +219,20 @@ fn Session.drop_stale(edit self, now: Duration, date: Moment) {
   // A panel may have reported in totals that are still waiting. Only copies read those early, since
   // the other panels' may yet turn out to be cut short, or part of a history.
   var early_reader = copy @reader, ahead = copy @detector
-  early_reader.finish(now, @settings.patterns, edit ahead)
-  ahead.finish()
+  early_reader.finish(now, @settings.patterns, edit ahead.roll)
+  ahead.roll.catch_up(forever)
 
   still_stale = stale_names(ahead.review(now, date))
   names = stale_names(@gauges).intersection(still_stale)
   if names.is_empty() { return }
 
-  @detector.drop_panels(names, now)
+  @detector.roll.drop_panels(names, now)
   if edit @record is some(kept) {
     kept.note_dropping(
       names,
-      @detector.memory(now, date),
+      @detector.roll.memory(now, date),
       date,
-      name => early_reader.settled(name, ahead),
+      name => early_reader.settled(name, ahead.roll),
     )
   }
 

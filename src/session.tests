@@ -173,7 +173,7 @@ test "wherever lines stall, the rows add up to just what went into the rate" (
     (counts, seconds) = (counts + cells[0], seconds + cells[1])
   }
 
-  source = playback.session.detector.panel("C") else panic("it has reported")
+  source = playback.session.detector.roll.panel("C") else panic("it has reported")
   for slot in 0..=source.meter.last_slot() {
     counts -= source.meter.slots.get(slot).counts
     seconds -= source.meter.slots.get(slot).seconds

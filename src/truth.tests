@@ -150,11 +150,11 @@ test "a noisy panel has its true age when it stops, and isn't flagged before the
     now = 1s * second
     for number, edit total in peers {
       total += pretend.muons(edit rng, 50.0, 2s)
-      detector.read("{number}", total, now)
+      detector.roll.read("{number}", total, now)
     }
 
     while life.outputs.get(next) is some(output) and output.at <= now {
-      for total in output.totals { detector.read("C", total, output.at) }
+      for total in output.totals { detector.roll.read("C", total, output.at) }
       next += 1
     }
 

@@ -47,7 +47,7 @@ pub fn Changes.add(edit self, rise: Rise) {
 
 // Whether counts may have been misplaced in this time. If the panels' totals rise together, only a
 // surge is misplaced differently for each.
-pub fn Changes.blur(self, time: Span, rose_together: Bool) -> Bool {
+pub fn Changes.may_have_misplaced(self, time: Span, rose_together: Bool) -> Bool {
   @found.any(change => {
     end = min(change.time.to, change.time.from + @window * longest_change)
     change.time.from < time.to and time.from < end and (change.is_surge or not rose_together)

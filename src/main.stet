@@ -6,8 +6,8 @@ import sockets
 import tasks
 import terminal
 import ./counter { Rollover }
-import ./detector { Sigmas }
 import ./folder { Folder }
+import ./judge { Sigmas }
 import ./memory { Memory }
 import ./panel { Period }
 import ./pattern { Pattern }

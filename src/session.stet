@@ -5,6 +5,7 @@
 import extra/tui { Dimension }
 import ./detector { Detector }
 import ./gauge { Gauge, stale_names }
+import ./judge { Sigmas }
 import ./layout { Layout }
 import ./memory { Memory }
 import ./panel
@@ -31,7 +32,7 @@ pub data Settings {
   patterns: List<Pattern> = [pattern.usual_pattern()],
   // If it's none, the gauges grow as panels appear, up to half of the terminal.
   panel_rows: PanelRows? = none,
-  flag_limit: detector.Sigmas = 5.0,
+  flag_limit: Sigmas = 5.0,
   panels: panel.Settings = panel.Settings {},
 }
 

@@ -22,10 +22,12 @@ pub fn Reader.push(edit self, output: [u8], now: Duration, patterns: [Pattern], 
   for line in @scanner.push(output, now) { @read(line, patterns, edit panels) }
 }
 
-// Reads the last line as it stands, for good, since no more output will come.
+// Reads all the totals that are waiting, for good, since no more output will come: those of the
+// last line as it stands, and those that the panels are holding.
 pub fn Reader.finish(edit self, now: Duration, patterns: [Pattern], edit panels: Roll) {
   @push([], now + lines.rest_time, patterns, edit panels)
   @before_last.clear()
+  panels.catch_up(forever)
 }
 
 // What has been measured of a panel and can't be taken back.

@@ -8,6 +8,7 @@ import ./gauge { Gauge, stale_names }
 import ./judge { Sigmas }
 import ./layout { Layout }
 import ./memory { Memory }
+import ./menu { Menu }
 import ./panel
 import ./pattern { Pattern }
 import ./reader { Reader }
@@ -17,14 +18,7 @@ import ./view
 
 const scrollback_lines = 10_000
 const closed_menu_hint = " Ctrl-] menu "
-const open_menu_hint = " ↑↓ PgUp PgDn · r relearn · d drop stale · Esc back "
 const recording_warning = " NOT RECORDING "
-
-// What the menu does only once it's confirmed.
-table Action | key: Char | question: Str {
-  relearn    | 'r'       | " Forget all the usual shares? y yes · Esc no "
-  drop_stale | 'd'       | " Drop stale panels and their shares? y yes · Esc no "
-}
 
 pub type PanelRows = Int where 1 <= it <= 0xffff
 
@@ -46,10 +40,7 @@ pub type Session {
   // It's none unless the session is part of a run.
   record: Record? = none,
   pub has_disk_trouble: Bool = false,
-  // While the menu is open, how many lines the console's window is scrolled back.
-  menu_scroll: Size? = none,
-  // What the open menu is asking about.
-  asked: Action? = none,
+  menu: Menu = :closed,
 }
 
 pub fn Session.new(columns: Dimension, rows: Dimension, settings: Settings) -> Session {
@@ -95,7 +86,6 @@ pub fn Session.finish(edit self, now: Duration, date: Moment) {
   if @record is none { return }
 
   @reader.finish(now, @settings.patterns, edit @detector.roll)
-  @detector.roll.catch_up(forever)
   @gauges = @detector.review(now, date)
   @keep_record(now, date, is_ending: true)
 }
@@ -126,8 +116,8 @@ pub fn Session.take_batch(edit self) -> Batch {
 pub fn Session.show_output(edit self, output: [u8], now: Duration) -> Text {
   // No output changes anything that the gauges' rows are drawn from. Its totals wait for `review`.
   claim identical(@gauges, old @gauges) and @layout == old @layout
-  claim @has_disk_trouble == old @has_disk_trouble and @asked == old @asked
-  claim identical(@settings, old @settings) and (@menu_scroll is none) == (old @menu_scroll is none)
+  claim @has_disk_trouble == old @has_disk_trouble and @menu.asked() == old @menu.asked()
+  claim identical(@settings, old @settings) and (@menu is :closed) == (old @menu is :closed)
 
   @reader.push(output, now, @settings.patterns, edit @detector.roll)
 
@@ -135,7 +125,10 @@ pub fn Session.show_output(edit self, output: [u8], now: Duration) -> Text {
   answers = @pane.push(output)
 
   // What the user has scrolled back to stays in view.
-  if @menu_scroll is some(back) and back > 0 { @scroll(@pane.lines_scrolled - top_line) }
+  if @menu.lines_back() > 0 {
+    @menu.scroll(@pane.lines_scrolled - top_line, @pane.scrollback_size())
+  }
+
   answers
 }
 
@@ -159,55 +152,24 @@ pub fn Session.handle_input(
 ) -> List<u8> {
   // Nothing is forgotten or dropped unless y answers the question about just that.
   spec is_yes = event is :key(:char('y'), :plain)
-  claim if not is_yes or old @asked is not some(:relearn) { Roll.relearn never called }
-  claim if not is_yes or old @asked is not some(:drop_stale) { Roll.drop_panels never called }
+  claim if not is_yes or old @menu.asked() is not some(:relearn) { Roll.relearn never called }
+  claim if not is_yes or old @menu.asked() is not some(:drop_stale) {
+    Roll.drop_panels never called
+  }
 
   // A question is only asked by its own key in the open menu, and any key ends it.
-  claim if @asked is some(action) {
-    old @asked is none and old @menu_scroll is not none and event == action.event()
-  }
+  claim if @menu.asked() is some(action) { old @menu is :open(_) and event == action.event() }
 
-  if @asked.take() is some(action) {
-    @menu_scroll = none
-    match event {
-      :key(:char('y'), :plain) => match action {
-        :relearn => @relearn(now, date)
-        :drop_stale => @drop_stale(now, date)
-      }
-      :key(:escape, _) => {}
-      // It was the first letter of a command, typed with the menu left open.
-      else => return @encode(action.event(), []) + @encode(event, bytes)
-    }
-
-    return []
-  }
-
-  if @menu_scroll is none {
-    if event is not :key(:char(']'), :ctrl) { return @encode(event, bytes) }
-
-    @menu_scroll = 0
-    return []
-  }
-
-  match event {
-    :key(:up, _) => @scroll(1)
-    :key(:down, _) => @scroll(-1)
-    :key(:page_up, _) => @scroll(@layout.console_rows)
-    :key(:page_down, _) => @scroll(-@layout.console_rows)
-    :key(:char('r'), :plain) => @asked = :relearn
-    :key(:char('d'), :plain) => @asked = :drop_stale
-    :key(:escape, _) => @menu_scroll = none
-    // Anything else is for the console, which is how to send it a Ctrl-].
-    else => {
-      @menu_scroll = none
-      return @encode(event, bytes)
-    }
+  match @menu.respond(event, @layout.console_rows, @pane.scrollback_size()) {
+    :nothing => {}
+    :send => return @encode(event, bytes)
+    :send_after(action) => return @encode(action.event(), []) + @encode(event, bytes)
+    :confirmed(:relearn) => @relearn(now, date)
+    :confirmed(:drop_stale) => @drop_stale(now, date)
   }
 
   []
 }
-
-fn Action.event(self) -> tui.Event { :key(:char(@key), :plain) }
 
 fn Session.relearn(edit self, now: Duration, date: Moment) {
   @detector.roll.relearn(now)
@@ -221,7 +183,6 @@ fn Session.drop_stale(edit self, now: Duration, date: Moment) {
   // the other panels' may yet turn out to be cut short, or part of a history.
   var early_reader = copy @reader, ahead = copy @detector
   early_reader.finish(now, @settings.patterns, edit ahead.roll)
-  ahead.roll.catch_up(forever)
 
   still_stale = stale_names(ahead.review(now, date))
   names = stale_names(@gauges).intersection(still_stale)
@@ -248,26 +209,16 @@ fn Session.encode(self, event: tui.Event, bytes: [u8]) -> List<u8> {
   if is_key and encoded.is_empty() { copy bytes } else { encoded }
 }
 
-fn Session.scroll(edit self, lines_back: Int) {
-  @menu_scroll = @menu_scroll.map(back => (back + lines_back).clamp(0, @pane.scrollback_size()))
-}
-
 pub fn Session.frame(self) -> tui.Frame {
   // The gauges' rows are drawn without looking at the console's window.
   claim if result.runs() returns rows
-      and gauge_frame(@gauges, @layout, @settings, @menu_text(), @has_disk_trouble)
+      and gauge_frame(@gauges, @layout, @settings, @menu.text(), @has_disk_trouble)
         .runs() returns alone {
     every row in 0..@layout.gauge_rows { identical(rows.get(row), alone.get(row)) }
   }
 
-  frame = gauge_frame(@gauges, @layout, @settings, @menu_text(), @has_disk_trouble)
-  with_console(frame, @layout.gauge_rows, @pane.frame(@menu_scroll else 0))
-}
-
-// It's none while the menu is closed.
-fn Session.menu_text(self) -> Str? {
-  if @menu_scroll is none { return none }
-  @asked?.question else open_menu_hint
+  frame = gauge_frame(@gauges, @layout, @settings, @menu.text(), @has_disk_trouble)
+  with_console(frame, @layout.gauge_rows, @pane.frame(@menu.lines_back()))
 }
 
 // The whole screen, with the console's window left blank.

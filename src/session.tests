@@ -94,43 +94,6 @@ test "the gauges grow with the panels, up to half of the terminal or the rows th
     == Layout { columns: 80, gauge_rows, console_rows: 24 - gauge_rows }
 }
 
-fn top_console_line(session: Session) -> Text {
-  session.frame().text().lines()[session.layout.gauge_rows]
-}
-
-test "the menu scrolls back, and holds its place while the console goes on" {
-  var playback = Playback.new(rows: 13)
-  for n in 1..=50 { playback.print("\r\nline {n}") }
-  expect top_console_line(playback.session) == "line 41"
-  expect playback.press("{menu_key}\u{1b}[5~\u{1b}[A").is_empty()
-  expect top_console_line(playback.session) == "line 30"
-
-  playback.print("\r\nline 51")
-  expect top_console_line(playback.session) == "line 30"
-  expect playback.press("\u{1b}[5~".repeat(9) + "\u{1b}[B").is_empty()
-  expect top_console_line(playback.session) == "line 1"
-
-  expect playback.press("x") == "x".bytes
-  expect top_console_line(playback.session) == "line 42"
-}
-
-test "PgDn scrolls forward, and Esc leaves the menu without reaching the console" {
-  var playback = Playback.new(rows: 13)
-  for n in 1..=50 { playback.print("\r\nline {n}") }
-  expect playback.press("{menu_key}\u{1b}[5~\u{1b}[5~\u{1b}[6~").is_empty()
-  expect top_console_line(playback.session) == "line 31"
-  expect playback.press("\u{1b}").is_empty()
-  expect top_console_line(playback.session) == "line 41"
-  expect playback.press("r") == "r".bytes
-}
-
-test "the menu scrolls back through 10,000 lines, and no further" {
-  var playback = Playback.new()
-  playback.print(List.filled_by(12_000, n => "{n + 1}").join("\r\n"))
-  expect playback.press(menu_key + "\u{1b}[5~".repeat(600)).is_empty()
-  expect top_console_line(playback.session) == "1980"
-}
-
 test "no key is swallowed" {
   start = each("", "\u{1b}", "\u{1b}O", "\u{1b}[", "\u{1b}[1;2", "\u{1b}[1;9", "\u{1b}[99")
   last = u8(each(0x20..=0xff))
@@ -205,43 +168,6 @@ test "neither hidden panels nor the menu hide NOT RECORDING" {
   expect playback.screen().lines()[2].starts_with("─ NOT RECORDING  1 more, 0 in trouble ─")
   _ = playback.press(menu_key)
   expect playback.screen().lines()[2].starts_with("─ NOT RECORDING ")
-}
-
-test "in 80 columns, the menu's hint is whole beside a warning or the number of hidden panels" {
-  var playback = Playback.new(Settings { panel_rows: 1 })
-  playback.print("panel A: 1 panel B: 1\r\n")
-  playback.review()
-  playback.session.has_disk_trouble = each(false, true)
-  _ = playback.press(menu_key)
-  rule = playback.screen().lines()[2]
-  expect rule.contains(open_menu_hint) and rule.contains(" d drop stale ")
-  expect rule.contains(
-    if playback.session.has_disk_trouble { "NOT RECORDING" } else { "1 more, 0 in trouble" }
-  )
-}
-
-test "so is each question, which names its keys" {
-  var playback = Playback.new(Settings { panel_rows: 1 })
-  playback.print("panel A: 1 panel B: 1\r\n")
-  playback.review()
-  playback.session.has_disk_trouble = each(false, true)
-  action = each(Action.all)
-  _ = playback.press("{menu_key}{action.key}")
-  rule = playback.screen().lines()[2]
-  expect rule.contains(action.question) and rule.contains("shares? y yes · Esc no")
-  expect rule.contains(
-    if playback.session.has_disk_trouble { "NOT RECORDING" } else { "1 more, 0 in trouble" }
-  )
-}
-
-test "any other answer closes the menu, and the console gets both keys" {
-  var playback = Playback.new()
-  letter = each("r", "d")
-  others = List.filled_by(128, key => "{Char(u8(key))}") + ["é", "\u{1b}[A", "\u{1b}[E", "\u{1b}y"]
-  for key in others.filter(key => key != "y" and key != "\u{1b}") {
-    expect playback.press("{menu_key}{letter}").is_empty()
-    expect playback.press("{key}y") == "{letter}{key}y".bytes
-  }
 }
 
 test "a panel that comes back while the question is open isn't dropped" {

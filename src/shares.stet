@@ -18,6 +18,7 @@ pub data Usual {
   elder_counts: Amount = 0.0,
 }
 
+// Its counts in a second under the usual sky. Its usual share is its part of all the weights.
 fn Usual.weight(self) -> F64 { (@counts + prior_counts) / @exposure }
 
 // Adds one slot to what's usual. `tallies` has each panel's part, or an empty one to leave it out.
@@ -55,51 +56,72 @@ pub fn learn(edit usuals: [Usual], tallies: [Tally]) {
 // joined. Otherwise a bright newcomer would set the sky by its own weight, and so keep the noise of
 // its first slot. This changes no weight if all have had the same exposure.
 //
-// `excesses` are the counts that each had in this slot beyond its share.
+// `excesses` are the counts that each had in this slot beyond its share. A weight is multiplied by
+// dividing the exposure, so that the counts stay true.
 fn align(edit usuals: [Usual], tallies: [Tally], excesses: [F64]) {
   var elders = Elders {}
   for index in eldest_first(usuals) {
     edit usual = usuals[index]
-    (tally, exposure, unaligned) = (tallies[index], usual.exposure, usual.weight())
-    if tally.seconds == 0.0 {
-      usual.exposure /= 1.0
-        + elders.shift * exposure / elders.counts_beside(usual, elders.gain * exposure)
-      elders.absent_weight += unaligned
-      continue
+    if tallies[index].seconds == 0.0 {
+      elders.align_absent(edit usual)
+    } else {
+      elders.align_present(edit usual, tallies[index].counts, excesses[index])
     }
-
-    usual.elder_counts += max(elders.counts - elders.counts_per_exposure * exposure, 0.0)
-
-    // Their excess is spread over all their time, though all of it came in this panel's.
-    missing = (elders.gain + elders.shift) * exposure - elders.excess
-    usual.exposure /= 1.0 + missing / elders.counts_beside(usual, elders.excess)
-
-    gain = excesses[index] / exposure
-    elders.counts += tally.counts
-    elders.counts_per_exposure += tally.counts / exposure
-    elders.excess += excesses[index]
-    elders.weight += unaligned - gain
-    elders.gain += gain
-    elders.shift += usual.weight() - unaligned
   }
 }
 
-// Totals over the panels that have more exposure than the one in hand.
+// Sums over the panels that have more exposure than the one in hand, and were measured in the slot.
+// Below, e is that panel's exposure, and an elder has exposure eᵢ, and nᵢ counts in the slot, of
+// which xᵢ are its excess.
 data Elders {
-  // In this slot.
-  counts: F64 = 0.0,
-  counts_per_exposure: F64 = 0.0,
-  excess: F64 = 0.0,
-  // Their weight before it, what their excess has added, and what aligning them has.
-  weight: F64 = 0.0,
-  gain: F64 = 0.0,
-  shift: F64 = 0.0,
-  // Those that weren't measured in it have no part in the rest.
+  counts: F64 = 0.0,               // Σ nᵢ
+  counts_per_exposure: F64 = 0.0,  // Σ nᵢ / eᵢ
+  excess: F64 = 0.0,               // X = Σ xᵢ
+  // Their weight is now W + G + S.
+  weight: F64 = 0.0,               // W, what it was before the slot
+  gain: F64 = 0.0,                 // G = Σ xᵢ / eᵢ, what their excess has added
+  shift: F64 = 0.0,                // S, what aligning them has added
+  // The weight of those that weren't measured in it, which have no part in the other sums.
   absent_weight: F64 = 0.0,
 }
 
-// What they've counted in this panel's time, which had this `excess`. One that's absent may have
-// gone before it joined.
+// All of their excess came in this panel's time, so they've counted W e + X beside it. Their weight
+// spreads that over their own longer time, and would have it that they'd counted (W + G + S) e. To
+// stay in proportion, the panel's weight is multiplied by
+//
+//   (W + G + S) e / (W e + X)  =  1 + ((G + S) e - X) / (W e + X)
+//
+// Then it's added to the sums, as an elder of the rest.
+fn Elders.align_present(edit self, edit usual: Usual, counts: F64, excess: F64) {
+  (exposure, unaligned) = (usual.exposure, usual.weight())
+
+  // This is Σ nᵢ (1 - e / eᵢ), so a twin's counts add nothing.
+  usual.elder_counts += max(@counts - @counts_per_exposure * exposure, 0.0)
+  missing = (@gain + @shift) * exposure - @excess
+  usual.exposure /= 1.0 + missing / @counts_beside(usual, @excess)
+
+  gain = excess / exposure
+  @counts += counts
+  @counts_per_exposure += counts / exposure
+  @excess += excess
+  @weight += unaligned - gain
+  @gain += gain
+  @shift += usual.weight() - unaligned
+}
+
+// The slot says nothing of a panel that wasn't measured in it, so that one only follows their
+// shift. Its weight is multiplied by
+//
+//   (W + G + S) / (W + G)  =  1 + S e / (W e + G e)
+fn Elders.align_absent(edit self, edit usual: Usual) {
+  (exposure, unaligned) = (usual.exposure, usual.weight())
+  usual.exposure /= 1.0 + @shift * exposure / @counts_beside(usual, @gain * exposure)
+  @absent_weight += unaligned
+}
+
+// The divisor in both formulas: what they've counted in this panel's time, or W e + `excess`. The
+// absent ones may have counted beside it too, or may have gone before it joined. So they add what
+// its `elder_counts` show, up to their weight times e.
 fn Elders.counts_beside(self, usual: Usual, excess: F64) -> F64 {
   present = max(@weight * usual.exposure + excess, 0.0)
   min(max(usual.elder_counts, present), present + @absent_weight * usual.exposure) + prior_counts
@@ -116,12 +138,25 @@ fn eldest_first(usuals: [Usual]) -> List<Int> {
 
 // For each panel, the variance of the logarithm of its usual odds against the rest. Those are only
 // known from the time that they've had together, however long the elders were learned before that.
+//
+// The logarithm of the odds between two counts a and b has a variance of 1/a + 1/b. So take a panel
+// of weight w and exposure e, where all the weights add up to A and the rest's to R = A - w. It has
+//
+//   (1/w + 1/R) / e  +  U (A / R)²
+//
+// The first term would be all of it if the rest had been learned for as long. U is what the younger
+// panels add to the variance of the logarithm of its share, and A / R turns a share into odds. U
+// sums each step down from an exposure e₁ to the next, e₂, below which the weights add up to Y:
+//
+//   (1/e₂ - 1/e₁) Y / (A - Y) / A
+//
+// That's the extra variance of the odds of Y against A - Y, times the square of their part, Y / A.
 fn variances(usuals: [Usual]) -> List<F64> {
   var found = List.filled(usuals.size, 0.0)
   order = eldest_first(usuals)
   all_weights = usuals.sum(usual => usual.weight())
 
-  // Each step down in exposure leaves the younger panels' part of the whole less certain.
+  // These are Y and U.
   var younger = 0.0, unsure = 0.0
   for rank, index in reverse order {
     usual = usuals[index]

@@ -20,6 +20,9 @@ import ./writer
 claim never uses roll.Roll.drop_panels except [session.Session.handle_input]
 claim never uses roll.Roll.relearn except [session.Session.handle_input]
 
+// Only the judge changes a usual share in any other way.
+claim never uses roll.Roll.set_usuals except [judge.Judge.review]
+
 // How long the disk has to take the last rows. One that has hung mustn't keep the exit code back.
 const last_write_time = 30s
 

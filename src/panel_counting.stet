@@ -109,9 +109,11 @@ fn Panel.read_news(edit self, news: [Printed], is_mixed: Bool) {
   last = news.size - 1
   from = if is_mixed and (fit is :in_step or @has_rolled_over(news[last])) { last } else { 0 }
   is_short = @may_hide_restart(news[0].at, news[last])
+  spec is_lone = old @meter.pending is none and news.size == 1 and not is_mixed
+  prove if is_lone and look is not :live { @totals.is_earlier(news[0].total) }
   for index in from..news.size {
     invariant @piece is none and @clock() <= news[min(index, last)].at
-    invariant if old @meter.pending is none and news.size == 1 and not is_mixed {
+    invariant if is_lone {
       if index == 0 {
         identical(self, old self)
       } else {
@@ -122,6 +124,21 @@ fn Panel.read_news(edit self, news: [Printed], is_mixed: Bool) {
     invariant @readings.heard_at == old @readings.heard_at or @readings.heard_at >= news[0].at
 
     @read_total(news[index], look)
+    prove if is_lone {
+      adds_only_movement(old self, news[0], @outcome_if_short(is_short))
+    }
+
+    prove if is_lone {
+      takes_live_total(old self, news[0], @outcome_if_short(is_short))
+    }
+
+    prove if is_lone {
+      takes_standing_total(old self, news[0], @outcome_if_short(is_short))
+    }
+
+    prove if is_lone {
+      ignores_earlier_total(old self, news[0], @outcome_if_short(is_short))
+    }
   }
 
   if is_short { @meter.leave_out_pending() }

@@ -122,6 +122,8 @@ spec fn takes_live_total(before: Panel, line: Printed, after: Outcome) -> Bool {
 // After over three usual intervals, the rise is less than the rate predicts, and the whole total is
 // no more than the silence could have brought. Both are by the margin that a rollover has.
 spec fn is_short_after_silence(before: Panel, line: Printed) -> Bool {
+  opaque
+
   (silence, rise) = (line.at - before.readings.believed_at, line.total - before.totals.current())
   before.readings.recent_intervals.usual() is some(usual)
     and silence > usual * 3

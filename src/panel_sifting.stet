@@ -105,6 +105,8 @@ fn Panel.has_rolled_over(self, to: Printed) -> Bool {
 // Whether a silence that ended at this time may have held a restart, from which the counter has
 // passed its old total. Totals that were held up together are judged by the last.
 fn Panel.may_hide_restart(self, resumed_at: Duration, last: Printed) -> Bool {
+  claim if resumed_at == last.at { result == is_short_after_silence(self, last) }
+
   usual = @readings.recent_intervals.usual() else return false
   reach = @forecast.average_counts_in(last.at - @readings.believed_at)
   resumed_at - @readings.believed_at > usual * intervals_in_silence

@@ -103,8 +103,8 @@ Each holds within README.md's limits. Those include known faults that I've chose
 - If the panels don't all fit, those that are stale, flagged or have no counts come first, and the
   rule says how many are hidden.
 - The console starts with the terminal's modes and the shell's open files. Keys are sent as xterm
-  would send them, or else as they came. A paste loses control
-  characters other than tabs and line ends.
+  would send them, or else as they came. A paste loses control characters other
+  than tabs and line ends.
 - The menu's `r` and `d` ask even if there's nothing to lose. Only a small `y` confirms. A paste, or a
   click that the console has asked for, counts as any other key.
 - The console's TERM is xterm-256color, and 10,000 lines of its scrollback are kept.

@@ -1,7 +1,14 @@
 # gauges
 
-Runs a detector's interactive console in a smaller window, and draws live rate gauges above it from
-the counters that the console prints. It's for Linux.
+This program is for a team that images a pyramid by counting muons, which are particles from the sky
+that pass through stone. Their detector has several panels, and its console only prints each panel's
+running total, so it's hard to see that one has failed. `gauges` runs that console in a smaller
+window, where it works as usual, and draws a live gauge for each panel above it. It's for Linux.
+
+A gauge shows the panel's rate and its *share*, which is its part of all the panels' counts. The
+weather moves every panel's rate together, but leaves the shares as they were. So the program learns
+each panel's usual share, and flags a panel whose share is further from that than chance explains.
+Here `north` has lost half of its counts, and `bottom` has stopped reporting:
 
      PANEL  COUNTS/S        STATUS            SHARE  USUAL  TREND
      top       126.5 ±3.4   ok                51.7%  42.4%  ▄▄▄▄▄▄▄▄▄▄▄▄▄▄▄▄▄▅▄▄
@@ -13,22 +20,34 @@ the counters that the console prints. It's for Linux.
     panel top: 3018  panel north: 62854  panel south: 63171
 
 ## Running it
-Build it, and try it on the pretend console, which needs Python 3.10:
+Run these commands in a terminal, at the top of the project. They build the program and try it on a
+pretend console, which needs Python 3.10:
 
     stet build -o tmp/gauges
     tmp/gauges --window 12s --stale 5s demo/console.py
 
-Once the panels say `ok`, type `dim north`, `unplug bottom`, `restart`, `history` or `clear`.
+After about 20 seconds the panels say `ok`. Then type `dim north` and press Enter, and `north` soon
+goes LOW. You can also try `unplug bottom`, `restart`, `history` and `clear`. Type `quit` to leave.
 
-The options come first, and then the console's own command. Its exit code is passed on.
+To keep a record, add `--run` and a folder. Each start of the program is a *session*, and all the
+sessions that use one folder make up a *run*:
+
+    tmp/gauges --run run --window 12s --stale 5s demo/console.py
+
+Type `quit` once the panels say `ok`. Their counts are then in run/counts.csv, and their changes of
+status are in run/events.csv. If you give the same command again, it adds to those files, and the
+panels say `ok` within a few seconds, since their usual shares were kept.
+
+For a real console, put its own command and arguments in place of `demo/console.py`, after any
+options. Its exit code is passed on.
 
 | Option | Meaning |
 |-|-|
-| `-p`, `--pattern PATTERN` | How a total is printed. It can be repeated. The default is `panel {panel}: {count}`. |
-| `--window 60s` | The time that rates and shares are averaged over. Make it at least twice the time between reports. |
-| `--stale 30s` | How long a panel may be silent. Make it at least three times the time between reports, since one may be missed. |
-| `--sigma 5` | How many standard deviations of counting noise a share may be off. |
-| `--rollover N` | Where the counters go back to 0, if they aren't 16, 24 or 32 bits wide. |
+| `-p`, `--pattern PATTERN` | This is how a total is printed. It can be repeated. The default is `panel {panel}: {count}`. |
+| `--window 60s` | Rates and shares are averaged over this time, which is called the window. Make it at least twice the time between reports. |
+| `--stale 30s` | A panel may be silent for this long. Make it at least three times the time between reports, since one may be missed. |
+| `--sigma 5` | A share may be off by this many standard deviations of counting noise. |
+| `--rollover N` | The counters go back to 0 at N. Give it if they aren't 16, 24 or 32 bits wide. |
 | `--rows N` | Keep N rows for panels. Otherwise the gauges grow, up to half of the terminal. |
 | `--run DIR` | Keep the run in this folder, and carry on the one that's there. Without it, nothing is written. |
 
@@ -51,6 +70,10 @@ moment, and Esc does nothing. Any other key sends the `r` or `d` and then that k
 command that's typed with the menu left open arrives whole. Each of these closes the menu.
 
 ## Reading the gauges
+A *reading* is a total that's taken for a live report from its panel, and not for an old one that the
+console has printed again. A counter *rolls over* when it reaches its top and goes on from 0, which
+loses no counts. It *restarts* when it's set back to 0, as by a power cut.
+
 | Status | Meaning |
 |-|-|
 | `measuring` | There's no rate yet, which takes three reports, or nothing to compare yet, as after a pause. |
@@ -108,111 +131,158 @@ can't be written at the end, standard error says that the record is incomplete. 
 power cut, the next session removes any last line that has no line end, and only what came after the last rows is lost.
 
 ## Old totals
-A history is one piece of output that gives several totals for a panel, not all the same, and takes
-it no further than it had got. It isn't a reading, and nor is an earlier total that's remembered and
-is printed again alone. Neither changes a panel's age, rate, trend or usual share, though they may
-put off the word `restarted`, by up to ten seconds on a console that reports each second. An
-earlier session's totals aren't remembered, and can add false counts (see Limits).
+A console may print old totals again, as when you ask it for its history. So a panel's totals are
+judged together, a *piece* of output at a time. A piece ends when the panel has had no total for
+250 ms, and a total that has a piece to itself is *printed alone*. A total that's out of line, such as
+a lower one, is *doubted*: it adds no counts until later ones bear it out, usually in five seconds.
+
+A *history* is a piece that gives several totals for a panel, not all the same, and takes it no
+further than it had got. It isn't a reading, and nor is an earlier total that's remembered and is
+printed again alone. Neither changes a panel's age, rate, trend or usual share, though they may put
+off the word `restarted`, by up to ten seconds on a console that reports each second. An earlier
+session's totals aren't remembered, and can add false counts (see Limits).
 
 A panel's first total may be live or saved, so the first rise after the output in which it first
 appears is left out of its rate, trend and usual share. So is that output, if it takes under five
-seconds.
+seconds. If it goes on for longer without a gap, it's taken for a fast console's live reports.
 
 ## Limits
-- The latest total printed alone can't be told from a live report of no counts, so it's a reading. If
-  the console keeps printing it, the panel falls to 0 and is flagged, and isn't stale. The last
-  total before a restart is a reading too, until the restarted counter has reported twice.
-- A standing total that comes within 250 ms of a history looks like part of it, and isn't a reading.
-  A standing panel goes stale if that happens to every report for as long as `--stale`.
-- A counter that goes back to exactly an earlier total and stands there is taken for an old line. Its
-  panel goes stale, unless one report's counts could bring it there from 0 or from its current total.
-- A remembered total is doubted even if it comes on time and on pace. A counter that has rolled over
-  meets such totals by chance, and that report is missed. With 16 bits and a report every 20 s, the
-  default `--stale` shows a healthy panel as stale about once an hour.
-- Soon after a pause or a change of rate, such totals may also give a false `restarted`, which loses
-  those seconds' counts. After 50 minutes and a pause, 14 of 40 simulated sessions of four panels had one.
-- A counter that restarts and goes over its old totals may be called stale meanwhile, or have no row if
-  it was dropped. With noise that lasted up to 96 s, but an exactly steady one can take minutes.
-- Old totals that keep rising at the live pace for five seconds may be taken for a restart, and
-  counts after that may be false. So may one that's repeated for that long, if it's near 0.
-- A panel's last 4,096 totals are remembered, and they're forgotten once the counter goes over them
-  again. Any other old total may pass for live, unless its history goes on to the present. So may a
-  report that was missed because it came in the same piece as a history.
-- An earlier session's history that goes past a panel's total is counted as live, whether it's printed
-  at once or in pages. That gives false rates, rows and `restarted` lines, even for a dead panel.
-- A history at start-up that takes over five seconds, as on a serial line, is counted as live too, and
-  nothing warns of it.
-- A gap of 250 ms ends a piece of output, so lines that come more slowly are each printed alone.
-- A panel's name and its whole total have to be printed on one line. A full-screen console that
-  rewrites only the digits that changed isn't read, and its panels go stale.
-- A curses console that redraws everything may be missed too. A panel gets no row, and no warning, if
-  the cursor is sent to a column for its total, or if its text touches a box's border.
-- A status line that's redrawn from any column but the first counts as one growing line. Its panels go
-  stale once that reaches 64 KB, and it's never read if it's redrawn more often than each second.
+These are grouped by what you would see, with the commonest first.
+
+### A panel gets no row, or one that it shouldn't
+- Any text that fits the pattern gets a row. The gauges show only a name's first 20 columns.
 - A pattern with a letter or a numeric column straight after its total, such as `{count}cts` or
   `{panel}:{count}:*`, is accepted, but doesn't match `100cts` or `A:100:71`.
 - A pattern's letters outside ASCII have to be in the console's case, so `é` doesn't match `É`.
-- Only commas group thousands. `14'000`, `14_000` and `14 000` are read as 14, with no warning.
-- Any text that fits the pattern gets a row. The gauges show only a name's first 20 columns.
-- A number that's cut short for over a second is read as it stands, and is taken back when the rest
-  comes. Until then, or if the rest never comes, it may pass for a rollover or begin a restart. The
-  whole number is timed from its last digit, so a long wait lowers the rate and may raise a flag.
+- A panel's name and its whole total have to be printed on one line. A full-screen console that
+  rewrites only the digits that changed isn't read, and its panels go stale.
+- A curses console that redraws everything may be missed too. A panel gets no row, and no warning,
+  if the cursor is sent to a column for its total, or if its text touches a box's border.
 - A line that never ends and never rests for a second isn't read, and nor is one that's over 64 KB.
-- A counter that goes over a third of the way round between two readings, which are up to half a second
-  apart on a fast console, may never get a rate. One that goes all the way may read low. So may one
-  that restarts and gets back to its old total before it has printed a lower one that's new, unless the
-  next rule applies.
-- After a silence of over three of a panel's usual intervals, a rise is left out of the rate, trend
-  and shares if it falls short of the panel's rate, and the panel could have reached the new total
-  from 0 meanwhile. Both are by a rollover's margin. That total can't tell a restart from a fault, so
-  a real fault only shows in the reports that follow. It's still a reading. A restart that loses less
-  than the margin reads low.
-- Before a panel has a rate, a rollover of over a sixteenth of the way round may say `restarted`, and
-  may keep doing so. With 16 bits, 7,000 a second and a report every 2 s, two of six panels had no
-  rate after 200 s.
-- A flood of totals is slow. 300,000 lines of three totals took 19 s.
-- A rollover's counts may be off by a quarter, plus counting noise. A restart near the top that fits
-  that margin is counted as a rollover. The longer the silence around it, the more counts can be
-  wrong. Like a low reading, that may get a panel flagged for a window.
-- A rollover in the first three reports after a change of rate, or after a pause, may be taken for a
-  restart. It then says `restarted`, and loses a few reports' counts. A restart that soon after a fall
-  may be counted as a rollover at the old rate. Later ones are judged by the new pace.
-- The usual shares are learned in each session, or with `--run` over all of them, apart from the times
-  when a panel is flagged. So a panel that's faulty before its share is known is learned as it is. A
-  session's last window isn't learned.
-- A lasting fault that's too small to be flagged in every window is learned in between, and so becomes
-  usual. At 10 counts a second, a panel that lost a fifth was LOW on and off for 90 minutes, then `ok`.
-- Totals aren't carried from one session to the next. So a dead panel's old total, printed alone in
-  a new session, is a reading, and its age starts again. An old history isn't one.
-- A history that has just one total for a panel, as for a name that was mistyped once, counts as that
-  total printed alone. So printing it twice within `--stale` brings the panel back, even if it's dropped.
-- A dropped panel's last total does the same if it's printed twice, as it is by two histories in whose
-  lines it stood still.
-- A replacement that goes over the old panel's totals may say `restarted` for a window, and get that
-  line in events.csv, though its total never fell.
-- A replacement that's dead on arrival says `no counts`, and is learned at 0.0%. Once it's mended it's
-  HIGH until `r` is pressed, which forgets the others' shares too.
-- A later session knows nothing of a dropped panel. If its console prints an old history that names
-  the panel, that gets a row like any new one, and has to be dropped again.
-- Shares can't say which side has changed. If most panels fade alike, it's the others that are HIGH.
-- Reports that come in turn can't say just when a change that all the panels share happened. So it may
-  raise a brief flag, which is gone four windows after the change. The reports around it aren't learned,
-  so `learning` lasts longer: by up to three windows, if a panel's rate keeps jumping.
+- A status line that's redrawn from any column but the first counts as one growing line. Its panels
+  go stale once that reaches 64 KB, and it's never read if it's redrawn more often than each second.
+
+### A healthy panel is LOW or HIGH
+- If the panels report in turn, their reports can't say just when a change that all the panels share
+  happened. So it may raise a brief flag, which is gone four windows after the change. The reports
+  around it aren't learned, so `learning` lasts longer: by up to three windows, if a panel's rate
+  keeps jumping.
 - A pause of the whole detector that's shorter than a window may raise a brief flag, which is gone
   four windows after it ends. But it may go unnoticed if a panel has only a few dozen counts in a
   report. If that's during the first learning, the flag may last until `r` is pressed.
-- A pause of any length during the first learning may leave a panel to be learned against only ones
-  that are hundreds of times dimmer. Their noise can then get it flagged until `r` is pressed.
-- Two bright panels may be learned mostly at different times, because one was silent or flagged, with
-  only much dimmer ones to go by. A false flag is then likelier once both are back, and may last.
+- Shares can't say which side has changed. If most panels fade alike, it's the others that are HIGH.
 - Output that's held up by Ctrl-S is timed late. That can flag a healthy panel for a while, and a
   rollover in that time may say `restarted` and lose its counts.
+- The latest total printed alone can't be told from a live report of no counts, so it's a reading.
+  If the console keeps printing it, the panel falls to 0 and is flagged, and isn't stale. The last
+  total before a restart is a reading too, until the restarted counter has reported twice.
+- A pause of any length during the first learning may leave a panel to be learned against only ones
+  that are hundreds of times dimmer. Their noise can then get it flagged until `r` is pressed.
+- Two bright panels may be learned mostly at different times, because one was silent or flagged,
+  with only much dimmer ones to go by. A false flag is then likelier once both are back, and may
+  last.
+- A replacement that's dead on arrival says `no counts`, and is learned at 0.0%. Once it's mended
+  it's HIGH until `r` is pressed, which forgets the others' shares too.
+
+### A panel that's reporting says STALE, or a silent one doesn't
+- A total that the panel has had before is taken at first for an old one, even if it comes on time
+  and fits the rate. A counter that has rolled over meets such totals by chance, and that report is
+  missed. With 16 bits and a report every 20 s, the default `--stale` shows a healthy panel as stale
+  about once an hour.
+- Totals aren't carried from one session to the next. So a dead panel's old total, printed alone in
+  a new session, is a reading, and its age starts again. An old history isn't one.
+- A counter that restarts and goes over its old totals may be called stale meanwhile, or have no row
+  if it was dropped. With noise that lasted up to 96 s, but an exactly steady one can take minutes.
+- A counter that goes back to exactly an earlier total and stands there is taken for an old line.
+  Its panel goes stale, unless one report's counts could bring it there from 0 or from its current
+  total.
+- A total that stands still and comes within 250 ms of a history looks like part of it, and isn't a
+  reading. Its panel goes stale if that happens to every report for as long as `--stale`.
+
+### A panel says `restarted`, but it didn't restart
+- Soon after a pause or a change of rate, a counter that has rolled over and meets its old totals by
+  chance may give a false `restarted`, which loses those seconds' counts. After 50 minutes and a
+  pause, 14 of 40 simulated sessions of four panels had one.
+- A rollover in the first three reports after a change of rate, or after a pause, may be taken for a
+  restart. It then says `restarted`, and loses a few reports' counts. A restart that soon after a
+  fall may be counted as a rollover at the old rate. Later ones are judged by the new pace.
+- Before a panel has a rate, a rollover of over a sixteenth of the way round may say `restarted`,
+  and may keep doing so. With 16 bits, 7,000 a second and a report every 2 s, two of six panels had
+  no rate after 200 s.
+- Old totals that keep rising at the live pace for five seconds may be taken for a restart, and
+  counts after that may be false. So may one that's repeated for that long, if it's near 0.
+- A replacement that goes over the old panel's totals may say `restarted` for a window, and get that
+  line in events.csv, though its total never fell.
+
+### A rate or a count is wrong
+- An earlier session's history that goes past a panel's total is counted as live, whether it's
+  printed at once or in pages. That gives false rates, rows and `restarted` lines, even for a dead
+  panel.
+- A history at start-up that takes over five seconds, as on a serial line, is counted as live too,
+  and nothing warns of it.
+- Only commas group thousands. `14'000`, `14_000` and `14 000` are read as 14, with no warning.
+- A rollover's counts may be off by a quarter, plus counting noise. A restart near the top that fits
+  that margin is counted as a rollover. The longer the silence around it, the more counts can be
+  wrong. Like a low reading, that may get a panel flagged for a window.
+- After a silence of over three of a panel's usual intervals, a rise is left out of the rate, trend
+  and shares if it falls short of the panel's rate, and the panel could have reached the new total
+  from 0 meanwhile. Both are by the margin that a rollover has, above. That total can't tell a
+  restart from a fault, so a real fault only shows in the reports that follow. It's still a reading.
+  A restart that loses less than the margin reads low.
+- A counter that goes over a third of the way round between two readings, which are up to half a
+  second apart on a fast console, may never get a rate. One that goes all the way may read low. So
+  may one that restarts and gets back to its old total before it has printed a lower one that's new,
+  unless that came after a silence, as above.
+- A number that's cut short for over a second is read as it stands, and is taken back when the rest
+  comes. Until then, or if the rest never comes, it may pass for a rollover or begin a restart. The
+  whole number is timed from its last digit, so a long wait lowers the rate and may raise a flag.
+- Lines that come 250 ms or more apart are each taken to be printed alone, so a history that's
+  printed that slowly isn't seen as one.
+- A panel's last 4,096 totals are remembered, and they're forgotten once the counter goes over them
+  again. Any other old total may pass for live, unless its history goes on to the present. So may a
+  report that was missed because it came within 250 ms of a history.
+
+### A fault isn't flagged
+- The usual shares are learned in each session, or with `--run` over all of them, apart from the
+  times when a panel is flagged. So a panel that's faulty before its share is known is learned as it
+  is. A session's last window isn't learned.
+- A lasting fault that's too small to be flagged in every window is learned in between, and so
+  becomes usual. At 10 counts a second, a panel that lost a fifth was LOW on and off for 90 minutes,
+  then `ok`.
+
+### A dropped panel comes back
+- A later session knows nothing of a dropped panel. If its console prints an old history that names
+  the panel, that gets a row like any new one, and has to be dropped again.
+- A history that has just one total for a panel, as for a name that was mistyped once, counts as
+  that total printed alone. So printing it twice within `--stale` brings the panel back, even if
+  it's dropped.
+- A dropped panel's last total does the same if it's printed twice, as it is by two histories in
+  whose lines it stood still.
+
+### The console, the terminal and the files
+- The keypad's application mode isn't passed on, so the console gets plain digits.
+- A flood of totals is slow. 300,000 lines of three totals took 19 s.
 - While the terminal isn't reading, as on a hung SSH link, no rows or events are written. Afterward
   each panel may get a `STALE` line, and its counts are made up.
-- A CSV file's last row is removed without a word if its line end is missing, as an editor may leave it.
-- The keypad's application mode isn't passed on, so the console gets plain digits.
+- A CSV file's last row is removed without a word if its line end is missing, as an editor may leave
+  it.
 
 ## What's proved, and what's tested
+What's proved has been checked by the compiler for every input, and what's tested has only been tried
+on many. In short, these things are proved:
+- Nothing that the console clears, scrolls or draws changes the gauges' rows on the screen that the
+  program draws.
+- Printing a panel's current total again adds no counts, and no restart makes a rate negative.
+- A panel's gauge is stale, with the age of its last reading and no rate, exactly when it has gone too
+  long without one.
+- The menu drops a panel or relearns the shares only when you answer its question with `y`, and only
+  a stale panel is dropped.
+
+Whether the right panels are flagged is only tested. So are finding the totals in the output, most of
+telling old totals from live ones, the gauges' text, passing on your keys, and writing a run's files.
+The rest of this section says just how far each proof goes.
+
+### What's proved
 Proved of the screen:
 - Nothing that the console clears, scrolls or draws changes the gauges' rows, and the real terminal
   is sent the drawing of that screen, never the console's own bytes. This relies on the claims of
@@ -239,7 +309,7 @@ Proved of any total that's read:
 - No totals can make a rate or a trend's bar negative or not a number, or crash the panel that reads
   them. That they come in order of time is tested, and checked at run time.
 
-Proved of a total that's printed alone (src/panel_rules.stet):
+Proved of a total that's printed alone:
 - All that it can put into the rate is the counter's movement, over the time since the last
   measurement. One that confirms a restart puts in nothing. The same counts and time, and no others, go
   into the panel's running sums for counts.csv.
@@ -277,7 +347,7 @@ Proved of a run:
   no row's counts are negative is checked at run time.
 - The loop that serves the console and draws the gauges uses no file.
 
-Only tested:
+### What's only tested
 - Which totals are readings in other pieces: a fast console's, a slow or unremembered history's, a
   panel's first, and one that mixes old totals with live ones.
 - That the counts and ages are the true ones, and that old output raises no flag. This is tried with
@@ -311,4 +381,21 @@ Only tested:
   never learned. The files are tried on a simulated disk that fills, fails, hangs and loses power,
   and on a real one with signals, a kill and writes that fail halfway.
 
-NOTES.md has the rules that must always hold, and the finer ones.
+## Working on the code
+`stet test --fix` runs the tests, `stet test --scripts` also tries the built program, and `stet prove`
+proves the claims. NOTES.md has the rules that must always hold, and the finer ones that this page
+leaves out. The modules are in src/:
+
+| Job | Modules |
+|-|-|
+| The command, its terminals and its event loop | main, wrapper |
+| The screen and the keys | session, menu, layout, view |
+| Finding totals in the output | lines, pattern, reader |
+| Turning one panel's totals into readings and counts | panel and its parts, piece, counter, known_totals, recent_totals, readings, intervals |
+| Measuring and predicting one panel's counts | meter, slots, stretches, changes, forecast, trail |
+| Keeping the panels, judging their shares and making their gauges | detector, roll, judge, usable_slots, pauses, shares, gauge |
+| Keeping a run | record, memory, writer, folder |
+
+A .tests file has the tests of one module, or of one rule, as pauses.tests and restarts.tests do. Four
+hold what the tests share: playback.tests plays a session, rig.tests prints totals straight at a
+detector, reports.tests builds lines and reads rows, and pretend.tests is a model of a noisy panel.

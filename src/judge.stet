@@ -133,7 +133,7 @@ fn Judge.compare(
   for index, verdict in shares.compare(samples, @flag_limit) {
     verdicts[positions[index]] = verdict
     if verdict?.is_flagged == true {
-      panels.suspect(positions[index], through_slot: @window_start + slots_per_window - 1)
+      panels.note_flag(positions[index], through_slot: @window_start + slots_per_window - 1)
       if awaits_third { verdicts[positions[index]] = none }
     }
   }

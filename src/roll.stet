@@ -14,7 +14,7 @@ pub data Member {
   was_known: Bool = false,
   // Nothing up to this slot is learned. It covers each window in which the panel was flagged, so a
   // fault doesn't become usual however long it lasts.
-  suspect_through: Int = -1,
+  unlearned_through: Int = -1,
 }
 
 // A panel that has reported in this session, by its position among the members, or else in an
@@ -141,8 +141,8 @@ pub fn Roll.set_usuals(edit self, usuals: [Usual]) {
   }
 }
 
-pub fn Roll.suspect(edit self, position: Int, through_slot: Int) {
-  @members.value_at(position).suspect_through = through_slot
+pub fn Roll.note_flag(edit self, position: Int, through_slot: Int) {
+  @members.value_at(position).unlearned_through = through_slot
 }
 
 // A panel as it was, or none if it hadn't appeared.
@@ -178,8 +178,8 @@ pub fn Roll.relearn(edit self, now: Duration) {
   @remembered.clear()
   for name in names {
     Member { panel, joined_at, .. } = before.swap_remove(name) else panic("each is a member once")
-    suspect_through = panel.meter.slots.slot_at(now)
-    @members[name] = Member { panel, joined_at, suspect_through }
+    unlearned_through = panel.meter.slots.slot_at(now)
+    @members[name] = Member { panel, joined_at, unlearned_through }
   }
 }
 

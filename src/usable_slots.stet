@@ -4,7 +4,9 @@
 // | the whole detector may have stopped or started | no          | no                 |
 // | no panel was counting                          | yes         | no                 |
 // | a rate changed suddenly                        | yes         | no                 |
-// | a panel is suspect                             | yes         | of the others only |
+// | a panel was flagged                            | yes         | of the others only |
+//
+// Nor is a slot learned if it began before the shares were last forgotten.
 import ./pauses { Pauses }
 import ./roll { Member, Roll }
 import ./slots { Tally, kept_slots }
@@ -59,11 +61,11 @@ pub fn UsableSlots.to_learn(self, slot: Int, panels: Roll) -> List<Tally>? {
   }
 
   panels.members.map((_, member) => {
-    if is_suspect(slot, member) { Tally {} } else { member.panel.meter.slots.get(slot) }
+    if is_unlearned(slot, member) { Tally {} } else { member.panel.meter.slots.get(slot) }
   })
 }
 
-fn is_suspect(slot: Int, member: Member) -> Bool { slot <= member.suspect_through }
+fn is_unlearned(slot: Int, member: Member) -> Bool { slot <= member.unlearned_through }
 
 // A slot says nothing about the shares if no panel was counting. A part of a count may only have
 // been spread there from before or after a pause.
@@ -79,6 +81,6 @@ fn UsableSlots.is_changing(self, slot: Int, panels: Roll) -> Bool {
   panels.members.any((_, member) => {
     source = member.panel.meter
     time = Span { from: source.slots.slot_time * slot, to: source.slots.slot_time * (slot + 1) }
-    not is_suspect(slot, member) and source.changes.may_have_misplaced(time, @rose_together)
+    not is_unlearned(slot, member) and source.changes.may_have_misplaced(time, @rose_together)
   })
 }

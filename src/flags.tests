@@ -40,6 +40,7 @@ fn sky(number: Int, second: Int) -> F64 {
 }
 
 test "noise and weather flag nothing, and the noise is the size that it's taken to be" {
+  set_time_limit(120s)
   (period, brightness) = each((1, 1.0), (1, 0.02), (10, 1.0), (60, 1.0))
   var squares = 0.0, verdicts = 0.0
   observe(
